@@ -1,0 +1,41 @@
+// Times within one day, which are counted in minutes from midnight.
+import json { Json }
+
+pub const quarter = 15
+pub const hour = 60
+pub const midnight = 24 * hour
+
+pub type Minute = Int where 0 <= it <= midnight
+
+// A span includes `from` and stops short of `until`, so one turn can begin as another ends.
+pub data Span { from: Minute, until: Minute } where from < until
+Span is Json
+
+pub fn Span.length(self) -> Int { @until - @from }
+
+pub fn Span.covers(self, minute: Int) -> Bool { @from <= minute < @until }
+
+pub fn Span.overlaps(self, other: Span) -> Bool { @from < other.until and other.from < @until }
+
+pub fn Span.contains(self, other: Span) -> Bool { @from <= other.from and other.until <= @until }
+
+pub fn Span.minutes_before(self, minute: Minute) -> Int { max(0, min(@until, minute) - @from) }
+
+// The part that's still to come at `now`, if there is any.
+pub fn Span.rest(self, now: Minute) -> Span? {
+  if now < @until { Span { from: max(@from, now), until: @until } } else { none }
+}
+
+pub fn Span.label(self) -> Text { "{clock(@from)}–{clock(@until)}" }
+
+pub fn round_up_to_quarter(minute: Minute) -> Minute { minute.ceil_div(quarter) * quarter }
+
+pub fn clock(minute: Int) -> Text {
+  "{(minute / hour).zero_pad(2)}:{(minute % hour).zero_pad(2)}"
+}
+
+pub fn duration(minutes: Int) -> Text {
+  if minutes < hour { return "{minutes} min" }
+  if minutes % hour == 0 { return "{minutes / hour} h" }
+  "{minutes / hour} h {minutes % hour} min"
+}

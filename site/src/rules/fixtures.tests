@@ -1,0 +1,45 @@
+// Short ways to write the supplies, jobs and turns that the tests use.
+import ./jobs { Job, Machines, Minutes, Plug, Turn }
+import ./power { Machine, Outlet, Power, Supply, Watts, Wiring }
+import ./times { Span }
+
+pub fn hours(from: Int, until: Int) -> Span { Span { from: from * 60, until: until * 60 } }
+
+pub fn watts(running: Watts, starting: Watts) -> Power { Power { running, starting } }
+
+pub const saw = Machine { name: "Saw", draw: watts(2000, 4000) }
+pub const extractor = Machine { name: "Extractor", draw: watts(1000, 2000) }
+pub const heater = Machine { name: "Heater", draw: watts(3000, 3000) }
+pub const pump = Machine { name: "Pump", draw: watts(6000, 9000), is_three_phase: true }
+
+// The outlets are labeled from "1".
+pub fn supply_of(
+  wirings: [Wiring],
+  generator: Power = watts(8000, 12_000),
+  phase: Power = watts(4000, 7000),
+) -> Supply {
+  outlets = List.filled_by(wirings.size, at => Outlet {
+    label: "{at + 1}",
+    wiring: wirings[at],
+    limit: if wirings[at] == :three_phase { watts(11_000, 20_000) } else { watts(3600, 7000) },
+  })
+
+  Supply { generator, l1: phase, l2: phase, l3: phase, outlets }
+}
+
+pub const board = supply_of([:l1, :l1, :l2, :l2, :l3, :l3, :three_phase])
+
+pub fn job_of(id: Int, crew: Str, machines: Machines, minutes: Minutes, window: Span) -> Job {
+  Job { id, crew, name: "Job {id}", machines, minutes, window }
+}
+
+// A turn at the given outlets of `board`.
+pub fn turn_of(job: Job, span: Span, outlets: [Str]) -> Turn {
+  plugs = List.filled_by(outlets.size, at => Plug {
+    machine: job.machines[at],
+    outlet: outlets[at],
+    wiring: board.outlet(outlets[at])?.wiring else :l1,
+  })
+
+  Turn { job: job.id, span, plugs }
+}

@@ -1,0 +1,87 @@
+// What the crews ask for, and the turns that they're given.
+import json { Json }
+import ./power { Circuit, Machine, Stage, Wiring, load_on }
+import ./times { Minute, Span }
+
+// The search for outlets tries every way of spreading a job over the phases, so a job is kept
+// small.
+pub const max_linked_machines = 6
+
+pub type Machines = List<Machine> where 1 <= it.size <= max_linked_machines
+pub type Minutes = Int where 1 <= it <= times.midnight
+
+// A job is one machine, or several that have to run together. It's needed for `minutes` in all,
+// at any time in its window.
+pub data Job {
+  key id: Int,
+  crew: Text,
+  name: Text,
+  machines: Machines,
+  minutes: Minutes,
+  window: Span,
+}
+
+Job is Json
+
+// A plug has its own copy of the machine and the wiring, so that editing those can't rewrite the
+// hours that have passed.
+pub data Plug { machine: Machine, outlet: Text, wiring: Wiring }
+
+pub data Turn { job: Int, span: Span, plugs: List<Plug>, is_pinned: Bool = false }
+Turn is Json
+
+pub fn Turn.uses(self, outlet: Str) -> Bool { @plugs.any(plug => plug.outlet == outlet) }
+
+// A saw starts again at every cut, and everything starts at once after a trip. So the starting
+// load counts the surge of every machine that's plugged in, and not only of those that just began.
+pub spec fn total_load(turns: [Turn], minute: Int, circuit: Circuit, stage: Stage) -> Int {
+  turns.sum(turn => if turn.span.from <= minute < turn.span.until {
+    plugs_load(turn.plugs, circuit, stage)
+  } else {
+    0
+  })
+}
+
+spec fn plugs_load(plugs: [Plug], circuit: Circuit, stage: Stage) -> Int {
+  claim result >= 0
+
+  plugs.sum(plug => load_on(circuit, plug.wiring, plug.machine.draw.at(stage)))
+}
+
+pub fn load_of(plugs: [Plug], circuit: Circuit, stage: Stage) -> Int {
+  claim result == plugs_load(plugs, circuit, stage)
+
+  plugs.sum(plug => load_on(circuit, plug.wiring, plug.machine.draw.at(stage)))
+}
+
+pub fn load_at(turns: [Turn], minute: Int, circuit: Circuit, stage: Stage) -> Int {
+  claim result == total_load(turns, minute, circuit, stage)
+
+  turns.sum(turn => if turn.span.covers(minute) { load_of(turn.plugs, circuit, stage) } else { 0 })
+}
+
+// How long a job has power for, up to a time.
+pub fn minutes_given(turns: [Turn], job: Int, before: Minute = times.midnight) -> Int {
+  turns.sum(turn => if turn.job == job { turn.span.minutes_before(before) } else { 0 })
+}
+
+// The same turns in order of time, with those that carry straight on at the same outlets made one.
+pub fn joined(turns: [Turn]) -> List<Turn> {
+  var whole = List<Turn>()
+  for turn in turns.sorted_by(turn => turn.span.from) {
+    if whole.find_where(earlier => carries_on(earlier, turn)) is some(at) {
+      whole[at].span = Span { from: whole[at].span.from, until: turn.span.until }
+    } else {
+      whole.push(turn)
+    }
+  }
+
+  whole
+}
+
+fn carries_on(earlier: Turn, later: Turn) -> Bool {
+  earlier.job == later.job
+    and earlier.span.until == later.span.from
+    and earlier.is_pinned == later.is_pinned
+    and earlier.plugs == later.plugs
+}

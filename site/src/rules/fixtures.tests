@@ -1,4 +1,5 @@
 // Short ways to write the supplies, jobs and turns that the tests use.
+import random
 import ./jobs { Job, Machines, Minutes, Plug, Turn }
 import ./power { Machine, Outlet, Power, Supply, Watts, Wiring }
 import ./times { Span }
@@ -42,4 +43,35 @@ pub fn turn_of(job: Job, span: Span, outlets: [Str]) -> Turn {
   })
 
   Turn { job: job.id, span, plugs }
+}
+
+// The numbers are round, so that loads often land exactly on a limit.
+fn random_power(edit dice: random.Rng, least: Int, steps: Int) -> Power {
+  running = least + 500 * dice.below(steps)
+  watts(running, running + 500 * dice.below(steps))
+}
+
+pub fn random_supply(edit dice: random.Rng) -> Supply {
+  outlets = List.filled_by(2 + dice.below(6), at => Outlet {
+    label: "{at + 1}",
+    wiring: Wiring.all[dice.below(4)],
+    limit: random_power(edit dice, 2000, 6),
+    is_dead: dice.below(8) == 0,
+  })
+
+  Supply {
+    generator: random_power(edit dice, 4000, 12),
+    l1: random_power(edit dice, 2000, 6),
+    l2: random_power(edit dice, 2000, 6),
+    l3: random_power(edit dice, 2000, 6),
+    outlets,
+  }
+}
+
+pub fn random_machines(edit dice: random.Rng) -> Machines {
+  List.filled_by(1 + dice.below(3), at => Machine {
+    name: "Machine {at + 1}",
+    draw: random_power(edit dice, 500, 5),
+    is_three_phase: dice.below(8) == 0,
+  })
 }

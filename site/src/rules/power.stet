@@ -30,11 +30,11 @@ pub table Circuit | label: Str  | in_sentence: Str {
   l3              | "Phase L3"  | "phase L3"
 }
 
-pub table Wiring | label: Str {
-  l1             | "L1"
-  l2             | "L2"
-  l3             | "L3"
-  three_phase    | "3-phase"
+pub table Wiring | label: Str | phase: Circuit? {
+  l1             | "L1"       | :l1
+  l2             | "L2"       | :l2
+  l3             | "L3"       | :l3
+  three_phase    | "3-phase"  | none
 }
 
 // How much of what's drawn at an outlet falls on a circuit. A third is rounded up, to be safe.

@@ -1,0 +1,41 @@
+// Everything that the foreman has entered for one day.
+import json { Json }
+import ./jobs { Job }
+import ./pairing { Obstacle }
+import ./power { Supply }
+
+pub type Credit = Int where it >= 0
+
+// A crew is known by its name. Its credit is in minutes.
+pub data Crew { key name: Text, color: Int = 0, credit: Credit = 0 }
+
+// How often the power can change hands.
+pub table Round | minutes: Int | label: Str {
+  half_hour     | 30           | "Every half hour"
+  hour          | 60           | "Every hour"
+  two_hours     | 120          | "Every two hours"
+}
+
+pub data Setup {
+  supply: Supply,
+  crews: List<Crew> = [],
+  jobs: List<Job> = [],
+  round: Round = :hour,
+}
+
+Setup is Json
+
+pub fn Setup.job(self, id: Int) -> read Job? { @jobs.first_where(job => job.id == id) }
+
+pub fn Setup.crew(self, name: Str) -> read Crew? { @crews.first_where(crew => crew.name == name) }
+
+pub fn Setup.jobs_of(self, crew: Str) -> List<Job> { @jobs.filter(job => job.crew == crew) }
+
+// Why a job couldn't run even if it had the generator to itself, and every outlet worked.
+pub fn Setup.why_impossible(self, job: Job) -> Obstacle? {
+  var mended = copy @supply
+  for edit outlet in mended.outlets { outlet.is_dead = false }
+
+  _ = pairing.pair(mended, job.machines, job.window, []) catch obstacle { return obstacle }
+  none
+}

@@ -1,0 +1,44 @@
+// How fairness is measured, and how waiting becomes credit.
+import ./jobs { Turn, minutes_given }
+import ./setup { Credit, Crew, Setup }
+
+// One crew's day, in minutes. Machines that run together count once.
+pub data Share { asked: Int, given: Int, credit: Credit } where 0 <= given <= asked
+
+// A job that could never run isn't counted as asked for, or anyone could earn credit by entering
+// one.
+pub fn share_of(crew: Crew, setup: Setup, turns: [Turn]) -> Share {
+  var asked = 0, given = 0
+  for job in setup.jobs_of(crew.name) {
+    minutes = minutes_given(turns, job.id)
+    given += minutes
+    asked += if setup.why_impossible(job) is none { max(job.minutes, minutes) } else { minutes }
+  }
+
+  Share { asked, given, credit: crew.credit }
+}
+
+pub fn Share.missed(self) -> Credit { @asked - @given }
+
+pub fn Share.percent(self) -> Int {
+  // A crew that goes short is never shown as having had everything.
+  claim 0 <= result <= 100 and (result == 100) == (@given == @asked)
+
+  if @asked == 0 { 100 } else { 100 * @given / @asked }
+}
+
+// This is what the planner evens out. Credit counts as extra time asked for, so a crew that waited
+// yesterday seems further behind today, and yet can't shut the others out.
+pub fn Share.standing(self) -> F64 {
+  if @asked == 0 { 1.0 } else { F64(@given) / (F64(@asked) + F64(@credit)) }
+}
+
+// Credit is spent by a day in the queue, so a crew that asks for nothing keeps what it has.
+pub fn Share.credit_for_tomorrow(self) -> Credit {
+  claim result == if @asked > 0 { @asked - @given } else { @credit }
+
+  // No minute that a crew went without is forgotten.
+  claim @given + result >= @asked
+
+  if @asked == 0 { @credit } else { @missed() }
+}

@@ -65,6 +65,13 @@ pub fn minutes_given(turns: [Turn], job: Int, before: Minute = times.midnight) -
   turns.sum(turn => if turn.job == job { turn.span.minutes_before(before) } else { 0 })
 }
 
+// Where a job's machines were last plugged in, as of a time.
+pub fn latest_outlets(turns: [Turn], job: Int, minute: Minute) -> List<Text> {
+  so_far = turns.filter(turn => turn.job == job and turn.span.from <= minute)
+  latest = so_far.max_by(turn => turn.span.from) else return []
+  latest.plugs.map(plug => plug.outlet)
+}
+
 // The same turns in order of time, with those that carry straight on at the same outlets made one.
 pub fn joined(turns: [Turn]) -> List<Turn> {
   var whole = List<Turn>()

@@ -27,7 +27,10 @@ Setup is Json
 
 pub fn Setup.job(self, id: Int) -> read Job? { @jobs.first_where(job => job.id == id) }
 
-pub fn Setup.crew(self, name: Str) -> read Crew? { @crews.first_where(crew => crew.name == name) }
+// A crew that isn't listed yet has no credit.
+pub fn Setup.crew(self, name: Str) -> Crew {
+  @crews.first_where(crew => crew.name == name) else Crew { name }
+}
 
 pub fn Setup.jobs_of(self, crew: Str) -> List<Job> { @jobs.filter(job => job.crew == crew) }
 

@@ -1,0 +1,98 @@
+import ./fixtures { board, extractor, heater, hours, job_of, pump, saw, supply_of, turn_of }
+import ./jobs { Job, minutes_given }
+import ./setup { Crew }
+
+const one_outlet = supply_of([:l1])
+
+fn minutes_each(setup: Setup, kept: [Turn] = [], now: Minute = 0) -> List<Int> {
+  turns = kept.list() + propose(setup, kept, now)
+  setup.jobs.map(job => minutes_given(turns, job.id))
+}
+
+fn sawing(id: Int, crew: Str, hours_needed: Int, from: Int = 7, until: Int = 13) -> Job {
+  job_of(id, crew, [saw], hours_needed * 60, hours(from, until))
+}
+
+test "with power to spare, everyone starts at once, on a phase each, and stays put" {
+  setup = Setup { supply: board, jobs: [sawing(1, "A", 3), sawing(2, "B", 2), sawing(3, "C", 4)] }
+  turns = propose(setup, [], 0).sorted_by(turn => turn.job)
+  expect turns.map(turn => turn.span) == [hours(7, 10), hours(7, 9), hours(7, 11)]
+  expect Set.of(turns.map(turn => turn.plugs[0].wiring)).size == 3
+}
+
+test "it's the share of each request that's evened out, and not the hours" {
+  setup = Setup { supply: one_outlet, jobs: [sawing(1, "A", 6), sawing(2, "B", 3)] }
+  expect minutes_each(setup) == [240, 120]
+}
+
+test "a crew gains nothing by splitting its request into several jobs" {
+  setup = Setup {
+    supply: one_outlet,
+    jobs: [sawing(1, "A", 6), sawing(2, "B", 3), sawing(3, "B", 3)],
+  }
+
+  expect minutes_each(setup)[0] == 180
+}
+
+test "credit wins a larger share and the first turn, but shuts nobody out" {
+  crews: List<Crew> = [Crew { name: "A" }, Crew { name: "B", credit: 360 }]
+  setup = Setup { supply: one_outlet, crews, jobs: [sawing(1, "A", 6), sawing(2, "B", 6)] }
+  expect minutes_each(setup) == [120, 240]
+  expect propose(setup, [], 0)[0].job == 2
+}
+
+test "a crew that leaves early goes before one that has all day" {
+  setup = Setup {
+    supply: one_outlet,
+    jobs: [sawing(1, "A", 4, until: 17), sawing(2, "B", 4, until: 11)],
+  }
+
+  expect minutes_each(setup) == [240, 240]
+}
+
+test "a heavy machine isn't starved by light ones" {
+  day = hours(7, 13)
+  wanted: List<Job> = [
+    job_of(1, "A", [heater], 360, day),
+    job_of(2, "B", [heater], 360, day),
+    job_of(3, "C", [pump], 360, day),
+  ]
+  expect minutes_each(Setup { supply: board, jobs: wanted }) == [180, 180, 180]
+}
+
+test "linked machines wait together when there's an outlet for only one" {
+  cutting = job_of(1, "A", [saw, extractor], 60, hours(7, 13))
+  expect minutes_each(Setup { supply: one_outlet, jobs: [cutting] }) == [0]
+}
+
+test "others use the power right up to a pin, which counts toward its crew's share" {
+  setup = Setup {
+    supply: one_outlet,
+    jobs: [sawing(1, "A", 2, until: 9), sawing(2, "B", 2, until: 9)],
+  }
+
+  pin = Turn {
+    ..turn_of(setup.jobs[0], times.Span { from: 450, until: 510 }, ["1"]),
+    is_pinned: true,
+  }
+
+  expect propose(setup, [pin], 0).map(turn => (turn.job, turn.span.label()))
+    == [(2, "07:00–07:30"), (2, "08:30–09:00")]
+}
+
+test "a turn that's under way runs to the end of its round" {
+  setup = Setup { supply: one_outlet, jobs: [sawing(1, "A", 6), sawing(2, "B", 3)] }
+  so_far = turn_of(setup.jobs[0], times.Span { from: 420, until: 550 }, ["1"])
+  expect propose(setup, [so_far], 550)[..2].map(turn => (turn.job, Int(turn.span.from)))
+    == [(1, 550), (2, 600)]
+}
+
+test "shorter rounds split an hour that two crews both want" {
+  setup = Setup {
+    supply: one_outlet,
+    jobs: [sawing(1, "A", 1, until: 8), sawing(2, "B", 1, until: 8)],
+  }
+
+  expect minutes_each(setup) == [60, 0]
+  expect minutes_each(Setup { ..setup, round: :half_hour }) == [30, 30]
+}

@@ -2,6 +2,7 @@
 import random
 import ./jobs { Job, Machines, Minutes, Plug, Turn }
 import ./power { Machine, Outlet, Power, Supply, Watts, Wiring }
+import ./setup { Round, Setup }
 import ./times { Span }
 
 pub fn hours(from: Int, until: Int) -> Span { Span { from: from * 60, until: until * 60 } }
@@ -74,4 +75,23 @@ pub fn random_machines(edit dice: random.Rng) -> Machines {
     draw: random_power(edit dice, 500, 5),
     is_three_phase: dice.below(8) == 0,
   })
+}
+
+pub fn random_span(edit dice: random.Rng) -> Span {
+  from = 420 + 15 * dice.below(16)
+  Span { from, until: from + 15 * (1 + dice.below(16)) }
+}
+
+pub fn random_job(edit dice: random.Rng, id: Int) -> Job {
+  window = random_span(edit dice)
+  minutes = 15 * (1 + dice.below(window.length() / 15))
+  job_of(id, "Crew {dice.below(4)}", random_machines(edit dice), minutes, window)
+}
+
+pub fn random_setup(edit dice: random.Rng) -> Setup {
+  Setup {
+    supply: random_supply(edit dice),
+    jobs: List.filled_by(1 + dice.below(7), id => random_job(edit dice, id)),
+    round: Round.all[dice.below(3)],
+  }
 }

@@ -1,0 +1,113 @@
+// One day's plan. Only this file can make or change one, so no other code can break its claims.
+import json { Json }
+import ./jobs { Job, Plug, Turn }
+import ./pairing { Obstacle }
+import ./planner
+import ./safety { Fault }
+import ./setup { Setup }
+import ./times { Minute, Span }
+
+pub type Plan {
+  pub readonly setup: Setup,
+  pub readonly now: Minute,
+  pub readonly turns: List<Turn>,
+}
+  claim safety.is_safe(@setup.supply, @setup.jobs, @turns, @now)
+  claim every method { keeps_the_past(old self, self) }
+
+// The clock never goes back, and every minute that has passed has the same machines in the same
+// outlets.
+spec fn keeps_the_past(before: Plan, after: Plan) -> Bool {
+  before.now <= after.now and every minute in 0..before.now {
+    plugged_in(after.turns, minute) == plugged_in(before.turns, minute)
+  }
+}
+
+spec fn plugged_in(turns: [Turn], minute: Int) -> [(Int, List<Plug>)] {
+  turns.flat_map(turn => if turn.span.from <= minute < turn.span.until {
+    [(turn.job, turn.plugs)]
+  } else {
+    []
+  })
+}
+
+pub spec fn keeps_the_pins(before: [Turn], after: [Turn]) -> Bool {
+  every turn in before {
+    if turn.is_pinned { after.has(turn) }
+  }
+}
+
+pub fn Plan.new(setup: Setup, now: Minute) -> Plan {
+  claim result.setup == setup and result.now == now
+
+  Plan { setup, now, turns: completed(setup, [], now) }
+}
+
+pub fn Plan.advance(edit self, to: Minute) {
+  claim identical(self, Plan { ..old self, now: max(old @now, to) })
+
+  @now = max(@now, to)
+}
+
+// Plans the rest of the day afresh. It fails only if the new setup would make a pinned turn unsafe.
+pub fn Plan.replan(edit self, setup: Setup) fails Fault {
+  claim keeps_the_pins(old @turns, @turns)
+  claim if fails { identical(self, old self) } else { @setup == setup }
+  claim if fails {
+    any turn in old @turns { turn.is_pinned and @now < turn.span.until }
+  }
+
+  kept = settled(@turns, @now)
+  if safety.first_fault(setup.supply, setup.jobs, kept, @now) is some(fault) { fail fault }
+  self = Plan { setup, now: @now, turns: completed(setup, kept, @now) }
+}
+
+// What a replan has to leave alone: the pinned turns, and whatever has already run of the others.
+fn settled(turns: [Turn], now: Minute) -> List<Turn> {
+  claim every minute in 0..now { plugged_in(result, minute) == plugged_in(turns, minute) }
+  claim keeps_the_pins(turns, result)
+  claim every turn in result {
+    turn.span.until <= now or (turn.is_pinned and turns.has(turn))
+  }
+
+  var kept = List<Turn>()
+  for turn in turns {
+    if turn.is_pinned or turn.span.until <= now {
+      kept.push(turn)
+    } else if turn.span.from < now {
+      kept.push(Turn { ..turn, span: Span { from: turn.span.from, until: now } })
+    }
+  }
+
+  kept
+}
+
+// Adds the planner's turns. A bug there stops the change, and never reaches a crew.
+fn completed(setup: Setup, kept: [Turn], now: Minute) -> List<Turn> {
+  claim safety.is_safe(setup.supply, setup.jobs, result, now)
+  claim every minute in 0..now { plugged_in(result, minute) == plugged_in(kept, minute) }
+  claim every turn in kept { result.has(turn) }
+
+  proposed = planner.propose(setup, kept, now)
+  if proposed.any(turn => turn.span.from < now) { panic("the planner changed the past") }
+  turns = kept.list() + proposed
+  if safety.first_fault(setup.supply, setup.jobs, turns, now) is not none {
+    panic("the planner proposed an unsafe turn")
+  }
+
+  turns
+}
+
+pub data SavedPlan { setup: Setup, now: Minute, turns: List<Turn> }
+pub Plan is Json
+
+// A plan that's read from storage is checked like any other.
+pub Plan is StandIn {
+  fn stand_in(self) -> SavedPlan { SavedPlan { setup: @setup, now: @now, turns: @turns } }
+
+  fn from_stand_in(take saved: SavedPlan) -> Plan? {
+    SavedPlan { setup, now, turns } = take saved
+    if safety.first_fault(setup.supply, setup.jobs, turns, now) is not none { return none }
+    Plan { setup, now, turns }
+  }
+}

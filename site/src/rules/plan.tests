@@ -1,0 +1,52 @@
+import random
+import ./fixtures { board, hours, job_of, saw }
+
+const sawing = job_of(1, "Carpenters", [saw], 240, hours(7, 17))
+const quiet_day = Setup { supply: board, jobs: [sawing] }
+
+fn outline(plan: Plan) -> List<Text> {
+  jobs.joined(plan.turns).map(turn => "{turn.span.label()} at {turn.plugs[0].outlet}")
+}
+
+test "when an outlet dies, its machine moves that minute, and the morning stays as it was" {
+  var plan = Plan(quiet_day, 420), broken = copy quiet_day
+  plan.advance(550)
+  broken.supply.outlets[0].is_dead = true
+  plan.replan(broken)
+  expect outline(plan) == ["07:00–09:10 at 1", "09:10–11:00 at 2"]
+}
+
+test "the clock doesn't go back" {
+  var plan = Plan(quiet_day, 600)
+  plan.advance(500)
+  expect plan.now == 600 and outline(plan) == ["10:00–14:00 at 1"]
+}
+
+test "a saved plan reads back, unless it has been made unsafe" {
+  plan = Plan(quiet_day, 420)
+  text = json.encode(plan)
+  expect json.try_decode<Plan>(text) == plan
+  expect json.try_decode<Plan>(text.replace(`"running":8000`, `"running":1000`)) is none
+}
+
+test "a job runs only in its window, for no longer than it asked, and waits only if it can't fit" (
+  seed: u16,
+) {
+  var dice = random.new(seed)
+  plan = Plan(fixtures.random_setup(edit dice), 0)
+  for job in plan.setup.jobs {
+    own = plan.turns.filter(turn => turn.job == job.id)
+    expect own.all(turn => job.window.contains(turn.span))
+    expect own.sum(turn => turn.span.length()) <= job.minutes
+    for from in job.window.from..job.window.until by 15 {
+      if own.any(turn => turn.span.covers(from)) { continue }
+      if jobs.minutes_given(own, job.id, before: from) == job.minutes { break }
+      expect pairing.pair(
+        plan.setup.supply,
+        job.machines,
+        Span { from, until: from + 15 },
+        plan.turns,
+      ) fails _
+    }
+  }
+}

@@ -62,6 +62,76 @@ pub fn Plan.replan(edit self, setup: Setup) fails Fault {
   self = Plan { setup, now: @now, turns: completed(setup, kept, @now) }
 }
 
+pub type PinRefusal =
+  | no_such_job
+  | in_the_past
+  | outside_window(Span)
+  | already_pinned(Span)
+  | longer_than_needed(minutes_left: Int)
+  | blocked(Obstacle)
+
+// Fixes a job's turn at a time, and plans everyone else around it.
+pub fn Plan.pin(edit self, job: Int, span: Span) fails PinRefusal {
+  claim keeps_the_pins(old @turns, @turns) and @setup == old @setup
+  claim if fails { identical(self, old self) }
+  claim if succeeds {
+    any turn in @turns { turn.is_pinned and turn.job == job and turn.span == span }
+  }
+
+  if span.from < @now { fail PinRefusal.in_the_past }
+  pinned = Turn { job, span, plugs: @plugs_for_pin(job, span), is_pinned: true }
+  kept = settled(@turns, @now) + [pinned]
+  prove kept.has(kept[kept.size - 1])
+  @turns = completed(@setup, kept, @now)
+}
+
+// Ordinary turns make way for a pin, so only the limits and the other pins can block one.
+fn Plan.plugs_for_pin(self, id: Int, span: Span) -> List<Plug> fails PinRefusal {
+  job = @setup.job(id) else fail PinRefusal.no_such_job
+  if not job.window.contains(span) { fail PinRefusal.outside_window(job.window) }
+
+  kept = settled(@turns, @now)
+  if kept.first_where(turn => turn.job == id and turn.span.overlaps(span)) is some(other) {
+    fail PinRefusal.already_pinned(other.span)
+  }
+
+  minutes_left = max(0, job.minutes - jobs.minutes_given(kept, id))
+  if span.length() > minutes_left { fail PinRefusal.longer_than_needed(minutes_left) }
+
+  usual = jobs.latest_outlets(@turns, id, span.from)
+  pairing.pair(@setup.supply, job.machines, span, kept, usual) catch obstacle {
+    fail PinRefusal.blocked(obstacle)
+  }
+}
+
+// Hands what's left of one pinned turn back to be shared.
+pub fn Plan.unpin(edit self, pin: Turn) {
+  claim every turn in old @turns {
+    if turn.is_pinned and turn != pin { @turns.has(turn) }
+  }
+
+  claim @setup == old @setup
+
+  @turns = completed(@setup, settled(without_pin(@turns, pin), @now), @now)
+}
+
+fn without_pin(turns: [Turn], pin: Turn) -> List<Turn> {
+  claim every minute: Int { plugged_in(result, minute) == plugged_in(turns, minute) }
+  claim every turn in turns { turn == pin or result.has(turn) }
+
+  var loosened = List<Turn>()
+  for turn in turns {
+    loosened.push(Turn { ..turn, is_pinned: turn.is_pinned and turn != pin })
+  }
+
+  loosened
+}
+
+// The pins that haven't ended yet, in order of time.
+pub fn Plan.pins(self) -> List<Turn> {
+  @turns.filter(turn => turn.is_pinned and @now < turn.span.until).sorted_by(turn => turn.span.from)
+}
+
 // What a replan has to leave alone: the pinned turns, and whatever has already run of the others.
 fn settled(turns: [Turn], now: Minute) -> List<Turn> {
   claim every minute in 0..now { plugged_in(result, minute) == plugged_in(turns, minute) }

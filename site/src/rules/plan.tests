@@ -1,5 +1,6 @@
 import random
-import ./fixtures { board, hours, job_of, saw }
+import ./fixtures { board, hours, job_of, pump, saw, watts }
+import ./power
 
 const sawing = job_of(1, "Carpenters", [saw], 240, hours(7, 17))
 const quiet_day = Setup { supply: board, jobs: [sawing] }
@@ -49,4 +50,43 @@ test "a job runs only in its window, for no longer than it asked, and waits only
       ) fails _
     }
   }
+}
+
+const pouring = job_of(2, "Concreters", [pump], 180, hours(8, 16))
+const pour_day = Setup { supply: board, jobs: [sawing, pouring] }
+
+fn with_pour_pinned() -> Plan {
+  var plan = Plan(pour_day, 450)
+  plan.pin(2, hours(9, 11))
+  plan
+}
+
+test "other turns make way for a pin" {
+  plan = with_pour_pinned()
+  expect plan.turns.filter(turn => turn.span.overlaps(hours(9, 11))) == plan.pins()
+  expect plan.pins().map(turn => (turn.job, turn.span)) == [(2, hours(9, 11))]
+}
+
+test "an impossible pin is refused with its reason" {
+  var plan = with_pour_pinned()
+  expect plan.pin(7, hours(12, 13)) fails PinRefusal.no_such_job
+  expect plan.pin(1, hours(7, 8)) fails PinRefusal.in_the_past
+  expect plan.pin(2, hours(16, 17)) fails PinRefusal.outside_window(_)
+  expect plan.pin(2, hours(10, 11)) fails PinRefusal.already_pinned(_)
+  expect plan.pin(2, hours(12, 14)) fails PinRefusal.longer_than_needed(60)
+  expect plan.pin(1, hours(10, 12)) fails PinRefusal.blocked(:overload(safety.Overload {
+    circuit: :generator,
+    stage: :starting,
+    load: 13_000,
+    limit: 12_000,
+  }))
+}
+
+test "a lower limit is refused while a pin would break it" {
+  var plan = with_pour_pinned()
+  weaker = Setup { ..pour_day, supply: power.Supply { ..board, generator: watts(5000, 12_000) } }
+  expect plan.replan(weaker) fails Fault.overloaded(540, _)
+  plan.unpin(plan.pins()[0])
+  plan.replan(weaker)
+  expect plan.turns.all(turn => turn.job == 1)
 }

@@ -105,6 +105,7 @@ fn Draft.longest_turn(self, request: Request, from: Minute) -> Turn? {
 }
 
 fn turn_for(supply: Supply, job: Job, span: Span, others: [Turn]) -> Turn? {
+  if others.any(turn => turn.job == job.id and turn.span.overlaps(span)) { return none }
   usual = jobs.latest_outlets(others, job.id, span.from)
   plugs = pairing.pair(supply, job.machines, span, others, usual) catch _ { return none }
   Turn { job: job.id, span, plugs }

@@ -96,3 +96,13 @@ test "shorter rounds split an hour that two crews both want" {
   expect minutes_each(setup) == [60, 0]
   expect minutes_each(Setup { ..setup, round: :half_hour }) == [30, 30]
 }
+
+test "a job's turn stops where its own pin begins" {
+  setup = Setup { supply: board, jobs: [sawing(1, "A", 2)] }
+  pin = Turn {
+    ..turn_of(setup.jobs[0], times.Span { from: 450, until: 510 }, ["1"]),
+    is_pinned: true,
+  }
+
+  expect propose(setup, [pin], 0).map(turn => turn.span.label()) == ["07:00–07:30", "08:30–09:00"]
+}

@@ -1,0 +1,106 @@
+// The changes that the foreman makes to a day's setup, and what they mean for his pins.
+import unicode
+import ./jobs { Job, Minutes, Turn, minutes_given }
+import ./plan { Plan }
+import ./power { Supply }
+import ./safety { Fault }
+import ./setup { Crew, Round, Setup }
+
+pub const crew_colors = 8
+
+pub type Edit =
+  | save_job(Job)
+  | drop_job(Int)
+  | set_dead(outlet: Text, is_dead: Bool)
+  | set_supply(Supply, Round)
+
+// Replanning never moves a pin. So the pins in `agreed`, which the foreman has let go of, are taken
+// out first, and then put back at their own times if there's still a way.
+pub fn apply(plan: Plan, change: Edit, agreed: [Turn] = []) -> Plan fails Fault {
+  claim if succeeds {
+    every turn in plan.turns {
+      if turn.is_pinned and not agreed.has(turn) { result.turns.has(turn) }
+    }
+  }
+
+  var next = copy plan
+  for pin in agreed { next.unpin(pin) }
+
+  next.replan(edited(plan, change))
+  for pin in agreed {
+    next.pin(pin.job, pin.span.rest(next.now) else continue) catch _ { continue }
+  }
+
+  next
+}
+
+// The pins that couldn't stay as they are. Where two overload something together, the earlier
+// stays.
+pub fn pins_in_the_way(plan: Plan, change: Edit) -> List<Turn> {
+  next = edited(plan, change)
+  var staying = List<Turn>(), in_the_way = List<Turn>()
+  for pin in plan.pins() {
+    together = copy staying + [pin]
+    is_safe = safety.first_fault(next.supply, next.jobs, together, plan.now) is none
+    if is_safe and is_still_wanted(plan, next, pin, together) {
+      staying.push(pin)
+    } else {
+      in_the_way.push(pin)
+    }
+  }
+
+  in_the_way
+}
+
+fn is_still_wanted(plan: Plan, next: Setup, pin: Turn, pins: [Turn]) -> Bool {
+  job = next.job(pin.job) else return false
+  rest = pin.span.rest(plan.now) else return true
+  pinned_ahead = minutes_given(pins, job.id) - minutes_given(pins, job.id, before: plan.now)
+  job.window.contains(rest)
+    and minutes_given(plan.turns, job.id, before: plan.now) + pinned_ahead <= job.minutes
+}
+
+fn edited(plan: Plan, change: Edit) -> Setup {
+  var next = copy plan.setup
+  match change {
+    :save_job(job) => save_job(edit next, job)
+    :drop_job(id) => drop_job(edit next, id, minutes_given(plan.turns, id, before: plan.now))
+    :set_dead(label, is_dead) => for edit outlet in next.supply.outlets {
+      if outlet.label == label { outlet.is_dead = is_dead }
+    }
+    :set_supply(supply, round) => (next.supply, next.round) = (supply, round)
+  }
+
+  next
+}
+
+// "tilers" are the same crew as "Tilers", and so share its place in the queue and its credit.
+pub fn save_job(edit day: Setup, job: Job) {
+  crew =
+    day.crews.first_where(crew => unicode.name_key(crew.name) == unicode.name_key(job.crew))?.name
+  if crew is none {
+    day.crews.push(Crew { name: job.crew, color: least_used_color(day.crews) })
+  }
+
+  saved = Job { ..job, crew: crew else job.crew }
+  if day.jobs.find_where(other => other.id == job.id) is some(at) {
+    day.jobs[at] = saved
+  } else {
+    day.jobs.push(saved)
+  }
+}
+
+fn least_used_color(crews: [Crew]) -> Int {
+  uses = List.filled_by(crew_colors, color => crews.count(crew => crew.color == color))
+  uses.find_min_by(count => count) else 0
+}
+
+// A job that has had power stays on the plan as finished, so that its hours still count.
+fn drop_job(edit day: Setup, id: Int, minutes_run: Int) {
+  at = day.jobs.find_where(job => job.id == id) else return
+  if Minutes.of(minutes_run) is some(minutes) {
+    day.jobs[at].minutes = minutes
+  } else {
+    _ = day.jobs.remove(at)
+  }
+}

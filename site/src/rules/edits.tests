@@ -1,0 +1,120 @@
+import random
+import ./fixtures { board, heater, hours, job_of, pump, saw, watts }
+import ./jobs { Plug }
+import ./power { Power, Wiring }
+
+const sawing = job_of(1, "Carpenters", [saw], 240, hours(7, 17))
+const pouring = job_of(2, "Concreters", [pump], 120, hours(7, 17))
+const drying = job_of(3, "Plasterers", [heater], 120, hours(7, 17))
+
+fn pinned_day() -> Plan {
+  var plan = Plan(Setup { supply: board }, 420)
+  for job in [sawing, pouring, drying] { plan = apply(plan, :save_job(job)) }
+
+  plan.pin(1, hours(8, 10))
+  plan.pin(3, hours(9, 10))
+  plan.pin(2, hours(12, 14))
+  plan
+}
+
+fn jobs_in_the_way(change: Edit) -> List<Int> {
+  pins_in_the_way(pinned_day(), change).map(pin => pin.job)
+}
+
+test "a new crew gets its own color, and a known one is found however it's typed" {
+  plan = apply(pinned_day(), :save_job(Job { ..sawing, id: 4, crew: "CARPENTERS" }))
+  expect plan.setup.crews.map(crew => crew.color) == [0, 1, 2]
+  expect plan.setup.jobs_of("Carpenters").size == 2
+}
+
+test "a dropped job goes, unless it has had power" {
+  var plan = Plan(Setup { supply: board, jobs: [sawing] }, 420)
+  expect apply(plan, :drop_job(1)).setup.jobs.is_empty()
+  plan.advance(480)
+  finished = apply(plan, :drop_job(1))
+  expect finished.setup.jobs[0].minutes == 60
+  expect finished.turns.map(turn => turn.span) == [hours(7, 8)]
+}
+
+test "a pin on a dead outlet keeps its time at another, but only with the foreman's say" {
+  plan = pinned_day()
+  pin = plan.pins()[0]
+  change = Edit.set_dead(pin.plugs[0].outlet, true)
+  expect pins_in_the_way(plan, change) == [pin]
+  expect apply(plan, change) fails Fault.unsound(_)
+  moved = apply(plan, change, agreed: [pin]).pins()[0]
+  expect moved.span == pin.span and moved.plugs != pin.plugs
+}
+
+test "a pin with nowhere else to go is released" {
+  plan = pinned_day()
+  change = Edit.set_dead("7", true)
+  expect apply(plan, change, agreed: pins_in_the_way(plan, change)).pins().map(pin => pin.job)
+    == [1, 3]
+}
+
+test "only the pins that no longer fit are in the way" {
+  expect jobs_in_the_way(:set_supply(board, :half_hour)) == []
+  expect jobs_in_the_way(:set_supply(Supply { ..board, generator: watts(4000, 9000) }, :hour))
+    == [3, 2]
+  expect jobs_in_the_way(:drop_job(1)) == [1]
+  expect jobs_in_the_way(:save_job(Job { ..pouring, minutes: 105 })) == [2]
+  expect jobs_in_the_way(:save_job(Job { ..pouring, window: hours(7, 13) })) == [2]
+}
+
+fn plugs_at(plan: Plan, minute: Int) -> List<Plug> {
+  plan.turns.filter(turn => turn.span.from <= minute < turn.span.until).flat_map(turn => turn.plugs)
+}
+
+// Counts in thirds of a watt, so as to share no arithmetic with the safety check.
+fn phase_holds(plugs: [Plug], phase: Wiring, limit: Power) -> Bool {
+  var running = 0, starting = 0
+  for plug in plugs {
+    thirds = if plug.wiring == phase { 3 } else if plug.wiring == :three_phase { 1 } else { 0 }
+    running += thirds * plug.machine.draw.running
+    starting += thirds * plug.machine.draw.starting
+  }
+
+  running <= 3 * limit.running and starting <= 3 * limit.starting
+}
+
+fn random_edit(edit dice: random.Rng) -> Edit {
+  match dice.below(4) {
+    0 => :save_job(fixtures.random_job(edit dice, dice.below(9)))
+    1 => :drop_job(dice.below(9))
+    2 => :set_dead("{1 + dice.below(5)}", dice.below(3) > 0)
+    else => :set_supply(fixtures.random_supply(edit dice), :hour)
+  }
+}
+
+test "through a hectic day, edits always go through, and nothing is overloaded or rewritten" (
+  seed: u16,
+) {
+  var dice = random.new(seed)
+  var plan = Plan(fixtures.random_setup(edit dice), 400)
+  for _ in 0..5 {
+    plan.advance(plan.now + dice.below(50))
+    before = copy plan
+    for _ in 0..6 {
+      plan.pin(dice.below(7), fixtures.random_span(edit dice)) catch _ { continue }
+    }
+
+    change = random_edit(edit dice)
+    plan = apply(plan, change, agreed: pins_in_the_way(plan, change))
+    for minute in 400..plan.now by 7 { expect plugs_at(plan, minute) == plugs_at(before, minute) }
+
+    supply = plan.setup.supply
+    for minute in plan.now..900 by 15 {
+      plugs = plugs_at(plan, minute)
+      expect plugs.sum(plug => Int(plug.machine.draw.running)) <= supply.generator.running
+      expect phase_holds(plugs, :l1, supply.l1)
+        and phase_holds(plugs, :l2, supply.l2)
+        and phase_holds(plugs, :l3, supply.l3)
+    }
+
+    expect plan.setup.jobs.all(
+      job => minutes_given(plan.turns, job.id)
+        <= max(job.minutes, minutes_given(plan.turns, job.id, before: plan.now))
+    )
+  }
+}

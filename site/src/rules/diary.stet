@@ -1,0 +1,60 @@
+// A site's run of days, with each day's waiting carried into the next as credit.
+import json { Json }
+import time { Date }
+import ./edits
+import ./jobs { Job }
+import ./plan { Plan }
+import ./setup { Crew, Setup }
+import ./shares { Share, share_of }
+import ./times { Span }
+
+// A week is kept, counting today.
+const earlier_days_kept = 6
+const usual_hours = Span { from: 7 * times.hour, until: 16 * times.hour }
+
+pub data Day { key date: Date, plan: Plan }
+
+pub data Diary { today: Day, earlier: List<Day> = [] }
+Diary is Json
+
+pub fn Diary.days(self) -> List<Day> { @earlier + [@today] }
+
+// The turns that are still to come today are taken to run as planned.
+pub fn Diary.start_day(edit self, date: Date, jobs: [Job]) {
+  var tomorrow = Setup { ..@today.plan.setup, crews: crews_for_tomorrow(@today.plan), jobs: [] }
+  for job in jobs { edits.save_job(edit tomorrow, job) }
+
+  var finished = replace(edit @today, Day { date, plan: Plan(tomorrow, 0) })
+  finished.plan.advance(times.midnight)
+  @earlier = (@earlier + [finished]).last_items(earlier_days_kept).list()
+}
+
+pub fn share_in(plan: Plan, crew: Crew) -> Share { share_of(crew, plan.setup, plan.turns) }
+
+// The crews that have work today, or have credit to come back to.
+pub fn crews_in(plan: Plan) -> List<Crew> {
+  plan.setup.crews.filter(
+    crew => crew.credit > 0 or plan.setup.jobs.any(job => job.crew == crew.name)
+  )
+}
+
+pub fn crews_for_tomorrow(plan: Plan) -> List<Crew> {
+  crews_in(plan).map(crew => Crew { ..crew, credit: share_in(plan, crew).credit_for_tomorrow() })
+}
+
+// A job that was finished early, or whose hours were moved, may need tidying before it's used
+// again.
+pub fn repeated(job: Job) -> Job {
+  Job { ..job, minutes: min(times.round_up_to_quarter(job.minutes), job.window.length()) }
+}
+
+// The whole hours that take in a usual working day, and any work outside it.
+pub fn working_hours(plan: Plan) -> Span {
+  var from: Int = usual_hours.from, until: Int = usual_hours.until
+  for span in plan.setup.jobs.map(job => job.window) + plan.turns.map(turn => turn.span) {
+    from = min(from, span.from / times.hour * times.hour)
+    until = max(until, span.until.ceil_div(times.hour) * times.hour)
+  }
+
+  Span { from, until }
+}

@@ -1,3 +1,4 @@
+import random
 import ./fixtures { board, extractor, heater, hours, job_of, pump, saw, supply_of, turn_of }
 import ./jobs { Job, minutes_given }
 import ./setup { Crew }
@@ -105,4 +106,39 @@ test "a job's turn stops where its own pin begins" {
   }
 
   expect propose(setup, [pin], 0).map(turn => turn.span.label()) == ["07:00–07:30", "08:30–09:00"]
+}
+
+fn worst_percent(wanted: [Job], given: [Int]) -> Int {
+  List.filled_by(wanted.size, at => 100 * given[at] / wanted[at].minutes).min() else 100
+}
+
+// Tries every way of handing out one outlet, an hour at a time.
+fn best_worst_percent(wanted: [Job], edit given: List<Int>, from: Int) -> Int {
+  var best = worst_percent(wanted, given)
+  if from == 13 * 60 { return best }
+  takers = wanted.filter(job => job.window.covers(from) and given[job.id] < job.minutes)
+  if takers.is_empty() { return best_worst_percent(wanted, edit given, from + 60) }
+  for job in takers {
+    given[job.id] += 60
+    best = max(best, best_worst_percent(wanted, edit given, from + 60))
+    given[job.id] -= 60
+  }
+
+  best
+}
+
+test "on 500 small sites, no other plan does better for the crew that does worst" {
+  var dice = random.new(1)
+  for _ in 0..500 {
+    wanted = List.filled_by(3, id => {
+      from = 7 + dice.below(4)
+      length = 1 + dice.below(13 - from)
+      sawing(id, "Crew {id}", 1 + dice.below(length), from: from, until: from + length)
+    })
+
+    var nothing_yet = List.filled(3, 0)
+    best = best_worst_percent(wanted, edit nothing_yet, 420)
+    given = minutes_each(Setup { supply: one_outlet, jobs: wanted })
+    expect worst_percent(wanted, given) == best
+  }
 }

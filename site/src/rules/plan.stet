@@ -127,6 +127,11 @@ fn without_pin(turns: [Turn], pin: Turn) -> List<Turn> {
   loosened
 }
 
+// A job's turns in order of time, as its crew would count them.
+pub fn Plan.turns_of(self, job: Int) -> List<Turn> {
+  jobs.joined(@turns.filter(turn => turn.job == job))
+}
+
 // The pins that haven't ended yet, in order of time.
 pub fn Plan.pins(self) -> List<Turn> {
   @turns.filter(turn => turn.is_pinned and @now < turn.span.until).sorted_by(turn => turn.span.from)

@@ -1,0 +1,57 @@
+// One crew's part of the timeline: its share, and a lane for each of its jobs.
+import icons { Icon }
+import ../rules/diary
+import ../rules/jobs { Job, Turn }
+import ../rules/plan { Plan }
+import ../rules/power { kw }
+import ../rules/setup { Crew }
+import ../rules/times { duration }
+import ./lanes { Lane, Scale }
+
+pub view CrewLanes(plan: Plan, crew: Crew, scale: Scale) {
+  live share = diary.share_in(plan, crew)
+
+  <div class="crew crew-{crew.color}">
+    <div class="heading">
+      <h3>{crew.name}</h3>
+      <p class="share">
+        if @share.asked > 0 {
+          <span class="gauge"><span style.width="{@share.percent()}%"></span></span>
+          <b>"{@share.percent()}%"</b>
+          <span class="hours">"{duration(@share.given)} of {duration(@share.asked)}"</span>
+        } else {
+          <span class="hours">"Not in the queue today"</span>
+        }
+        if crew.credit > 0 { <span class="credit">"{duration(crew.credit)} credit"</span> }
+      </p>
+    </div>
+    for job in plan.setup.jobs_of(crew.name) { <JobLane plan={plan} job={job} scale={scale}/> }
+  </div>
+}
+
+view JobLane(plan: Plan, job: Job, scale: Scale) {
+  <Lane scale={scale} data-job={job.name}>
+    view label() {
+      <div class="job"><b>{job.name}</b><small>{machines_and_draw(job)}</small></div>
+    }
+    for turn in plan.turns_of(job.id) key turn.span.from { <TurnBar turn={turn} scale={scale}/> }
+  </Lane>
+}
+
+fn machines_and_draw(job: Job) -> Text {
+  names = job.machines.map(machine => machine.name).join(" + ")
+  "{names} · {kw(job.machines.sum(machine => Int(machine.draw.running)))}"
+}
+
+view TurnBar(turn: Turn, scale: Scale) {
+  <div
+    class="turn"
+    class.pinned={turn.is_pinned}
+    style.left="{scale.left(turn.span.from)}%"
+    style.width="{scale.width(turn.span)}%"
+  >
+    if turn.is_pinned { <Icon name={icons.pin}/> }
+    for plug in turn.plugs key plug.outlet { <span class="outlet">{plug.outlet}</span> }
+    <span class="time">{turn.span.label()}</span>
+  </div>
+}

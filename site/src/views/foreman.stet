@@ -1,0 +1,30 @@
+// The foreman's screen, which has the whole of today.
+import ../rules/diary
+import ../rules/plan { Plan }
+import ../rules/times { clock, duration }
+import ../state
+import ./dates
+import ./timeline { Timeline }
+
+pub view ForemanScreen() {
+  <main class="screen">
+    <header>
+      <div>
+        <h1>"{dates.weekday(state.site.today.date)} {clock(state.plan.now)}"</h1>
+        <p class="summary">{summary(state.plan)}</p>
+      </div>
+    </header>
+    <Timeline plan={state.plan}/>
+  </main>
+}
+
+fn summary(plan: Plan) -> Text {
+  shares = plan.setup.crews.map(crew => diary.share_in(plan, crew))
+  (asked, given) = (shares.sum(share => share.asked), shares.sum(share => share.given))
+  if asked == 0 { return "There's nothing to share out yet." }
+  if given == asked {
+    return "There's power for all {duration(asked)} that the crews asked for."
+  }
+
+  "The plan covers {duration(given)} of the {duration(asked)} that the crews asked for."
+}

@@ -16,7 +16,7 @@
   --font-heading: var(--font-sans);
 }
 
-body { background: var(--ground); color: var(--ink); font-variant-numeric: tabular-nums }
+body, .light { background: var(--ground); color: var(--ink); font-variant-numeric: tabular-nums }
 h1, h2, h3 { font-weight: 800; margin: 0 }
 small, .muted { color: var(--soft-ink) }
 button { font-weight: 600 }

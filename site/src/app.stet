@@ -1,6 +1,7 @@
 // A planner that shares one generator among the trades on a building site.
 import icons { Icon }
 import site
+import widgets/tooltips
 import ./views/foreman { ForemanScreen }
 
 const config = site.Config { base: "./" }
@@ -11,5 +12,6 @@ view Page() {
       <span class="name"><Icon name={icons.zap}/>"Site Generator"</span>
     </header>
     <ForemanScreen/>
+    <tooltips.Tooltips/>
   </div>
 }

@@ -64,7 +64,7 @@ fn Draft.is_waiting(self, request: Request, minute: Minute) -> Bool {
 
 // The lowest rank goes first. A turn that a replan has cut in the middle of a round comes before
 // all else, so that nobody is unplugged early just because a newcomer is further behind.
-fn Draft.rank(self, request: Request, minute: Minute) -> (Bool, F64, Int, Bool, Int) {
+fn Draft.rank(self, request: Request, minute: Minute) -> (Bool, F64, Bool, Int, Int) {
   share = @shares.get(request.job.crew) else panic("every job's crew has a share")
   is_plugged_in = @is_plugged_in(request.job.id, minute)
   is_mid_turn = minute == @now and @was_cut_short(request.job.id)
@@ -72,8 +72,8 @@ fn Draft.rank(self, request: Request, minute: Minute) -> (Bool, F64, Int, Bool, 
   (
     not is_mid_turn,
     share.standing() - request.head_start,
-    -share.credit,
     not is_plugged_in,
+    -share.credit,
     time_to_spare,
   )
 }

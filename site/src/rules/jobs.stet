@@ -72,6 +72,20 @@ pub fn latest_outlets(turns: [Turn], job: Int, minute: Minute) -> List<Text> {
   latest.plugs.map(plug => plug.outlet)
 }
 
+// Cuts a span wherever a turn begins or ends.
+pub fn steady_spans(turns: [Turn], whole: Span) -> List<Span> {
+  edges = turns.map(turn => turn.span.from) + turns.map(turn => turn.span.until) + [whole.until]
+  var spans = List<Span>(), from = whole.from
+  for edge in edges.sorted() {
+    if from < edge <= whole.until {
+      spans.push(Span { from, until: edge })
+      from = edge
+    }
+  }
+
+  spans
+}
+
 // The same turns in order of time, with those that carry straight on at the same outlets made one.
 pub fn joined(turns: [Turn]) -> List<Turn> {
   var whole = List<Turn>()

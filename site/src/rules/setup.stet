@@ -1,6 +1,6 @@
 // Everything that the foreman has entered for one day.
 import json { Json }
-import ./jobs { Job }
+import ./jobs { Job, Turn }
 import ./pairing { Obstacle }
 import ./power { Supply }
 
@@ -31,6 +31,12 @@ pub fn Setup.job(self, id: Int) -> read Job? { @jobs.first_where(job => job.id =
 pub fn Setup.crew(self, name: Str) -> Crew {
   @crews.first_where(crew => crew.name == name) else Crew { name }
 }
+
+pub fn Setup.job_of(self, turn: Turn) -> read Job {
+  @job(turn.job) else panic("a job that has a turn is never removed")
+}
+
+pub fn Setup.crew_of(self, turn: Turn) -> Crew { @crew(@job_of(turn).crew) }
 
 pub fn Setup.jobs_of(self, crew: Str) -> List<Job> { @jobs.filter(job => job.crew == crew) }
 

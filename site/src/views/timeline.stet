@@ -1,15 +1,45 @@
 // The day from left to right.
+import widgets/tabs
 import ../rules/diary
 import ../rules/plan { Plan }
 import ./crew_lanes { CrewLanes }
 import ./lanes { Ruler, Scale }
+import ./load_lanes { LoadLanes }
+import ./outlet_lanes { OutletLane }
+
+type Grouping = crew | outlet
 
 pub view Timeline(plan: Plan) {
+  var grouping = Grouping.crew
   live scale = Scale { hours: diary.working_hours(plan), now: plan.now }
 
   <section class="sheet" aria-label="Turns">
-    <header><h2>"Turns"</h2></header>
-    <Ruler scale={@scale}/>
-    for crew in diary.crews_in(plan) { <CrewLanes plan={plan} crew={crew} scale={@scale}/> }
+    <header>
+      <h2>"Turns"</h2>
+      <p>"The numbers on a turn are its outlets."</p>
+      <tabs.Tabs
+        id="turns"
+        aria-label="Group the turns"
+        items={Grouping.all}
+        selected={@grouping}
+        on.select={@grouping = value}
+      >
+        view label(choice) { "By {choice.name}" }
+      </tabs.Tabs>
+    </header>
+    <tabs.Panel id="turns">
+      <div>
+        <Ruler scale={@scale}/>
+        match @grouping {
+          :crew => for crew in diary.crews_in(plan) {
+            <CrewLanes plan={plan} crew={crew} scale={@scale}/>
+          }
+          :outlet => for outlet in plan.setup.supply.outlets {
+            <OutletLane plan={plan} outlet={outlet} scale={@scale}/>
+          }
+        }
+        <LoadLanes plan={plan} scale={@scale}/>
+      </div>
+    </tabs.Panel>
   </section>
 }

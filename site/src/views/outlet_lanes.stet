@@ -1,0 +1,37 @@
+// The timeline as the board sees it: who has each outlet, and when.
+import ../rules/jobs
+import ../rules/plan { Plan }
+import ../rules/power { Outlet, kw }
+import ./lanes { Lane, Scale }
+
+pub view OutletLane(plan: Plan, outlet: Outlet, scale: Scale) {
+  <Lane scale={scale} data-outlet={outlet.label}>
+    view label() {
+      <div class="name">
+        <b>"Outlet {outlet.label}"</b>
+        <small>"{outlet.wiring.label} · {kw(outlet.limit.running)}"</small>
+      </div>
+    }
+    for turn in jobs.joined(plan.turns.filter(turn => turn.uses(outlet.label))) key turn.span.from {
+      plug = turn.plugs.first_where(plug => plug.outlet == outlet.label) else continue
+      crew = plan.setup.crew_of(turn)
+      <div
+        class="use crew-{crew.color}"
+        style.left="{scale.left(turn.span.from)}%"
+        style.width="{scale.width(turn.span)}%"
+        data-tip="{turn.span.label()} {crew.name}: {plug.machine.name}"
+      >
+        {plug.machine.name}
+      </div>
+    }
+    if outlet.is_dead and scale.hours.rest(plan.now) is some(rest) {
+      <div
+        class="use dead"
+        style.left="{scale.left(rest.from)}%"
+        style.width="{scale.width(rest)}%"
+      >
+        "Dead"
+      </div>
+    }
+  </Lane>
+}

@@ -1,0 +1,50 @@
+import test_tabs { css }
+import ./small_site { in_job, open_small_site, turn_times }
+
+with test_tabs
+
+test "each job shows its turns and outlets, and each crew its share" {
+  tab = open_small_site()
+  expect turn_times(tab, "Cut") == ["08:00–10:00"]
+  expect turn_times(tab, "Pour") == ["07:00–08:00", "10:00–11:00"]
+  expect tab.texts(in_job("Cut", ".outlet")) == ["1", "3"]
+  expect tab.texts(in_job("Cut", "small")) == ["Saw + Extractor · 3 kW"]
+  expect tab.texts(css(".share b")) == ["50%", "100%"]
+  expect tab.texts(css(".share .hours")) == ["2 h of 4 h", "2 h of 2 h"]
+  expect tab.texts(css(".share .credit")) == ["2 h credit"]
+  expect tab.is_visible("The plan covers 4 h of the 6 h that the crews asked for.")
+}
+
+test "by outlet, each machine is on the lane of its own outlet" {
+  tab = open_small_site()
+  tab.click("By outlet")
+  uses =
+    ["1", "2", "3", "7"].map(label => tab.texts(css("[data-outlet='{label}'] .use")).join(", "))
+  expect uses == ["Saw", "", "Extractor", "Pump, Pump"]
+}
+
+test "the load on each phase counts its own machines and a third of the pump" {
+  tab = open_small_site()
+  expect tab.texts(css("[data-circuit=generator] small"))
+    == ["Peak 6 kW of 8 kW", "Starting 9 kW of 12 kW"]
+  expect tab.texts(css("[data-circuit=l1] small")) == ["Peak 2 kW of 4 kW", "Starting 4 kW of 7 kW"]
+  expect tab.attribute(css("[data-circuit=l2] .step:nth-child(2)"), "data-tip")
+    == "08:00–10:00: 1 kW running, 2 kW starting"
+}
+
+fn is_near(a: F64, b: F64) -> Bool { (a - b).abs() < 1.0 }
+
+test "turns, elapsed time and loads are drawn to scale" {
+  tab = open_small_site(now: 510)
+  (track, turn) =
+    (tab.bounding_box(in_job("Cut", ".track")), tab.bounding_box(in_job("Cut", ".turn")))
+  hour = track.width / 9.0
+  expect is_near(turn.x, track.x + hour) and is_near(turn.width, 2.0 * hour)
+  expect is_near(tab.bounding_box(in_job("Cut", ".elapsed")).width, 1.5 * hour)
+
+  pump = tab.bounding_box(css("[data-circuit=generator] .step:first-child .running"))
+  surge = tab.bounding_box(css("[data-circuit=generator] .step:first-child .starting"))
+  limit = tab.bounding_box(css("[data-circuit=generator] .running-limit"))
+  expect is_near(surge.height, pump.height * 9.0 / 6.0)
+  expect is_near(pump.y - (limit.y + limit.height), pump.height * 2.0 / 6.0)
+}

@@ -32,6 +32,10 @@ Turn is Json
 
 pub fn Turn.uses(self, outlet: Str) -> Bool { @plugs.any(plug => plug.outlet == outlet) }
 
+pub fn Turn.plug_in(self, outlet: Str) -> read Plug? {
+  @plugs.first_where(plug => plug.outlet == outlet)
+}
+
 // A saw starts again at every cut, and everything starts at once after a trip. So the starting
 // load counts the surge of every machine that's plugged in, and not only of those that just began.
 pub spec fn total_load(turns: [Turn], minute: Int, circuit: Circuit, stage: Stage) -> Int {

@@ -127,6 +127,10 @@ fn without_pin(turns: [Turn], pin: Turn) -> List<Turn> {
   loosened
 }
 
+pub fn Plan.turns_at(self, minute: Minute) -> List<Turn> {
+  @turns.filter(turn => turn.span.covers(minute))
+}
+
 // A job's turns in order of time, as its crew would count them.
 pub fn Plan.turns_of(self, job: Int) -> List<Turn> {
   jobs.joined(@turns.filter(turn => turn.job == job))

@@ -3,17 +3,23 @@ import ../rules/diary
 import ../rules/plan { Plan }
 import ../rules/times { clock, duration }
 import ../state
+import ./board { Board }
 import ./dates
+import ./sample_clock { SampleClock }
 import ./timeline { Timeline }
 
 pub view ForemanScreen() {
   <main class="screen">
     <header>
       <div>
-        <h1>"{dates.weekday(state.site.today.date)} {clock(state.plan.now)}"</h1>
+        <div class="when">
+          <h1>"{dates.weekday(state.site.today.date)} {clock(state.plan.now)}"</h1>
+          <SampleClock/>
+        </div>
         <p class="summary">{summary(state.plan)}</p>
       </div>
     </header>
+    <Board plan={state.plan}/>
     <Timeline plan={state.plan}/>
   </main>
 }

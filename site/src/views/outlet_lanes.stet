@@ -13,7 +13,7 @@ pub view OutletLane(plan: Plan, outlet: Outlet, scale: Scale) {
       </div>
     }
     for turn in jobs.joined(plan.turns.filter(turn => turn.uses(outlet.label))) key turn.span.from {
-      plug = turn.plugs.first_where(plug => plug.outlet == outlet.label) else continue
+      plug = turn.plug_in(outlet.label) else continue
       crew = plan.setup.crew_of(turn)
       <div
         class="use crew-{crew.color}"

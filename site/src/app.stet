@@ -1,6 +1,8 @@
 // A planner that shares one generator among the trades on a building site.
 import icons { Icon }
 import site
+import widgets/dialog
+import widgets/toasts
 import widgets/tooltips
 import ./views/foreman { ForemanScreen }
 
@@ -12,6 +14,8 @@ view Page() {
       <span class="name"><Icon name={icons.zap}/>"Site Generator"</span>
     </header>
     <ForemanScreen/>
+    <dialog.ConfirmDialog/>
+    <toasts.ToastList/>
     <tooltips.Tooltips/>
   </div>
 }

@@ -2,7 +2,9 @@
 import json { Json }
 import storage
 import ./rules/diary { Diary }
+import ./rules/plan { Plan }
 import ./rules/sample
+import ./rules/undoing { Step }
 
 data Saved { sample: Diary }
 Saved is Json
@@ -19,5 +21,21 @@ pub fn wind_clock(minutes: Size) {
   @store.change(saved => {
     edit today = saved.sample.today.plan
     today.advance(min(today.now + minutes, diary.working_hours(today).until))
+  })
+}
+
+pub fn change_plan<E>(changed: pure fn(Plan) -> Plan fails E) -> Step fails E {
+  @store.change(saved => {
+    edit today = saved.sample.today.plan
+    after = changed(today)
+    Step { before: replace(edit today, copy after), after }
+  })
+}
+
+pub fn undo(step: Step) -> Bool {
+  @store.change(saved => {
+    edit today = saved.sample.today.plan
+    today = step.undone(today) else return false
+    true
   })
 }

@@ -1,4 +1,5 @@
 // The generator's panel as it should look at this minute.
+import ../changes
 import ../rules/jobs { load_at }
 import ../rules/plan { Plan }
 import ../rules/power { Circuit, Outlet, in_kilowatts, kw }
@@ -44,7 +45,23 @@ view Socket(plan: Plan, outlet: Outlet) {
         </b>
       }
     </div>
+    verdict = if outlet.is_dead { "fixed" } else { "dead" }
+    <button
+      class="small"
+      aria-label="Mark {verdict}: outlet {outlet.label}"
+      on.click={await toggle_dead(outlet)}
+    >
+      "Mark {verdict}"
+    </button>
   </li>
+}
+
+fn toggle_dead(outlet: Outlet) {
+  news = if outlet.is_dead { "is back in use" } else { "is dead" }
+  _ = await changes.make(
+    :set_dead(outlet.label, not outlet.is_dead),
+    "Outlet {outlet.label} {news}. The rest of the day is replanned.",
+  )
 }
 
 view SocketFace(outlet: Outlet, is_in_use: Bool) {

@@ -1,0 +1,51 @@
+// Makes the foreman's changes. It asks before one disturbs a pin, and offers to undo each.
+import widgets/dialog
+import widgets/toasts
+import ./rules/edits { Edit }
+import ./rules/jobs { Turn }
+import ./rules/plan { Plan }
+import ./rules/undoing { Step }
+import ./state
+
+// Returns whether the change was made.
+pub fn make(change: Edit, notice: Str) -> Bool {
+  {
+    agreed = edits.pins_in_the_way(state.plan, change)
+    if not agreed.is_empty() and not await may_disturb(agreed, change) { return false }
+    offer_undo(notice, state.change_plan(plan => edits.apply(plan, change, agreed)))
+  } catch _ {
+    toasts.show("Nothing was changed, since a new pin is in the way.", kind: :warning)
+    return false
+  }
+
+  true
+}
+
+fn may_disturb(pins: [Turn], change: Edit) -> Bool {
+  after = edits.apply(state.plan, change, pins)
+  await dialog.confirm(
+    "A pinned turn is in the way",
+    detail: pins.map(pin => fate_of(pin, state.plan, after)).join(" "),
+    accept: "Go ahead",
+    decline: "Change nothing",
+  )
+}
+
+fn fate_of(pin: Turn, before: Plan, after: Plan) -> Text {
+  subject = "“{before.setup.job_of(pin).name}”, {pin.span.label()},"
+  if after.pins().first_where(it => it.job == pin.job and it.span.until == pin.span.until)
+      is some(moved) {
+    places = moved.plugs.map(plug => "{plug.machine.name} at outlet {plug.outlet}")
+    return "{subject} would keep its time, with {places.join(" and ")}."
+  }
+
+  "{subject} would lose its pin."
+}
+
+pub action offer_undo(notice: Text, step: Step) {
+  restart if running
+
+  if await toasts.show_with_button(notice, "Undo") and not state.undo(step) {
+    toasts.show("It's too late to undo that, since the day has moved on.", kind: :warning)
+  }
+}

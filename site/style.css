@@ -34,6 +34,8 @@ button { font-weight: 600 }
 
 .sheet { background: white; border: 2px solid var(--ink); border-radius: 14px; padding: 1rem 1.25rem }
 .screen { display: grid; grid-template-columns: minmax(0, 1fr); gap: 1rem; max-width: 84rem; margin: 0 auto; padding: 1rem 1.5rem 4rem }
+.side-by-side { display: grid; grid-template-columns: repeat(auto-fit, minmax(8rem, 1fr)); gap: 0.75rem; align-items: start }
+.outcome { display: grid; gap: 0.2rem; padding: 0.6rem 0.8rem; border-left: 5px solid #1c6b2f; border-radius: 6px; background: #e6f3e8 }
 
 @media (max-width: 700px) {
   .sheet { padding: 0.75rem }

@@ -4,6 +4,7 @@ import site
 import widgets/dialog
 import widgets/toasts
 import widgets/tooltips
+import ./views/dialogs { OpenDialog }
 import ./views/foreman { ForemanScreen }
 
 const config = site.Config { base: "./" }
@@ -14,6 +15,7 @@ view Page() {
       <span class="name"><Icon name={icons.zap}/>"Site Generator"</span>
     </header>
     <ForemanScreen/>
+    <OpenDialog/>
     <dialog.ConfirmDialog/>
     <toasts.ToastList/>
     <tooltips.Tooltips/>

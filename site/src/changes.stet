@@ -4,6 +4,8 @@ import widgets/toasts
 import ./rules/edits { Edit }
 import ./rules/jobs { Turn }
 import ./rules/plan { Plan }
+import ./rules/reasons
+import ./rules/times { Span }
 import ./rules/undoing { Step }
 import ./state
 
@@ -12,7 +14,7 @@ pub fn make(change: Edit, notice: Str) -> Bool {
   {
     agreed = edits.pins_in_the_way(state.plan, change)
     if not agreed.is_empty() and not await may_disturb(agreed, change) { return false }
-    offer_undo(notice, state.change_plan(plan => edits.apply(plan, change, agreed)))
+    offer_undo(notice, state.change_plan((edit plan) => plan = edits.apply(plan, change, agreed)))
   } catch _ {
     toasts.show("Nothing was changed, since a new pin is in the way.", kind: :warning)
     return false
@@ -35,14 +37,24 @@ fn fate_of(pin: Turn, before: Plan, after: Plan) -> Text {
   subject = "“{before.setup.job_of(pin).name}”, {pin.span.label()},"
   if after.pins().first_where(it => it.job == pin.job and it.span.until == pin.span.until)
       is some(moved) {
-    places = moved.plugs.map(plug => "{plug.machine.name} at outlet {plug.outlet}")
-    return "{subject} would keep its time, with {places.join(" and ")}."
+    return "{subject} would keep its time, with {reasons.places(moved)}."
   }
 
   "{subject} would lose its pin."
 }
 
-pub action offer_undo(notice: Text, step: Step) {
+// Returns false for a pin that's refused. The dialog that asked for it is already showing why.
+pub fn pin(job: Int, span: Span) -> Bool {
+  step = state.change_plan((edit plan) => plan.pin(job, span)) catch _ { return false }
+  offer_undo("Pinned for {span.label()}.", step)
+  true
+}
+
+pub fn unpin(turn: Turn) {
+  offer_undo("Unpinned.", state.change_plan((edit plan) => plan.unpin(turn)))
+}
+
+action offer_undo(notice: Text, step: Step) {
   restart if running
 
   if await toasts.show_with_button(notice, "Undo") and not state.undo(step) {

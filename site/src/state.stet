@@ -4,6 +4,7 @@ import storage
 import ./rules/diary { Diary }
 import ./rules/plan { Plan }
 import ./rules/sample
+import ./rules/times
 import ./rules/undoing { Step }
 
 data Saved { sample: Diary }
@@ -15,7 +16,11 @@ live store = storage.slot("site-generator", Saved { sample: opening_sample })
 
 pub live site = @store.value.sample
 pub live plan = @site.today.plan
-pub live is_day_over = @plan.now >= diary.working_hours(@plan).until
+pub live hours = diary.working_hours(@plan)
+pub live is_day_over = @plan.now >= @hours.until
+
+pub live next_quarter: Int =
+  min(times.round_up_to_quarter(@plan.now), times.midnight - times.quarter)
 
 pub fn wind_clock(minutes: Size) {
   @store.change(saved => {
@@ -24,11 +29,12 @@ pub fn wind_clock(minutes: Size) {
   })
 }
 
-pub fn change_plan<E>(changed: pure fn(Plan) -> Plan fails E) -> Step fails E {
+pub fn change_plan<E>(change: pure fn(edit Plan) fails E) -> Step fails E {
   @store.change(saved => {
     edit today = saved.sample.today.plan
-    after = changed(today)
-    Step { before: replace(edit today, copy after), after }
+    before = copy today
+    change(edit today)
+    Step { before, after: today }
   })
 }
 

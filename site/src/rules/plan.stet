@@ -136,6 +136,14 @@ pub fn Plan.turns_of(self, job: Int) -> List<Turn> {
   jobs.joined(@turns.filter(turn => turn.job == job))
 }
 
+// The jobs that could still use some power.
+pub fn Plan.open_jobs(self) -> List<Job> {
+  @setup.jobs.filter(
+    job => @now < job.window.until
+      and jobs.minutes_given(@turns, job.id, before: @now) < job.minutes
+  )
+}
+
 // The pins that haven't ended yet, in order of time.
 pub fn Plan.pins(self) -> List<Turn> {
   @turns.filter(turn => turn.is_pinned and @now < turn.span.until).sorted_by(turn => turn.span.from)

@@ -16,6 +16,8 @@ h3 { color: var(--crew); font-size: 1.1rem; overflow-wrap: anywhere }
   container-type: inline-size; overflow: hidden; padding: 0;
   border: 1px solid white; border-radius: 7px; background: var(--crew); color: white; white-space: nowrap;
 }
+.turn[aria-disabled=true] { opacity: 1; cursor: default }
+.turn:not([aria-disabled=true]):hover { filter: brightness(1.15) }
 .turn.pinned { border: 2px solid var(--ink); box-shadow: inset 0 0 0 2px var(--hi-vis) }
 .outlet { flex: none; min-width: 1.4rem; padding: 0 0.2rem; border-radius: 1rem; background: white; color: var(--ink); font-size: 0.9rem; font-weight: 800; line-height: 1.4rem; text-align: center }
 .time { margin-left: 0.3rem; font-size: 0.85rem; font-weight: 700 }

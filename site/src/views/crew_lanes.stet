@@ -4,8 +4,10 @@ import ../rules/diary
 import ../rules/jobs { Job, Turn }
 import ../rules/plan { Plan }
 import ../rules/power { kw }
+import ../rules/reasons
 import ../rules/setup { Crew }
 import ../rules/times { duration }
+import ./dialogs
 import ./lanes { Lane, Scale }
 
 pub view CrewLanes(plan: Plan, crew: Crew, scale: Scale) {
@@ -44,8 +46,20 @@ fn machines_and_draw(job: Job) -> Text {
 }
 
 view TurnBar(turn: Turn, scale: Scale) {
-  <div
+  live description =
+    "{if turn.is_pinned { "Pinned for " } else { "" }}{turn.span.label()}: {reasons.places(turn)}"
+  live is_over = turn.span.until <= scale.now
+
+  <button
     class="turn"
+    aria-label={@description}
+    aria-disabled={@is_over}
+    data-tip={@description}
+    on.click={
+      if not @is_over {
+        dialogs.open(if turn.is_pinned { :unpin(turn) } else { :pin(turn) })
+      }
+    }
     class.pinned={turn.is_pinned}
     style.left="{scale.left(turn.span.from)}%"
     style.width="{scale.width(turn.span)}%"
@@ -53,5 +67,5 @@ view TurnBar(turn: Turn, scale: Scale) {
     if turn.is_pinned { <Icon name={icons.pin}/> }
     for plug in turn.plugs key plug.outlet { <span class="outlet">{plug.outlet}</span> }
     <span class="time">{turn.span.label()}</span>
-  </div>
+  </button>
 }

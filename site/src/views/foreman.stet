@@ -1,10 +1,12 @@
 // The foreman's screen, which has the whole of today.
+import icons { Icon }
 import ../rules/diary
 import ../rules/plan { Plan }
 import ../rules/times { clock, duration }
 import ../state
 import ./board { Board }
 import ./dates
+import ./dialogs
 import ./sample_clock { SampleClock }
 import ./timeline { Timeline }
 
@@ -17,6 +19,11 @@ pub view ForemanScreen() {
           <SampleClock/>
         </div>
         <p class="summary">{summary(state.plan)}</p>
+      </div>
+      <div class="row actions">
+        <button disabled={state.plan.open_jobs().is_empty()} on.click={dialogs.open(:pin(none))}>
+          <Icon name={icons.pin}/>"Pin a turn"
+        </button>
       </div>
     </header>
     <Board plan={state.plan}/>

@@ -1,7 +1,7 @@
 // A site that's small enough to work out by hand, for the page tests to share.
 //
-// The generator gives 8 kW, or 12 kW starting. The tilers need 6 kW to start and the concreters
-// 9 kW, so they have to take turns, and have four hours to split. The tilers asked for four hours
+// The generator gives 8 kW, or 12 kW starting. The tilers' job draws 3 kW and the concreters'
+// 6 kW, so they have to take turns, and have four hours to split. The tilers asked for four hours
 // and the concreters for two, with two of credit:
 //
 //   07:00 concreters at outlet 7,  08:00 to 10:00 tilers at outlets 1 and 3,  10:00 concreters

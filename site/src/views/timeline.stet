@@ -16,7 +16,10 @@ pub view Timeline(plan: Plan) {
   <section class="sheet" aria-label="Turns">
     <header>
       <h2>"Turns"</h2>
-      <p>"The numbers on a turn are its outlets."</p>
+      <p>
+        "The numbers on a turn are its outlets."
+        if not plan.open_jobs().is_empty() { " Tap a turn to pin it." }
+      </p>
       <tabs.Tabs
         id="turns"
         aria-label="Group the turns"

@@ -1,0 +1,20 @@
+// Which of the foreman's dialogs is open.
+import ../rules/jobs { Turn }
+import ./pin_dialog { PinDialog, UnpinDialog }
+
+pub type Form = pin(Turn?) | unpin(Turn)
+
+var current: Form? = none
+
+pub fn open(form: Form) { @current = form }
+
+pub fn close() { @current = none }
+
+pub view OpenDialog() {
+  form = @current else return
+
+  match form {
+    :pin(turn) => <PinDialog turn={turn}/>
+    :unpin(turn) => <UnpinDialog pin={turn}/>
+  }
+}

@@ -1,0 +1,4 @@
+dialog.form { width: min(44rem, 100vw - 1rem); max-width: none; border: 2px solid var(--ink); border-top: 0.6rem solid var(--hi-vis) }
+form { max-width: none }
+h2 { font-size: 1.4rem }
+.problem { margin: 0; padding: 0.6rem 0.8rem; border-left: 5px solid var(--alarm); border-radius: 6px; background: #fbe3e1; color: var(--ink); font-weight: 600 }

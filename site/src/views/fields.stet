@@ -1,0 +1,58 @@
+// The parts that the dialogs share.
+import widgets/dialog
+import ../rules/times { clock, duration, quarter }
+import ./dialogs
+
+// A stray tap outside doesn't close this, since that would lose what has been entered.
+pub view FormDialog(
+  title: Str,
+  accept: Str,
+  can_accept: Bool = true,
+  problem: Text? = none,
+  on.accept,
+  children: view(),
+) {
+  <dialog.AlertDialog role="dialog" class="form" aria-label={title} on.close={dialogs.close()}>
+    <form on.submit={await on.accept()}>
+      <h2>{title}</h2>
+      children()
+      if problem is some(text) { <p class="problem" role="alert">{text}</p> }
+      <footer>
+        <button type="button" on.click={dialogs.close()}>"Cancel"</button>
+        <button class="primary" disabled={not can_accept}>{accept}</button>
+      </footer>
+    </form>
+  </dialog.AlertDialog>
+}
+
+pub view TimeField(label: Str, edit minute: Int, earliest: Int, latest: Int) {
+  <label>
+    {label}
+    <select value={edit @minute}>
+      for choice in quarters(earliest, latest, @minute) {
+        <option value={choice}>{clock(choice)}</option>
+      }
+    </select>
+  </label>
+}
+
+pub view DurationField(label: Str, edit minutes: Int, longest: Int) {
+  <label>
+    {label}
+    <select value={edit @minutes}>
+      for choice in quarters(quarter, longest, @minutes) {
+        <option value={choice}>{duration(choice)}</option>
+      }
+    </select>
+  </label>
+}
+
+// What's chosen is always on offer, even if it's an odd minute or the clock has since passed it.
+fn quarters(least: Int, most: Int, chosen: Int) -> List<Int> {
+  var choices: List<Int> = [chosen]
+  for minute in 0..=times.midnight by quarter {
+    if least <= minute <= most and minute != chosen { choices.push(minute) }
+  }
+
+  choices.sorted()
+}

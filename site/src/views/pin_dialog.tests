@@ -1,0 +1,86 @@
+import test_tabs { BrowserTab, css, open_tab }
+import ./small_site { in_job, open_small_site, turn_times }
+
+with test_tabs
+
+fn ask_to_pin(tab: BrowserTab, job: Str, from: Str, length: Str) {
+  tab.click("Pin a turn")
+  tab.type("Job", job)
+  tab.type("From", from)
+  tab.type("For", length)
+}
+
+fn refusal(tab: BrowserTab) -> Text {
+  tab.texts(css(".problem")).join("").replace("That can't be pinned. ", "")
+}
+
+test "a pin moves the others aside, and unpinning shares the time out again" {
+  tab = open_small_site()
+  ask_to_pin(tab, "Tilers: Cut", "07:00", "3 h")
+  expect tab.texts(css(".outcome > *")) == [
+    "07:00–10:00, with Saw at outlet 1 and Extractor at outlet 3.",
+    "Shares: Tilers 50% → 75%, Concreters 100% → 50%.",
+  ]
+  tab.click("Pin it")
+  expect tab.texts(css(".pinned .time")) == ["07:00–10:00"]
+    and turn_times(tab, "Pour") == ["10:00–11:00"]
+  tab.click(css(".pinned"))
+  tab.click("Unpin it")
+  expect tab.count(css(".pinned")) == 0 and turn_times(tab, "Cut") == ["08:00–10:00"]
+}
+
+test "clicking a turn that's under way pins the rest of it" {
+  tab = open_small_site(now: 490)
+  tab.click(in_job("Cut", ".turn"))
+  expect tab.is_visible("No crew's share changes.")
+  tab.click("Pin it")
+  expect tab.texts(css(".pinned .time")) == ["08:10–10:00"]
+}
+
+test "an impossible pin is refused with its reason" {
+  tab = open_small_site()
+  ask_to_pin(tab, "Concreters: Pour", "08:00", "1 h 30 min")
+  tab.click("Pin it")
+  ask_to_pin(tab, "Tilers: Cut", "09:00", "1 h")
+  expect refusal(tab)
+    == "Running this would take the generator to 9 kW, and its limit is 8 kW. “Pour” is pinned for 08:00–09:30."
+  expect tab.is_disabled("Pin it")
+  tab.type("From", "10:30")
+  expect refusal(tab) == "This job can only run between 07:00 and 11:00."
+  tab.type("Job", "Concreters: Pour")
+  tab.type("From", "09:00")
+  expect refusal(tab) == "This job is already pinned for 08:00–09:30."
+  tab.type("From", "10:00")
+  expect refusal(tab) == "This job needs only 30 min more."
+  tab.press("escape")
+  expect tab.texts(css(".pinned .time")) == ["08:00–09:30"]
+}
+
+test "a pin is refused if its time passes while the dialog is open" {
+  tab = open_small_site()
+  ask_to_pin(tab, "Tilers: Cut", "07:00", "1 h")
+  open_tab("/").click("+15 min")
+  expect refusal(tab) == "It's already 07:15, and time that has passed can't be changed."
+}
+
+test "the foreman is asked before a dead outlet moves or releases a pin" {
+  tab = open_small_site()
+  ask_to_pin(tab, "Tilers: Cut", "08:00", "1 h")
+  tab.click("Pin it")
+  tab.click("Mark dead: outlet 1")
+  expect tab.is_visible(
+    "“Cut”, 08:00–09:00, would keep its time, with Saw at outlet 2 and Extractor at outlet 3."
+  )
+  tab.click("Change nothing")
+  expect tab.count(css(".dead")) == 0 and tab.texts(css(".pinned .outlet")) == ["1", "3"]
+  tab.click("Mark dead: outlet 1")
+  tab.click("Go ahead")
+  expect tab.texts(css(".pinned .outlet")) == ["2", "3"]
+
+  ask_to_pin(tab, "Concreters: Pour", "10:00", "1 h")
+  tab.click("Pin it")
+  tab.click("Mark dead: outlet 7")
+  expect tab.is_visible("“Pour”, 10:00–11:00, would lose its pin.")
+  tab.click("Go ahead")
+  expect tab.texts(css(".pinned .time")) == ["08:00–09:00"]
+}

@@ -35,6 +35,13 @@ button { font-weight: 600 }
 .sheet { background: white; border: 2px solid var(--ink); border-radius: 14px; padding: 1rem 1.25rem }
 .screen { display: grid; grid-template-columns: minmax(0, 1fr); gap: 1rem; max-width: 84rem; margin: 0 auto; padding: 1rem 1.5rem 4rem }
 .side-by-side { display: grid; grid-template-columns: repeat(auto-fit, minmax(8rem, 1fr)); gap: 0.75rem; align-items: start }
+.entry-rows { display: grid; gap: 0.6rem; min-width: 0; padding: 0.5rem 0.75rem 0.75rem; border: 1px solid var(--rule); border-radius: 10px }
+.entry-rows legend { float: none; margin: 0; padding: 0 0.3rem; font-weight: 700 }
+.entry-rows > button { justify-self: start }
+.entry-row { display: flex; flex-wrap: wrap; align-items: end; gap: 0.4rem 0.6rem }
+.entry-row > label { flex: 1 1 5.5rem; min-width: 0; gap: 0.15rem; font-size: 0.85rem }
+.entry-row > .wide { flex: 3 1 11rem }
+.entry-row > .tick { flex: none; gap: 0.4rem; padding-bottom: 0.5rem }
 .outcome { display: grid; gap: 0.2rem; padding: 0.6rem 0.8rem; border-left: 5px solid #1c6b2f; border-radius: 6px; background: #e6f3e8 }
 
 @media (max-width: 700px) {

@@ -59,6 +59,8 @@ fn Tool.machine(self) -> Machine {
   }
 }
 
+pub fn machines() -> List<Machine> { Tool.all.map(tool => tool.machine()) }
+
 table Work  | crew: Str    | title: Str           | tools: List<Tool> {
   cut_tiles | "Tilers"     | "Cut floor tiles"    | [:tile_saw, :slurry_vacuum]
   mix       | "Tilers"     | "Mix adhesive"       | [:paddle_mixer]

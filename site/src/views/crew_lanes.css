@@ -7,7 +7,11 @@ h3 { color: var(--crew); font-size: 1.1rem; overflow-wrap: anywhere }
 .gauge span { display: block; height: 100%; background: var(--crew); transition: width 0.3s }
 .credit { padding: 0 0.5rem; border-radius: 1rem; background: var(--hi-vis); font-weight: 700 }
 
-.job { display: grid; text-align: left }
+.job { display: grid; justify-items: start; justify-content: start; gap: 0; width: 100%; line-height: 1.2; text-align: left; white-space: normal }
+.job :global(svg) { display: inline; width: 0.8rem; height: 0.8rem; margin-left: 0.4rem; color: var(--soft-ink) }
+.job:enabled:hover b { text-decoration: underline }
+.job:disabled { opacity: 1 }
+.job:disabled :global(svg) { display: none }
 .job small { font-size: 0.8rem; font-weight: 400 }
 
 .turn {

@@ -34,7 +34,15 @@ pub view CrewLanes(plan: Plan, crew: Crew, scale: Scale) {
 view JobLane(plan: Plan, job: Job, scale: Scale) {
   <Lane scale={scale} data-job={job.name}>
     view label() {
-      <div class="job"><b>{job.name}</b><small>{machines_and_draw(job)}</small></div>
+      <button
+        class="plain job"
+        aria-label="Change {job.name}"
+        disabled={plan.now == times.midnight}
+        on.click={dialogs.open(:job(job))}
+      >
+        <b>{job.name}<Icon name={icons.pencil}/></b>
+        <small>{machines_and_draw(job)}</small>
+      </button>
     }
     for turn in plan.turns_of(job.id) key turn.span.from { <TurnBar turn={turn} scale={scale}/> }
   </Lane>

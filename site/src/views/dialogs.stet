@@ -1,8 +1,9 @@
 // Which of the foreman's dialogs is open.
-import ../rules/jobs { Turn }
+import ../rules/jobs { Job, Turn }
+import ./job_dialog { JobDialog }
 import ./pin_dialog { PinDialog, UnpinDialog }
 
-pub type Form = pin(Turn?) | unpin(Turn)
+pub type Form = job(Job?) | pin(Turn?) | unpin(Turn)
 
 var current: Form? = none
 
@@ -14,6 +15,7 @@ pub view OpenDialog() {
   form = @current else return
 
   match form {
+    :job(job) => <JobDialog key={job?.id} job={job}/>
     :pin(turn) => <PinDialog turn={turn}/>
     :unpin(turn) => <UnpinDialog pin={turn}/>
   }

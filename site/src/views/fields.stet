@@ -1,5 +1,6 @@
 // The parts that the dialogs share.
 import widgets/dialog
+import ../rules/entries { PowerEntry }
 import ../rules/times { clock, duration, quarter }
 import ./dialogs
 
@@ -23,6 +24,17 @@ pub view FormDialog(
       </footer>
     </form>
   </dialog.AlertDialog>
+}
+
+pub view PowerFields(edit power: PowerEntry, owner: Str) {
+  <label>
+    "Running kW"
+    <input inputmode="decimal" aria-label="Running kW: {owner}" value={edit @power.running}/>
+  </label>
+  <label>
+    "Starting kW"
+    <input inputmode="decimal" aria-label="Starting kW: {owner}" value={edit @power.starting}/>
+  </label>
 }
 
 pub view TimeField(label: Str, edit minute: Int, earliest: Int, latest: Int) {

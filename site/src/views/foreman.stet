@@ -21,6 +21,13 @@ pub view ForemanScreen() {
         <p class="summary">{summary(state.plan)}</p>
       </div>
       <div class="row actions">
+        <button
+          class="primary"
+          disabled={state.plan.now == times.midnight}
+          on.click={dialogs.open(:job(none))}
+        >
+          <Icon name={icons.plus}/>"Add a job"
+        </button>
         <button disabled={state.plan.open_jobs().is_empty()} on.click={dialogs.open(:pin(none))}>
           <Icon name={icons.pin}/>"Pin a turn"
         </button>

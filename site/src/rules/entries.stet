@@ -1,0 +1,121 @@
+// Reads what the foreman has typed into a form, or tells him what to correct.
+import unicode
+import ./jobs { Job, Machines, Minutes, minutes_given }
+import ./plan { Plan }
+import ./power { Machine, Power, Watts, in_kilowatts }
+import ./times { Span, clock, duration }
+
+type Kilowatts = Decimal(3)
+
+pub data Mistake { message: Text }
+
+pub data PowerEntry { running: Text = "", starting: Text = "" }
+
+pub fn PowerEntry.from(power: Power) -> PowerEntry {
+  PowerEntry { running: in_kilowatts(power.running), starting: in_kilowatts(power.starting) }
+}
+
+// A blank surge isn't taken to mean that there's none, since that guess could trip the generator.
+pub fn PowerEntry.checked(self, subject: Str) -> Power fails Mistake {
+  range = "in kW, above 0 and up to {in_kilowatts(power.max_watts)}"
+  running = read_watts(@running)
+    else fail Mistake { message: "{subject} needs a running figure {range}." }
+  starting = read_watts(@starting)
+    else fail Mistake { message: "{subject} needs a starting figure {range}." }
+  if starting < running {
+    fail Mistake { message: "{subject} can't have a starting figure below its running one." }
+  }
+
+  Power { running, starting }
+}
+
+fn read_watts(typed: Str) -> Watts? {
+  kilowatts = try Kilowatts.read(typed.trim().replace(",", "."))
+  Watts.of(kilowatts.units)
+}
+
+// `row` only tells the form's rows apart.
+pub data MachineEntry {
+  key row: Int,
+  name: Text = "",
+  draw: PowerEntry = PowerEntry {},
+  is_three_phase: Bool = false,
+}
+
+pub fn MachineEntry.from(row: Int, machine: Machine) -> MachineEntry {
+  MachineEntry {
+    row,
+    name: machine.name,
+    draw: PowerEntry.from(machine.draw),
+    is_three_phase: machine.is_three_phase,
+  }
+}
+
+fn MachineEntry.checked(self) -> Machine fails Mistake {
+  name = unicode.trim(@name)
+  if name.is_empty() { fail Mistake { message: "Give each machine a name." } }
+  Machine { name, draw: @draw.checked("“{name}”"), is_three_phase: @is_three_phase }
+}
+
+pub data JobEntry {
+  id: Int? = none,
+  crew: Text = "",
+  name: Text = "",
+  machines: List<MachineEntry> = [MachineEntry { row: 0 }],
+  minutes: Int,
+  from: Int,
+  until: Int,
+}
+
+pub fn JobEntry.of_job(job: Job) -> JobEntry {
+  JobEntry {
+    id: job.id,
+    crew: job.crew,
+    name: job.name,
+    machines: List.filled_by(job.machines.size, row => MachineEntry.from(row, job.machines[row])),
+    minutes: job.minutes,
+    from: job.window.from,
+    until: job.window.until,
+  }
+}
+
+pub fn JobEntry.add_machine(edit self) {
+  @machines.push(MachineEntry { row: (@machines.last()?.row else 0) + 1 })
+}
+
+pub fn JobEntry.checked(self, plan: Plan) -> Job fails Mistake {
+  (crew, name) = (unicode.trim(@crew), unicode.trim(@name))
+  if crew.is_empty() { fail Mistake { message: "Say which crew this is for." } }
+  machines = Machines.of(@machines.map(machine => machine.checked()))
+    else fail Mistake { message: "A job has from 1 to {jobs.max_linked_machines} machines." }
+  if @from >= @until {
+    fail Mistake { message: "The job's hours have to end after they begin." }
+  }
+
+  job = Job {
+    id: @id else ((plan.setup.jobs.map(job => job.id).max() else 0) + 1),
+    crew,
+    name: if name.is_empty() { machines[0].name } else { name },
+    machines,
+    minutes: @minutes,
+    window: Span { from: @from, until: @until },
+  }
+
+  check_time(job, plan)
+  job
+}
+
+// Time that a crew goes without becomes credit, so it can't ask for time that it could never use.
+fn check_time(job: Job, plan: Plan) fails Mistake {
+  already_run = minutes_given(plan.turns, job.id, before: min(plan.now, job.window.from))
+  if job.minutes - already_run > job.window.length() {
+    fail Mistake { message: "{duration(job.minutes)} doesn't fit in {job.window.label()}." }
+  }
+
+  extra = job.minutes - (plan.setup.job(job.id)?.minutes else 0)
+  if extra > (job.window.rest(plan.now)?.length() else 0) {
+    fail Mistake {
+      message: "It's {clock(plan.now)}, which is too late to fit in {duration(extra)} more by {clock(job.window.until)}.",
+    }
+  }
+}

@@ -1,0 +1,19 @@
+import ./fixtures { board, hours, job_of, saw }
+import ./setup { Setup }
+
+expect read_watts(" 2.2 ") == 2200 and read_watts("2,25") == 2250 and read_watts(".5") == 500
+expect ["", "0", "-1", "two", "1.2.3", "0.0004", "5001"].all(typed => read_watts(typed) is none)
+
+test "a figure reads back as it's shown" (watts: Watts) {
+  expect read_watts(in_kilowatts(watts)) == watts
+}
+
+test "late in the day, a job can be edited but can't ask for more than the time that's left" {
+  job = job_of(1, "Tilers", [saw], 120, hours(7, 16))
+  var plan = Plan(Setup { supply: board, jobs: [job] }, 0)
+  plan.advance(15 * 60)
+  entry = JobEntry.of_job(job)
+  expect entry.checked(plan) == job
+  expect JobEntry { ..entry, minutes: 180 }.checked(plan).minutes == 180
+  expect JobEntry { ..entry, minutes: 195 }.checked(plan) fails Mistake { .. }
+}

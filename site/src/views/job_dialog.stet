@@ -1,0 +1,179 @@
+// Adds a job, as for a latecomer, or changes one.
+import icons { Icon }
+import text_search
+import widgets/combobox { Combobox }
+import ../changes
+import ../rules/entries { JobEntry, MachineEntry }
+import ../rules/jobs { Job }
+import ../rules/power { Machine, kw }
+import ../rules/reasons
+import ../rules/sample
+import ../rules/times { hour, midnight, quarter }
+import ../state
+import ./dialogs
+import ./fields { DurationField, FormDialog, PowerFields, TimeField }
+
+pub view JobDialog(job: Job?) {
+  var entry = if job is some(existing) { JobEntry.of_job(existing) } else { blank_entry() }
+  var has_tried = false
+  live crews = state.plan.setup.crews
+    .map(crew => crew.name)
+    .filter(name => text_search.contains(name, @entry.crew))
+
+  fn save() {
+    @has_tried = true
+    saved = @entry.checked(state.plan) catch _ { return }
+    if await changes.make(:save_job(saved), notice_for(saved)) { dialogs.close() }
+  }
+
+  <FormDialog
+    title={if job is none { "Add a job" } else { "Change this job" }}
+    accept="Save and replan"
+    problem={if @has_tried { mistake_in(@entry) } else { none }}
+    on.accept={await save()}
+  >
+    <div class="side-by-side">
+      <label>
+        "Crew"
+        <Combobox
+          aria-label="Crew"
+          maxlength="30"
+          placeholder="Pick one, or type a new one"
+          text={@entry.crew}
+          options={@crews}
+          on.input={@entry.crew = value}
+          on.pick={@entry.crew = value}
+        >
+          view row(name) { {name} }
+        </Combobox>
+      </label>
+      <label>"Work" <input maxlength="60" placeholder="Optional" value={edit @entry.name}/></label>
+    </div>
+    <fieldset class="entry-rows">
+      <legend>"Machines that run together"</legend>
+      for at, machine in @entry.machines {
+        <MachineRow
+          machine={edit @entry.machines[at]}
+          number={at + 1}
+          can_remove={@entry.machines.size > 1}
+          on.remove={@entry.machines.retain(other => other.row != machine.row)}
+        />
+      }
+      <small>
+        "Take the figures from the machine's plate, as the suggested ones are only typical. If it has no starting surge, enter the same figure twice."
+      </small>
+      <button
+        type="button"
+        class="small"
+        disabled={@entry.machines.size >= jobs.max_linked_machines}
+        on.click={@entry.add_machine()}
+      >
+        <Icon name={icons.link}/>"Link another machine"
+      </button>
+    </fieldset>
+    <div class="side-by-side">
+      <DurationField
+        label="Needs power for"
+        minutes={edit @entry.minutes}
+        longest={max(state.hours.length(), @entry.until - @entry.from)}
+      />
+      <TimeField
+        label="Any time from"
+        minute={edit @entry.from}
+        earliest={min(state.plan.now, job?.window.from else midnight)}
+        latest={midnight - quarter}
+      />
+      <TimeField
+        label="Until"
+        minute={edit @entry.until}
+        earliest={max(state.plan.now, quarter)}
+        latest={midnight}
+      />
+    </div>
+    if job is some(existing) { <DropButton job={existing}/> }
+  </FormDialog>
+}
+
+fn blank_entry() -> JobEntry {
+  from = max(state.next_quarter, state.hours.from)
+  until = if from < state.hours.until { state.hours.until } else { min(from + hour, midnight) }
+  JobEntry { minutes: min(2 * hour, until - from), from, until }
+}
+
+fn mistake_in(entry: JobEntry) -> Text? {
+  _ = entry.checked(state.plan) catch mistake { return mistake.message }
+  none
+}
+
+fn notice_for(job: Job) -> Text {
+  obstacle = state.plan.setup.why_impossible(job) else return "“{job.name}” is saved."
+  "“{job.name}” is saved, but it can't run. {reasons.of_obstacle(obstacle)}"
+}
+
+view MachineRow(edit machine: MachineEntry, number: Int, can_remove: Bool, on.remove) {
+  live suggestions =
+    known_machines().filter(known => text_search.contains(known.name, @machine.name))
+
+  <div class="entry-row">
+    <label class="wide">
+      "Machine"
+      <Combobox
+        aria-label="Machine {number}"
+        maxlength="40"
+        text={@machine.name}
+        options={@suggestions}
+        on.input={@machine.name = value}
+        on.pick={@machine = MachineEntry.from(@machine.row, value)}
+      >
+        view row(known) { "{known.name}, {kw(known.draw.running)}" }
+      </Combobox>
+    </label>
+    <PowerFields power={edit @machine.draw} owner="machine {number}"/>
+    <label class="tick">
+      <input
+        type="checkbox"
+        aria-label="3-phase: machine {number}"
+        checked={edit @machine.is_three_phase}
+      />
+      "3-phase"
+    </label>
+    <button
+      type="button"
+      class="ghost icon"
+      aria-label="Remove machine {number}"
+      disabled={not can_remove}
+      on.click={on.remove()}
+    >
+      <Icon name={icons.x}/>
+    </button>
+  </div>
+}
+
+// The figures that were last entered for a machine take the place of the typical ones.
+fn known_machines() -> List<Machine> {
+  entered =
+    state.site.days().flat_map(day => day.plan.setup.jobs.flat_map(job => job.machines.list()))
+  Map
+    .of(sample.machines() + entered, machine => (machine.name, machine))
+    .values()
+    .sorted_by(machine => machine.name)
+}
+
+view DropButton(job: Job) {
+  live has_run = jobs.minutes_given(state.plan.turns, job.id, before: state.plan.now) > 0
+
+  fn drop() {
+    notice = "“{job.name}” is {if @has_run { "finished" } else { "removed" }}."
+    if await changes.make(:drop_job(job.id), notice) { dialogs.close() }
+  }
+
+  <div>
+    <button type="button" class="small" on.click={await drop()}>
+      if @has_run {
+        <Icon name={icons.check}/>"They've finished: free the rest"
+      } else {
+        <Icon name={icons.trash}/>"Remove this job"
+      }
+    </button>
+  </div>
+}

@@ -1,0 +1,81 @@
+import test_tabs { BrowserTab, css, role }
+import ./small_site { in_job, open_small_site, turn_times }
+
+with test_tabs
+
+fn fill_machine(tab: BrowserTab, number: Int, name: Str, running: Str, starting: Str) {
+  tab.type("Machine {number}", name)
+  tab.type("Running kW: machine {number}", running)
+  tab.type("Starting kW: machine {number}", starting)
+}
+
+fn problem(tab: BrowserTab) -> Text { tab.texts(css(".problem")).join("") }
+
+test "a latecomer's linked machines are planned from the next quarter hour" {
+  tab = open_small_site(now: 490)
+  tab.click("Add a job")
+  tab.type("Crew", "Roofers")
+  fill_machine(tab, 1, "Hoist", "1", "2")
+  tab.click("Link another machine")
+  tab.click("Link another machine")
+  fill_machine(tab, 2, "A mistake", "9", "9")
+  fill_machine(tab, 3, "Lamp", "0.25", "0.25")
+  tab.click("Remove machine 2")
+  tab.type("Needs power for", "1 h 30 min")
+  tab.click("Save and replan")
+  expect tab.texts(css(".crew h3")) == ["Tilers", "Concreters", "Roofers"]
+  expect tab.texts(in_job("Hoist", "small")) == ["Hoist + Lamp · 1.25 kW"]
+  expect turn_times(tab, "Hoist") == ["08:15–09:45"] and turn_times(tab, "Cut") == ["08:00–10:00"]
+}
+
+test "a half-filled form says what's missing, and Cancel leaves nothing behind" {
+  tab = open_small_site()
+  tab.click("Add a job")
+  expect problem(tab) == ""
+  tab.click("Save and replan")
+  expect problem(tab) == "Say which crew this is for."
+  tab.type("Crew", "Roofers")
+  expect problem(tab) == "Give each machine a name."
+  fill_machine(tab, 1, "Hoist", "2", "")
+  expect problem(tab) == "“Hoist” needs a starting figure in kW, above 0 and up to 5000."
+  fill_machine(tab, 1, "Hoist", "2", "1")
+  expect problem(tab) == "“Hoist” can't have a starting figure below its running one."
+  fill_machine(tab, 1, "Hoist", "2", "4")
+  tab.type("Any time from", "15:00")
+  expect problem(tab) == "2 h doesn't fit in 15:00–16:00."
+  tab.type("Until", "14:00")
+  expect problem(tab) == "The job's hours have to end after they begin."
+  tab.click("Cancel")
+  tab.click("Add a job")
+  expect tab.value("Crew") == "" and tab.count(css(".crew")) == 2
+}
+
+test "picking a known machine fills in its figures" {
+  tab = open_small_site()
+  tab.click("Add a job")
+  tab.type("Machine 1", "pum")
+  tab.click(role(:option, "Pump, 6 kW"))
+  expect tab.value("Starting kW: machine 1") == "9" and tab.is_checked("3-phase: machine 1")
+}
+
+test "a job that could never run says so as it's saved" {
+  tab = open_small_site()
+  tab.click("Change Cut")
+  tab.type("Starting kW: machine 1", "7.5")
+  tab.click("Save and replan")
+  expect turn_times(tab, "Cut") == []
+  expect tab.has_text(
+    css(".toast"),
+    "it can't run. No outlet can take “Saw”, which is single-phase, draws 2 kW and starts at 7.5 kW.",
+  )
+}
+
+test "a job that finishes early keeps its hours, and one that never ran is removed" {
+  tab = open_small_site(now: 450)
+  tab.click("Change Pour")
+  tab.click("They've finished: free the rest")
+  expect turn_times(tab, "Pour") == ["07:00–07:30"] and turn_times(tab, "Cut") == ["07:30–11:00"]
+  tab.click("Change Cut")
+  tab.click("Remove this job")
+  expect tab.texts(css(".crew h3")) == ["Concreters"]
+}

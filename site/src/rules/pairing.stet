@@ -54,9 +54,13 @@ fn room_left(supply: Supply, span: Span, turns: [Turn]) -> Room {
     }
   }
 
-  free = supply.outlets.filter(
+  var free = supply.outlets.filter(
     outlet => not outlet.is_dead and not others.any(turn => turn.uses(outlet.label))
   )
+
+  // Among equal outlets, one that's only just being given up comes last, as its job may carry on.
+  ending = turns.filter(turn => turn.span.until == span.from)
+  free.sort_by(outlet => ending.any(turn => turn.uses(outlet.label)))
   Room { free, peaks }
 }
 

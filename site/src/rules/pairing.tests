@@ -31,6 +31,11 @@ test "a machine keeps its usual outlet if that's free" {
   expect outlets_for(board, [saw], [running(heater, "6")], usual: ["6"]) == ["1"]
 }
 
+test "a newcomer takes an idle outlet before one that someone may still want" {
+  others = [running(heater, "1", hours(6, 7))]
+  expect outlets_for(supply_of([:l1, :l1]), [saw], others) == ["2"]
+}
+
 test "a small machine leaves the large outlet free" {
   var supply = supply_of([:l1, :l1])
   supply.outlets[0].limit = watts(7000, 9000)

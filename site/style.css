@@ -19,7 +19,9 @@
 body, .light { background: var(--ground); color: var(--ink); font-variant-numeric: tabular-nums }
 h1, h2, h3 { font-weight: 800; margin: 0 }
 small, .muted { color: var(--soft-ink) }
-button { font-weight: 600 }
+button, .button { font-weight: 600 }
+:where(button, .button):where(:not(.primary, .danger, .plain, .ghost, .icon, [role], .toast *)) { border: 1.5px solid var(--ink); background: white }
+:where(button, .button):where(:not(.primary, .danger, .plain, .ghost, .icon, [role], :disabled):hover) { background: #fff3bf }
 * { print-color-adjust: exact }
 
 /* White text can be read on each crew's color. */
@@ -39,7 +41,7 @@ button { font-weight: 600 }
 .entry-rows legend { float: none; margin: 0; padding: 0 0.3rem; font-weight: 700 }
 .entry-rows > button { justify-self: start }
 .entry-row { display: flex; flex-wrap: wrap; align-items: end; gap: 0.4rem 0.6rem }
-.entry-row > label { flex: 1 1 5.5rem; min-width: 0; gap: 0.15rem; font-size: 0.85rem }
+.entry-row > label { flex: 1 1 5.5rem; min-width: 0; gap: 0; font-size: 0.85rem }
 .entry-row > .wide { flex: 3 1 11rem }
 .entry-row > .tick { flex: none; gap: 0.4rem; padding-bottom: 0.5rem }
 .outcome { display: grid; gap: 0.2rem; padding: 0.6rem 0.8rem; border-left: 5px solid #1c6b2f; border-radius: 6px; background: #e6f3e8 }

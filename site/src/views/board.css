@@ -10,7 +10,7 @@ ul { display: grid; grid-template-columns: repeat(auto-fit, minmax(6.2rem, 1fr))
 .marking { display: flex; align-self: stretch; align-items: baseline; justify-content: space-between; font-size: 0.75rem; line-height: 1.2 }
 .marking b { font-size: 1.2rem }
 .user { display: grid; flex: 1; align-content: start; min-height: 2.9rem; font-size: 0.78rem; line-height: 1.2; text-align: center; overflow-wrap: anywhere }
-.socket button { align-self: stretch; padding-inline: 0; font-size: 0.75rem }
+.socket button { align-self: stretch; padding-inline: 0; border-color: var(--rule); font-size: 0.75rem }
 .in-use .user b { color: var(--crew) }
 .dead { background: #fbe3e1 }
 .dead .user b { color: var(--alarm) }

@@ -5,10 +5,10 @@ p span { display: flex; align-items: center; gap: 0.4rem }
 i { width: 1.25rem }
 i.running, i.starting { height: 0.8rem }
 
-.running { background: #39424e }
+.running { background: #66717f }
 .starting { background: var(--hi-vis) }
-.running-limit { border-top: 2px solid var(--alarm) }
-.starting-limit { border-top: 2px dashed var(--alarm) }
+.running-limit { border-top: 2px dashed var(--ink) }
+.starting-limit { border-top: 2px dashed #b07d00 }
 
 .name { display: grid }
 .name small { font-size: 0.8rem }

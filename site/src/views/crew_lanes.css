@@ -13,6 +13,10 @@ h3 { color: var(--crew); font-size: 1.1rem; overflow-wrap: anywhere }
 .job:disabled { opacity: 1 }
 .job:disabled :global(svg) { display: none }
 .job small { font-size: 0.8rem; font-weight: 400 }
+.job strong { color: var(--alarm); font-size: 0.8rem }
+
+.wait { position: absolute; inset-block: 0; background: radial-gradient(circle, var(--crew) 2px, transparent 2.5px) center / 12px 12px round no-repeat; cursor: help }
+.wait:hover { background-color: #fff3bf }
 
 .turn {
   position: absolute; top: 50%; translate: 0 -50%; height: 2.25rem; min-height: 0; min-width: 0;

@@ -7,6 +7,7 @@ import ../rules/power { kw }
 import ../rules/reasons
 import ../rules/setup { Crew }
 import ../rules/times { duration }
+import ../rules/waits { Wait, waits_of }
 import ./dialogs
 import ./lanes { Lane, Scale }
 
@@ -42,8 +43,12 @@ view JobLane(plan: Plan, job: Job, scale: Scale) {
       >
         <b>{job.name}<Icon name={icons.pencil}/></b>
         <small>{machines_and_draw(job)}</small>
+        if plan.setup.why_impossible(job) is not none {
+          <strong>"Too much for this supply"</strong>
+        }
       </button>
     }
+    for wait in waits_of(plan, job) key wait.span.until { <WaitBar wait={wait} scale={scale}/> }
     for turn in plan.turns_of(job.id) key turn.span.from { <TurnBar turn={turn} scale={scale}/> }
   </Lane>
 }
@@ -76,4 +81,18 @@ view TurnBar(turn: Turn, scale: Scale) {
     for plug in turn.plugs key plug.outlet { <span class="outlet">{plug.outlet}</span> }
     <span class="time">{turn.span.label()}</span>
   </button>
+}
+
+view WaitBar(wait: Wait, scale: Scale) {
+  live description = "Waiting {wait.span.label()}. {wait.cause} {wait.detail}"
+
+  <div
+    class="wait"
+    role="img"
+    tabindex="0"
+    aria-label={@description}
+    data-tip={@description}
+    style.left="{scale.left(wait.span.from)}%"
+    style.width="{scale.width(wait.span)}%"
+  ></div>
 }

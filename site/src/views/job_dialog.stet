@@ -52,6 +52,7 @@ pub view JobDialog(job: Job?) {
     <fieldset class="entry-rows">
       <legend>"Machines that run together"</legend>
       for at, machine in @entry.machines {
+        // allow(old-index): A row writes only as it's typed in or picked from, and never after a wait.
         <MachineRow
           machine={edit @entry.machines[at]}
           number={at + 1}

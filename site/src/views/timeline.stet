@@ -18,7 +18,7 @@ pub view Timeline(plan: Plan) {
       <h2>"Turns"</h2>
       <p>
         "The numbers on a turn are its outlets."
-        if not plan.open_jobs().is_empty() { " Tap a turn to pin it." }
+        if not plan.open_jobs().is_empty() { " Tap a turn to pin it. Dots mark a wait." }
       </p>
       <tabs.Tabs
         id="turns"

@@ -48,3 +48,9 @@ test "turns, elapsed time and loads are drawn to scale" {
   expect is_near(surge.height, pump.height * 9.0 / 6.0)
   expect is_near(pump.y - (limit.y + limit.height), pump.height * 2.0 / 6.0)
 }
+
+test "a wait says why" {
+  tab = open_small_site(now: 480)
+  expect tab.attribute(in_job("Cut", ".wait"), "data-tip")
+    == "Waiting 10:00–11:00. It's the turn of Concreters. Running this would take the generator to 9 kW, and its limit is 8 kW."
+}

@@ -1,0 +1,92 @@
+// When a job is waiting, and why. The reason is worked out from the finished plan, by trying to
+// plug the job in, so it doesn't depend on the planner's own account of itself.
+import json { Json }
+import ./jobs { Job, Turn, minutes_given }
+import ./pairing
+import ./plan { Plan }
+import ./reasons
+import ./times { Span }
+
+pub data Wait { span: Span, cause: Text, detail: Text = "" }
+Wait is Json
+
+// Only what's still to come is explained, since the limits may have been different earlier.
+pub fn waits_of(plan: Plan, job: Job) -> List<Wait> {
+  own = plan.turns_of(job.id)
+  wanting = still_wanting(job, own)?.rest(plan.now) else return []
+  var waits = List<Wait>()
+  for span in jobs.steady_spans(plan.turns, wanting) {
+    if own.any(turn => turn.span.covers(span.from)) { continue }
+    wait = explained(plan, job, span)
+    if edit waits.last() is some(last)
+        and last.span.until == span.from
+        and last.cause == wait.cause
+        and last.detail == wait.detail {
+      last.span = Span { from: last.span.from, until: span.until }
+    } else {
+      waits.push(wait)
+    }
+  }
+
+  waits
+}
+
+// A job wants power from the start of its window until it has had all that it asked for.
+fn still_wanting(job: Job, own: [Turn]) -> Span? {
+  if minutes_given(own, job.id) < job.minutes { return job.window }
+  until = (try own.last()).span.until
+  if job.window.from < until { Span { from: job.window.from, until } } else { none }
+}
+
+fn explained(plan: Plan, job: Job, span: Span) -> Wait {
+  if plan.setup.why_impossible(job) is some(obstacle) {
+    return Wait {
+      span,
+      cause: "This is too much for the supply, even by itself.",
+      detail: reasons.of_obstacle(obstacle),
+    }
+  }
+
+  if is_saved_for_pins(plan, job, span) {
+    return Wait { span, cause: "The foreman has pinned this job for later." }
+  }
+
+  _ = pairing.pair(plan.setup.supply, job.machines, span, []) catch obstacle {
+    return Wait {
+      span,
+      cause: "An outlet needs fixing first.",
+      detail: reasons.of_obstacle(obstacle),
+    }
+  }
+
+  _ = pairing.pair(plan.setup.supply, job.machines, span, plan.turns) catch obstacle {
+    return Wait {
+      span,
+      cause: who_has_power(plan, job, span),
+      detail: reasons.of_obstacle(obstacle),
+    }
+  }
+
+  Wait { span, cause: "The power changes hands on the next quarter hour." }
+}
+
+fn is_saved_for_pins(plan: Plan, job: Job, span: Span) -> Bool {
+  minutes_given(plan.turns, job.id) >= job.minutes
+    and plan.turns_of(job.id).all(turn => turn.is_pinned or turn.span.until <= span.from)
+}
+
+fn who_has_power(plan: Plan, job: Job, span: Span) -> Text {
+  var holders = List<Text>()
+  for turn in plan.turns_at(span.from).filter(turn => not turn.is_pinned) {
+    other = plan.setup.job_of(turn)
+    holder = if other.crew == job.crew { "“{other.name}”" } else { other.crew }
+    if not holders.has(holder) { holders.push(holder) }
+  }
+
+  var sentences = reasons.pins_during(plan, span)
+  if not holders.is_empty() {
+    sentences.push("It's the turn of {reasons.listed(holders.sorted())}.")
+  }
+
+  sentences.join(" ")
+}

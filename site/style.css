@@ -18,6 +18,7 @@
 
 body, .light { background: var(--ground); color: var(--ink); font-variant-numeric: tabular-nums }
 h1, h2, h3 { font-weight: 800; margin: 0 }
+h1 { font-size: 2rem; line-height: 1.15 }
 small, .muted { color: var(--soft-ink) }
 button, .button { font-weight: 600 }
 :where(button, .button):where(:not(.primary, .danger, .plain, .ghost, .icon, [role], .toast *)) { border: 1.5px solid var(--ink); background: white }

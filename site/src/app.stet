@@ -1,20 +1,40 @@
 // A planner that shares one generator among the trades on a building site.
 import icons { Icon }
+import router
 import site
 import widgets/dialog
 import widgets/toasts
 import widgets/tooltips
+import ./views/crews { CrewsScreen }
 import ./views/dialogs { OpenDialog }
 import ./views/foreman { ForemanScreen }
 
 const config = site.Config { base: "./" }
 
+table Screen | label: Str {
+  plan       | "Plan"
+  crews      | "Crews"
+}
+
+// The screen is in the query and not the path, so that any host of plain files can serve the page.
+live screen = Screen.from_name(router.query("screen") else "") else Screen.plan
+
 view Page() {
   <div class="light">
     <header class="top-bar">
       <span class="name"><Icon name={icons.zap}/>"Site Generator"</span>
+      <nav aria-label="Screens">
+        for choice in Screen.all {
+          <a href="?screen={choice.name}" aria-current={if choice == @screen { "page" }}>
+            {choice.label}
+          </a>
+        }
+      </nav>
     </header>
-    <ForemanScreen/>
+    match @screen {
+      :plan => <ForemanScreen/>
+      :crews => <CrewsScreen chosen={router.query("crew")}/>
+    }
     <OpenDialog/>
     <dialog.ConfirmDialog/>
     <toasts.ToastList/>

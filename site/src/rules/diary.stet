@@ -31,6 +31,11 @@ pub fn Diary.start_day(edit self, date: Date, jobs: [Job]) {
 
 pub fn share_in(plan: Plan, crew: Crew) -> Share { share_of(crew, plan.setup, plan.turns) }
 
+pub fn site_share(plan: Plan) -> Share {
+  all = plan.setup.crews.map(crew => share_in(plan, crew))
+  Share { asked: all.sum(share => share.asked), given: all.sum(share => share.given), credit: 0 }
+}
+
 // The crews that have work today, or have credit to come back to.
 pub fn crews_in(plan: Plan) -> List<Crew> {
   plan.setup.crews.filter(

@@ -2,6 +2,7 @@
 import icons { Icon }
 import ../rules/diary
 import ../rules/plan { Plan }
+import ../rules/shares { Share }
 import ../rules/times { clock, duration }
 import ../state
 import ./board { Board }
@@ -39,8 +40,7 @@ pub view ForemanScreen() {
 }
 
 fn summary(plan: Plan) -> Text {
-  shares = plan.setup.crews.map(crew => diary.share_in(plan, crew))
-  (asked, given) = (shares.sum(share => share.asked), shares.sum(share => share.given))
+  Share { asked, given, .. } = diary.site_share(plan)
   if asked == 0 { return "There's nothing to share out yet." }
   if given == asked {
     return "There's power for all {duration(asked)} that the crews asked for."

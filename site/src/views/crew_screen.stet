@@ -1,0 +1,95 @@
+// One crew's screen: where and when to plug in, and why they wait. Nothing on it moves or blinks.
+import icons { Icon }
+import ../rules/briefing { Briefing, JobBriefing }
+import ../rules/jobs { Turn }
+import ../rules/reasons
+import ../rules/times { Minute, clock, duration }
+
+pub view CrewScreen(briefing: Briefing, day: Str, now: Minute) {
+  <header class="crew-{briefing.crew.color}">
+    <h1>{briefing.crew.name}</h1>
+    <p>"{day} {clock(now)}"</p>
+  </header>
+  <div class="jobs">
+    for at, job in briefing.jobs key at { <JobCard job={job} now={now}/> }
+  </div>
+  <Fairness briefing={briefing}/>
+}
+
+view JobCard(job: JobBriefing, now: Minute) {
+  live status = job.status(now)
+  live turns = job.turns_left(now)
+
+  <article data-job={job.name} class.on={@status is :on(_)} class.next={@status is :next(_)}>
+    <div class="band">
+      <h2>{job.name}</h2>
+      <p class="headline" role="status">
+        match @status {
+          :on(_) => <Icon name={icons.zap}/>
+          :next(_) => <Icon name={icons.hourglass}/>
+          :out_of_turns => <Icon name={icons.unplug}/>
+          :done => <Icon name={icons.check}/>
+        }
+        {@status.headline()}
+      </p>
+    </div>
+    <div class="details">
+      if job.waits.first_where(wait => wait.span.covers(now)) is some(wait) {
+        <div class="why"><b>{wait.cause}</b><span>{wait.detail}</span></div>
+      }
+      match @status {
+        :on(turn) => {
+          <Plugs turn={turn}/>
+          <p class="afterward">{job.afterward(now)}</p>
+        }
+        :next(turn) => {
+          <h3>"In {duration(turn.span.from - now)}, plug in here"</h3>
+          <Plugs turn={turn}/>
+        }
+        :out_of_turns | :done => <p>"Leave these machines unplugged."</p>
+      }
+      if @turns.size > 1 {
+        <ul class="later" aria-label="Later turns">
+          for at, turn in @turns[1..] key at {
+            <li><b>"{turn.span.label()} "</b><span>{reasons.places(turn)}</span></li>
+          }
+        </ul>
+      }
+    </div>
+  </article>
+}
+
+view Plugs(turn: Turn) {
+  <ul class="plugs">
+    for at, plug in turn.plugs key at {
+      <li>
+        <span class="number"><small>"Outlet "</small>"{plug.outlet} "</span>
+        <span>{plug.machine.name}</span>
+      </li>
+    }
+  </ul>
+}
+
+view Fairness(briefing: Briefing) {
+  share = briefing.share
+
+  <section class="sheet fairness" aria-label="Your share">
+    if share.asked > 0 {
+      <p>
+        <b>"Today you get {duration(share.given)} of the {duration(share.asked)} you asked for."</b>
+      </p>
+      <p>"That's {share.percent()}%, and the site as a whole gets {briefing.site_percent}%."</p>
+      if share.credit > 0 {
+        <p>"Your {duration(share.credit)} of credit is counted in today's plan."</p>
+      }
+      if share.missed() > 0 {
+        <p>"The {duration(share.missed())} you miss becomes credit for tomorrow."</p>
+      }
+    } else {
+      <p><b>"You aren't in the queue today."</b></p>
+      if share.credit > 0 {
+        <p>"Your {duration(share.credit)} of credit is kept for when you are."</p>
+      }
+    }
+  </section>
+}

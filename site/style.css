@@ -37,6 +37,9 @@ button, .button { font-weight: 600 }
 
 .sheet { background: white; border: 2px solid var(--ink); border-radius: 14px; padding: 1rem 1.25rem }
 .screen { display: grid; grid-template-columns: minmax(0, 1fr); gap: 1rem; max-width: 84rem; margin: 0 auto; padding: 1rem 1.5rem 4rem }
+.gauge { width: 6rem; height: 0.65rem; border: 1.5px solid var(--crew); border-radius: 1rem; overflow: hidden }
+.gauge span { display: block; height: 100%; background: var(--crew); transition: width 0.3s }
+
 .side-by-side { display: grid; grid-template-columns: repeat(auto-fit, minmax(8rem, 1fr)); gap: 0.75rem; align-items: start }
 .entry-rows { display: grid; gap: 0.6rem; min-width: 0; padding: 0.5rem 0.75rem 0.75rem; border: 1px solid var(--rule); border-radius: 10px }
 .entry-rows legend { float: none; margin: 0; padding: 0 0.3rem; font-weight: 700 }

@@ -8,12 +8,14 @@ import widgets/tooltips
 import ./views/crews { CrewsScreen }
 import ./views/dialogs { OpenDialog }
 import ./views/foreman { ForemanScreen }
+import ./views/week { WeekScreen }
 
 const config = site.Config { base: "./" }
 
 table Screen | label: Str {
   plan       | "Plan"
   crews      | "Crews"
+  week       | "Week"
 }
 
 // The screen is in the query and not the path, so that any host of plain files can serve the page.
@@ -34,6 +36,7 @@ view Page() {
     match @screen {
       :plan => <ForemanScreen/>
       :crews => <CrewsScreen chosen={router.query("crew")}/>
+      :week => <WeekScreen/>
     }
     <OpenDialog/>
     <dialog.ConfirmDialog/>

@@ -1,7 +1,9 @@
 // What the page knows, which is saved in the browser and shared among its tabs.
 import json { Json }
 import storage
+import time { Date }
 import ./rules/diary { Diary }
+import ./rules/jobs { Job }
 import ./rules/plan { Plan }
 import ./rules/sample
 import ./rules/times
@@ -43,5 +45,15 @@ pub fn undo(step: Step) -> Bool {
     edit today = saved.sample.today.plan
     today = step.undone(today) else return false
     true
+  })
+}
+
+// Does nothing if another tab has already started that day.
+pub fn start_day(date: Date, jobs: [Job]) {
+  @store.change(saved => {
+    edit week = saved.sample
+    if date <= week.today.date { return }
+    week.start_day(date, jobs)
+    sample.begin_morning(edit week.today.plan)
   })
 }

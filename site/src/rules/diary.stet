@@ -19,6 +19,23 @@ Diary is Json
 
 pub fn Diary.days(self) -> List<Day> { @earlier + [@today] }
 
+// Every crew that appears on any of the days.
+pub fn Diary.crews(self) -> List<Crew> {
+  Map.of(@days().flat_map(day => crews_in(day.plan)), crew => (crew.name, crew)).values()
+}
+
+pub fn Day.share(self, crew: Str) -> Share { share_in(@plan, @plan.setup.crew(crew)) }
+
+pub fn next_working_day(date: Date) -> Date {
+  days_on = match date.weekday() {
+    5 => 3
+    6 => 2
+    else => 1
+  }
+
+  date.plus_days(days_on) else date
+}
+
 // The turns that are still to come today are taken to run as planned.
 pub fn Diary.start_day(edit self, date: Date, jobs: [Job]) {
   var tomorrow = Setup { ..@today.plan.setup, crews: crews_for_tomorrow(@today.plan), jobs: [] }
@@ -32,8 +49,7 @@ pub fn Diary.start_day(edit self, date: Date, jobs: [Job]) {
 pub fn share_in(plan: Plan, crew: Crew) -> Share { share_of(crew, plan.setup, plan.turns) }
 
 pub fn site_share(plan: Plan) -> Share {
-  all = plan.setup.crews.map(crew => share_in(plan, crew))
-  Share { asked: all.sum(share => share.asked), given: all.sum(share => share.given), credit: 0 }
+  shares.combined(plan.setup.crews.map(crew => share_in(plan, crew)))
 }
 
 // The crews that have work today, or have credit to come back to.

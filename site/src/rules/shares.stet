@@ -18,6 +18,10 @@ pub fn share_of(crew: Crew, setup: Setup, turns: [Turn]) -> Share {
   Share { asked, given, credit: crew.credit }
 }
 
+pub fn combined(shares: [Share]) -> Share {
+  Share { asked: shares.sum(it => it.asked), given: shares.sum(it => it.given), credit: 0 }
+}
+
 pub fn Share.missed(self) -> Credit { @asked - @given }
 
 pub fn Share.percent(self) -> Int {

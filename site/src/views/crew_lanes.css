@@ -3,8 +3,6 @@
 h3 { color: var(--crew); font-size: 1.1rem; overflow-wrap: anywhere }
 
 .share { display: flex; flex-wrap: wrap; align-items: center; gap: 0 0.6rem; margin: 0; font-size: 0.9rem }
-.gauge { width: 6rem; height: 0.65rem; border: 1.5px solid var(--crew); border-radius: 1rem; overflow: hidden }
-.gauge span { display: block; height: 100%; background: var(--crew); transition: width 0.3s }
 .credit { padding: 0 0.5rem; border-radius: 1rem; background: var(--hi-vis); font-weight: 700 }
 
 .job { display: grid; justify-items: start; justify-content: start; gap: 0; width: 100%; line-height: 1.2; text-align: left; white-space: normal }

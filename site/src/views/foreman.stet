@@ -23,7 +23,7 @@ pub view ForemanScreen() {
       </div>
       <div class="row actions">
         <button
-          class="primary"
+          class.primary={not state.is_day_over}
           disabled={state.plan.now == times.midnight}
           on.click={dialogs.open(:job(none))}
         >
@@ -31,6 +31,9 @@ pub view ForemanScreen() {
         </button>
         <button disabled={state.plan.open_jobs().is_empty()} on.click={dialogs.open(:pin(none))}>
           <Icon name={icons.pin}/>"Pin a turn"
+        </button>
+        <button class.primary={state.is_day_over} on.click={dialogs.open(:next_day)}>
+          <Icon name={icons.sunset}/>"End the day"
         </button>
       </div>
     </header>

@@ -1,0 +1,53 @@
+import test_tabs { css, open_tab }
+import ./small_site { open_small_site, turn_times }
+
+with test_tabs
+
+test "waiting carries over, and the week adds up both days" {
+  tab = open_small_site()
+  tab.click("End the day")
+  expect tab.has_text(css("dialog"), "Some turns are still to come.")
+  expect tab.texts(css(".credits li")) == ["Tilers 2 h"]
+  tab.click("Start Tuesday")
+
+  // The tilers are now weighed as asking for six hours against two, and so get three of the four.
+  expect tab.texts(css("h1")) == ["Tuesday 07:00"]
+  expect tab.texts(css(".share .hours")) == ["3 h of 4 h", "1 h of 2 h"]
+  tab.click("Week")
+  expect tab.texts(css(".day"))
+    == ["50% 2 h of 4 h", "75% 3 h of 4 h", "100% 2 h of 2 h", "50% 1 h of 2 h"]
+  expect tab.texts(css(".overall")) == ["62%", "75%"]
+  expect tab.texts(css("td .credit")) == ["1 h", "1 h"]
+  expect turn_times(tab, "Cut") == ["08:00–10:00"] and tab.is_disabled("Change Cut")
+}
+
+test "a crew that's left out of the next day keeps its credit" {
+  tab = open_small_site(now: 720)
+  tab.click("End the day")
+  expect not tab.has_text(css("dialog"), "Some turns are still to come.")
+  tab.click("Tilers: Cut, 4 h")
+  tab.click("Start Tuesday")
+  expect tab.texts(css(".share .hours")) == ["Not in the queue today", "2 h of 2 h"]
+  tab.click("End the day")
+  expect tab.texts(css(".credits li")) == ["Tilers 2 h"]
+}
+
+test "a day that's ended in two tabs ends once" {
+  (first, second) = (open_small_site(), open_tab("/"))
+  first.click("End the day")
+  second.click("End the day")
+  first.click("Start Tuesday")
+  second.click("Start Tuesday")
+  expect second.texts(css("h1")) == ["Tuesday 07:00"]
+    and second.texts(css(".credit")) == ["2 h credit"]
+}
+
+test "the sample has its own jobs up to Friday, and then carries on" {
+  tab = open_tab("/")
+  for day in ["Wednesday", "Thursday", "Friday", "Monday"] {
+    tab.click("End the day")
+    tab.click("Start {day}")
+    expect tab.is_visible("Roofers")
+      and tab.count(css(".pinned")) == if day == "Thursday" { 1 } else { 0 }
+  }
+}

@@ -79,7 +79,7 @@ fn Draft.rank(self, request: Request, minute: Minute) -> (Bool, F64, Bool, Int, 
 }
 
 fn Draft.was_cut_short(self, job: Int) -> Bool {
-  @now % @round.minutes != 0
+  @round.minutes_into(@now) > 0
     and @turns.any(turn => turn.job == job and turn.span.until == @now and not turn.is_pinned)
 }
 
@@ -129,7 +129,7 @@ fn Draft.spare_moves(edit self, first_new: Int) -> Bool {
 }
 
 fn Draft.end_of_round(self, minute: Minute) -> Minute {
-  min((minute / @round.minutes + 1) * @round.minutes, times.midnight)
+  min(minute - @round.minutes_into(minute) + @round.minutes, times.midnight)
 }
 
 // Power that comes free at an odd minute is handed on at the next quarter hour.

@@ -3,6 +3,7 @@ import json { Json }
 import ./jobs { Job, Turn }
 import ./pairing { Obstacle }
 import ./power { Supply }
+import ./times
 
 pub type Credit = Int where it >= 0
 
@@ -14,6 +15,11 @@ pub table Round | minutes: Int | label: Str {
   half_hour     | 30           | "Every half hour"
   hour          | 60           | "Every hour"
   two_hours     | 120          | "Every two hours"
+}
+
+// Rounds are counted from seven o'clock, so that a usual day begins with a whole one.
+pub fn Round.minutes_into(self, minute: Int) -> Int {
+  (minute - 7 * times.hour).floor_mod(@minutes)
 }
 
 pub data Setup {

@@ -32,6 +32,7 @@ pub view ForemanScreen() {
         <button disabled={state.plan.open_jobs().is_empty()} on.click={dialogs.open(:pin(none))}>
           <Icon name={icons.pin}/>"Pin a turn"
         </button>
+        <button on.click={dialogs.open(:limits)}><Icon name={icons.gauge}/>"Limits"</button>
         <button class.primary={state.is_day_over} on.click={dialogs.open(:next_day)}>
           <Icon name={icons.sunset}/>"End the day"
         </button>

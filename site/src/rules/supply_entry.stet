@@ -1,0 +1,91 @@
+// Reads the form for the generator and its outlets.
+import unicode
+import ./entries { Mistake, PowerEntry }
+import ./power { Outlet, Supply, Wiring }
+
+// `saved_label` is how the outlet is found again after it has been given a new label.
+pub data OutletEntry {
+  key row: Int,
+  saved_label: Text?,
+  label: Text,
+  wiring: Wiring,
+  limit: PowerEntry,
+}
+
+pub data SupplyEntry {
+  generator: PowerEntry,
+  l1: PowerEntry,
+  l2: PowerEntry,
+  l3: PowerEntry,
+  outlets: List<OutletEntry>,
+}
+
+pub fn SupplyEntry.from(supply: Supply) -> SupplyEntry {
+  SupplyEntry {
+    generator: PowerEntry.from(supply.generator),
+    l1: PowerEntry.from(supply.l1),
+    l2: PowerEntry.from(supply.l2),
+    l3: PowerEntry.from(supply.l3),
+    outlets: List.filled_by(supply.outlets.size, row => outlet_entry(row, supply.outlets[row])),
+  }
+}
+
+fn outlet_entry(row: Int, outlet: Outlet) -> OutletEntry {
+  OutletEntry {
+    row,
+    saved_label: outlet.label,
+    label: outlet.label,
+    wiring: outlet.wiring,
+    limit: PowerEntry.from(outlet.limit),
+  }
+}
+
+pub fn SupplyEntry.add_outlet(edit self) {
+  var number = 1
+  while @outlets.any(outlet => outlet.label == "{number}") { number += 1 }
+
+  row = (@outlets.last()?.row else 0) + 1
+  @outlets.push(OutletEntry {
+    row,
+    saved_label: none,
+    label: "{number}",
+    wiring: :l1,
+    limit: PowerEntry {},
+  })
+}
+
+// Outlets that are dead in `current` stay dead.
+pub fn SupplyEntry.checked(self, current: Supply) -> Supply fails Mistake {
+  Supply {
+    generator: @generator.checked("The generator"),
+    l1: @l1.checked("Phase L1"),
+    l2: @l2.checked("Phase L2"),
+    l3: @l3.checked("Phase L3"),
+    outlets: checked_outlets(@outlets, current),
+  }
+}
+
+fn checked_outlets(rows: [OutletEntry], current: Supply) -> List<Outlet> fails Mistake {
+  if rows.is_empty() { fail Mistake { message: "Add at least one outlet." } }
+  var outlets = List<Outlet>(), labels = Set<Text>()
+  for entry in rows {
+    label = unicode.trim(entry.label)
+    if label.is_empty() {
+      fail Mistake { message: "Give each outlet the label that it has on the board." }
+    }
+
+    if not labels.add(unicode.name_key(label)) {
+      fail Mistake { message: "Two outlets are labeled {label}." }
+    }
+
+    is_dead = current.outlets.any(outlet => outlet.is_dead and outlet.label == entry.saved_label)
+    outlets.push(Outlet {
+      label,
+      wiring: entry.wiring,
+      limit: entry.limit.checked("Outlet {label}"),
+      is_dead,
+    })
+  }
+
+  outlets
+}

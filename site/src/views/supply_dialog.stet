@@ -1,0 +1,92 @@
+// The limits of the generator, its phases and its outlets.
+import icons { Icon }
+import ../rules/entries { PowerEntry }
+import ../rules/power { Circuit, Supply, Wiring }
+import ../rules/setup { Round }
+import ../rules/supply_entry { OutletEntry, SupplyEntry }
+import ./fields { FormDialog, PowerFields }
+
+pub view SupplyDialog(title: Str, supply: Supply, round: Round, on.save: (Supply, Round)) {
+  var entry = SupplyEntry.from(supply)
+  var chosen_round = round
+  var has_tried = false
+
+  fn save() {
+    @has_tried = true
+    checked = @entry.checked(supply) catch _ { return }
+    await on.save((checked, @chosen_round))
+  }
+
+  <FormDialog
+    title={title}
+    accept="Save the limits"
+    problem={if @has_tried { mistake_in(@entry, supply) } else { none }}
+    on.accept={await save()}
+  >
+    <p class="muted">
+      "Running is what each part can carry all day, and starting is what it can bear for a moment. To allow no extra for surges, make the two the same."
+    </p>
+    <fieldset class="entry-rows">
+      <legend>"Generator and phases"</legend>
+      <CircuitRow circuit={:generator} limit={edit @entry.generator}/>
+      <CircuitRow circuit={:l1} limit={edit @entry.l1}/>
+      <CircuitRow circuit={:l2} limit={edit @entry.l2}/>
+      <CircuitRow circuit={:l3} limit={edit @entry.l3}/>
+    </fieldset>
+    <fieldset class="entry-rows">
+      <legend>"Outlets"</legend>
+      for at, outlet in @entry.outlets {
+        <OutletRow
+          outlet={edit @entry.outlets[at]}
+          number={at + 1}
+          on.remove={@entry.outlets.retain(other => other.row != outlet.row)}
+        />
+      }
+      <small>"At 230 V, a 16 A outlet carries about 3.6 kW, or 11 kW if it's 3-phase."</small>
+      <button type="button" class="small" on.click={@entry.add_outlet()}>
+        <Icon name={icons.plus}/>"Add an outlet"
+      </button>
+    </fieldset>
+    <label>
+      "When power is short, it changes hands"
+      <select value={edit @chosen_round}>
+        for choice in Round.all { <option value={choice.name}>{choice.label}</option> }
+      </select>
+    </label>
+  </FormDialog>
+}
+
+fn mistake_in(entry: SupplyEntry, current: Supply) -> Text? {
+  _ = entry.checked(current) catch mistake { return mistake.message }
+  none
+}
+
+view CircuitRow(circuit: Circuit, edit limit: PowerEntry) {
+  <div class="entry-row">
+    <b>{circuit.label}</b>
+    <PowerFields power={edit @limit} owner={circuit.in_sentence}/>
+  </div>
+}
+
+view OutletRow(edit outlet: OutletEntry, number: Int, on.remove) {
+  <div class="entry-row">
+    <label>
+      "Label" <input aria-label="Label: row {number}" maxlength="4" value={edit @outlet.label}/>
+    </label>
+    <label>
+      "Phase"
+      <select aria-label="Phase: row {number}" value={edit @outlet.wiring}>
+        for wiring in Wiring.all { <option value={wiring.name}>{wiring.label}</option> }
+      </select>
+    </label>
+    <PowerFields power={edit @outlet.limit} owner="row {number}"/>
+    <button
+      type="button"
+      class="ghost icon"
+      aria-label="Remove row {number}"
+      on.click={on.remove()}
+    >
+      <Icon name={icons.x}/>
+    </button>
+  </div>
+}

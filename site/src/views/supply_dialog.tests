@@ -1,0 +1,52 @@
+import test_tabs { css }
+import ./small_site { in_job, open_small_site, turn_times }
+
+with test_tabs
+
+test "a larger generator helps only once its phases can carry the load too" {
+  tab = open_small_site()
+  tab.click("Limits")
+  tab.type("Running kW: the generator", "9")
+  tab.type("Starting kW: the generator", "15")
+  tab.type("Starting kW: phase L1", "6.9")
+  tab.type("Starting kW: phase L2", "6.9")
+  tab.type("Running kW: phase L3", "3.9")
+  tab.click("Save the limits")
+  expect tab.texts(css(".reading")) == ["6 of 9 kW", "2 of 4 kW", "2 of 4 kW", "2 of 3.9 kW"]
+  expect turn_times(tab, "Cut") == ["08:00–10:00"]
+
+  tab.click("Limits")
+  tab.type("Starting kW: phase L2", "7")
+  tab.click("Save the limits")
+  expect turn_times(tab, "Cut") == ["07:00–11:00"]
+    and tab.texts(in_job("Cut", ".outlet")) == ["3", "1"]
+  expect tab.is_visible("There's power for all 6 h that the crews asked for.")
+}
+
+test "outlets are relabeled, removed and added, and a dead one stays dead" {
+  tab = open_small_site()
+  tab.click("Mark dead: outlet 2")
+  tab.click("Limits")
+  tab.type("Label: row 2", "3")
+  tab.click("Remove row 1")
+  tab.click("Add an outlet")
+  tab.click("Save the limits")
+  expect tab.is_visible("Two outlets are labeled 3.")
+  tab.type("Label: row 1", "A2")
+  expect tab.is_visible("Outlet 1 needs a running figure in kW, above 0 and up to 5000.")
+  tab.type("Phase: row 7", "L3")
+  tab.type("Running kW: row 7", "7")
+  tab.type("Starting kW: row 7", "7")
+  tab.click("Save the limits")
+  expect tab.texts(css(".marking b")) == ["A2", "3", "4", "5", "6", "7", "1"]
+  expect tab.texts(css(".marking span")).last() == "L3"
+    and tab.texts(css(".dead .marking b")) == ["A2"]
+}
+
+test "the foreman chooses how often the power changes hands" {
+  tab = open_small_site()
+  tab.click("Limits")
+  tab.type("When power is short, it changes hands", "Every two hours")
+  tab.click("Save the limits")
+  expect turn_times(tab, "Pour") == ["07:00–09:00"] and turn_times(tab, "Cut") == ["09:00–11:00"]
+}

@@ -21,8 +21,8 @@ h1, h2, h3 { font-weight: 800; margin: 0 }
 h1 { font-size: 2rem; line-height: 1.15 }
 small, .muted { color: var(--soft-ink) }
 button, .button { font-weight: 600 }
-:where(button, .button):where(:not(.primary, .danger, .plain, .ghost, .icon, [role], .toast *)) { border: 1.5px solid var(--ink); background: white }
-:where(button, .button):where(:not(.primary, .danger, .plain, .ghost, .icon, [role], :disabled):hover) { background: #fff3bf }
+:where(button, .button):where(:not(.primary, .danger, .plain, .link, .ghost, .icon, [role], .toast *)) { border: 1.5px solid var(--ink); background: white }
+:where(button, .button):where(:not(.primary, .danger, .plain, .link, .ghost, .icon, [role], :disabled):hover) { background: #fff3bf }
 * { print-color-adjust: exact }
 
 /* White text can be read on each crew's color. */

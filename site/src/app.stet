@@ -5,9 +5,11 @@ import site
 import widgets/dialog
 import widgets/toasts
 import widgets/tooltips
+import ./state
 import ./views/crews { CrewsScreen }
 import ./views/dialogs { OpenDialog }
 import ./views/foreman { ForemanScreen }
+import ./views/site_menu { SiteMenu }
 import ./views/week { WeekScreen }
 
 const config = site.Config { base: "./" }
@@ -32,7 +34,13 @@ view Page() {
           </a>
         }
       </nav>
+      <SiteMenu/>
     </header>
+    if state.is_unreadable {
+      <p class="alert danger" role="alert">
+        "What was saved in this browser couldn't be read, so this is the sample week."
+      </p>
+    }
     match @screen {
       :plan => <ForemanScreen/>
       :crews => <CrewsScreen chosen={router.query("crew")}/>

@@ -6,7 +6,7 @@ import ./jobs { Job }
 import ./plan { Plan }
 import ./setup { Crew, Setup }
 import ./shares { Share, share_of }
-import ./times { Span }
+import ./times { Minute, Span }
 
 // A week is kept, counting today.
 const earlier_days_kept = 6
@@ -37,11 +37,11 @@ pub fn next_working_day(date: Date) -> Date {
 }
 
 // The turns that are still to come today are taken to run as planned.
-pub fn Diary.start_day(edit self, date: Date, jobs: [Job]) {
+pub fn Diary.start_day(edit self, date: Date, jobs: [Job], now: Minute = 0) {
   var tomorrow = Setup { ..@today.plan.setup, crews: crews_for_tomorrow(@today.plan), jobs: [] }
   for job in jobs { edits.save_job(edit tomorrow, job) }
 
-  var finished = replace(edit @today, Day { date, plan: Plan(tomorrow, 0) })
+  var finished = replace(edit @today, Day { date, plan: Plan(tomorrow, now) })
   finished.plan.advance(times.midnight)
   @earlier = (@earlier + [finished]).last_items(earlier_days_kept).list()
 }

@@ -45,8 +45,7 @@ test "on every day of the sample week, the crews end up within an hour's turn of
   var site = sample.opening()
   for day in 12..=14 {
     date = site.today.date.with_day(day)
-    site.start_day(date, sample.jobs_on(date) else [])
-    sample.begin_morning(edit site.today.plan)
+    sample.start_day(edit site, date, sample.jobs_on(date) else [])
   }
 
   for day in site.days() {

@@ -135,15 +135,17 @@ pub fn opening() -> Diary {
 
   var week = Diary { today: Day { date: monday, plan: Plan(first, 0) } }
   tuesday = monday.with_day(monday.day + 1)
-  week.start_day(tuesday, jobs_on(tuesday) else [])
-  begin_morning(edit week.today.plan)
+  start_day(edit week, tuesday, jobs_on(tuesday) else [])
   week.today.plan.advance(8 * hour + 30)
   week
 }
 
 // Starts the sample's clock, and pins the pour for when its concrete arrives. That's left out on a
 // day with no pour, or if the visitor has changed the generator so that it can't be done.
-pub fn begin_morning(edit plan: Plan) {
+pub fn start_day(edit week: Diary, date: Date, jobs: [Job]) {
+  week.start_day(date, jobs)
+  edit plan = week.today.plan
   plan.advance(diary.working_hours(plan).from)
-  plan.pin(Int(Work.pour), Span { from: 10 * hour, until: 12 * hour }) catch _ {}
+  pour = jobs.first_where(job => job.name == Work.pour.title) else return
+  plan.pin(pour.id, Span { from: 10 * hour, until: 12 * hour }) catch _ {}
 }

@@ -1,5 +1,6 @@
 // Times within one day, which are counted in minutes from midnight.
 import json { Json }
+import time { Date }
 
 pub const quarter = 15
 pub const hour = 60
@@ -27,6 +28,13 @@ pub fn Span.rest(self, now: Minute) -> Span? {
 }
 
 pub fn Span.label(self) -> Text { "{clock(@from)}–{clock(@until)}" }
+
+pub data WallTime { date: Date, minute: Minute }
+
+// How much of a day has passed by this time.
+pub fn WallTime.minute_of(self, day: Date) -> Minute {
+  if @date < day { 0 } else if @date > day { midnight } else { @minute }
+}
 
 pub fn round_up_to_quarter(minute: Minute) -> Minute { minute.ceil_div(quarter) * quarter }
 

@@ -1,14 +1,16 @@
 // One crew's screen: where and when to plug in, and why they wait. Nothing on it moves or blinks.
 import icons { Icon }
+import time { Date }
 import ../rules/briefing { Briefing, JobBriefing }
 import ../rules/jobs { Turn }
 import ../rules/reasons
-import ../rules/times { Minute, clock, duration }
+import ../rules/times { Minute, duration }
+import ./dates
 
-pub view CrewScreen(briefing: Briefing, day: Str, now: Minute) {
+pub view CrewScreen(briefing: Briefing, date: Date, now: Minute) {
   <header class="crew-{briefing.crew.color}">
     <h1>{briefing.crew.name}</h1>
-    <p>"{day} {clock(now)}"</p>
+    <p>{dates.day_and_time(date, now)}</p>
   </header>
   <div class="jobs">
     for at, job in briefing.jobs key at { <JobCard job={job} now={now}/> }

@@ -3,7 +3,6 @@ import ../rules/briefing { Briefing }
 import ../rules/diary
 import ../state
 import ./crew_screen { CrewScreen }
-import ./dates
 import ./sample_clock { SampleClock }
 
 // `chosen` is from the address, so it may not be any crew's name.
@@ -14,7 +13,7 @@ pub view CrewsScreen(chosen: Text?) {
     if @crews.first_where(crew => crew.name == chosen) is some(crew) {
       <CrewScreen
         briefing={Briefing(state.plan, crew)}
-        day={dates.weekday(state.site.today.date)}
+        date={state.site.today.date}
         now={state.plan.now}
       />
       <footer class="row"><SampleClock/></footer>

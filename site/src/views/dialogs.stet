@@ -1,19 +1,30 @@
 // Which of the foreman's dialogs is open.
 import ../changes
 import ../rules/jobs { Job, Turn }
+import ../rules/sample
+import ../rules/setup { Setup }
 import ../state
 import ./job_dialog { JobDialog }
 import ./next_day_dialog { NextDayDialog }
 import ./pin_dialog { PinDialog, UnpinDialog }
 import ./supply_dialog { SupplyDialog }
 
-pub type Form = job(Job?) | pin(Turn?) | unpin(Turn) | next_day | limits
+pub type Form = job(Job?) | pin(Turn?) | unpin(Turn) | next_day | limits | new_site
 
 var current: Form? = none
 
 pub fn open(form: Form) { @current = form }
 
 pub fn close() { @current = none }
+
+live day_shown = (state.is_sample, state.site.today.date)
+
+// If another tab moves on to a new day or site, what's in a form mustn't be saved there.
+task close_when_the_day_changes {
+  restart on @day_shown
+
+  close()
+}
 
 pub view OpenDialog() {
   form = @current else return
@@ -23,6 +34,13 @@ pub view OpenDialog() {
     :pin(turn) => <PinDialog turn={turn}/>
     :unpin(turn) => <UnpinDialog pin={turn}/>
     :next_day => <NextDayDialog/>
+    :new_site => <SupplyDialog
+      key="new"
+      title="Enter your own generator's limits"
+      supply={sample.supply}
+      round={:hour}
+      on.save={state.start_own_site(Setup { supply: value.0, round: value.1 })}
+    />
     :limits => <SupplyDialog
       key="limits"
       title="The generator's limits"

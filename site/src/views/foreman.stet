@@ -3,7 +3,7 @@ import icons { Icon }
 import ../rules/diary
 import ../rules/plan { Plan }
 import ../rules/shares { Share }
-import ../rules/times { clock, duration }
+import ../rules/times { duration }
 import ../state
 import ./board { Board }
 import ./dates
@@ -13,10 +13,11 @@ import ./timeline { Timeline }
 
 pub view ForemanScreen() {
   <main class="screen">
+    if state.is_sample and not state.has_own_site { <Welcome/> }
     <header>
       <div>
         <div class="when">
-          <h1>"{dates.weekday(state.site.today.date)} {clock(state.plan.now)}"</h1>
+          <h1>{dates.day_and_time(state.site.today.date, state.plan.now)}</h1>
           <SampleClock/>
         </div>
         <p class="summary">{summary(state.plan)}</p>
@@ -39,8 +40,26 @@ pub view ForemanScreen() {
       </div>
     </header>
     <Board plan={state.plan}/>
-    <Timeline plan={state.plan}/>
+    if state.plan.setup.jobs.is_empty() { <NoJobs/> } else { <Timeline plan={state.plan}/> }
   </main>
+}
+
+view Welcome() {
+  <p class="welcome">
+    <b>"One generator, too many trades. "</b>
+    "This is a sample site: mark an outlet dead or add a latecomer, and watch the turns change. "
+    <button class="link" on.click={dialogs.open(:new_site)}>"Set up your own"</button>
+  </p>
+}
+
+view NoJobs() {
+  <section class="sheet no-jobs">
+    <h2>"No jobs yet"</h2>
+    <p>
+      "Add a job for each machine, or for each set that runs together, like a saw and its dust extractor."
+    </p>
+    if state.is_day_over { <p>"To plan for tomorrow, end the day first."</p> }
+  </section>
 }
 
 fn summary(plan: Plan) -> Text {

@@ -9,7 +9,7 @@ pub view SampleClock() {
   task play {
     run while @is_playing
 
-    while not state.is_day_over {
+    while state.is_sample and not state.is_day_over {
       await sleep(200ms)
       state.wind_clock(5)
     }
@@ -17,6 +17,7 @@ pub view SampleClock() {
     @is_playing = false
   }
 
+  if not state.is_sample { return }
   <div class="row" role="group" aria-label="The sample's clock">
     <button class="small" disabled={state.is_day_over} on.click={@is_playing = not @is_playing}>
       if @is_playing {

@@ -37,7 +37,7 @@ test "a day that's ended in two tabs ends once" {
   first.click("End the day")
   second.click("End the day")
   first.click("Start Tuesday")
-  second.click("Start Tuesday")
+  expect second.count(css("dialog")) == 0
   expect second.texts(css("h1")) == ["Tuesday 07:00"]
     and second.texts(css(".credit")) == ["2 h credit"]
 }

@@ -1,0 +1,3 @@
+@media print {
+  .row { display: none }
+}

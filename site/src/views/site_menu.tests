@@ -1,0 +1,84 @@
+import test_tabs { BrowserTab, css, open_blank_tab, open_tab, role, wait }
+import ./small_site { turn_times }
+
+with test_tabs
+
+// Opens the page at 07:55 on a Thursday in Tokyo, where it's still Wednesday by UTC.
+fn open_own_site() -> BrowserTab {
+  tab = open_blank_tab()
+  wait(61h + 55m)  // A test's clock starts at 09:00 UTC on Monday, 1 March 2027.
+  tab.set_time_zone("Asia/Tokyo")
+  tab.visit("/")
+  tab.click("Sample week")
+  tab.click(role(:menuitem, "Set up my own site"))
+  tab.type("Running kW: the generator", "10")
+  tab.click("Save the limits")
+  tab
+}
+
+fn add_hoist(tab: BrowserTab) {
+  tab.click("Add a job")
+  tab.type("Crew", "Roofers")
+  tab.type("Machine 1", "hoi")
+  tab.click(role(:option, "Hoist, 1.5 kW"))
+  tab.click("Save and replan")
+}
+
+test "a site of one's own starts empty, and follows the device's clock" {
+  tab = open_own_site()
+  expect tab.texts(css("h1")) == ["Thursday 07:55"] and tab.is_visible("No jobs yet")
+  expect not tab.is_visible("+15 min")
+  add_hoist(tab)
+  expect turn_times(tab, "Hoist") == ["08:00–10:00"]
+    and tab.texts(css(".reading"))[0] == "0 of 10 kW"
+  wait(330s)
+  expect tab.texts(css("h1")) == ["Thursday 08:00"]
+    and tab.texts(css(".reading"))[0] == "1.5 of 10 kW"
+}
+
+test "after some days away, the new day is planned from the present minute" {
+  first = open_own_site()
+  add_hoist(first)
+  first.close()
+  wait(24h * 4 + 65m)
+  tab = open_blank_tab()
+  tab.set_time_zone("Asia/Tokyo")
+  tab.visit("/")
+  expect tab.texts(css("h1")) == ["Thursday is over"] and tab.is_disabled("Add a job")
+  tab.click("End the day")
+  expect tab.value("Next working day") == "2027-03-08"
+  tab.type("Next working day", "2027-03-05")
+  expect tab.is_visible("Choose a day that's after this one, and hasn't passed.")
+  tab.type("Next working day", "2027-03-08")
+  tab.click("Start Monday")
+  expect tab.texts(css("h1")) == ["Monday 09:00"] and turn_times(tab, "Hoist") == ["09:00–11:00"]
+}
+
+test "the sample can be visited and restarted without losing the site, until that's erased" {
+  tab = open_own_site()
+  add_hoist(tab)
+  for step in [
+    "My site",
+    "Look at the sample week",
+    "+15 min",
+    "Sample week",
+    "Restart the sample",
+  ] {
+    tab.click(step)
+  }
+
+  expect tab.texts(css("h1")) == ["Tuesday 08:30"]
+  for step in ["Sample week", "Back to my site"] { tab.click(step) }
+
+  tab.reload()
+  expect tab.texts(css(".crew h3")) == ["Roofers"]
+  for step in ["My site", "Erase my site", "Erase it", "Sample week"] { tab.click(step) }
+
+  expect tab.is_visible(role(:menuitem, "Set up my own site"))
+}
+
+test "saved data that can't be read is reported" {
+  tab = open_tab("/")
+  tab.store(:local, "site-generator", "nonsense")
+  expect tab.has_text(css(".alert"), "couldn't be read")
+}

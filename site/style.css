@@ -52,5 +52,9 @@ button, .button { font-weight: 600 }
 
 @media (max-width: 700px) {
   .sheet { padding: 0.75rem }
+  .entry-row { padding-bottom: 0.6rem; border-bottom: 1px solid var(--rule) }
+  .entry-row > label { flex-basis: 5.1rem }
+  .entry-row > .wide { flex-basis: 100% }
+  .entry-row > .half { flex-basis: 45% }
   .screen { padding: 0.75rem 0.75rem 4rem }
 }

@@ -5,6 +5,12 @@ nav a { padding: 0.4rem 1rem; border-radius: 8px; color: white; font-weight: 700
 nav a:hover { background: #363b43 }
 nav a[aria-current] { background: var(--hi-vis); color: var(--ink) }
 
+@media (max-width: 700px) {
+  .top-bar { gap: 0.3rem; padding: 0.5rem }
+  nav { gap: 0 }
+  nav a { padding: 0.5rem; font-size: 0.9rem }
+}
+
 @media print {
   .top-bar { display: none }
 }

@@ -26,7 +26,9 @@ live screen = Screen.from_name(router.query("screen") else "") else Screen.plan
 view Page() {
   <div class="light">
     <header class="top-bar">
-      <span class="name"><Icon name={icons.zap}/>"Site Generator"</span>
+      <span class="name">
+        <Icon name={icons.zap}/><span class="wide-only">"Site Generator"</span>
+      </span>
       <nav aria-label="Screens">
         for choice in Screen.all {
           <a href="?screen={choice.name}" aria-current={if choice == @screen { "page" }}>

@@ -9,3 +9,18 @@ test "the page opens on Tuesday of the sample week, with the pour pinned" {
     == ["Tilers", "Welders", "Carpenters", "Plasterers", "Concreters"]
   expect tab.texts(css(".pinned .time")) == ["10:00–12:00"]
 }
+
+test "every screen and form fits a phone" {
+  tab = open_tab("/")
+  tab.resize(360, 740)
+  for form in ["Add a job", "Pin a turn", "Limits", "End the day"] {
+    tab.click(form)
+    expect not tab.overflows_horizontally(css("dialog"))
+    tab.press("escape")
+  }
+
+  for query in ["plan", "crews", "crews&crew=Carpenters", "week"] {
+    tab.visit("/?screen={query}")
+    expect not tab.overflows_horizontally(css("html"))
+  }
+}

@@ -32,7 +32,10 @@ svg { width: 3.4rem }
 
 @media (max-width: 900px) {
   .board { grid-template-columns: minmax(0, 1fr) }
-  ul { grid-template-columns: repeat(auto-fit, minmax(5.6rem, 1fr)) }
+  ul { grid-template-columns: repeat(auto-fit, minmax(4.7rem, 1fr)); gap: 0.25rem }
+  .socket { padding-inline: 0.2rem }
+  .marking, .user, .socket button { font-size: 0.7rem }
+  svg { width: 2.8rem }
 }
 
 @media print {

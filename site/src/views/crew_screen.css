@@ -1,7 +1,7 @@
 /* This is read at arm's length in the sun, so it's large, and color never carries a meaning alone. */
 p, ul, li { margin: 0; padding: 0; list-style: none }
 
-header { display: flex; flex-wrap: wrap; align-items: baseline; justify-content: space-between; gap: 0 1rem; border-bottom: 0.5rem solid var(--crew) }
+header { display: flex; flex-wrap: wrap; align-items: baseline; justify-content: space-between; gap: 0 1rem; padding-bottom: 0.4rem; border-bottom: 0.5rem solid var(--crew) }
 h1 { font-size: clamp(2.2rem, 7vw, 3.5rem); overflow-wrap: anywhere }
 header p { font-size: clamp(1.2rem, 4vw, 2rem); font-weight: 700 }
 

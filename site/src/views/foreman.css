@@ -6,6 +6,12 @@ header { display: flex; flex-wrap: wrap; align-items: center; justify-content: s
 .no-jobs { padding: 3rem 1rem; border-style: dashed; text-align: center }
 .no-jobs p { margin: 0.5rem auto 0; max-width: 32rem }
 
+@media (max-width: 700px) {
+  .actions { display: grid; grid-template-columns: 1fr 1fr; width: 100% }
+  .actions button { min-height: 2.75rem }
+  .summary { margin-top: 0.5rem }
+}
+
 @media print {
   .welcome, .actions { display: none }
 }

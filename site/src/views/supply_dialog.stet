@@ -70,10 +70,10 @@ view CircuitRow(circuit: Circuit, edit limit: PowerEntry) {
 
 view OutletRow(edit outlet: OutletEntry, number: Int, on.remove) {
   <div class="entry-row">
-    <label>
+    <label class="half">
       "Label" <input aria-label="Label: row {number}" maxlength="4" value={edit @outlet.label}/>
     </label>
-    <label>
+    <label class="half">
       "Phase"
       <select aria-label="Phase: row {number}" value={edit @outlet.wiring}>
         for wiring in Wiring.all { <option value={wiring.name}>{wiring.label}</option> }

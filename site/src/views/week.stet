@@ -40,7 +40,7 @@ view SharesTable(site: Diary) {
     )
     + [
       data_table.column("overall", "Overall", numeric: true),
-      data_table.column("credit", "Credit for tomorrow", numeric: true),
+      data_table.column("credit", "Next credit", numeric: true),
     ]
   live table = data_table.table(rows_of(site), row => row.crew, @columns, is_paged: false)
 

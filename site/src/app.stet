@@ -9,6 +9,7 @@ import ./state
 import ./views/crews { CrewsScreen }
 import ./views/dialogs { OpenDialog }
 import ./views/foreman { ForemanScreen }
+import ./views/handouts { HandoutScreen }
 import ./views/site_menu { SiteMenu }
 import ./views/week { WeekScreen }
 
@@ -25,32 +26,44 @@ live screen = Screen.from_name(router.query("screen") else "") else Screen.plan
 
 view Page() {
   <div class="light">
-    <header class="top-bar">
-      <span class="name">
-        <Icon name={icons.zap}/><span class="wide-only">"Site Generator"</span>
-      </span>
-      <nav aria-label="Screens">
-        for choice in Screen.all {
-          <a href="?screen={choice.name}" aria-current={if choice == @screen { "page" }}>
-            {choice.label}
-          </a>
-        }
-      </nav>
-      <SiteMenu/>
-    </header>
-    if state.is_unreadable {
-      <p class="alert danger" role="alert">
-        "What was saved in this browser couldn't be read, so this is the sample week."
-      </p>
+    if router.query("handout") is none {
+      <Planner/>
+    } else {
+      <HandoutScreen packed={router.fragment()}/>
     }
-    match @screen {
-      :plan => <ForemanScreen/>
-      :crews => <CrewsScreen chosen={router.query("crew")}/>
-      :week => <WeekScreen/>
-    }
-    <OpenDialog/>
     <dialog.ConfirmDialog/>
     <toasts.ToastList/>
     <tooltips.Tooltips/>
   </div>
+}
+
+view Planner() {
+  <TopBar/>
+  if state.is_unreadable {
+    <p class="alert danger" role="alert">
+      "What was saved in this browser couldn't be read, so this is the sample week."
+    </p>
+  }
+  match @screen {
+    :plan => <ForemanScreen/>
+    :crews => <CrewsScreen chosen={router.query("crew")}/>
+    :week => <WeekScreen/>
+  }
+  <OpenDialog/>
+}
+
+view TopBar() {
+  <header class="top-bar">
+    <span class="name">
+      <Icon name={icons.zap}/><span class="wide-only">"Site Generator"</span>
+    </span>
+    <nav aria-label="Screens">
+      for choice in Screen.all {
+        <a href="?screen={choice.name}" aria-current={if choice == @screen { "page" }}>
+          {choice.label}
+        </a>
+      }
+    </nav>
+    <SiteMenu/>
+  </header>
 }

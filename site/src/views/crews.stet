@@ -3,6 +3,7 @@ import ../rules/briefing { Briefing }
 import ../rules/diary
 import ../state
 import ./crew_screen { CrewScreen }
+import ./handouts { CopyLinkButton }
 import ./sample_clock { SampleClock }
 
 // `chosen` is from the address, so it may not be any crew's name.
@@ -11,12 +12,9 @@ pub view CrewsScreen(chosen: Text?) {
 
   <main class="screen">
     if @crews.first_where(crew => crew.name == chosen) is some(crew) {
-      <CrewScreen
-        briefing={Briefing(state.plan, crew)}
-        date={state.site.today.date}
-        now={state.plan.now}
-      />
-      <footer class="row"><SampleClock/></footer>
+      told = Briefing(state.plan, crew)
+      <CrewScreen briefing={told} date={state.site.today.date} now={state.plan.now}/>
+      <footer class="row"><CopyLinkButton briefing={told}/><SampleClock/></footer>
     } else {
       <hgroup>
         <h1>"Which crew are you?"</h1>

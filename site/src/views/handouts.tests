@@ -1,0 +1,50 @@
+import test_tabs { BrowserTab, css, open_tab, role, wait }
+import ./small_site { open_small_site }
+
+with test_tabs
+
+fn link_for(foreman: BrowserTab, crew: Str) -> Text {
+  foreman.click("Crews")
+  foreman.click(css("h2", text: crew))
+  foreman.click("Copy a link for their phones")
+  link = foreman.copied() else ""
+  "/?{link.cut('?').1 else ""}"
+}
+
+test "a link shows the same screen on a phone that has none of the foreman's data" {
+  foreman = open_small_site(now: 435)
+  phone = open_tab(link_for(foreman, "Tilers"), browser: "phone")
+  expect phone.texts(css(".headline")) == ["Wait until 08:00"]
+  for part in ["main header", "article", ".fairness"] {
+    expect phone.texts(css(part)) == foreman.texts(css(part))
+  }
+
+  expect foreman.is_visible("Plan") and not phone.is_visible("Plan")
+}
+
+test "a link from a real site follows the phone's clock, and never offers yesterday's turns" {
+  foreman = open_tab("/")
+  for step in ["Set up your own", "Save the limits", "Add a job"] { foreman.click(step) }
+
+  foreman.type("Crew", "Müller & Sons #2")
+  foreman.type("Machine 1", "hoi")
+  foreman.click(role(:option, "Hoist, 1.5 kW"))
+  foreman.type("Any time from", "09:15")
+  foreman.click("Save and replan")
+  link = link_for(foreman, "Müller & Sons #2")
+  foreman.close()
+
+  phone = open_tab(link, browser: "phone")
+  expect phone.texts(css(".headline")) == ["Wait until 09:15"]
+  wait(16m)
+  expect phone.texts(css(".headline")) == ["Power on until 11:15"]
+  phone.close()
+  wait(24h)
+  next_day = open_tab(link, browser: "phone")
+  expect next_day.is_visible("Monday is over") and next_day.count(css(".plugs")) == 0
+}
+
+test "a link that was cut short says so" {
+  link = link_for(open_small_site(), "Tilers")
+  expect open_tab(link.first_bytes(200), browser: "phone").is_visible("This link is damaged")
+}

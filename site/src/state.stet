@@ -49,7 +49,7 @@ fn shown_at(saved: Saved, now: WallTime) -> Diary {
 }
 
 pub fn change_plan<E>(change: pure fn(edit Plan) fails E) -> Step fails E {
-  now = wall_clock.now
+  now = wall_clock.refreshed()
   @store.change(saved => {
     saved.catch_up(now)
     edit today = saved.shown().today.plan
@@ -60,7 +60,7 @@ pub fn change_plan<E>(change: pure fn(edit Plan) fails E) -> Step fails E {
 }
 
 pub fn undo(step: Step) -> Bool {
-  now = wall_clock.now
+  now = wall_clock.refreshed()
   @store.change(saved => {
     saved.catch_up(now)
     edit today = saved.shown().today.plan
@@ -71,7 +71,7 @@ pub fn undo(step: Step) -> Bool {
 
 // Does nothing if another tab has already started that day.
 pub fn start_day(date: Date, jobs: [Job]) {
-  now = wall_clock.now
+  now = wall_clock.refreshed()
   @store.change(saved => {
     if date <= saved.shown().today.date { return }
     if saved.is_sample() {

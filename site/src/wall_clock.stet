@@ -5,13 +5,19 @@ import ./rules/times { WallTime }
 
 pub var now = read_clock()
 
-// This looks often, so that it soon catches up after the device has been asleep.
+// This looks several times a minute, so that it soon catches up after the device has been asleep.
 task tick {
   loop {
-    await sleep(2s)
-    latest = read_clock()
-    if latest != @now { @now = latest }
+    await sleep(10s)
+    _ = refreshed()
   }
+}
+
+// A change has to use this. One that went by a stale `now` would replan time that has passed.
+pub fn refreshed() -> WallTime {
+  latest = read_clock()
+  if latest != @now { @now = latest }
+  latest
 }
 
 fn read_clock() -> WallTime {

@@ -36,7 +36,19 @@ test "a site of one's own starts empty, and follows the device's clock" {
     and tab.texts(css(".reading"))[0] == "1.5 of 10 kW"
 }
 
+test "a change starts from the true minute, even if the screen hasn't caught up" {
+  tab = open_own_site()
+  add_hoist(tab)
+  wait(5s)
+  tab.reload()
+  wait(7m - 4s)
+  expect tab.texts(css("h1")) == ["Thursday 08:01"]
+  tab.click("Mark dead: outlet 1")
+  expect turn_times(tab, "Hoist") == ["08:00–08:02", "08:02–10:00"]
+}
+
 test "after some days away, the new day is planned from the present minute" {
+  set_time_limit(120s)
   first = open_own_site()
   add_hoist(first)
   first.close()

@@ -16,7 +16,7 @@ pub fn propose(setup: Setup, kept: [Turn], now: Minute) -> List<Turn> {
     if not latest.requests.any(it => it.minutes_left > 0 and now < it.job.window.until) { break }
     give_head_starts(edit blank, latest, 1.0 / F64(attempt).sqrt())
     latest = filled(blank)
-    if fairness(latest) > fairness(best) { best = copy latest }
+    if merit(latest) > merit(best) { best = copy latest }
   }
 
   jobs.joined(best.turns[kept.size..])
@@ -36,7 +36,9 @@ fn give_head_starts(edit blank: Draft, outcome: Draft, strength: F64) {
   }
 }
 
-// Drafts are compared by the crew that does worst, then by the next worst, and so on.
-fn fairness(attempt: Draft) -> List<F64> {
-  attempt.shares.values().map(share => share.standing()).sorted()
+// Drafts are compared by the crew that does worst, then by the next worst, and so on. Of two that
+// are equally fair, the one with less plugging and unplugging wins.
+fn merit(attempt: Draft) -> (List<F64>, Int) {
+  standings = attempt.shares.values().map(share => share.standing()).sorted()
+  (standings, -jobs.joined(attempt.turns).size)
 }

@@ -32,7 +32,7 @@ pub fn Share.percent(self) -> Int {
 }
 
 // This is what the planner evens out. Credit counts as extra time asked for, so a crew that waited
-// yesterday seems further behind today, and yet can't shut the others out.
+// yesterday seems further behind today, and the others' shares still count.
 pub fn Share.standing(self) -> F64 {
   if @asked == 0 { 1.0 } else { F64(@given) / (F64(@asked) + F64(@credit)) }
 }

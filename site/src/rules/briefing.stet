@@ -12,7 +12,13 @@ import ./waits { Wait, waits_of }
 pub data Briefing { crew: Crew, share: Share, site_percent: Int, jobs: List<JobBriefing> }
 Briefing is Json
 
-pub data JobBriefing { name: Text, turns: List<Turn>, waits: List<Wait>, goes_short: Bool }
+pub data JobBriefing {
+  name: Text,
+  opens: Minute,
+  turns: List<Turn>,
+  waits: List<Wait>,
+  goes_short: Bool,
+}
 
 pub fn Briefing.new(plan: Plan, crew: Crew) -> Briefing {
   Briefing {
@@ -26,6 +32,7 @@ pub fn Briefing.new(plan: Plan, crew: Crew) -> Briefing {
 fn job_briefing(plan: Plan, job: Job) -> JobBriefing {
   JobBriefing {
     name: job.name,
+    opens: job.window.from,
     turns: plan.turns_of(job.id),
     waits: waits_of(plan, job),
     goes_short: minutes_given(plan.turns, job.id) < job.minutes,
@@ -60,7 +67,8 @@ pub fn JobBriefing.afterward(self, now: Minute) -> Text {
   left = @turns_left(now)
   [current, following, ..] = left[..] else return "Then unplug. That's the last turn today."
   if following.span.from == current.span.until {
-    return "Then move over: {reasons.places(following)}."
+    moved = following.plugs.filter(plug => not current.plugs.has(plug))
+    return "Then move {reasons.listed(moved.map(plug => "{plug.machine.name} to outlet {plug.outlet}"))}."
   }
 
   "Then unplug. Your next turn is at {clock(following.span.from)}."

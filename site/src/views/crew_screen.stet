@@ -4,7 +4,7 @@ import time { Date }
 import ../rules/briefing { Briefing, JobBriefing }
 import ../rules/jobs { Turn }
 import ../rules/reasons
-import ../rules/times { Minute, duration }
+import ../rules/times { Minute, clock, duration }
 import ./dates
 
 pub view CrewScreen(briefing: Briefing, date: Date, now: Minute) {
@@ -38,6 +38,8 @@ view JobCard(job: JobBriefing, now: Minute) {
     <div class="details">
       if job.waits.first_where(wait => wait.span.covers(now)) is some(wait) {
         <div class="why"><b>{wait.cause}</b><span>{wait.detail}</span></div>
+      } else if now < job.opens {
+        <div class="why"><b>"This job's hours begin at {clock(job.opens)}."</b></div>
       }
       match @status {
         :on(turn) => {
@@ -45,7 +47,7 @@ view JobCard(job: JobBriefing, now: Minute) {
           <p class="afterward">{job.afterward(now)}</p>
         }
         :next(turn) => {
-          <h3>"In {duration(turn.span.from - now)}, plug in here"</h3>
+          <h3>"{how_soon(turn, now)}, plug in here"</h3>
           <Plugs turn={turn}/>
         }
         :out_of_turns | :done => <p>"Leave these machines unplugged."</p>
@@ -59,6 +61,11 @@ view JobCard(job: JobBriefing, now: Minute) {
       }
     </div>
   </article>
+}
+
+// The clock of a day that hasn't begun stands at 0, so a countdown from it would be wrong.
+fn how_soon(turn: Turn, now: Minute) -> Text {
+  if now == 0 { "At {clock(turn.span.from)}" } else { "In {duration(turn.span.from - now)}" }
 }
 
 view Plugs(turn: Turn) {

@@ -53,3 +53,10 @@ test "a crew's screen in another tab follows the foreman's changes" {
 test "an unknown crew gets the list of crews" {
   expect open_tab("/?screen=crews&crew=Nobody").is_visible("Which crew are you?")
 }
+
+test "the evening before, a crew gets a time and no countdown" {
+  tab = open_small_site(now: 0)
+  tab.visit("/?screen=crews&crew=Tilers")
+  expect tab.is_visible("This job's hours begin at 07:00.")
+    and tab.is_visible("At 08:00, plug in here")
+}

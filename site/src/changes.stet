@@ -25,12 +25,16 @@ pub fn make(change: Edit, notice: Str) -> Bool {
 
 fn may_disturb(pins: [Turn], change: Edit) -> Bool {
   after = edits.apply(state.plan, change, pins)
-  await dialog.confirm(
+  day_asked_about = state.day_shown
+  has_agreed = await dialog.confirm(
     "A pinned turn is in the way",
     detail: pins.map(pin => fate_of(pin, state.plan, after)).join(" "),
     accept: "Go ahead",
     decline: "Change nothing",
   )
+
+  // Another tab may have moved on while the question was open.
+  has_agreed and state.day_shown == day_asked_about
 }
 
 fn fate_of(pin: Turn, before: Plan, after: Plan) -> Text {

@@ -36,6 +36,7 @@ pub live plan = @site.today.plan
 pub live hours = diary.working_hours(@plan)
 pub live is_day_over = @plan.now >= @hours.until
 pub live is_sample = @store.value.is_sample()
+pub live day_shown = (@is_sample, @site.today.date)
 pub live has_own_site = @store.value.own is not none
 pub live is_unreadable = @store.is_unreadable
 

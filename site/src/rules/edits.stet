@@ -27,7 +27,7 @@ pub fn apply(plan: Plan, change: Edit, agreed: [Turn] = []) -> Plan fails Fault 
   for pin in agreed { next.unpin(pin) }
 
   next.replan(edited(plan, change))
-  for pin in agreed {
+  for pin in agreed.filter(pin => plan.turns.has(pin)) {
     next.pin(pin.job, pin.span.rest(next.now) else continue) catch _ { continue }
   }
 

@@ -17,11 +17,9 @@ pub fn open(form: Form) { @current = form }
 
 pub fn close() { @current = none }
 
-live day_shown = (state.is_sample, state.site.today.date)
-
 // If another tab moves on to a new day or site, what's in a form mustn't be saved there.
 task close_when_the_day_changes {
-  restart on @day_shown
+  restart on state.day_shown
 
   close()
 }

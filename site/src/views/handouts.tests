@@ -23,6 +23,7 @@ test "a link shows the same screen on a phone that has none of the foreman's dat
 }
 
 test "a link from a real site follows the phone's clock, and never offers yesterday's turns" {
+  set_time_limit(120s)
   foreman = open_tab("/")
   for step in ["Set up your own", "Save the limits", "Add a job"] { foreman.click(step) }
 

@@ -84,3 +84,27 @@ test "the foreman is asked before a dead outlet moves or releases a pin" {
   tab.click("Go ahead")
   expect tab.texts(css(".pinned .time")) == ["08:00–09:00"]
 }
+
+test "agreeing to move a pin doesn't bring it back if another tab has unpinned it" {
+  (first, second) = (open_tab("/"), open_tab("/"))
+  first.click("Mark dead: outlet {first.texts(css(".pinned .outlet"))[0]}")
+  second.click(css(".pinned"))
+  second.click("Unpin it")
+  second.click("Mark dead: outlet 4")
+  first.click("Go ahead")
+  for tab in [first, second] {
+    expect tab.count(css(".pinned")) == 0 and tab.count(css(".dead")) == 2
+  }
+
+  second.click("Undo")
+  expect first.count(css(".dead")) == 2
+}
+
+test "an answer about one day changes nothing on the next" {
+  (first, second) = (open_tab("/"), open_tab("/"))
+  first.click("Mark dead: outlet {first.texts(css(".pinned .outlet"))[0]}")
+  second.click("End the day")
+  second.click("Start Wednesday")
+  first.click("Go ahead")
+  expect first.count(css(".dead")) == 0
+}

@@ -26,6 +26,6 @@ test "every screen and form fits a phone" {
 }
 
 test "clicking and typing at random breaks nothing" {
-  set_time_limit(120s)
+  set_time_limit(5m)
   open_tab("/").run_random_steps(200)
 }

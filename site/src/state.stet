@@ -27,9 +27,7 @@ fn Saved.catch_up(edit self, now: WallTime) {
   if edit @own is some(own) { own.today.plan.advance(now.minute_of(own.today.date)) }
 }
 
-const opening_sample = sample.opening()
-
-live store = storage.slot("site-generator", Saved { sample: opening_sample })
+live store = storage.slot("site-generator", Saved { sample: sample.opening() })
 
 pub live site = shown_at(@store.value, wall_clock.now)
 pub live plan = @site.today.plan
@@ -101,4 +99,4 @@ pub fn erase_own_site() {
   @store.change(saved => (saved.own, saved.shows_own) = (none, false))
 }
 
-pub fn restart_sample() { @store.change(saved => saved.sample = copy opening_sample) }
+pub fn restart_sample() { @store.change(saved => saved.sample = sample.opening()) }

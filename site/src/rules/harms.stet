@@ -2,7 +2,7 @@
 // safety check uses, so that a slip in one of those can't hide here too.
 import ./jobs { Plug, Turn }
 import ./plan { Plan }
-import ./power { Stage, Wiring }
+import ./power { Power, Stage, Wiring }
 import ./times
 
 pub proof fn nobody_is_sent_to_an_outlet_that_cannot_take_them(plan: Plan, turn: Turn, plug: Plug) {
@@ -40,17 +40,53 @@ pub proof fn two_crews_never_meet_at_one_outlet(
   }
 }
 
-pub proof fn everything_can_start_at_once(plan: Plan, minute: Int) {
+// At the starting stage, this is every machine that's plugged in starting at the same instant.
+pub proof fn the_generator_never_trips(plan: Plan, minute: Int, stage: Stage) {
   require plan.now <= minute < times.midnight
-  claim surge_at(plan.turns, minute) <= plan.setup.supply.generator.starting
+  claim drawn(plan.turns, minute, stage) <= watts(plan.setup.supply.generator, stage)
 
-  prove surge_at(plan.turns, minute) == jobs.total_load(plan.turns, minute, :generator, :starting)
+  prove drawn(plan.turns, minute, stage) == jobs.total_load(plan.turns, minute, :generator, stage)
 }
 
-spec fn surge_at(turns: [Turn], minute: Int) -> Int {
+pub proof fn no_phase_trips(plan: Plan, minute: Int, stage: Stage) {
+  require plan.now <= minute < times.midnight
+  claim drawn_from(:l1, plan.turns, minute, stage) <= watts(plan.setup.supply.l1, stage)
+  claim drawn_from(:l2, plan.turns, minute, stage) <= watts(plan.setup.supply.l2, stage)
+  claim drawn_from(:l3, plan.turns, minute, stage) <= watts(plan.setup.supply.l3, stage)
+
+  turns = plan.turns
+  prove drawn_from(:l1, turns, minute, stage) == jobs.total_load(turns, minute, :l1, stage)
+  prove drawn_from(:l2, turns, minute, stage) == jobs.total_load(turns, minute, :l2, stage)
+  prove drawn_from(:l3, turns, minute, stage) == jobs.total_load(turns, minute, :l3, stage)
+}
+
+spec fn watts(figures: Power, stage: Stage) -> Int {
+  if stage == :starting { figures.starting } else { figures.running }
+}
+
+spec fn drawn(turns: [Turn], minute: Int, stage: Stage) -> Int {
   turns.sum(turn => if turn.span.from <= minute < turn.span.until {
-    turn.plugs.sum(plug => Int(plug.machine.draw.starting))
+    turn.plugs.sum(plug => watts(plug.machine.draw, stage))
   } else {
     0
   })
+}
+
+spec fn drawn_from(phase: Wiring, turns: [Turn], minute: Int, stage: Stage) -> Int {
+  turns.sum(turn => if turn.span.from <= minute < turn.span.until {
+    turn.plugs.sum(plug => part_on(phase, plug, stage))
+  } else {
+    0
+  })
+}
+
+spec fn part_on(phase: Wiring, plug: Plug, stage: Stage) -> Int {
+  whole = watts(plug.machine.draw, stage)
+  if plug.wiring == phase {
+    whole
+  } else if plug.wiring == :three_phase {
+    (whole + 2) / 3
+  } else {
+    0
+  }
 }

@@ -17,6 +17,7 @@
 }
 
 body, .light { background: var(--ground); color: var(--ink); font-variant-numeric: tabular-nums }
+.light { min-height: 100dvh }
 h1, h2, h3 { font-weight: 800; margin: 0 }
 h1 { font-size: 2rem; line-height: 1.15 }
 small, .muted { color: var(--soft-ink) }
@@ -57,4 +58,9 @@ button, .button { font-weight: 600 }
   .entry-row > .wide { flex-basis: 100% }
   .entry-row > .half { flex-basis: 45% }
   .screen { padding: 0.75rem 0.75rem 4rem }
+}
+
+@media print {
+  :root { --ground: white }
+  .screen { padding: 0 }
 }

@@ -29,7 +29,7 @@ pub view Ruler(scale: Scale) {
     <div></div>
     <div class="hours">
       for minute in scale.hours.from..scale.hours.until by hour {
-        <span>{(minute / hour).zero_pad(2)}<span class="wide-only">":00"</span></span>
+        <span>{(minute / hour).zero_pad(2)}<span class="minutes">":00"</span></span>
       }
       if scale.hours.covers(scale.now) {
         <b style.left="{scale.left(scale.now)}%">{clock(scale.now)}</b>

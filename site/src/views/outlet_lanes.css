@@ -1,8 +1,8 @@
 .name { display: flex; align-items: baseline; gap: 0.5rem }
 
 .use {
-  position: absolute; top: 0.25rem; overflow: hidden;
+  position: absolute; inset-block: 0.25rem; display: grid; place-items: safe center; overflow: hidden; padding: 0 0.1rem;
   border: 1px solid white; border-radius: 7px; background: var(--crew); color: white;
-  font-size: 0.8rem; font-weight: 700; line-height: 2.15rem; text-align: center; text-overflow: ellipsis; white-space: nowrap;
+  font-size: 0.76rem; font-weight: 700; line-height: 1.1; text-align: center;
 }
 .dead { background: #fbe3e1; color: var(--alarm) }

@@ -1,5 +1,5 @@
 // The timeline as the board sees it: who has each outlet, and when.
-import ../rules/jobs
+import ../rules/jobs { Turn }
 import ../rules/plan { Plan }
 import ../rules/power { Outlet, kw }
 import ./lanes { Lane, Scale }
@@ -12,8 +12,8 @@ pub view OutletLane(plan: Plan, outlet: Outlet, scale: Scale) {
         <small>"{outlet.wiring.label} · {kw(outlet.limit.running)}"</small>
       </div>
     }
-    for turn in jobs.joined(plan.turns.filter(turn => turn.uses(outlet.label))) key turn.span.from {
-      plug = turn.plug_in(outlet.label) else continue
+    for turn in turns_at_outlet(plan, outlet.label) key turn.span.from {
+      plug = turn.plugs[0]
       crew = plan.setup.crew_of(turn)
       <div
         class="use crew-{crew.color}"
@@ -34,4 +34,12 @@ pub view OutletLane(plan: Plan, outlet: Outlet, scale: Scale) {
       </div>
     }
   </Lane>
+}
+
+// Each turn is cut down to its one plug here, so that a linked machine's move doesn't split it.
+fn turns_at_outlet(plan: Plan, outlet: Str) -> List<Turn> {
+  jobs.joined(plan.turns.filter_map(turn => some(Turn {
+    ..turn,
+    plugs: [try turn.plug_in(outlet)],
+  })))
 }

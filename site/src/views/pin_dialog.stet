@@ -14,13 +14,8 @@ type Preview = possible(Plan) | refused(Text)
 // `turn` is the turn that was clicked, if there was one.
 pub view PinDialog(turn: Turn?) {
   var job = turn?.job else state.plan.open_jobs().first()?.id else 0
-  var from: Int = if turn is some(clicked) {
-    max(clicked.span.from, state.plan.now)
-  } else {
-    state.next_quarter
-  }
-
-  var minutes = turn?.span.rest(state.plan.now)?.length() else hour
+  var from: Int = first_guess(turn).from
+  var minutes = first_guess(turn).length()
 
   live span = Span { from: @from, until: min(@from + @minutes, midnight) }
   live preview = preview_of(state.plan, @job, @span)
@@ -66,6 +61,13 @@ pub view PinDialog(turn: Turn?) {
       </div>
     }
   </FormDialog>
+}
+
+// The rest of the turn that was clicked, or else the first job's next hour.
+fn first_guess(turn: Turn?) -> Span {
+  if turn?.span.rest(state.plan.now) is some(rest) { return rest }
+  from = max(state.next_quarter, state.plan.open_jobs().first()?.window.from else 0)
+  Span { from, until: min(from + hour, midnight) }
 }
 
 fn preview_of(plan: Plan, job: Int, span: Span) -> Preview {

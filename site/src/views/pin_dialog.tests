@@ -37,6 +37,13 @@ test "clicking a turn that's under way pins the rest of it" {
   expect tab.texts(css(".pinned .time")) == ["08:10–10:00"]
 }
 
+test "for a day that hasn't begun, the dialog starts at the job's own hours" {
+  tab = open_small_site(now: 0)
+  tab.click("Pin a turn")
+  tab.click("Pin it")
+  expect tab.texts(css(".pinned .time")) == ["07:00–08:00"]
+}
+
 test "an impossible pin is refused with its reason" {
   tab = open_small_site()
   ask_to_pin(tab, "Concreters: Pour", "08:00", "1 h 30 min")

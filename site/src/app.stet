@@ -13,7 +13,7 @@ import ./views/handouts { HandoutScreen }
 import ./views/site_menu { SiteMenu }
 import ./views/week { WeekScreen }
 
-const config = site.Config { base: "./" }
+const config = site.Config { base: "./", offline: site.Offline { files: ["icon.svg"] } }
 
 table Screen | label: Str {
   plan       | "Plan"

@@ -1,4 +1,4 @@
-import test_tabs { css, open_tab }
+import test_tabs { css, open_tab, wait }
 
 with test_tabs
 
@@ -28,4 +28,12 @@ test "every screen and form fits a phone" {
 test "clicking and typing at random breaks nothing" {
   set_time_limit(5m)
   open_tab("/").run_random_steps(200)
+}
+
+test "once it has been opened, the page opens with no signal" {
+  tab = open_tab("/?screen=crews")
+  wait(10s)
+  tab.set_network(:offline)
+  tab.reload()
+  expect tab.is_visible("Which crew are you?")
 }

@@ -81,7 +81,6 @@ pub fn Plan.pin(edit self, job: Int, span: Span) fails PinRefusal {
   if span.from < @now { fail PinRefusal.in_the_past }
   pinned = Turn { job, span, plugs: @plugs_for_pin(job, span), is_pinned: true }
   kept = settled(@turns, @now) + [pinned]
-  prove kept.has(kept[kept.size - 1])
   @turns = completed(@setup, kept, @now)
 }
 

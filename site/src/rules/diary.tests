@@ -36,6 +36,11 @@ test "credit waits for a crew that's away, for longer than the days are kept" {
   expect site.days().map(day => Int(day.date.day)) == [14, 15, 16, 17, 18, 19, 20]
 }
 
+test "a repeated job asks for whole quarter hours, and no more than its hours hold" {
+  expect repeated(Job { ..tiling, minutes: 37 }).minutes == 45
+  expect repeated(Job { ..tiling, window: hours(11, 13) }).minutes == 120
+}
+
 test "the working hours stretch to take in early and late work" {
   late = Job { ..tiling, window: Span { from: 405, until: 1095 } }
   expect working_hours(Plan(Setup { supply: sample.supply, jobs: [late] }, 0)) == hours(6, 19)

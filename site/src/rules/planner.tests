@@ -108,6 +108,13 @@ test "a job's turn stops where its own pin begins" {
   expect propose(setup, [pin], 0).map(turn => turn.span.label()) == ["07:00–07:30", "08:30–09:00"]
 }
 
+test "a newcomer who picks first doesn't push a crew off its outlet for nothing" {
+  var supply = supply_of([:l1, :l2])
+  supply.outlets[1].limit = fixtures.watts(7000, 9000)
+  setup = Setup { supply, jobs: [sawing(1, "A", 3), sawing(2, "B", 1, from: 8)] }
+  expect propose(setup, [], 0).map(turn => turn.plugs[0].outlet) == ["1", "2"]
+}
+
 fn worst_percent(wanted: [Job], given: [Int]) -> Int {
   List.filled_by(wanted.size, at => 100 * given[at] / wanted[at].minutes).min() else 100
 }

@@ -1,4 +1,4 @@
-import test_tabs { css }
+import test_tabs { BrowserTab, css }
 import ./small_site { in_job, open_small_site, turn_times }
 
 with test_tabs
@@ -53,4 +53,27 @@ test "a wait says why" {
   tab = open_small_site(now: 480)
   expect tab.attribute(in_job("Cut", ".wait"), "data-tip")
     == "Waiting 10:00–11:00. It's the turn of Concreters. Running this would take the generator to 9 kW, and its limit is 8 kW."
+}
+
+fn fullness(tab: BrowserTab, gauge: Str) -> F64 {
+  100.0 * tab.bounding_boxes(css("{gauge} > *"))[0].width / tab.bounding_boxes(css(gauge))[0].width
+}
+
+test "the gauges, the starting limit, the hours and the outlets' lanes are drawn to scale" {
+  tab = open_small_site()
+  expect is_near(fullness(tab, ".meter"), 75.0)
+  fills = tab.bounding_boxes(css(".gauge span"))
+  expect fills[0].width > 0.0 and is_near(2.0 * fills[0].width, fills[1].width)
+
+  surge = tab.bounding_box(css("[data-circuit=generator] .step:first-child .starting"))
+  limit = tab.bounding_box(css("[data-circuit=generator] .starting-limit"))
+  expect is_near(surge.y - (limit.y + limit.height), surge.height * 3.0 / 9.0)
+
+  tab.click("By outlet")
+  (saw, hours) = (
+    tab.bounding_box(css("[data-outlet='1'] .use")),
+    tab.bounding_boxes(css(".ruler .hours > span")),
+  )
+  expect tab.texts(css(".ruler .hours > span"))[1..4] == ["08:00", "09:00", "10:00"]
+  expect is_near(saw.x, hours[1].x) and is_near(saw.x + saw.width, hours[3].x)
 }

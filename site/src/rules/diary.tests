@@ -28,6 +28,17 @@ test "one day's waiting wins a larger share of the next" {
   expect plan.setup.crews.map(crew => share_in(plan, crew).given) == [120, 240]
 }
 
+test "a second day with no power adds to a crew's credit, and a day with some spends it" {
+  var site = after_an_unfair_day()
+  site.start_day(first_of_june.with_day(3), [tiling, ripping])
+  site.today.plan.pin(1, hours(7, 13))
+  site.start_day(first_of_june.with_day(4), [tiling, ripping])
+  expect credits(site) == [("Tilers", 0), ("Carpenters", 720)]
+  site.today.plan.pin(1, hours(7, 12))
+  site.start_day(first_of_june.with_day(5), [])
+  expect credits(site) == [("Tilers", 60), ("Carpenters", 300)]
+}
+
 test "credit waits for a crew that's away, for longer than the days are kept" {
   var site = after_an_unfair_day()
   for day in 3..=20 { site.start_day(first_of_june.with_day(day), []) }

@@ -1,8 +1,10 @@
 // What must never happen to anyone on the site. These are worded without the helpers that the
 // safety check uses, so that a slip in one of those can't hide here too.
+import ./diary
 import ./jobs { Plug, Turn }
 import ./plan { Plan }
 import ./power { Power, Stage, Wiring }
+import ./setup { Crew }
 import ./times
 
 pub proof fn nobody_is_sent_to_an_outlet_that_cannot_take_them(plan: Plan, turn: Turn, plug: Plug) {
@@ -58,6 +60,20 @@ pub proof fn no_phase_trips(plan: Plan, minute: Int, stage: Stage) {
   prove drawn_from(:l1, turns, minute, stage) == jobs.total_load(turns, minute, :l1, stage)
   prove drawn_from(:l2, turns, minute, stage) == jobs.total_load(turns, minute, :l2, stage)
   prove drawn_from(:l3, turns, minute, stage) == jobs.total_load(turns, minute, :l3, stage)
+}
+
+pub proof fn a_crew_with_no_power_loses_no_credit(plan: Plan, crew: Crew) {
+  require plan.setup.crews.has(crew) and crew.credit > 0
+  require every job in plan.setup.jobs {
+    every turn in plan.turns { job.crew != crew.name or turn.job != job.id }
+  }
+
+  claim any tomorrow in diary.crews_for_tomorrow(plan) {
+    tomorrow.name == crew.name and tomorrow.credit >= crew.credit
+  }
+
+  prove diary.share_in(plan, crew).given == 0
+  prove diary.crews_in(plan).has(crew)
 }
 
 spec fn watts(figures: Power, stage: Stage) -> Int {

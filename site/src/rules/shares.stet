@@ -8,6 +8,9 @@ pub data Share { asked: Int, given: Int, credit: Credit } where 0 <= given <= as
 // A job that could never run isn't counted as asked for, or anyone could earn credit by entering
 // one.
 pub fn share_of(crew: Crew, setup: Setup, turns: [Turn]) -> Share {
+  claim result.credit == crew.credit
+  claim result.given == setup.jobs_of(crew.name).sum(job => minutes_given(turns, job.id))
+
   var asked = 0, given = 0
   for job in setup.jobs_of(crew.name) {
     minutes = minutes_given(turns, job.id)

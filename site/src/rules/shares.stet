@@ -40,12 +40,13 @@ pub fn Share.standing(self) -> F64 {
   if @asked == 0 { 1.0 } else { F64(@given) / (F64(@asked) + F64(@credit)) }
 }
 
-// Credit is spent by a day in the queue, so a crew that asks for nothing keeps what it has.
+// Only a day with some power spends credit, so a crew that's away or gets nothing keeps what it
+// has.
 pub fn Share.credit_for_tomorrow(self) -> Credit {
-  claim result == if @asked > 0 { @asked - @given } else { @credit }
+  claim result == if @given > 0 { @asked - @given } else { @credit + @asked }
 
   // No minute that a crew went without is forgotten.
   claim @given + result >= @asked
 
-  if @asked == 0 { @credit } else { @missed() }
+  if @given == 0 { @credit + @missed() } else { @missed() }
 }

@@ -32,6 +32,24 @@ test "a crew that's left out of the next day keeps its credit" {
   expect tab.texts(css(".credits li")) == ["Tilers 2 h"]
 }
 
+test "a crew that gets no power is told that its credit grows, and it does" {
+  tab = open_small_site()
+  tab.click("Mark dead: outlet 7")
+  tab.click("Change Pour")
+  tab.type("Needs power for", "1 h")
+  tab.click("Save and replan")
+  tab.visit("/?screen=crews&crew=Concreters")
+  expect tab.texts(css(".fairness p"))[2..] == [
+    "You get no power today, so you keep your 2 h of credit.",
+    "The 1 h you miss is added, which makes 3 h for tomorrow.",
+  ]
+  for step in ["Plan", "End the day"] { tab.click(step) }
+
+  expect tab.texts(css(".credits li")) == ["Concreters 3 h"]
+  tab.click("Start Tuesday")
+  expect tab.texts(css(".credit")) == ["3 h credit"]
+}
+
 test "a day that's ended in two tabs ends once" {
   (first, second) = (open_small_site(), open_tab("/"))
   first.click("End the day")

@@ -14,6 +14,9 @@ pub const extractor = Machine { name: "Extractor", draw: watts(1000, 2000) }
 pub const heater = Machine { name: "Heater", draw: watts(3000, 3000) }
 pub const pump = Machine { name: "Pump", draw: watts(6000, 9000), is_three_phase: true }
 
+// The sample's generator can run only one of these at a time.
+pub const big_pump = Machine { ..pump, draw: watts(9000, 15_000) }
+
 // The outlets are labeled from "1".
 pub fn supply_of(
   wirings: [Wiring],

@@ -2,7 +2,7 @@
 import random
 import ./jobs { Job, Machines, Minutes, Plug, Turn }
 import ./power { Machine, Outlet, Power, Supply, Watts, Wiring }
-import ./setup { Round, Setup }
+import ./setup { Crew, Round, Setup }
 import ./times { Span }
 
 pub fn hours(from: Int, until: Int) -> Span { Span { from: from * 60, until: until * 60 } }
@@ -97,4 +97,20 @@ pub fn random_setup(edit dice: random.Rng) -> Setup {
     jobs: List.filled_by(1 + dice.below(7), id => random_job(edit dice, id)),
     round: Round.all[dice.below(3)],
   }
+}
+
+// Seven crews with various credit all want the same few hours, so some often get nothing.
+pub fn crowded_setup(edit dice: random.Rng) -> Setup {
+  Setup {
+    supply: supply_of(List.filled_by(1 + dice.below(5), _ => Wiring.all[dice.below(3)])),
+    crews: List.filled_by(7, at => Crew { name: "Crew {at}", credit: 45 * dice.below(5) }),
+    jobs: List.filled_by(2 + dice.below(8), id => crowded_job(edit dice, id)),
+    round: Round.all[dice.below(3)],
+  }
+}
+
+pub fn crowded_job(edit dice: random.Rng, id: Int) -> Job {
+  (from, quarters) = (420 + 15 * dice.below(6), 1 + dice.below(6))
+  window = Span { from, until: from + 15 * quarters }
+  job_of(id, "Crew {id % 7}", random_machines(edit dice), 15 * (1 + dice.below(quarters)), window)
 }

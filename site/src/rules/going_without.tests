@@ -1,9 +1,11 @@
 // When somebody has to go without for a whole day, credit decides who.
+import random
 import time { Date }
 import ./diary { Day, Diary }
 import ./edits
 import ./fixtures { big_pump, hours, job_of, watts }
-import ./jobs { Job, Minutes, minutes_given }
+import ./jobs { Job, Minutes, Turn, minutes_given }
+import ./pairing
 import ./plan { Plan }
 import ./power { Machine }
 import ./sample
@@ -89,4 +91,68 @@ test "a pin outranks credit, which is kept and wins the day after" {
   expect given(site.today.plan) == [60, 0]
   end_the_day(edit site)
   expect credits(site) == [0, 120] and given(site.today.plan) == [0, 60]
+}
+
+// A replan splits a turn that's under way, so one that carries on from now has begun too.
+fn has_begun(plan: Plan, turn: Turn) -> Bool {
+  turn.span.from < plan.now
+    or (turn.span.from == plan.now
+      and plan.turns.any(
+        it => it.job == turn.job and it.span.until == plan.now and not it.is_pinned
+      ))
+}
+
+// The crews with no power that could have some, if those with less credit gave up their turns.
+fn wronged_crews(plan: Plan) -> List<Text> {
+  var wronged = List<Text>()
+  for job in plan.setup.jobs {
+    crew = plan.setup.crew(job.crew)
+    if plan.turns.any(turn => plan.setup.crew_of(turn) == crew) { continue }
+    staying = plan.turns.filter(
+      turn => turn.is_pinned
+        or has_begun(plan, turn)
+        or plan.setup.crew_of(turn).credit >= crew.credit
+    )
+    for from in max(plan.now, job.window.from)..job.window.until {
+      if from != plan.now and from % 15 != 0 { continue }
+      _ = pairing.pair(
+        plan.setup.supply,
+        job.machines,
+        Span { from, until: from + 1 },
+        staying,
+      ) catch _ {
+        continue
+      }
+
+      wronged.push("{crew.name} at {times.clock(from)}")
+    }
+  }
+
+  wronged
+}
+
+test "whatever the foreman does, no crew goes without for the sake of crews with less credit" (
+  seed: u16,
+) {
+  var dice = random.new(seed)
+  var plan = Plan(fixtures.crowded_setup(edit dice), 400)
+  expect wronged_crews(plan) == []
+  for _ in 0..5 {
+    plan.advance(plan.now + 5 * dice.below(7))
+    job = fixtures.crowded_job(edit dice, dice.below(9))
+    change: edits.Edit = match dice.below(4) {
+      0 => :drop_job(job.id)
+      1 => :set_dead("{1 + dice.below(3)}", dice.below(2) == 0)
+      else => :save_job(job)
+    }
+
+    plan = edits.apply(plan, change, agreed: edits.pins_in_the_way(plan, change))
+    expect wronged_crews(plan) == []
+    from = job.window.from + 15 * dice.below(3)
+    plan.pin(job.id, Span { from, until: from + 15 }) catch _ {
+      if plan.pins().first() is some(pin) { plan.unpin(pin) }
+    }
+
+    expect wronged_crews(plan) == []
+  }
 }

@@ -32,9 +32,16 @@ test "a saved plan reads back, unless it has been made unsafe" {
 
 test "a job runs only in its window, for no longer than it asked, and waits only if it can't fit" (
   seed: u16,
+  is_crowded: Bool,
 ) {
   var dice = random.new(seed)
-  plan = Plan(fixtures.random_setup(edit dice), 0)
+  day = if is_crowded {
+    fixtures.crowded_setup(edit dice)
+  } else {
+    fixtures.random_setup(edit dice)
+  }
+
+  plan = Plan(day, 0)
   for job in plan.setup.jobs {
     own = plan.turns.filter(turn => turn.job == job.id)
     expect own.all(turn => job.window.contains(turn.span))

@@ -18,9 +18,13 @@ pub data Draft {
   requests: List<Request>,
   shares: Map<Text, Share>,
   turns: List<Turn>,
+  // The turns that had the power as this replan began, each with the end that it was given.
+  under_way: List<Turn>,
+  // The crews that take their first turn from those with less credit, whatever the queue says.
+  owed: Set<Text> = Set(),
 }
 
-pub fn Draft.new(setup: Setup, kept: [Turn], now: Minute) -> Draft {
+pub fn Draft.new(setup: Setup, kept: [Turn], now: Minute, under_way: [Turn]) -> Draft {
   Draft {
     supply: setup.supply,
     round: setup.round,
@@ -31,6 +35,7 @@ pub fn Draft.new(setup: Setup, kept: [Turn], now: Minute) -> Draft {
     }),
     shares: Map.of(setup.jobs, job => (job.crew, share_of(setup.crew(job.crew), setup, kept))),
     turns: kept.list(),
+    under_way: under_way.list(),
   }
 }
 
@@ -40,6 +45,7 @@ pub fn Draft.fill_day(edit self) {
     first_new = @turns.size
     @serve_queue(minute)
     if @spare_moves(first_new) { @serve_queue(minute) }
+    if @serve_owed(minute) { @serve_queue(minute) }
     minute = @next_change(minute)
   }
 }
@@ -48,12 +54,27 @@ fn Draft.serve_queue(edit self, minute: Minute) {
   var queue =
     List.filled_by(@requests.size, at => at).filter(at => @is_waiting(@requests[at], minute))
   while queue.find_min_by(at => @rank(@requests[at], minute)) is some(front) {
-    at = queue.remove(front)
-    turn = @longest_turn(@requests[at], minute) else continue
-    @requests[at].minutes_left -= turn.span.length()
-    if edit @shares.get(@requests[at].job.crew) is some(share) { share.given += turn.span.length() }
-    @turns.push(turn)
+    @serve(queue.remove(front), minute)
   }
+}
+
+fn Draft.serve(edit self, at: Int, minute: Minute) {
+  turn = @longest_turn(@requests[at], minute) else return
+  @count_given(at, turn.span.length())
+  @turns.push(turn)
+}
+
+fn Draft.count_given(edit self, at: Int, minutes: Int) {
+  @requests[at].minutes_left -= minutes
+  if edit @shares.get(@requests[at].job.crew) is some(share) { share.given += minutes }
+}
+
+fn Draft.share(self, request: Request) -> Share {
+  @shares.get(request.job.crew) else panic("every job's crew has a share")
+}
+
+fn Draft.find_request(self, turn: Turn) -> Int {
+  @requests.find_where(it => it.job.id == turn.job) else panic("each turn was requested")
 }
 
 fn Draft.is_waiting(self, request: Request, minute: Minute) -> Bool {
@@ -65,7 +86,7 @@ fn Draft.is_waiting(self, request: Request, minute: Minute) -> Bool {
 // The lowest rank goes first. A turn that a replan has cut in the middle of a round comes before
 // all else, so that nobody is unplugged early just because a newcomer is further behind.
 fn Draft.rank(self, request: Request, minute: Minute) -> (Bool, F64, Bool, Int, Int) {
-  share = @shares.get(request.job.crew) else panic("every job's crew has a share")
+  share = @share(request)
   is_plugged_in = @is_plugged_in(request.job.id, minute)
   is_mid_turn = minute == @now and @was_cut_short(request.job.id)
   time_to_spare = request.job.window.until - minute - request.minutes_left
@@ -119,8 +140,7 @@ fn Draft.spare_moves(edit self, first_new: Int) -> Bool {
 
   var turns = @turns[..first_new].list()
   for turn in picked {
-    request =
-      @requests.first_where(it => it.job.id == turn.job) else panic("each turn was requested")
+    request = @requests[@find_request(turn)]
     turns.push(turn_for(@supply, request.job, turn.span, turns) else return false)
   }
 
@@ -139,4 +159,93 @@ fn Draft.next_change(self, minute: Minute) -> Minute {
     + @turns.map(turn => times.round_up_to_quarter(turn.span.until))
     + [@end_of_round(minute)]
   changes.filter(change => change > minute).min() else times.midnight
+}
+
+// The crews that get no power, though they could have some in place of crews with less credit.
+pub fn Draft.passed_over(self) -> Set<Text> {
+  var crews = Set<Text>()
+  for request in @requests.filter(it => @share(it).given == 0) {
+    var minute = max(@now, request.job.window.from)
+    while minute < request.job.window.until {
+      if fits(@supply, request.job, minute, @firm_turns(request, minute)) {
+        _ = crews.add(request.job.crew)
+        break
+      }
+
+      minute = @next_change(minute)
+    }
+  }
+
+  crews
+}
+
+// The most credit goes first, so a turn that's given here isn't taken back by the next in line.
+// Returns whether any was given.
+fn Draft.serve_owed(edit self, minute: Minute) -> Bool {
+  var has_served = false
+  queue = List.filled_by(@requests.size, at => at).filter(at => @owed.has(@requests[at].job.crew))
+  for at in queue.sorted_by(at => -@share(@requests[at]).credit) {
+    request = @requests[at]
+    if @share(request).given > 0 or not @is_waiting(request, minute) { continue }
+    in_the_way = @turns_in_the_way(request, minute) else continue
+    for turn in in_the_way { @stop(turn, minute) }
+
+    @serve(at, minute)
+    has_served = true
+  }
+
+  has_served
+}
+
+// The turns that would have to stop for a job to run, or none if its crew's credit can't make room.
+// Where there's a choice, a crew's only turn is spared, and then those of the most credit.
+fn Draft.turns_in_the_way(self, request: Request, minute: Minute) -> List<Turn>? {
+  var staying = @firm_turns(request, minute), in_the_way = List<Turn>()
+  if not fits(@supply, request.job, minute, staying) { return none }
+
+  others = @turns.filter(turn => turn.span.covers(minute) and not staying.has(turn))
+  for turn in others.sorted_by(turn => {
+    share = @share(@requests[@find_request(turn)])
+    (share.given > turn.span.until - minute, -share.credit)
+  }) {
+    if fits(@supply, request.job, minute, copy staying + [turn]) {
+      staying.push(turn)
+    } else {
+      in_the_way.push(turn)
+    }
+  }
+
+  in_the_way
+}
+
+// The turns at a minute that don't give way to this request's credit.
+fn Draft.firm_turns(self, request: Request, minute: Minute) -> List<Turn> {
+  @turns
+    .filter(turn => turn.span.covers(minute))
+    .filter(
+      turn => turn.is_pinned
+        or @has_begun(turn, minute)
+        or @share(@requests[@find_request(turn)]).credit >= @share(request).credit
+    )
+}
+
+// Whether a minute is part of the turn that a job is in the middle of. A draft carries that turn on
+// to the end of the round, but any time that this adds can still go to a crew that's owed it.
+fn Draft.has_begun(self, turn: Turn, minute: Minute) -> Bool {
+  turn.span.from == @now
+    and @was_cut_short(turn.job)
+    and @under_way.any(it => it.job == turn.job and it.span.covers(minute))
+}
+
+fn fits(supply: Supply, job: Job, minute: Minute, others: [Turn]) -> Bool {
+  turn_for(supply, job, Span { from: minute, until: minute + 1 }, others) is not none
+}
+
+// Ends a turn early, and puts the rest of its time back in the queue.
+fn Draft.stop(edit self, turn: Turn, minute: Minute) {
+  @count_given(@find_request(turn), minute - turn.span.until)
+  @turns.retain(other => other != turn)
+  if turn.span.from < minute {
+    @turns.push(Turn { ..turn, span: Span { from: turn.span.from, until: minute } })
+  }
 }

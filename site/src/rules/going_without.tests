@@ -9,7 +9,7 @@ import ./pairing
 import ./plan { Plan }
 import ./power { Machine }
 import ./sample
-import ./setup { Round, Setup }
+import ./setup { Crew, Round, Setup }
 import ./times { Span }
 
 fn pumping(crews: Int, minutes: Minutes, window: Span) -> List<Job> {
@@ -91,6 +91,65 @@ test "a pin outranks credit, which is kept and wins the day after" {
   expect given(site.today.plan) == [60, 0]
   end_the_day(edit site)
   expect credits(site) == [0, 120] and given(site.today.plan) == [0, 60]
+}
+
+fn plan_with(wanted: [Job], credit: [Size]) -> Plan {
+  crews = List.filled_by(credit.size, at => Crew { name: "Crew {at}", credit: credit[at] })
+  Plan(Setup { supply: sample.supply, crews, jobs: wanted.list() }, 0)
+}
+
+fn turn_times(plan: Plan, job: Int) -> List<Text> {
+  plan.turns_of(job).map(turn => turn.span.label())
+}
+
+test "two crews make way for one with more credit, but not a third that fits beside it" {
+  var wanted = pumping(4, 60, hours(10, 11))
+  for id in 0..2 {
+    wanted[id].machines = [Machine { ..big_pump, draw: watts(7500, 9000) }]
+  }
+
+  wanted[2].machines = [Machine { name: "Lamp", draw: watts(500, 500) }]
+  wanted[3] = Job { ..wanted[3], minutes: 30, window: Span { from: 630, until: 660 } }
+  expect given(plan_with(wanted, [0, 15, 0, 30])) == [30, 30, 60, 30]
+  expect given(plan_with(wanted, [0, 30, 0, 30])) == [60, 60, 60, 0]
+}
+
+test "a turn that credit won in the middle of a round outlasts every replan" {
+  var wanted = pumping(2, 60, hours(10, 11))
+  wanted[1] = Job { ..wanted[1], minutes: 30, window: Span { from: 615, until: 645 } }
+  var plan = plan_with(wanted, [0, 30])
+  for minute in 595..660 by 5 {
+    plan.advance(minute)
+    plan = edits.apply(plan, :set_dead("1", true))
+    expect turn_times(plan, 0) == ["10:00–10:15", "10:45–11:00"]
+    expect turn_times(plan, 1) == ["10:15–10:45"]
+  }
+}
+
+test "a latecomer's credit takes a turn that's still to come, but not one that has begun" {
+  wanted = pumping(3, 60, hours(10, 12))
+  var plan = plan_with(wanted[..2], [0, 0, 300])
+  plan.advance(630)
+  expect given(edits.apply(plan, :save_job(wanted[2]))) == [60, 0, 60]
+  leaving = Job { ..wanted[2], minutes: 30, window: hours(10, 11) }
+  expect given(edits.apply(plan, :save_job(leaving))) == [60, 60, 0]
+}
+
+test "a job that's stopped and put off has a new turn, which hasn't begun" {
+  var wanted = pumping(2, 60, hours(10, 11))
+  wanted[1] = Job { ..wanted[1], minutes: 15, window: Span { from: 630, until: 645 } }
+  var plan = plan_with(wanted[..1], [0, 30])
+  plan.advance(605)
+  plan = edits.apply(plan, :save_job(wanted[1]))
+  expect given(plan) == [60, 0]
+  put_off = Job { ..wanted[0], window: Span { from: 615, until: 720 } }
+  expect given(edits.apply(plan, :save_job(put_off))) == [60, 15]
+}
+
+test "credit shuts nobody out where each crew can have a turn" {
+  var wanted = pumping(2, 60, hours(10, 12))
+  wanted[1].window = hours(10, 11)
+  expect given(plan_with(wanted, [600, 0])) == [60, 60]
 }
 
 // A replan splits a turn that's under way, so one that carries on from now has begun too.

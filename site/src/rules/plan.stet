@@ -40,7 +40,7 @@ pub spec fn keeps_the_pins(before: [Turn], after: [Turn]) -> Bool {
 pub fn Plan.new(setup: Setup, now: Minute) -> Plan {
   claim result.setup == setup and result.now == now
 
-  Plan { setup, now, turns: completed(setup, [], now) }
+  Plan { setup, now, turns: completed(setup, [], now, []) }
 }
 
 pub fn Plan.advance(edit self, to: Minute) {
@@ -59,7 +59,7 @@ pub fn Plan.replan(edit self, setup: Setup) fails Fault {
 
   kept = settled(@turns, @now)
   if safety.first_fault(setup.supply, setup.jobs, kept, @now) is some(fault) { fail fault }
-  self = Plan { setup, now: @now, turns: completed(setup, kept, @now) }
+  self = Plan { setup, now: @now, turns: completed(setup, kept, @now, @turns_at(@now)) }
 }
 
 pub type PinRefusal =
@@ -81,7 +81,7 @@ pub fn Plan.pin(edit self, job: Int, span: Span) fails PinRefusal {
   if span.from < @now { fail PinRefusal.in_the_past }
   pinned = Turn { job, span, plugs: @plugs_for_pin(job, span), is_pinned: true }
   kept = settled(@turns, @now) + [pinned]
-  @turns = completed(@setup, kept, @now)
+  @turns = completed(@setup, kept, @now, @turns_at(@now))
 }
 
 // Ordinary turns make way for a pin, so only the limits and the other pins can block one.
@@ -111,7 +111,7 @@ pub fn Plan.unpin(edit self, pin: Turn) {
 
   claim @setup == old @setup
 
-  @turns = completed(@setup, settled(without_pin(@turns, pin), @now), @now)
+  @turns = completed(@setup, settled(without_pin(@turns, pin), @now), @now, @turns_at(@now))
 }
 
 fn without_pin(turns: [Turn], pin: Turn) -> List<Turn> {
@@ -169,12 +169,12 @@ fn settled(turns: [Turn], now: Minute) -> List<Turn> {
 }
 
 // Adds the planner's turns. A bug there stops the change, and never reaches a crew.
-fn completed(setup: Setup, kept: [Turn], now: Minute) -> List<Turn> {
+fn completed(setup: Setup, kept: [Turn], now: Minute, under_way: [Turn]) -> List<Turn> {
   claim safety.is_safe(setup.supply, setup.jobs, result, now)
   claim every minute in 0..now { plugged_in(result, minute) == plugged_in(kept, minute) }
   claim every turn in kept { result.has(turn) }
 
-  proposed = planner.propose(setup, kept, now)
+  proposed = planner.propose(setup, kept, now, under_way)
   if proposed.any(turn => turn.span.from < now) { panic("the planner changed the past") }
   turns = kept.list() + proposed
   if safety.first_fault(setup.supply, setup.jobs, turns, now) is not none {

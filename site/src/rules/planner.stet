@@ -6,20 +6,36 @@ import ./times { Minute }
 
 const max_drafts = 12
 
+// If the fairest draft leaves a crew with nothing for the sake of crews with less credit, that crew
+// is owed a turn, and the day is drafted again.
+pub fn propose(setup: Setup, kept: [Turn], now: Minute, under_way: [Turn] = []) -> List<Turn> {
+  var blank = Draft(setup, kept, now, under_way)
+  loop {
+    best = fairest(copy blank)
+    passed_over = best.passed_over()
+    if passed_over.size == 0 { return jobs.joined(best.turns[kept.size..]) }
+    for crew in passed_over {
+      if not blank.owed.add(crew) { panic("the planner passed over a crew that was owed a turn") }
+    }
+  }
+}
+
 // A single draft can't see that one crew leaves at noon while another has all day. So each draft
 // gives a head start to the jobs that went short in the one before, and the fairest draft wins.
-pub fn propose(setup: Setup, kept: [Turn], now: Minute) -> List<Turn> {
-  var blank = Draft(setup, kept, now)
+fn fairest(take blank: Draft) -> Draft {
   var latest = filled(blank)
   var best = copy latest
   for attempt in 1..max_drafts {
-    if not latest.requests.any(it => it.minutes_left > 0 and now < it.job.window.until) { break }
+    if not latest.requests.any(it => it.minutes_left > 0 and blank.now < it.job.window.until) {
+      break
+    }
+
     give_head_starts(edit blank, latest, 1.0 / F64(attempt).sqrt())
     latest = filled(blank)
     if merit(latest) > merit(best) { best = copy latest }
   }
 
-  jobs.joined(best.turns[kept.size..])
+  best
 }
 
 fn filled(blank: Draft) -> Draft {
@@ -36,9 +52,16 @@ fn give_head_starts(edit blank: Draft, outcome: Draft, strength: F64) {
   }
 }
 
-// Drafts are compared by the crew that does worst, then by the next worst, and so on. Of two that
-// are equally fair, the one with less plugging and unplugging wins.
+// Drafts are compared by the crew that does worst, then by the next worst, and so on. Getting
+// nothing is the worse the more credit a crew has. Of two drafts that are equally fair, the one
+// with less plugging and unplugging wins.
 fn merit(attempt: Draft) -> (List<F64>, Int) {
-  standings = attempt.shares.values().map(share => share.standing()).sorted()
+  standings = attempt.shares.values()
+    .map(share => if share.given == 0 and share.asked > 0 {
+      -F64(share.credit)
+    } else {
+      share.standing()
+    })
+    .sorted()
   (standings, -jobs.joined(attempt.turns).size)
 }

@@ -1,4 +1,4 @@
-import test_tabs { BrowserTab, css, role }
+import test_tabs { BrowserTab, css, open_tab, role, wait }
 import ./small_site { in_job, open_small_site, turn_times }
 
 with test_tabs
@@ -78,4 +78,18 @@ test "a job that finishes early keeps its hours, and one that never ran is remov
   tab.click("Change Cut")
   tab.click("Remove this job")
   expect tab.texts(css(".crew h3")) == ["Concreters"]
+}
+
+test "a change soon after a job is saved brings no warning, and is undone by itself" {
+  tab = open_tab("/")
+  tab.click("Add a job")
+  tab.type("Crew", "Roofers")
+  fill_machine(tab, 1, "Lift", "1", "2")
+  tab.click("Save and replan")
+  wait(3s)
+  tab.click("Mark dead: outlet 4")
+  wait(1s)
+  expect tab.texts(css("#notices")) == [] and tab.texts(css(".dead .marking b")) == ["4"]
+  tab.click("Undo")
+  expect tab.count(css(".dead")) == 0 and tab.texts(css(".crew h3")).has("Roofers")
 }

@@ -1,0 +1,69 @@
+import test_tabs { BrowserTab, css, open_tab, wait }
+import ./views/small_site { open_small_site }
+
+with test_tabs
+
+type Deed = add_job | change_job | remove_job | set_limits | pin_turn | mark_dead
+
+// `nth` is 0 or 1, so that a deed can be done twice.
+fn carry_out(tab: BrowserTab, deed: Deed, nth: Int) {
+  match deed {
+    :add_job => {
+      tab.click("Add a job")
+      for field in ["Crew", "Machine 1", "Running kW: machine 1", "Starting kW: machine 1"] {
+        tab.type(field, "{nth + 1}")
+      }
+
+      tab.click("Save and replan")
+    }
+    :change_job | :remove_job => {
+      tab.click(["Change Cut", "Change Pour"][nth])
+      tab.type("Work", "Other work")
+      tab.click(if deed == :change_job { "Save and replan" } else { "Remove this job" })
+    }
+    :set_limits => {
+      tab.click("Limits")
+      tab.type("Running kW: the generator", ["9", "2"][nth])
+      tab.click("Save the limits")
+    }
+    :pin_turn => {
+      tab.click("Pin a turn")
+      tab.type("From", "09:00")
+      tab.click("Pin it")
+    }
+    :mark_dead => tab.click("Mark dead: outlet 5")
+  }
+
+  if tab.is_visible("Go ahead") { tab.click("Go ahead") }
+}
+
+test "changes that work bring no warning, in quick succession or once Undo has lapsed" {
+  set_time_limit(5m)
+  typed = each(Deed.add_job, Deed.change_job, Deed.remove_job, Deed.set_limits)
+  tab = open_small_site()
+  for (deed, nth) in [
+    (typed, 0),
+    (Deed.add_job, 0),
+    (Deed.pin_turn, 0),
+    (typed, 1),
+    (Deed.mark_dead, 0),
+  ] {
+    carry_out(tab, deed, nth)
+    wait(3s)
+    expect tab.count(css("dialog")) == 0 and tab.count("Undo") == 1
+    expect tab.texts(css("#notices")) == []
+  }
+
+  wait(15s)
+  expect tab.count("Undo") == 0 and tab.texts(css("#notices")) == []
+}
+
+test "typing that's really lost does bring a warning" {
+  (tab, other) = (open_small_site(), open_tab("/"))
+  tab.click("Add a job")
+  tab.type("Work", "Felt the roo")
+  for step in ["End the day", "Start Tuesday"] { other.click(step) }
+
+  tab.press("f")
+  expect tab.has_text(css("#notices"), "Felt the roo")
+}

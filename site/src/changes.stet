@@ -58,10 +58,22 @@ pub fn unpin(turn: Turn) {
   offer_undo("Unpinned.", state.change_plan((edit plan) => plan.unpin(turn)))
 }
 
-action offer_undo(notice: Text, step: Step) {
-  restart if running
+// The number makes each offer a new one, even if the same change is made again after its Undo.
+data Offer { number: Int, notice: Text, step: Step }
 
-  if await toasts.show_with_button(notice, "Undo") and not state.undo(step) {
+var latest_offer: Offer? = none
+
+fn offer_undo(notice: Str, step: Step) {
+  @latest_offer = Offer { number: (@latest_offer?.number else 0) + 1, notice, step }
+}
+
+// An action would count as part of the save that called it, and cutting that short brings a warning
+// that the form's text may be lost. A task belongs to no form.
+task wait_for_undo {
+  restart on @latest_offer
+
+  offer = @latest_offer else return
+  if await toasts.show_with_button(offer.notice, "Undo") and not state.undo(offer.step) {
     toasts.show("It's too late to undo that, since the day has moved on.", kind: :warning)
   }
 }

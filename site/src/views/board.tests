@@ -62,3 +62,12 @@ test "an outlet that's fixed is used again, and only the latest change offers Un
   expect turn_times(tab, "Pour") == ["07:00–08:00", "10:00–11:00"]
   expect tab.count("Undo") == 1
 }
+
+test "a change that's undone and made again offers Undo again" {
+  tab = open_small_site()
+  for _ in 0..2 {
+    tab.click("Mark dead: outlet 1")
+    tab.click("Undo")
+    expect tab.count(css(".dead")) == 0
+  }
+}

@@ -22,8 +22,8 @@ h1, h2, h3 { font-weight: 800; margin: 0 }
 h1 { font-size: 2rem; line-height: 1.15 }
 small, .muted { color: var(--soft-ink) }
 button, .button { font-weight: 600 }
-:where(button, .button):where(:not(.primary, .danger, .plain, .link, .ghost, .icon, [role], .toast *)) { border: 1.5px solid var(--ink); background: white }
-:where(button, .button):where(:not(.primary, .danger, .plain, .link, .ghost, .icon, [role], :disabled):hover) { background: #fff3bf }
+:where(button, .button):where(:not(.primary, .danger, .plain, .link, .ghost, .icon, [role], .toast *)) { border: 1.5px solid var(--ink); background: white; color: var(--ink) }
+:where(button, .button):where(:not(.primary, .danger, .plain, .link, .ghost, .icon, [role], :disabled):hover) { background: #fff3bf; color: var(--ink) }
 dialog.confirm { border: 2px solid var(--ink); border-top: 0.6rem solid var(--hi-vis) }
 dialog.confirm p { margin-top: 0.5rem; color: var(--ink) }
 * { print-color-adjust: exact }

@@ -1,4 +1,8 @@
 import test_tabs { BrowserTab, css, open_tab, role, wait }
+import ../rules/edits
+import ../rules/fixtures { big_pump, hours, job_of }
+import ../rules/sample
+import ../rules/setup { Setup }
 import ./small_site { open_small_site }
 
 with test_tabs
@@ -48,4 +52,26 @@ test "a link from a real site follows the phone's clock, and never offers yester
 test "a link that was cut short says so" {
   link = link_for(open_small_site(), "Tilers")
   expect open_tab(link.first_bytes(200), browser: "phone").is_visible("This link is damaged")
+}
+
+fn three_pumps() -> Setup {
+  var day = Setup { supply: sample.supply }
+  for id, crew in ["Concreters", "Screeders", "Plasterers"] {
+    edits.save_job(edit day, job_of(id, crew, [big_pump], 60, hours(10, 12)))
+  }
+
+  day
+}
+
+const too_many_pumps = "Running this would take the generator to 18 kW, and its limit is 16 kW."
+
+test "a crew with no turn is told why before its hours begin, on its screen and in its link" {
+  foreman = open_small_site(now: 540, setup: three_pumps())
+  phone = open_tab(link_for(foreman, "Plasterers"), browser: "phone")
+  for tab in [foreman, phone] {
+    expect tab.texts(css(".why")) == [
+      "10:00–11:00 It's the turn of Concreters. {too_many_pumps}",
+      "11:00–12:00 It's the turn of Screeders. {too_many_pumps}",
+    ]
+  }
 }

@@ -3,7 +3,7 @@ import ../rules/edits
 import ../rules/fixtures { big_pump, hours, job_of }
 import ../rules/sample
 import ../rules/setup { Setup }
-import ./small_site { open_small_site }
+import ./small_site { in_job, open_small_site }
 
 with test_tabs
 
@@ -74,4 +74,28 @@ test "a crew with no turn is told why before its hours begin, on its screen and 
       "11:00–12:00 It's the turn of Screeders. {too_many_pumps}",
     ]
   }
+}
+
+test "whatever else leaves a job with no turn, its crew is told, before its hours and during them" {
+  var day = three_pumps(), steps = List<Text>()
+  reason = match each("pin", "dead outlets", "weak supply") {
+    "pin" => {
+      steps = [in_job("Job 0", ".turn"), "Pin it"]
+      "“Job 0” is pinned for 10:00–11:00. It's the turn of Concreters."
+    }
+    "dead outlets" => {
+      steps = ["Mark dead: outlet 7", "Mark dead: outlet 8"]
+      "An outlet needs fixing first."
+    }
+    else => {
+      day.supply.generator.running = 8000
+      "This is too much for the supply, even by itself."
+    }
+  }
+
+  foreman = open_small_site(now: each(0, 599, 600), setup: day)
+  for step in steps { foreman.click(step) }
+
+  phone = open_tab(link_for(foreman, "Plasterers"), browser: "phone")
+  for tab in [foreman, phone] { expect tab.texts(css(".why b")).first() == reason }
 }

@@ -76,8 +76,10 @@ fn is_saved_for_pins(plan: Plan, job: Job, span: Span) -> Bool {
 }
 
 fn who_has_power(plan: Plan, job: Job, span: Span) -> Text {
+  // A pin is known by its job's name, but a job that gets no turn is also told whose it is.
+  has_no_turn = minutes_given(plan.turns, job.id) == 0
   var holders = List<Text>()
-  for turn in plan.turns_at(span.from).filter(turn => not turn.is_pinned) {
+  for turn in plan.turns_at(span.from).filter(turn => has_no_turn or not turn.is_pinned) {
     other = plan.setup.job_of(turn)
     holder = if other.crew == job.crew { "“{other.name}”" } else { other.crew }
     if not holders.has(holder) { holders.push(holder) }

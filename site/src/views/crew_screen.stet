@@ -40,7 +40,9 @@ view JobCard(job: JobBriefing, now: Minute) {
         <div class="why"><b>{wait.cause}</b><span>{wait.detail}</span></div>
       } else if now < job.opens and @status is :out_of_turns {
         for at, wait in job.waits key at {
-          <div class="why"><span>"{wait.span.label()} "</span><b>"{wait.cause} "</b><span>{wait.detail}</span></div>
+          <div class="why">
+            <span>"{wait.span.label()} "</span><b>"{wait.cause} "</b><span>{wait.detail}</span>
+          </div>
         }
       } else if now < job.opens {
         <div class="why"><b>"This job's hours begin at {clock(job.opens)}."</b></div>

@@ -7,16 +7,20 @@ import ./times { Minute }
 const max_drafts = 12
 
 // If the fairest draft leaves a crew with nothing for the sake of crews with less credit, that crew
-// is owed a turn, and the day is drafted again.
+// is owed a turn, and that draft is made again.
 pub fn propose(setup: Setup, kept: [Turn], now: Minute, under_way: [Turn] = []) -> List<Turn> {
   var blank = Draft(setup, kept, now, under_way)
+  var best = fairest(copy blank)
+  for at, request in best.requests { blank.requests[at].head_start = request.head_start }
+
   loop {
-    best = fairest(copy blank)
     passed_over = best.passed_over()
     if passed_over.size == 0 { return jobs.joined(best.turns[kept.size..]) }
     for crew in passed_over {
       if not blank.owed.add(crew) { panic("the planner passed over a crew that was owed a turn") }
     }
+
+    best = filled(blank)
   }
 }
 

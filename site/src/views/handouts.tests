@@ -77,6 +77,7 @@ test "a crew with no turn is told why before its hours begin, on its screen and 
 }
 
 test "whatever else leaves a job with no turn, its crew is told, before its hours and during them" {
+  set_time_limit(5m)
   var day = three_pumps(), steps = List<Text>()
   reason = match each("pin", "dead outlets", "weak supply") {
     "pin" => {

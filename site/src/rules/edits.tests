@@ -118,3 +118,11 @@ test "through a hectic day, edits always go through, and nothing is overloaded o
     )
   }
 }
+
+test "a pin that the foreman wasn't asked about can't be left outside what its job asks for" {
+  plan = pinned_day()
+  expect apply(plan, :save_job(Job { ..pouring, window: hours(7, 13) })) fails Fault.unwanted(_)
+  expect apply(plan, :save_job(Job { ..pouring, window: hours(13, 17) })) fails Fault.unwanted(_)
+  expect apply(plan, :save_job(Job { ..pouring, minutes: 119 })) fails Fault.unwanted(_)
+  expect apply(plan, :save_job(Job { ..pouring, window: hours(12, 14) })) succeeds
+}

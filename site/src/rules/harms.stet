@@ -42,6 +42,20 @@ pub proof fn two_crews_never_meet_at_one_outlet(
   }
 }
 
+pub proof fn no_crew_is_called_outside_its_hours(plan: Plan, turn: Turn, minute: Int) {
+  require plan.turns.has(turn) and plan.now <= minute and turn.span.from <= minute < turn.span.until
+  claim any job in plan.setup.jobs {
+    job.id == turn.job and job.window.from <= minute < job.window.until
+  }
+}
+
+pub proof fn no_job_holds_power_that_it_did_not_ask_for(plan: Plan, turn: Turn) {
+  require plan.turns.has(turn) and plan.now < turn.span.until
+  claim any job in plan.setup.jobs {
+    job.id == turn.job and time_of(job.id, plan.turns) <= job.minutes
+  }
+}
+
 // At the starting stage, this is every machine that's plugged in starting at the same instant.
 pub proof fn the_generator_never_trips(plan: Plan, minute: Int, stage: Stage) {
   require plan.now <= minute < times.midnight
@@ -74,6 +88,10 @@ pub proof fn a_crew_with_no_power_loses_no_credit(plan: Plan, crew: Crew) {
 
   prove diary.share_in(plan, crew).given == 0
   prove diary.crews_in(plan).has(crew)
+}
+
+spec fn time_of(job: Int, turns: [Turn]) -> Int {
+  turns.sum(turn => if turn.job == job { turn.span.until - turn.span.from } else { 0 })
 }
 
 spec fn watts(figures: Power, stage: Stage) -> Int {

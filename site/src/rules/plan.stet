@@ -6,6 +6,7 @@ import ./planner
 import ./safety { Fault }
 import ./setup { Setup }
 import ./times { Minute, Span }
+import ./wanted
 
 pub type Plan {
   pub readonly setup: Setup,
@@ -13,6 +14,7 @@ pub type Plan {
   pub readonly turns: List<Turn>,
 }
   claim safety.is_safe(@setup.supply, @setup.jobs, @turns, @now)
+  claim wanted.is_all_wanted(@setup.jobs, @turns, @now)
   claim every method { keeps_the_past(old self, self) }
 
 // The clock never goes back, and every minute that has passed has the same machines in the same
@@ -49,7 +51,8 @@ pub fn Plan.advance(edit self, to: Minute) {
   @now = max(@now, to)
 }
 
-// Plans the rest of the day afresh. It fails only if the new setup would make a pinned turn unsafe.
+// Plans the rest of the day afresh. It fails only if the new setup would make a pinned turn unsafe,
+// or leave it outside what its job asks for.
 pub fn Plan.replan(edit self, setup: Setup) fails Fault {
   claim keeps_the_pins(old @turns, @turns)
   claim if fails { identical(self, old self) } else { @setup == setup }
@@ -58,7 +61,7 @@ pub fn Plan.replan(edit self, setup: Setup) fails Fault {
   }
 
   kept = settled(@turns, @now)
-  if safety.first_fault(setup.supply, setup.jobs, kept, @now) is some(fault) { fail fault }
+  if first_fault(setup, kept, @now) is some(fault) { fail fault }
   self = Plan { setup, now: @now, turns: completed(setup, kept, @now, @turns_at(@now)) }
 }
 
@@ -168,17 +171,30 @@ fn settled(turns: [Turn], now: Minute) -> List<Turn> {
   kept
 }
 
+// Whether these could be the turns of a plan.
+pub spec fn is_allowed(setup: Setup, turns: [Turn], now: Minute) -> Bool {
+  safety.is_safe(setup.supply, setup.jobs, turns, now)
+    and wanted.is_all_wanted(setup.jobs, turns, now)
+}
+
+fn first_fault(setup: Setup, turns: [Turn], now: Minute) -> Fault? {
+  claim (result is none) == is_allowed(setup, turns, now)
+
+  if safety.first_fault(setup.supply, setup.jobs, turns, now) is some(fault) { return fault }
+  :unwanted(try wanted.first_unwanted(setup.jobs, turns, now))
+}
+
 // Adds the planner's turns. A bug there stops the change, and never reaches a crew.
 fn completed(setup: Setup, kept: [Turn], now: Minute, under_way: [Turn]) -> List<Turn> {
-  claim safety.is_safe(setup.supply, setup.jobs, result, now)
+  claim is_allowed(setup, result, now)
   claim every minute in 0..now { plugged_in(result, minute) == plugged_in(kept, minute) }
   claim every turn in kept { result.has(turn) }
 
   proposed = planner.propose(setup, kept, now, under_way)
   if proposed.any(turn => turn.span.from < now) { panic("the planner changed the past") }
   turns = kept.list() + proposed
-  if safety.first_fault(setup.supply, setup.jobs, turns, now) is not none {
-    panic("the planner proposed an unsafe turn")
+  if first_fault(setup, turns, now) is not none {
+    panic("the planner proposed a turn that's unsafe, or wasn't asked for")
   }
 
   turns
@@ -192,8 +208,19 @@ pub Plan is StandIn {
   fn stand_in(self) -> SavedPlan { SavedPlan { setup: @setup, now: @now, turns: @turns } }
 
   fn from_stand_in(take saved: SavedPlan) -> Plan? {
-    SavedPlan { setup, now, turns } = take saved
-    if safety.first_fault(setup.supply, setup.jobs, turns, now) is not none { return none }
+    claim if result is some(plan) { plan.now == saved.now and plan.turns == saved.turns }
+    claim if is_allowed(saved.setup, saved.turns, saved.now) { result?.setup == saved.setup }
+
+    SavedPlan { setup: entered, now, turns } = take saved
+    setup = covering(entered, turns, now)
+    if first_fault(setup, turns, now) is not none { return none }
     Plan { setup, now, turns }
   }
+}
+
+// An earlier version of the page could save a pin that its job no longer asked for. A crew may have
+// worked to that pin since, so it's the job that's made to fit.
+fn covering(setup: Setup, turns: [Turn], now: Minute) -> Setup {
+  if wanted.first_unwanted(setup.jobs, turns, now) is none { return setup }
+  Setup { ..setup, jobs: setup.jobs.map(job => wanted.stretched(job, turns, now)) }
 }

@@ -97,3 +97,24 @@ test "a lower limit is refused while a pin would break it" {
   plan.replan(weaker)
   expect plan.turns.all(turn => turn.job == 1)
 }
+
+test "a plan that was saved with a pin beyond its job reads back, with the job stretched to fit" {
+  plan = with_pour_pinned()
+  var saved = plan.stand_in()
+  saved.setup.jobs[1] = Job { ..pouring, minutes: 30, window: hours(12, 16) }
+  read = Plan.from_stand_in(saved) else panic("the plan was lost")
+  expect read.turns == plan.turns
+  expect read.setup.jobs == [sawing, Job { ..pouring, window: hours(9, 16) }]
+}
+
+test "however a saved job's hours and time had been changed, no safe plan is lost" (seed: u16) {
+  var dice = random.new(seed)
+  var plan = Plan(fixtures.random_setup(edit dice), 420)
+  plan.advance(420 + dice.below(200))
+  var saved = plan.stand_in()
+  for edit job in saved.setup.jobs {
+    (job.minutes, job.window) = (1 + dice.below(120), fixtures.random_span(edit dice))
+  }
+
+  expect Plan.from_stand_in(saved)?.turns == plan.turns
+}

@@ -59,7 +59,11 @@ fn clash(a: Turn, b: Turn, now: Minute) -> Bool {
 
 pub data Overload { circuit: Circuit, stage: Stage, load: Int, limit: Int }
 
-pub type Fault = unsound(Turn) | overloaded(minute: Minute, overload: Overload) | clashing
+pub type Fault =
+  | unsound(Turn)
+  | overloaded(minute: Minute, overload: Overload)
+  | clashing
+  | unwanted(Turn)
 
 pub fn first_fault(supply: Supply, jobs: [Job], turns: [Turn], now: Minute) -> Fault? {
   claim (result is none) == is_safe(supply, jobs, turns, now)

@@ -115,3 +115,16 @@ test "an answer about one day changes nothing on the next" {
   first.click("Go ahead")
   expect first.count(css(".dead")) == 0
 }
+
+test "a job isn't finished over a pin that another tab made while the question was open" {
+  (first, second) = (open_small_site(now: 450), open_tab("/"))
+  ask_to_pin(first, "Concreters: Pour", "09:00", "30 min")
+  first.click("Pin it")
+  first.click("Change Pour")
+  first.click("They've finished: free the rest")
+  ask_to_pin(second, "Concreters: Pour", "10:00", "30 min")
+  second.click("Pin it")
+  first.click("Go ahead")
+  expect first.texts(css(".pinned .time")) == ["09:00–09:30", "10:00–10:30"]
+  expect first.is_visible("Nothing was changed, since a new pin is in the way.")
+}

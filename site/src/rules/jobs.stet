@@ -46,7 +46,7 @@ pub spec fn total_load(turns: [Turn], minute: Int, circuit: Circuit, stage: Stag
   })
 }
 
-spec fn plugs_load(plugs: [Plug], circuit: Circuit, stage: Stage) -> Int {
+pub spec fn plugs_load(plugs: [Plug], circuit: Circuit, stage: Stage) -> Int {
   claim result >= 0
 
   plugs.sum(plug => load_on(circuit, plug.wiring, plug.machine.draw.at(stage)))

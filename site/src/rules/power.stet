@@ -64,6 +64,13 @@ pub fn Outlet.suits(self, machine: Machine) -> Bool {
   machine.is_three_phase == (@wiring == :three_phase) and machine.draw.is_within(@limit)
 }
 
+// The form for the limits refuses two outlets with one label.
+pub spec fn has_unique_labels(outlets: [Outlet]) -> Bool {
+  every one in outlets {
+    every other in outlets { one.label != other.label or one == other }
+  }
+}
+
 pub data Supply { generator: Power, l1: Power, l2: Power, l3: Power, outlets: List<Outlet> }
 Supply is Json
 

@@ -1,7 +1,7 @@
 // Reads the form for the generator and its outlets.
 import unicode
 import ./entries { Mistake, PowerEntry }
-import ./power { Outlet, Supply, Wiring }
+import ./power { Outlet, Supply, Wiring, has_unique_labels }
 
 // `saved_label` is how the outlet is found again after it has been given a new label.
 pub data OutletEntry {
@@ -56,6 +56,8 @@ pub fn SupplyEntry.add_outlet(edit self) {
 
 // Outlets that are dead in `current` stay dead.
 pub fn SupplyEntry.checked(self, current: Supply) -> Supply fails Mistake {
+  claim if succeeds { has_unique_labels(result.outlets) }
+
   Supply {
     generator: @generator.checked("The generator"),
     l1: @l1.checked("Phase L1"),
@@ -69,6 +71,9 @@ fn checked_outlets(rows: [OutletEntry], current: Supply) -> List<Outlet> fails M
   if rows.is_empty() { fail Mistake { message: "Add at least one outlet." } }
   var outlets = List<Outlet>(), labels = Set<Text>()
   for entry in rows {
+    invariant has_unique_labels(outlets)
+    invariant every outlet in outlets { labels.has(unicode.name_key(outlet.label)) }
+
     label = unicode.trim(entry.label)
     if label.is_empty() {
       fail Mistake { message: "Give each outlet the label that it has on the board." }

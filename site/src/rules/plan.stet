@@ -3,10 +3,13 @@ import json { Json }
 import ./jobs { Job, Plug, Turn }
 import ./pairing { Obstacle }
 import ./planner
+import ./power { has_unique_labels }
 import ./safety { Fault }
 import ./setup { Setup }
 import ./times { Minute, Span }
 import ./wanted
+
+part proofs/plan
 
 pub type Plan {
   pub readonly setup: Setup,
@@ -73,6 +76,52 @@ pub type PinRefusal =
   | longer_than_needed(minutes_left: Int)
   | blocked(Obstacle)
 
+// Whether some choice of outlets would let this turn join the past and the other pins.
+// `only_the_rules_forbid_a_pin` shows that this asks no more and no less than a plan's own rules.
+spec fn Plan.can_pin(self, id: Int, span: Span) -> Bool {
+  job = @setup.job(id) else return false
+  kept = fixed(@turns, @now)
+  @now <= span.from
+    and has_time_for(job, span, kept)
+    and pairing.has_a_way(@setup.supply, job.machines, span, kept)
+}
+
+spec fn has_time_for(job: Job, span: Span, turns: [Turn]) -> Bool {
+  job.window.contains(span)
+    and jobs.minutes_given(turns, job.id) + span.length() <= job.minutes
+    and every turn in turns { turn.job != job.id or not turn.span.overlaps(span) }
+}
+
+// The pins, and what has already run of the other turns.
+spec fn fixed(turns: [Turn], now: Minute) -> [Turn] {
+  turns.filter(turn => turn.is_pinned or turn.span.from < now).map(turn => fixed_part(turn, now))
+}
+
+spec fn fixed_part(turn: Turn, now: Minute) -> Turn {
+  if turn.is_pinned or not turn.span.from < now < turn.span.until { return turn }
+  Turn { ..turn, span: Span { from: turn.span.from, until: now } }
+}
+
+spec fn PinRefusal.is_true_of(self, plan: Plan, id: Int, span: Span) -> Bool {
+  kept = fixed(plan.turns, plan.now)
+  match self {
+    :no_such_job => every job in plan.setup.jobs { job.id != id }
+    :in_the_past => span.from < plan.now
+    :outside_window(window) => any job in plan.setup.jobs {
+      job.id == id and job.window == window and not window.contains(span)
+    }
+    :already_pinned(other) => any turn in plan.turns {
+      turn.is_pinned and turn.job == id and turn.span == other and other.overlaps(span)
+    }
+    :longer_than_needed(left) => left < span.length() and any job in plan.setup.jobs {
+      job.id == id and left == max(0, job.minutes - jobs.minutes_given(kept, id))
+    }
+    :blocked(_) => any job in plan.setup.jobs {
+      job.id == id and not pairing.has_a_way(plan.setup.supply, job.machines, span, kept)
+    }
+  }
+}
+
 // Fixes a job's turn at a time, and plans everyone else around it.
 pub fn Plan.pin(edit self, job: Int, span: Span) fails PinRefusal {
   claim keeps_the_pins(old @turns, @turns) and @setup == old @setup
@@ -81,7 +130,11 @@ pub fn Plan.pin(edit self, job: Int, span: Span) fails PinRefusal {
     any turn in @turns { turn.is_pinned and turn.job == job and turn.span == span }
   }
 
-  if span.from < @now { fail PinRefusal.in_the_past }
+  claim if has_unique_labels(@setup.supply.outlets) { succeeds == (old self).can_pin(job, span) }
+  claim if has_unique_labels(@setup.supply.outlets) and fails refusal {
+    refusal.is_true_of(self, job, span)
+  }
+
   pinned = Turn { job, span, plugs: @plugs_for_pin(job, span), is_pinned: true }
   kept = settled(@turns, @now) + [pinned]
   @turns = completed(@setup, kept, @now, @turns_at(@now))
@@ -89,6 +142,14 @@ pub fn Plan.pin(edit self, job: Int, span: Span) fails PinRefusal {
 
 // Ordinary turns make way for a pin, so only the limits and the other pins can block one.
 fn Plan.plugs_for_pin(self, id: Int, span: Span) -> List<Plug> fails PinRefusal {
+  // An impossible pin is refused here, and isn't left for the check on the planner to stop.
+  claim if succeeds { @now <= span.from }
+  claim if has_unique_labels(@setup.supply.outlets) { succeeds == @can_pin(id, span) }
+  claim if has_unique_labels(@setup.supply.outlets) and fails refusal {
+    refusal.is_true_of(self, id, span)
+  }
+
+  if span.from < @now { fail PinRefusal.in_the_past }
   job = @setup.job(id) else fail PinRefusal.no_such_job
   if not job.window.contains(span) { fail PinRefusal.outside_window(job.window) }
 
@@ -112,7 +173,7 @@ pub fn Plan.unpin(edit self, pin: Turn) {
     if turn.is_pinned and turn != pin { @turns.has(turn) }
   }
 
-  claim @setup == old @setup
+  claim @setup == old @setup and not (pin.is_pinned and @turns.has(pin))
 
   @turns = completed(@setup, settled(without_pin(@turns, pin), @now), @now, @turns_at(@now))
 }
@@ -120,6 +181,7 @@ pub fn Plan.unpin(edit self, pin: Turn) {
 fn without_pin(turns: [Turn], pin: Turn) -> List<Turn> {
   claim every minute: Int { plugged_in(result, minute) == plugged_in(turns, minute) }
   claim every turn in turns { turn == pin or result.has(turn) }
+  claim every turn in result { not turn.is_pinned or turn != pin }
 
   var loosened = List<Turn>()
   for turn in turns {
@@ -153,6 +215,7 @@ pub fn Plan.pins(self) -> List<Turn> {
 
 // What a replan has to leave alone: the pinned turns, and whatever has already run of the others.
 fn settled(turns: [Turn], now: Minute) -> List<Turn> {
+  claim result == fixed(turns, now)
   claim every minute in 0..now { plugged_in(result, minute) == plugged_in(turns, minute) }
   claim keeps_the_pins(turns, result)
   claim every turn in result {
@@ -189,9 +252,11 @@ fn completed(setup: Setup, kept: [Turn], now: Minute, under_way: [Turn]) -> List
   claim is_allowed(setup, result, now)
   claim every minute in 0..now { plugged_in(result, minute) == plugged_in(kept, minute) }
   claim every turn in kept { result.has(turn) }
+  claim every turn in result { not turn.is_pinned or kept.has(turn) }
 
   proposed = planner.propose(setup, kept, now, under_way)
   if proposed.any(turn => turn.span.from < now) { panic("the planner changed the past") }
+  if proposed.any(turn => turn.is_pinned) { panic("the planner made a pin") }
   turns = kept.list() + proposed
   if first_fault(setup, turns, now) is not none {
     panic("the planner proposed a turn that's unsafe, or wasn't asked for")

@@ -118,3 +118,32 @@ test "however a saved job's hours and time had been changed, no safe plan is los
 
   expect Plan.from_stand_in(saved)?.turns == plan.turns
 }
+
+// Tries every outlet for every machine, against the rules of a plan and not the search's own tests.
+fn could_join(plan: Plan, turn: Turn, machines: [power.Machine]) -> Bool {
+  machine = machines.get(turn.plugs.size)
+    else return first_fault(plan.setup, settled(plan.turns, plan.now) + [turn], plan.now) is none
+
+  plan.setup.supply.outlets.any(outlet => {
+    plug = Plug { machine, outlet: outlet.label, wiring: outlet.wiring }
+    could_join(plan, Turn { ..turn, plugs: copy turn.plugs + [plug] }, machines)
+  })
+}
+
+test "beside other pins, a pin that's possible goes through, and any other is refused" (seed: u16) {
+  var dice = random.new(seed)
+  var plan = Plan(fixtures.crowded_setup(edit dice), 420)
+  for _ in 0..8 {
+    plan.advance(plan.now + dice.below(8))
+    job = plan.setup.jobs[dice.below(plan.setup.jobs.size)]
+    from = job.window.from + 5 * dice.below(6)
+    span = Span { from, until: from + 5 * (1 + dice.below(4)) }
+    is_possible = plan.now <= from
+      and could_join(plan, Turn { job: job.id, span, plugs: [], is_pinned: true }, job.machines)
+    if is_possible {
+      expect plan.pin(job.id, span) succeeds
+    } else {
+      expect plan.pin(job.id, span) fails _
+    }
+  }
+}

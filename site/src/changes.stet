@@ -14,7 +14,7 @@ pub fn make(change: Edit, notice: Str) -> Bool {
   {
     agreed = edits.pins_in_the_way(state.plan, change)
     if not agreed.is_empty() and not await may_disturb(agreed, change) { return false }
-    offer_undo(notice, state.change_plan((edit plan) => plan = edits.apply(plan, change, agreed)))
+    offer_undo(notice, state.change_plan(:revise(change, agreed)))
   } catch _ {
     toasts.show("Nothing was changed, since a new pin is in the way.", kind: :warning)
     return false
@@ -49,14 +49,12 @@ fn fate_of(pin: Turn, before: Plan, after: Plan) -> Text {
 
 // Returns false for a pin that's refused. The dialog that asked for it is already showing why.
 pub fn pin(job: Int, span: Span) -> Bool {
-  step = state.change_plan((edit plan) => plan.pin(job, span)) catch _ { return false }
+  step = state.change_plan(:pin(job, span)) catch _ { return false }
   offer_undo("Pinned for {span.label()}.", step)
   true
 }
 
-pub fn unpin(turn: Turn) {
-  offer_undo("Unpinned.", state.change_plan((edit plan) => plan.unpin(turn)))
-}
+pub fn unpin(turn: Turn) { offer_undo("Unpinned.", state.change_plan(:unpin(turn))) }
 
 // The number makes each offer a new one, even if the same change is made again after its Undo.
 data Offer { number: Int, notice: Text, step: Step }

@@ -8,7 +8,7 @@ import ./rules/plan { Plan }
 import ./rules/sample
 import ./rules/setup { Setup }
 import ./rules/times { WallTime }
-import ./rules/undoing { Step }
+import ./rules/undoing { Change, Step }
 import ./wall_clock
 
 // The sample and the foreman's own site are kept side by side, so looking at one never loses the
@@ -47,14 +47,14 @@ fn shown_at(saved: Saved, now: WallTime) -> Diary {
   current.shown()
 }
 
-pub fn change_plan<E>(change: pure fn(edit Plan) fails E) -> Step fails E {
+pub fn change_plan(change: Change) -> Step {
   now = wall_clock.refreshed()
   @store.change(saved => {
     saved.catch_up(now)
     edit today = saved.shown().today.plan
-    before = copy today
-    change(edit today)
-    Step { before, after: today }
+    step = Step(today, change)
+    today = step.after
+    step
   })
 }
 

@@ -1,7 +1,7 @@
 // The changes that the foreman makes to a day's setup, and what they mean for his pins.
 import unicode
 import ./jobs { Job, Minutes, Turn, minutes_given }
-import ./plan { Plan }
+import ./plan { Plan, keeps_the_past }
 import ./power { Supply }
 import ./safety { Fault }
 import ./setup { Crew, Round, Setup }
@@ -17,6 +17,7 @@ pub type Edit =
 // Replanning never moves a pin. So the pins in `agreed`, which the foreman has let go of, are taken
 // out first, and then put back at their own times if there's still a way.
 pub fn apply(plan: Plan, change: Edit, agreed: [Turn] = []) -> Plan fails Fault {
+  claim if succeeds { keeps_the_past(plan, result) and result.now == plan.now }
   claim if succeeds {
     every turn in plan.turns {
       if turn.is_pinned and not agreed.has(turn) { result.turns.has(turn) }

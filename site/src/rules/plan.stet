@@ -22,13 +22,20 @@ pub type Plan {
 
 // The clock never goes back, and every minute that has passed has the same machines in the same
 // outlets.
-spec fn keeps_the_past(before: Plan, after: Plan) -> Bool {
+pub spec fn keeps_the_past(before: Plan, after: Plan) -> Bool {
   before.now <= after.now and every minute in 0..before.now {
     plugged_in(after.turns, minute) == plugged_in(before.turns, minute)
   }
 }
 
-spec fn plugged_in(turns: [Turn], minute: Int) -> [(Int, List<Plug>)] {
+// The same, though the machines may be listed in another order, as they can be after an Undo.
+pub spec fn has_the_same_past(before: Plan, after: Plan) -> Bool {
+  before.now <= after.now and every minute in 0..before.now {
+    is_permutation(plugged_in(after.turns, minute), plugged_in(before.turns, minute))
+  }
+}
+
+pub spec fn plugged_in(turns: [Turn], minute: Int) -> [(Int, List<Plug>)] {
   turns.flat_map(turn => if turn.span.from <= minute < turn.span.until {
     [(turn.job, turn.plugs)]
   } else {
@@ -58,6 +65,7 @@ pub fn Plan.advance(edit self, to: Minute) {
 // or leave it outside what its job asks for.
 pub fn Plan.replan(edit self, setup: Setup) fails Fault {
   claim keeps_the_pins(old @turns, @turns)
+  claim @now == old @now
   claim if fails { identical(self, old self) } else { @setup == setup }
   claim if fails {
     any turn in old @turns { turn.is_pinned and @now < turn.span.until }
@@ -124,7 +132,7 @@ spec fn PinRefusal.is_true_of(self, plan: Plan, id: Int, span: Span) -> Bool {
 
 // Fixes a job's turn at a time, and plans everyone else around it.
 pub fn Plan.pin(edit self, job: Int, span: Span) fails PinRefusal {
-  claim keeps_the_pins(old @turns, @turns) and @setup == old @setup
+  claim keeps_the_pins(old @turns, @turns) and @setup == old @setup and @now == old @now
   claim if fails { identical(self, old self) }
   claim if succeeds {
     any turn in @turns { turn.is_pinned and turn.job == job and turn.span == span }
@@ -173,7 +181,8 @@ pub fn Plan.unpin(edit self, pin: Turn) {
     if turn.is_pinned and turn != pin { @turns.has(turn) }
   }
 
-  claim @setup == old @setup and not (pin.is_pinned and @turns.has(pin))
+  claim @setup == old @setup and @now == old @now
+  claim not (pin.is_pinned and @turns.has(pin))
 
   @turns = completed(@setup, settled(without_pin(@turns, pin), @now), @now, @turns_at(@now))
 }

@@ -1,18 +1,64 @@
-// Taking back a change, which mustn't be a way to rewrite the hours that have passed.
-import ./jobs { Plug }
-import ./plan { Plan }
-import ./times { Minute }
+// Making a change and taking it back, neither of which may rewrite the hours that have passed.
+import ./edits { Edit }
+import ./jobs { Plug, Turn }
+import ./plan { PinRefusal, Plan, has_the_same_past, keeps_the_past, plugged_in }
+import ./safety { Fault }
+import ./times { Minute, Span }
 
-pub data Step { before: Plan, after: Plan }
+pub type Change = revise(Edit, agreed: List<Turn>) | pin(job: Int, span: Span) | unpin(Turn)
+
+pub type Step { pub readonly before: Plan, pub readonly after: Plan }
+  claim keeps_the_past(@before, @after) and @before.now == @after.now
+
+pub fn Step.new(plan: Plan, change: Change) -> Step fails Fault | PinRefusal {
+  claim if succeeds { result.before == plan }
+  claim if succeeds {
+    every turn in plan.turns {
+      if turn.is_pinned and not change.lets_go_of(turn) { result.after.turns.has(turn) }
+    }
+  }
+
+  var after = copy plan
+  match change {
+    :revise(revision, agreed) => after = edits.apply(plan, revision, agreed)
+    :pin(job, span) => after.pin(job, span)
+    :unpin(turn) => after.unpin(turn)
+  }
+
+  Step { before: plan, after }
+}
+
+pub spec fn Change.lets_go_of(self, pin: Turn) -> Bool {
+  match self {
+    :revise(_, agreed) => agreed.has(pin)
+    :pin(_, _) => false
+    :unpin(turn) => turn == pin
+  }
+}
 
 // Returns none if there has been another change, or if some crew has already worked to this one.
 pub fn Step.undone(self, current: Plan) -> Plan? {
+  claim (result is not none)
+    == (current.setup == @after.setup
+      and current.turns == @after.turns
+      and @after.now <= current.now
+      and every minute in @before.now..current.now {
+        is_permutation(plugged_in(@before.turns, minute), plugged_in(current.turns, minute))
+      })
+
+  claim if result is some(restored) {
+    has_the_same_past(current, restored)
+      and restored.setup == @before.setup
+      and restored.turns == @before.turns
+      and restored.now == current.now
+  }
+
   if current.setup != @after.setup or current.turns != @after.turns or current.now < @after.now {
     return none
   }
 
   for minute in @before.now..current.now {
-    if plugged_in(current, minute) != plugged_in(@before, minute) { return none }
+    if not run_alike(@before, current, minute) { return none }
   }
 
   var restored = copy @before
@@ -20,6 +66,15 @@ pub fn Step.undone(self, current: Plan) -> Plan? {
   restored
 }
 
-fn plugged_in(plan: Plan, minute: Minute) -> Map<Int, List<Plug>> {
-  Map.of(plan.turns_at(minute), turn => (turn.job, turn.plugs))
+fn run_alike(one: Plan, other: Plan, minute: Minute) -> Bool {
+  claim result == is_permutation(plugged_in(one.turns, minute), plugged_in(other.turns, minute))
+
+  (mine, theirs) = (running_at(one, minute), running_at(other, minute))
+  (copy mine + theirs).all(job => mine.count(it => it == job) == theirs.count(it => it == job))
+}
+
+fn running_at(plan: Plan, minute: Minute) -> List<(Int, List<Plug>)> {
+  claim result == plugged_in(plan.turns, minute)
+
+  plan.turns_at(minute).map(turn => (turn.job, turn.plugs))
 }

@@ -1,0 +1,33 @@
+import ./fixtures { board, heater, hours, job_of, saw }
+import ./jobs { Job }
+import ./setup { Setup }
+
+const sawing = job_of(1, "Carpenters", [saw], 240, hours(7, 17))
+const drying = job_of(2, "Plasterers", [heater], 240, hours(7, 17))
+
+fn at(plan: Plan, minute: Minute) -> Plan {
+  var later = copy plan
+  later.advance(minute)
+  later
+}
+
+fn morning() -> Plan {
+  at(Plan(Setup { supply: board, jobs: [sawing, drying] }, 420), 490)
+}
+
+test "a change can be undone until the first minute that a crew has worked to it" {
+  step = Step(morning(), :revise(:save_job(Job { ..sawing, minutes: 120 }), []))
+  expect step.undone(at(step.after, 540)) == at(morning(), 540)
+  expect step.undone(at(step.after, 541)) is none
+}
+
+test "a pin that moved nobody can be undone after it has run, though it reordered the turns" {
+  step = Step(morning(), :pin(2, Span { from: 490, until: 540 }))
+  expect step.after.turns_at(500).map(turn => turn.job) == [2, 1]
+  expect step.undone(at(step.after, 600)) == at(morning(), 600)
+}
+
+test "a change can't be undone from under a later one" {
+  step = Step(morning(), :revise(:set_dead("6", true), []))
+  expect step.undone(Step(step.after, :pin(1, hours(12, 13))).after) is none
+}

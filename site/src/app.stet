@@ -15,6 +15,13 @@ import ./views/week { WeekScreen }
 
 const config = site.Config { base: "./", offline: site.Offline { files: ["icon.svg"] } }
 
+// Whichever screen does it, the foreman is asked before his site is erased or a pin is disturbed.
+claim before state.erase_own_site() { dialog.confirm returned true }
+
+claim before state.change_plan(change) {
+  if change is :revise(_, agreed) and not agreed.is_empty() { dialog.confirm returned true }
+}
+
 table Screen | label: Str {
   plan       | "Plan"
   crews      | "Crews"

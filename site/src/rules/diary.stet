@@ -3,7 +3,7 @@ import json { Json }
 import time { Date }
 import ./edits
 import ./jobs { Job }
-import ./plan { Plan }
+import ./plan { Plan, has_the_same_past }
 import ./setup { Crew, Setup }
 import ./shares { Share, share_of }
 import ./times { Minute, Span }
@@ -16,6 +16,25 @@ pub data Day { key date: Date, plan: Plan }
 
 pub data Diary { today: Day, earlier: List<Day> = [] }
 Diary is Json
+
+// Either it's the same day with the same past, or that day has been put away just as it was.
+pub spec fn keeps_its_history(before: Diary, after: Diary) -> Bool {
+  if after.today.date == before.today.date {
+    after.earlier == before.earlier and has_the_same_past(before.today.plan, after.today.plan)
+  } else {
+    has_put_away(before, after)
+  }
+}
+
+// Only the oldest day is forgotten, and only to make room.
+spec fn has_put_away(before: Diary, after: Diary) -> Bool {
+  finished = after.earlier.last() else return false
+  finished.date == before.today.date
+    and finished.plan.setup == before.today.plan.setup
+    and finished.plan.turns == before.today.plan.turns
+    and finished.plan.now == times.midnight
+    and after.earlier == before.earlier.last_items(5) + [finished]
+}
 
 pub fn Diary.days(self) -> List<Day> { @earlier + [@today] }
 
@@ -38,6 +57,8 @@ pub fn next_working_day(date: Date) -> Date {
 
 // The turns that are still to come today are taken to run as planned.
 pub fn Diary.start_day(edit self, date: Date, jobs: [Job], now: Minute = 0) {
+  claim @today.date == date and @today.plan.now == now and has_put_away(old self, self)
+
   var tomorrow = Setup { ..@today.plan.setup, crews: crews_for_tomorrow(@today.plan), jobs: [] }
   for job in jobs { edits.save_job(edit tomorrow, job) }
 

@@ -1,0 +1,97 @@
+// All that the page saves. Only this file can change it, so its claims cover every screen.
+import json { Json }
+import time { Date }
+import ./diary { Day, Diary, keeps_its_history }
+import ./jobs { Job }
+import ./plan { Plan, has_the_same_past, keeps_the_past }
+import ./sample
+import ./setup { Setup }
+import ./times { WallTime }
+import ./undoing { Change, Step }
+
+// The sample and the foreman's own site are kept side by side, so looking at one never loses the
+// other.
+pub type Sites { sample: Diary, own: Diary? = none, shows_own: Bool = false }
+  claim every pub method except [restart_sample] { keeps_its_history(old @sample, @sample) }
+  claim every pub method except [erase_own] {
+    if old @own is some(before) { @own is some(after) and keeps_its_history(before, after) }
+  }
+
+pub Sites is Json
+
+pub fn Sites.new() -> Sites { Sites { sample: sample.opening() } }
+
+pub fn Sites.has_own(self) -> Bool { @own is not none }
+
+pub fn Sites.is_sample(self) -> Bool { not @shows_own or @own is none }
+
+fn Sites.shown(self) -> edit Diary {
+  if @shows_own and edit @own is some(own) { own } else { @sample }
+}
+
+// The real clock isn't saved as it ticks, so this comes before every look and every change.
+fn Sites.catch_up(edit self, now: WallTime) {
+  if edit @own is some(own) { own.today.plan.advance(now.minute_of(own.today.date)) }
+}
+
+pub fn Sites.shown_at(self, now: WallTime) -> Diary {
+  claim result.today.plan.turns == @shown().today.plan.turns
+  claim @is_sample() or now.minute_of(result.today.date) <= result.today.plan.now
+
+  var current = copy self
+  current.catch_up(now)
+  current.shown()
+}
+
+pub fn Sites.change_plan(edit self, change: Change, now: WallTime) -> Step {
+  // What has passed is what the clock says, and not just what had passed at the last save.
+  claim keeps_the_past((old self).shown_at(now).today.plan, @shown().today.plan)
+  claim if succeeds {
+    result.before == (old self).shown_at(now).today.plan and result.after == @shown().today.plan
+  }
+
+  @catch_up(now)
+  edit today = @shown().today.plan
+  step = Step(today, change)
+  today = step.after
+  step
+}
+
+pub fn Sites.undo(edit self, step: Step, now: WallTime) -> Bool {
+  claim has_the_same_past((old self).shown_at(now).today.plan, @shown().today.plan)
+
+  @catch_up(now)
+  edit today = @shown().today.plan
+  today = step.undone(today) else return false
+  true
+}
+
+// Does nothing if another tab has already started that day.
+pub fn Sites.start_day(edit self, date: Date, jobs: [Job], now: WallTime) {
+  if date <= @shown().today.date { return }
+  if @is_sample() {
+    sample.start_day(edit @sample, date, jobs)
+  } else {
+    @shown().start_day(date, jobs, now: now.minute_of(date))
+  }
+}
+
+pub fn Sites.wind_clock(edit self, minutes: Size) {
+  edit today = @sample.today.plan
+  today.advance(min(today.now + minutes, diary.working_hours(today).until))
+}
+
+// If another tab has set up a site meanwhile, that one is shown.
+pub fn Sites.start_own(edit self, setup: Setup, now: WallTime) {
+  if @own is none {
+    @own = Diary { today: Day { date: now.date, plan: Plan(setup, now.minute) } }
+  }
+
+  @shows_own = true
+}
+
+pub fn Sites.show_own(edit self, shows_own: Bool) { @shows_own = shows_own }
+
+pub fn Sites.erase_own(edit self) { (@own, @shows_own) = (none, false) }
+
+pub fn Sites.restart_sample(edit self) { @sample = sample.opening() }

@@ -1,0 +1,50 @@
+import ./fixtures { board, hours, job_of, saw }
+
+const monday = Date { year: 2027, month: 6, day: 7 }
+const sawing = job_of(1, "Carpenters", [saw], 240, hours(7, 17))
+
+fn on_monday(minute: times.Minute) -> WallTime { WallTime { date: monday, minute } }
+
+fn with_own_site() -> Sites {
+  var sites = Sites()
+  sites.start_own(Setup { supply: board }, on_monday(420))
+  _ = sites.change_plan(:revise(:save_job(sawing), []), on_monday(420))
+  sites
+}
+
+fn outline(sites: Sites) -> List<Text> {
+  sites.shown().today.plan.turns_of(1).map(turn => "{turn.span.label()} at {turn.plugs[0].outlet}")
+}
+
+test "a second site doesn't replace the first" {
+  var sites = with_own_site()
+  sites.show_own(false)
+  sites.start_own(Setup { supply: sample.supply }, on_monday(600))
+  expect sites == with_own_site()
+}
+
+test "a change starts from the clock's minute, and not from an earlier one if the clock is put back" {
+  var sites = with_own_site()
+  _ = sites.change_plan(:revise(:set_dead("1", true), []), on_monday(500))
+  expect outline(sites) == ["07:00–08:20 at 1", "08:20–11:00 at 2"]
+  _ = sites.change_plan(:revise(:set_dead("2", true), []), on_monday(440))
+  expect outline(sites) == ["07:00–08:20 at 1", "08:20–11:00 at 3"]
+}
+
+test "a day that's started twice is put away once" {
+  var sites = with_own_site()
+  for _ in 0..2 {
+    sites.start_day(monday.with_day(8), [sawing], on_monday(1000))
+  }
+
+  expect sites.shown().days().map(day => Int(day.date.day)) == [7, 8]
+}
+
+// An earlier version of the page saved this. Its job was finished at 07:30, over a pin at 10:00.
+const stray_pin: [u8] = embed "golden/stray_pin.json"
+
+test "what an earlier version saved is still read, with every turn" {
+  sites = json.try_decode<Sites>(stray_pin.utf8_lossy()) else panic("the site was lost")
+  expect not sites.is_sample() and outline(sites) == ["07:00–07:30 at 1", "10:00–11:00 at 1"]
+  expect sites.shown().today.plan.setup.jobs[0].minutes == 90
+}

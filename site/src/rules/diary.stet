@@ -4,6 +4,7 @@ import time { Date }
 import ./edits
 import ./jobs { Job }
 import ./plan { Plan, has_the_same_past }
+import ./power { has_unique_labels }
 import ./setup { Crew, Setup }
 import ./shares { Share, share_of }
 import ./times { Minute, Span }
@@ -55,9 +56,32 @@ pub fn next_working_day(date: Date) -> Date {
   date.plus_days(days_on) else date
 }
 
+// A day with any power spends a crew's credit, and whatever it missed is its credit for the next.
+pub spec fn credit_after(plan: Plan, crew: Str) -> Int {
+  missed = shares.time_missed(crew, plan.setup, plan.turns)
+  if shares.time_given(crew, plan.setup, plan.turns) > 0 { return missed }
+  plan.setup.crew(crew).credit + missed
+}
+
+spec fn carries_credit(ended: Plan, tomorrow: Setup) -> Bool {
+  if has_unique_labels(ended.setup.supply.outlets) and ended.setup.lists_each_crew_once() {
+    tomorrow.lists_each_crew_once()
+      and every crew: Text { tomorrow.crew(crew).credit == credit_after(ended, crew) }
+  }
+}
+
+// Credit changes only as a day ends.
+pub spec fn keeps_its_credit(before: Diary, after: Diary) -> Bool {
+  (was, now) = (before.today.plan.setup, after.today.plan.setup)
+  if after.today.date != before.today.date { return carries_credit(before.today.plan, now) }
+  every crew: Text { now.crew(crew).credit == was.crew(crew).credit }
+}
+
 // The turns that are still to come today are taken to run as planned.
 pub fn Diary.start_day(edit self, date: Date, jobs: [Job], now: Minute = 0) {
   claim @today.date == date and @today.plan.now == now and has_put_away(old self, self)
+  claim @today.plan.setup.supply == old @today.plan.setup.supply
+  claim carries_credit(old @today.plan, @today.plan.setup)
 
   var tomorrow = Setup { ..@today.plan.setup, crews: crews_for_tomorrow(@today.plan), jobs: [] }
   for job in jobs { edits.save_job(edit tomorrow, job) }
@@ -81,7 +105,34 @@ pub fn crews_in(plan: Plan) -> List<Crew> {
 }
 
 pub fn crews_for_tomorrow(plan: Plan) -> List<Crew> {
-  crews_in(plan).map(crew => Crew { ..crew, credit: share_in(plan, crew).credit_for_tomorrow() })
+  claim carries_credit(plan, Setup { ..plan.setup, crews: result, jobs: [] })
+
+  crews = crews_in(plan).map(crew => carried_over(plan, crew))
+  prove if has_unique_labels(plan.setup.supply.outlets) and plan.setup.lists_each_crew_once() {
+    every name: Text {
+      Setup { ..plan.setup, crews }.crew(name).credit == credit_after(plan, name)
+    }
+  } by {
+    prove every crew in crews { crew.credit == credit_after(plan, crew.name) }
+    prove every crew in crews_in(plan) {
+      any next in crews { next.name == crew.name }
+    }
+
+    prove every name: Text {
+      if every crew in crews_in(plan) { crew.name != name } { credit_after(plan, name) == 0 }
+    }
+  }
+
+  crews
+}
+
+fn carried_over(plan: Plan, crew: Crew) -> Crew {
+  claim result.name == crew.name
+  claim if has_unique_labels(plan.setup.supply.outlets) and plan.setup.crew(crew.name) == crew {
+    result.credit == credit_after(plan, crew.name)
+  }
+
+  Crew { ..crew, credit: share_in(plan, crew).credit_for_tomorrow() }
 }
 
 // A job that was finished early, or whose hours were moved, may need tidying before it's used

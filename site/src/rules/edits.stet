@@ -14,10 +14,17 @@ pub type Edit =
   | set_dead(outlet: Text, is_dead: Bool)
   | set_supply(Supply, Round)
 
+// No crew's credit changes during a day, and a new crew has none.
+pub spec fn keeps_the_crews(before: Setup, after: Setup) -> Bool {
+  (every name: Text { after.crew(name).credit == before.crew(name).credit })
+    and if before.lists_each_crew_once() { after.lists_each_crew_once() }
+}
+
 // Replanning never moves a pin. So the pins in `agreed`, which the foreman has let go of, are taken
 // out first, and then put back at their own times if there's still a way.
 pub fn apply(plan: Plan, change: Edit, agreed: [Turn] = []) -> Plan fails Fault {
   claim if succeeds { keeps_the_past(plan, result) and result.now == plan.now }
+  claim if succeeds { keeps_the_crews(plan.setup, result.setup) }
   claim if succeeds {
     every turn in plan.turns {
       if turn.is_pinned and not agreed.has(turn) { result.turns.has(turn) }
@@ -62,6 +69,8 @@ fn is_still_wanted(plan: Plan, next: Setup, pin: Turn, pins: [Turn]) -> Bool {
 }
 
 fn edited(plan: Plan, change: Edit) -> Setup {
+  claim keeps_the_crews(plan.setup, result)
+
   var next = copy plan.setup
   match change {
     :save_job(job) => save_job(edit next, job)
@@ -77,6 +86,8 @@ fn edited(plan: Plan, change: Edit) -> Setup {
 
 // "tilers" are the same crew as "Tilers", and so share its place in the queue and its credit.
 pub fn save_job(edit day: Setup, job: Job) {
+  claim keeps_the_crews(old day, day) and day.supply == old day.supply
+
   crew =
     day.crews.first_where(crew => unicode.name_key(crew.name) == unicode.name_key(job.crew))?.name
   if crew is none {

@@ -1,7 +1,7 @@
 // What must never happen to anyone on the site. These are worded without the helpers that the
 // safety check uses, so that a slip in one of those can't hide here too.
 import ./diary
-import ./jobs { Plug, Turn }
+import ./jobs { Job, Plug, Turn }
 import ./plan { Plan }
 import ./power { Power, Stage, Wiring }
 import ./setup { Crew }
@@ -88,6 +88,16 @@ pub proof fn a_crew_with_no_power_loses_no_credit(plan: Plan, crew: Crew) {
 
   prove diary.share_in(plan, crew).given == 0
   prove diary.crews_in(plan).has(crew)
+}
+
+pub proof fn no_crew_gains_more_credit_than_it_asked_for_time(plan: Plan, crew: Text) {
+  asked = plan.setup.jobs.sum(job => if job.crew == crew { Int(job.minutes) } else { 0 })
+  claim diary.credit_after(plan, crew) <= plan.setup.crew(crew).credit + asked
+}
+
+pub proof fn a_job_that_went_short_is_not_forgotten(plan: Plan, job: Job) {
+  require plan.setup.jobs.has(job) and plan.setup.could_ever_run(job)
+  claim time_of(job.id, plan.turns) + diary.credit_after(plan, job.crew) >= job.minutes
 }
 
 spec fn time_of(job: Int, turns: [Turn]) -> Int {

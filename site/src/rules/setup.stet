@@ -2,7 +2,7 @@
 import json { Json }
 import ./jobs { Job, Turn }
 import ./pairing { Obstacle }
-import ./power { Supply }
+import ./power { Outlet, Supply, has_unique_labels }
 import ./times
 
 pub type Credit = Int where it >= 0
@@ -38,6 +38,16 @@ pub fn Setup.crew(self, name: Str) -> Crew {
   @crews.first_where(crew => crew.name == name) else Crew { name }
 }
 
+// Credit is found by name, so it would be lost for a crew that was listed twice or not at all.
+pub spec fn Setup.lists_each_crew_once(self) -> Bool {
+  (every one in @crews {
+    every other in @crews { one.name != other.name or one == other }
+  })
+    and every job in @jobs {
+      any crew in @crews { crew.name == job.crew }
+    }
+}
+
 pub fn Setup.job_of(self, turn: Turn) -> read Job {
   @job(turn.job) else panic("a job that has a turn is never removed")
 }
@@ -46,8 +56,15 @@ pub fn Setup.crew_of(self, turn: Turn) -> Crew { @crew(@job_of(turn).crew) }
 
 pub fn Setup.jobs_of(self, crew: Str) -> List<Job> { @jobs.filter(job => job.crew == crew) }
 
-// Why a job couldn't run even if it had the generator to itself, and every outlet worked.
+// Whether a job could run if it had the generator to itself, and every outlet worked.
+pub spec fn Setup.could_ever_run(self, job: Job) -> Bool {
+  outlets = @supply.outlets.map(outlet => Outlet { ..outlet, is_dead: false })
+  pairing.has_a_way(Supply { ..@supply, outlets }, job.machines, job.window, [])
+}
+
 pub fn Setup.why_impossible(self, job: Job) -> Obstacle? {
+  claim if has_unique_labels(@supply.outlets) { (result is none) == @could_ever_run(job) }
+
   var mended = copy @supply
   for edit outlet in mended.outlets { outlet.is_dead = false }
 

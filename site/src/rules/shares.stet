@@ -1,18 +1,44 @@
 // How fairness is measured, and how waiting becomes credit.
-import ./jobs { Turn, minutes_given }
+import ./jobs { Job, Turn, minutes_given }
+import ./power { has_unique_labels }
 import ./setup { Credit, Crew, Setup }
 
 // One crew's day, in minutes. Machines that run together count once.
 pub data Share { asked: Int, given: Int, credit: Credit } where 0 <= given <= asked
 
+pub spec fn time_given(crew: Str, setup: Setup, turns: [Turn]) -> Int {
+  setup.jobs.filter(job => job.crew == crew).sum(job => time_of(job, turns))
+}
+
 // A job that could never run isn't counted as asked for, or anyone could earn credit by entering
-// one.
+// one. Nor does one job's extra time make up for what another has missed.
+pub spec fn time_missed(crew: Str, setup: Setup, turns: [Turn]) -> Int {
+  setup.jobs.filter(job => job.crew == crew).sum(job => shortfall_of(job, setup, turns))
+}
+
+spec fn shortfall_of(job: Job, setup: Setup, turns: [Turn]) -> Int {
+  if setup.could_ever_run(job) { max(0, job.minutes - time_of(job, turns)) } else { 0 }
+}
+
+spec fn time_of(job: Job, turns: [Turn]) -> Int {
+  turns.sum(turn => if turn.job == job.id { turn.span.until - turn.span.from } else { 0 })
+}
+
 pub fn share_of(crew: Crew, setup: Setup, turns: [Turn]) -> Share {
   claim result.credit == crew.credit
   claim result.given == setup.jobs_of(crew.name).sum(job => minutes_given(turns, job.id))
+  claim result.given == time_given(crew.name, setup, turns)
+  claim if has_unique_labels(setup.supply.outlets) {
+    result.asked == result.given + time_missed(crew.name, setup, turns)
+  }
 
+  own = setup.jobs_of(crew.name)
   var asked = 0, given = 0
-  for job in setup.jobs_of(crew.name) {
+  for at, job in own {
+    invariant if has_unique_labels(setup.supply.outlets) {
+      asked == given + own[..at].sum(it => shortfall_of(it, setup, turns))
+    }
+
     minutes = minutes_given(turns, job.id)
     given += minutes
     asked += if setup.why_impossible(job) is none { max(job.minutes, minutes) } else { minutes }

@@ -1,7 +1,7 @@
 // All that the page saves. Only this file can change it, so its claims cover every screen.
 import json { Json }
 import time { Date }
-import ./diary { Day, Diary, keeps_its_history }
+import ./diary { Day, Diary }
 import ./jobs { Job }
 import ./plan { Plan, has_the_same_past, keeps_the_past }
 import ./sample
@@ -12,12 +12,16 @@ import ./undoing { Change, Step }
 // The sample and the foreman's own site are kept side by side, so looking at one never loses the
 // other.
 pub type Sites { sample: Diary, own: Diary? = none, shows_own: Bool = false }
-  claim every pub method except [restart_sample] { keeps_its_history(old @sample, @sample) }
+  claim every pub method except [restart_sample] { follows(old @sample, @sample) }
   claim every pub method except [erase_own] {
-    if old @own is some(before) { @own is some(after) and keeps_its_history(before, after) }
+    if old @own is some(before) { @own is some(after) and follows(before, after) }
   }
 
 pub Sites is Json
+
+spec fn follows(before: Diary, after: Diary) -> Bool {
+  diary.keeps_its_history(before, after) and diary.keeps_its_credit(before, after)
+}
 
 pub fn Sites.new() -> Sites { Sites { sample: sample.opening() } }
 

@@ -152,11 +152,13 @@ fn Draft.end_of_round(self, minute: Minute) -> Minute {
   min(minute - @round.minutes_into(minute) + @round.minutes, times.midnight)
 }
 
-// Power that comes free at an odd minute is handed on at the next quarter hour.
+// Power that comes free at an odd minute is handed on at the next quarter hour. So is power that
+// a turn under way has kept past the end that it was given, if a crew is owed it.
 fn Draft.next_change(self, minute: Minute) -> Minute {
   changes = @requests.map(it => it.job.window.from)
     + @turns.map(turn => turn.span.from)
     + @turns.map(turn => times.round_up_to_quarter(turn.span.until))
+    + @under_way.map(turn => min(times.round_up_to_quarter(turn.span.until), @end_of_round(@now)))
     + [@end_of_round(minute)]
   changes.filter(change => change > minute).min() else times.midnight
 }

@@ -146,6 +146,16 @@ test "a job that's stopped and put off has a new turn, which hasn't begun" {
   expect given(edits.apply(plan, :save_job(put_off))) == [60, 15]
 }
 
+test "a turn that's under way can't be lengthened over the only turn of a crew with more credit" {
+  wanted = pumping(2, 30, hours(10, 11))
+  var plan = plan_with(wanted[..1], [0, 30])
+  plan.advance(605)
+  plan = edits.apply(plan, :save_job(wanted[1]))
+  expect turn_times(plan, 1) == ["10:30–11:00"]
+  plan = edits.apply(plan, :save_job(Job { ..wanted[0], minutes: 60 }))
+  expect turn_times(plan, 0) == ["10:00–10:30"] and turn_times(plan, 1) == ["10:30–11:00"]
+}
+
 test "credit shuts nobody out where each crew can have a turn" {
   var wanted = pumping(2, 60, hours(10, 12))
   wanted[1].window = hours(10, 11)
@@ -213,5 +223,58 @@ test "whatever the foreman does, no crew goes without for the sake of crews with
     }
 
     expect wronged_crews(plan) == []
+  }
+}
+
+// Two crews want the same hour, for pumps that can't run together.
+fn is_passed_over(credit: [Size], turns: [Turn], now: Minute = 0, under_way: [Turn] = []) -> Bool {
+  setup = plan_with(pumping(2, 60, hours(10, 11)), credit).setup
+  Outcome { setup, now, turns, under_way }.has_passed_over()
+}
+
+fn pump_turn(job: Int, from: Minute, until: Minute) -> Turn {
+  fixtures.turn_of(pumping(2, 60, hours(10, 11))[job], Span { from, until }, ["7"])
+}
+
+test "the check objects only where a crew with less credit holds a turn that could be given up" {
+  whole_hour = pump_turn(0, 600, 660)
+  expect is_passed_over([0, 1], [whole_hour])
+  expect not is_passed_over([1, 1], [whole_hour])
+  expect not is_passed_over([0, 1], [Turn { ..whole_hour, is_pinned: true }])
+  expect not is_passed_over([0, 1], [pump_turn(0, 600, 659), pump_turn(1, 659, 660)])
+  expect is_passed_over([1, 0], [pump_turn(0, 600, 645)])
+
+  cut = [pump_turn(0, 600, 605), pump_turn(0, 605, 660)]
+  expect not is_passed_over([0, 1], cut, now: 605, under_way: [whole_hour])
+  expect is_passed_over([0, 1], cut, now: 605, under_way: [pump_turn(0, 600, 645)])
+}
+
+// A job of the plan with more or less time or other hours, to any minute.
+fn reworked(edit dice: random.Rng, job: Job) -> Job {
+  from = job.window.from + dice.below(3) * dice.below(10)
+  until = max(from + 1, job.window.until + dice.below(3) * (dice.below(40) - 10))
+  Job { ..job, minutes: 1 + dice.below(until - from), window: Span { from, until } }
+}
+
+// A plan that failed a check would panic, and the foreman would lose his change.
+test "the planner passes every check, as jobs are reworked and pinned at odd minutes" (seed: u32) {
+  var dice = random.new(seed)
+  var plan = Plan(fixtures.crowded_setup(edit dice), 420)
+  for _ in 0..10 {
+    plan.advance(plan.now + dice.below(3) * dice.below(10))
+    job = plan.setup.jobs[dice.below(plan.setup.jobs.size)]
+    change: edits.Edit = match dice.below(8) {
+      0 => :set_supply(plan.setup.supply, Round.all[dice.below(3)])
+      1 => :set_dead("{1 + dice.below(3)}", dice.below(2) == 0)
+      2 => :save_job(fixtures.crowded_job(edit dice, dice.below(12)))
+      else => :save_job(reworked(edit dice, job))
+    }
+
+    plan = edits.apply(plan, change, agreed: edits.pins_in_the_way(plan, change))
+    expect wronged_crews(plan) == []
+    from = max(plan.now, job.window.from) + dice.below(3) * dice.below(16)
+    plan.pin(job.id, Span { from, until: from + 1 + dice.below(20) }) catch _ {
+      if plan.pins().last() is some(pin) { plan.unpin(pin) }
+    }
   }
 }

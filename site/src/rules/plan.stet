@@ -1,5 +1,6 @@
 // One day's plan. Only this file can make or change one, so no other code can break its claims.
 import json { Json }
+import ./going_without { Outcome }
 import ./jobs { Job, Plug, Turn }
 import ./pairing { Obstacle }
 import ./planner
@@ -19,6 +20,9 @@ pub type Plan {
   claim safety.is_safe(@setup.supply, @setup.jobs, @turns, @now)
   claim wanted.is_all_wanted(@setup.jobs, @turns, @now)
   claim every method { keeps_the_past(old self, self) }
+  claim every method {
+    (@setup == old @setup and @turns == old @turns) or @is_decided_by_credit(old @turns)
+  }
 
 // The clock never goes back, and every minute that has passed has the same machines in the same
 // outlets.
@@ -43,6 +47,11 @@ pub spec fn plugged_in(turns: [Turn], minute: Int) -> [(Int, List<Plug>)] {
   })
 }
 
+spec fn Plan.is_decided_by_credit(self, earlier: [Turn]) -> Bool {
+  under_way = earlier.filter(turn => turn.span.covers(@now))
+  Outcome { setup: @setup, now: @now, turns: @turns, under_way }.passes_nobody_over()
+}
+
 pub spec fn keeps_the_pins(before: [Turn], after: [Turn]) -> Bool {
   every turn in before {
     if turn.is_pinned { after.has(turn) }
@@ -50,7 +59,7 @@ pub spec fn keeps_the_pins(before: [Turn], after: [Turn]) -> Bool {
 }
 
 pub fn Plan.new(setup: Setup, now: Minute) -> Plan {
-  claim result.setup == setup and result.now == now
+  claim result.setup == setup and result.now == now and result.is_decided_by_credit([])
 
   Plan { setup, now, turns: completed(setup, [], now, []) }
 }
@@ -260,6 +269,7 @@ fn first_fault(setup: Setup, turns: [Turn], now: Minute) -> Fault? {
 fn completed(setup: Setup, kept: [Turn], now: Minute, under_way: [Turn]) -> List<Turn> {
   claim is_allowed(setup, result, now)
   claim every minute in 0..now { plugged_in(result, minute) == plugged_in(kept, minute) }
+  claim Outcome { setup, now, turns: result, under_way }.passes_nobody_over()
   claim every turn in kept { result.has(turn) }
   claim every turn in result { not turn.is_pinned or kept.has(turn) }
 
@@ -270,6 +280,9 @@ fn completed(setup: Setup, kept: [Turn], now: Minute, under_way: [Turn]) -> List
   if first_fault(setup, turns, now) is not none {
     panic("the planner proposed a turn that's unsafe, or wasn't asked for")
   }
+
+  outcome = Outcome { setup, now, turns, under_way }
+  if outcome.has_passed_over() { panic("the planner left out a crew that was owed a turn") }
 
   turns
 }

@@ -48,10 +48,12 @@ fn filled(blank: Draft) -> Draft {
   attempt
 }
 
+// A crew that got nothing gains twice as much, or it might never overtake one that's always short.
 fn give_head_starts(edit blank: Draft, outcome: Draft, strength: F64) {
   for at, request in outcome.requests {
     if request.minutes_left > 0 and outcome.shares.get(request.job.crew) is some(share) {
-      blank.requests[at].head_start += strength * (1.0 - share.standing())
+      shortfall = if share.given == 0 { 2.0 } else { 1.0 - share.standing() }
+      blank.requests[at].head_start += strength * shortfall
     }
   }
 }

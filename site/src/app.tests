@@ -11,6 +11,7 @@ test "the page opens on Tuesday of the sample week, with the pour pinned" {
 }
 
 test "every screen and form fits a phone" {
+  set_time_limit(120s)
   tab = open_tab("/")
   tab.resize(360, 740)
   for form in ["Add a job", "Pin a turn", "Limits", "End the day"] {

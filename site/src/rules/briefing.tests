@@ -1,3 +1,5 @@
+import random
+import ./edits
 import ./fixtures { extractor, hours, job_of, saw, turn_of }
 
 const cutting = job_of(1, "Tilers", [saw, extractor], 180, hours(7, 12))
@@ -11,4 +13,41 @@ test "a crew stays plugged in across a pin's edge, and is told only which machin
   told = JobBriefing { name: "Cut", opens: 420, turns, waits: [], goes_short: false }
   expect told.status(430).headline() == "Power on until 09:00"
   expect told.afterward(430) == "Then move Extractor to outlet 5."
+}
+
+// The plan is only as safe as what the crews are told of it.
+test "a crew is told to be plugged in just when and where the plan has it" (seed: u16) {
+  var dice = random.new(seed)
+  var plan = Plan(fixtures.random_setup(edit dice), 420)
+  for job in copy plan.setup.jobs {
+    from = job.window.from + 5 * dice.below(12)
+    plan.pin(job.id, times.Span { from, until: from + 20 }) catch _ { continue }
+  }
+
+  plan.advance(420 + dice.below(120))
+  change = edits.Edit.set_dead("{1 + dice.below(3)}", true)
+  plan = edits.apply(plan, change, agreed: edits.pins_in_the_way(plan, change))
+  for job in plan.setup.jobs {
+    told = job_briefing(plan, job)
+    own = plan.turns.filter(turn => turn.job == job.id)
+    for minute in own.flat_map(
+      turn => [
+        turn.span.from - 1,
+        Int(turn.span.from),
+        turn.span.until - 1,
+        Int(turn.span.until),
+      ].list()
+    ) {
+      planned = own.first_where(turn => turn.span.from <= minute < turn.span.until)?.plugs
+      next_start = own.map(turn => turn.span.from).filter(from => from > minute).min()
+      match told.status(minute) {
+        :on(turn) => {
+          expect planned == turn.plugs
+          expect own.any(it => it.span.until == turn.span.until and it.plugs == turn.plugs)
+        }
+        :next(turn) => expect planned is none and next_start == turn.span.from
+        :out_of_turns | :done => expect planned is none and next_start is none
+      }
+    }
+  }
 }

@@ -2,7 +2,7 @@
 import unicode
 import ./jobs { Job, Minutes, Turn, minutes_given }
 import ./plan { Plan, keeps_the_past }
-import ./power { Supply }
+import ./power { Outlet, Supply }
 import ./safety { Fault }
 import ./setup { Crew, Round, Setup }
 
@@ -14,6 +14,25 @@ pub type Edit =
   | set_dead(outlet: Text, is_dead: Bool)
   | set_supply(Supply, Round)
 
+// A plan is safe only by its own setup, so that has to be what the foreman entered.
+spec fn Edit.is_made(self, before: Setup, after: Setup) -> Bool {
+  match self {
+    :save_job(job) => after.supply == before.supply
+      and after.job(job.id) is some(saved)
+      and saved == Job { ..job, crew: saved.crew }
+    :drop_job(_) => after.supply == before.supply
+    :set_dead(label, is_dead) => after.supply == Supply {
+      ..before.supply,
+      outlets: before.supply.outlets.map(it => if it.label == label {
+        Outlet { ..it, is_dead }
+      } else {
+        it
+      }),
+    }
+    :set_supply(supply, round) => after.supply == supply and after.round == round
+  }
+}
+
 // No crew's credit changes during a day, and a new crew has none.
 pub spec fn keeps_the_crews(before: Setup, after: Setup) -> Bool {
   (every name: Text { after.crew(name).credit == before.crew(name).credit })
@@ -24,6 +43,7 @@ pub spec fn keeps_the_crews(before: Setup, after: Setup) -> Bool {
 // out first, and then put back at their own times if there's still a way.
 pub fn apply(plan: Plan, change: Edit, agreed: [Turn] = []) -> Plan fails Fault {
   claim if succeeds { keeps_the_past(plan, result) and result.now == plan.now }
+  claim if succeeds { change.is_made(plan.setup, result.setup) }
   claim if succeeds { keeps_the_crews(plan.setup, result.setup) }
   claim if succeeds {
     every turn in plan.turns {
@@ -69,7 +89,7 @@ fn is_still_wanted(plan: Plan, next: Setup, pin: Turn, pins: [Turn]) -> Bool {
 }
 
 fn edited(plan: Plan, change: Edit) -> Setup {
-  claim keeps_the_crews(plan.setup, result)
+  claim change.is_made(plan.setup, result) and keeps_the_crews(plan.setup, result)
 
   var next = copy plan.setup
   match change {

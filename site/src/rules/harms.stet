@@ -42,6 +42,23 @@ pub proof fn two_crews_never_meet_at_one_outlet(
   }
 }
 
+pub proof fn no_two_linked_machines_share_an_outlet(
+  plan: Plan,
+  turn: Turn,
+  first: Size,
+  second: Size,
+) {
+  require plan.turns.has(turn) and plan.now < turn.span.until and first < second < turn.plugs.size
+  claim turn.plugs[first].outlet != turn.plugs[second].outlet
+}
+
+pub proof fn no_job_is_in_two_places_at_once(plan: Plan, first: Size, second: Size, minute: Int) {
+  require first < second < plan.turns.size and plan.now <= minute
+  require plan.turns[first].span.from <= minute < plan.turns[first].span.until
+  require plan.turns[second].span.from <= minute < plan.turns[second].span.until
+  claim plan.turns[first].job != plan.turns[second].job
+}
+
 pub proof fn no_crew_is_called_outside_its_hours(plan: Plan, turn: Turn, minute: Int) {
   require plan.turns.has(turn) and plan.now <= minute and turn.span.from <= minute < turn.span.until
   claim any job in plan.setup.jobs {

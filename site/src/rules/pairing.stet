@@ -88,6 +88,7 @@ pub fn pair(
     }
   }
 
+  // The generator bears the same load whichever outlets are chosen.
   prove every plugs: List<Plug> {
     every stage: Stage {
       if room.takes(machines, plugs) {
@@ -165,6 +166,7 @@ fn plug_in_the_rest(room: Room, machines: [Machine], usual: [Text], plugs: [Plug
   var first_obstacle: Obstacle? = none
   choices = room.choices(machine, usual.get(plugs.size) else "", plugs)
   for at, outlet in choices {
+    // No way begins with a choice that has been tried.
     invariant if has_unique_labels(room.free) {
       every tried in choices[..at] {
         not room.can_finish(machines, plugs + [plug_for(machine, tried)])
@@ -178,6 +180,7 @@ fn plug_in_the_rest(room: Room, machines: [Machine], usual: [Text], plugs: [Plug
     }
   }
 
+  // Nor does any begin with an outlet that was skipped.
   prove every whole: List<Plug> {
     if has_unique_labels(room.free) and room.takes(machines, whole) {
       not begins_with(whole, plugs)

@@ -71,7 +71,6 @@ fn checked_outlets(rows: [OutletEntry], current: Supply) -> List<Outlet> fails M
   if rows.is_empty() { fail Mistake { message: "Add at least one outlet." } }
   var outlets = List<Outlet>(), labels = Set<Text>()
   for entry in rows {
-    invariant has_unique_labels(outlets)
     invariant every outlet in outlets { labels.has(unicode.name_key(outlet.label)) }
 
     label = unicode.trim(entry.label)

@@ -26,10 +26,6 @@ pub proof fn spans_are_compared_by_their_minutes(one: Span, other: Span) {
     == any minute in one.from..one.until { other.from <= minute < other.until }
   claim one.contains(other)
     == every minute in other.from..other.until { one.from <= minute < one.until }
-
-  prove one.overlaps(other)
-    == (one.covers(max(one.from, other.from)) and other.covers(max(one.from, other.from)))
-  prove one.contains(other) == (one.covers(other.from) and one.covers(other.until - 1))
 }
 
 pub fn Span.minutes_before(self, minute: Minute) -> Int { max(0, min(@until, minute) - @from) }

@@ -168,7 +168,6 @@ proof fn choices_are_enough(
   large = room.free.first_where(
     it => plug_for(machine, it) == whole[plugs.size] and it.suits(machine)
   ) else never
-  prove room.is_open(large, machine, plugs)
   small = choices.first_where(it => is_no_larger(it, large)) else never
   trading_keeps_a_way(room, machines, plugs, whole, large, small)
 }

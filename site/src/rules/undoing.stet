@@ -13,11 +13,7 @@ pub type Step { pub readonly before: Plan, pub readonly after: Plan }
 
 pub fn Step.new(plan: Plan, change: Change) -> Step fails Fault | PinRefusal {
   claim if succeeds { result.before == plan }
-  claim if succeeds {
-    every turn in plan.turns {
-      if turn.is_pinned and not change.lets_go_of(turn) { result.after.turns.has(turn) }
-    }
-  }
+  claim if succeeds { change.spares_the_other_pins(plan, result.after) }
 
   var after = copy plan
   match change {
@@ -29,7 +25,13 @@ pub fn Step.new(plan: Plan, change: Change) -> Step fails Fault | PinRefusal {
   Step { before: plan, after }
 }
 
-pub spec fn Change.lets_go_of(self, pin: Turn) -> Bool {
+pub spec fn Change.spares_the_other_pins(self, before: Plan, after: Plan) -> Bool {
+  every turn in before.turns {
+    if turn.is_pinned and not @lets_go_of(turn) { after.turns.has(turn) }
+  }
+}
+
+spec fn Change.lets_go_of(self, pin: Turn) -> Bool {
   match self {
     :revise(_, agreed) => agreed.has(pin)
     :pin(_, _) => false

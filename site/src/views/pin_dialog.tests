@@ -128,3 +128,18 @@ test "a job isn't finished over a pin that another tab made while the question w
   expect first.texts(css(".pinned .time")) == ["09:00–09:30", "10:00–10:30"]
   expect first.is_visible("Nothing was changed, since a new pin is in the way.")
 }
+
+test "pins that follow one another can each be unpinned" {
+  tab = open_small_site()
+  for from in ["08:00", "09:00"] {
+    ask_to_pin(tab, "Concreters: Pour", from, "1 h")
+    tab.click("Pin it")
+  }
+
+  for step in [css("[aria-label^='Pinned for 08:00']"), "Unpin it"] { tab.click(step) }
+
+  expect tab.texts(css(".pinned .time")) == ["09:00–10:00"]
+  for step in [css(".pinned"), "Unpin it"] { tab.click(step) }
+
+  expect tab.count(css(".pinned")) == 0
+}

@@ -215,6 +215,10 @@ pub fn Plan.turns_at(self, minute: Minute) -> List<Turn> {
 
 // A job's turns in order of time, as its crew would count them.
 pub fn Plan.turns_of(self, job: Int) -> List<Turn> {
+  // The foreman unpins what he's shown, so each pin here has to be one that the plan holds.
+  claim every turn in result { not turn.is_pinned or @turns.has(turn) }
+  claim keeps_the_pins(@turns.filter(turn => turn.job == job), result)
+
   jobs.joined(@turns.filter(turn => turn.job == job))
 }
 

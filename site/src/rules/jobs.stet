@@ -91,7 +91,11 @@ pub fn steady_spans(turns: [Turn], whole: Span) -> List<Span> {
 }
 
 // The same turns in order of time, with those that carry straight on at the same outlets made one.
+// Each pin stays by itself.
 pub fn joined(turns: [Turn]) -> List<Turn> {
+  claim every turn in result { not turn.is_pinned or turns.has(turn) }
+  claim every turn in turns { not turn.is_pinned or result.has(turn) }
+
   var whole = List<Turn>()
   for turn in turns.sorted_by(turn => turn.span.from) {
     if whole.find_where(earlier => carries_on(earlier, turn)) is some(at) {
@@ -107,6 +111,7 @@ pub fn joined(turns: [Turn]) -> List<Turn> {
 fn carries_on(earlier: Turn, later: Turn) -> Bool {
   earlier.job == later.job
     and earlier.span.until == later.span.from
-    and earlier.is_pinned == later.is_pinned
+    and not earlier.is_pinned
+    and not later.is_pinned
     and earlier.plugs == later.plugs
 }

@@ -69,3 +69,13 @@ test "the sample has its own jobs up to Friday, and then carries on" {
       and tab.count(css(".pinned")) == if day == "Thursday" { 1 } else { 0 }
   }
 }
+
+test "a crew that has waited keeps that waiting when a limit is lowered below its job" {
+  tab = open_small_site(now: 660)
+  tab.click("Limits")
+  tab.type("Running kW: the generator", "2.5")
+  tab.click("Save the limits")
+  expect tab.texts(css(".share .hours")) == ["2 h of 4 h", "2 h of 2 h"]
+  tab.click("End the day")
+  expect tab.texts(css(".credits li")) == ["Tilers 2 h"]
+}

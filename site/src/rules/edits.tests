@@ -1,4 +1,5 @@
 import random
+import ./diary
 import ./fixtures { board, heater, hours, job_of, pump, saw, watts }
 import ./jobs { Plug }
 import ./power { Power, Wiring }
@@ -126,3 +127,23 @@ test "a pin that the foreman wasn't asked about can't be left outside what its j
   expect apply(plan, :save_job(Job { ..pouring, minutes: 119 })) fails Fault.unwanted(_)
   expect apply(plan, :save_job(Job { ..pouring, window: hours(12, 14) })) succeeds
 }
+
+test "whatever becomes of the supply, a crew whose hours have begun still asked for as much" (
+  seed: u16,
+) {
+  var dice = random.new(seed)
+  var plan = Plan(fixtures.random_setup(edit dice), 420)
+  for _ in 0..3 {
+    plan.advance(plan.now + dice.below(150))
+    before = copy plan
+    plan = apply(plan, :set_supply(fixtures.random_supply(edit dice), :hour))
+    plan = apply(plan, :set_dead("{1 + dice.below(5)}", dice.below(2) == 0))
+    for job in plan.setup.jobs {
+      if plan.setup.jobs_of(job.crew).all(own => own.window.from < plan.now) {
+        expect asked_by(job.crew, plan) >= asked_by(job.crew, before)
+      }
+    }
+  }
+}
+
+fn asked_by(crew: Str, plan: Plan) -> Int { diary.share_in(plan, plan.setup.crew(crew)).asked }

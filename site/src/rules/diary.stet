@@ -83,7 +83,8 @@ pub fn Diary.start_day(edit self, date: Date, jobs: [Job], now: Minute = 0) {
   claim @today.plan.setup.supply == old @today.plan.setup.supply
   claim carries_credit(old @today.plan, @today.plan.setup)
 
-  var tomorrow = Setup { ..@today.plan.setup, crews: crews_for_tomorrow(@today.plan), jobs: [] }
+  crews = crews_for_tomorrow(@today.plan)
+  var tomorrow = Setup { ..@today.plan.setup, crews, jobs: [], stranded: [] }
   for job in jobs { edits.save_job(edit tomorrow, job) }
 
   var finished = replace(edit @today, Day { date, plan: Plan(tomorrow, now) })

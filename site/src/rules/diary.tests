@@ -83,3 +83,16 @@ test "on every day of the sample week, the crews end up within an hour's turn of
 fn standing_with(share: Share, extra: Int) -> F64 {
   F64(share.given + extra) / F64(share.asked + share.credit)
 }
+
+test "a job that new limits shut out earns credit only that day, and only if its hours had begun" {
+  later = Job { ..ripping, window: hours(9, 15) }
+  var site = after_an_unfair_day()
+  site.start_day(first_of_june.with_day(3), [tiling, later])
+  site.today.plan.advance(8 * 60)
+  weak = supply_of([:l1], generator: fixtures.watts(1000, 1000))
+  site.today.plan = edits.apply(site.today.plan, :set_supply(weak, :hour))
+  for day in 4..=5 {
+    site.start_day(first_of_june.with_day(day), [tiling, later])
+    expect credits(site) == [("Tilers", 300), ("Carpenters", 360)]
+  }
+}

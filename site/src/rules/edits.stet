@@ -98,10 +98,22 @@ fn edited(plan: Plan, change: Edit) -> Setup {
     :set_dead(label, is_dead) => for edit outlet in next.supply.outlets {
       if outlet.label == label { outlet.is_dead = is_dead }
     }
-    :set_supply(supply, round) => (next.supply, next.round) = (supply, round)
+    :set_supply(supply, round) => {
+      (next.supply, next.round) = (supply, round)
+      next.stranded = stranded_by(next, plan)
+    }
   }
 
   next
+}
+
+// New limits can't take back the waiting that a job has done under the old ones.
+fn stranded_by(next: Setup, plan: Plan) -> List<Job> {
+  plan.setup.jobs.filter(
+    job => job.window.from < plan.now
+      and plan.setup.is_in_the_queue(job)
+      and next.why_impossible(job) is not none
+  )
 }
 
 // "tilers" are the same crew as "Tilers", and so share its place in the queue and its credit.

@@ -27,6 +27,8 @@ pub data Setup {
   crews: List<Crew> = [],
   jobs: List<Job> = [],
   round: Round = :hour,
+  // The jobs that were already in the queue when new limits left them too much for the supply.
+  stranded: List<Job> = [],
 }
 
 Setup is Json
@@ -70,4 +72,18 @@ pub fn Setup.why_impossible(self, job: Job) -> Obstacle? {
 
   _ = pairing.pair(mended, job.machines, job.window, []) catch obstacle { return obstacle }
   none
+}
+
+// A stranded job stays so until it's given other machines.
+pub fn Setup.is_stranded(self, job: Job) -> Bool {
+  @stranded.any(it => it.id == job.id and it.machines == job.machines)
+}
+
+// Whether the time that a job goes without counts as waiting.
+pub fn Setup.is_in_the_queue(self, job: Job) -> Bool {
+  claim if has_unique_labels(@supply.outlets) {
+    result == (@could_ever_run(job) or @is_stranded(job))
+  }
+
+  @why_impossible(job) is none or @is_stranded(job)
 }

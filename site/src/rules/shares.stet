@@ -17,7 +17,8 @@ pub spec fn time_missed(crew: Str, setup: Setup, turns: [Turn]) -> Int {
 }
 
 spec fn shortfall_of(job: Job, setup: Setup, turns: [Turn]) -> Int {
-  if setup.could_ever_run(job) { max(0, job.minutes - time_of(job, turns)) } else { 0 }
+  if not setup.could_ever_run(job) and not setup.is_stranded(job) { return 0 }
+  max(0, job.minutes - time_of(job, turns))
 }
 
 spec fn time_of(job: Job, turns: [Turn]) -> Int {
@@ -41,7 +42,7 @@ pub fn share_of(crew: Crew, setup: Setup, turns: [Turn]) -> Share {
 
     minutes = minutes_given(turns, job.id)
     given += minutes
-    asked += if setup.why_impossible(job) is none { max(job.minutes, minutes) } else { minutes }
+    asked += if setup.is_in_the_queue(job) { max(job.minutes, minutes) } else { minutes }
   }
 
   Share { asked, given, credit: crew.credit }

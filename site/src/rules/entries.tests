@@ -1,3 +1,4 @@
+import ./edits
 import ./fixtures { board, hours, job_of, saw }
 import ./setup { Setup }
 
@@ -16,4 +17,12 @@ test "late in the day, a job can be edited but can't ask for more than the time 
   expect entry.checked(plan) == job
   expect JobEntry { ..entry, minutes: 180 }.checked(plan).minutes == 180
   expect JobEntry { ..entry, minutes: 195 }.checked(plan) fails Mistake { .. }
+}
+
+test "time that's refused all at once is refused a little at a time too" {
+  var plan = Plan(Setup { supply: board, jobs: [job_of(1, "Tilers", [saw], 120, hours(7, 16))] }, 0)
+  plan.advance(15 * 60)
+  entry = JobEntry.of_job(plan.setup.jobs[0])
+  plan = edits.apply(plan, :save_job(JobEntry { ..entry, minutes: 180 }.checked(plan)))
+  expect JobEntry { ..entry, minutes: 240 }.checked(plan) fails Mistake { .. }
 }

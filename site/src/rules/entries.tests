@@ -1,3 +1,4 @@
+import random
 import ./edits
 import ./fixtures { board, hours, job_of, saw }
 import ./setup { Setup }
@@ -25,4 +26,24 @@ test "time that's refused all at once is refused a little at a time too" {
   entry = JobEntry.of_job(plan.setup.jobs[0])
   plan = edits.apply(plan, :save_job(JobEntry { ..entry, minutes: 180 }.checked(plan)))
   expect JobEntry { ..entry, minutes: 240 }.checked(plan) fails Mistake { .. }
+}
+
+test "a job that has the generator to itself earns no credit, however it asks for more" (
+  seed: u16,
+) {
+  var dice = random.new(seed)
+  var plan = Plan(Setup { supply: board, jobs: [job_of(1, "Tilers", [saw], 60, hours(7, 12))] }, 0)
+  plan.advance(420)
+  for _ in 0..8 {
+    plan.advance(plan.now + dice.below(90))
+    entry = JobEntry.of_job(plan.setup.jobs[0])
+    (minutes, until) = (entry.minutes + 15 * dice.below(6), entry.until + 15 * dice.below(2))
+    job = JobEntry { ..entry, minutes, until }.checked(plan) catch _ {
+      expect minutes - minutes_given(plan.turns, 1, before: plan.now) > until - plan.now
+      continue
+    }
+
+    plan = edits.apply(plan, :save_job(job))
+    expect minutes_given(plan.turns, 1) == minutes
+  }
 }

@@ -112,10 +112,17 @@ fn check_time(job: Job, plan: Plan) fails Mistake {
     fail Mistake { message: "{duration(job.minutes)} doesn't fit in {job.window.label()}." }
   }
 
-  extra = job.minutes - (plan.setup.job(job.id)?.minutes else 0)
-  if extra > (job.window.rest(plan.now)?.length() else 0) {
+  earlier = plan.setup.job(job.id)
+  extra = job.minutes - (earlier?.minutes else 0)
+  if extra > 0 and out_of_reach(job, plan) > (earlier.map(it => out_of_reach(it, plan)) else 0) {
     fail Mistake {
       message: "It's {clock(plan.now)}, which is too late to fit in {duration(extra)} more by {clock(job.window.until)}.",
     }
   }
+}
+
+// The time that a job would miss even if it had power for all the rest of its hours.
+fn out_of_reach(job: Job, plan: Plan) -> Int {
+  still_needed = job.minutes - minutes_given(plan.turns, job.id, before: plan.now)
+  max(0, still_needed - (job.window.rest(plan.now)?.length() else 0))
 }

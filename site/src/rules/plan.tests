@@ -147,3 +147,21 @@ test "beside other pins, a pin that's possible goes through, and any other is re
     }
   }
 }
+
+test "a latecomer doesn't cost a crew the turn that it's in the middle of" {
+  crews = ["Tilers", "Carpenters", "Roofers"]
+  var day = Setup {
+    supply: fixtures.supply_of([:l1, :l2]),
+    jobs: List.filled_by(3, id => job_of(id, crews[id], [saw], 60, hours(7, 8))),
+  }
+
+  var plan = Plan(day, 420)
+  plan.pin(2, Span { from: 450, until: 480 })
+  plan.advance(440)
+  told = plan.turns_of(0)
+  expect told.map(turn => turn.span) == [hours(7, 8)]
+
+  day.jobs.push(job_of(3, "Carpenters", [saw], 30, hours(7, 8)))
+  plan.replan(day)
+  expect plan.turns_of(0) == told
+}

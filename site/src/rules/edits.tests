@@ -3,6 +3,7 @@ import ./diary
 import ./fixtures { board, heater, hours, job_of, pump, saw, watts }
 import ./jobs { Plug }
 import ./power { Power, Wiring }
+import ./times
 
 const sawing = job_of(1, "Carpenters", [saw], 240, hours(7, 17))
 const pouring = job_of(2, "Concreters", [pump], 120, hours(7, 17))
@@ -147,3 +148,46 @@ test "whatever becomes of the supply, a crew whose hours have begun still asked 
 }
 
 fn asked_by(crew: Str, plan: Plan) -> Int { diary.share_in(plan, plan.setup.crew(crew)).asked }
+
+// The turns that have begun, as far as the end of the round.
+fn promised(plan: Plan) -> List<Turn> {
+  into_round = plan.setup.round.minutes_into(plan.now)
+  if into_round == 0 { return [] }
+  round_ends = plan.now - into_round + plan.setup.round.minutes
+  plan.turns.filter(turn => turn.span.from < plan.now < turn.span.until).map(turn => Turn {
+    ..turn,
+    span: times.Span { from: plan.now, until: min(turn.span.until, round_ends) },
+  })
+}
+
+test "a turn that's under way keeps its outlets and its time through a change to anything else" {
+  set_time_limit(120s)
+  var dice = random.new(1)
+  for _ in 0..300 {
+    var plan = Plan(fixtures.crowded_setup(edit dice), 420)
+    for job in copy plan.setup.jobs {
+      from = job.window.from + 15 * dice.below(3)
+      if dice.below(2) == 0 {
+        plan.pin(job.id, times.Span { from, until: from + 15 }) catch _ {}
+      }
+    }
+
+    for _ in 0..6 {
+      plan.advance(plan.now + 5 * dice.below(4))
+      (job, outlet) = (fixtures.crowded_job(edit dice, dice.below(14)), "{1 + dice.below(9)}")
+      change: Edit = match dice.below(4) {
+        0 => :drop_job(job.id)
+        1 => :set_dead(outlet, dice.below(2) == 0)
+        else => :save_job(job)
+      }
+
+      spared = promised(plan).filter(turn => turn.job != job.id and not turn.uses(outlet))
+      plan = apply(plan, change) catch _ { continue }
+      for turn in spared {
+        expect plan.turns.any(
+          it => it.job == turn.job and it.plugs == turn.plugs and it.span.contains(turn.span)
+        )
+      }
+    }
+  }
+}

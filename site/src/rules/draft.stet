@@ -40,6 +40,7 @@ pub fn Draft.new(setup: Setup, kept: [Turn], now: Minute, under_way: [Turn]) -> 
 }
 
 pub fn Draft.fill_day(edit self) {
+  @carry_on()
   var minute = @now
   while @requests.any(it => it.minutes_left > 0 and minute < it.job.window.until) {
     first_new = @turns.size
@@ -48,6 +49,31 @@ pub fn Draft.fill_day(edit self) {
     if @serve_owed(minute) { @serve_queue(minute) }
     minute = @next_change(minute)
   }
+}
+
+// Before anyone picks, each turn that's under way keeps its outlets and the time that it was given,
+// if it still can. Only then may it run on to the end of the round.
+fn Draft.carry_on(edit self) {
+  first_new = @turns.size
+  begun = @under_way.filter(turn => @was_cut_short(turn.job))
+  for turn in begun.sorted_by(turn => @rank(@requests[@find_request(turn)], @now)) {
+    @resume(turn)
+  }
+
+  for turn in @turns[first_new..].filter(turn => turn.span.until < @end_of_round(@now)) {
+    at = @find_request(turn)
+    if @is_waiting(@requests[at], turn.span.until) { @serve(at, turn.span.until) }
+  }
+}
+
+fn Draft.resume(edit self, turn: Turn) {
+  at = @find_request(turn)
+  request = @requests[at]
+  if not @is_waiting(request, @now) { return }
+  span = Span { from: @now, until: min(turn.span.until, @latest_end(request, @now)) }
+  outlets = turn.plugs.map(plug => plug.outlet)
+  rest = turn_near(outlets, @supply, request.job, span, @turns) else return
+  if rest.plugs == turn.plugs { @give(at, rest) }
 }
 
 fn Draft.serve_queue(edit self, minute: Minute) {
@@ -59,7 +85,10 @@ fn Draft.serve_queue(edit self, minute: Minute) {
 }
 
 fn Draft.serve(edit self, at: Int, minute: Minute) {
-  turn = @longest_turn(@requests[at], minute) else return
+  if @longest_turn(@requests[at], minute) is some(turn) { @give(at, turn) }
+}
+
+fn Draft.give(edit self, at: Int, take turn: Turn) {
   @count_given(at, turn.span.length())
   @turns.push(turn)
 }
@@ -83,8 +112,8 @@ fn Draft.is_waiting(self, request: Request, minute: Minute) -> Bool {
     and not @turns.any(turn => turn.job == request.job.id and turn.span.covers(minute))
 }
 
-// The lowest rank goes first. A turn that a replan has cut in the middle of a round comes before
-// all else, so that nobody is unplugged early just because a newcomer is further behind.
+// The lowest rank goes first. A turn that has to move in the middle of a round comes before all
+// else, so that nobody is unplugged early just because a newcomer is further behind.
 fn Draft.rank(self, request: Request, minute: Minute) -> (Bool, F64, Bool, Int, Int) {
   share = @share(request)
   is_plugged_in = @is_plugged_in(request.job.id, minute)
@@ -110,8 +139,7 @@ fn Draft.is_plugged_in(self, job: Int, minute: Minute) -> Bool {
 
 // A turn lasts to the end of the round, or stops sooner to make way for a pin.
 fn Draft.longest_turn(self, request: Request, from: Minute) -> Turn? {
-  job = request.job
-  latest = min(min(@end_of_round(from), job.window.until), from + request.minutes_left)
+  (job, latest) = (request.job, @latest_end(request, from))
   pin_starts = @turns.filter_map(turn => if from < turn.span.from < latest {
     Int(turn.span.from)
   } else {
@@ -125,9 +153,17 @@ fn Draft.longest_turn(self, request: Request, from: Minute) -> Turn? {
   none
 }
 
+fn Draft.latest_end(self, request: Request, from: Minute) -> Int {
+  min(min(@end_of_round(from), request.job.window.until), from + request.minutes_left)
+}
+
 fn turn_for(supply: Supply, job: Job, span: Span, others: [Turn]) -> Turn? {
+  turn_near(jobs.latest_outlets(others, job.id, span.from), supply, job, span, others)
+}
+
+// The machines go in the `usual` outlets where they can.
+fn turn_near(usual: [Text], supply: Supply, job: Job, span: Span, others: [Turn]) -> Turn? {
   if others.any(turn => turn.job == job.id and turn.span.overlaps(span)) { return none }
-  usual = jobs.latest_outlets(others, job.id, span.from)
   plugs = pairing.pair(supply, job.machines, span, others, usual) catch _ { return none }
   Turn { job: job.id, span, plugs }
 }

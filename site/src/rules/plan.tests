@@ -165,3 +165,10 @@ test "a latecomer doesn't cost a crew the turn that it's in the middle of" {
   plan.replan(day)
   expect plan.turns_of(0) == told
 }
+
+test "a job that's given more time runs straight on, even from an odd minute" {
+  var plan = Plan(Setup { supply: board, jobs: [Job { ..sawing, minutes: 60 }] }, 427)
+  plan.advance(483)
+  plan.replan(quiet_day)
+  expect outline(plan) == ["07:07–11:07 at 1"]
+}

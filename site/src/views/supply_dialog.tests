@@ -1,4 +1,4 @@
-import test_tabs { css }
+import test_tabs { css, open_tab }
 import ./small_site { in_job, open_small_site, turn_times }
 
 with test_tabs
@@ -49,4 +49,20 @@ test "the foreman chooses how often the power changes hands" {
   tab.type("When power is short, it changes hands", "Every two hours")
   tab.click("Save the limits")
   expect turn_times(tab, "Pour") == ["07:00–09:00"] and turn_times(tab, "Cut") == ["09:00–11:00"]
+}
+
+test "new limits don't revive an outlet that was marked dead while the foreman's question was open" {
+  (first, second) = (open_small_site(), open_tab("/"))
+  for step in [in_job("Pour", ".turn:last-of-type"), "Pin it", "Limits"] { first.click(step) }
+
+  first.type("Running kW: the generator", "5")
+  first.click("Save the limits")
+  second.click("Mark dead: outlet 1")
+  first.click("Go ahead")
+  expect second.texts(css(".dead .marking b")) == ["1"]
+
+  for step in ["Save the limits", "Go ahead"] { first.click(step) }
+
+  expect second.texts(css(".dead .marking b")) == ["1"]
+    and second.texts(css(".reading"))[0] == "3 of 5 kW"
 }

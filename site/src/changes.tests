@@ -1,5 +1,5 @@
 import test_tabs { BrowserTab, css, open_tab, wait }
-import ./views/small_site { open_small_site }
+import ./views/small_site { in_job, open_small_site }
 
 with test_tabs
 
@@ -66,4 +66,42 @@ test "typing that's really lost does bring a warning" {
 
   tab.press("f")
   expect tab.has_text(css("#notices"), "Felt the roo")
+}
+
+type Overtaken = saving | removing | moving_a_pin | unpinning
+
+// The first tab begins a change, the second overtakes it, and then the first goes on.
+test "a change to something that another tab has since changed does nothing, and says so" {
+  set_time_limit(5m)
+  (first, second) = (open_small_site(), open_tab("/"))
+  overtaken = each(Overtaken.all)
+  last_step = match overtaken {
+    :saving | :removing => {
+      // The new job takes the number of the one that's removed.
+      for tab in [first, second] { tab.click("Change Pour") }
+
+      second.click("Remove this job")
+      carry_out(second, :add_job, 0)
+      if overtaken == :saving { "Save and replan" } else { "Remove this job" }
+    }
+    :moving_a_pin => {
+      for step in [in_job("Cut", ".turn"), "Pin it", "Mark dead: outlet 1"] { first.click(step) }
+
+      for outlet in [2, 4, 5, 6] { second.click("Mark dead: outlet {outlet}") }
+
+      "Go ahead"
+    }
+    :unpinning => {
+      for step in [in_job("Cut", ".turn"), "Pin it", css(".pinned")] { first.click(step) }
+
+      for step in ["Mark dead: outlet 1", "Go ahead"] { second.click(step) }
+
+      "Unpin it"
+    }
+  }
+
+  saved = second.stored(:local, "site-generator")
+  first.click(last_step)
+  expect second.stored(:local, "site-generator") == saved
+  expect first.is_visible("Nothing was changed, since another tab has changed that meanwhile.")
 }

@@ -5,15 +5,27 @@ import ./rules/edits { Edit }
 import ./rules/jobs { Turn }
 import ./rules/plan { Plan }
 import ./rules/reasons
+import ./rules/setup { Setup }
 import ./rules/times { Span }
 import ./rules/undoing { Step }
 import ./state
 
-// Returns whether the change was made.
-pub fn make(change: Edit, notice: Str) -> Bool {
+// Returns whether the change was made. A form that doesn't follow the plan passes the setup that it
+// was filled in from.
+pub fn make(change: Edit, notice: Str, filled_from: Setup? = none) -> Bool {
+  seen = copy (filled_from else state.plan.setup)
+  if change.is_overtaken(seen, state.plan.setup) { return refuse_overtaken() }
   {
     agreed = edits.pins_in_the_way(state.plan, change)
-    if not agreed.is_empty() and not await may_disturb(agreed, change) { return false }
+    if not agreed.is_empty() {
+      told = fates_of(agreed, change)
+      if not await may_disturb(told) { return false }
+      if change.is_overtaken(seen, state.plan.setup)
+          or not fates_of(agreed, change).all(fate => told.has(fate)) {
+        return refuse_overtaken()
+      }
+    }
+
     offer_undo(notice, state.change_plan(:revise(change, agreed)))
   } catch _ {
     toasts.show("Nothing was changed, since a new pin is in the way.", kind: :warning)
@@ -23,18 +35,31 @@ pub fn make(change: Edit, notice: Str) -> Bool {
   true
 }
 
-fn may_disturb(pins: [Turn], change: Edit) -> Bool {
-  after = edits.apply(state.plan, change, pins)
+fn refuse_overtaken() -> Bool {
+  toasts.show(
+    "Nothing was changed, since the plan has moved on. Please start again.",
+    kind: :warning,
+  )
+  false
+}
+
+fn may_disturb(fates: [Text]) -> Bool {
   day_asked_about = state.day_shown
   has_agreed = await dialog.confirm(
     "A pinned turn is in the way",
-    detail: pins.map(pin => fate_of(pin, state.plan, after)).join(" "),
+    detail: fates.join(" "),
     accept: "Go ahead",
     decline: "Change nothing",
   )
 
   // Another tab may have moved on while the question was open.
   has_agreed and state.day_shown == day_asked_about
+}
+
+// What a change would do to each of these pins that's still to come.
+fn fates_of(pins: [Turn], change: Edit) -> List<Text> {
+  after = edits.apply(state.plan, change, pins)
+  state.plan.pins().filter(pin => pins.has(pin)).map(pin => fate_of(pin, state.plan, after))
 }
 
 fn fate_of(pin: Turn, before: Plan, after: Plan) -> Text {
@@ -54,7 +79,13 @@ pub fn pin(job: Int, span: Span) -> Bool {
   true
 }
 
-pub fn unpin(turn: Turn) { offer_undo("Unpinned.", state.change_plan(:unpin(turn))) }
+pub fn unpin(turn: Turn) {
+  if state.plan.turns.has(turn) {
+    offer_undo("Unpinned.", state.change_plan(:unpin(turn)))
+  } else {
+    _ = refuse_overtaken()
+  }
+}
 
 // The number makes each offer a new one, even if the same change is made again after its Undo.
 data Offer { number: Int, notice: Text, step: Step }

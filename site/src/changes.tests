@@ -103,5 +103,5 @@ test "a change to something that another tab has since changed does nothing, and
   saved = second.stored(:local, "site-generator")
   first.click(last_step)
   expect second.stored(:local, "site-generator") == saved
-  expect first.is_visible("Nothing was changed, since another tab has changed that meanwhile.")
+  expect first.is_visible("Nothing was changed, since the plan has moved on. Please start again.")
 }

@@ -33,6 +33,16 @@ spec fn Edit.is_made(self, before: Setup, after: Setup) -> Bool {
   }
 }
 
+// Whether the thing that this edit is about has changed since the foreman saw it.
+pub fn Edit.is_overtaken(self, seen: Setup, current: Setup) -> Bool {
+  match self {
+    :save_job(job) => seen.job(job.id) != current.job(job.id)
+    :drop_job(id) => seen.job(id) != current.job(id)
+    :set_dead(label, _) => seen.supply.outlet(label) != current.supply.outlet(label)
+    :set_supply(_, _) => seen.supply != current.supply
+  }
+}
+
 // No crew's credit changes during a day, and a new crew has none.
 pub spec fn keeps_the_crews(before: Setup, after: Setup) -> Bool {
   (every name: Text { after.crew(name).credit == before.crew(name).credit })

@@ -8,6 +8,7 @@ import ../rules/jobs { Job }
 import ../rules/power { Machine, kw }
 import ../rules/reasons
 import ../rules/sample
+import ../rules/setup { Setup }
 import ../rules/times { hour, midnight, quarter }
 import ../state
 import ./dialogs
@@ -15,6 +16,7 @@ import ./fields { DurationField, FormDialog, PowerFields, TimeField }
 
 pub view JobDialog(job: Job?) {
   var entry = if job is some(existing) { JobEntry.of_job(existing) } else { blank_entry() }
+  var filled_from: Setup? = if job is none { none } else { state.plan.setup }
   var has_tried = false
   live crews = state.plan.setup.crews
     .map(crew => crew.name)
@@ -23,7 +25,9 @@ pub view JobDialog(job: Job?) {
   fn save() {
     @has_tried = true
     saved = @entry.checked(state.plan) catch _ { return }
-    if await changes.make(:save_job(saved), notice_for(saved)) { dialogs.close() }
+    if await changes.make(:save_job(saved), notice_for(saved), filled_from: @filled_from) {
+      dialogs.close()
+    }
   }
 
   <FormDialog
@@ -91,7 +95,7 @@ pub view JobDialog(job: Job?) {
         latest={midnight}
       />
     </div>
-    if job is some(existing) { <DropButton job={existing}/> }
+    if job is some(existing) { <DropButton job={existing} filled_from={@filled_from}/> }
   </FormDialog>
 }
 
@@ -160,12 +164,12 @@ fn known_machines() -> List<Machine> {
     .sorted_by(machine => machine.name)
 }
 
-view DropButton(job: Job) {
+view DropButton(job: Job, filled_from: Setup?) {
   live has_run = jobs.minutes_given(state.plan.turns, job.id, before: state.plan.now) > 0
 
   fn drop() {
     notice = "“{job.name}” is {if @has_run { "finished" } else { "removed" }}."
-    if await changes.make(:drop_job(job.id), notice) { dialogs.close() }
+    if await changes.make(:drop_job(job.id), notice, filled_from: filled_from) { dialogs.close() }
   }
 
   <div>

@@ -1,5 +1,6 @@
 import test_tabs { BrowserTab, css, open_tab }
-import ./small_site { open_small_site }
+import ../rules/times
+import ./small_site { open_small_site, small_setup }
 
 with test_tabs
 
@@ -59,4 +60,15 @@ test "the evening before, a crew gets a time and no countdown" {
   tab.visit("/?screen=crews&crew=Tilers")
   expect tab.is_visible("This job's hours begin at 07:00.")
     and tab.is_visible("At 08:00, plug in here")
+}
+
+test "the evening before, a job that starts at midnight isn't shown as having the power" {
+  var night = copy small_setup
+  night.jobs[0].window = times.Span { from: 0, until: 360 }
+  tab = open_small_site(now: 0, setup: night)
+  expect tab.count(css(".in-use")) == 0 and tab.texts(css(".reading"))[0] == "0 of 8 kW"
+  tab.visit("/?screen=crews&crew=Tilers")
+  expect headline(tab) == "Wait until 00:00" and tab.is_visible("At 00:00, plug in here")
+  tab.click("+15 min")
+  expect headline(tab) == "Power on until 04:00"
 }

@@ -56,9 +56,7 @@ pub fn Draft.fill_day(edit self) {
 fn Draft.carry_on(edit self) {
   first_new = @turns.size
   begun = @under_way.filter(turn => @was_cut_short(turn.job))
-  for turn in begun.sorted_by(turn => @rank(@requests[@find_request(turn)], @now)) {
-    @resume(turn)
-  }
+  for turn in begun.sorted_by(turn => @rank(@requests[@find_request(turn)], @now)) { @resume(turn) }
 
   for turn in @turns[first_new..].filter(turn => turn.span.until < @end_of_round(@now)) {
     at = @find_request(turn)

@@ -1,11 +1,13 @@
 // What must never happen to anyone on the site. These are worded without the helpers that the
 // safety check uses, so that a slip in one of those can't hide here too.
+import time { Date }
+import ./briefing { JobBriefing }
 import ./diary
 import ./jobs { Job, Plug, Turn }
 import ./plan { Plan }
 import ./power { Power, Stage, Wiring }
 import ./setup { Crew }
-import ./times
+import ./times { WallTime }
 
 pub proof fn nobody_is_sent_to_an_outlet_that_cannot_take_them(plan: Plan, turn: Turn, plug: Plug) {
   require plan.turns.has(turn) and plan.now < turn.span.until and turn.plugs.has(plug)
@@ -71,6 +73,16 @@ pub proof fn no_job_holds_power_that_it_did_not_ask_for(plan: Plan, turn: Turn) 
   claim any job in plan.setup.jobs {
     job.id == turn.job and time_of(job.id, plan.turns) <= job.minutes
   }
+}
+
+// One day's plan knows nothing of the turns that are still running on the day before.
+pub proof fn no_crew_is_told_to_plug_in_before_its_day(
+  told: JobBriefing,
+  day: Date,
+  now: WallTime,
+) {
+  require now.date < day
+  claim told.status(now.minute_of(day)) is not :on(_)
 }
 
 // At the starting stage, this is every machine that's plugged in starting at the same instant.

@@ -50,7 +50,7 @@ pub fn JobBriefing.turns_left(self, now: Minute) -> List<Turn> {
 pub fn JobBriefing.status(self, now: Minute) -> Status {
   left = @turns_left(now)
   turn = left.first() else return if @goes_short { :out_of_turns } else { :done }
-  if turn.span.from <= now { :on(turn) } else { :next(turn) }
+  if times.has_day_begun(now) and turn.span.from <= now { :on(turn) } else { :next(turn) }
 }
 
 pub fn Status.headline(self) -> Text {

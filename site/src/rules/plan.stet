@@ -213,6 +213,10 @@ pub fn Plan.turns_at(self, minute: Minute) -> List<Turn> {
   @turns.filter(turn => turn.span.covers(minute))
 }
 
+pub fn Plan.running_now(self) -> List<Turn> {
+  if times.has_day_begun(@now) { @turns_at(@now) } else { [] }
+}
+
 // A job's turns in order of time, as its crew would count them.
 pub fn Plan.turns_of(self, job: Int) -> List<Turn> {
   // The foreman unpins what he's shown, so each pin here has to be one that the plan holds.

@@ -44,6 +44,9 @@ pub fn WallTime.minute_of(self, day: Date) -> Minute {
   if @date < day { 0 } else if @date > day { midnight } else { @minute }
 }
 
+// The clock of a day that hasn't begun stands at 0, so nothing is shown as running until 00:01.
+pub fn has_day_begun(now: Minute) -> Bool { now > 0 }
+
 pub fn round_up_to_quarter(minute: Minute) -> Minute { minute.ceil_div(quarter) * quarter }
 
 pub fn clock(minute: Int) -> Text {

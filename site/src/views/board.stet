@@ -16,7 +16,7 @@ pub view Board(plan: Plan) {
 }
 
 view Meter(plan: Plan, circuit: Circuit) {
-  live load = load_at(plan.turns, plan.now, circuit, :running)
+  live load = load_at(plan.running_now(), plan.now, circuit, :running)
   live limit = plan.setup.supply.limit(circuit).running
 
   <b>{circuit.label}</b>
@@ -25,7 +25,7 @@ view Meter(plan: Plan, circuit: Circuit) {
 }
 
 view Socket(plan: Plan, outlet: Outlet) {
-  live turn = plan.turns_at(plan.now).first_where(turn => turn.uses(outlet.label))
+  live turn = plan.running_now().first_where(turn => turn.uses(outlet.label))
   live crew = @turn.map(turn => plan.setup.crew_of(turn))
 
   <li

@@ -69,9 +69,10 @@ view JobCard(job: JobBriefing, now: Minute) {
   </article>
 }
 
-// The clock of a day that hasn't begun stands at 0, so a countdown from it would be wrong.
+// A countdown would be wrong on a day that hasn't begun.
 fn how_soon(turn: Turn, now: Minute) -> Text {
-  if now == 0 { "At {clock(turn.span.from)}" } else { "In {duration(turn.span.from - now)}" }
+  if not times.has_day_begun(now) { return "At {clock(turn.span.from)}" }
+  "In {duration(turn.span.from - now)}"
 }
 
 view Plugs(turn: Turn) {

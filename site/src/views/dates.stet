@@ -8,7 +8,7 @@ pub fn weekday(date: Date) -> Text { weekdays[date.weekday() - 1] }
 pub fn short(date: Date) -> Text { "{weekday(date).first_bytes(3)} {date.day}" }
 
 pub fn day_and_time(date: Date, now: Minute) -> Text {
-  if now == 0 { return "{weekday(date)}'s plan" }
+  if not times.has_day_begun(now) { return "{weekday(date)}'s plan" }
   if now == times.midnight { return "{weekday(date)} is over" }
   "{weekday(date)} {times.clock(now)}"
 }

@@ -100,3 +100,10 @@ test "whatever else leaves a job with no turn, its crew is told, before its hour
   phone = open_tab(link_for(foreman, "Plasterers"), browser: "phone")
   for tab in [foreman, phone] { expect tab.texts(css(".why b")).first() == reason }
 }
+
+const sample_warning = "This is the sample week, and not a real site's plan."
+
+test "a link from the sample says that it's from the sample" {
+  phone = open_tab(link_for(open_tab("/"), "Tilers"), browser: "phone")
+  expect phone.is_visible("Power on until 09:00") and phone.is_visible(sample_warning)
+}

@@ -107,3 +107,23 @@ test "a link from the sample says that it's from the sample" {
   phone = open_tab(link_for(open_tab("/"), "Tilers"), browser: "phone")
   expect phone.is_visible("Power on until 09:00") and phone.is_visible(sample_warning)
 }
+
+test "every screen that a crew sees says so while it shows the sample, and only then" {
+  set_time_limit(120s)
+  foreman = open_tab("/")
+  for step in ["Set up your own", "Save the limits", "Add a job"] { foreman.click(step) }
+
+  foreman.type("Crew", "Tilers")
+  foreman.type("Machine 1", "hoi")
+  for step in [role(:option, "Hoist, 1.5 kW"), "Save and replan"] { foreman.click(step) }
+
+  screens = [open_tab("/?screen=crews"), open_tab("/?screen=crews&crew=Tilers")]
+  for is_sample in [false, true] {
+    if is_sample {
+      for step in ["My site", "Look at the sample week"] { foreman.click(step) }
+    }
+
+    phone = open_tab(link_for(foreman, "Tilers"), browser: "phone")
+    for tab in screens.list() + [phone] { expect tab.is_visible(sample_warning) == is_sample }
+  }
+}

@@ -30,4 +30,5 @@ h3 { font-size: 1.2rem }
 .on .number { background: black; color: white }
 .next .number { border-style: dashed }
 
+.alert { padding: 0.6rem 1rem; border: 3px solid black; background: var(--hi-vis); color: black }
 .fairness { display: grid; gap: 0.2rem; color: black; font-size: 1.2rem }

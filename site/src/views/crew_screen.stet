@@ -18,6 +18,11 @@ pub view CrewScreen(briefing: Briefing, date: Date, now: Minute) {
   <Fairness briefing={briefing}/>
 }
 
+// The sample's crews have common names, so a real crew could take its turns for their own.
+pub view SampleWarning() {
+  <p class="alert warning"><b>"This is the sample week, and not a real site's plan."</b></p>
+}
+
 view JobCard(job: JobBriefing, now: Minute) {
   live status = job.status(now)
   live turns = job.turns_left(now)

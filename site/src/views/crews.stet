@@ -2,7 +2,7 @@
 import ../rules/briefing { Briefing }
 import ../rules/diary
 import ../state
-import ./crew_screen { CrewScreen }
+import ./crew_screen { CrewScreen, SampleWarning }
 import ./handouts { CopyLinkButton }
 import ./sample_clock { SampleClock }
 
@@ -11,6 +11,7 @@ pub view CrewsScreen(chosen: Text?) {
   live crews = diary.crews_in(state.plan)
 
   <main class="screen">
+    if state.is_sample { <SampleWarning/> }
     if @crews.first_where(crew => crew.name == chosen) is some(crew) {
       told = Briefing(state.plan, crew)
       <CrewScreen briefing={told} date={state.site.today.date} now={state.plan.now}/>

@@ -6,7 +6,7 @@ import ../rules/briefing { Briefing }
 import ../rules/handout { Handout }
 import ../state
 import ../wall_clock
-import ./crew_screen { CrewScreen }
+import ./crew_screen { CrewScreen, SampleWarning }
 
 pub view CopyLinkButton(briefing: Briefing) {
   <button class="small" on.click={await copy_link(briefing)}>
@@ -34,6 +34,7 @@ pub view HandoutScreen(packed: Str) {
 
   <main class="screen">
     if @unpacked is some(sheet) {
+      if sheet.is_sample { <SampleWarning/> }
       <p class="sheet notice">
         <b>"This is a copy, and won't show later changes. "</b>
         "If the foreman says otherwise, go by what he says."

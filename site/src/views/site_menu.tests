@@ -94,3 +94,24 @@ test "saved data that can't be read is reported" {
   tab.store(:local, "site-generator", "nonsense")
   expect tab.has_text(css(".alert"), "couldn't be read")
 }
+
+test "a day that was started with the wrong date can be given the right one" {
+  set_time_limit(120s)
+  tab = open_own_site()
+  add_hoist(tab)
+  tab.click("End the day")
+  tab.type("Next working day", "2072-03-05")
+  tab.click("Start Saturday")
+  for step in [css(".turn"), "Pin it"] { tab.click(step) }
+
+  expect tab.is_visible("Change the date") and not tab.is_visible("End the day")
+  tab.click("Change the date")
+  tab.type("Date", "2027-03-04")
+  expect tab.is_visible("Choose a day that hasn't passed or been ended.")
+  tab.type("Date", "2027-03-05")
+  tab.click("Move it to Friday")
+  expect tab.texts(css("h1")) == ["Friday's plan"] and tab.count(css("dialog")) == 0
+  expect tab.texts(css(".pinned .time")) == ["08:00–10:00"] and tab.texts(css("#notices")) == []
+  tab.click("Week")
+  expect tab.count(css(".day")) == 2
+}

@@ -73,6 +73,11 @@ pub fn Sites.undo(edit self, step: Step, now: WallTime) -> Bool {
 
 // Does nothing if another tab has already started that day.
 pub fn Sites.start_day(edit self, date: Date, jobs: [Job], now: WallTime) {
+  // No credit is spent or earned on a day that hasn't begun.
+  claim if old @own is some(own) and now.date < own.today.date and own.today.plan.now == 0 {
+    @own == own
+  }
+
   if date <= @shown().today.date { return }
   if @is_sample() {
     sample.start_day(edit @sample, date, jobs)

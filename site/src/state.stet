@@ -15,6 +15,7 @@ pub live site = @store.value.shown_at(wall_clock.now)
 pub live plan = @site.today.plan
 pub live hours = diary.working_hours(@plan)
 pub live is_day_over = @plan.now >= @hours.until
+pub live is_day_ahead = not @is_sample and @site.is_ahead(wall_clock.now)
 pub live is_sample = @store.value.is_sample()
 pub live day_shown = (@is_sample, @site.today.date)
 pub live has_own_site = @store.value.has_own()
@@ -36,6 +37,11 @@ pub fn undo(step: Step) -> Bool {
 pub fn start_day(date: Date, jobs: [Job]) {
   now = wall_clock.refreshed()
   @store.change(saved => saved.start_day(date, jobs, now))
+}
+
+pub fn move_day(date: Date) -> Bool {
+  now = wall_clock.refreshed()
+  @store.change(saved => saved.move_day(date, now))
 }
 
 pub fn wind_clock(minutes: Size) { @store.change(saved => saved.wind_clock(minutes)) }

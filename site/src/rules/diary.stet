@@ -3,11 +3,11 @@ import json { Json }
 import time { Date }
 import ./edits
 import ./jobs { Job }
-import ./plan { Plan, has_the_same_past }
+import ./plan { Plan, has_the_same_past, keeps_the_pins, starting_at }
 import ./power { has_unique_labels }
 import ./setup { Crew, Setup }
 import ./shares { Share, share_of }
-import ./times { Minute, Span }
+import ./times { Minute, Span, WallTime }
 
 // A week is kept, counting today.
 const earlier_days_kept = 6
@@ -90,6 +90,31 @@ pub fn Diary.start_day(edit self, date: Date, jobs: [Job], now: Minute = 0) {
   var finished = replace(edit @today, Day { date, plan: Plan(tomorrow, now) })
   finished.plan.advance(times.midnight)
   @earlier = (@earlier + [finished]).last_items(earlier_days_kept).list()
+}
+
+// Whether the day that's being planned hasn't begun yet.
+pub fn Diary.is_ahead(self, now: WallTime) -> Bool {
+  now.date < @today.date and @today.plan.now == 0
+}
+
+pub spec fn is_only_moved(before: Diary, after: Diary, now: WallTime) -> Bool {
+  now.date < before.today.date
+    and before.today.plan.now == 0
+    and after.earlier == before.earlier
+    and (every day in after.earlier { day.date < after.today.date })
+    and after.today.plan.setup == before.today.plan.setup
+    and keeps_the_pins(before.today.plan.turns, after.today.plan.turns)
+}
+
+pub type MoveRefusal = has_begun | date_gone | pin_is_past
+
+pub fn Diary.moved_to(self, date: Date, now: WallTime) -> Diary fails MoveRefusal {
+  claim if succeeds { result.today.date == date and is_only_moved(self, result, now) }
+
+  if not @is_ahead(now) { fail MoveRefusal.has_begun }
+  if date < now.date or @earlier.any(day => date <= day.date) { fail MoveRefusal.date_gone }
+  plan = starting_at(@today.plan, now.minute_of(date)) else fail MoveRefusal.pin_is_past
+  Diary { ..self, today: Day { date, plan } }
 }
 
 pub fn share_in(plan: Plan, crew: Crew) -> Share { share_of(crew, plan.setup, plan.turns) }

@@ -64,6 +64,19 @@ pub fn Plan.new(setup: Setup, now: Minute) -> Plan {
   Plan { setup, now, turns: completed(setup, [], now, []) }
 }
 
+// The plan of a day that hasn't begun, as it would be if it began only at `now`.
+pub fn starting_at(plan: Plan, now: Minute) -> Plan? {
+  require plan.now == 0
+  claim (result is none) == any turn in plan.turns { turn.is_pinned and turn.span.from < now }
+  claim if result is some(late) {
+    late.setup == plan.setup and late.now == now and keeps_the_pins(plan.turns, late.turns)
+  }
+
+  pins = plan.turns.filter(turn => turn.is_pinned)
+  if pins.any(pin => pin.span.from < now) { return none }
+  Plan { setup: plan.setup, now, turns: completed(plan.setup, pins, now, []) }
+}
+
 pub fn Plan.advance(edit self, to: Minute) {
   claim identical(self, Plan { ..old self, now: max(old @now, to) })
 

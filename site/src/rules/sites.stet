@@ -13,7 +13,7 @@ import ./undoing { Change, Step }
 // other.
 pub type Sites { sample: Diary, own: Diary? = none, shows_own: Bool = false }
   claim every pub method except [restart_sample] { follows(old @sample, @sample) }
-  claim every pub method except [erase_own] {
+  claim every pub method except [erase_own, move_day] {
     if old @own is some(before) { @own is some(after) and follows(before, after) }
   }
 
@@ -81,9 +81,20 @@ pub fn Sites.start_day(edit self, date: Date, jobs: [Job], now: WallTime) {
   if date <= @shown().today.date { return }
   if @is_sample() {
     sample.start_day(edit @sample, date, jobs)
-  } else {
+  } else if not @shown().is_ahead(now) {
     @shown().start_day(date, jobs, now: now.minute_of(date))
   }
+}
+
+// Gives the foreman's day another date, if it hasn't begun. Returns whether it did.
+pub fn Sites.move_day(edit self, date: Date, now: WallTime) -> Bool {
+  claim if old @own is some(before) {
+    @own is some(after)
+      and if result { diary.is_only_moved(before, after, now) } else { after == before }
+  }
+
+  @own = (@own else return false).moved_to(date, now) catch _ { return false }
+  true
 }
 
 pub fn Sites.wind_clock(edit self, minutes: Size) {

@@ -40,6 +40,22 @@ test "a day that's started twice is put away once" {
   expect sites.shown().days().map(day => Int(day.date.day)) == [7, 8]
 }
 
+test "a day that hasn't begun can't be ended, but can be brought forward to this morning" {
+  var sites = with_own_site()
+  (tuesday, friday) = (monday.with_day(8), monday.with_day(11))
+  sites.start_day(friday, [sawing], on_monday(1000))
+  sites.start_day(monday.with_day(14), [sawing], on_monday(1000))
+  expect sites.shown().today.date == friday
+
+  _ = sites.change_plan(:pin(1, hours(10, 11)), on_monday(1000))
+  expect not sites.move_day(monday, on_monday(1000))
+  expect not sites.move_day(tuesday, WallTime { date: monday.with_day(9), minute: 0 })
+  expect not sites.move_day(tuesday, WallTime { date: tuesday, minute: 601 })
+  expect sites.move_day(tuesday, WallTime { date: tuesday, minute: 540 })
+  expect outline(sites) == ["09:00–10:00 at 1", "10:00–11:00 at 1", "11:00–13:00 at 1"]
+  expect not sites.move_day(friday, WallTime { date: tuesday, minute: 540 })
+}
+
 // An earlier version of the page saved this. Its job was finished at 07:30, over a pin at 10:00.
 const stray_pin: [u8] = embed "golden/stray_pin.json"
 

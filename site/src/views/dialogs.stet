@@ -5,11 +5,12 @@ import ../rules/sample
 import ../rules/setup { Setup }
 import ../state
 import ./job_dialog { JobDialog }
+import ./move_day_dialog { MoveDayDialog }
 import ./next_day_dialog { NextDayDialog }
 import ./pin_dialog { PinDialog, UnpinDialog }
 import ./supply_dialog { SupplyDialog }
 
-pub type Form = job(Job?) | pin(Turn?) | unpin(Turn) | next_day | limits | new_site
+pub type Form = job(Job?) | pin(Turn?) | unpin(Turn) | next_day | move_day | limits | new_site
 
 var current: Form? = none
 
@@ -32,6 +33,7 @@ pub view OpenDialog() {
     :pin(turn) => <PinDialog turn={turn}/>
     :unpin(turn) => <UnpinDialog pin={turn}/>
     :next_day => <NextDayDialog/>
+    :move_day => <MoveDayDialog/>
     :new_site => <SupplyDialog
       key="new"
       title="Enter your own generator's limits"

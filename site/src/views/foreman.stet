@@ -34,9 +34,15 @@ pub view ForemanScreen() {
           <Icon name={icons.pin}/>"Pin a turn"
         </button>
         <button on.click={dialogs.open(:limits)}><Icon name={icons.gauge}/>"Limits"</button>
-        <button class.primary={state.is_day_over} on.click={dialogs.open(:next_day)}>
-          <Icon name={icons.sunset}/>"End the day"
-        </button>
+        if state.is_day_ahead {
+          <button on.click={dialogs.open(:move_day)}>
+            <Icon name={icons.calendar}/>"Change the date"
+          </button>
+        } else {
+          <button class.primary={state.is_day_over} on.click={dialogs.open(:next_day)}>
+            <Icon name={icons.sunset}/>"End the day"
+          </button>
+        }
       </div>
     </header>
     <Board plan={state.plan}/>

@@ -77,3 +77,10 @@ test "the gauges, the starting limit, the hours and the outlets' lanes are drawn
   expect tab.texts(css(".ruler .hours > span"))[1..4] == ["08:00", "09:00", "10:00"]
   expect is_near(saw.x, hours[1].x) and is_near(saw.x + saw.width, hours[3].x)
 }
+
+test "the load at a time of day can be read with the keyboard" {
+  tab = open_small_site()
+  step = css("[data-circuit=l2] .step:nth-child(2)")
+  tab.focus(step)
+  expect tab.is_focused(step)
+}

@@ -84,3 +84,10 @@ test "the load at a time of day can be read with the keyboard" {
   tab.focus(step)
   expect tab.is_focused(step)
 }
+
+test "whatever has a tooltip can take the focus" {
+  tab = open_small_site()
+  tab.click(each("By crew", "By outlet"))
+  expect tab.count(css("[data-tip]")) > 0
+  expect tab.count(css("[data-tip]:not(button, [tabindex='0'])")) == 0
+}

@@ -41,10 +41,14 @@ view LoadLane(plan: Plan, circuit: Circuit, scale: Scale) {
     }
     <div class="chart">
       for step in @steps key step.span.from {
+        figures = "{step.span.label()}: {kw(step.running)} running, {kw(step.starting)} starting"
         <div
           class="step"
+          role="img"
+          tabindex="0"
+          aria-label="{circuit.label}, {figures}"
           style.width="{scale.width(step.span)}%"
-          data-tip="{step.span.label()}: {kw(step.running)} running, {kw(step.starting)} starting"
+          data-tip={figures}
         >
           <div class="starting" style.height="{F64(step.starting) * @percent_per_watt}%"></div>
           <div class="running" style.height="{F64(step.running) * @percent_per_watt}%"></div>

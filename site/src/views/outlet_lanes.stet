@@ -15,11 +15,15 @@ pub view OutletLane(plan: Plan, outlet: Outlet, scale: Scale) {
     for turn in turns_at_outlet(plan, outlet.label) key turn.span.from {
       plug = turn.plugs[0]
       crew = plan.setup.crew_of(turn)
+      description = "{turn.span.label()} {crew.name}: {plug.machine.name}"
       <div
         class="use crew-{crew.color}"
+        role="img"
+        tabindex="0"
+        aria-label={description}
         style.left="{scale.left(turn.span.from)}%"
         style.width="{scale.width(turn.span)}%"
-        data-tip="{turn.span.label()} {crew.name}: {plug.machine.name}"
+        data-tip={description}
       >
         {plug.machine.name}
       </div>

@@ -91,3 +91,12 @@ test "whatever has a tooltip can take the focus" {
   expect tab.count(css("[data-tip]")) > 0
   expect tab.count(css("[data-tip]:not(button, [tabindex='0'])")) == 0
 }
+
+test "by outlet, the hours that have passed stay in view after an outlet is relabeled" {
+  tab = open_small_site(now: 570)
+  tab.click("Limits")
+  tab.type("Label: row 1", "A")
+  for step in ["Save the limits", "By outlet"] { tab.click(step) }
+
+  expect tab.count(css("[data-outlet='1'] [data-tip='08:00–09:30 Tilers: Saw']")) == 1
+}

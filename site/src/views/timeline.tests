@@ -100,3 +100,20 @@ test "by outlet, the hours that have passed stay in view after an outlet is rela
 
   expect tab.count(css("[data-outlet='1'] [data-tip='08:00–09:30 Tilers: Saw']")) == 1
 }
+
+test "by outlet, no change to the board hides a turn that has run" {
+  set_time_limit(120s)
+  tab = open_small_site(now: 660)
+  tab.click("By outlet")
+  before = tab.texts(css(".use")).sorted()
+  tab.click("Limits")
+  row = each(1, 7)
+  match each("remove", "relabel", "rewire") {
+    "remove" => tab.click("Remove row {row}")
+    "relabel" => tab.type("Label: row {row}", "A")
+    else => tab.type("Phase: row {row}", "L3")
+  }
+
+  tab.click("Save the limits")
+  expect tab.count(css("dialog")) == 0 and tab.texts(css(".use")).sorted() == before
+}

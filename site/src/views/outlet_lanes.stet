@@ -4,15 +4,27 @@ import ../rules/plan { Plan }
 import ../rules/power { Outlet, kw }
 import ./lanes { Lane, Scale }
 
-pub view OutletLane(plan: Plan, outlet: Outlet, scale: Scale) {
-  <Lane scale={scale} data-outlet={outlet.label}>
+// An outlet that has been removed or relabeled keeps a lane for the turns that it had.
+pub view OutletLanes(plan: Plan, scale: Scale) {
+  on_the_board = plan.setup.supply.outlets.map(outlet => outlet.label)
+  used = plan.turns.flat_map(turn => turn.plugs.map(plug => plug.outlet))
+
+  for name in Set.of(on_the_board + used).keys() {
+    <OutletLane plan={plan} name={name} scale={scale}/>
+  }
+}
+
+view OutletLane(plan: Plan, name: Str, scale: Scale) {
+  live outlet: Outlet? = plan.setup.supply.outlet(name)
+
+  <Lane scale={scale} data-outlet={name}>
     view label() {
       <div class="name">
-        <b>"Outlet {outlet.label}"</b>
-        <small>"{outlet.wiring.label} · {kw(outlet.limit.running)}"</small>
+        <b>"Outlet {name}"</b>
+        <small>{@outlet.map(it => "{it.wiring.label} · {kw(it.limit.running)}") else "Gone"}</small>
       </div>
     }
-    for turn in turns_at_outlet(plan, outlet.label) key turn.span.from {
+    for turn in turns_at_outlet(plan, name) key turn.span.from {
       plug = turn.plugs[0]
       crew = plan.setup.crew_of(turn)
       description = "{turn.span.label()} {crew.name}: {plug.machine.name}"
@@ -28,7 +40,7 @@ pub view OutletLane(plan: Plan, outlet: Outlet, scale: Scale) {
         {plug.machine.name}
       </div>
     }
-    if outlet.is_dead and scale.hours.rest(plan.now) is some(rest) {
+    if @outlet?.is_dead == true and scale.hours.rest(plan.now) is some(rest) {
       <div
         class="use dead"
         style.left="{scale.left(rest.from)}%"

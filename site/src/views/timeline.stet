@@ -5,7 +5,7 @@ import ../rules/plan { Plan }
 import ./crew_lanes { CrewLanes }
 import ./lanes { Ruler, Scale }
 import ./load_lanes { LoadLanes }
-import ./outlet_lanes { OutletLane }
+import ./outlet_lanes { OutletLanes }
 
 type Grouping = crew | outlet
 
@@ -37,9 +37,7 @@ pub view Timeline(plan: Plan) {
           :crew => for crew in diary.crews_in(plan) {
             <CrewLanes plan={plan} crew={crew} scale={@scale}/>
           }
-          :outlet => for outlet in plan.setup.supply.outlets {
-            <OutletLane plan={plan} outlet={outlet} scale={@scale}/>
-          }
+          :outlet => <OutletLanes plan={plan} scale={@scale}/>
         }
         <LoadLanes plan={plan} scale={@scale}/>
       </div>

@@ -21,6 +21,8 @@ test "by outlet, each machine is on the lane of its own outlet" {
   uses =
     ["1", "2", "3", "7"].map(label => tab.texts(css("[data-outlet='{label}'] .use")).join(", "))
   expect uses == ["Saw", "", "Extractor", "Pump, Pump"]
+  tab.click("Mark dead: outlet 2")
+  expect tab.texts(css("[data-outlet='2'] .use")) == ["Dead"] and tab.count(css(".use.dead")) == 1
 }
 
 test "the load on each phase counts its own machines and a third of the pump" {

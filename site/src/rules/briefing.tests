@@ -51,3 +51,13 @@ test "a crew is told to be plugged in just when and where the plan has it" (seed
     }
   }
 }
+
+test "a crew whose two like machines only change places is told to carry on" {
+  drying = job_of(1, "Plasterers", [extractor, extractor], 120, hours(7, 12))
+  turns: List<Turn> = [
+    turn_of(drying, hours(7, 8), ["1", "3"]),
+    turn_of(drying, hours(8, 9), ["3", "1"]),
+  ]
+  told = JobBriefing { name: "Dry", opens: 420, turns, waits: [], goes_short: false }
+  expect told.afterward(430) == "Then carry on at the same outlets."
+}

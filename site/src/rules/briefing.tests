@@ -61,3 +61,16 @@ test "a crew whose two like machines only change places is told to carry on" {
   told = JobBriefing { name: "Dry", opens: 420, turns, waits: [], goes_short: false }
   expect told.afterward(430) == "Then carry on at the same outlets."
 }
+
+test "a crew is told to move just when its next turn has an outlet that it isn't in" {
+  outlets = [each("1", "2", "3"), each("1", "2", "3")]
+  if outlets[0] == outlets[1] { return }
+  drying = job_of(1, "Plasterers", [extractor, extractor], 120, hours(7, 12))
+  turns: List<Turn> = [
+    turn_of(drying, hours(7, 8), ["1", "2"]),
+    turn_of(drying, hours(8, 9), outlets),
+  ]
+  told = JobBriefing { name: "Dry", opens: 420, turns, waits: [], goes_short: false }.afterward(430)
+  expect told.starts_with("Then move") == outlets.has("3")
+  expect told.ends_with("Extractor to outlet 3.") == outlets.has("3")
+}

@@ -68,6 +68,7 @@ pub fn JobBriefing.afterward(self, now: Minute) -> Text {
   [current, following, ..] = left[..] else return "Then unplug. That's the last turn today."
   if following.span.from == current.span.until {
     moved = following.plugs.filter(plug => not current.plugs.has(plug))
+    if moved.is_empty() { return "Then carry on at the same outlets." }
     return "Then move {reasons.listed(moved.map(plug => "{plug.machine.name} to outlet {plug.outlet}"))}."
   }
 

@@ -109,7 +109,9 @@ pub spec fn is_only_moved(before: Diary, after: Diary, now: WallTime) -> Bool {
 pub type MoveRefusal = has_begun | date_gone | pin_is_past
 
 pub fn Diary.moved_to(self, date: Date, now: WallTime) -> Diary fails MoveRefusal {
-  claim if succeeds { result.today.date == date and is_only_moved(self, result, now) }
+  claim if succeeds {
+    result.today.date == date and is_only_moved(self, result, now)
+  }
 
   if not @is_ahead(now) { fail MoveRefusal.has_begun }
   if date < now.date or @earlier.any(day => date <= day.date) { fail MoveRefusal.date_gone }

@@ -36,7 +36,7 @@ pub view ForemanScreen() {
         <button on.click={dialogs.open(:limits)}><Icon name={icons.gauge}/>"Limits"</button>
         if state.is_day_ahead {
           <button on.click={dialogs.open(:move_day)}>
-            <Icon name={icons.calendar}/>"Change the date"
+            <Icon name={icons.calendar}/>"Move the day"
           </button>
         } else {
           <button class.primary={state.is_day_over} on.click={dialogs.open(:next_day)}>

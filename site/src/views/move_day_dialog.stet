@@ -13,7 +13,7 @@ pub view MoveDayDialog() {
 
   <FormDialog
     title="Move {weekday(state.site.today.date)}'s plan"
-    accept="Move it to {weekday(@date)}"
+    accept="Move to {weekday(@date)}"
     can_accept={@refusal is none}
     problem={@refusal.map(in_words)}
     on.accept={if state.move_day(@date) { dialogs.close() }}

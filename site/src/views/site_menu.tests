@@ -104,14 +104,26 @@ test "a day that was started with the wrong date can be given the right one" {
   tab.click("Start Saturday")
   for step in [css(".turn"), "Pin it"] { tab.click(step) }
 
-  expect tab.is_visible("Change the date") and not tab.is_visible("End the day")
-  tab.click("Change the date")
+  expect tab.is_visible("Move the day") and not tab.is_visible("End the day")
+  tab.click("Move the day")
   tab.type("Date", "2027-03-04")
   expect tab.is_visible("Choose a day that hasn't passed or been ended.")
   tab.type("Date", "2027-03-05")
-  tab.click("Move it to Friday")
+  tab.click("Move to Friday")
   expect tab.texts(css("h1")) == ["Friday's plan"] and tab.count(css("dialog")) == 0
   expect tab.texts(css(".pinned .time")) == ["08:00–10:00"] and tab.texts(css("#notices")) == []
   tab.click("Week")
   expect tab.count(css(".day")) == 2
+}
+
+test "the button and the form that move a day fit a phone" {
+  set_time_limit(120s)
+  tab = open_own_site()
+  tab.resize(360, 740)
+  for step in ["End the day", "Start Friday"] { tab.click(step) }
+
+  expect not tab.overflows_horizontally(css(".actions"))
+  tab.click("Move the day")
+  tab.type("Date", "2027-03-10")
+  expect tab.is_visible("Move to Wednesday") and not tab.overflows_horizontally(css("dialog"))
 }

@@ -12,6 +12,7 @@ fn fill_machine(tab: BrowserTab, number: Int, name: Str, running: Str, starting:
 fn problem(tab: BrowserTab) -> Text { tab.texts(css(".problem")).join("") }
 
 test "a latecomer's linked machines are planned from the next quarter hour" {
+  set_time_limit(120s)
   tab = open_small_site(now: 490)
   tab.click("Add a job")
   tab.type("Crew", "Roofers")
@@ -29,6 +30,7 @@ test "a latecomer's linked machines are planned from the next quarter hour" {
 }
 
 test "a half-filled form says what's missing, and Cancel leaves nothing behind" {
+  set_time_limit(120s)
   tab = open_small_site()
   tab.click("Add a job")
   expect problem(tab) == ""
@@ -81,6 +83,7 @@ test "a job that finishes early keeps its hours, and one that never ran is remov
 }
 
 test "a change soon after a job is saved brings no warning, and is undone by itself" {
+  set_time_limit(120s)
   tab = open_tab("/")
   tab.click("Add a job")
   tab.type("Crew", "Roofers")

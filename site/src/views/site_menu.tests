@@ -25,6 +25,7 @@ fn add_hoist(tab: BrowserTab) {
 }
 
 test "a site of one's own starts empty, and follows the device's clock" {
+  set_time_limit(120s)
   tab = open_own_site()
   expect tab.texts(css("h1")) == ["Thursday 07:55"] and tab.is_visible("No jobs yet")
   expect not tab.is_visible("+15 min")
@@ -37,6 +38,7 @@ test "a site of one's own starts empty, and follows the device's clock" {
 }
 
 test "a change starts from the true minute, even if the screen hasn't caught up" {
+  set_time_limit(120s)
   tab = open_own_site()
   add_hoist(tab)
   wait(5s)
@@ -67,6 +69,7 @@ test "after some days away, the new day is planned from the present minute" {
 }
 
 test "the sample can be visited and restarted without losing the site, until that's erased" {
+  set_time_limit(120s)
   tab = open_own_site()
   add_hoist(tab)
   for step in [

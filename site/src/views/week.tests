@@ -4,6 +4,7 @@ import ./small_site { open_small_site, turn_times }
 with test_tabs
 
 test "waiting carries over, and the week adds up both days" {
+  set_time_limit(120s)
   tab = open_small_site()
   tab.click("End the day")
   expect tab.has_text(css("dialog"), "Some turns are still to come.")

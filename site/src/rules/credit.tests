@@ -1,0 +1,82 @@
+// Who earns credit and who spends it, followed from day to day on the foreman's own site.
+import time { Date }
+import ./diary
+import ./edits { Edit }
+import ./fixtures { big_pump, hours, job_of }
+import ./jobs { Job }
+import ./sample
+import ./setup { Setup }
+import ./sites { Sites }
+import ./times { Minute, WallTime }
+
+// Day 0 is a Monday.
+fn on(day: Int, minute: Minute) -> WallTime {
+  WallTime { date: Date { year: 2027, month: 6, day: 7 + day }, minute }
+}
+
+fn make(edit site: Sites, change: Edit, now: WallTime) {
+  _ = site.change_plan(:revise(change, []), now)
+}
+
+fn monday_with(wanted: [Job]) -> Sites {
+  var site = Sites()
+  site.start_own(Setup { supply: sample.supply }, on(0, 420))
+  for job in wanted { make(edit site, :save_job(job), on(0, 420)) }
+
+  site
+}
+
+// Ends the day that's being planned, and starts this one with the same jobs.
+fn start(edit site: Sites, day: Int, now: WallTime) {
+  same_jobs = site.shown_at(now).today.plan.setup.jobs.map(diary.repeated)
+  site.start_day(on(day, 0).date, same_jobs, now)
+}
+
+fn credits(site: Sites) -> List<Int> {
+  site.shown_at(on(0, 0)).today.plan.setup.crews.map(crew => Int(crew.credit))
+}
+
+// What a crew got, and what it counts as having asked for, on each day.
+fn week_of(site: Sites, crew: Str) -> List<(Int, Int)> {
+  site.shown_at(on(0, 0)).days().map(day => (day.share(crew).given, day.share(crew).asked))
+}
+
+const pouring = job_of(1, "Concreters", [big_pump], 120, hours(10, 12))
+
+const two_long_jobs: List<Job> = [
+  job_of(1, "Concreters", [big_pump], 240, hours(10, 14)),
+  job_of(2, "Screeders", [big_pump], 240, hours(10, 14)),
+]
+
+test "a job whose hours were over before the day was started earns nothing" {
+  var site = monday_with([pouring])
+  start(edit site, 1, on(1, 780))
+  start(edit site, 2, on(2, 420))
+  expect credits(site) == [0]
+}
+
+test "a day that's started or moved to noon counts the afternoon, and the next counts it all" {
+  var site = monday_with(two_long_jobs)
+  if each("started", "moved") == "started" {
+    start(edit site, 1, on(1, 720))
+  } else {
+    start(edit site, 4, on(0, 1000))
+    expect site.move_day(on(1, 0).date, on(1, 720))
+  }
+
+  expect credits(site) == [120, 120]
+  start(edit site, 2, on(2, 420))
+  expect credits(site) == [60, 60]
+  expect site.shown_at(on(2, 420)).today.plan.setup.jobs == two_long_jobs
+  for crew in ["Concreters", "Screeders"] {
+    expect week_of(site, crew) == [(120, 240), (60, 120), (120, 240)]
+  }
+}
+
+test "a day that's started in the evening and ended at once leaves credit as it was" {
+  var site = monday_with(two_long_jobs)
+  for day in 1..=2 { start(edit site, day, on(1, 1080)) }
+
+  expect credits(site) == [120, 120]
+  expect week_of(site, "Concreters") == [(120, 240), (0, 0), (120, 240)]
+}

@@ -74,13 +74,14 @@ spec fn carries_credit(ended: Plan, tomorrow: Setup) -> Bool {
 pub spec fn keeps_its_credit(before: Diary, after: Diary) -> Bool {
   (was, now) = (before.today.plan.setup, after.today.plan.setup)
   if after.today.date != before.today.date { return carries_credit(before.today.plan, now) }
-  every crew: Text { now.crew(crew).credit == was.crew(crew).credit }
+  edits.keeps_the_start(was, now)
 }
 
 // The turns that are still to come today are taken to run as planned.
 pub fn Diary.start_day(edit self, date: Date, jobs: [Job], now: Minute = 0) {
   claim @today.date == date and @today.plan.now == now and has_put_away(old self, self)
   claim @today.plan.setup.supply == old @today.plan.setup.supply
+  claim @today.plan.setup.started_at == now
   claim carries_credit(old @today.plan, @today.plan.setup)
 
   crews = crews_for_tomorrow(@today.plan)
@@ -102,7 +103,8 @@ pub spec fn is_only_moved(before: Diary, after: Diary, now: WallTime) -> Bool {
     and before.today.plan.now == 0
     and after.earlier == before.earlier
     and (every day in after.earlier { day.date < after.today.date })
-    and after.today.plan.setup == before.today.plan.setup
+    and after.today.plan.setup
+      == Setup { ..before.today.plan.setup, started_at: now.minute_of(after.today.date) }
     and keeps_the_pins(before.today.plan.turns, after.today.plan.turns)
 }
 

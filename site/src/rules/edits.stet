@@ -43,9 +43,10 @@ pub fn Edit.is_overtaken(self, seen: Setup, current: Setup) -> Bool {
   }
 }
 
-// No crew's credit changes during a day, and a new crew has none.
-pub spec fn keeps_the_crews(before: Setup, after: Setup) -> Bool {
-  (every name: Text { after.crew(name).credit == before.crew(name).credit })
+// A day keeps the minute and the credit that it started with, and a new crew has no credit.
+pub spec fn keeps_the_start(before: Setup, after: Setup) -> Bool {
+  after.started_at == before.started_at
+    and (every name: Text { after.crew(name).credit == before.crew(name).credit })
     and if before.lists_each_crew_once() { after.lists_each_crew_once() }
 }
 
@@ -54,7 +55,7 @@ pub spec fn keeps_the_crews(before: Setup, after: Setup) -> Bool {
 pub fn apply(plan: Plan, change: Edit, agreed: [Turn] = []) -> Plan fails Fault {
   claim if succeeds { keeps_the_past(plan, result) and result.now == plan.now }
   claim if succeeds { change.is_made(plan.setup, result.setup) }
-  claim if succeeds { keeps_the_crews(plan.setup, result.setup) }
+  claim if succeeds { keeps_the_start(plan.setup, result.setup) }
   claim if succeeds {
     every turn in plan.turns {
       if turn.is_pinned and not agreed.has(turn) { result.turns.has(turn) }
@@ -99,7 +100,7 @@ fn is_still_wanted(plan: Plan, next: Setup, pin: Turn, pins: [Turn]) -> Bool {
 }
 
 fn edited(plan: Plan, change: Edit) -> Setup {
-  claim change.is_made(plan.setup, result) and keeps_the_crews(plan.setup, result)
+  claim change.is_made(plan.setup, result) and keeps_the_start(plan.setup, result)
 
   var next = copy plan.setup
   match change {
@@ -128,7 +129,7 @@ fn stranded_by(next: Setup, plan: Plan) -> List<Job> {
 
 // "tilers" are the same crew as "Tilers", and so share its place in the queue and its credit.
 pub fn save_job(edit day: Setup, job: Job) {
-  claim keeps_the_crews(old day, day) and day.supply == old day.supply
+  claim keeps_the_start(old day, day) and day.supply == old day.supply
 
   crew =
     day.crews.first_where(crew => unicode.name_key(crew.name) == unicode.name_key(job.crew))?.name

@@ -124,6 +124,16 @@ pub proof fn no_crew_gains_more_credit_than_it_asked_for_time(plan: Plan, crew: 
   claim diary.credit_after(plan, crew) <= plan.setup.crew(crew).credit + asked
 }
 
+pub proof fn no_crew_earns_credit_for_time_before_its_day_was_started(plan: Plan, crew: Text) {
+  time_there = plan.setup.jobs.sum(job => if job.crew == crew {
+    max(0, job.window.until - plan.setup.started_at)
+  } else {
+    0
+  })
+
+  claim diary.credit_after(plan, crew) <= plan.setup.crew(crew).credit + time_there
+}
+
 pub proof fn a_job_that_went_short_is_not_forgotten(plan: Plan, job: Job) {
   require plan.setup.jobs.has(job) and plan.setup.could_ever_run(job)
   claim time_of(job.id, plan.turns) + diary.credit_after(plan, job.crew) >= job.minutes

@@ -59,9 +59,11 @@ pub spec fn keeps_the_pins(before: [Turn], after: [Turn]) -> Bool {
 }
 
 pub fn Plan.new(setup: Setup, now: Minute) -> Plan {
-  claim result.setup == setup and result.now == now and result.is_decided_by_credit([])
+  claim result.setup == Setup { ..setup, started_at: now }
+  claim result.now == now and result.is_decided_by_credit([])
 
-  Plan { setup, now, turns: completed(setup, [], now, []) }
+  started = Setup { ..setup, started_at: now }
+  Plan { setup: started, now, turns: completed(started, [], now, []) }
 }
 
 // The plan of a day that hasn't begun, as it would be if it began only at `now`.
@@ -69,12 +71,15 @@ pub fn starting_at(plan: Plan, now: Minute) -> Plan? {
   require plan.now == 0
   claim (result is none) == any turn in plan.turns { turn.is_pinned and turn.span.from < now }
   claim if result is some(late) {
-    late.setup == plan.setup and late.now == now and keeps_the_pins(plan.turns, late.turns)
+    late.setup == Setup { ..plan.setup, started_at: now }
+      and late.now == now
+      and keeps_the_pins(plan.turns, late.turns)
   }
 
   pins = plan.turns.filter(turn => turn.is_pinned)
   if pins.any(pin => pin.span.from < now) { return none }
-  Plan { setup: plan.setup, now, turns: completed(plan.setup, pins, now, []) }
+  setup = Setup { ..plan.setup, started_at: now }
+  Plan { setup, now, turns: completed(setup, pins, now, []) }
 }
 
 pub fn Plan.advance(edit self, to: Minute) {

@@ -3,7 +3,7 @@ import json { Json }
 import ./jobs { Job, Turn }
 import ./pairing { Obstacle }
 import ./power { Outlet, Supply, has_unique_labels }
-import ./times
+import ./times { Minute }
 
 pub type Credit = Int where it >= 0
 
@@ -29,6 +29,8 @@ pub data Setup {
   round: Round = :hour,
   // The jobs that were already in the queue when new limits left them too much for the supply.
   stranded: List<Job> = [],
+  // The minute when the day was started or moved to today, which is 0 if that was beforehand.
+  started_at: Minute = 0,
 }
 
 Setup is Json

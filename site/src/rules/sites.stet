@@ -78,6 +78,10 @@ pub fn Sites.start_day(edit self, date: Date, jobs: [Job], now: WallTime) {
     @own == own
   }
 
+  claim if old @own is some(before) and @own is some(after) and after != before {
+    after.today.plan.setup.started_at == now.minute_of(after.today.date)
+  }
+
   if date <= @shown().today.date { return }
   if @is_sample() {
     sample.start_day(edit @sample, date, jobs)

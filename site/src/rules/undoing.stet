@@ -9,7 +9,7 @@ pub type Change = revise(Edit, agreed: List<Turn>) | pin(job: Int, span: Span) |
 
 pub type Step { pub readonly before: Plan, pub readonly after: Plan }
   claim keeps_the_past(@before, @after) and @before.now == @after.now
-  claim edits.keeps_the_crews(@before.setup, @after.setup)
+  claim edits.keeps_the_start(@before.setup, @after.setup)
 
 pub fn Step.new(plan: Plan, change: Change) -> Step fails Fault | PinRefusal {
   claim if succeeds { result.before == plan }

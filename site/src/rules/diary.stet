@@ -70,11 +70,12 @@ spec fn carries_credit(ended: Plan, tomorrow: Setup) -> Bool {
   }
 }
 
-// Credit changes only as a day ends.
+// Credit, and the minute that it's counted from, change only as a day ends.
 pub spec fn keeps_its_credit(before: Diary, after: Diary) -> Bool {
   (was, now) = (before.today.plan.setup, after.today.plan.setup)
   if after.today.date != before.today.date { return carries_credit(before.today.plan, now) }
-  edits.keeps_the_start(was, now)
+  now.started_at == was.started_at
+    and every crew: Text { now.crew(crew).credit == was.crew(crew).credit }
 }
 
 // The turns that are still to come today are taken to run as planned.

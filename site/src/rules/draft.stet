@@ -31,7 +31,7 @@ pub fn Draft.new(setup: Setup, kept: [Turn], now: Minute, under_way: [Turn]) -> 
     now,
     requests: setup.jobs.map(job => Request {
       job,
-      minutes_left: job.minutes - minutes_given(kept, job.id),
+      minutes_left: setup.time_asked(job) - minutes_given(kept, job.id),
     }),
     shares: Map.of(setup.jobs, job => (job.crew, share_of(setup.crew(job.crew), setup, kept))),
     turns: kept.list(),

@@ -136,7 +136,8 @@ pub proof fn no_crew_earns_credit_for_time_before_its_day_was_started(plan: Plan
 
 pub proof fn a_job_that_went_short_is_not_forgotten(plan: Plan, job: Job) {
   require plan.setup.jobs.has(job) and plan.setup.could_ever_run(job)
-  claim time_of(job.id, plan.turns) + diary.credit_after(plan, job.crew) >= job.minutes
+  claim time_of(job.id, plan.turns) + diary.credit_after(plan, job.crew)
+    >= min(job.minutes, job.window.until - plan.setup.started_at)
 }
 
 spec fn time_of(job: Int, turns: [Turn]) -> Int {

@@ -1,6 +1,7 @@
 import random
 import ./fixtures { board, extractor, heater, hours, job_of, pump, saw, supply_of, turn_of }
 import ./jobs { Job, minutes_given }
+import ./plan { Plan }
 import ./setup { Crew }
 
 const one_outlet = supply_of([:l1])
@@ -148,4 +149,15 @@ test "on 500 small sites, no other plan does better for the crew that does worst
     given = minutes_each(Setup { supply: one_outlet, jobs: wanted })
     expect worst_percent(wanted, given) == best
   }
+}
+
+test "a day that's started late is planned as if its jobs' hours began then" (seed: u16) {
+  var dice = random.new(seed)
+  (day, now) = (fixtures.random_setup(edit dice), 420 + dice.below(300))
+  trimmed = day.jobs.filter_map(job => {
+    window = try job.window.rest(now)
+    Job { ..job, window, minutes: min(job.minutes, window.length()) }
+  })
+
+  expect Plan(day, now).turns == Plan(Setup { ..day, jobs: trimmed }, 0).turns
 }

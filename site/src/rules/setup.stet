@@ -60,6 +60,11 @@ pub fn Setup.crew_of(self, turn: Turn) -> Crew { @crew(@job_of(turn).crew) }
 
 pub fn Setup.jobs_of(self, crew: Str) -> List<Job> { @jobs.filter(job => job.crew == crew) }
 
+// How long a job counts as asking for today. Nobody was waiting before the day was started.
+pub fn Setup.time_asked(self, job: Job) -> Int {
+  min(job.minutes, max(0, job.window.until - @started_at))
+}
+
 // Whether a job could run if it had the generator to itself, and every outlet worked.
 pub spec fn Setup.could_ever_run(self, job: Job) -> Bool {
   outlets = @supply.outlets.map(outlet => Outlet { ..outlet, is_dead: false })

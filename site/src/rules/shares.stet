@@ -18,7 +18,7 @@ pub spec fn time_missed(crew: Str, setup: Setup, turns: [Turn]) -> Int {
 
 spec fn shortfall_of(job: Job, setup: Setup, turns: [Turn]) -> Int {
   if not setup.could_ever_run(job) and not setup.is_stranded(job) { return 0 }
-  max(0, job.minutes - time_of(job, turns))
+  max(0, setup.time_asked(job) - time_of(job, turns))
 }
 
 spec fn time_of(job: Job, turns: [Turn]) -> Int {
@@ -42,7 +42,7 @@ pub fn share_of(crew: Crew, setup: Setup, turns: [Turn]) -> Share {
 
     minutes = minutes_given(turns, job.id)
     given += minutes
-    asked += if setup.is_in_the_queue(job) { max(job.minutes, minutes) } else { minutes }
+    asked += if setup.is_in_the_queue(job) { max(setup.time_asked(job), minutes) } else { minutes }
   }
 
   Share { asked, given, credit: crew.credit }

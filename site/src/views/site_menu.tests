@@ -68,6 +68,26 @@ test "after some days away, the new day is planned from the present minute" {
   expect tab.texts(css("h1")) == ["Monday 09:00"] and turn_times(tab, "Hoist") == ["09:00–11:00"]
 }
 
+test "a day that's started late shows only the time that was left, on Plan and in Week" {
+  set_time_limit(120s)
+  first = open_own_site()
+  add_hoist(first)
+  first.close()
+  wait(24h + 7h + 5m)
+  tab = open_blank_tab()
+  tab.set_time_zone("Asia/Tokyo")
+  tab.visit("/")
+  for step in ["End the day", "Start Friday"] { tab.click(step) }
+
+  expect tab.texts(css("h1")) == ["Friday 15:00"]
+  expect tab.texts(css(".share .hours")) == ["1 h of 1 h"]
+  tab.click("Week")
+  expect tab.texts(css(".day")) == ["100% 2 h of 2 h", "100% 1 h of 1 h"]
+  for step in ["Plan", "End the day"] { tab.click(step) }
+
+  expect tab.is_visible("Nobody went short.") and tab.is_visible("Roofers: Hoist, 2 h")
+}
+
 test "the sample can be visited and restarted without losing the site, until that's erased" {
   set_time_limit(120s)
   tab = open_own_site()

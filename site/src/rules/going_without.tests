@@ -45,6 +45,21 @@ test "of three crews with two hours between them, none goes without on two days 
   }
 }
 
+test "three crews with two hours between them each go without once in every three days" {
+  wanted = pumping(3, 60, hours(10, 12))
+  (first, step) = (each(0..3), each(1, 2))
+  var site = monday_with(List.filled_by(3, at => wanted[(first + at * step) % 3]))
+  var days_without = [0; 3]
+  for day in 1..=6 {
+    for at, minutes in given(site.today.plan) {
+      if minutes == 0 { days_without[at] += 1 }
+    }
+
+    if day % 3 == 0 { expect days_without == [day / 3; 3] }
+    end_the_day(edit site)
+  }
+}
+
 test "the crew that got nothing has an hour the next day, though the others have credit too" {
   var site = monday_with(pumping(3, 120, hours(10, 12)))
   expect given(site.today.plan) == [60, 60, 0]

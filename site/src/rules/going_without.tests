@@ -186,8 +186,27 @@ fn has_begun(plan: Plan, turn: Turn) -> Bool {
       ))
 }
 
-// The crews with no power that could have some, if those with less credit gave up their turns.
-fn wronged_crews(plan: Plan) -> List<Text> {
+// What a crew got on these days and what it asked for, however its name was typed.
+fn totals(crew: Crew, days: [Day]) -> (Int, Int) {
+  var got = 0, asked = 0
+  for day in days {
+    for it in day.plan.setup.crews.filter(it => it.name.equals_no_case_ascii(crew.name)) {
+      got += day.share(it.name).given
+      asked += day.share(it.name).asked
+    }
+  }
+
+  if asked == 0 { (1, 1) } else { (got, asked) }
+}
+
+fn comes_first(crew: Crew, other: Crew, earlier: [Day]) -> Bool {
+  if crew.credit != other.credit { return crew.credit > other.credit }
+  ((got, asked), (other_got, other_asked)) = (totals(crew, earlier), totals(other, earlier))
+  got * other_asked < other_got * asked
+}
+
+// The crews with no power that could have some, if those that come after them gave up their turns.
+fn wronged_crews(plan: Plan, earlier: [Day] = []) -> List<Text> {
   var wronged = List<Text>()
   for job in plan.setup.jobs {
     crew = plan.setup.crew(job.crew)
@@ -195,7 +214,7 @@ fn wronged_crews(plan: Plan) -> List<Text> {
     staying = plan.turns.filter(
       turn => turn.is_pinned
         or has_begun(plan, turn)
-        or plan.setup.crew_of(turn).credit >= crew.credit
+        or not comes_first(crew, plan.setup.crew_of(turn), earlier)
     )
     for from in max(plan.now, job.window.from)..job.window.until {
       if from != plan.now and from % 15 != 0 { continue }
@@ -238,6 +257,30 @@ test "whatever the foreman does, no crew goes without for the sake of crews with
     }
 
     expect wronged_crews(plan) == []
+  }
+}
+
+// Most crews want a pump for an hour, so that their credit is often equal.
+fn visiting_job(edit dice: random.Rng, id: Int) -> Job {
+  crew = "{["Crew", "CREW"][dice.below(2)]} {id}"
+  if dice.below(5) == 0 { return Job { ..fixtures.crowded_job(edit dice, id), crew } }
+  from = 7 + dice.below(2)
+  job_of(id, crew, [big_pump], 60, hours(from, from + 1 + dice.below(2)))
+}
+
+test "as crews come and go, none goes without for one with equal credit and a better week" (
+  seed: u16,
+) {
+  var dice = random.new(seed)
+  var site = monday_with([], round: Round.all[dice.below(3)])
+  for _ in 0..10 {
+    wanted = List.filled_by(6, id => visiting_job(edit dice, id)).filter(_ => dice.below(4) > 0)
+    site.start_day(diary.next_working_day(site.today.date), wanted)
+    expect wronged_crews(site.today.plan, site.earlier) == []
+    site.today.plan.advance(400 + 5 * dice.below(20))
+    latecomer = visiting_job(edit dice, dice.below(7))
+    site.today.plan = edits.apply(site.today.plan, :save_job(latecomer))
+    expect wronged_crews(site.today.plan, site.earlier) == []
   }
 }
 

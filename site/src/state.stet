@@ -9,7 +9,7 @@ import ./rules/times
 import ./rules/undoing { Change, Step }
 import ./wall_clock
 
-live store = storage.slot("site-generator", Sites())
+live store = storage.slot("site-generator", Sites(), from_text: sites.from_text)
 
 pub live site = @store.value.shown_at(wall_clock.now)
 pub live plan = @site.today.plan

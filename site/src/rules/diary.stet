@@ -1,11 +1,12 @@
 // A site's run of days, with each day's waiting carried into the next as credit.
 import json { Json }
 import time { Date }
+import unicode
 import ./edits
 import ./jobs { Job }
 import ./plan { Plan, has_the_same_past, keeps_the_pins, starting_at }
 import ./power { has_unique_labels }
-import ./setup { Crew, Setup }
+import ./setup { Crew, History, Setup }
 import ./shares { Share, share_of }
 import ./times { Minute, Span, WallTime }
 
@@ -70,11 +71,12 @@ spec fn carries_credit(ended: Plan, tomorrow: Setup) -> Bool {
   }
 }
 
-// Credit, and the minute that it's counted from, change only as a day ends.
+// Credit, the minute that it's counted from and the histories change only as a day ends.
 pub spec fn keeps_its_credit(before: Diary, after: Diary) -> Bool {
   (was, now) = (before.today.plan.setup, after.today.plan.setup)
   if after.today.date != before.today.date { return carries_credit(before.today.plan, now) }
   now.started_at == was.started_at
+    and now.histories == was.histories
     and every crew: Text { now.crew(crew).credit == was.crew(crew).credit }
 }
 
@@ -83,15 +85,43 @@ pub fn Diary.start_day(edit self, date: Date, jobs: [Job], now: Minute = 0) {
   claim @today.date == date and @today.plan.now == now and has_put_away(old self, self)
   claim @today.plan.setup.supply == old @today.plan.setup.supply
   claim @today.plan.setup.started_at == now
+  claim @today.plan.setup.histories == histories_over(@earlier)
   claim carries_credit(old @today.plan, @today.plan.setup)
 
-  crews = crews_for_tomorrow(@today.plan)
-  var tomorrow = Setup { ..@today.plan.setup, crews, jobs: [], stranded: [] }
-  for job in jobs { edits.save_job(edit tomorrow, job) }
-
-  var finished = replace(edit @today, Day { date, plan: Plan(tomorrow, now) })
+  var finished = copy @today
   finished.plan.advance(times.midnight)
   @earlier = (@earlier + [finished]).last_items(earlier_days_kept).list()
+
+  (crews, histories) = (crews_for_tomorrow(@today.plan), histories_over(@earlier))
+  var tomorrow = Setup { ..@today.plan.setup, crews, histories, jobs: [], stranded: [] }
+  for job in jobs { edits.save_job(edit tomorrow, job) }
+
+  @today = Day { date, plan: Plan(tomorrow, now) }
+}
+
+// A day that an earlier version of the page started has no histories, and needs them to replan.
+pub fn Diary.fill_in_histories(edit self) {
+  if @earlier.is_empty() or not @today.plan.setup.histories.is_empty() { return }
+  var saved = @today.plan.stand_in()
+  saved.setup.histories = histories_over(@earlier)
+  @today.plan = Plan.from_stand_in(saved) else panic("histories can't make a plan unsafe")
+}
+
+fn histories_over(days: [Day]) -> List<History> {
+  var by_crew = Map<Text, List<Share>>()
+  for day in days {
+    for crew in day.plan.setup.crews {
+      by_crew.get_or_insert(unicode.name_key(crew.name), []).push(share_in(day.plan, crew))
+    }
+  }
+
+  var histories = List<History>()
+  for name_key, each_day in by_crew {
+    Share { given, asked, .. } = shares.combined(each_day)
+    if asked > 0 { histories.push(History { name_key, given, asked }) }
+  }
+
+  histories
 }
 
 // Whether the day that's being planned hasn't begun yet.

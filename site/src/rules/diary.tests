@@ -96,18 +96,3 @@ test "a job that new limits shut out earns credit only that day, and only if its
     expect credits(site) == [("Tilers", 300), ("Carpenters", 360)]
   }
 }
-
-// An earlier version of the page saved this. Three crews each want a pump for 1 h between 10:00 and
-// 12:00, and the first of the four days was started at 13:00.
-const four_days: [u8] = embed "golden/four_days.json"
-
-fn saved_earlier() -> Diary {
-  json.try_decode<Diary>(four_days.utf8_lossy()) else panic("the site was lost")
-}
-
-test "days that an earlier version saved count as they did" {
-  site = saved_earlier()
-  shown = site.days().map(day => (day.share("Plasterers").given, day.share("Plasterers").asked))
-  expect shown == [(0, 60), (0, 60), (60, 60), (0, 60)]
-  expect credits(site) == [("Concreters", 0), ("Screeders", 60), ("Plasterers", 0)]
-}

@@ -17,10 +17,11 @@ pub data Draft {
   now: Minute,
   requests: List<Request>,
   shares: Map<Text, Share>,
+  earlier_shares: Map<Text, F64>,
   turns: List<Turn>,
   // The turns that had the power as this replan began, each with the end that it was given.
   under_way: List<Turn>,
-  // The crews that take their first turn from those with less credit, whatever the queue says.
+  // The crews that take their first turn from those that come after them, whatever the queue says.
   owed: Set<Text> = Set(),
 }
 
@@ -34,6 +35,10 @@ pub fn Draft.new(setup: Setup, kept: [Turn], now: Minute, under_way: [Turn]) -> 
       minutes_left: setup.time_asked(job) - minutes_given(kept, job.id),
     }),
     shares: Map.of(setup.jobs, job => (job.crew, share_of(setup.crew(job.crew), setup, kept))),
+    earlier_shares: Map.of(setup.jobs, job => {
+      history = setup.history(job.crew)
+      (job.crew, F64(history.given) / F64(history.asked))
+    }),
     turns: kept.list(),
     under_way: under_way.list(),
   }
@@ -98,6 +103,13 @@ fn Draft.count_given(edit self, at: Int, minutes: Int) {
 
 fn Draft.share(self, request: Request) -> Share {
   @shares.get(request.job.crew) else panic("every job's crew has a share")
+}
+
+// When somebody has to go without, the crew for which this is lowest comes first. That's the one
+// with the most credit, and then the lowest share of the earlier days.
+pub fn Draft.precedence(self, crew: Str) -> (Int, F64) {
+  share = @shares.get(crew) else panic("every job's crew has a share")
+  (-share.credit, @earlier_shares.get(crew) else panic("every job's crew has a history"))
 }
 
 fn Draft.find_request(self, turn: Turn) -> Int {
@@ -197,7 +209,7 @@ fn Draft.next_change(self, minute: Minute) -> Minute {
   changes.filter(change => change > minute).min() else times.midnight
 }
 
-// The crews that get no power, though they could have some in place of crews with less credit.
+// The crews that get no power, though they could have some in place of crews that come after them.
 pub fn Draft.passed_over(self) -> Set<Text> {
   var crews = Set<Text>()
   for request in @requests.filter(it => @share(it).given == 0) {
@@ -215,12 +227,12 @@ pub fn Draft.passed_over(self) -> Set<Text> {
   crews
 }
 
-// The most credit goes first, so a turn that's given here isn't taken back by the next in line.
+// They go in order of precedence, so a turn that's given here isn't taken back by the next in line.
 // Returns whether any was given.
 fn Draft.serve_owed(edit self, minute: Minute) -> Bool {
   var has_served = false
   queue = List.filled_by(@requests.size, at => at).filter(at => @owed.has(@requests[at].job.crew))
-  for at in queue.sorted_by(at => -@share(@requests[at]).credit) {
+  for at in queue.sorted_by(at => @precedence(@requests[at].job.crew)) {
     request = @requests[at]
     if @share(request).given > 0 or not @is_waiting(request, minute) { continue }
     in_the_way = @turns_in_the_way(request, minute) else continue
@@ -233,16 +245,16 @@ fn Draft.serve_owed(edit self, minute: Minute) -> Bool {
   has_served
 }
 
-// The turns that would have to stop for a job to run, or none if its crew's credit can't make room.
-// Where there's a choice, a crew's only turn is spared, and then those of the most credit.
+// The turns that would have to stop for a job to run, or none if its crew can't make room.
+// Where there's a choice, a crew's only turn is spared, and then those that come first.
 fn Draft.turns_in_the_way(self, request: Request, minute: Minute) -> List<Turn>? {
   var staying = @firm_turns(request, minute), in_the_way = List<Turn>()
   if not fits(@supply, request.job, minute, staying) { return none }
 
   others = @turns.filter(turn => turn.span.covers(minute) and not staying.has(turn))
   for turn in others.sorted_by(turn => {
-    share = @share(@requests[@find_request(turn)])
-    (share.given > turn.span.until - minute, -share.credit)
+    holder = @requests[@find_request(turn)]
+    (@share(holder).given > turn.span.until - minute, @precedence(holder.job.crew))
   }) {
     if fits(@supply, request.job, minute, copy staying + [turn]) {
       staying.push(turn)
@@ -254,14 +266,14 @@ fn Draft.turns_in_the_way(self, request: Request, minute: Minute) -> List<Turn>?
   in_the_way
 }
 
-// The turns at a minute that don't give way to this request's credit.
+// The turns at a minute that don't give way to this request's crew.
 fn Draft.firm_turns(self, request: Request, minute: Minute) -> List<Turn> {
   @turns
     .filter(turn => turn.span.covers(minute))
     .filter(
       turn => turn.is_pinned
         or @has_begun(turn, minute)
-        or @share(@requests[@find_request(turn)]).credit >= @share(request).credit
+        or @precedence(@requests[@find_request(turn)].job.crew) <= @precedence(request.job.crew)
     )
 }
 

@@ -43,9 +43,11 @@ pub fn Edit.is_overtaken(self, seen: Setup, current: Setup) -> Bool {
   }
 }
 
-// A day keeps the minute and the credit that it started with, and a new crew has no credit.
+// A day keeps the minute, the histories and the credit that it started with, and a new crew has no
+// credit.
 pub spec fn keeps_the_start(before: Setup, after: Setup) -> Bool {
   after.started_at == before.started_at
+    and after.histories == before.histories
     and (every name: Text { after.crew(name).credit == before.crew(name).credit })
     and if before.lists_each_crew_once() { after.lists_each_crew_once() }
 }

@@ -2,7 +2,7 @@
 import random
 import ./jobs { Job, Machines, Minutes, Plug, Turn }
 import ./power { Machine, Outlet, Power, Supply, Watts, Wiring }
-import ./setup { Crew, Round, Setup }
+import ./setup { Crew, History, Round, Setup }
 import ./times { Span }
 
 pub fn hours(from: Int, until: Int) -> Span { Span { from: from * 60, until: until * 60 } }
@@ -99,13 +99,18 @@ pub fn random_setup(edit dice: random.Rng) -> Setup {
   }
 }
 
-// Seven crews with various credit all want the same few hours, so some often get nothing.
+// Seven crews with various credit and histories want the same few hours, so some often get nothing.
 pub fn crowded_setup(edit dice: random.Rng) -> Setup {
   Setup {
     supply: supply_of(List.filled_by(1 + dice.below(5), _ => Wiring.all[dice.below(3)])),
     crews: List.filled_by(7, at => Crew { name: "Crew {at}", credit: 45 * dice.below(5) }),
     jobs: List.filled_by(2 + dice.below(8), id => crowded_job(edit dice, id)),
     round: Round.all[dice.below(3)],
+    histories: List.filled_by(6, at => History {
+      name_key: "crew {at}",
+      given: 60 * dice.below(4),
+      asked: 180,
+    }),
   }
 }
 

@@ -1,16 +1,17 @@
-// When somebody has to go without for a whole day, credit decides who. This is the rule, and the
-// check that each replan has to pass. It takes nothing from the drafts, so it can't share a slip
-// with them, and the search for outlets that they both use is proved.
+// When somebody has to go without for a whole day, credit decides who, and then the shares of the
+// earlier days. This is the rule, and the check that each replan has to pass. It takes nothing from
+// the drafts, so it can't share a slip with them, and the search for outlets that they both use is
+// proved.
 import ./jobs { Job, Turn }
 import ./pairing
 import ./power { has_unique_labels }
-import ./setup { Setup }
+import ./setup { Crew, Setup }
 import ./times { Minute, Span, quarter }
 
 // What a replan came to. `under_way` has the turns that had the power as it began.
 pub data Outcome { setup: Setup, now: Minute, turns: [Turn], under_way: [Turn] }
 
-// No crew is left with nothing if one of its jobs could run in place of crews with less credit.
+// No crew is left with nothing if one of its jobs could run in place of crews that come after it.
 pub spec fn Outcome.passes_nobody_over(self) -> Bool {
   if has_unique_labels(@setup.supply.outlets) {
     every job in @setup.jobs { @has_some_power(job.crew) or not @could_have_a_turn(job) }
@@ -40,9 +41,14 @@ spec fn Outcome.could_step_in(self, job: Job, minute: Int) -> Bool {
 
 spec fn Outcome.outranks(self, turn: Turn, crew: Str, minute: Int) -> Bool {
   holder = @setup.job(turn.job) else return true
-  turn.is_pinned
-    or @setup.crew(holder.crew).credit >= @setup.crew(crew).credit
-    or @is_mid_turn(turn.job, minute)
+  turn.is_pinned or not @comes_first(crew, holder.crew) or @is_mid_turn(turn.job, minute)
+}
+
+// A crew comes first if it has more credit, or as much and a lower share of the earlier days.
+spec fn Outcome.comes_first(self, crew: Str, other: Str) -> Bool {
+  (mine, theirs) = (@setup.history(crew), @setup.history(other))
+  lead = @setup.crew(crew).credit - @setup.crew(other).credit
+  lead > 0 or (lead == 0 and mine.given * theirs.asked < theirs.given * mine.asked)
 }
 
 // A job that's in the middle of a turn keeps the time that it was given, to the end of the round.
@@ -84,16 +90,21 @@ fn Outcome.fits_at(self, job: Job, minute: Minute) -> Bool {
   require minute < times.midnight
   claim if has_unique_labels(@setup.supply.outlets) { result == @could_step_in(job, minute) }
 
-  credit = @setup.crew(job.crew).credit
-  staying = @turns.filter(turn => turn.span.covers(minute) and not @gives_way(turn, credit, minute))
+  crew = @setup.crew(job.crew)
+  staying = @turns.filter(turn => turn.span.covers(minute) and not @gives_way(turn, crew, minute))
   span = Span { from: minute, until: minute + 1 }
   _ = pairing.pair(@setup.supply, job.machines, span, staying) catch _ { return false }
   true
 }
 
-fn Outcome.gives_way(self, turn: Turn, credit: Int, minute: Minute) -> Bool {
+fn Outcome.gives_way(self, turn: Turn, crew: Crew, minute: Minute) -> Bool {
   holder = @setup.job(turn.job) else return false
-  if turn.is_pinned or @setup.crew(holder.crew).credit >= credit { return false }
+  credit = @setup.crew(holder.crew).credit
+  if turn.is_pinned or credit > crew.credit { return false }
+  if credit == crew.credit {
+    (held, wanting) = (@setup.history(holder.crew), @setup.history(crew.name))
+    if held.given * wanting.asked <= wanting.given * held.asked { return false }
+  }
 
   into_round = @setup.round.minutes_into(@now)
   into_round == 0

@@ -1,4 +1,4 @@
-// When somebody has to go without for a whole day, credit decides who.
+// When somebody has to go without for a whole day, credit decides who, and then the earlier days.
 import random
 import time { Date }
 import ./diary { Day, Diary }
@@ -9,7 +9,7 @@ import ./pairing
 import ./plan { Plan }
 import ./power { Machine }
 import ./sample
-import ./setup { Crew, Round, Setup }
+import ./setup { Crew, History, Round, Setup }
 import ./times { Span }
 
 fn pumping(crews: Int, minutes: Minutes, window: Span) -> List<Job> {
@@ -177,6 +177,31 @@ test "credit shuts nobody out where each crew can have a turn" {
   expect given(plan_with(wanted, [600, 0])) == [60, 60]
 }
 
+// Each crew has no credit, and got this many minutes of the 1000 that it asked for on earlier days.
+fn plan_after(wanted: [Job], got: [Int]) -> Plan {
+  histories =
+    List.filled_by(got.size, at => History { name_key: "crew {at}", given: got[at], asked: 1000 })
+  Plan(Setup { supply: sample.supply, jobs: wanted.list(), histories }, 0)
+}
+
+test "the earlier days are compared to the minute, and a crew that's new counts as 100%" {
+  wanted = pumping(2, 60, hours(10, 11))
+  expect given(plan_after(wanted, [501, 500])) == [0, 60]
+  expect given(plan_after(wanted.reversed(), [999])) == [0, 60]
+  expect given(plan_after(wanted.reversed(), [1000])) == [60, 0]
+}
+
+test "the earlier days don't change a plan in which each crew has a turn" {
+  wanted = pumping(3, 120, hours(10, 14))
+  expect plan_after(wanted, [900, 500, 100]).turns == plan_after(wanted, []).turns
+}
+
+test "a crew with all morning leaves the first hour to the one that has fared worst" {
+  var wanted = pumping(3, 60, hours(10, 12))
+  wanted[2].window = hours(10, 11)
+  expect given(plan_after(wanted, [100, 900, 500])) == [60, 0, 60]
+}
+
 // A replan splits a turn that's under way, so one that carries on from now has begun too.
 fn has_begun(plan: Plan, turn: Turn) -> Bool {
   turn.span.from < plan.now
@@ -305,6 +330,14 @@ test "the check objects only where a crew with less credit holds a turn that cou
   cut = [pump_turn(0, 600, 605), pump_turn(0, 605, 660)]
   expect not is_passed_over([0, 1], cut, now: 605, under_way: [whole_hour])
   expect is_passed_over([0, 1], cut, now: 605, under_way: [pump_turn(0, 600, 645)])
+}
+
+test "with equal credit, the check objects only for a crew that has had the lower share" {
+  for (got, objects) in [([501, 500], true), ([500, 500], false), ([500, 501], false)] {
+    setup = plan_after(pumping(2, 60, hours(10, 11)), got).setup
+    outcome = Outcome { setup, now: 0, turns: [pump_turn(0, 600, 660)], under_way: [] }
+    expect outcome.has_passed_over() == objects
+  }
 }
 
 // A job of the plan with more or less time or other hours, to any minute.

@@ -6,8 +6,8 @@ import ./times { Minute }
 
 const max_drafts = 12
 
-// If the fairest draft leaves a crew with nothing for the sake of crews with less credit, that crew
-// is owed a turn, and that draft is made again.
+// If the fairest draft leaves a crew with nothing for the sake of crews that come after it, that
+// crew is owed a turn, and that draft is made again.
 pub fn propose(setup: Setup, kept: [Turn], now: Minute, under_way: [Turn] = []) -> List<Turn> {
   var blank = Draft(setup, kept, now, under_way)
   var best = fairest(copy blank)
@@ -59,14 +59,14 @@ fn give_head_starts(edit blank: Draft, outcome: Draft, strength: F64) {
 }
 
 // Drafts are compared by the crew that does worst, then by the next worst, and so on. Getting
-// nothing is the worse the more credit a crew has. Of two drafts that are equally fair, the one
-// with less plugging and unplugging wins.
-fn merit(attempt: Draft) -> (List<F64>, Int) {
-  standings = attempt.shares.values()
-    .map(share => if share.given == 0 and share.asked > 0 {
-      -F64(share.credit)
+// nothing is the worse the higher a crew's precedence, and is worse than any share. Of two drafts
+// that are equally fair, the one with less plugging and unplugging wins.
+fn merit(attempt: Draft) -> (List<(Int, F64)>, Int) {
+  standings = attempt.shares
+    .map((crew, share) => if share.given == 0 and share.asked > 0 {
+      attempt.precedence(crew)
     } else {
-      share.standing()
+      (1, share.standing())
     })
     .sorted()
   (standings, -jobs.joined(attempt.turns).size)

@@ -1,5 +1,6 @@
 // Everything that the foreman has entered for one day.
 import json { Json }
+import unicode
 import ./jobs { Job, Turn }
 import ./pairing { Obstacle }
 import ./power { Outlet, Supply, has_unique_labels }
@@ -9,6 +10,10 @@ pub type Credit = Int where it >= 0
 
 // A crew is known by its name. Its credit is in minutes.
 pub data Crew { key name: Text, color: Int = 0, credit: Credit = 0 }
+
+// The minutes that a crew got and asked for, over the earlier days that are kept. A crew that has
+// been away may come back in other capitals, so it's found by its name's key.
+pub data History { name_key: Text, given: Int, asked: Int } where 0 <= given <= asked and asked > 0
 
 // How often the power can change hands.
 pub table Round | minutes: Int | label: Str {
@@ -31,6 +36,7 @@ pub data Setup {
   stranded: List<Job> = [],
   // The minute when the day was started or moved to today, which is 0 if that was beforehand.
   started_at: Minute = 0,
+  histories: List<History> = [],
 }
 
 Setup is Json
@@ -40,6 +46,13 @@ pub fn Setup.job(self, id: Int) -> read Job? { @jobs.first_where(job => job.id =
 // A crew that isn't listed yet has no credit.
 pub fn Setup.crew(self, name: Str) -> Crew {
   @crews.first_where(crew => crew.name == name) else Crew { name }
+}
+
+// A crew that asked for nothing on the earlier days counts as having had everything.
+pub fn Setup.history(self, crew: Str) -> History {
+  name_key = unicode.name_key(crew)
+  @histories.first_where(it => it.name_key == name_key)
+    else History { name_key, given: 1, asked: 1 }
 }
 
 // Credit is found by name, so it would be lost for a crew that was listed twice or not at all.

@@ -25,6 +25,13 @@ spec fn follows(before: Diary, after: Diary) -> Bool {
 
 pub fn Sites.new() -> Sites { Sites { sample: sample.opening() } }
 
+pub fn from_text(text: Str) -> Sites? {
+  var sites = try json.try_decode<Sites>(text)
+  sites.sample.fill_in_histories()
+  if edit sites.own is some(own) { own.fill_in_histories() }
+  sites
+}
+
 pub fn Sites.has_own(self) -> Bool { @own is not none }
 
 pub fn Sites.is_sample(self) -> Bool { not @shows_own or @own is none }

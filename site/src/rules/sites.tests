@@ -64,3 +64,29 @@ test "what an earlier version saved is still read, with every turn" {
   expect not sites.is_sample() and outline(sites) == ["07:00–07:30 at 1", "10:00–11:00 at 1"]
   expect sites.shown().today.plan.setup.jobs[0].minutes == 90
 }
+
+// An earlier version saved this too. Three crews each want a pump for 1 h between 10:00 and 12:00,
+// and the first of the four days was started at 13:00.
+const four_days: [u8] = embed "golden/four_days.json"
+
+fn after_four_days() -> Sites {
+  days = four_days.utf8_lossy()
+  from_text(`{"shows_own":true,"sample":` + days + `,"own":` + days + "}")
+    else panic("the site was lost")
+}
+
+test "days that an earlier version saved count as they did" {
+  site = after_four_days().shown()
+  shown = site.days().map(day => (day.share("Plasterers").given, day.share("Plasterers").asked))
+  expect shown == [(0, 60), (0, 60), (60, 60), (0, 60)]
+  expect site.today.plan.setup.crews.map(crew => (crew.name, Int(crew.credit)))
+    == [("Concreters", 0), ("Screeders", 60), ("Plasterers", 0)]
+}
+
+test "a day that an earlier version started is replanned by the days before it" {
+  var sites = after_four_days()
+  sites.show_own(each(true, false))
+  plan = sites.change_plan(:revise(:set_dead("1", true), []), on_monday(420)).after
+  expect plan.setup.histories.map(it => (it.given, it.asked)) == [(120, 180), (60, 180), (60, 180)]
+  expect plan.setup.crews.map(crew => diary.share_in(plan, crew).given) == [0, 60, 60]
+}

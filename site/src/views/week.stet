@@ -94,7 +94,7 @@ view HowItIsShared() {
     <div>
       <h2>"Shares are evened out"</h2>
       <p>
-        "The planner tries several ways through the day, and keeps the one that's best for the crew with the smallest share. If somebody has to go without all day, a crew with less credit gives way, unless its turn is pinned or has begun."
+        "The planner tries several ways through the day, and keeps the one that's best for the crew with the smallest share. If somebody has to go without all day, a crew with less credit gives way, unless its turn is pinned or has begun. With equal credit, the crew that had the higher share of the earlier days gives way."
       </p>
     </div>
     <div>

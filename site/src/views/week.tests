@@ -80,3 +80,14 @@ test "a crew that has waited keeps that waiting when a limit is lowered below it
   tab.click("End the day")
   expect tab.texts(css(".credits li")) == ["Tilers 2 h"]
 }
+
+const four_days: [u8] = embed "../rules/golden/four_days.json"
+
+test "the days that an earlier version saved decide who goes without after a change" {
+  tab = open_tab("/")
+  tab.store(:local, "site-generator", "\{\"sample\":{four_days.utf8_lossy()}}")
+  tab.reload()
+  expect tab.texts(css(".share .hours")) == ["1 h of 1 h", "1 h of 1 h", "0 min of 1 h"]
+  tab.click("Mark dead: outlet 1")
+  expect tab.texts(css(".share .hours")) == ["0 min of 1 h", "1 h of 1 h", "1 h of 1 h"]
+}

@@ -31,3 +31,12 @@ test "a change can't be undone from under a later one" {
   step = Step(morning(), :revise(:set_dead("6", true), []))
   expect step.undone(Step(step.after, :pin(1, hours(12, 13))).after) is none
 }
+
+test "a change of crew can't be undone once the job has had power" {
+  step = Step(
+    Plan(Setup { supply: board, jobs: [sawing] }, 400),
+    :revise(:save_job(Job { ..sawing, crew: "Roofers" }), []),
+  )
+  expect step.undone(at(step.after, 420)) is not none
+  expect step.undone(at(step.after, 421)) is none
+}

@@ -96,3 +96,34 @@ test "a change soon after a job is saved brings no warning, and is undone by its
   tab.click("Undo")
   expect tab.count(css(".dead")) == 0 and tab.texts(css(".crew h3")).has("Roofers")
 }
+
+const keeps_its_crew = "“Pour” has had power today, so its crew can't be changed. Finish it, and add another job for Screeders."
+
+test "a job that has had power can't change crews, but can be renamed or retyped" {
+  set_time_limit(120s)
+  tab = open_small_site(now: 450)
+  saved = tab.stored(:local, "site-generator")
+  tab.click("Change Pour")
+  tab.type("Crew", "Screeders")
+  tab.click("Save and replan")
+  expect problem(tab) == keeps_its_crew and tab.stored(:local, "site-generator") == saved
+  tab.type("Crew", "CONCRETERS")
+  tab.type("Work", "Footings")
+  tab.click("Save and replan")
+  expect tab.texts(css(".crew h3")) == ["Tilers", "Concreters"]
+  expect turn_times(tab, "Footings")[0] == "07:00–08:00"
+}
+
+test "a job can change crews before its first turn, on that day or the next" {
+  set_time_limit(120s)
+  is_next_day = each(false, true)
+  tab = open_small_site(now: if is_next_day { 450 } else { 390 })
+  if is_next_day {
+    for step in ["End the day", "Start Tuesday"] { tab.click(step) }
+  }
+
+  tab.click("Change Pour")
+  tab.type("Crew", "Screeders")
+  tab.click("Save and replan")
+  expect tab.texts(css(".crew:has([data-job='Pour']) h3")) == ["Screeders"]
+}

@@ -25,10 +25,11 @@ pub type Plan {
   }
 
 // The clock never goes back, and every minute that has passed has the same machines in the same
-// outlets.
+// outlets, for the same crews.
 pub spec fn keeps_the_past(before: Plan, after: Plan) -> Bool {
   before.now <= after.now and every minute in 0..before.now {
     plugged_in(after.turns, minute) == plugged_in(before.turns, minute)
+      and has_the_same_crews(before, after, minute)
   }
 }
 
@@ -36,6 +37,13 @@ pub spec fn keeps_the_past(before: Plan, after: Plan) -> Bool {
 pub spec fn has_the_same_past(before: Plan, after: Plan) -> Bool {
   before.now <= after.now and every minute in 0..before.now {
     is_permutation(plugged_in(after.turns, minute), plugged_in(before.turns, minute))
+      and has_the_same_crews(before, after, minute)
+  }
+}
+
+spec fn has_the_same_crews(before: Plan, after: Plan, minute: Int) -> Bool {
+  every (job, _) in plugged_in(before.turns, minute) {
+    after.setup.job(job)?.crew == before.setup.job(job)?.crew
   }
 }
 

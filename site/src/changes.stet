@@ -3,7 +3,7 @@ import widgets/dialog
 import widgets/toasts
 import ./rules/edits { Edit }
 import ./rules/jobs { Turn }
-import ./rules/plan { Plan }
+import ./rules/plan { ChangesHands, Plan }
 import ./rules/reasons
 import ./rules/setup { Setup }
 import ./rules/times { Span }
@@ -27,8 +27,14 @@ pub fn make(change: Edit, notice: Str, filled_from: Setup? = none) -> Bool {
     }
 
     offer_undo(notice, state.change_plan(:revise(change, agreed)))
-  } catch _ {
-    toasts.show("Nothing was changed, since a new pin is in the way.", kind: :warning)
+  } catch failure {
+    reason = if failure is ChangesHands(_) {
+      "that job's turn has now begun"
+    } else {
+      "a new pin is in the way"
+    }
+
+    toasts.show("Nothing was changed, since {reason}.", kind: :warning)
     return false
   }
 

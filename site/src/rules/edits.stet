@@ -1,7 +1,7 @@
 // The changes that the foreman makes to a day's setup, and what they mean for his pins.
 import unicode
 import ./jobs { Job, Minutes, Turn, minutes_given }
-import ./plan { Plan, keeps_the_past }
+import ./plan { ChangesHands, Plan, keeps_the_past }
 import ./power { Outlet, Supply }
 import ./safety { Fault }
 import ./setup { Crew, Round, Setup }
@@ -54,7 +54,7 @@ pub spec fn keeps_the_start(before: Setup, after: Setup) -> Bool {
 
 // Replanning never moves a pin. So the pins in `agreed`, which the foreman has let go of, are taken
 // out first, and then put back at their own times if there's still a way.
-pub fn apply(plan: Plan, change: Edit, agreed: [Turn] = []) -> Plan fails Fault {
+pub fn apply(plan: Plan, change: Edit, agreed: [Turn] = []) -> Plan fails Fault | ChangesHands {
   claim if succeeds { keeps_the_past(plan, result) and result.now == plan.now }
   claim if succeeds { change.is_made(plan.setup, result.setup) }
   claim if succeeds { keeps_the_start(plan.setup, result.setup) }

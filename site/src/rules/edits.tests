@@ -89,7 +89,16 @@ fn random_edit(edit dice: random.Rng) -> Edit {
   }
 }
 
-test "through a hectic day, edits always go through, and nothing is overloaded or rewritten" (
+fn gives_away_elapsed_time(plan: Plan, change: Edit) -> Bool {
+  :save_job(job) = change else return false
+  plan.turns.any(
+    turn => turn.job == job.id
+      and turn.span.from < plan.now
+      and plan.setup.job_of(turn).crew != job.crew
+  )
+}
+
+test "through a hectic day, fair edits always go through, and nothing is overloaded or rewritten" (
   seed: u16,
 ) {
   var dice = random.new(seed)
@@ -101,7 +110,12 @@ test "through a hectic day, edits always go through, and nothing is overloaded o
       plan.pin(dice.below(7), fixtures.random_span(edit dice)) catch _ { continue }
     }
 
-    change = random_edit(edit dice)
+    var change = random_edit(edit dice)
+    if gives_away_elapsed_time(plan, change) and change is :save_job(job) {
+      expect apply(plan, change, agreed: pins_in_the_way(plan, change)) fails ChangesHands {}
+      change = :save_job(Job { ..job, crew: plan.setup.job(job.id)?.crew else job.crew })
+    }
+
     plan = apply(plan, change, agreed: pins_in_the_way(plan, change))
     for minute in 400..plan.now by 7 { expect plugs_at(plan, minute) == plugs_at(before, minute) }
 

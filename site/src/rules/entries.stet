@@ -101,8 +101,19 @@ pub fn JobEntry.checked(self, plan: Plan) -> Job fails Mistake {
     window: Span { from: @from, until: @until },
   }
 
+  check_crew(job, plan)
   check_time(job, plan)
   job
+}
+
+fn check_crew(job: Job, plan: Plan) fails Mistake {
+  earlier = plan.setup.job(job.id) else return
+  if unicode.name_key(job.crew) != unicode.name_key(earlier.crew)
+      and minutes_given(plan.turns, job.id, before: plan.now) > 0 {
+    fail Mistake {
+      message: "“{earlier.name}” has had power today, so its crew can't be changed. Finish it, and add another job for {job.crew}.",
+    }
+  }
 }
 
 // Time that a crew goes without becomes credit, so it can't ask for time that it could never use.

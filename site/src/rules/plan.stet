@@ -96,19 +96,30 @@ pub fn Plan.advance(edit self, to: Minute) {
   @now = max(@now, to)
 }
 
+pub data ChangesHands {}
+
 // Plans the rest of the day afresh. It fails only if the new setup would make a pinned turn unsafe,
-// or leave it outside what its job asks for.
-pub fn Plan.replan(edit self, setup: Setup) fails Fault {
+// leave it outside what its job asks for, or give elapsed time to another crew.
+pub fn Plan.replan(edit self, setup: Setup) fails Fault | ChangesHands {
   claim keeps_the_pins(old @turns, @turns)
   claim @now == old @now
   claim if fails { identical(self, old self) } else { @setup == setup }
   claim if fails {
-    any turn in old @turns { turn.is_pinned and @now < turn.span.until }
+    (old self).would_change_hands(setup)
+      or any turn in old @turns { turn.is_pinned and @now < turn.span.until }
   }
 
+  if @would_change_hands(setup) { fail ChangesHands {} }
   kept = settled(@turns, @now)
   if first_fault(setup, kept, @now) is some(fault) { fail fault }
   self = Plan { setup, now: @now, turns: completed(setup, kept, @now, @turns_at(@now)) }
+}
+
+// Whether a job that has had power would belong to another crew, or to none, in this setup.
+pub fn Plan.would_change_hands(self, setup: Setup) -> Bool {
+  @turns.any(
+    turn => turn.span.from < @now and setup.job(turn.job)?.crew != @setup.job(turn.job)?.crew
+  )
 }
 
 pub type PinRefusal =

@@ -1,7 +1,7 @@
 // Making a change and taking it back, neither of which may rewrite the hours that have passed.
 import ./edits { Edit }
 import ./jobs { Plug, Turn }
-import ./plan { PinRefusal, Plan, has_the_same_past, keeps_the_past, plugged_in }
+import ./plan { ChangesHands, PinRefusal, Plan, has_the_same_past, keeps_the_past, plugged_in }
 import ./safety { Fault }
 import ./times { Minute, Span }
 
@@ -11,7 +11,7 @@ pub type Step { pub readonly before: Plan, pub readonly after: Plan }
   claim keeps_the_past(@before, @after) and @before.now == @after.now
   claim edits.keeps_the_start(@before.setup, @after.setup)
 
-pub fn Step.new(plan: Plan, change: Change) -> Step fails Fault | PinRefusal {
+pub fn Step.new(plan: Plan, change: Change) -> Step fails Fault | ChangesHands | PinRefusal {
   claim if succeeds { result.before == plan }
   claim if succeeds { change.spares_the_other_pins(plan, result.after) }
 
@@ -45,6 +45,7 @@ pub fn Step.undone(self, current: Plan) -> Plan? {
     == (current.setup == @after.setup
       and current.turns == @after.turns
       and @after.now <= current.now
+      and not current.would_change_hands(@before.setup)
       and every minute in @before.now..current.now {
         is_permutation(plugged_in(@before.turns, minute), plugged_in(current.turns, minute))
       })
@@ -60,6 +61,7 @@ pub fn Step.undone(self, current: Plan) -> Plan? {
     return none
   }
 
+  if current.would_change_hands(@before.setup) { return none }
   for minute in @before.now..current.now {
     if not run_alike(@before, current, minute) { return none }
   }

@@ -49,6 +49,22 @@ test "a change starts from the true minute, even if the screen hasn't caught up"
   expect turn_times(tab, "Hoist") == ["08:00–08:02", "08:02–10:00"]
 }
 
+test "a job can't change crews after its first minute, even if the screen hasn't caught up" {
+  set_time_limit(120s)
+  tab = open_own_site()
+  add_hoist(tab)
+  wait(5s)
+  tab.reload()
+  tab.click("Change Hoist")
+  tab.type("Crew", "Tilers")
+  wait(6m - 4s)
+  expect tab.texts(css("h1")) == ["Thursday 08:00"]
+  tab.click("Save and replan")
+  expect tab.is_visible("Nothing was changed, since that job's turn has now begun.")
+  expect tab.has_text(css(".problem"), "Finish it, and add another job for Tilers.")
+  expect tab.texts(css(".crew h3")) == ["Roofers"]
+}
+
 test "after some days away, the new day is planned from the present minute" {
   set_time_limit(120s)
   first = open_own_site()

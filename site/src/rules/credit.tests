@@ -80,3 +80,19 @@ test "a day that's started in the evening and ended at once leaves credit as it 
   expect credits(site) == [120, 120]
   expect week_of(site, "Concreters") == [(120, 240), (0, 0), (120, 240)]
 }
+
+fn set_pump_outlets_dead(edit site: Sites, is_dead: Bool, now: WallTime) {
+  for outlet in ["7", "8"] { make(edit site, :set_dead(outlet, is_dead), now) }
+}
+
+test "less than a quarter hour of power spends no credit, and a quarter hour spends it all" {
+  (minutes_run, credit) = each((1, 179), (14, 166), (15, 45))
+  var site = monday_with([pouring])
+  set_pump_outlets_dead(edit site, true, on(0, 420))
+  site.start_day(on(1, 0).date, [Job { ..pouring, minutes: 60, window: hours(10, 11) }], on(1, 420))
+  set_pump_outlets_dead(edit site, false, on(1, 420))
+  expect credits(site) == [120]
+  set_pump_outlets_dead(edit site, true, on(1, 600 + minutes_run))
+  start(edit site, 2, on(2, 420))
+  expect credits(site) == [credit]
+}

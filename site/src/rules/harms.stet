@@ -105,17 +105,19 @@ pub proof fn no_phase_trips(plan: Plan, minute: Int, stage: Stage) {
   prove drawn_from(:l3, turns, minute, stage) == jobs.total_load(turns, minute, :l3, stage)
 }
 
-pub proof fn a_crew_with_no_power_loses_no_credit(plan: Plan, crew: Crew) {
+pub proof fn a_crew_with_hardly_any_power_loses_no_credit(plan: Plan, crew: Crew) {
   require plan.setup.crews.has(crew) and crew.credit > 0
-  require every job in plan.setup.jobs {
-    every turn in plan.turns { job.crew != crew.name or turn.job != job.id }
-  }
+  require plan.setup.jobs.sum(job => if job.crew == crew.name {
+    time_of(job.id, plan.turns)
+  } else {
+    0
+  }) < 15
 
   claim any tomorrow in diary.crews_for_tomorrow(plan) {
     tomorrow.name == crew.name and tomorrow.credit >= crew.credit
   }
 
-  prove diary.share_in(plan, crew).given == 0
+  prove diary.share_in(plan, crew).given < 15
   prove diary.crews_in(plan).has(crew)
 }
 

@@ -57,10 +57,11 @@ pub fn next_working_day(date: Date) -> Date {
   date.plus_days(days_on) else date
 }
 
-// A day with any power spends a crew's credit, and whatever it missed is its credit for the next.
+// A day with 15 minutes of power spends a crew's credit, and whatever it missed is credit for the
+// next.
 pub spec fn credit_after(plan: Plan, crew: Str) -> Int {
   missed = shares.time_missed(crew, plan.setup, plan.turns)
-  if shares.time_given(crew, plan.setup, plan.turns) > 0 { return missed }
+  if shares.time_given(crew, plan.setup, plan.turns) >= 15 { return missed }
   plan.setup.crew(crew).credit + missed
 }
 

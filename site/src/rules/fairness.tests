@@ -143,7 +143,7 @@ test "that holds on each day of a week, by the credit that the days before it le
       if not is_the_fairest(model, given) { missed += 1 }
       model.crews = model.crews.map(crew => {
         got = minutes_of(model, crew, given)
-        Crew { ..crew, credit: asked(model, crew) - got + if got == 0 { crew.credit } else { 0 } }
+        Crew { ..crew, credit: asked(model, crew) - got + if got < 15 { crew.credit } else { 0 } }
       })
 
       changed = dice.below(4)

@@ -2,6 +2,7 @@
 import ./jobs { Job, Turn, minutes_given }
 import ./power { has_unique_labels }
 import ./setup { Credit, Crew, Setup }
+import ./times
 
 // One crew's day, in minutes. Machines that run together count once.
 pub data Share { asked: Int, given: Int, credit: Credit } where 0 <= given <= asked
@@ -67,13 +68,14 @@ pub fn Share.standing(self) -> F64 {
   if @asked == 0 { 1.0 } else { F64(@given) / (F64(@asked) + F64(@credit)) }
 }
 
-// Only a day with some power spends credit, so a crew that's away or gets nothing keeps what it
-// has.
+// A crew that's away, or gets next to nothing, keeps the credit that it has.
+pub fn Share.spends_credit(self) -> Bool { @given >= times.quarter }
+
 pub fn Share.credit_for_tomorrow(self) -> Credit {
-  claim result == if @given > 0 { @asked - @given } else { @credit + @asked }
+  claim result == if @given >= 15 { @asked - @given } else { @credit + @asked - @given }
 
   // No minute that a crew went without is forgotten.
   claim @given + result >= @asked
 
-  if @given == 0 { @credit + @missed() } else { @missed() }
+  if @spends_credit() { @missed() } else { @credit + @missed() }
 }

@@ -100,11 +100,14 @@ view Fairness(briefing: Briefing) {
         <b>"Today you get {duration(share.given)} of the {duration(share.asked)} you asked for."</b>
       </p>
       <p>"That's {share.percent()}%, and the site as a whole gets {briefing.site_percent}%."</p>
-      if share.credit > 0 and share.given == 0 {
-        <p>"You get no power today, so you keep your {duration(share.credit)} of credit."</p>
-        <p>
-          "The {duration(share.missed())} you miss is added, which makes {duration(share.credit_for_tomorrow())} for tomorrow."
-        </p>
+      if share.credit > 0 and not share.spends_credit() {
+        amount = if share.given == 0 { "no" } else { "less than {duration(times.quarter)} of" }
+        <p>"You get {amount} power today, so you keep your {duration(share.credit)} of credit."</p>
+        if share.missed() > 0 {
+          <p>
+            "The {duration(share.missed())} you miss is added, which makes {duration(share.credit_for_tomorrow())} for tomorrow."
+          </p>
+        }
       } else {
         if share.credit > 0 {
           <p>"Your {duration(share.credit)} of credit is counted in today's plan."</p>

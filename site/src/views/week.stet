@@ -100,7 +100,7 @@ view HowItIsShared() {
     <div>
       <h2>"Waiting becomes credit"</h2>
       <p>
-        "A crew that misses 2 h, and asks for 6 h the next day, is weighed as if it had asked for 8 h. A day with any power uses the credit up. A day with none spends none of it, and the time missed is added. If a day is started late, a job asks only for what fits in the rest of its hours."
+        "A crew that misses 2 h, and asks for 6 h the next day, is weighed as if it had asked for 8 h. A day with 15 min of power or more uses the credit up. A day with less spends none of it, and the time missed is added. If a day is started late, a job asks only for what fits in the rest of its hours."
       </p>
     </div>
   </section>

@@ -51,6 +51,22 @@ test "a crew that gets no power is told that its credit grows, and it does" {
   expect tab.texts(css(".credit")) == ["3 h credit"]
 }
 
+test "a crew that gets only a few minutes is told that it keeps its credit, and it does" {
+  set_time_limit(120s)
+  tab = open_small_site(now: 434)
+  tab.click("Mark dead: outlet 7")
+  tab.visit("/?screen=crews&crew=Concreters")
+  keeps = "You get less than 15 min of power today, so you keep your 2 h of credit."
+  expect tab.texts(css(".fairness p"))[2..]
+    == [keeps, "The 1 h 46 min you miss is added, which makes 3 h 46 min for tomorrow."]
+  tab.click("Week")
+  expect tab.texts(css("td .credit"))[1] == "3 h 46 min"
+  for step in ["Plan", "Change Pour", "They've finished: free the rest"] { tab.click(step) }
+
+  tab.visit("/?screen=crews&crew=Concreters")
+  expect tab.texts(css(".fairness p"))[2..] == [keeps]
+}
+
 test "a day that's ended in two tabs ends once" {
   (first, second) = (open_small_site(), open_tab("/"))
   first.click("End the day")

@@ -127,3 +127,18 @@ test "a job can change crews before its first turn, on that day or the next" {
   tab.click("Save and replan")
   expect tab.texts(css(".crew:has([data-job='Pour']) h3")) == ["Screeders"]
 }
+
+test "a job is said to be saved only if it will outlast a reload" {
+  set_time_limit(120s)
+  is_full = each(true, false)
+  tab = open_small_site()
+  tab.set_storage_full(is_full)
+  tab.click("Add a job")
+  tab.type("Crew", "Roofers")
+  fill_machine(tab, 1, "Hoist", "1", "2")
+  tab.click("Save and replan")
+  expect tab.has_text(css("body"), "Your changes couldn't be saved on this device.") == is_full
+  expect tab.has_text(css("body"), "is saved") == not is_full
+  tab.reload()
+  expect tab.is_visible("Roofers") == not is_full
+}

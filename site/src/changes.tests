@@ -58,6 +58,35 @@ test "changes that work bring no warning, in quick succession or once Undo has l
   expect tab.count("Undo") == 0 and tab.texts(css("#notices")) == []
 }
 
+const save_warning = "Your changes couldn't be saved on this device."
+
+test "while storage is full, no change is called saved, and each can still be undone" {
+  set_time_limit(5m)
+  tab = open_small_site()
+  carry_out(tab, :add_job, 1)
+  expect tab.is_visible("“2” is saved.")
+  tab.set_storage_full(true)
+
+  // The low limit leaves the job that's changed next unable to run, which has its own notice.
+  for (deed, nth) in [
+    (Deed.add_job, 0),
+    (Deed.pin_turn, 0),
+    (Deed.mark_dead, 0),
+    (Deed.remove_job, 0),
+    (Deed.set_limits, 1),
+    (Deed.change_job, 1),
+  ] {
+    carry_out(tab, deed, nth)
+    expect tab.has_text(css("#notices"), save_warning) and tab.count("Undo") == 1
+    expect not tab.screen().replace(save_warning, "").contains("saved")
+  }
+
+  expect tab.has_text(css(".toast"), "it can't run")
+  tab.set_storage_full(false)
+  carry_out(tab, :set_limits, 0)
+  expect tab.is_visible("The limits are saved.") and tab.texts(css("#notices")) == []
+}
+
 test "typing that's really lost does bring a warning" {
   (tab, other) = (open_small_site(), open_tab("/"))
   tab.click("Add a job")

@@ -11,8 +11,13 @@ import ./rules/undoing { Step }
 import ./state
 
 // Returns whether the change was made. A form that doesn't follow the plan passes the setup that it
-// was filled in from.
-pub fn make(change: Edit, notice: Str, filled_from: Setup? = none) -> Bool {
+// was filled in from. The save can fail, so only `once_saved` may say that something is saved.
+pub fn make(
+  change: Edit,
+  notice: Str,
+  once_saved: Str? = none,
+  filled_from: Setup? = none,
+) -> Bool {
   seen = copy (filled_from else state.plan.setup)
   if change.is_overtaken(seen, state.plan.setup) { return refuse_overtaken() }
   {
@@ -26,7 +31,7 @@ pub fn make(change: Edit, notice: Str, filled_from: Setup? = none) -> Bool {
       }
     }
 
-    offer_undo(notice, state.change_plan(:revise(change, agreed)))
+    offer_undo(notice, state.change_plan(:revise(change, agreed)), once_saved: once_saved)
   } catch failure {
     reason = if failure is ChangesHands(_) {
       "that job's turn has now begun"
@@ -98,8 +103,15 @@ data Offer { number: Int, notice: Text, step: Step }
 
 var latest_offer: Offer? = none
 
-fn offer_undo(notice: Str, step: Step) {
-  @latest_offer = Offer { number: (@latest_offer?.number else 0) + 1, notice, step }
+// The warning that a save has failed doesn't come back once it's dismissed, so each notice says so.
+fn offer_undo(notice: Str, step: Step, once_saved: Str? = none) {
+  told: Text = if state.is_saved {
+    once_saved else notice
+  } else {
+    "{notice} A reload will lose this."
+  }
+
+  @latest_offer = Offer { number: (@latest_offer?.number else 0) + 1, notice: told, step }
 }
 
 // An action would count as part of the save that called it, and cutting that short brings a warning

@@ -77,8 +77,13 @@ test "while storage is full, no change is called saved, and each can still be un
     (Deed.change_job, 1),
   ] {
     carry_out(tab, deed, nth)
-    expect tab.has_text(css("#notices"), save_warning) and tab.count("Undo") == 1
-    expect not tab.screen().replace(save_warning, "").contains("saved")
+    if deed == :add_job {
+      expect tab.has_text(css("#notices"), save_warning)
+      tab.click(css("#notices button"))  // The warning would cover the next form's buttons.
+    }
+
+    expect tab.has_text(css(".toast"), "A reload will lose this.") and tab.count("Undo") == 1
+    expect not tab.screen().contains("saved")
   }
 
   expect tab.has_text(css(".toast"), "it can't run")

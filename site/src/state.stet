@@ -20,6 +20,7 @@ pub live is_sample = @store.value.is_sample()
 pub live day_shown = (@is_sample, @site.today.date)
 pub live has_own_site = @store.value.has_own()
 pub live is_unreadable = @store.is_unreadable
+pub live is_saved = not @store.has_failed
 
 pub live next_quarter: Int =
   min(times.round_up_to_quarter(@plan.now), times.midnight - times.quarter)

@@ -47,7 +47,13 @@ pub view OpenDialog() {
       supply={state.plan.setup.supply}
       round={state.plan.setup.round}
       on.save={
-        if await changes.make(:set_supply(value.0, value.1), "The limits are saved.") { close() }
+        if await changes.make(
+          :set_supply(value.0, value.1),
+          "The limits are changed.",
+          once_saved: "The limits are saved.",
+        ) {
+          close()
+        }
       }
     />
   }

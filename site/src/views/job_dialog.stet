@@ -25,7 +25,12 @@ pub view JobDialog(job: Job?) {
   fn save() {
     @has_tried = true
     saved = @entry.checked(state.plan) catch _ { return }
-    if await changes.make(:save_job(saved), notice_for(saved), filled_from: @filled_from) {
+    if await changes.make(
+      :save_job(saved),
+      notice_for(saved, "on the plan"),
+      once_saved: notice_for(saved, "saved"),
+      filled_from: @filled_from,
+    ) {
       dialogs.close()
     }
   }
@@ -110,9 +115,9 @@ fn mistake_in(entry: JobEntry) -> Text? {
   none
 }
 
-fn notice_for(job: Job) -> Text {
-  obstacle = state.plan.setup.why_impossible(job) else return "“{job.name}” is saved."
-  "“{job.name}” is saved, but it can't run. {reasons.of_obstacle(obstacle)}"
+fn notice_for(job: Job, news: Str) -> Text {
+  obstacle = state.plan.setup.why_impossible(job) else return "“{job.name}” is {news}."
+  "“{job.name}” is {news}, but it can't run. {reasons.of_obstacle(obstacle)}"
 }
 
 view MachineRow(edit machine: MachineEntry, number: Int, can_remove: Bool, on.remove) {

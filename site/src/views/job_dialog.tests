@@ -139,6 +139,11 @@ test "a job is said to be saved only if it will outlast a reload" {
   tab.click("Save and replan")
   expect tab.has_text(css("body"), "Your changes couldn't be saved on this device.") == is_full
   expect tab.has_text(css("body"), "is saved") == not is_full
+  for step in ["Change Hoist", "Save and replan"] { tab.click(step) }
+
+  expect tab.is_visible(
+    if is_full { "“Hoist” is on the plan. A reload will lose this." } else { "“Hoist” is saved." }
+  )
   tab.reload()
   expect tab.is_visible("Roofers") == not is_full
 }

@@ -2,12 +2,13 @@
 import time { Date }
 import ./diary
 import ./edits { Edit }
-import ./fixtures { big_pump, hours, job_of }
+import ./fixtures { big_pump, hours, job_of, watts }
 import ./jobs { Job }
+import ./power { Machine, Watts }
 import ./sample
 import ./setup { Setup }
 import ./sites { Sites }
-import ./times { Minute, WallTime }
+import ./times { Minute, Span, WallTime }
 
 // Day 0 is a Monday.
 fn on(day: Int, minute: Minute) -> WallTime {
@@ -95,4 +96,50 @@ test "less than a quarter hour of power spends no credit, and a quarter hour spe
   set_pump_outlets_dead(edit site, true, on(1, 600 + minutes_run))
   start(edit site, 2, on(2, 420))
   expect credits(site) == [credit]
+}
+
+const huge_pump = Machine { ..big_pump, draw: watts(20_000, 30_000) }
+
+fn set_running_limit(edit site: Sites, limit: Watts, now: WallTime) {
+  var supply = copy site.shown_at(now).today.plan.setup.supply
+  supply.generator.running = limit
+  make(edit site, :set_supply(supply, :hour), now)
+}
+
+fn earned_by(crew: Str, site: Sites) -> Int {
+  site.shown_at(on(0, 0)).today.share(crew).credit_for_tomorrow()
+}
+
+test "new limits bring no credit to a job that could never have run" {
+  var site = monday_with([Job { ..pouring, machines: [huge_pump] }])
+  set_running_limit(edit site, 15_000, on(0, 630))
+  expect earned_by("Concreters", site) == 0
+}
+
+// The pour has waited on dead outlets since 10:00, and at 10:30 a new limit shuts it out.
+fn with_the_pour_shut_out() -> Sites {
+  var site = monday_with([pouring])
+  set_pump_outlets_dead(edit site, true, on(0, 420))
+  set_running_limit(edit site, 8000, on(0, 630))
+  site
+}
+
+test "a job that's shut out earns credit through other changes, but not with other machines" {
+  var site = with_the_pour_shut_out()
+  set_running_limit(edit site, 7000, on(0, 640))
+  make(edit site, :save_job(Job { ..pouring, name: "Footings" }), on(0, 640))
+  expect earned_by("Concreters", site) == 120
+  make(edit site, :save_job(Job { ..pouring, machines: [huge_pump] }), on(0, 640))
+  expect earned_by("Concreters", site) == 0
+}
+
+test "a new job earns nothing by taking the number of one that was shut out" {
+  var site = with_the_pour_shut_out()
+  make(edit site, :drop_job(pouring.id), on(0, 630))
+  roofing =
+    job_of(pouring.id, "Roofers", [each(huge_pump, big_pump)], 60, Span { from: 630, until: 720 })
+  make(edit site, :save_job(roofing), on(0, 630))
+  expect earned_by("Roofers", site) == 0
+  set_running_limit(edit site, 7000, on(0, 640))
+  expect earned_by("Roofers", site) == 0
 }

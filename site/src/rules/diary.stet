@@ -85,7 +85,7 @@ pub spec fn keeps_its_credit(before: Diary, after: Diary) -> Bool {
 pub fn Diary.start_day(edit self, date: Date, jobs: [Job], now: Minute = 0) {
   claim @today.date == date and @today.plan.now == now and has_put_away(old self, self)
   claim @today.plan.setup.supply == old @today.plan.setup.supply
-  claim @today.plan.setup.started_at == now
+  claim @today.plan.setup.started_at == now and @today.plan.setup.stranded.is_empty()
   claim @today.plan.setup.histories == histories_over(@earlier)
   claim carries_credit(old @today.plan, @today.plan.setup)
 

@@ -2,7 +2,7 @@
 import unicode
 import ./jobs { Job, Minutes, Turn, minutes_given }
 import ./plan { ChangesHands, Plan, keeps_the_past }
-import ./power { Outlet, Supply }
+import ./power { Outlet, Supply, has_unique_labels }
 import ./safety { Fault }
 import ./setup { Crew, Round, Setup }
 
@@ -33,6 +33,27 @@ spec fn Edit.is_made(self, before: Setup, after: Setup) -> Bool {
   }
 }
 
+// New limits strand just the jobs that were in the queue, had begun their hours and can't run now.
+// No other edit strands a job or lets one go, and a new job isn't stranded.
+spec fn Edit.strands_the_right_jobs(self, before: Plan, after: Setup) -> Bool {
+  was = before.setup
+  if self is not :set_supply(_, _) {
+    return every job in after.jobs {
+      after.is_stranded(job) == (was.job(job.id) is not none and was.is_stranded(job))
+    }
+  }
+
+  if has_unique_labels(was.supply.outlets) and has_unique_labels(after.supply.outlets) {
+    every job: Job {
+      after.stranded.has(job)
+        == (was.jobs.has(job)
+          and (was.could_ever_run(job) or was.is_stranded(job))
+          and job.window.from < before.now
+          and not after.could_ever_run(job))
+    }
+  }
+}
+
 // Whether the thing that this edit is about has changed since the foreman saw it.
 pub fn Edit.is_overtaken(self, seen: Setup, current: Setup) -> Bool {
   match self {
@@ -57,6 +78,7 @@ pub spec fn keeps_the_start(before: Setup, after: Setup) -> Bool {
 pub fn apply(plan: Plan, change: Edit, agreed: [Turn] = []) -> Plan fails Fault | ChangesHands {
   claim if succeeds { keeps_the_past(plan, result) and result.now == plan.now }
   claim if succeeds { change.is_made(plan.setup, result.setup) }
+  claim if succeeds { change.strands_the_right_jobs(plan, result.setup) }
   claim if succeeds { keeps_the_start(plan.setup, result.setup) }
   claim if succeeds {
     every turn in plan.turns {
@@ -103,6 +125,7 @@ fn is_still_wanted(plan: Plan, next: Setup, pin: Turn, pins: [Turn]) -> Bool {
 
 fn edited(plan: Plan, change: Edit) -> Setup {
   claim change.is_made(plan.setup, result) and keeps_the_start(plan.setup, result)
+  claim change.strands_the_right_jobs(plan, result)
 
   var next = copy plan.setup
   match change {

@@ -166,6 +166,8 @@ pub fn save_job(edit day: Setup, job: Job) {
   if day.jobs.find_where(other => other.id == job.id) is some(at) {
     day.jobs[at] = saved
   } else {
+    // A new job can have the number of one that was stranded and then removed.
+    day.stranded.retain(other => other.id != job.id)
     day.jobs.push(saved)
   }
 }

@@ -47,3 +47,14 @@ test "a job that has the generator to itself earns no credit, however it asks fo
     expect minutes_given(plan.turns, 1) == minutes
   }
 }
+
+test "after a late start, a job's hours can be reopened only for time that it could use" {
+  var plan =
+    Plan(Setup { supply: board, jobs: [job_of(1, "Tilers", [saw], 120, hours(10, 12))] }, 780)
+  entry = JobEntry.of_job(plan.setup.jobs[0])
+  expect JobEntry { ..entry, until: 840 }.checked(plan) succeeds
+  plan.advance(900)
+  expect JobEntry { ..entry, name: "Cut" }.checked(plan) succeeds
+  expect JobEntry { ..entry, until: 1020 }.checked(plan) succeeds
+  expect JobEntry { ..entry, until: 915 }.checked(plan) fails Mistake { .. }
+}

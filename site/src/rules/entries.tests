@@ -1,4 +1,5 @@
 import random
+import ./diary
 import ./edits
 import ./fixtures { board, hours, job_of, saw }
 import ./setup { Setup }
@@ -57,4 +58,24 @@ test "after a late start, a job's hours can be reopened only for time that it co
   expect JobEntry { ..entry, name: "Cut" }.checked(plan) succeeds
   expect JobEntry { ..entry, until: 1020 }.checked(plan) succeeds
   expect JobEntry { ..entry, until: 915 }.checked(plan) fails Mistake { .. }
+}
+
+test "a job that's alone earns no credit after a late start, however its hours are stretched" (
+  seed: u16,
+) {
+  var dice = random.new(seed)
+  day = Setup { supply: board, jobs: [job_of(1, "Tilers", [saw], 120, hours(7, 10))] }
+  var plan = Plan(day, 420 + dice.below(240))
+  for _ in 0..8 {
+    plan.advance(plan.now + dice.below(60))
+    entry = JobEntry.of_job(plan.setup.jobs[0])
+    (minutes, until) = (entry.minutes + 15 * dice.below(2), entry.until + 15 * dice.below(7))
+    job = JobEntry { ..entry, minutes, until }.checked(plan) catch _ {
+      expect minutes - minutes_given(plan.turns, 1, before: plan.now) > until - plan.now
+      continue
+    }
+
+    plan = edits.apply(plan, :save_job(job))
+    expect diary.site_share(plan).missed() == 0
+  }
 }

@@ -124,7 +124,7 @@ fn check_time(job: Job, plan: Plan) fails Mistake {
   }
 
   earlier = plan.setup.job(job.id)
-  extra = job.minutes - (earlier?.minutes else 0)
+  extra = plan.setup.time_asked(job) - (earlier.map(it => plan.setup.time_asked(it)) else 0)
   if extra > 0 and out_of_reach(job, plan) > (earlier.map(it => out_of_reach(it, plan)) else 0) {
     fail Mistake {
       message: "It's {clock(plan.now)}, which is too late to fit in {duration(extra)} more by {clock(job.window.until)}.",
@@ -134,6 +134,6 @@ fn check_time(job: Job, plan: Plan) fails Mistake {
 
 // The time that a job would miss even if it had power for all the rest of its hours.
 fn out_of_reach(job: Job, plan: Plan) -> Int {
-  still_needed = job.minutes - minutes_given(plan.turns, job.id, before: plan.now)
+  still_needed = plan.setup.time_asked(job) - minutes_given(plan.turns, job.id, before: plan.now)
   max(0, still_needed - (job.window.rest(plan.now)?.length() else 0))
 }

@@ -115,6 +115,8 @@ pub fn Sites.wind_clock(edit self, minutes: Size) {
 
 // If another tab has set up a site meanwhile, that one is shown.
 pub fn Sites.start_own(edit self, setup: Setup, now: WallTime) {
+  claim if old @own is none { @own?.today.plan.setup.started_at == now.minute }
+
   if @own is none {
     @own = Diary { today: Day { date: now.date, plan: Plan(setup, now.minute) } }
   }

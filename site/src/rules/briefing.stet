@@ -39,7 +39,7 @@ fn job_briefing(plan: Plan, job: Job) -> JobBriefing {
   }
 }
 
-pub type Status = on(Turn) | next(Turn) | out_of_turns | done
+pub type Status = on(Turn) | next(Turn) | no_turn | out_of_turns | done
 
 // A crew needn't unplug where a pin begins or ends, so here those turns are all one.
 pub fn JobBriefing.turns_left(self, now: Minute) -> List<Turn> {
@@ -48,6 +48,7 @@ pub fn JobBriefing.turns_left(self, now: Minute) -> List<Turn> {
 }
 
 pub fn JobBriefing.status(self, now: Minute) -> Status {
+  if @turns.is_empty() { return :no_turn }
   left = @turns_left(now)
   turn = left.first() else return if @goes_short { :out_of_turns } else { :done }
   if times.has_day_begun(now) and turn.span.from <= now { :on(turn) } else { :next(turn) }
@@ -57,6 +58,7 @@ pub fn Status.headline(self) -> Text {
   match self {
     :on(turn) => "Power on until {clock(turn.span.until)}"
     :next(turn) => "Wait until {clock(turn.span.from)}"
+    :no_turn => "No turn today"
     :out_of_turns => "No more turns today"
     :done => "Done for today"
   }

@@ -30,6 +30,7 @@ test "a crew is told to be plugged in just when and where the plan has it" (seed
   for job in plan.setup.jobs {
     told = job_briefing(plan, job)
     own = plan.turns.filter(turn => turn.job == job.id)
+    expect (told.status(plan.now).headline() == "No turn today") == own.is_empty()
     for minute in own.flat_map(
       turn => [
         turn.span.from - 1,
@@ -46,7 +47,7 @@ test "a crew is told to be plugged in just when and where the plan has it" (seed
           expect own.any(it => it.span.until == turn.span.until and it.plugs == turn.plugs)
         }
         :next(turn) => expect planned is none and next_start == turn.span.from
-        :out_of_turns | :done => expect planned is none and next_start is none
+        :no_turn | :out_of_turns | :done => expect planned is none and next_start is none
       }
     }
   }

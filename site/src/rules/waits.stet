@@ -81,7 +81,7 @@ fn who_has_power(plan: Plan, job: Job, span: Span) -> Text {
   var holders = List<Text>()
   for turn in plan.turns_at(span.from).filter(turn => has_no_turn or not turn.is_pinned) {
     other = plan.setup.job_of(turn)
-    holder = if other.crew == job.crew { "“{other.name}”" } else { other.crew }
+    holder = if other.crew == job.crew { "your own job “{other.name}”" } else { other.crew }
     if not holders.has(holder) { holders.push(holder) }
   }
 

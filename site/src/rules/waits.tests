@@ -31,7 +31,7 @@ test "a crew is told when the outlets are taken, dead or too small" {
   drying = job_of(3, "Carpenters", [heater], 60, hours(7, 8))
   plan = Plan(Setup { supply: supply_of([:l1]), jobs: [pouring, sawing, drying] }, 420)
   expect told(plan, sawing)
-    == ["07:00–08:00 It's the turn of “Job 3”. There's no outlet left for “Saw”."]
+    == ["07:00–08:00 It's the turn of your own job “Job 3”. There's no outlet left for “Saw”."]
   expect waits_of(plan, pouring)[0].cause == "This is too much for the supply, even by itself."
   expect told(edits.apply(plan, :set_dead("1", true)), sawing)
     == ["07:00–12:00 An outlet needs fixing first. Every outlet that could take “Saw” is dead."]
@@ -60,4 +60,11 @@ test "every minute that a job wants power and hasn't got it has one reason" (see
       expect waits.count(wait => wait.span.covers(minute)) == if is_waiting { 1 } else { 0 }
     }
   }
+}
+
+test "a crew that waits for another crew and for itself is told which is which" {
+  welding = job_of(3, "Welders", [saw], 60, hours(7, 8))
+  drying = job_of(4, "Carpenters", [heater], 60, hours(7, 8))
+  plan = Plan(Setup { supply: supply_of([:l1, :l2]), jobs: [sawing, welding, drying] }, 420)
+  expect waits_of(plan, sawing)[0].cause == "It's the turn of Welders and your own job “Job 4”."
 }

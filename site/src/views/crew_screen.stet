@@ -34,7 +34,7 @@ view JobCard(job: JobBriefing, now: Minute) {
         match @status {
           :on(_) => <Icon name={icons.zap}/>
           :next(_) => <Icon name={icons.hourglass}/>
-          :out_of_turns => <Icon name={icons.unplug}/>
+          :no_turn | :out_of_turns => <Icon name={icons.unplug}/>
           :done => <Icon name={icons.check}/>
         }
         {@status.headline()}
@@ -43,7 +43,7 @@ view JobCard(job: JobBriefing, now: Minute) {
     <div class="details">
       if job.waits.first_where(wait => wait.span.covers(now)) is some(wait) {
         <div class="why"><b>{wait.cause}</b><span>{wait.detail}</span></div>
-      } else if now < job.opens and @status is :out_of_turns {
+      } else if now < job.opens and @status is :no_turn {
         for at, wait in job.waits key at {
           <div class="why">
             <span>"{wait.span.label()} "</span><b>"{wait.cause} "</b><span>{wait.detail}</span>
@@ -61,7 +61,7 @@ view JobCard(job: JobBriefing, now: Minute) {
           <h3>"{how_soon(turn, now)}, plug in here"</h3>
           <Plugs turn={turn}/>
         }
-        :out_of_turns | :done => <p>"Leave these machines unplugged."</p>
+        :no_turn | :out_of_turns | :done => <p>"Leave these machines unplugged."</p>
       }
       if @turns.size > 1 {
         <ul class="later" aria-label="Later turns">

@@ -69,6 +69,7 @@ test "a crew with no turn is told why before its hours begin, on its screen and 
   foreman = open_small_site(now: 540, setup: three_pumps())
   phone = open_tab(link_for(foreman, "Plasterers"), browser: "phone")
   for tab in [foreman, phone] {
+    expect tab.texts(css(".headline")) == ["No turn today"]
     expect tab.texts(css(".why")) == [
       "10:00–11:00 It's the turn of Concreters. {too_many_pumps}",
       "11:00–12:00 It's the turn of Screeders. {too_many_pumps}",

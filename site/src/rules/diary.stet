@@ -8,13 +8,25 @@ import ./plan { Plan, has_the_same_past, keeps_the_pins, starting_at }
 import ./power { has_unique_labels }
 import ./setup { Crew, History, Setup }
 import ./shares { Share, share_of }
+import ./telling { Told }
 import ./times { Minute, Span, WallTime }
 
 // A week is kept, counting today.
 const earlier_days_kept = 6
 const usual_hours = Span { from: 7 * times.hour, until: 16 * times.hour }
 
-pub data Day { key date: Date, plan: Plan }
+// What was told is beside the plan and not in it, so that telling and Undo leave each other alone.
+pub data Day { key date: Date, plan: Plan, told: List<Told> = [] }
+
+pub fn Day.tell(edit self, shown: Told) {
+  claim @date == old @date and identical(@plan, old @plan)
+  claim every it: Told {
+    @told.has(it) == (it == shown or ((old @told).has(it) and not it.is_about(shown.crew)))
+  }
+
+  @told.retain(it => not it.is_about(shown.crew))
+  @told.push(shown)
+}
 
 pub data Diary { today: Day, earlier: List<Day> = [] }
 Diary is Json
@@ -86,10 +98,10 @@ pub fn Diary.start_day(edit self, date: Date, jobs: [Job], now: Minute = 0) {
   claim @today.date == date and @today.plan.now == now and has_put_away(old self, self)
   claim @today.plan.setup.supply == old @today.plan.setup.supply
   claim @today.plan.setup.started_at == now and @today.plan.setup.stranded.is_empty()
-  claim @today.plan.setup.histories == histories_over(@earlier)
+  claim @today.plan.setup.histories == histories_over(@earlier) and @today.told.is_empty()
   claim carries_credit(old @today.plan, @today.plan.setup)
 
-  var finished = copy @today
+  var finished = Day { ..@today, told: [] }
   finished.plan.advance(times.midnight)
   @earlier = (@earlier + [finished]).last_items(earlier_days_kept).list()
 
@@ -97,7 +109,7 @@ pub fn Diary.start_day(edit self, date: Date, jobs: [Job], now: Minute = 0) {
   var tomorrow = Setup { ..@today.plan.setup, crews, histories, jobs: [], stranded: [] }
   for job in jobs { edits.save_job(edit tomorrow, job) }
 
-  @today = Day { date, plan: Plan(tomorrow, now) }
+  @today = Day { date, plan: Plan(tomorrow, now), told: [] }
 }
 
 // A day that an earlier version of the page started has no histories, and needs them to replan.
@@ -147,10 +159,13 @@ pub fn Diary.moved_to(self, date: Date, now: WallTime) -> Diary fails MoveRefusa
     result.today.date == date and is_only_moved(self, result, now)
   }
 
+  claim if succeeds and date != @today.date { result.today.told.is_empty() }
+
   if not @is_ahead(now) { fail MoveRefusal.has_begun }
   if date < now.date or @earlier.any(day => date <= day.date) { fail MoveRefusal.date_gone }
+  if date == @today.date and @today.plan.setup.started_at == 0 { return self }
   plan = starting_at(@today.plan, now.minute_of(date)) else fail MoveRefusal.pin_is_past
-  Diary { ..self, today: Day { date, plan } }
+  Diary { ..self, today: Day { date, plan, told: [] } }
 }
 
 pub fn share_in(plan: Plan, crew: Crew) -> Share { share_of(crew, plan.setup, plan.turns) }

@@ -263,6 +263,11 @@ pub fn Plan.turns_of(self, job: Int) -> List<Turn> {
   jobs.joined(@turns.filter(turn => turn.job == job))
 }
 
+pub fn Plan.turns_of_crew(self, crew: Str) -> List<Turn> {
+  own = @setup.jobs_of(crew)
+  @turns.filter(turn => own.any(job => job.id == turn.job))
+}
+
 // The jobs that could still use some power.
 pub fn Plan.open_jobs(self) -> List<Job> {
   @setup.jobs.filter(

@@ -6,6 +6,7 @@ import ./jobs { Job, Machines }
 import ./plan { Plan }
 import ./power { Machine, Outlet, Power, Supply, Watts }
 import ./setup { Setup }
+import ./telling { Told }
 import ./times { Span, hour }
 
 const monday = Date { year: 2027, month: 5, day: 10 }
@@ -137,6 +138,9 @@ pub fn opening() -> Diary {
   tuesday = monday.with_day(monday.day + 1)
   start_day(edit week, tuesday, jobs_on(tuesday) else [])
   week.today.plan.advance(8 * hour + 30)
+  plan = copy week.today.plan
+  for crew in telling.not_told_yet(plan, []) { week.today.tell(Told(plan, crew.name)) }
+
   week
 }
 

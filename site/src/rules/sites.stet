@@ -6,6 +6,7 @@ import ./jobs { Job }
 import ./plan { Plan, has_the_same_past, keeps_the_past }
 import ./sample
 import ./setup { Setup }
+import ./telling { Told }
 import ./times { WallTime }
 import ./undoing { Change, Step }
 
@@ -58,6 +59,7 @@ pub fn Sites.change_plan(edit self, change: Change, now: WallTime) -> Step {
   // What has passed is what the clock says, and not just what had passed at the last save.
   claim keeps_the_past((old self).shown_at(now).today.plan, @shown().today.plan)
   claim change.spares_the_other_pins((old self).shown().today.plan, @shown().today.plan)
+  claim @shown().today.told == (old self).shown().today.told
   claim if succeeds {
     result.before == (old self).shown_at(now).today.plan and result.after == @shown().today.plan
   }
@@ -71,11 +73,27 @@ pub fn Sites.change_plan(edit self, change: Change, now: WallTime) -> Step {
 
 pub fn Sites.undo(edit self, step: Step, now: WallTime) -> Bool {
   claim has_the_same_past((old self).shown_at(now).today.plan, @shown().today.plan)
+  claim @shown().today.told == (old self).shown().today.told
 
   @catch_up(now)
   edit today = @shown().today.plan
   today = step.undone(today) else return false
   true
+}
+
+// Which day of which site is on the screen.
+pub data DayShown { is_sample: Bool, date: Date }
+
+pub fn Sites.day_shown(self) -> DayShown {
+  DayShown { is_sample: @is_sample(), date: @shown().today.date }
+}
+
+// Does nothing if another tab has moved on from the day that these were shown for.
+pub fn Sites.tell(edit self, shown: [Told], day: DayShown) {
+  claim @shown().today.plan == (old self).shown().today.plan
+
+  if day != @day_shown() { return }
+  for told in shown { @shown().today.tell(told) }
 }
 
 // Does nothing if another tab has already started that day.

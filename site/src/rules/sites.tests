@@ -90,3 +90,46 @@ test "a day that an earlier version started is replanned by the days before it" 
   expect plan.setup.histories.map(it => (it.given, it.asked)) == [(120, 180), (60, 180), (60, 180)]
   expect plan.setup.crews.map(crew => diary.share_in(plan, crew).given) == [0, 60, 60]
 }
+
+fn tell_carpenters(edit sites: Sites) {
+  shown = Told(sites.shown().today.plan, "Carpenters")
+  day = sites.day_shown()
+  sites.tell([shown], day)
+}
+
+fn to_tell_again(sites: Sites) -> List<Text> {
+  today = sites.shown().today
+  telling.to_tell_again(today.plan, today.told).map(told => told.crew)
+}
+
+test "the sample opens with everyone told, and a day that an earlier version saved with nobody" {
+  today = Sites().shown().today
+  expect today.told.size == 5 and to_tell_again(Sites()) == []
+  expect telling.not_told_yet(today.plan, today.told) == []
+  expect after_four_days().shown().today.told == []
+}
+
+test "telling doesn't stop Undo, and Undo doesn't take it back" {
+  var sites = with_own_site()
+  tell_carpenters(edit sites)
+  step = sites.change_plan(:revise(:set_dead("1", true), []), on_monday(420))
+  expect to_tell_again(sites) == ["Carpenters"]
+  tell_carpenters(edit sites)
+  expect to_tell_again(sites) == []
+  expect sites.undo(step, on_monday(420)) and to_tell_again(sites) == ["Carpenters"]
+  expect from_text(json.encode(sites)) == sites
+}
+
+test "nobody is told on a new or a moved day, even from a tab that still shows the old one" {
+  var sites = with_own_site()
+  tell_carpenters(edit sites)
+  (stale, monday_shown) = (copy sites.shown().today.told, sites.day_shown())
+  sites.start_day(monday.with_day(8), [sawing], on_monday(1000))
+  sites.tell(stale, monday_shown)
+  expect sites.shown().today.told == []
+
+  tell_carpenters(edit sites)
+  before = copy sites
+  expect sites.move_day(monday.with_day(8), on_monday(1000)) and sites == before
+  expect sites.move_day(monday.with_day(9), on_monday(1000)) and sites.shown().today.told == []
+}

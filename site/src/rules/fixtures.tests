@@ -1,9 +1,11 @@
 // Short ways to write the supplies, jobs and turns that the tests use.
 import random
+import ./edits
 import ./jobs { Job, Machines, Minutes, Plug, Turn }
+import ./plan { Plan, SavedPlan }
 import ./power { Machine, Outlet, Power, Supply, Watts, Wiring }
 import ./setup { Crew, History, Round, Setup }
-import ./times { Span }
+import ./times { Minute, Span }
 
 pub fn hours(from: Int, until: Int) -> Span { Span { from: from * 60, until: until * 60 } }
 
@@ -47,6 +49,14 @@ pub fn turn_of(job: Job, span: Span, outlets: [Str]) -> Turn {
   })
 
   Turn { job: job.id, span, plugs }
+}
+
+// A plan on `board` that has just these turns.
+pub fn plan_of(wanted: [Job], turns: [Turn], now: Minute = 420) -> Plan {
+  var day = Setup { supply: board }
+  for job in wanted { edits.save_job(edit day, job) }
+
+  Plan.from_stand_in(SavedPlan { setup: day, now, turns: turns.list() }) else panic("it's unsafe")
 }
 
 // The numbers are round, so that loads often land exactly on a limit.

@@ -1,5 +1,5 @@
 // Puts refusals into words.
-import ./jobs { Turn }
+import ./jobs { Plug, Turn }
 import ./pairing { Obstacle }
 import ./plan { PinRefusal, Plan }
 import ./power { Machine, kw }
@@ -47,8 +47,10 @@ pub fn pins_during(plan: Plan, span: Span) -> List<Text> {
     .map(pin => "“{plan.setup.job_of(pin).name}” is pinned for {pin.span.label()}.")
 }
 
-pub fn places(turn: Turn) -> Text {
-  listed(turn.plugs.map(plug => "{plug.machine.name} at outlet {plug.outlet}"))
+pub fn places(turn: Turn) -> Text { places_of(turn.plugs) }
+
+pub fn places_of(plugs: [Plug]) -> Text {
+  listed(plugs.map(plug => "{plug.machine.name} at outlet {plug.outlet}"))
 }
 
 pub fn listed(items: [Text]) -> Text {

@@ -1,17 +1,8 @@
 import ./edits
-import ./fixtures { board, extractor, hours, job_of, saw, turn_of }
-import ./plan { SavedPlan }
-import ./setup { Setup }
+import ./fixtures { extractor, hours, job_of, plan_of, saw, turn_of }
 
 const cutting = job_of(1, "Tilers", [saw], 240, hours(7, 17))
 const drying = job_of(2, "Plasterers", [extractor, extractor], 240, hours(7, 17))
-
-pub fn plan_of(wanted: [Job], turns: [Turn], now: Minute = 420) -> Plan {
-  var day = Setup { supply: board }
-  for job in wanted { edits.save_job(edit day, job) }
-
-  Plan.from_stand_in(SavedPlan { setup: day, now, turns: turns.list() }) else panic("it's unsafe")
-}
 
 fn told_tilers() -> Told {
   Told(plan_of([cutting], [turn_of(cutting, hours(10, 12), ["1"])]), "Tilers")

@@ -9,9 +9,11 @@ import ./state
 import ./views/crews { CrewsScreen }
 import ./views/dialogs { OpenDialog }
 import ./views/foreman { ForemanScreen }
-import ./views/handouts { HandoutScreen }
+import ./views/handouts { BrowserLinks, HandoutScreen, Links }
 import ./views/site_menu { SiteMenu }
 import ./views/week { WeekScreen }
+
+with Links = BrowserLinks {}
 
 const config = site.Config { base: "./", offline: site.Offline { files: ["icon.svg"] } }
 

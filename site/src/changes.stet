@@ -6,6 +6,8 @@ import ./rules/jobs { Turn }
 import ./rules/plan { ChangesHands, Plan }
 import ./rules/reasons
 import ./rules/setup { Setup }
+import ./rules/sites { DayShown }
+import ./rules/telling { Told }
 import ./rules/times { Span }
 import ./rules/undoing { Step }
 import ./state
@@ -96,6 +98,12 @@ pub fn unpin(turn: Turn) {
   } else {
     _ = refuse_overtaken()
   }
+}
+
+// Telling isn't a change to the plan, so it leaves the offer of Undo as it is.
+pub fn tell(shown: [Told], day: DayShown) {
+  state.tell(shown, day)
+  if not state.is_saved { toasts.show("Marked as told. A reload will lose this.") }
 }
 
 // The number makes each offer a new one, even if the same change is made again after its Undo.

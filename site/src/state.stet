@@ -4,7 +4,8 @@ import time { Date }
 import ./rules/diary
 import ./rules/jobs { Job }
 import ./rules/setup { Setup }
-import ./rules/sites { Sites }
+import ./rules/sites { DayShown, Sites }
+import ./rules/telling { Told }
 import ./rules/times
 import ./rules/undoing { Change, Step }
 import ./wall_clock
@@ -17,7 +18,7 @@ pub live hours = diary.working_hours(@plan)
 pub live is_day_over = @plan.now >= @hours.until
 pub live is_day_ahead = not @is_sample and @site.is_ahead(wall_clock.now)
 pub live is_sample = @store.value.is_sample()
-pub live day_shown = (@is_sample, @site.today.date)
+pub live day_shown = @store.value.day_shown()
 pub live has_own_site = @store.value.has_own()
 pub live is_unreadable = @store.is_unreadable
 pub live is_saved = not @store.has_failed
@@ -34,6 +35,8 @@ pub fn undo(step: Step) -> Bool {
   now = wall_clock.refreshed()
   @store.change(saved => saved.undo(step, now))
 }
+
+pub fn tell(shown: [Told], day: DayShown) { @store.change(saved => saved.tell(shown, day)) }
 
 pub fn start_day(date: Date, jobs: [Job]) {
   now = wall_clock.refreshed()

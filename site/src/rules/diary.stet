@@ -28,6 +28,12 @@ pub fn Day.tell(edit self, shown: Told) {
   @told.push(shown)
 }
 
+// A crew that has been told still has a screen when it has no jobs left.
+pub fn Day.crews(self) -> List<Crew> {
+  everyone = crews_in(@plan) + @told.map(told => told.crew_in(@plan))
+  Map.of(everyone, crew => (crew.name, crew)).values()
+}
+
 pub data Diary { today: Day, earlier: List<Day> = [] }
 Diary is Json
 

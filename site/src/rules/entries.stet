@@ -3,6 +3,7 @@ import unicode
 import ./jobs { Job, Machines, Minutes, minutes_given }
 import ./plan { Plan }
 import ./power { Machine, Power, Watts, in_kilowatts }
+import ./telling { Told }
 import ./times { Span, clock, duration }
 
 type Kilowatts = Decimal(3)
@@ -83,7 +84,7 @@ pub fn JobEntry.add_machine(edit self) {
   @machines.push(MachineEntry { row: (@machines.last()?.row else 0) + 1 })
 }
 
-pub fn JobEntry.checked(self, plan: Plan) -> Job fails Mistake {
+pub fn JobEntry.checked(self, plan: Plan, told: [Told] = []) -> Job fails Mistake {
   (crew, name) = (unicode.trim(@crew), unicode.trim(@name))
   if crew.is_empty() { fail Mistake { message: "Say which crew this is for." } }
   machines = Machines.of(@machines.map(machine => machine.checked()))
@@ -92,8 +93,10 @@ pub fn JobEntry.checked(self, plan: Plan) -> Job fails Mistake {
     fail Mistake { message: "The job's hours have to end after they begin." }
   }
 
+  // A new job isn't given the number of one that a crew was told of, or it would be taken for that.
+  known = plan.setup.jobs + told.flat_map(it => it.jobs)
   job = Job {
-    id: @id else ((plan.setup.jobs.map(job => job.id).max() else 0) + 1),
+    id: @id else ((known.map(job => job.id).max() else 0) + 1),
     crew,
     name: if name.is_empty() { machines[0].name } else { name },
     machines,

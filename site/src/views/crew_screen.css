@@ -32,3 +32,4 @@ h3 { font-size: 1.2rem }
 
 .alert { padding: 0.6rem 1rem; border: 3px solid black; background: var(--hi-vis); color: black }
 .fairness { display: grid; gap: 0.2rem; color: black; font-size: 1.2rem }
+.news { display: grid; gap: 0.4rem; border: 3px solid black; border-left-width: 0.75rem; color: black; font-size: 1.2rem; overflow-wrap: anywhere }

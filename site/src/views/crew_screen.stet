@@ -7,11 +7,17 @@ import ../rules/reasons
 import ../rules/times { Minute, clock, duration }
 import ./dates
 
-pub view CrewScreen(briefing: Briefing, date: Date, now: Minute) {
+pub view CrewScreen(briefing: Briefing, date: Date, now: Minute, news: List<Text> = []) {
   <header class="crew-{briefing.crew.color}">
     <h1>{briefing.crew.name}</h1>
     <p>{dates.day_and_time(date, now)}</p>
   </header>
+  if not news.is_empty() {
+    <section class="sheet news" aria-label="What has changed">
+      <h2>"Changed since you were told"</h2>
+      for at, line in news key at { <p>{line}</p> }
+    </section>
+  }
   <div class="jobs">
     for at, job in briefing.jobs key at { <JobCard job={job} now={now}/> }
   </div>

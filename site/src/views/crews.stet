@@ -1,6 +1,6 @@
 // The way in to each crew's screen.
 import ../rules/briefing { Briefing }
-import ../rules/diary
+import ../rules/news
 import ../state
 import ./crew_screen { CrewScreen, SampleWarning }
 import ./handouts { CopyLinkButton }
@@ -8,14 +8,21 @@ import ./sample_clock { SampleClock }
 
 // `chosen` is from the address, so it may not be any crew's name.
 pub view CrewsScreen(chosen: Text?) {
-  live crews = diary.crews_in(state.plan)
+  live crews = state.site.today.crews()
 
   <main class="screen">
     if state.is_sample { <SampleWarning/> }
     if @crews.first_where(crew => crew.name == chosen) is some(crew) {
-      told = Briefing(state.plan, crew)
-      <CrewScreen briefing={told} date={state.site.today.date} now={state.plan.now}/>
-      <footer class="row"><CopyLinkButton briefing={told}/><SampleClock/></footer>
+      told = state.site.today.told.filter(told => told.is_about(crew.name))
+      <CrewScreen
+        briefing={Briefing(state.plan, crew)}
+        date={state.site.today.date}
+        now={state.plan.now}
+        news={told.flat_map(it => news.lines_for(it, state.plan))}
+      />
+      <footer class="row">
+        <CopyLinkButton plan={state.plan} day={state.day_shown} crew={crew}/><SampleClock/>
+      </footer>
     } else {
       <hgroup>
         <h1>"Which crew are you?"</h1>

@@ -10,6 +10,7 @@ import ./dates
 import ./dialogs
 import ./sample_clock { SampleClock }
 import ./timeline { Timeline }
+import ./who_to_tell { WhoToTell }
 
 pub view ForemanScreen() {
   <main class="screen">
@@ -46,6 +47,9 @@ pub view ForemanScreen() {
       </div>
     </header>
     <Board plan={state.plan}/>
+    if not state.plan.setup.jobs.is_empty() or not state.site.today.told.is_empty() {
+      <WhoToTell today={state.site.today} day={state.day_shown}/>
+    }
     if state.plan.setup.jobs.is_empty() { <NoJobs/> } else { <Timeline plan={state.plan}/> }
   </main>
 }

@@ -2,28 +2,54 @@
 import browser
 import icons { Icon }
 import widgets/toasts
+import ../changes
 import ../rules/briefing { Briefing }
 import ../rules/handout { Handout }
-import ../state
+import ../rules/plan { Plan }
+import ../rules/setup { Crew }
+import ../rules/sites { DayShown }
+import ../rules/telling { Told }
 import ../wall_clock
 import ./crew_screen { CrewScreen, SampleWarning }
 
-pub view CopyLinkButton(briefing: Briefing) {
-  <button class="small" on.click={await copy_link(briefing)}>
-    <Icon name={icons.link}/>"Copy a link for their phones"
+// This is a port so that a test can have the browser refuse.
+pub port Links {
+  put_on_clipboard(link: Str) within forever -> copied | refused
+}
+
+pub data BrowserLinks {}
+
+pub BrowserLinks is Links {
+  fn put_on_clipboard(self, link: Str) -> Links.put_on_clipboard {
+    if await Clipboard.write(link) { :copied } else { :refused }
+  }
+}
+
+pub view CopyLinkButton(plan: Plan, day: DayShown, crew: Crew, is_in_a_list: Bool = false) {
+  <button
+    class.small={not is_in_a_list}
+    aria-label={if is_in_a_list { "Copy link: {crew.name}" }}
+    on.click={await copy_link(plan, day, crew)}
+  >
+    <Icon name={icons.link}/>
+    if is_in_a_list { "Copy link" } else { "Copy a link for their phones" }
   </button>
 }
 
-fn copy_link(briefing: Briefing) {
+// The crew is told what's in the link, even if the plan changes while the browser is copying it.
+fn copy_link(plan: Plan, day: DayShown, crew: Crew) {
   sheet = Handout {
-    briefing,
-    date: state.site.today.date,
-    made_at: state.plan.now,
-    is_sample: state.is_sample,
+    briefing: Briefing(plan, crew),
+    date: day.date,
+    made_at: plan.now,
+    is_sample: day.is_sample,
   }
 
-  if await Clipboard.write("{window.origin}{window.location.pathname}?handout#{sheet.packed()}") {
-    toasts.show("Copied. If you change the plan, send them a new link.")
+  shown = Told(plan, crew.name)
+  link = "{window.origin}{window.location.pathname}?handout#{sheet.packed()}"
+  if await Links.put_on_clipboard(link) is :copied {
+    changes.tell([shown], day)
+    toasts.show("Copied. If their turns change, Plan will list them again.")
   } else {
     toasts.show("This browser wouldn't copy the link.", kind: :error)
   }

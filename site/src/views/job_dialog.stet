@@ -24,7 +24,7 @@ pub view JobDialog(job: Job?) {
 
   fn save() {
     @has_tried = true
-    saved = @entry.checked(state.plan) catch _ { return }
+    saved = @entry.checked(state.plan, state.site.today.told) catch _ { return }
     if await changes.make(
       :save_job(saved),
       notice_for(saved, "on the plan"),

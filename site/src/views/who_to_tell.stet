@@ -1,0 +1,56 @@
+// The crews that don't know their turns.
+import icons { Icon }
+import ../changes
+import ../rules/diary { Day }
+import ../rules/news
+import ../rules/setup { Crew }
+import ../rules/sites { DayShown }
+import ../rules/telling { Told }
+import ./handouts { CopyLinkButton }
+
+// `turns` is what the crew will have been told, once the foreman says so.
+data Entry { key name: Text, crew: Crew, lines: List<Text>, turns: Told }
+
+pub view WhoToTell(today: Day, day: DayShown) {
+  live entries = entries_of(today)
+
+  <section class="sheet telling" aria-label="Who to tell">
+    <header>
+      <h2>
+        if @entries.is_empty() { "Nobody to tell" } else { "Who to tell" }
+      </h2>
+      if not @entries.is_empty() {
+        shown = @entries.map(entry => entry.turns)
+        <button on.click={changes.tell(shown, day)}>
+          <Icon name={icons.check_check}/>"Everyone's told"
+        </button>
+      }
+    </header>
+    for entry in @entries {
+      <div class="entry crew-{entry.crew.color}">
+        <h3>{entry.name}</h3>
+        <div class="news">
+          for at, line in entry.lines key at { <p>{line}</p> }
+        </div>
+        <div class="row">
+          <button aria-label="Told: {entry.name}" on.click={changes.tell([entry.turns], day)}>
+            <Icon name={icons.check}/>"Told"
+          </button>
+          <CopyLinkButton plan={today.plan} day={day} crew={entry.crew} is_in_a_list={true}/>
+        </div>
+      </div>
+    }
+  </section>
+}
+
+fn entries_of(today: Day) -> List<Entry> {
+  plan = today.plan
+  again = telling.to_tell_again(plan, today.told)
+    .map(told => entry_for(told.crew_in(plan), news.lines_for(told, plan), today))
+  again
+    + telling.not_told_yet(plan, today.told).map(crew => entry_for(crew, ["Not told yet"], today))
+}
+
+fn entry_for(crew: Crew, lines: List<Text>, today: Day) -> Entry {
+  Entry { name: crew.name, crew, lines, turns: Told(today.plan, crew.name) }
+}

@@ -63,7 +63,7 @@ fn Draft.carry_on(edit self) {
   begun = @under_way.filter(turn => @was_cut_short(turn.job))
   for turn in begun.sorted_by(turn => @rank(@requests[@find_request(turn)], @now)) { @resume(turn) }
 
-  for turn in @turns[first_new..].filter(turn => turn.span.until < @end_of_round(@now)) {
+  for turn in @turns[first_new..].filter(turn => turn.span.until < @round.end_of(@now)) {
     at = @find_request(turn)
     if @is_waiting(@requests[at], turn.span.until) { @serve(at, turn.span.until) }
   }
@@ -101,20 +101,21 @@ fn Draft.count_given(edit self, at: Int, minutes: Int) {
   if edit @shares.get(@requests[at].job.crew) is some(share) { share.given += minutes }
 }
 
-fn Draft.share(self, request: Request) -> Share {
-  @shares.get(request.job.crew) else panic("every job's crew has a share")
+pub fn Draft.share(self, crew: Str) -> Share {
+  @shares.get(crew) else panic("every job's crew has a share")
 }
 
 // When somebody has to go without, the crew for which this is lowest comes first. That's the one
 // with the most credit, and then the lowest share of the earlier days.
 pub fn Draft.precedence(self, crew: Str) -> (Int, F64) {
-  share = @shares.get(crew) else panic("every job's crew has a share")
-  (-share.credit, @earlier_shares.get(crew) else panic("every job's crew has a history"))
+  (-@share(crew).credit, @earlier_shares.get(crew) else panic("every job's crew has a history"))
 }
 
 fn Draft.find_request(self, turn: Turn) -> Int {
   @requests.find_where(it => it.job.id == turn.job) else panic("each turn was requested")
 }
+
+pub fn Draft.job_of(self, turn: Turn) -> read Job { @requests[@find_request(turn)].job }
 
 fn Draft.is_waiting(self, request: Request, minute: Minute) -> Bool {
   request.minutes_left > 0
@@ -125,7 +126,7 @@ fn Draft.is_waiting(self, request: Request, minute: Minute) -> Bool {
 // The lowest rank goes first. A turn that has to move in the middle of a round comes before all
 // else, so that nobody is unplugged early just because a newcomer is further behind.
 fn Draft.rank(self, request: Request, minute: Minute) -> (Bool, F64, Bool, Int, Int) {
-  share = @share(request)
+  share = @share(request.job.crew)
   is_plugged_in = @is_plugged_in(request.job.id, minute)
   is_mid_turn = minute == @now and @was_cut_short(request.job.id)
   time_to_spare = request.job.window.until - minute - request.minutes_left
@@ -164,7 +165,7 @@ fn Draft.longest_turn(self, request: Request, from: Minute) -> Turn? {
 }
 
 fn Draft.latest_end(self, request: Request, from: Minute) -> Int {
-  min(min(@end_of_round(from), request.job.window.until), from + request.minutes_left)
+  min(min(@round.end_of(from), request.job.window.until), from + request.minutes_left)
 }
 
 fn turn_for(supply: Supply, job: Job, span: Span, others: [Turn]) -> Turn? {
@@ -194,25 +195,21 @@ fn Draft.spare_moves(edit self, first_new: Int) -> Bool {
   true
 }
 
-fn Draft.end_of_round(self, minute: Minute) -> Minute {
-  min(minute - @round.minutes_into(minute) + @round.minutes, times.midnight)
-}
-
 // Power that comes free at an odd minute is handed on at the next quarter hour. So is power that
 // a turn under way has kept past the end that it was given, if a crew is owed it.
 fn Draft.next_change(self, minute: Minute) -> Minute {
   changes = @requests.map(it => it.job.window.from)
     + @turns.map(turn => turn.span.from)
     + @turns.map(turn => times.round_up_to_quarter(turn.span.until))
-    + @under_way.map(turn => min(times.round_up_to_quarter(turn.span.until), @end_of_round(@now)))
-    + [@end_of_round(minute)]
+    + @under_way.map(turn => min(times.round_up_to_quarter(turn.span.until), @round.end_of(@now)))
+    + [@round.end_of(minute)]
   changes.filter(change => change > minute).min() else times.midnight
 }
 
 // The crews that get no power, though they could have some in place of crews that come after them.
 pub fn Draft.passed_over(self) -> Set<Text> {
   var crews = Set<Text>()
-  for request in @requests.filter(it => @share(it).given == 0) {
+  for request in @requests.filter(it => @share(it.job.crew).given == 0) {
     var minute = max(@now, request.job.window.from)
     while minute < request.job.window.until {
       if fits(@supply, request.job, minute, @firm_turns(request, minute)) {
@@ -234,7 +231,7 @@ fn Draft.serve_owed(edit self, minute: Minute) -> Bool {
   queue = List.filled_by(@requests.size, at => at).filter(at => @owed.has(@requests[at].job.crew))
   for at in queue.sorted_by(at => @precedence(@requests[at].job.crew)) {
     request = @requests[at]
-    if @share(request).given > 0 or not @is_waiting(request, minute) { continue }
+    if @share(request.job.crew).given > 0 or not @is_waiting(request, minute) { continue }
     in_the_way = @turns_in_the_way(request, minute) else continue
     for turn in in_the_way { @stop(turn, minute) }
 
@@ -254,7 +251,7 @@ fn Draft.turns_in_the_way(self, request: Request, minute: Minute) -> List<Turn>?
   others = @turns.filter(turn => turn.span.covers(minute) and not staying.has(turn))
   for turn in others.sorted_by(turn => {
     holder = @requests[@find_request(turn)]
-    (@share(holder).given > turn.span.until - minute, @precedence(holder.job.crew))
+    (@share(holder.job.crew).given > turn.span.until - minute, @precedence(holder.job.crew))
   }) {
     if fits(@supply, request.job, minute, copy staying + [turn]) {
       staying.push(turn)

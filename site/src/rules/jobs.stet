@@ -76,6 +76,14 @@ pub fn latest_outlets(turns: [Turn], job: Int, minute: Minute) -> List<Text> {
   latest.plugs.map(plug => plug.outlet)
 }
 
+// The parts of these turns that lie between two times.
+pub fn within(turns: [Turn], from: Minute, until: Minute) -> List<Turn> {
+  turns.filter_map(turn => {
+    (start, end) = (max(turn.span.from, from), min(turn.span.until, until))
+    if start < end { Turn { ..turn, span: Span { from: start, until: end } } } else { none }
+  })
+}
+
 // Cuts a span wherever a turn begins or ends.
 pub fn steady_spans(turns: [Turn], whole: Span) -> List<Span> {
   edges = turns.map(turn => turn.span.from) + turns.map(turn => turn.span.until) + [whole.until]

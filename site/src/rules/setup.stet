@@ -4,7 +4,7 @@ import unicode
 import ./jobs { Job, Turn }
 import ./pairing { Obstacle }
 import ./power { Outlet, Supply, has_unique_labels }
-import ./times { Minute }
+import ./times { Minute, Span }
 
 pub type Credit = Int where it >= 0
 
@@ -25,6 +25,21 @@ pub table Round | minutes: Int | label: Str {
 // Rounds are counted from seven o'clock, so that a usual day begins with a whole one.
 pub fn Round.minutes_into(self, minute: Int) -> Int {
   (minute - 7 * times.hour).floor_mod(@minutes)
+}
+
+pub fn Round.end_of(self, minute: Minute) -> Minute {
+  min(minute - @minutes_into(minute) + @minutes, times.midnight)
+}
+
+// The rest of the day, a round at a time.
+pub fn Round.spans_from(self, now: Minute) -> List<Span> {
+  var spans = List<Span>(), from = now
+  while from < times.midnight {
+    spans.push(Span { from, until: @end_of(from) })
+    from = @end_of(from)
+  }
+
+  spans
 }
 
 pub data Setup {

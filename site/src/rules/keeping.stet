@@ -1,0 +1,122 @@
+// Finds what a replan can keep of the told crews' turns. Nothing here is trusted: plan.stet checks
+// whatever comes of it.
+import ./draft { Draft }
+import ./jobs { Job, Plug, Turn, minutes_given, within }
+import ./moving
+import ./safety
+import ./setup { Setup }
+import ./shares { Share }
+import ./times { Minute, Span }
+
+// `fixed` has the pins and the past, and `promised` has the told crews' turns as they stood.
+pub fn kept_turns(
+  setup: Setup,
+  fixed: [Turn],
+  promised: [Turn],
+  now: Minute,
+  under_way: [Turn],
+) -> List<Turn> {
+  wanted = setup.jobs.flat_map(job => still_wanted(job, fixed, promised, now))
+  if wanted.is_empty() { return [] }
+  whole = fixed.list() + wanted
+  if safety.first_fault(setup.supply, setup.jobs, whole, now) is none { return wanted }
+  fitted(Draft(setup, whole, now, under_way), wanted, fixed)
+}
+
+// A job's promised minutes that are in its hours and not pinned, until it has all that it asks for.
+fn still_wanted(job: Job, fixed: [Turn], promised: [Turn], now: Minute) -> List<Turn> {
+  hours = job.window.rest(now) else return []
+  (own, pins) = (promised.filter(it => it.job == job.id), fixed.filter(it => it.job == job.id))
+  var wanted = List<Turn>(), minutes_left = job.minutes - minutes_given(pins, job.id)
+  for span in jobs.steady_spans(copy own + pins, hours) {
+    if minutes_left <= 0 or pins.any(pin => pin.span.covers(span.from)) { continue }
+    turn = own.first_where(turn => turn.span.covers(span.from)) else continue
+    until = min(span.until, span.from + minutes_left)
+    wanted.push(Turn { job: job.id, span: Span { from: span.from, until }, plugs: turn.plugs })
+    minutes_left -= until - span.from
+  }
+
+  jobs.joined(wanted)
+}
+
+// As much of the wanted turns as can run beside the firm ones. `day` is a draft that has them all.
+// Those that can stay where they are do so first, so one that has to move never disturbs another.
+pub fn fitted(day: Draft, wanted: [Turn], firm: [Turn]) -> List<Turn> {
+  var kept = List<Turn>(), lost = Map<Text, Int>()
+  for round in day.round.spans_from(day.now) {
+    queue = wanted
+      .filter(turn => turn.span.overlaps(round))
+      .sorted_by(
+        turn => (
+          rank(day, turn, lost),
+          not kept.any(it => it.job == turn.job and it.span.until == round.from),
+        )
+      )
+    if queue.is_empty() { continue }
+    for span in jobs.steady_spans(copy queue + firm, round) {
+      var beside = within(firm, span.from, span.until), displaced = List<Turn>()
+      first_new = beside.size
+      for turn in queue.filter(turn => turn.span.covers(span.from)) {
+        if moving.in_place(day.supply, day.job_of(turn), turn, span, beside) is some(same) {
+          beside.push(same)
+        } else {
+          displaced.push(turn)
+        }
+      }
+
+      for turn in displaced {
+        if elsewhere(day, turn, span, beside, kept) is some(moved) {
+          beside.push(moved)
+        } else {
+          lost.get_or_insert(day.job_of(turn).crew, 0) += span.length()
+        }
+      }
+
+      kept.extend(beside[first_new..])
+    }
+  }
+
+  jobs.joined(kept)
+}
+
+// The lowest is spared first: a turn under way, and then the crew that does worst.
+fn rank(day: Draft, turn: Turn, lost: Map<Text, Int>) -> (Bool, F64, (Int, F64)) {
+  crew = day.job_of(turn).crew
+  share = day.share(crew)
+  left = Share { ..share, given: share.given - (lost.get(crew) else 0) }
+  (not is_under_way(day, turn), left.standing(), day.precedence(crew))
+}
+
+// Whether this is part of a turn that began before now.
+pub fn is_under_way(day: Draft, part: Turn) -> Bool {
+  own = day.turns.filter(turn => turn.job == part.job)
+  own.any(turn => turn.span.covers(day.now - 1))
+    and own.any(turn => turn.span.covers(day.now) and turn.span.overlaps(part.span))
+}
+
+// The turn for this span, with as few machines moved as can be. Among such ways, it prefers outlets
+// that will do for the rest of the turn, and that nobody is in the middle of using.
+fn elsewhere(day: Draft, turn: Turn, span: Span, beside: [Turn], kept: [Turn]) -> Turn? {
+  job = day.job_of(turn)
+  (usual, last) = (moving.outlets_for(job, turn), jobs.latest_outlets(kept, job.id, span.from))
+  plain = try moving.near(day.supply, job, span, beside, usual, last)
+
+  others = day.under_way.filter(it => it.job != job.id and not beside.any(own => own.job == it.job))
+  begun = beside.list() + within(others, day.now, day.round.end_of(day.now))
+  later = within(day.turns.filter(it => it.job != job.id), span.until, turn.span.until)
+  ways = [
+    moving.near(
+      day.supply,
+      job,
+      Span { from: span.from, until: turn.span.until },
+      copy begun + later,
+      usual,
+      last,
+    ),
+    moving.near(day.supply, job, span, begun, usual, last),
+  ].filter_map(way => way)
+
+  moves = moving.count_moves(plain, usual)
+  plugs = ways.first_where(way => moving.count_moves(way, usual) <= moves) else plain
+  Turn { job: job.id, span, plugs }
+}

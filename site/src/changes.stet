@@ -71,7 +71,7 @@ fn may_disturb(fates: [Text]) -> Bool {
 
 // What a change would do to each of these pins that's still to come.
 fn fates_of(pins: [Turn], change: Edit) -> List<Text> {
-  after = edits.apply(state.plan, change, pins)
+  after = edits.apply(state.plan, change, pins, state.site.today.promised())
   state.plan.pins().filter(pin => pins.has(pin)).map(pin => fate_of(pin, state.plan, after))
 }
 

@@ -3,7 +3,7 @@ import json { Json }
 import time { Date }
 import unicode
 import ./edits
-import ./jobs { Job }
+import ./jobs { Job, Turn }
 import ./plan { Plan, has_the_same_past, keeps_the_pins, starting_at }
 import ./power { has_unique_labels }
 import ./setup { Crew, History, Setup }
@@ -26,6 +26,11 @@ pub fn Day.tell(edit self, shown: Told) {
 
   @told.retain(it => not it.is_about(shown.crew))
   @told.push(shown)
+}
+
+// The told crews' turns as they stand, which may not be as they were told.
+pub fn Day.promised(self) -> List<Turn> {
+  @told.flat_map(told => @plan.turns_of_crew(told.crew_in(@plan).name))
 }
 
 // A crew that has been told still has a screen when it has no jobs left.

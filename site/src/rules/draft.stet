@@ -139,7 +139,7 @@ fn Draft.rank(self, request: Request, minute: Minute) -> (Bool, F64, Bool, Int, 
   )
 }
 
-fn Draft.was_cut_short(self, job: Int) -> Bool {
+pub fn Draft.was_cut_short(self, job: Int) -> Bool {
   @round.minutes_into(@now) > 0
     and @turns.any(turn => turn.job == job and turn.span.until == @now and not turn.is_pinned)
 }
@@ -149,7 +149,7 @@ fn Draft.is_plugged_in(self, job: Int, minute: Minute) -> Bool {
 }
 
 // A turn lasts to the end of the round, or stops sooner to make way for a pin.
-fn Draft.longest_turn(self, request: Request, from: Minute) -> Turn? {
+pub fn Draft.longest_turn(self, request: Request, from: Minute) -> Turn? {
   (job, latest) = (request.job, @latest_end(request, from))
   pin_starts = @turns.filter_map(turn => if from < turn.span.from < latest {
     Int(turn.span.from)

@@ -74,8 +74,10 @@ pub spec fn keeps_the_start(before: Setup, after: Setup) -> Bool {
 }
 
 // Replanning never moves a pin. So the pins in `agreed`, which the foreman has let go of, are taken
-// out first, and then put back at their own times if there's still a way.
-pub fn apply(plan: Plan, change: Edit, agreed: [Turn] = []) -> Plan fails Fault | ChangesHands {
+// out first, and then put back at their own times if there's still a way. Each of those
+// steps starts from the same promised turns, so nothing is lost to a plan that nobody sees.
+pub fn apply(plan: Plan, change: Edit, agreed: [Turn] = [], promised: [Turn] = []) -> Plan
+    fails Fault | ChangesHands {
   claim if succeeds { keeps_the_past(plan, result) and result.now == plan.now }
   claim if succeeds { change.is_made(plan.setup, result.setup) }
   claim if succeeds { change.strands_the_right_jobs(plan, result.setup) }
@@ -87,14 +89,21 @@ pub fn apply(plan: Plan, change: Edit, agreed: [Turn] = []) -> Plan fails Fault 
   }
 
   var next = copy plan
-  for pin in agreed { next.unpin(pin) }
+  for pin in agreed { next.unpin(pin, promised) }
 
-  next.replan(edited(plan, change))
+  setup = edited(plan, change)
+  still_promised = with_the_same_crew(promised, plan.setup, setup)
+  next.replan(setup, still_promised)
   for pin in agreed.filter(pin => plan.turns.has(pin)) {
-    next.pin(pin.job, pin.span.rest(next.now) else continue) catch _ { continue }
+    next.pin(pin.job, pin.span.rest(next.now) else continue, still_promised) catch _ { continue }
   }
 
   next
+}
+
+// A turn was promised to a crew, so a job that goes to another crew doesn't take it along.
+pub fn with_the_same_crew(turns: [Turn], before: Setup, after: Setup) -> List<Turn> {
+  turns.filter(turn => after.job(turn.job)?.crew == before.job(turn.job)?.crew)
 }
 
 // The pins that couldn't stay as they are. Where two overload something together, the earlier

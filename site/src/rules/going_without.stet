@@ -75,7 +75,7 @@ pub fn Outcome.has_passed_over(self) -> Bool {
   false
 }
 
-fn Outcome.has_an_opening(self, job: Job) -> Bool {
+pub fn Outcome.has_an_opening(self, job: Job) -> Bool {
   claim if has_unique_labels(@setup.supply.outlets) { result == @could_have_a_turn(job) }
 
   first = max(@now, job.window.from)

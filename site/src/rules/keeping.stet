@@ -3,6 +3,7 @@
 import ./draft { Draft }
 import ./jobs { Job, Plug, Turn, minutes_given, within }
 import ./moving
+import ./pairing
 import ./safety
 import ./setup { Setup }
 import ./shares { Share }
@@ -77,6 +78,39 @@ pub fn fitted(day: Draft, wanted: [Turn], firm: [Turn]) -> List<Turn> {
   }
 
   jobs.joined(kept)
+}
+
+// A pin that's possible at some outlets takes those that disturb the kept turns least.
+pub fn plugs_for_pin(
+  pin: Turn,
+  setup: Setup,
+  fixed: [Turn],
+  promised: [Turn],
+  now: Minute,
+) -> List<Plug> {
+  kept = kept_turns(setup, fixed, promised, now, [])
+  if not kept.any(turn => turn.span.overlaps(pin.span)) { return pin.plugs }
+  plugs_sparing(Draft(setup, fixed.list() + kept, now, []), pin, kept, fixed)
+}
+
+// Outlets for a new turn that spare as many of the kept turns as they can, in order of rank.
+pub fn plugs_sparing(day: Draft, new: Turn, kept: [Turn], firm: [Turn]) -> List<Plug> {
+  (job, span) = (day.job_of(new), new.span)
+  (own, others) = (kept.filter(it => it.job == job.id), kept.filter(it => it.job != job.id))
+  var spared = within(firm, span.from, span.until)
+  parts = jobs.steady_spans(others.filter(it => it.span.overlaps(span)) + spared, span)
+    .flat_map(part => within(others, part.from, part.until))
+  for part in parts.sorted_by(part => rank(day, part, Map())) {
+    spared.push(part)
+    _ = pairing.pair(day.supply, job.machines, span, spared) catch _ {
+      _ = spared.pop()
+      continue
+    }
+  }
+
+  usual = own.first_where(turn => turn.span.overlaps(span))?.plugs else new.plugs
+  moving.near(day.supply, job, span, spared, usual.map(plug => plug.outlet))
+    else panic("a turn is spared only if there's still a way")
 }
 
 // The lowest is spared first: a turn under way, and then the crew that does worst.

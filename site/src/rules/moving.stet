@@ -29,8 +29,9 @@ pub fn near(
 ) -> List<Plug>? {
   var staying = List.filled_by(job.machines.size, at => at), movers = List<Int>()
   loop {
-    order = copy staying + movers
-    wishes: List<Text> = staying.map(at => usual.get(at) else "") + movers.map(at => spare.get(at) else "")
+    order = copy staying + copy movers
+    wishes: List<Text> =
+      staying.map(at => usual.get(at) else "") + movers.map(at => spare.get(at) else "")
     machines = order.map(at => job.machines[at])
     plugs = pairing.pair(supply, machines, span, others, wishes) catch _ { return none }
     places = List.filled_by(order.size, place => place)
@@ -48,8 +49,8 @@ table Likeness.holds(self, one: Machine, other: Machine) -> Bool {
   :any_machine | _ | _ => true
 }
 
-// The outlet that each of a job's machines had in a turn, which may be from before the machines were
-// changed. A new machine has the outlet of one that has gone, or else a blank.
+// The outlet that each of a job's machines had in a turn, which may be from before the machines
+// were changed. A new machine has the outlet of one that has gone, or else a blank.
 pub fn outlets_for(job: Job, turn: Turn) -> List<Text> {
   var outlets = List<Text?>.filled(job.machines.size, none), left = copy turn.plugs
   for likeness in Likeness.all {

@@ -1,9 +1,10 @@
 // One day's plan. Only this file can make or change one, so no other code can break its claims.
 import json { Json }
+import ./around
 import ./going_without { Outcome }
 import ./jobs { Job, Plug, Turn }
+import ./keeping
 import ./pairing { Obstacle }
-import ./planner
 import ./power { has_unique_labels }
 import ./safety { Fault }
 import ./setup { Setup }
@@ -98,9 +99,10 @@ pub fn Plan.advance(edit self, to: Minute) {
 
 pub data ChangesHands {}
 
-// Plans the rest of the day afresh. It fails only if the new setup would make a pinned turn unsafe,
-// leave it outside what its job asks for, or give elapsed time to another crew.
-pub fn Plan.replan(edit self, setup: Setup) fails Fault | ChangesHands {
+// Plans the rest of the day again, around the turns in `promised`. It fails only if the new setup
+// would make a pinned turn unsafe, leave it outside what its job asks for, or give elapsed time to
+// another crew.
+pub fn Plan.replan(edit self, setup: Setup, promised: [Turn] = []) fails Fault | ChangesHands {
   claim keeps_the_pins(old @turns, @turns)
   claim @now == old @now
   claim if fails { identical(self, old self) } else { @setup == setup }
@@ -112,7 +114,7 @@ pub fn Plan.replan(edit self, setup: Setup) fails Fault | ChangesHands {
   if @would_change_hands(setup) { fail ChangesHands {} }
   kept = settled(@turns, @now)
   if first_fault(setup, kept, @now) is some(fault) { fail fault }
-  self = Plan { setup, now: @now, turns: completed(setup, kept, @now, @turns_at(@now)) }
+  self = Plan { setup, now: @now, turns: completed(setup, kept, @now, @turns_at(@now), promised) }
 }
 
 // Whether a job that has had power would belong to another crew, or to none, in this setup.
@@ -177,7 +179,7 @@ spec fn PinRefusal.is_true_of(self, plan: Plan, id: Int, span: Span) -> Bool {
 }
 
 // Fixes a job's turn at a time, and plans everyone else around it.
-pub fn Plan.pin(edit self, job: Int, span: Span) fails PinRefusal {
+pub fn Plan.pin(edit self, job: Int, span: Span, promised: [Turn] = []) fails PinRefusal {
   claim keeps_the_pins(old @turns, @turns) and @setup == old @setup and @now == old @now
   claim if fails { identical(self, old self) }
   claim if succeeds {
@@ -189,9 +191,11 @@ pub fn Plan.pin(edit self, job: Int, span: Span) fails PinRefusal {
     refusal.is_true_of(self, job, span)
   }
 
-  pinned = Turn { job, span, plugs: @plugs_for_pin(job, span), is_pinned: true }
-  kept = settled(@turns, @now) + [pinned]
-  @turns = completed(@setup, kept, @now, @turns_at(@now))
+  possible = Turn { job, span, plugs: @plugs_for_pin(job, span) }
+  (kept, under_way) = (settled(@turns, @now), @turns_at(@now))
+  plugs = keeping.plugs_for_pin(possible, @setup, kept, promised, @now)
+  pinned = Turn { job, span, plugs, is_pinned: true }
+  @turns = completed(@setup, kept + [pinned], @now, under_way, promised)
 }
 
 // Ordinary turns make way for a pin, so only the limits and the other pins can block one.
@@ -222,7 +226,7 @@ fn Plan.plugs_for_pin(self, id: Int, span: Span) -> List<Plug> fails PinRefusal 
 }
 
 // Hands what's left of one pinned turn back to be shared.
-pub fn Plan.unpin(edit self, pin: Turn) {
+pub fn Plan.unpin(edit self, pin: Turn, promised: [Turn] = []) {
   claim every turn in old @turns {
     if turn.is_pinned and turn != pin { @turns.has(turn) }
   }
@@ -230,7 +234,8 @@ pub fn Plan.unpin(edit self, pin: Turn) {
   claim @setup == old @setup and @now == old @now
   claim not (pin.is_pinned and @turns.has(pin))
 
-  @turns = completed(@setup, settled(without_pin(@turns, pin), @now), @now, @turns_at(@now))
+  kept = settled(without_pin(@turns, pin), @now)
+  @turns = completed(@setup, kept, @now, @turns_at(@now), promised)
 }
 
 fn without_pin(turns: [Turn], pin: Turn) -> List<Turn> {
@@ -316,14 +321,20 @@ fn first_fault(setup: Setup, turns: [Turn], now: Minute) -> Fault? {
 }
 
 // Adds the planner's turns. A bug there stops the change, and never reaches a crew.
-fn completed(setup: Setup, kept: [Turn], now: Minute, under_way: [Turn]) -> List<Turn> {
+fn completed(
+  setup: Setup,
+  kept: [Turn],
+  now: Minute,
+  under_way: [Turn],
+  promised: [Turn] = [],
+) -> List<Turn> {
   claim is_allowed(setup, result, now)
   claim every minute in 0..now { plugged_in(result, minute) == plugged_in(kept, minute) }
   claim Outcome { setup, now, turns: result, under_way }.passes_nobody_over()
   claim every turn in kept { result.has(turn) }
   claim every turn in result { not turn.is_pinned or kept.has(turn) }
 
-  proposed = planner.propose(setup, kept, now, under_way)
+  proposed = around.propose(setup, kept, promised, now, under_way).turns
   if proposed.any(turn => turn.span.from < now) { panic("the planner changed the past") }
   if proposed.any(turn => turn.is_pinned) { panic("the planner made a pin") }
   turns = kept.list() + proposed

@@ -65,9 +65,9 @@ pub fn Sites.change_plan(edit self, change: Change, now: WallTime) -> Step {
   }
 
   @catch_up(now)
-  edit today = @shown().today.plan
-  step = Step(today, change)
-  today = step.after
+  edit today = @shown().today
+  step = Step(today.plan, change, today.promised())
+  today.plan = step.after
   step
 }
 

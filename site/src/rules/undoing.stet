@@ -11,15 +11,16 @@ pub type Step { pub readonly before: Plan, pub readonly after: Plan }
   claim keeps_the_past(@before, @after) and @before.now == @after.now
   claim edits.keeps_the_start(@before.setup, @after.setup)
 
-pub fn Step.new(plan: Plan, change: Change) -> Step fails Fault | ChangesHands | PinRefusal {
+pub fn Step.new(plan: Plan, change: Change, promised: [Turn] = []) -> Step
+    fails Fault | ChangesHands | PinRefusal {
   claim if succeeds { result.before == plan }
   claim if succeeds { change.spares_the_other_pins(plan, result.after) }
 
   var after = copy plan
   match change {
-    :revise(revision, agreed) => after = edits.apply(plan, revision, agreed)
-    :pin(job, span) => after.pin(job, span)
-    :unpin(turn) => after.unpin(turn)
+    :revise(revision, agreed) => after = edits.apply(plan, revision, agreed, promised)
+    :pin(job, span) => after.pin(job, span, promised)
+    :unpin(turn) => after.unpin(turn, promised)
   }
 
   Step { before: plan, after }

@@ -1,6 +1,6 @@
 // Pins a turn, after showing what that would cost the others or why it can't be done.
 import ../changes
-import ../rules/diary
+import ../rules/diary { Day }
 import ../rules/jobs { Turn }
 import ../rules/plan { Plan }
 import ../rules/reasons
@@ -18,7 +18,7 @@ pub view PinDialog(turn: Turn?) {
   var minutes = first_guess(turn).length()
 
   live span = Span { from: @from, until: min(@from + @minutes, midnight) }
-  live preview = preview_of(state.plan, @job, @span)
+  live preview = preview_of(state.site.today, @job, @span)
   live refusal: Text? = if @preview is :refused(reason) {
     "That can't be pinned. {reason}"
   } else {
@@ -70,10 +70,10 @@ fn first_guess(turn: Turn?) -> Span {
   Span { from, until: min(from + hour, midnight) }
 }
 
-fn preview_of(plan: Plan, job: Int, span: Span) -> Preview {
-  var after = copy plan
-  after.pin(job, span) catch refusal {
-    return :refused(reasons.of_pin_refusal(refusal, plan, span))
+fn preview_of(today: Day, job: Int, span: Span) -> Preview {
+  var after = copy today.plan
+  after.pin(job, span, today.promised()) catch refusal {
+    return :refused(reasons.of_pin_refusal(refusal, today.plan, span))
   }
 
   :possible(after)

@@ -1,0 +1,142 @@
+// Plans the rest of a day around the turns that are kept. Those give way only to a crew that would
+// otherwise go without. Nothing here is trusted: plan.stet checks whatever it proposes.
+import ./draft { Draft }
+import ./going_without { Outcome }
+import ./jobs { Turn, within }
+import ./keeping
+import ./planner
+import ./setup { Setup }
+import ./shares { Share }
+import ./times { Minute, midnight }
+
+// `owed` has those of the turns that crews were given so as not to go without.
+pub data Proposal { turns: List<Turn>, owed: List<Turn> = [] }
+
+pub fn propose(
+  setup: Setup,
+  fixed: [Turn],
+  promised: [Turn],
+  now: Minute,
+  under_way: [Turn],
+) -> Proposal {
+  kept = keeping.kept_turns(setup, fixed, promised, now, under_way)
+  if kept.is_empty() {
+    return Proposal { turns: planner.propose(setup, fixed, now, under_way) }
+  }
+
+  // Each stage has one more owed turn than the last, for a crew that comes no earlier. So an owed
+  // turn is never taken back, but the stages of later crews are dropped, and made again if need be.
+  var stages: List<Proposal> = [Proposal { turns: kept }]
+  loop {
+    held = copy stages[stages.size - 1]
+    as_pins = held.turns.map(turn => Turn { ..turn, is_pinned: true })
+    drafted = planner.propose(setup, fixed.list() + as_pins, now, under_way)
+    turns = jobs.joined(held.turns + drafted)
+    day = Draft(setup, fixed.list() + turns, now, under_way)
+    outcome = Outcome { setup: copy setup, now, turns: day.turns, under_way }
+    crew = setup.jobs
+        .filter(job => day.share(job.crew).given == 0 and outcome.has_an_opening(job))
+        .min_by(job => day.precedence(job.crew))?.crew
+      else return Proposal { turns, owed: held.owed }
+
+    stages.retain(stage => stage.owed.all(turn => not comes_first(day, crew, turn)))
+    base = copy stages[stages.size - 1]
+    begun = drafted.flat_map(turn => within([turn], now, mid_turn_until(day, turn)))
+    firm = fixed.list() + begun
+    stages.push(
+      with_a_turn_for(crew, base, firm, Draft(setup, copy firm + base.turns, now, under_way))
+    )
+  }
+}
+
+fn comes_first(day: Draft, crew: Str, turn: Turn) -> Bool {
+  day.precedence(crew) < day.precedence(day.job_of(turn).crew)
+}
+
+// A job that's in the middle of a turn keeps the time that it was given, to the end of the round.
+fn mid_turn_until(day: Draft, turn: Turn) -> Minute {
+  begun = day.under_way.first_where(it => it.job == turn.job) else return day.now
+  if day.was_cut_short(turn.job) {
+    min(begun.span.until, day.round.end_of(day.now))
+  } else {
+    day.now
+  }
+}
+
+// The crew takes a turn beside all that's held if it can, and otherwise where that does least harm.
+fn with_a_turn_for(crew: Str, held: Proposal, firm: [Turn], day: Draft) -> Proposal {
+  if longest_turns(crew, day, day.turns).first() is some(turn) {
+    return Proposal { turns: held.turns + [turn], owed: held.owed + [turn] }
+  }
+
+  var staying = List<Turn>(), yielding = List<Turn>()
+  for turn in held.turns {
+    until = if comes_first(day, crew, turn) { mid_turn_until(day, turn) } else { midnight }
+    staying.extend(within([turn], day.now, until))
+    yielding.extend(within([turn], until, midnight))
+  }
+
+  obstacles = firm.list() + staying
+  choice = longest_turns(crew, day, obstacles)
+      .map(turn => taking(turn, yielding, obstacles, day))
+      .min_by(choice => harm_of(choice, day))
+    else panic("a crew that's passed over has an opening")
+
+  span = choice.turn.span
+  outside = within(yielding, day.now, span.from) + within(yielding, span.until, midnight)
+  Proposal {
+    turns: jobs.joined(staying + outside + choice.left + [choice.turn]),
+    owed: held.owed + [choice.turn],
+  }
+}
+
+// The longest turns that any of a crew's jobs could have beside these, each within one round.
+fn longest_turns(crew: Str, day: Draft, others: [Turn]) -> List<Turn> {
+  beside = Draft { ..day, turns: others.list() }
+  var found = List<Turn>()
+  for request in day.requests.filter(it => it.job.crew == crew) {
+    first = max(day.now, request.job.window.from)
+    for from in first..request.job.window.until {
+      if from != first and from % times.quarter != 0 { continue }
+      if beside.longest_turn(request, from) is some(turn) { found.push(turn) }
+    }
+  }
+
+  longest = found.map(turn => turn.span.length()).max()
+  found.filter(turn => turn.span.length() == longest)
+}
+
+// An owed turn, the kept turns that there were during it, and what's left of those.
+data Choice { turn: Turn, were: List<Turn>, left: List<Turn> }
+
+fn taking(offer: Turn, yielding: [Turn], firm: [Turn], day: Draft) -> Choice {
+  were = within(yielding, offer.span.from, offer.span.until)
+  turn = Turn { ..offer, plugs: keeping.plugs_sparing(day, offer, were, firm) }
+  beside = within(firm, turn.span.from, turn.span.until) + [turn]
+  Choice { turn, left: keeping.fitted(day, were, beside), were }
+}
+
+// It's worst to leave a crew with nothing, and next to disturb a turn that's under way. After that
+// the crews that would do worst are spared, and then those that come first.
+fn harm_of(choice: Choice, day: Draft) -> (Bool, Bool, List<(F64, Int, F64)>) {
+  disturbed = choice.were.filter(turn => not choice.left.has(turn))
+  crews = Set.of(disturbed.map(turn => day.job_of(turn).crew))
+  var losses = List<(F64, Int, F64)>(), leaves_nothing = false
+  for crew in crews {
+    (share, precedence) = (day.share(crew), day.precedence(crew))
+    lost = minutes_of(crew, choice.were, day) - minutes_of(crew, choice.left, day)
+    left = Share { ..share, given: share.given - lost }
+    leaves_nothing = leaves_nothing or left.given == 0
+    losses.push((if lost == 0 { -1.0 } else { -left.standing() }, -precedence.0, -precedence.1))
+  }
+
+  (
+    leaves_nothing,
+    disturbed.any(turn => keeping.is_under_way(day, turn)),
+    losses.sorted().reversed(),
+  )
+}
+
+fn minutes_of(crew: Str, turns: [Turn], day: Draft) -> Int {
+  turns.filter(turn => day.job_of(turn).crew == crew).sum(turn => turn.span.length())
+}

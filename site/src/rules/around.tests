@@ -1,0 +1,93 @@
+import ./edits
+import ./fixtures { big_pump, hours, job_of, saw, watts }
+import ./jobs { Job }
+import ./plan { Plan }
+import ./power { Machine }
+import ./sample
+import ./setup { Crew }
+import ./times { Span }
+
+fn pumping(id: Int, minutes: jobs.Minutes, window: Span) -> Job {
+  job_of(id, "Crew {id}", [big_pump], minutes, window)
+}
+
+fn plan_with(wanted: [Job], credit: [Size]) -> Plan {
+  crews = List.filled_by(credit.size, at => Crew { name: "Crew {at}", credit: credit[at] })
+  Plan(Setup { supply: sample.supply, crews, jobs: wanted.list() }, 540)
+}
+
+// Everyone on the plan has been told.
+fn with_latecomer(plan: Plan, job: Job) -> Plan {
+  edits.apply(plan, :save_job(job), promised: plan.turns)
+}
+
+fn outline(plan: Plan) -> List<Text> {
+  jobs.joined(plan.turns).map(turn => "{turn.job}: {turn.span.label()}")
+}
+
+test "a latecomer with no more credit gets only what's left" {
+  plan = plan_with([pumping(0, 180, hours(10, 14))], [30, 30])
+  expect outline(with_latecomer(plan, pumping(1, 240, hours(10, 14))))
+    == ["0: 10:00–13:00", "1: 13:00–14:00"]
+}
+
+test "a crew that's owed power takes one round, or less if that's all it needs" {
+  plan = plan_with([pumping(0, 240, hours(10, 14))], [0, 600])
+  expect outline(with_latecomer(plan, pumping(1, 240, hours(10, 14))))
+    == ["1: 10:00–11:00", "0: 11:00–14:00"]
+  expect outline(with_latecomer(plan, pumping(1, 15, Span { from: 675, until: 720 })))
+    == ["0: 10:00–11:15", "1: 11:15–11:30", "0: 11:30–14:00"]
+}
+
+test "it takes nothing that's kept if there's any room beside it" {
+  plan = plan_with([pumping(0, 225, hours(10, 14))], [0, 600])
+  expect outline(with_latecomer(plan, pumping(1, 240, hours(10, 14))))
+    == ["0: 10:00–13:45", "1: 13:45–14:00"]
+}
+
+test "it spares a crew's only turn, a turn under way, and crews with as much credit" {
+  wanted = [
+    pumping(0, 60, hours(10, 11)), pumping(1, 120, hours(11, 13)), pumping(2, 120, hours(13, 15)),
+  ]
+  latecomer = pumping(3, 60, hours(10, 15))
+  var plan = plan_with(wanted, [0, 0, 0, 60])
+  expect outline(with_latecomer(plan, latecomer)).has("3: 11:00–12:00")
+  expect outline(with_latecomer(plan_with(wanted, [0, 60, 0, 60]), latecomer)).has("3: 13:00–14:00")
+  plan.advance(670)
+  expect outline(with_latecomer(plan, latecomer)).has("3: 13:00–14:00")
+}
+
+test "a crew that's left with nothing by an owed turn may be owed one itself" {
+  plan = plan_with([pumping(0, 60, hours(10, 13)), pumping(1, 120, hours(11, 13))], [30, 0, 60])
+  expect outline(with_latecomer(plan, pumping(2, 60, hours(10, 11))))
+    == ["2: 10:00–11:00", "0: 11:00–12:00", "1: 12:00–13:00"]
+}
+
+test "a kept turn that's only in an owed crew's outlet moves over, and loses no time" {
+  var supply = fixtures.supply_of([:l1, :l2])
+  supply.outlets[0].limit = watts(4000, 7000)
+  sawing = job_of(0, "Crew 0", [saw], 120, hours(10, 12))
+  heavy = job_of(1, "Crew 1", [Machine { ..saw, draw: watts(4000, 4000) }], 60, hours(11, 12))
+  setup = Setup { supply, crews: [Crew { name: "Crew 1", credit: 60 }], jobs: [sawing, heavy] }
+  proposal = propose(setup, [], [fixtures.turn_of(sawing, hours(10, 12), ["1"])], 540, [])
+  expect proposal.turns.map(turn => "{turn.job}: {turn.span.label()} at {turn.plugs[0].outlet}")
+    == ["0: 10:00–11:00 at 1", "0: 11:00–12:00 at 2", "1: 11:00–12:00 at 1"]
+}
+
+test "a pin takes outlets that disturb no kept turn, whether it's another job's or its own" {
+  wanted = List.filled_by(2, id => job_of(id, "Crew {id}", [saw], 60, hours(9, 13)))
+  promised = List.filled_by(2, id => fixtures.turn_of(wanted[id], hours(10 + id, 11 + id), ["6"]))
+  for (span, outlet) in [(hours(11, 12), "1"), (Span { from: 570, until: 630 }, "6")] {
+    var plan = fixtures.plan_of(wanted, promised)
+    plan.pin(0, span, promised)
+    expect plan.pins()[0].plugs[0].outlet == outlet and plan.turns_of(1) == [promised[1]]
+  }
+}
+
+test "a job that goes to another crew doesn't take its turn along" {
+  sawing = job_of(0, "Crew 0", [saw], 60, hours(10, 14))
+  plan = fixtures.plan_of([sawing], [fixtures.turn_of(sawing, hours(13, 14), ["1"])])
+  for (crew, span) in [("CREW 0", "13:00–14:00"), ("Roofers", "10:00–11:00")] {
+    expect outline(with_latecomer(plan, Job { ..sawing, crew })) == ["0: {span}"]
+  }
+}

@@ -5,7 +5,7 @@
 import ./jobs { Job, Turn }
 import ./pairing
 import ./power { has_unique_labels }
-import ./setup { Crew, Setup }
+import ./setup { Setup }
 import ./times { Minute, Span, quarter }
 
 // What a replan came to. `under_way` has the turns that had the power as it began.
@@ -90,25 +90,27 @@ fn Outcome.fits_at(self, job: Job, minute: Minute) -> Bool {
   require minute < times.midnight
   claim if has_unique_labels(@setup.supply.outlets) { result == @could_step_in(job, minute) }
 
-  crew = @setup.crew(job.crew)
-  staying = @turns.filter(turn => turn.span.covers(minute) and not @gives_way(turn, crew, minute))
+  staying =
+    @turns.filter(turn => turn.span.covers(minute) and not @gives_way(turn, job.crew, minute))
   span = Span { from: minute, until: minute + 1 }
   _ = pairing.pair(@setup.supply, job.machines, span, staying) catch _ { return false }
   true
 }
 
-fn Outcome.gives_way(self, turn: Turn, crew: Crew, minute: Minute) -> Bool {
+fn Outcome.gives_way(self, turn: Turn, crew: Str, minute: Minute) -> Bool {
   holder = @setup.job(turn.job) else return false
-  credit = @setup.crew(holder.crew).credit
-  if turn.is_pinned or credit > crew.credit { return false }
-  if credit == crew.credit {
-    (held, wanting) = (@setup.history(holder.crew), @setup.history(crew.name))
-    if held.given * wanting.asked <= wanting.given * held.asked { return false }
-  }
+  if turn.is_pinned or not comes_before(@setup, crew, holder.crew) { return false }
 
   into_round = @setup.round.minutes_into(@now)
   into_round == 0
     or into_round + minute - @now >= @setup.round.minutes
     or not @turns.any(it => it.job == turn.job and it.span.until == @now and not it.is_pinned)
     or not @under_way.any(it => it.job == turn.job and it.span.covers(minute))
+}
+
+pub fn comes_before(setup: Setup, crew: Str, other: Str) -> Bool {
+  (credit, their_credit) = (setup.crew(crew).credit, setup.crew(other).credit)
+  if credit != their_credit { return credit > their_credit }
+  (mine, theirs) = (setup.history(crew), setup.history(other))
+  mine.given * theirs.asked < theirs.given * mine.asked
 }

@@ -1,11 +1,12 @@
 // One day's plan. Only this file can make or change one, so no other code can break its claims.
 import json { Json }
-import ./around
+import ./around { Proposal }
 import ./going_without { Outcome }
 import ./jobs { Job, Plug, Turn }
 import ./keeping
 import ./pairing { Obstacle }
 import ./power { has_unique_labels }
+import ./promises { Replan }
 import ./safety { Fault }
 import ./setup { Setup }
 import ./times { Minute, Span }
@@ -334,7 +335,7 @@ fn completed(
   claim every turn in kept { result.has(turn) }
   claim every turn in result { not turn.is_pinned or kept.has(turn) }
 
-  proposed = around.propose(setup, kept, promised, now, under_way).turns
+  Proposal { turns: proposed, owed } = around.propose(setup, kept, promised, now, under_way)
   if proposed.any(turn => turn.span.from < now) { panic("the planner changed the past") }
   if proposed.any(turn => turn.is_pinned) { panic("the planner made a pin") }
   turns = kept.list() + proposed
@@ -344,6 +345,9 @@ fn completed(
 
   outcome = Outcome { setup, now, turns, under_way }
   if outcome.has_passed_over() { panic("the planner left out a crew that was owed a turn") }
+
+  replan = Replan { setup, now, promised, turns, owed }
+  if not replan.keeps_its_promises() { panic("the planner took a told crew's turn") }
 
   turns
 }

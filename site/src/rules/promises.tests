@@ -1,0 +1,173 @@
+import random
+import time { Date }
+import ./diary { Day }
+import ./edits { Edit }
+import ./fixtures { board, heater, hours, job_of, pump, saw, turn_of }
+import ./news
+import ./plan { Plan }
+import ./setup { Crew, Round }
+import ./telling { Told }
+import ./undoing { Change, Step }
+
+const sawing = job_of(1, "Tilers", [saw], 120, hours(7, 17))
+const pouring = job_of(2, "Concreters", [pump], 120, hours(7, 17))
+const drying = job_of(3, "Plasterers", [heater], 120, hours(7, 17))
+const promise = turn_of(sawing, hours(10, 12), ["1"])
+
+const day = Setup {
+  supply: board,
+  crews: [Crew { name: "Concreters", credit: 60 }],
+  jobs: [sawing, pouring, drying],
+}
+
+fn passes(turns: [Turn], setup: Setup = day, owed: [Turn] = []) -> Bool {
+  Replan { setup, now: 540, promised: [promise], turns, owed }.keeps_its_promises()
+}
+
+fn sawing_at(from: Int, until: Int, outlet: Str = "1") -> Turn {
+  turn_of(sawing, hours(from, until), [outlet])
+}
+
+test "the check objects to a turn that's moved or cut, unless its job has less time or other hours" {
+  expect passes([sawing_at(10, 11), sawing_at(11, 12)])
+  for turn in [sawing_at(9, 11), sawing_at(10, 11), sawing_at(10, 12, outlet: "2")] {
+    expect not passes([turn])
+  }
+
+  shorter = Setup { ..day, jobs: [Job { ..sawing, minutes: 60 }] }
+  expect passes([sawing_at(10, 11)], shorter) and not passes([sawing_at(11, 12)], shorter)
+  later = Setup { ..day, jobs: [Job { ..sawing, window: hours(11, 17) }] }
+  expect passes([sawing_at(11, 13)], later) and not passes([sawing_at(12, 14)], later)
+}
+
+test "a pin excuses only what it makes impossible" {
+  pour = Turn { ..turn_of(pouring, hours(11, 12), ["7"]), is_pinned: true }
+  expect passes([sawing_at(10, 11), pour]) and not passes([pour])
+  expect not passes([sawing_at(10, 11), Turn { ..pour, is_pinned: false }])
+
+  dry = Turn { ..turn_of(drying, hours(11, 12), ["1"]), is_pinned: true }
+  expect passes([sawing_at(10, 11), sawing_at(11, 12, outlet: "3"), dry])
+  expect not passes([sawing_at(10, 11), dry]) and not passes([sawing_at(10, 12, outlet: "3"), dry])
+}
+
+test "going without excuses one round, for a crew that comes first" {
+  (early, late) = (turn_of(pouring, hours(10, 11), ["7"]), turn_of(pouring, hours(11, 12), ["7"]))
+  expect passes([sawing_at(10, 11), late], owed: [late])
+  expect not passes([sawing_at(10, 11), late], Setup { ..day, crews: [] }, owed: [late])
+  expect not passes([early, late], owed: [early, late])
+  both = turn_of(pouring, hours(10, 12), ["7"])
+  expect not passes([both], owed: [both])
+}
+
+// What a crew has plugged in at a minute, in an order that doesn't depend on the turns'.
+fn in_use(plan: Plan, crew: Str, minute: Int) -> List<Text> {
+  plan.turns
+    .filter(turn => turn.span.covers(minute) and plan.setup.job_of(turn).crew == crew)
+    .flat_map(turn => turn.plugs)
+    .map(
+      it => "{it.outlet} {it.machine.name} {it.machine.draw.running} {it.machine.draw.starting} {it.machine.is_three_phase}"
+    )
+    .sorted()
+}
+
+fn random_change(edit dice: random.Rng, plan: Plan) -> Change {
+  new_job = fixtures.crowded_job(edit dice, dice.below(14))
+  job = plan.setup.jobs.get(dice.below(plan.setup.jobs.size + 1)) else new_job
+  from = max(plan.now, job.window.from) + dice.below(3) * dice.below(16)
+  span = Span { from, until: from + 1 + dice.below(45) }
+  change: Edit = match dice.below(12) {
+    0 | 1 => return :pin(job.id, span)
+    2 => return if plan.pins().last() is some(pin) { :unpin(pin) } else { :pin(job.id, span) }
+    3 => :set_supply(fixtures.random_supply(edit dice), Round.all[dice.below(3)])
+    4 => :set_supply(weaker(edit dice, plan.setup.supply), plan.setup.round)
+    5 => :set_dead("{1 + dice.below(4)}", dice.below(3) > 0)
+    6 => :drop_job(job.id)
+    7 => :save_job(Job { ..job, machines: new_job.machines })
+    8 => :save_job(Job {
+      ..job,
+      minutes: 1 + dice.below(90),
+      window: Span { from, until: from + 90 },
+    })
+    else => :save_job(new_job)
+  }
+
+  :revise(change, edits.pins_in_the_way(plan, change))
+}
+
+fn weaker(edit dice: random.Rng, supply: power.Supply) -> power.Supply {
+  running = 2000 + 500 * dice.below(12)
+  limit = fixtures.watts(running, running + 3000)
+  if dice.below(2) == 0 {
+    power.Supply { ..supply, generator: limit }
+  } else {
+    power.Supply { ..supply, l1: limit }
+  }
+}
+
+fn random_day(edit dice: random.Rng) -> Day {
+  var setup = fixtures.crowded_setup(edit dice)
+  if dice.below(2) == 0 { setup.supply = board }
+  if dice.below(2) == 0 {
+    setup.jobs = List.filled_by(8, id => fixtures.random_job(edit dice, id))
+  }
+
+  Day { date: Date { year: 2027, month: 6, day: 7 }, plan: Plan(setup, 400 + dice.below(30)) }
+}
+
+// A plan that failed a check would panic, and the foreman would lose his change.
+test "through a hectic day, every replan passes the checks, and just the right crews are listed" (
+  seed: u32,
+) {
+  var dice = random.new(seed)
+  var today = random_day(edit dice), told_from = Map<Text, Plan>()
+  for _ in 0..8 {
+    for crew in copy today.plan.setup.crews {
+      if dice.below(3) > 0 { continue }
+      today.tell(Told(today.plan, crew.name))
+      told_from[crew.name] = copy today.plan
+    }
+
+    today.plan.advance(today.plan.now + dice.below(3) * dice.below(10))
+    change = random_change(edit dice, today.plan)
+    step = Step(today.plan, change, today.promised()) catch _ { continue }
+    today.plan = copy step.after
+
+    plan = today.plan
+    listed = telling.to_tell_again(plan, today.told).map(told => told.crew)
+    for told in today.told {
+      then = told_from.get(told.crew) else panic("it was told")
+      differs = any minute in plan.now..900 {
+        in_use(then, told.crew, minute) != in_use(plan, told.crew, minute)
+      }
+
+      expect listed.has(told.crew) == differs and news.lines_for(told, plan).is_empty() != differs
+    }
+  }
+}
+
+fn loses_something(crew: Str, before: Plan, after: Plan) -> Bool {
+  any minute in before.now..900 {
+    not in_use(before, crew, minute).all(it => in_use(after, crew, minute).has(it))
+  }
+}
+
+test "a latecomer costs a told crew nothing, unless it comes first and has no other room" (
+  seed: u32,
+) {
+  var dice = random.new(seed)
+  var plan = copy random_day(edit dice).plan
+  for id in 20..26 {
+    plan.advance(plan.now + 5 * dice.below(4))
+    (before, latecomer) = (copy plan, fixtures.crowded_job(edit dice, id))
+    plan = edits.apply(before, :save_job(latecomer), promised: before.turns)
+    losers = before.setup.crews.filter(crew => loses_something(crew.name, before, plan))
+    if losers.is_empty() { continue }
+    expect losers.all(crew => comes_before(plan.setup, latecomer.crew, crew.name))
+    expect before.turns_of_crew(latecomer.crew) == [] and plan.turns_of(id) != []
+    for from in max(plan.now, latecomer.window.from)..latecomer.window.until {
+      if from != plan.now and from % 15 != 0 { continue }
+      span = Span { from, until: from + 1 }
+      expect pairing.pair(plan.setup.supply, latecomer.machines, span, before.turns) fails _
+    }
+  }
+}

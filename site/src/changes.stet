@@ -100,6 +100,14 @@ pub fn unpin(turn: Turn) {
   }
 }
 
+pub fn share_afresh(offer: Step) {
+  if state.share_afresh(offer) {
+    offer_undo("The rest of the day is shared out afresh.", offer)
+  } else {
+    _ = refuse_overtaken()
+  }
+}
+
 // Telling isn't a change to the plan, so it leaves the offer of Undo as it is.
 pub fn tell(shown: [Told], day: DayShown) {
   state.tell(shown, day)

@@ -36,6 +36,11 @@ pub fn undo(step: Step) -> Bool {
   @store.change(saved => saved.undo(step, now))
 }
 
+pub fn share_afresh(step: Step) -> Bool {
+  now = wall_clock.refreshed()
+  @store.change(saved => saved.share_afresh(step, now))
+}
+
 pub fn tell(shown: [Told], day: DayShown) { @store.change(saved => saved.tell(shown, day)) }
 
 pub fn start_day(date: Date, jobs: [Job]) {

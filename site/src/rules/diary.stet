@@ -16,7 +16,13 @@ const earlier_days_kept = 6
 const usual_hours = Span { from: 7 * times.hour, until: 16 * times.hour }
 
 // What was told is beside the plan and not in it, so that telling and Undo leave each other alone.
-pub data Day { key date: Date, plan: Plan, told: List<Told> = [] }
+pub data Day {
+  key date: Date,
+  plan: Plan,
+  told: List<Told> = [],
+  // Whether the latest change was made around told crews' turns, and not shared out freely.
+  has_kept_turns: Bool = false,
+}
 
 pub fn Day.tell(edit self, shown: Told) {
   claim @date == old @date and identical(@plan, old @plan)
@@ -120,7 +126,7 @@ pub fn Diary.start_day(edit self, date: Date, jobs: [Job], now: Minute = 0) {
   var tomorrow = Setup { ..@today.plan.setup, crews, histories, jobs: [], stranded: [] }
   for job in jobs { edits.save_job(edit tomorrow, job) }
 
-  @today = Day { date, plan: Plan(tomorrow, now), told: [] }
+  @today = Day { date, plan: Plan(tomorrow, now) }
 }
 
 // A day that an earlier version of the page started has no histories, and needs them to replan.
@@ -176,7 +182,7 @@ pub fn Diary.moved_to(self, date: Date, now: WallTime) -> Diary fails MoveRefusa
   if date < now.date or @earlier.any(day => date <= day.date) { fail MoveRefusal.date_gone }
   if date == @today.date and @today.plan.setup.started_at == 0 { return self }
   plan = starting_at(@today.plan, now.minute_of(date)) else fail MoveRefusal.pin_is_past
-  Diary { ..self, today: Day { date, plan, told: [] } }
+  Diary { ..self, today: Day { date, plan } }
 }
 
 pub fn share_in(plan: Plan, crew: Crew) -> Share { share_of(crew, plan.setup, plan.turns) }

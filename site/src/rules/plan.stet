@@ -118,6 +118,13 @@ pub fn Plan.replan(edit self, setup: Setup, promised: [Turn] = []) fails Fault |
   self = Plan { setup, now: @now, turns: completed(setup, kept, @now, @turns_at(@now), promised) }
 }
 
+// Plans the rest of the day as if nobody had been told.
+pub fn Plan.share_afresh(edit self) {
+  claim keeps_the_pins(old @turns, @turns) and @setup == old @setup and @now == old @now
+
+  @turns = completed(@setup, settled(@turns, @now), @now, @turns_at(@now))
+}
+
 // Whether a job that has had power would belong to another crew, or to none, in this setup.
 pub fn Plan.would_change_hands(self, setup: Setup) -> Bool {
   @turns.any(

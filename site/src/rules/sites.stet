@@ -67,7 +67,7 @@ pub fn Sites.change_plan(edit self, change: Change, now: WallTime) -> Step {
   @catch_up(now)
   edit today = @shown().today
   step = Step(today.plan, change, today.promised())
-  today.plan = step.after
+  (today.plan, today.has_kept_turns) = (step.after, not today.told.is_empty())
   step
 }
 
@@ -76,8 +76,23 @@ pub fn Sites.undo(edit self, step: Step, now: WallTime) -> Bool {
   claim @shown().today.told == (old self).shown().today.told
 
   @catch_up(now)
-  edit today = @shown().today.plan
-  today = step.undone(today) else return false
+  edit today = @shown().today
+  today.plan = step.undone(today.plan) else return false
+  today.has_kept_turns = not today.told.is_empty()
+  true
+}
+
+// Returns false if the offer has been overtaken.
+pub fn Sites.share_afresh(edit self, step: Step, now: WallTime) -> Bool {
+  claim has_the_same_past((old self).shown_at(now).today.plan, @shown().today.plan)
+  claim @shown().today.told == (old self).shown().today.told
+  claim @shown().today.plan.turns
+    == if result { step.after.turns } else { (old self).shown().today.plan.turns }
+
+  @catch_up(now)
+  edit today = @shown().today
+  today.plan = step.taken(today.plan) else return false
+  today.has_kept_turns = false
   true
 }
 

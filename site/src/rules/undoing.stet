@@ -1,7 +1,9 @@
 // Making a change and taking it back, neither of which may rewrite the hours that have passed.
 import ./edits { Edit }
 import ./jobs { Plug, Turn }
-import ./plan { ChangesHands, PinRefusal, Plan, has_the_same_past, keeps_the_past, plugged_in }
+import ./plan {
+  ChangesHands, PinRefusal, Plan, has_the_same_past, keeps_the_past, keeps_the_pins, plugged_in,
+}
 import ./safety { Fault }
 import ./times { Minute, Span }
 
@@ -23,6 +25,15 @@ pub fn Step.new(plan: Plan, change: Change, promised: [Turn] = []) -> Step
     :unpin(turn) => after.unpin(turn, promised)
   }
 
+  Step { before: plan, after }
+}
+
+pub fn Step.afresh(plan: Plan) -> Step {
+  claim result.before == plan and result.after.setup == plan.setup
+  claim keeps_the_pins(plan.turns, result.after.turns)
+
+  var after = copy plan
+  after.share_afresh()
   Step { before: plan, after }
 }
 
@@ -58,18 +69,46 @@ pub fn Step.undone(self, current: Plan) -> Plan? {
       and restored.now == current.now
   }
 
-  if current.setup != @after.setup or current.turns != @after.turns or current.now < @after.now {
+  swapped(current, @after, @before)
+}
+
+// Takes a step that was worked out a while ago. Returns none if there has been a change since, or
+// if some crew has meanwhile done what the step wouldn't have had it do.
+pub fn Step.taken(self, current: Plan) -> Plan? {
+  claim (result is not none)
+    == (current.setup == @before.setup
+      and current.turns == @before.turns
+      and @before.now <= current.now
+      and not current.would_change_hands(@after.setup)
+      and every minute in @after.now..current.now {
+        is_permutation(plugged_in(@after.turns, minute), plugged_in(current.turns, minute))
+      })
+
+  claim if result is some(taken) {
+    has_the_same_past(current, taken)
+      and taken.setup == @after.setup
+      and taken.turns == @after.turns
+      and taken.now == current.now
+  }
+
+  swapped(current, @before, @after)
+}
+
+fn swapped(current: Plan, expected: Plan, wanted: Plan) -> Plan? {
+  if current.setup != expected.setup
+      or current.turns != expected.turns
+      or current.now < expected.now {
     return none
   }
 
-  if current.would_change_hands(@before.setup) { return none }
-  for minute in @before.now..current.now {
-    if not run_alike(@before, current, minute) { return none }
+  if current.would_change_hands(wanted.setup) { return none }
+  for minute in wanted.now..current.now {
+    if not run_alike(wanted, current, minute) { return none }
   }
 
-  var restored = copy @before
-  restored.advance(current.now)
-  restored
+  var caught_up = copy wanted
+  caught_up.advance(current.now)
+  caught_up
 }
 
 fn run_alike(one: Plan, other: Plan, minute: Minute) -> Bool {

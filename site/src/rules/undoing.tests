@@ -40,3 +40,15 @@ test "a change of crew can't be undone once the job has had power" {
   expect step.undone(at(step.after, 420)) is not none
   expect step.undone(at(step.after, 421)) is none
 }
+
+test "a fresh plan can be taken, and then undone, until the first minute that it would differ in" {
+  turns = [
+    fixtures.turn_of(sawing, hours(7, 8), ["1"]),
+    fixtures.turn_of(sawing, hours(9, 12), ["1"]),
+  ]
+  offer = Step.afresh(fixtures.plan_of([sawing], turns, now: 430))
+  expect offer.after.turns_of(1).map(turn => turn.span) == [hours(7, 11)]
+  taken = offer.taken(at(offer.before, 480)) else panic("it was refused")
+  expect taken == at(offer.after, 480) and offer.undone(taken) == at(offer.before, 480)
+  expect offer.taken(at(offer.before, 481)) is none
+}

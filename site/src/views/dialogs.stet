@@ -4,13 +4,22 @@ import ../rules/jobs { Job, Turn }
 import ../rules/sample
 import ../rules/setup { Setup }
 import ../state
+import ./afresh_dialog { AfreshDialog }
 import ./job_dialog { JobDialog }
 import ./move_day_dialog { MoveDayDialog }
 import ./next_day_dialog { NextDayDialog }
 import ./pin_dialog { PinDialog, UnpinDialog }
 import ./supply_dialog { SupplyDialog }
 
-pub type Form = job(Job?) | pin(Turn?) | unpin(Turn) | next_day | move_day | limits | new_site
+pub type Form =
+  | job(Job?)
+  | pin(Turn?)
+  | unpin(Turn)
+  | afresh
+  | next_day
+  | move_day
+  | limits
+  | new_site
 
 var current: Form? = none
 
@@ -32,6 +41,7 @@ pub view OpenDialog() {
     :job(job) => <JobDialog key={job?.id} job={job}/>
     :pin(turn) => <PinDialog turn={turn}/>
     :unpin(turn) => <UnpinDialog pin={turn}/>
+    :afresh => <AfreshDialog/>
     :next_day => <NextDayDialog/>
     :move_day => <MoveDayDialog/>
     :new_site => <SupplyDialog

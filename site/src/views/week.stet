@@ -98,6 +98,12 @@ view HowItIsShared() {
       </p>
     </div>
     <div>
+      <h2>"Told turns are kept"</h2>
+      <p>
+        "Once a crew has been told, a change keeps its turns where it can, and the others share what's left. A crew that would go without all day takes one turn if it comes first. Share out afresh evens the shares out again."
+      </p>
+    </div>
+    <div>
       <h2>"Waiting becomes credit"</h2>
       <p>
         "A crew that misses 2 h, and asks for 6 h the next day, is weighed as if it had asked for 8 h. A day with 15 min of power or more uses the credit up. A day with less spends none of it, and the time missed is added. If a day is started late, a job asks only for what fits in the rest of its hours."

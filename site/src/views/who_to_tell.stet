@@ -1,11 +1,15 @@
 // The crews that don't know their turns.
 import icons { Icon }
 import ../changes
+import ../rules/afresh
 import ../rules/diary { Day }
 import ../rules/news
+import ../rules/reasons
 import ../rules/setup { Crew }
 import ../rules/sites { DayShown }
 import ../rules/telling { Told }
+import ../rules/times { duration }
+import ./dialogs
 import ./handouts { CopyLinkButton }
 
 // `turns` is what the crew will have been told, once the foreman says so.
@@ -19,6 +23,7 @@ pub view WhoToTell(today: Day, day: DayShown) {
       <h2>
         if @entries.is_empty() { "Nobody to tell" } else { "Who to tell" }
       </h2>
+      <ShareAfresh today={today}/>
       if not @entries.is_empty() {
         shown = @entries.map(entry => entry.turns)
         <button on.click={changes.tell(shown, day)}>
@@ -41,6 +46,20 @@ pub view WhoToTell(today: Day, day: DayShown) {
       </div>
     }
   </section>
+}
+
+view ShareAfresh(today: Day) {
+  live gains =
+    afresh.gains_for_the_worst_off(today).map(it => "{it.crew} {duration(it.minutes)} more")
+
+  <div class="row afresh">
+    <button disabled={today.plan.open_jobs().is_empty()} on.click={dialogs.open(:afresh)}>
+      <Icon name={icons.shuffle}/>"Share out afresh"
+    </button>
+    if not @gains.is_empty() {
+      <p class="gain" role="status">"Sharing afresh would give {reasons.listed(@gains)}."</p>
+    }
+  </div>
 }
 
 fn entries_of(today: Day) -> List<Entry> {

@@ -91,3 +91,35 @@ test "a job that goes to another crew doesn't take its turn along" {
     expect outline(with_latecomer(plan, Job { ..sawing, crew })) == ["0: {span}"]
   }
 }
+
+test "when a told crew's pin has to move, only the machine whose outlet died does" {
+  cutting = job_of(0, "Crew 0", [saw, fixtures.extractor], 60, hours(10, 11))
+  sawing = job_of(1, "Crew 1", [saw], 60, hours(10, 11))
+  pin = Turn { ..fixtures.turn_of(cutting, hours(10, 11), ["5", "1"]), is_pinned: true }
+  var plan =
+    fixtures.plan_of([cutting, sawing], [pin, fixtures.turn_of(sawing, hours(10, 11), ["3"])])
+  for outlet in ["2", "4", "6", "1"] {
+    change = edits.Edit.set_dead(outlet, true)
+    plan = edits.apply(plan, change, edits.pins_in_the_way(plan, change), plan.turns)
+  }
+
+  expect plan.pins()[0].plugs.map(plug => plug.outlet) == ["5", "3"]
+}
+
+test "a pin that has to take somebody's outlet spares the crew that does worst" {
+  wanted: List<Job> = [
+    job_of(0, "Crew 0", [saw], each(60, 240), hours(7, 11)),
+    job_of(1, "Crew 1", [saw], 120, hours(7, 11)),
+    job_of(2, "Crew 2", [saw], 60, hours(10, 11)),
+  ]
+  promised = List.filled_by(2, id => fixtures.turn_of(wanted[id], hours(10, 11), [["1", "3"][id]]))
+  var before = fixtures.plan_of(wanted, promised, now: 600)
+  for outlet in ["2", "4", "5", "6"] {
+    before = edits.apply(before, :set_dead(outlet, true), promised: promised)
+  }
+
+  var plan = copy before
+  plan.pin(2, hours(10, 11), promised)
+  spared = if wanted[0].minutes == 240 { 0 } else { 1 }
+  expect plan.turns_of(spared) == before.turns_of(spared) and plan.turns_of(1 - spared) == []
+}

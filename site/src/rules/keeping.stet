@@ -88,19 +88,23 @@ pub fn plugs_for_pin(
   promised: [Turn],
   now: Minute,
 ) -> List<Plug> {
+  during = within(promised, pin.span.from, pin.span.until)
+  if during.is_empty() { return pin.plugs }
   kept = kept_turns(setup, fixed, promised, now, [])
-  if not kept.any(turn => turn.span.overlaps(pin.span)) { return pin.plugs }
-  plugs_sparing(Draft(setup, fixed.list() + kept, now, []), pin, kept, fixed)
+  own = during.filter(turn => turn.job == pin.job).max_by(turn => turn.span.length())
+  wish = Turn { ..pin, plugs: own?.plugs else pin.plugs }
+  plugs_sparing(Draft(setup, fixed.list() + kept, now, []), wish, kept, fixed)
 }
 
-// Outlets for a new turn that spare as many of the kept turns as they can, in order of rank.
+// Outlets for a new turn that spare as many of the kept turns as they can, in order of rank, and
+// then are as near as can be to those that it comes with.
 pub fn plugs_sparing(day: Draft, new: Turn, kept: [Turn], firm: [Turn]) -> List<Plug> {
   (job, span) = (day.job_of(new), new.span)
-  (own, others) = (kept.filter(it => it.job == job.id), kept.filter(it => it.job != job.id))
+  others = within(kept.filter(it => it.job != job.id), span.from, span.until)
+    .sorted_by(turn => rank(day, turn, Map()))
   var spared = within(firm, span.from, span.until)
-  parts = jobs.steady_spans(others.filter(it => it.span.overlaps(span)) + spared, span)
-    .flat_map(part => within(others, part.from, part.until))
-  for part in parts.sorted_by(part => rank(day, part, Map())) {
+  steady = jobs.steady_spans(copy others + spared, span)
+  for part in others.flat_map(turn => steady.flat_map(it => within([turn], it.from, it.until))) {
     spared.push(part)
     _ = pairing.pair(day.supply, job.machines, span, spared) catch _ {
       _ = spared.pop()
@@ -108,8 +112,7 @@ pub fn plugs_sparing(day: Draft, new: Turn, kept: [Turn], firm: [Turn]) -> List<
     }
   }
 
-  usual = own.first_where(turn => turn.span.overlaps(span))?.plugs else new.plugs
-  moving.near(day.supply, job, span, spared, usual.map(plug => plug.outlet))
+  moving.near(day.supply, job, span, spared, moving.outlets_for(job, new))
     else panic("a turn is spared only if there's still a way")
 }
 

@@ -21,8 +21,8 @@ pub view AfreshDialog() {
     .map(told => told.crew_in(@offer.after).name)
   live headings = [
     data_table.column("crew", "Crew", sortable: false),
-    data_table.column("before", "Before", sortable: false, numeric: true),
-    data_table.column("after", "After", sortable: false, numeric: true),
+    data_table.column("before", "Before", sortable: false, width: 100, numeric: true),
+    data_table.column("after", "After", sortable: false, width: 100, numeric: true),
   ]
   live table = data_table.table(rows_of(@offer), row => row.crew, @headings, is_paged: false)
 

@@ -1,5 +1,6 @@
 // What keeping the told crews' turns is costing the crew that does worst.
-import ./diary { Day, share_in }
+import ./diary { share_in }
+import ./plan { Plan }
 import ./undoing { Step }
 
 const worth_saying = 30
@@ -7,9 +8,7 @@ const worth_saying = 30
 pub data Gain { crew: Text, minutes: Int }
 
 // The crew that does worst, and any that ties with it, if sharing afresh would give it much more.
-pub fn gains_for_the_worst_off(today: Day) -> List<Gain> {
-  plan = today.plan
-  if not today.has_kept_turns { return [] }
+pub fn gains_for_the_worst_off(plan: Plan) -> List<Gain> {
   shares = plan.setup.crews.map(crew => (crew, share_in(plan, crew)))
   lowest = shares.map(((_, share)) => share.standing()).min()
   worst =

@@ -91,7 +91,7 @@ pub fn plugs_for_pin(
   during = within(promised, pin.span.from, pin.span.until)
   if during.is_empty() { return pin.plugs }
   kept = kept_turns(setup, fixed, promised, now, [])
-  own = during.filter(turn => turn.job == pin.job).max_by(turn => turn.span.length())
+  own = copy during.filter(turn => turn.job == pin.job).max_by(turn => turn.span.length())
   wish = Turn { ..pin, plugs: own?.plugs else pin.plugs }
   plugs_sparing(Draft(setup, fixed.list() + kept, now, []), wish, kept, fixed)
 }
@@ -104,7 +104,7 @@ pub fn plugs_sparing(day: Draft, new: Turn, kept: [Turn], firm: [Turn]) -> List<
     .sorted_by(turn => rank(day, turn, Map()))
   var spared = within(firm, span.from, span.until)
   steady = jobs.steady_spans(copy others + spared, span)
-  for part in others.flat_map(turn => steady.flat_map(it => within([turn], it.from, it.until))) {
+  for part in others.flat_map(turn => steady.flat_map(it => within([copy turn], it.from, it.until))) {
     spared.push(part)
     _ = pairing.pair(day.supply, job.machines, span, spared) catch _ {
       _ = spared.pop()

@@ -1,4 +1,4 @@
-import test_tabs { BrowserTab, css, open_tab }
+import test_tabs { BrowserTab, css, open_tab, wait }
 import ./own_site { add_job, listed, open_own_site, pumping, turns }
 
 with test_tabs
@@ -7,11 +7,17 @@ const crews = ["Concreters", "Screeders", "Roofers"]
 
 fn all_turns(tab: BrowserTab) -> List<Text> { crews.map(crew => turns(tab, crew).join(", ")) }
 
+// A worker takes a moment to weigh them up.
+fn gains(tab: BrowserTab) -> List<Text> {
+  wait(100ms)
+  tab.texts(css(".gain"))
+}
+
 fn with_roofers_shut_out() -> BrowserTab {
   tab = open_own_site([pumping("Concreters", 2, 10, 14), pumping("Screeders", 2, 10, 14)])
   tab.click("Everyone's told")
   before = all_turns(tab)
-  expect tab.count(css(".gain")) == 0
+  expect gains(tab) == []
   add_job(tab, pumping("Roofers", 2, 10, 14))
   expect all_turns(tab) == before and listed(tab) == ["Roofers", "Not told yet"]
   tab
@@ -21,7 +27,7 @@ test "sharing afresh gives a latecomer a turn, just as was shown, and later repl
   set_time_limit(120s)
   tab = with_roofers_shut_out()
   expect open_tab("/?screen=crews&crew=Roofers").texts(css(".headline")) == ["No turn today"]
-  expect tab.texts(css(".gain")) == ["Sharing afresh would give Roofers 2 h more."]
+  expect gains(tab) == ["Sharing afresh would give Roofers 2 h more."]
   before = all_turns(tab)
   tab.click("Share out afresh")
   expect tab.texts(css("dialog td"))
@@ -38,12 +44,12 @@ test "sharing afresh gives a latecomer a turn, just as was shown, and later repl
     "Roofers",
     "Not told yet",
   ]
-  expect tab.count(css(".gain")) == 0
+  expect gains(tab) == []
 
   if each(true, false) {
     tab.click("Undo")
     expect all_turns(tab) == before and listed(tab) == ["Roofers", "Not told yet"]
-    expect tab.count(css(".gain")) == 1
+    expect gains(tab).size == 1
     return
   }
 
@@ -84,5 +90,5 @@ test "a plan that another tab has overtaken is refused" {
 }
 
 test "sharing afresh isn't suggested until there has been a change" {
-  expect open_tab("/").count(css(".gain")) == 0
+  expect gains(open_tab("/")) == []
 }

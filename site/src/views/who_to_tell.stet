@@ -1,7 +1,8 @@
 // The crews that don't know their turns.
 import icons { Icon }
+import worker
 import ../changes
-import ../rules/afresh
+import ../rules/afresh { Gain, gains_for_the_worst_off }
 import ../rules/diary { Day }
 import ../rules/news
 import ../rules/reasons
@@ -49,15 +50,33 @@ pub view WhoToTell(today: Day, day: DayShown) {
 }
 
 view ShareAfresh(today: Day) {
-  live gains =
-    afresh.gains_for_the_worst_off(today).map(it => "{it.crew} {duration(it.minutes)} more")
+  var gains = List<Gain>()
+
+  task forget_the_last_plan {
+    restart on today.plan.turns
+
+    @gains = []
+  }
+
+  // This plans a whole day, and again each minute, which on a large site would hold up the page.
+  task weigh_up {
+    restart on today.plan, today.has_kept_turns
+
+    plan = copy today.plan
+    @gains = if today.has_kept_turns {
+      (await worker.run(() => gains_for_the_worst_off(plan))) else gains_for_the_worst_off(plan)
+    } else {
+      []
+    }
+  }
 
   <div class="row afresh">
     <button disabled={today.plan.open_jobs().is_empty()} on.click={dialogs.open(:afresh)}>
       <Icon name={icons.shuffle}/>"Share out afresh"
     </button>
     if not @gains.is_empty() {
-      <p class="gain" role="status">"Sharing afresh would give {reasons.listed(@gains)}."</p>
+      more = reasons.listed(@gains.map(gain => "{gain.crew} {duration(gain.minutes)} more"))
+      <p class="gain" role="status">"Sharing afresh would give {more}."</p>
     }
   </div>
 }

@@ -36,6 +36,12 @@ pub fn Day.tell(edit self, shown: Told) {
 
 // The told crews' turns as they stand, which may not be as they were told.
 pub fn Day.promised(self) -> List<Turn> {
+  claim every told in @told {
+    every turn in @plan.turns {
+      if @plan.setup.job(turn.job)?.crew == told.crew_in(@plan).name { result.has(turn) }
+    }
+  }
+
   @told.flat_map(told => @plan.turns_of_crew(told.crew_in(@plan).name))
 }
 

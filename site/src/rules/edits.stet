@@ -83,6 +83,10 @@ pub fn apply(plan: Plan, change: Edit, agreed: [Turn] = [], promised: [Turn] = [
   claim if succeeds { change.strands_the_right_jobs(plan, result.setup) }
   claim if succeeds { keeps_the_start(plan.setup, result.setup) }
   claim if succeeds {
+    result.keeps(with_the_same_crew(promised, plan.setup, result.setup))
+  }
+
+  claim if succeeds {
     every turn in plan.turns {
       if turn.is_pinned and not agreed.has(turn) { result.turns.has(turn) }
     }

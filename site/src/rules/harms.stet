@@ -7,6 +7,7 @@ import ./jobs { Job, Plug, Turn }
 import ./plan { Plan }
 import ./power { Power, Stage, Wiring }
 import ./setup { Crew }
+import ./telling { Told }
 import ./times { WallTime }
 
 pub proof fn nobody_is_sent_to_an_outlet_that_cannot_take_them(plan: Plan, turn: Turn, plug: Plug) {
@@ -83,6 +84,28 @@ pub proof fn no_crew_is_told_to_plug_in_before_its_day(
 ) {
   require now.date < day
   claim told.status(now.minute_of(day)) is not :on(_)
+}
+
+// A crew that plugs in where it was told, but isn't expected, could overload the generator.
+pub proof fn no_crew_is_left_to_plug_in_where_it_is_not_expected(
+  plan: Plan,
+  told: Told,
+  turn: Turn,
+  plug: Plug,
+  minute: Int,
+) {
+  require told.turns.has(turn) and turn.plugs.has(plug)
+  require plan.now <= minute and turn.span.from <= minute < turn.span.until
+  claim told.is_out_of_date(plan) or any planned in plan.turns {
+    planned.span.from <= minute < planned.span.until
+      and any it in planned.plugs { it.machine == plug.machine and it.outlet == plug.outlet }
+  }
+
+  (place, own) = ((plug.machine, plug.outlet), telling.turns_of_crew(plan, told.crew_in(plan).name))
+  prove telling.in_use(told.turns, minute).has(place)
+  prove told.is_out_of_date(plan)
+    or is_permutation(telling.in_use(told.turns, minute), telling.in_use(own, minute))
+  prove told.is_out_of_date(plan) or telling.in_use(own, minute).has(place)
 }
 
 // At the starting stage, this is every machine that's plugged in starting at the same instant.

@@ -104,7 +104,9 @@ pub fn plugs_sparing(day: Draft, new: Turn, kept: [Turn], firm: [Turn]) -> List<
     .sorted_by(turn => rank(day, turn, Map()))
   var spared = within(firm, span.from, span.until)
   steady = jobs.steady_spans(copy others + spared, span)
-  for part in others.flat_map(turn => steady.flat_map(it => within([copy turn], it.from, it.until))) {
+  for part in others.flat_map(
+    turn => steady.flat_map(it => within([copy turn], it.from, it.until))
+  ) {
     spared.push(part)
     _ = pairing.pair(day.supply, job.machines, span, spared) catch _ {
       _ = spared.pop()

@@ -68,6 +68,15 @@ pub spec fn keeps_the_pins(before: [Turn], after: [Turn]) -> Bool {
   }
 }
 
+// No promised turn has lost a minute or an outlet, except in the cases that promises.stet allows.
+pub spec fn Plan.keeps(self, promised: [Turn]) -> Bool { are_kept(promised, @setup, @turns, @now) }
+
+spec fn are_kept(promised: [Turn], setup: Setup, turns: [Turn], now: Minute) -> Bool {
+  any owed: List<Turn> {
+    Replan { setup, now, promised, turns, owed }.keeps_its_promises()
+  }
+}
+
 pub fn Plan.new(setup: Setup, now: Minute) -> Plan {
   claim result.setup == Setup { ..setup, started_at: now }
   claim result.now == now and result.is_decided_by_credit([])
@@ -106,7 +115,7 @@ pub data ChangesHands {}
 pub fn Plan.replan(edit self, setup: Setup, promised: [Turn] = []) fails Fault | ChangesHands {
   claim keeps_the_pins(old @turns, @turns)
   claim @now == old @now
-  claim if fails { identical(self, old self) } else { @setup == setup }
+  claim if fails { identical(self, old self) } else { @setup == setup and @keeps(promised) }
   claim if fails {
     (old self).would_change_hands(setup)
       or any turn in old @turns { turn.is_pinned and @now < turn.span.until }
@@ -189,7 +198,7 @@ spec fn PinRefusal.is_true_of(self, plan: Plan, id: Int, span: Span) -> Bool {
 // Fixes a job's turn at a time, and plans everyone else around it.
 pub fn Plan.pin(edit self, job: Int, span: Span, promised: [Turn] = []) fails PinRefusal {
   claim keeps_the_pins(old @turns, @turns) and @setup == old @setup and @now == old @now
-  claim if fails { identical(self, old self) }
+  claim if fails { identical(self, old self) } else { @keeps(promised) }
   claim if succeeds {
     any turn in @turns { turn.is_pinned and turn.job == job and turn.span == span }
   }
@@ -241,6 +250,7 @@ pub fn Plan.unpin(edit self, pin: Turn, promised: [Turn] = []) {
 
   claim @setup == old @setup and @now == old @now
   claim not (pin.is_pinned and @turns.has(pin))
+  claim @keeps(promised)
 
   kept = settled(without_pin(@turns, pin), @now)
   @turns = completed(@setup, kept, @now, @turns_at(@now), promised)
@@ -336,7 +346,7 @@ fn completed(
   under_way: [Turn],
   promised: [Turn] = [],
 ) -> List<Turn> {
-  claim is_allowed(setup, result, now)
+  claim is_allowed(setup, result, now) and are_kept(promised, setup, result, now)
   claim every minute in 0..now { plugged_in(result, minute) == plugged_in(kept, minute) }
   claim Outcome { setup, now, turns: result, under_way }.passes_nobody_over()
   claim every turn in kept { result.has(turn) }

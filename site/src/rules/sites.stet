@@ -60,6 +60,7 @@ pub fn Sites.change_plan(edit self, change: Change, now: WallTime) -> Step {
   claim keeps_the_past((old self).shown_at(now).today.plan, @shown().today.plan)
   claim change.spares_the_other_pins((old self).shown().today.plan, @shown().today.plan)
   claim @shown().today.told == (old self).shown().today.told
+  claim if succeeds { result.keeps((old self).shown_at(now).today.promised()) }
   claim if succeeds {
     result.before == (old self).shown_at(now).today.plan and result.after == @shown().today.plan
   }

@@ -15,7 +15,7 @@ pub fn Told.new(plan: Plan, crew: Str) -> Told {
   Told { crew, jobs: plan.setup.jobs_of(crew), turns: plan.turns_of_crew(crew) }
 }
 
-spec fn turns_of_crew(plan: Plan, crew: Str) -> [Turn] {
+pub spec fn turns_of_crew(plan: Plan, crew: Str) -> [Turn] {
   plan.turns.filter(turn => any job in plan.setup.jobs { job.id == turn.job and job.crew == crew })
 }
 
@@ -38,7 +38,7 @@ spec fn Told.is_wrong_at(self, plan: Plan, minute: Int) -> Bool {
   not is_permutation(in_use(@turns, minute), in_use(planned, minute))
 }
 
-spec fn in_use(turns: [Turn], minute: Int) -> [(Machine, Text)] {
+pub spec fn in_use(turns: [Turn], minute: Int) -> [(Machine, Text)] {
   turns
     .filter(turn => turn.span.from <= minute < turn.span.until)
     .flat_map(turn => turn.plugs.map(plug => (plug.machine, plug.outlet)))
@@ -53,15 +53,25 @@ pub fn Told.first_difference(self, plan: Plan) -> Minute? {
   }
 
   planned = plan.turns_of_crew(@crew_in(plan).name)
+  prove planned == turns_of_crew(plan, @crew_in(plan).name)
   for minute in plan.now..midnight {
-    may_differ = minute == plan.now or has_an_edge(@turns, minute) or has_an_edge(planned, minute)
-    if may_differ and not are_alike(@turns, planned, minute) { return minute }
+    invariant every earlier in plan.now..minute {
+      is_permutation(in_use(@turns, earlier), in_use(planned, earlier))
+    }
+
+    if minute == plan.now or has_an_edge(@turns, minute) or has_an_edge(planned, minute) {
+      if not are_alike(@turns, planned, minute) { return minute }
+    } else {
+      prove is_permutation(in_use(@turns, minute - 1), in_use(planned, minute - 1))
+    }
   }
 
   none
 }
 
 fn has_an_edge(turns: [Turn], minute: Minute) -> Bool {
+  claim result or in_use(turns, minute) == in_use(turns, minute - 1)
+
   turns.any(turn => turn.span.from == minute or turn.span.until == minute)
 }
 

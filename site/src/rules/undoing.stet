@@ -17,6 +17,7 @@ pub fn Step.new(plan: Plan, change: Change, promised: [Turn] = []) -> Step
     fails Fault | ChangesHands | PinRefusal {
   claim if succeeds { result.before == plan }
   claim if succeeds { change.spares_the_other_pins(plan, result.after) }
+  claim if succeeds { result.keeps(promised) }
 
   var after = copy plan
   match change {
@@ -35,6 +36,10 @@ pub fn Step.afresh(plan: Plan) -> Step {
   var after = copy plan
   after.share_afresh()
   Step { before: plan, after }
+}
+
+pub spec fn Step.keeps(self, promised: [Turn]) -> Bool {
+  @after.keeps(edits.with_the_same_crew(promised, @before.setup, @after.setup))
 }
 
 pub spec fn Change.spares_the_other_pins(self, before: Plan, after: Plan) -> Bool {

@@ -32,8 +32,9 @@ pub fn propose(
     as_pins = held.turns.map(turn => Turn { ..turn, is_pinned: true })
     drafted = planner.propose(setup, fixed.list() + as_pins, now, under_way)
     turns = jobs.joined(held.turns + drafted)
-    day = Draft(setup, fixed.list() + turns, now, under_way)
-    outcome = Outcome { setup: copy setup, now, turns: day.turns, under_way }
+    unbroken = carrying_on(under_way, turns, now)
+    day = Draft(setup, fixed.list() + turns, now, unbroken)
+    outcome = Outcome { setup: copy setup, now, turns: day.turns, under_way: unbroken }
     crew = setup.jobs
         .filter(job => day.share(job.crew).given == 0 and outcome.has_an_opening(job))
         .min_by(job => day.precedence(job.crew))?.crew
@@ -44,13 +45,20 @@ pub fn propose(
     begun = drafted.flat_map(turn => within([turn], now, mid_turn_until(day, turn)))
     firm = fixed.list() + begun
     stages.push(
-      with_a_turn_for(crew, base, firm, Draft(setup, copy firm + base.turns, now, under_way))
+      with_a_turn_for(crew, base, firm, Draft(setup, copy firm + base.turns, now, unbroken))
     )
   }
 }
 
 fn comes_first(day: Draft, crew: Str, turn: Turn) -> Bool {
   day.precedence(crew) < day.precedence(day.job_of(turn).crew)
+}
+
+// A turn that has to stop or move is under way only until then.
+fn carrying_on(under_way: [Turn], turns: [Turn], now: Minute) -> List<Turn> {
+  turns
+    .filter(turn => turn.span.covers(now))
+    .flat_map(turn => within(under_way.filter(it => it.job == turn.job), now, turn.span.until))
 }
 
 // A job that's in the middle of a turn keeps the time that it was given, to the end of the round.
@@ -63,10 +71,13 @@ fn mid_turn_until(day: Draft, turn: Turn) -> Minute {
   }
 }
 
-// The crew takes a turn beside all that's held if it can, and otherwise where that does least harm.
+// If there's room beside all that's held, the crew is made sure of a quarter hour there, and the
+// rest is shared as usual, since others may need it too. Otherwise it goes where it does least
+// harm.
 fn with_a_turn_for(crew: Str, held: Proposal, firm: [Turn], day: Draft) -> Proposal {
   if longest_turns(crew, day, day.turns).first() is some(turn) {
-    return Proposal { turns: held.turns + [turn], owed: held.owed + [turn] }
+    enough = within([turn], day.now, min(turn.span.until, turn.span.from + times.quarter))
+    return Proposal { turns: held.turns + enough, owed: held.owed + enough }
   }
 
   var staying = List<Turn>(), yielding = List<Turn>()

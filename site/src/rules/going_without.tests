@@ -231,7 +231,7 @@ fn comes_first(crew: Crew, other: Crew, earlier: [Day]) -> Bool {
 }
 
 // The crews with no power that could have some, if those that come after them gave up their turns.
-fn wronged_crews(plan: Plan, earlier: [Day] = []) -> List<Text> {
+pub fn wronged_crews(plan: Plan, earlier: [Day] = []) -> List<Text> {
   var wronged = List<Text>()
   for job in plan.setup.jobs {
     crew = plan.setup.crew(job.crew)

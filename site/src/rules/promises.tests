@@ -3,6 +3,7 @@ import time { Date }
 import ./diary { Day }
 import ./edits { Edit }
 import ./fixtures { board, heater, hours, job_of, pump, saw, turn_of }
+import ./going_without { wronged_crews }
 import ./news
 import ./plan { Plan }
 import ./setup { Crew, Round }
@@ -133,6 +134,7 @@ test "through a hectic day, every replan passes the checks, and just the right c
     today.plan = copy step.after
 
     plan = today.plan
+    expect wronged_crews(plan) == []
     listed = telling.to_tell_again(plan, today.told).map(told => told.crew)
     for told in today.told {
       then = told_from.get(told.crew) else panic("it was told")
@@ -170,4 +172,40 @@ test "a latecomer costs a told crew nothing, unless it comes first and has no ot
       expect pairing.pair(plan.setup.supply, latecomer.machines, span, before.turns) fails _
     }
   }
+}
+
+fn rename_through_a_day(seed: u32) {
+  var dice = random.new(seed)
+  var today = random_day(edit dice)
+  for _ in 0..6 {
+    crew = copy today.plan.setup.crews[dice.below(7)].name
+    today.tell(Told(today.plan, crew))
+    step = Step(today.plan, random_change(edit dice, today.plan), today.promised()) catch _ {
+      continue
+    }
+
+    today.plan = copy step.after
+    today.plan.advance(today.plan.now + dice.below(3) * dice.below(10))
+
+    before = copy today.plan
+    job = before.setup.jobs.first() else continue
+    today.plan = edits.apply(before, :save_job(Job { ..job, name: "Other" }), [], today.promised())
+    expect not today.told.any(told => loses_something(told.crew, before, today.plan))
+    if before.setup.round.minutes_into(before.now) == 0 { continue }
+    for turn in before.turns_at(before.now).filter(turn => turn.span.from < before.now) {
+      expect today.plan.turns_at(before.now)
+        .any(it => it.job == turn.job and it.plugs == turn.plugs)
+    }
+  }
+}
+
+test "whoever has been told, renaming a job costs them nothing, and leaves turns under way alone" (
+  seed: u32,
+) {
+  rename_through_a_day(seed)
+}
+
+// On the first, two crews have to split a gap. On the second, a turn under way stops and resumes.
+test "nor does it on two days when a crew that was owed power once took a kept turn" {
+  rename_through_a_day(each(8279, 10_714))
 }

@@ -87,6 +87,7 @@ pub fn Sites.undo(edit self, step: Step, now: WallTime) -> Bool {
 pub fn Sites.share_afresh(edit self, step: Step, now: WallTime) -> Bool {
   claim has_the_same_past((old self).shown_at(now).today.plan, @shown().today.plan)
   claim @shown().today.told == (old self).shown().today.told
+  claim result == (step.taken((old self).shown_at(now).today.plan) is not none)
   claim @shown().today.plan.turns
     == if result { step.after.turns } else { (old self).shown().today.plan.turns }
 

@@ -8,23 +8,28 @@ import ./times { Span, midnight }
 // One job's machines for a time. It has no plugs while it has no power.
 data Difference { span: Span, was: List<Plug>, becomes: List<Plug> }
 
-// A line for each job that differs, with the soonest first.
-pub fn lines_for(told: Told, plan: Plan) -> List<Text> {
+// A sentence about one change. Its time is apart from its words, so that it can be kept on one
+// line.
+pub data Line { opening: Text, span: Span, ending: Text }
+
+pub data JobNews { key id: Int, name: Text, lines: List<Line> }
+
+// Each job that differs, with the soonest first.
+pub fn by_job(told: Told, plan: Plan) -> List<JobNews> {
   if plan.now == midnight { return [] }
   current = Told(plan, told.crew_in(plan).name)
   spans = jobs.steady_spans(told.turns + current.turns, Span { from: plan.now, until: midnight })
     .filter(span => not telling.are_alike(told.turns, current.turns, span.from))
 
-  var lines = List<(Int, Text)>()
+  var changed = List<JobNews>()
   for id, name in Map.of(told.jobs + current.jobs, job => (job.id, job.name)) {
     (was, becomes) =
       (told.turns.filter(it => it.job == id), current.turns.filter(it => it.job == id))
-    found = differences(was, becomes, spans)
-    soonest = found.first() else continue
-    lines.push((soonest.span.from, "“{name}”: {found.map(in_words).join(" ")}"))
+    lines = differences(was, becomes, spans).map(line_for)
+    if not lines.is_empty() { changed.push(JobNews { id, name, lines }) }
   }
 
-  lines.sorted_by(line => line.0).map(line => line.1)
+  changed.sorted_by(job => job.lines[0].span.from)
 }
 
 fn differences(told: [Turn], planned: [Turn], spans: [Span]) -> List<Difference> {
@@ -48,17 +53,24 @@ fn plugs_at(turns: [Turn], minute: Int) -> List<Plug> {
   turns.filter(turn => turn.span.covers(minute)).flat_map(turn => turn.plugs)
 }
 
-fn in_words(difference: Difference) -> Text {
+fn line_for(difference: Difference) -> Line {
   Difference { span, was, becomes } = difference
-  if becomes.is_empty() { return "Lost {span.label()}." }
+  if becomes.is_empty() { return Line { opening: "Lost ", span, ending: "." } }
+  if was.is_empty() {
+    return Line { opening: "Gained ", span, ending: ", with {reasons.places_of(becomes)}." }
+  }
+
+  Line { opening: "For ", span, ending: ", {what_differs(was, becomes)}." }
+}
+
+fn what_differs(was: [Plug], becomes: [Plug]) -> Text {
   (old_places, new_places) = (reasons.places_of(was), reasons.places_of(becomes))
-  if was.is_empty() { return "Gained {span.label()}, with {new_places}." }
   if old_places == new_places {
-    return "For {span.label()}, the outlets are the same, but a machine's figures have changed."
+    return "the outlets are the same, but a machine's figures have changed"
   }
 
   if was.map(plug => plug.machine) != becomes.map(plug => plug.machine) {
-    return "For {span.label()}, it's now {new_places}, instead of {old_places}."
+    return "it's now {new_places}, instead of {old_places}"
   }
 
   var moves = List<Text>()
@@ -67,5 +79,5 @@ fn in_words(difference: Difference) -> Text {
     moves.push("{plug.machine.name} moves from outlet {was[at].outlet} to outlet {plug.outlet}")
   }
 
-  "For {span.label()}, {reasons.listed(moves)}."
+  reasons.listed(moves)
 }

@@ -142,7 +142,7 @@ test "through a hectic day, every replan passes the checks, and just the right c
         in_use(then, told.crew, minute) != in_use(plan, told.crew, minute)
       }
 
-      expect listed.has(told.crew) == differs and news.lines_for(told, plan).is_empty() != differs
+      expect listed.has(told.crew) == differs and news.by_job(told, plan).is_empty() != differs
     }
   }
 }

@@ -38,9 +38,9 @@ test "sharing afresh gives a latecomer a turn, just as was shown, and later repl
   expect after == ["10:00–11:00 at 7", "11:00–12:00 at 8", "12:00–14:00 at 7"]
   expect listed(tab) == [
     "Screeders",
-    "“Screeders”: Lost 12:00–13:00.",
+    "Screeders", "Lost 12:00–13:00.",
     "Concreters",
-    "“Concreters”: Lost 13:00–14:00.",
+    "Concreters", "Lost 13:00–14:00.",
     "Roofers",
     "Not told yet",
   ]

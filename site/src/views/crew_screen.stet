@@ -3,11 +3,13 @@ import icons { Icon }
 import time { Date }
 import ../rules/briefing { Briefing, JobBriefing }
 import ../rules/jobs { Turn }
+import ../rules/news { JobNews }
 import ../rules/reasons
 import ../rules/times { Minute, clock, duration }
 import ./dates
+import ./job_news { NewsList }
 
-pub view CrewScreen(briefing: Briefing, date: Date, now: Minute, news: List<Text> = []) {
+pub view CrewScreen(briefing: Briefing, date: Date, now: Minute, news: List<JobNews> = []) {
   <header class="crew-{briefing.crew.color}">
     <h1>{briefing.crew.name}</h1>
     <p>{dates.day_and_time(date, now)}</p>
@@ -15,7 +17,7 @@ pub view CrewScreen(briefing: Briefing, date: Date, now: Minute, news: List<Text
   if not news.is_empty() {
     <section class="sheet news" aria-label="What has changed">
       <h2>"Changed since you were told"</h2>
-      for at, line in news key at { <p>{line}</p> }
+      <NewsList news={news}/>
     </section>
   }
   <div class="jobs">

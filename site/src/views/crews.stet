@@ -18,7 +18,7 @@ pub view CrewsScreen(chosen: Text?) {
         briefing={Briefing(state.plan, crew)}
         date={state.site.today.date}
         now={state.plan.now}
-        news={told.flat_map(it => news.lines_for(it, state.plan))}
+        news={told.flat_map(it => news.by_job(it, state.plan))}
       />
       <footer class="row">
         <CopyLinkButton plan={state.plan} day={state.day_shown} crew={crew}/><SampleClock/>

@@ -37,7 +37,7 @@ test "a latecomer with credit takes one turn from one told crew, which alone is 
   add_job(tab, pumping("Roofers", 2, 10, 14))
   expect turns(tab, "Roofers") == ["10:00–11:00 at 7"]
   expect turns(tab, "Concreters") == ["13:00–14:00 at 7"] and turns(tab, "Screeders") == screeders
-  expect listed(tab) == ["Concreters", "“Concreters”: Lost 10:00–11:00.", "Roofers", "Not told yet"]
+  expect listed(tab) == ["Concreters", "Concreters", "Lost 10:00–11:00.", "Roofers", "Not told yet"]
 }
 
 test "a pin takes only the minutes that clash, and pinning a turn as it stands lists nobody" {
@@ -64,7 +64,7 @@ test "a pin takes only the minutes that clash, and pinning a turn as it stands l
     expect turns(tab, "Screeders") == ["12:00–14:00 at 8"]
     expect turns(tab, "Tilers") == ["10:00–14:00 at 1"]
     expect listed(tab)
-      == ["Concreters", "“Concreters”: Lost 11:00–12:00.", "Roofers", "Not told yet"]
+      == ["Concreters", "Concreters", "Lost 11:00–12:00.", "Roofers", "Not told yet"]
   }
 }
 
@@ -80,12 +80,14 @@ test "time that comes free is gained, and the list empties by itself once that h
   expect turns(tab, "Screeders") == ["11:00–14:00 at 8"]
   expect listed(tab) == [
     "Concreters",
-    "“Concreters”: Lost 11:00–12:00.",
+    "Concreters",
+    "Lost 11:00–12:00.",
     "Screeders",
-    "“Screeders”: Gained 11:00–12:00, with Pump at outlet 8.",
+    "Screeders",
+    "Gained 11:00–12:00, with Pump at outlet 8.",
   ]
   wait(59m)
-  expect listed(tab).size == 4
+  expect listed(tab).size == 6
   wait(70s)
   expect listed(tab) == []
 }

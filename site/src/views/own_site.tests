@@ -65,9 +65,9 @@ pub fn turns(tab: BrowserTab, job: Str) -> List<Text> {
   List.filled_by(times.size, at => "{times[at]} at {outlets[at]}")
 }
 
-// Each crew that's listed, followed by what's said of it.
+// Each crew that's listed, followed by what's said of it: each job's name, and then its lines.
 pub fn listed(tab: BrowserTab) -> List<Text> {
-  lines = tab.texts(css(".entry h3, .entry p"))
+  lines = tab.texts(css(".entry :is(h3, p, dt, dd)"))
   expect tab.is_visible("Nobody to tell") == lines.is_empty()
   lines
 }

@@ -4,7 +4,6 @@ h2 { flex: 1 1 auto; font-size: 1.3rem }
 h3 { color: var(--crew); font-size: 1.1rem }
 p { margin: 0 }
 .entry { display: grid; grid-template-columns: 11rem minmax(0, 1fr) auto; align-items: center; gap: 0.25rem 1rem; padding-top: 0.6rem; border-top: 1px solid var(--rule); overflow-wrap: anywhere }
-.news { display: grid; gap: 0.2rem }
 .gain { padding: 0.2rem 0.6rem; border-radius: 6px; background: var(--hi-vis); font-weight: 700; overflow-wrap: anywhere }
 
 @media (max-width: 700px) {

@@ -4,7 +4,7 @@ import worker
 import ../changes
 import ../rules/afresh { Gain, gains_for_the_worst_off }
 import ../rules/diary { Day }
-import ../rules/news
+import ../rules/news { JobNews }
 import ../rules/reasons
 import ../rules/setup { Crew }
 import ../rules/sites { DayShown }
@@ -12,9 +12,11 @@ import ../rules/telling { Told }
 import ../rules/times { duration }
 import ./dialogs
 import ./handouts { CopyLinkButton }
+import ./job_news { NewsList }
 
-// `turns` is what the crew will have been told, once the foreman says so.
-data Entry { key name: Text, crew: Crew, lines: List<Text>, turns: Told }
+// `turns` is what the crew will have been told, once the foreman says so. A crew that hasn't been
+// told yet has no `changed`.
+data Entry { key name: Text, crew: Crew, changed: List<JobNews>?, turns: Told }
 
 pub view WhoToTell(today: Day, day: DayShown) {
   live entries = entries_of(today)
@@ -36,7 +38,11 @@ pub view WhoToTell(today: Day, day: DayShown) {
       <div class="entry crew-{entry.crew.color}">
         <h3>{entry.name}</h3>
         <div class="news">
-          for at, line in entry.lines key at { <p>{line}</p> }
+          if entry.changed is some(changed) {
+            <NewsList news={changed}/>
+          } else {
+            <p>"Not told yet"</p>
+          }
         </div>
         <div class="row">
           <button aria-label="Told: {entry.name}" on.click={changes.tell([entry.turns], day)}>
@@ -84,11 +90,10 @@ view ShareAfresh(today: Day) {
 fn entries_of(today: Day) -> List<Entry> {
   plan = today.plan
   again = telling.to_tell_again(plan, today.told)
-    .map(told => entry_for(told.crew_in(plan), news.lines_for(told, plan), today))
-  again
-    + telling.not_told_yet(plan, today.told).map(crew => entry_for(crew, ["Not told yet"], today))
+    .map(told => entry_for(told.crew_in(plan), news.by_job(told, plan), today))
+  again + telling.not_told_yet(plan, today.told).map(crew => entry_for(crew, none, today))
 }
 
-fn entry_for(crew: Crew, lines: List<Text>, today: Day) -> Entry {
-  Entry { name: crew.name, crew, lines, turns: Told(today.plan, crew.name) }
+fn entry_for(crew: Crew, changed: List<JobNews>?, today: Day) -> Entry {
+  Entry { name: crew.name, crew, changed, turns: Told(today.plan, crew.name) }
 }

@@ -5,7 +5,7 @@ import ./own_site { add_job, listed, open_own_site, pumping, sawing, turns }
 
 with test_tabs
 
-const pump_moved = "“Concreters”: For 10:00–12:00, Pump moves from outlet 7 to outlet 8."
+const pump_moved = "For 10:00–12:00, Pump moves from outlet 7 to outlet 8."
 
 fn with_the_pump_moved() -> BrowserTab {
   tab = open_own_site([pumping("Concreters", 2, 10, 12), sawing("Tilers", 2, 10, 12)])
@@ -21,9 +21,10 @@ test "a crew whose outlet dies is listed with the old one and the new, and its s
   for _ in 0..2 {
     expect turns(tab, "Concreters") == ["10:00–12:00 at 8"]
     expect turns(tab, "Tilers") == ["10:00–12:00 at 1"]
-    expect listed(tab) == ["Concreters", pump_moved]
-    expect open_tab("/?screen=crews&crew=Concreters").texts(css(".news p")) == [pump_moved]
-    expect open_tab("/?screen=crews&crew=Tilers").texts(css(".news p")) == []
+    expect listed(tab) == ["Concreters", "Concreters", pump_moved]
+    expect open_tab("/?screen=crews&crew=Concreters").texts(css(".news :is(dt, dd)"))
+      == ["Concreters", pump_moved]
+    expect open_tab("/?screen=crews&crew=Tilers").texts(css(".news :is(dt, dd)")) == []
     tab.reload()
   }
 }
@@ -40,7 +41,7 @@ test "a crew is told by its button or its link, and an Undo after that lists it 
   expect listed(tab) == [] and turns(tab, "Concreters") == ["10:00–12:00 at 8"]
   tab.click("Undo")
   expect listed(tab)
-    == ["Concreters", "“Concreters”: For 10:00–12:00, Pump moves from outlet 8 to outlet 7."]
+    == ["Concreters", "Concreters", "For 10:00–12:00, Pump moves from outlet 8 to outlet 7."]
 }
 
 test "a crew is told the turns that were shown, though another tab has just changed them" {
@@ -52,7 +53,7 @@ test "a crew is told the turns that were shown, though another tab has just chan
   tab.store(:local, "site-generator", newer, is_heard: false)
   tab.click(each("Told: Concreters", "Copy link: Concreters", "Everyone's told"))
   expect listed(tab)
-    == ["Concreters", "“Concreters”: For 10:00–12:00, Pump moves from outlet 8 to outlet 7."]
+    == ["Concreters", "Concreters", "For 10:00–12:00, Pump moves from outlet 8 to outlet 7."]
 }
 
 data RefusedLinks {}
@@ -65,7 +66,7 @@ test "a crew stays listed if the browser refuses the copy" with Links = RefusedL
   tab = with_the_pump_moved()
   tab.click("Copy link: Concreters")
   expect tab.is_visible("This browser wouldn't copy the link.")
-  expect listed(tab) == ["Concreters", pump_moved]
+  expect listed(tab) == ["Concreters", "Concreters", pump_moved]
 }
 
 test "a crew is listed for the time that's cut from its job, and when it has no jobs left" {
@@ -75,12 +76,12 @@ test "a crew is listed for the time that's cut from its job, and when it has no 
   tab.type("Needs power for", "2 h")
   tab.click("Save and replan")
   expect turns(tab, "Tilers") == ["10:00–12:00 at 1"]
-  expect listed(tab) == ["Tilers", "“Tilers”: Lost 12:00–13:00."]
+  expect listed(tab) == ["Tilers", "Tilers", "Lost 12:00–13:00."]
   for step in ["Told: Tilers", "Change Tilers", "Remove this job"] { tab.click(step) }
 
-  expect listed(tab) == ["Tilers", "“Tilers”: Lost 10:00–12:00."]
-  expect open_tab("/?screen=crews&crew=Tilers").texts(css(".news p"))
-    == ["“Tilers”: Lost 10:00–12:00."]
+  expect listed(tab) == ["Tilers", "Tilers", "Lost 10:00–12:00."]
+  expect open_tab("/?screen=crews&crew=Tilers").texts(css(".news :is(dt, dd)"))
+    == ["Tilers", "Lost 10:00–12:00."]
   tab.click("Told: Tilers")
   expect listed(tab) == []
 }
@@ -93,8 +94,10 @@ test "a new job isn't taken for the one that was removed" {
   add_job(tab, Job { ..sawing("Tilers", 1, 12, 13), name: "Grout" })
   expect listed(tab) == [
     "Tilers",
-    "“Tilers”: Lost 10:00–11:00.",
-    "“Grout”: Gained 12:00–13:00, with Saw at outlet 1.",
+    "Tilers",
+    "Lost 10:00–11:00.",
+    "Grout",
+    "Gained 12:00–13:00, with Saw at outlet 1.",
   ]
 }
 
@@ -111,5 +114,5 @@ test "the list fits a phone" {
   tab.resize(360, 740)
   for step in ["Everyone's told", "Mark dead: outlet 7"] { tab.click(step) }
 
-  expect listed(tab).size == 2 and not tab.overflows_horizontally(css("html"))
+  expect listed(tab).size == 3 and not tab.overflows_horizontally(css("html"))
 }

@@ -7,6 +7,7 @@ import ./keeping
 import ./pairing { Obstacle }
 import ./power { has_unique_labels }
 import ./promises { Replan }
+import ./renaming { Rename }
 import ./safety { Fault }
 import ./setup { Setup }
 import ./times { Minute, Span }
@@ -21,8 +22,9 @@ pub type Plan {
 }
   claim safety.is_safe(@setup.supply, @setup.jobs, @turns, @now)
   claim wanted.is_all_wanted(@setup.jobs, @turns, @now)
-  claim every method { keeps_the_past(old self, self) }
-  claim every method {
+  // These go by crews' names. A rename has its own claim, which leaves every turn as it was.
+  claim every method except [rename_crew] { keeps_the_past(old self, self) }
+  claim every method except [rename_crew] {
     (@setup == old @setup and @turns == old @turns) or @is_decided_by_credit(old @turns)
   }
 
@@ -105,6 +107,12 @@ pub fn Plan.advance(edit self, to: Minute) {
   claim identical(self, Plan { ..old self, now: max(old @now, to) })
 
   @now = max(@now, to)
+}
+
+pub fn Plan.rename_crew(edit self, rename: Rename) {
+  claim identical(self, Plan { ..old self, setup: rename.of_setup(old @setup) })
+
+  @setup = rename.of_setup(@setup)
 }
 
 pub data ChangesHands {}

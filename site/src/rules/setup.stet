@@ -8,6 +8,9 @@ import ./times { Minute, Span }
 
 pub type Credit = Int where it >= 0
 
+// The most characters that a crew's name can have.
+pub const longest_name = 30
+
 // A crew is known by its name. Its credit is in minutes.
 pub data Crew { key name: Text, color: Int = 0, credit: Credit = 0 }
 

@@ -1,11 +1,13 @@
 // All that the page saves. Only this file can change it, so its claims cover every screen.
 import json { Json }
 import time { Date }
+import unicode
 import ./diary { Day, Diary }
 import ./jobs { Job }
 import ./plan { Plan, has_the_same_past, keeps_the_past }
+import ./renaming { Rename, Renaming }
 import ./sample
-import ./setup { Setup }
+import ./setup { Crew, Setup }
 import ./telling { Told }
 import ./times { WallTime }
 import ./undoing { Change, Step }
@@ -13,8 +15,11 @@ import ./undoing { Change, Step }
 // The sample and the foreman's own site are kept side by side, so looking at one never loses the
 // other.
 pub type Sites { sample: Diary, own: Diary? = none, shows_own: Bool = false }
-  claim every pub method except [restart_sample] { follows(old @sample, @sample) }
-  claim every pub method except [erase_own, move_day] {
+  // A rename and its Undo change a name on the earlier days, so they have their own claims.
+  claim every pub method except [restart_sample, rename_crew, undo_rename] {
+    follows(old @sample, @sample)
+  }
+  claim every pub method except [erase_own, move_day, rename_crew, undo_rename] {
     if old @own is some(before) { @own is some(after) and follows(before, after) }
   }
 
@@ -96,6 +101,38 @@ pub fn Sites.share_afresh(edit self, step: Step, now: WallTime) -> Bool {
   today.plan = step.taken(today.plan) else return false
   today.has_kept_turns = false
   true
+}
+
+pub fn Sites.rename_crew(edit self, crew: Crew, typed: Str, now: WallTime) -> Renaming {
+  claim if fails {
+    identical(self, old self)
+  } else {
+    result.before == (old self).shown_at(now)
+      and result.after == @shown()
+      and result.rename == Rename { from: crew.name, to: unicode.trim(typed) }
+      and @spares_the_other_site(old self)
+  }
+
+  step = Renaming(@shown_at(now), crew, typed)
+  edit shown = @shown()
+  shown = step.after
+  step
+}
+
+pub fn Sites.undo_rename(edit self, step: Renaming, now: WallTime) -> Bool {
+  claim step.undone((old self).shown_at(now)) == if result { some(@shown()) } else { none }
+  claim if result { @spares_the_other_site(old self) } else { identical(self, old self) }
+
+  restored = step.undone(@shown_at(now)) else return false
+  edit shown = @shown()
+  shown = restored
+  true
+}
+
+spec fn Sites.spares_the_other_site(self, before: Sites) -> Bool {
+  @shows_own == before.shows_own
+    and @is_sample() == before.is_sample()
+    and if @is_sample() { @own == before.own } else { @sample == before.sample }
 }
 
 // Which day of which site is on the screen.

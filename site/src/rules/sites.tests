@@ -91,6 +91,23 @@ test "a day that an earlier version started is replanned by the days before it" 
   expect plan.setup.crews.map(crew => diary.share_in(plan, crew).given) == [0, 60, 60]
 }
 
+fn rename_carpenters(edit sites: Sites, minute: times.Minute) -> Renaming {
+  crew = sites.shown().today.plan.setup.crew("Carpenters")
+  sites.rename_crew(crew, "Joiners", on_monday(minute))
+}
+
+test "a rename is for the site that's shown, and its Undo does nothing to the other" {
+  var sites = with_own_site()
+  step = rename_carpenters(edit sites, 500)
+  expect sites.shown().crews().map(crew => crew.name) == ["Joiners"]
+  expect sites.sample == Sites().sample and from_text(json.encode(sites)) == sites
+  sites.show_own(false)
+  expect not sites.undo_rename(step, on_monday(510))
+  sites.show_own(true)
+  expect sites.undo_rename(step, on_monday(510))
+  expect sites.shown() == with_own_site().shown_at(on_monday(510))
+}
+
 fn tell_carpenters(edit sites: Sites) {
   shown = Told(sites.shown().today.plan, "Carpenters")
   day = sites.day_shown()

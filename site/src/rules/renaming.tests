@@ -1,0 +1,148 @@
+import json
+import random
+import time { Date }
+import ./edits { Edit }
+import ./fixtures { board, hours, job_of, saw }
+import ./plan { Plan }
+import ./undoing { Step }
+
+const monday = Date { year: 2027, month: 6, day: 7 }
+
+fn sawing(crews: [Str]) -> List<Job> {
+  List.filled_by(crews.size, at => job_of(at, crews[at], [saw], 60, hours(10, 16)))
+}
+
+fn site_with(first: [Job], day: Setup = Setup { supply: board }) -> Diary {
+  var filled = copy day
+  for job in first { edits.save_job(edit filled, job) }
+
+  Diary { today: Day { date: monday, plan: Plan(filled, 0) } }
+}
+
+fn go_on(edit site: Diary, jobs: [Job]) {
+  site.start_day(diary.next_working_day(site.today.date), jobs)
+}
+
+fn revise(edit site: Diary, change: Edit) {
+  site.today.plan = Step(site.today.plan, :revise(change, []), site.today.promised()).after
+}
+
+fn renaming(site: Diary, from: Str, typed: Str) -> Renaming {
+  Renaming(site, site.today.plan.setup.crew(from), typed)
+}
+
+fn names(site: Diary) -> List<Text> { site.crews().map(crew => crew.name) }
+
+test "a name is trimmed, has from 1 to 30 characters, and may differ in just its capitals" {
+  site = site_with(sawing(["tilers", "Welders"]))
+  expect names(renaming(site, "tilers", "\u{a0} Tilers ").after) == ["Tilers", "Welders"]
+  expect names(renaming(site, "tilers", " {"é".repeat(30)} ").after)[0] == "é".repeat(30)
+  expect renaming(site, "tilers", "e".repeat(31)) fails Refusal.too_long
+  expect renaming(site, "tilers", each("", "  ", "\u{a0}")) fails Refusal.blank
+  expect renaming(site, "Roofers", "Slaters") fails Refusal.crew_has_gone
+}
+
+test "a name is taken by a crew with a job, with credit, that was told or that's only in Week" {
+  var site = site_with(sawing(["Tielrs", "Gone"]), day: Setup {
+    supply: board,
+    crews: [Crew { name: "Away", credit: 60 }],
+  })
+
+  go_on(edit site, sawing(["Tielrs", "Here", "Told"]))
+  site.today.tell(Told(site.today.plan, "Told"))
+  revise(edit site, :drop_job(2))
+  rival = each("Here", "Away", "Told", "Gone")
+  expect renaming(site, "Tielrs", unicode.upper(rival)) fails Refusal.taken(rival)
+}
+
+test "the name of a job that was removed is free, and brings no color with it" {
+  var site = site_with(sawing(["Tilers", "Tielrs"]))
+  revise(edit site, :drop_job(0))
+  if each(false, true) { go_on(edit site, sawing(["Tielrs"])) }
+  step = renaming(site, "Tielrs", "Tilers")
+  expect step.after.days().all(day => day.plan.setup.crews == [Crew { name: "Tilers", color: 1 }])
+  expect step.undone(step.after) == site
+}
+
+test "a crew that came back in other capitals is renamed on each day, and Undo restores each" {
+  var site = site_with(sawing(["tilers"]))
+  go_on(edit site, [])
+  go_on(edit site, sawing(["Tilers"]))
+  step = renaming(site, "Tilers", "Tiling Ltd")
+  expect names(site) == ["tilers", "Tilers"] and names(step.after) == ["Tiling Ltd"]
+  expect step.after.days().map(day => day.share("Tiling Ltd").given) == [60, 0, 60]
+  expect step.undone(step.after) == site
+}
+
+test "Undo outlasts telling and a turn, and takes back neither" {
+  var site = site_with(sawing(["Tielrs"]))
+  step = renaming(site, "Tielrs", "Tilers")
+  var later = copy step.after
+  later.today.plan.advance(630)
+  later.today.tell(Told(later.today.plan, "Tilers"))
+  site.today.plan.advance(630)
+  site.today.tell(Told(site.today.plan, "Tielrs"))
+  expect step.undone(later) == site
+}
+
+test "Undo is refused after another change, on the next day, or if the old name has been told" {
+  step = renaming(site_with(sawing(["Tielrs"])), "Tielrs", "Tilers")
+  var later = copy step.after
+  match each(0..3) {
+    0 => revise(edit later, :set_dead("6", true))
+    1 => go_on(edit later, sawing(["Tilers"]))
+    else => later.today.tell(Told { crew: "tielrs", jobs: [], turns: [] })
+  }
+
+  expect step.undone(later) is none
+}
+
+// Each crew is here by its color, so a rename should make no difference to any of this.
+fn outline(site: Diary) -> List<Text> {
+  (plan, told) = (site.today.plan, site.today.told)
+  again = telling.to_tell_again(plan, told)
+  site.crews().flat_map(crew => site.days().map(day => {
+    (share, history) = (day.share(crew.name), day.plan.setup.history(crew.name))
+    "{crew.color}: {share.given}/{share.asked}+{share.credit}, {history.given}/{history.asked}"
+  }))
+    + again.map(it => "{it.crew_in(plan).color} again at {it.first_difference(plan) else 0}")
+    + telling.not_told_yet(plan, told).map(crew => "{crew.color} not told")
+}
+
+fn crowd(edit dice: random.Rng) -> List<Job> {
+  List.filled_by(3 + dice.below(7), id => fixtures.crowded_job(edit dice, id))
+}
+
+fn tell_some_and_change(edit site: Diary, seed: u32) {
+  var dice = random.new(seed)
+  for crew in crews_in(site.today.plan) {
+    if dice.below(2) == 0 { site.today.tell(Told(site.today.plan, crew.name)) }
+  }
+
+  site.today.plan.advance(400 + dice.below(60))
+  revise(edit site, :set_dead("{1 + dice.below(3)}", true))
+}
+
+test "a renamed crew fares just as it would have, in this plan, the next and the next day's" (
+  seed: u32,
+) {
+  var dice = random.new(seed)
+  var site = site_with([], day: fixtures.crowded_setup(edit dice))
+  for _ in 0..2 { go_on(edit site, crowd(edit dice)) }
+
+  tell_some_and_change(edit site, seed)
+  step = renaming(site, "Crew {dice.below(3)}", each("Aardvarks", "Zebras"))
+  var renamed = copy step.after
+  expect step.undone(renamed) == site
+  expect not json.encode(renamed).lower_ascii().contains(step.rename.from.lower_ascii())
+  for stage in 0..3 {
+    expect renamed.today.plan.turns == site.today.plan.turns and outline(renamed) == outline(site)
+    if stage == 0 {
+      tell_some_and_change(edit site, seed / 2)
+      tell_some_and_change(edit renamed, seed / 2)
+    } else if stage == 1 {
+      go_on(edit site, copy site.today.plan.setup.jobs)
+      go_on(edit renamed, copy renamed.today.plan.setup.jobs)
+    }
+  }
+}

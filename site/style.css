@@ -25,6 +25,8 @@ button, .button { font-weight: 600 }
 :where(button, .button):where(:not(.primary, .danger, .plain, .link, .ghost, .icon, [role], .toast *)) { border: 1.5px solid var(--ink); background: white; color: var(--ink) }
 :where(button, .button):where(:not(.primary, .danger, .plain, .link, .ghost, .icon, [role], :disabled):hover) { background: #fff3bf; color: var(--ink) }
 #notices button { padding: 0.35rem 0.75rem; text-decoration: none }
+.toast { overflow-wrap: anywhere }
+.toast button { flex: none }
 dialog.confirm { border: 2px solid var(--ink); border-top: 0.6rem solid var(--hi-vis) }
 dialog.confirm p { margin-top: 0.5rem; color: var(--ink) }
 * { print-color-adjust: exact }

@@ -1,11 +1,13 @@
 // Makes the foreman's changes. It asks before one disturbs a pin, and offers to undo each.
+import unicode
 import widgets/dialog
 import widgets/toasts
 import ./rules/edits { Edit }
 import ./rules/jobs { Turn }
 import ./rules/plan { ChangesHands, Plan }
 import ./rules/reasons
-import ./rules/setup { Setup }
+import ./rules/renaming { Renaming }
+import ./rules/setup { Crew, Setup }
 import ./rules/sites { DayShown }
 import ./rules/telling { Told }
 import ./rules/times { Span }
@@ -33,7 +35,7 @@ pub fn make(
       }
     }
 
-    offer_undo(notice, state.change_plan(:revise(change, agreed)), once_saved: once_saved)
+    offer_undo(notice, :replan(state.change_plan(:revise(change, agreed))), once_saved: once_saved)
   } catch failure {
     reason = if failure is ChangesHands(_) {
       "that job's turn has now begun"
@@ -88,13 +90,13 @@ fn fate_of(pin: Turn, before: Plan, after: Plan) -> Text {
 // Returns false for a pin that's refused. The dialog that asked for it is already showing why.
 pub fn pin(job: Int, span: Span) -> Bool {
   step = state.change_plan(:pin(job, span)) catch _ { return false }
-  offer_undo("Pinned for {span.label()}.", step)
+  offer_undo("Pinned for {span.label()}.", :replan(step))
   true
 }
 
 pub fn unpin(turn: Turn) {
   if state.plan.turns.has(turn) {
-    offer_undo("Unpinned.", state.change_plan(:unpin(turn)))
+    offer_undo("Unpinned.", :replan(state.change_plan(:unpin(turn))))
   } else {
     _ = refuse_overtaken()
   }
@@ -102,10 +104,19 @@ pub fn unpin(turn: Turn) {
 
 pub fn share_afresh(offer: Step) {
   if state.share_afresh(offer) {
-    offer_undo("The rest of the day is shared out afresh.", offer)
+    offer_undo("The rest of the day is shared out afresh.", :replan(offer))
   } else {
     _ = refuse_overtaken()
   }
+}
+
+// Returns false for a name that's refused, which the dialog then explains. The same name isn't a
+// change, so it leaves the offer of Undo as it is.
+pub fn rename_crew(crew: Crew, typed: Str) -> Bool {
+  if unicode.trim(typed) == crew.name { return true }
+  step = state.rename_crew(crew, typed) catch _ { return false }
+  offer_undo("“{step.rename.from}” is now “{step.rename.to}”.", :rename(step))
+  true
 }
 
 // Telling isn't a change to the plan, so it leaves the offer of Undo as it is.
@@ -114,13 +125,22 @@ pub fn tell(shown: [Told], day: DayShown) {
   if not state.is_saved { toasts.show("Marked as told. A reload will lose this.") }
 }
 
+type Undoable = replan(Step) | rename(Renaming)
+
+fn undo(made: Undoable) -> Bool {
+  match made {
+    :replan(step) => state.undo(step)
+    :rename(step) => state.undo_rename(step)
+  }
+}
+
 // The number makes each offer a new one, even if the same change is made again after its Undo.
-data Offer { number: Int, notice: Text, step: Step }
+data Offer { number: Int, notice: Text, step: Undoable }
 
 var latest_offer: Offer? = none
 
 // The warning that a save has failed doesn't come back once it's dismissed, so each notice says so.
-fn offer_undo(notice: Str, step: Step, once_saved: Str? = none) {
+fn offer_undo(notice: Str, step: Undoable, once_saved: Str? = none) {
   told: Text = if state.is_saved {
     once_saved else notice
   } else {
@@ -136,7 +156,7 @@ task wait_for_undo {
   restart on @latest_offer
 
   offer = @latest_offer else return
-  if await toasts.show_with_button(offer.notice, "Undo") and not state.undo(offer.step) {
+  if await toasts.show_with_button(offer.notice, "Undo") and not undo(offer.step) {
     toasts.show("It's too late to undo that, since the day has moved on.", kind: :warning)
   }
 }

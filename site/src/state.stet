@@ -3,7 +3,8 @@ import storage
 import time { Date }
 import ./rules/diary
 import ./rules/jobs { Job }
-import ./rules/setup { Setup }
+import ./rules/renaming { Renaming }
+import ./rules/setup { Crew, Setup }
 import ./rules/sites { DayShown, Sites }
 import ./rules/telling { Told }
 import ./rules/times
@@ -39,6 +40,16 @@ pub fn undo(step: Step) -> Bool {
 pub fn share_afresh(step: Step) -> Bool {
   now = wall_clock.refreshed()
   @store.change(saved => saved.share_afresh(step, now))
+}
+
+pub fn rename_crew(crew: Crew, typed: Str) -> Renaming {
+  now = wall_clock.refreshed()
+  @store.change(saved => saved.rename_crew(crew, typed, now))
+}
+
+pub fn undo_rename(step: Renaming) -> Bool {
+  now = wall_clock.refreshed()
+  @store.change(saved => saved.undo_rename(step, now))
 }
 
 pub fn tell(shown: [Told], day: DayShown) { @store.change(saved => saved.tell(shown, day)) }

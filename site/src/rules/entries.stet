@@ -114,7 +114,7 @@ fn check_crew(job: Job, plan: Plan) fails Mistake {
   if unicode.name_key(job.crew) != unicode.name_key(earlier.crew)
       and minutes_given(plan.turns, job.id, before: plan.now) > 0 {
     fail Mistake {
-      message: "“{earlier.name}” has had power today, so its crew can't be changed. Finish it, and add another job for {job.crew}.",
+      message: "“{earlier.name}” has had power today, so its crew can't be changed. Finish it, and add another job for {job.crew}. If it's only the spelling, rename the crew with the pencil beside its name on Plan.",
     }
   }
 }

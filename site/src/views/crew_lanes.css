@@ -1,5 +1,6 @@
 .crew { border-top: 1px solid var(--rule); padding-bottom: 0.4rem; break-inside: avoid }
 .heading { display: grid; grid-template-columns: var(--label-width) 1fr; align-items: center; padding: 0.4rem 0 0.2rem }
+.name { display: flex; align-items: center }
 h3 { color: var(--crew); font-size: 1.1rem; overflow-wrap: anywhere }
 
 .share { display: flex; flex-wrap: wrap; align-items: center; gap: 0 0.6rem; margin: 0; font-size: 0.9rem }

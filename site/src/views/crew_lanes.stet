@@ -10,13 +10,17 @@ import ../rules/times { duration }
 import ../rules/waits { Wait, waits_of }
 import ./dialogs
 import ./lanes { Lane, Scale }
+import ./rename_dialog { RenameButton }
 
-pub view CrewLanes(plan: Plan, crew: Crew, scale: Scale) {
+pub view CrewLanes(plan: Plan, crew: Crew, scale: Scale, is_today: Bool) {
   live share = diary.share_in(plan, crew)
 
   <div class="crew crew-{crew.color}">
     <div class="heading">
-      <h3>{crew.name}</h3>
+      <div class="name">
+        <h3>{crew.name}</h3>
+        if is_today { <RenameButton crew={crew}/> }
+      </div>
       <p class="share">
         if @share.asked > 0 {
           <span class="gauge"><span style.width="{@share.percent()}%"></span></span>

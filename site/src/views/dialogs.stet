@@ -2,17 +2,19 @@
 import ../changes
 import ../rules/jobs { Job, Turn }
 import ../rules/sample
-import ../rules/setup { Setup }
+import ../rules/setup { Crew, Setup }
 import ../state
 import ./afresh_dialog { AfreshDialog }
 import ./job_dialog { JobDialog }
 import ./move_day_dialog { MoveDayDialog }
 import ./next_day_dialog { NextDayDialog }
 import ./pin_dialog { PinDialog, UnpinDialog }
+import ./rename_dialog { RenameDialog }
 import ./supply_dialog { SupplyDialog }
 
 pub type Form =
   | job(Job?)
+  | rename(Crew)
   | pin(Turn?)
   | unpin(Turn)
   | afresh
@@ -39,6 +41,7 @@ pub view OpenDialog() {
 
   match form {
     :job(job) => <JobDialog key={job?.id} job={job}/>
+    :rename(crew) => <RenameDialog key={crew.name} crew={crew}/>
     :pin(turn) => <PinDialog turn={turn}/>
     :unpin(turn) => <UnpinDialog pin={turn}/>
     :afresh => <AfreshDialog/>

@@ -9,11 +9,12 @@ pub view FormDialog(
   title: Str,
   accept: Str,
   can_accept: Bool = true,
+  is_small: Bool = false,
   problem: Text? = none,
   on.accept,
   children: view(),
 ) {
-  <dialog.AlertDialog role="dialog" class="form" aria-label={title} on.close={dialogs.close()}>
+  <dialog.AlertDialog role="dialog" class="form" class.short={is_small} aria-label={title} on.close={dialogs.close()}>
     <form on.submit={await on.accept()}>
       <h2>{title}</h2>
       children()

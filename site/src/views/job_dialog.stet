@@ -8,7 +8,7 @@ import ../rules/jobs { Job }
 import ../rules/power { Machine, kw }
 import ../rules/reasons
 import ../rules/sample
-import ../rules/setup { Setup }
+import ../rules/setup { Setup, longest_name }
 import ../rules/times { hour, midnight, quarter }
 import ../state
 import ./dialogs
@@ -46,7 +46,7 @@ pub view JobDialog(job: Job?) {
         "Crew"
         <Combobox
           aria-label="Crew"
-          maxlength="30"
+          maxlength={longest_name}
           placeholder="Pick one, or type a new one"
           text={@entry.crew}
           options={@crews}

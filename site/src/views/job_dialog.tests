@@ -97,7 +97,7 @@ test "a change soon after a job is saved brings no warning, and is undone by its
   expect tab.count(css(".dead")) == 0 and tab.texts(css(".crew h3")).has("Roofers")
 }
 
-const keeps_its_crew = "“Pour” has had power today, so its crew can't be changed. Finish it, and add another job for Screeders."
+const keeps_its_crew = "“Pour” has had power today, so its crew can't be changed. Finish it, and add another job for Screeders. If it's only the spelling, rename the crew with the pencil beside its name on Plan."
 
 test "a job that has had power can't change crews, but can be renamed or retyped" {
   set_time_limit(120s)

@@ -9,7 +9,7 @@ import ./outlet_lanes { OutletLanes }
 
 type Grouping = crew | outlet
 
-pub view Timeline(plan: Plan) {
+pub view Timeline(plan: Plan, is_today: Bool = false) {
   var grouping = Grouping.crew
   live scale = Scale { hours: diary.working_hours(plan), now: plan.now }
 
@@ -35,7 +35,7 @@ pub view Timeline(plan: Plan) {
         <Ruler scale={@scale}/>
         match @grouping {
           :crew => for crew in diary.crews_in(plan) {
-            <CrewLanes plan={plan} crew={crew} scale={@scale}/>
+            <CrewLanes plan={plan} crew={crew} scale={@scale} is_today={is_today}/>
           }
           :outlet => <OutletLanes plan={plan} scale={@scale}/>
         }

@@ -1,6 +1,7 @@
 .telling { display: grid; gap: 0.6rem; padding-block: 0.75rem }
 header { display: flex; flex-wrap: wrap; align-items: center; justify-content: space-between; gap: 0.5rem 1rem }
 h2 { flex: 1 1 auto; font-size: 1.3rem }
+.name { display: flex; align-items: center }
 h3 { color: var(--crew); font-size: 1.1rem }
 p { margin: 0 }
 .entry { display: grid; grid-template-columns: 11rem minmax(0, 1fr) auto; align-items: center; gap: 0.25rem 1rem; padding-top: 0.6rem; border-top: 1px solid var(--rule); overflow-wrap: anywhere }

@@ -13,6 +13,7 @@ import ../rules/times { duration }
 import ./dialogs
 import ./handouts { CopyLinkButton }
 import ./job_news { NewsList }
+import ./rename_dialog { RenameButton }
 
 // `turns` is what the crew will have been told, once the foreman says so. A crew that hasn't been
 // told yet has no `changed`.
@@ -36,7 +37,11 @@ pub view WhoToTell(today: Day, day: DayShown) {
     </header>
     for entry in @entries {
       <div class="entry crew-{entry.crew.color}">
-        <h3>{entry.name}</h3>
+        <div class="name">
+          <h3>{entry.name}</h3>
+          // A crew with jobs has its pencil on the timeline.
+          if entry.turns.jobs.is_empty() { <RenameButton crew={entry.crew}/> }
+        </div>
         <div class="news">
           if entry.changed is some(changed) {
             <NewsList news={changed}/>
@@ -59,7 +64,7 @@ view ShareAfresh(today: Day) {
   var gains = List<Gain>()
 
   task forget_the_last_plan {
-    restart on today.plan.turns
+    restart on today.plan.turns, today.plan.setup.crews
 
     @gains = []
   }

@@ -107,3 +107,18 @@ pub fn Renaming.undone(self, current: Diary) -> Diary? {
     today: Day { ..today, plan, told: today.told.map(told => back.of_told(told)) },
   }
 }
+
+// A crew can be renamed after its turns were shown: in another tab, or while its link is being
+// copied. It's then found by its job, so that telling it doesn't bring the old name back. If it had
+// no job, there's nothing to record.
+pub fn under_its_present_name(shown: Told, today: Day) -> Told? {
+  day = today.plan.setup
+  if day.crews.any(crew => shown.is_about(crew.name))
+      or today.told.any(it => shown.is_about(it.crew)) {
+    return shown
+  }
+
+  job = try shown.jobs.first()
+  present = day.jobs.first_where(it => it == Job { ..job, crew: it.crew }) else return shown
+  Rename { from: shown.crew, to: present.crew }.of_told(shown)
+}

@@ -97,6 +97,18 @@ test "Undo is refused after another change, on the next day, or if the old name 
   expect step.undone(later) is none
 }
 
+test "a telling that's late follows a rename, but not a job that has gone or changed crews" {
+  site = site_with(sawing(["Tielrs"]))
+  shown = Told(site.today.plan, "Tielrs")
+  renamed = renaming(site, "Tielrs", "Tilers").after.today
+  expect under_its_present_name(shown, renamed) == Told(renamed.plan, "Tilers")
+  expect under_its_present_name(Told { ..shown, jobs: [], turns: [] }, renamed) is none
+
+  var moved = copy site
+  revise(edit moved, :save_job(sawing(["Tilers"])[0]))
+  expect under_its_present_name(shown, each(moved, site_with([])).today) == shown
+}
+
 // Each crew is here by its color, so a rename should make no difference to any of this.
 fn outline(site: Diary) -> List<Text> {
   (plan, told) = (site.today.plan, site.today.told)

@@ -147,7 +147,10 @@ pub fn Sites.tell(edit self, shown: [Told], day: DayShown) {
   claim @shown().today.plan == (old self).shown().today.plan
 
   if day != @day_shown() { return }
-  for told in shown { @shown().today.tell(told) }
+  edit today = @shown().today
+  for told in shown {
+    today.tell(renaming.under_its_present_name(told, today) else continue)
+  }
 }
 
 // Does nothing if another tab has already started that day.

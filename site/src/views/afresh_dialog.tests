@@ -78,6 +78,17 @@ test "declining changes nothing, and the latecomer starts the next day with cred
     == ["Concreters", "Not told yet", "Screeders", "Not told yet", "Roofers", "Not told yet"]
 }
 
+test "the note stays through a rename, and never has the old name" {
+  set_time_limit(120s)
+  tab = with_roofers_shut_out()
+  expect gains(tab) == ["Sharing afresh would give Roofers 2 h more."]
+  tab.click("Rename Roofers")
+  tab.type("Name", "Slaters")
+  tab.click("Save the name")
+  expect not tab.texts(css(".gain")).any(note => note.contains("Roofers"))
+  expect gains(tab) == ["Sharing afresh would give Slaters 2 h more."]
+}
+
 test "a plan that another tab has overtaken is refused" {
   set_time_limit(120s)
   (tab, other) = (with_roofers_shut_out(), open_tab("/"))

@@ -194,6 +194,20 @@ test "a form that another tab's rename has overtaken changes nothing" {
   expect tab.is_visible(reason) and saved(other) == before
 }
 
+test "a tab that still shows the old name tells the renamed crew" {
+  set_time_limit(120s)
+  tab = open_own_site([cutting])
+  shown = tab.stored(:local, "site-generator")
+  rename(tab, "Tielrs", "Tilers")
+  newer = tab.stored(:local, "site-generator")
+  tab.store(:local, "site-generator", shown)
+  tab.store(:local, "site-generator", newer, is_heard: false)
+  tab.click(each("Told: Tielrs", "Copy link: Tielrs"))
+  expect listed(tab) == []
+  tab.click("Crews")
+  expect tab.texts(css("main h2")) == ["Tilers"]
+}
+
 test "on a phone, the longest name leaves room for Undo, a large pencil and a refusal" {
   set_time_limit(120s)
   (tab, longest) = (open_own_site([cutting, pouring]), "W".repeat(30))

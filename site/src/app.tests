@@ -14,7 +14,9 @@ test "every screen and form fits a phone" {
   set_time_limit(120s)
   tab = open_tab("/")
   tab.resize(360, 740)
-  for form in ["Add a job", "Rename Tilers", "Pin a turn", "Limits", "Share out afresh", "End the day"] {
+  for form in [
+    "Add a job", "Rename Tilers", "Pin a turn", "Limits", "Share out afresh", "End the day",
+  ] {
     tab.click(form)
     expect not tab.overflows_horizontally(css("dialog"))
     tab.press("escape")

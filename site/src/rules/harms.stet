@@ -1,11 +1,13 @@
 // What must never happen to anyone on the site. These are worded without the helpers that the
 // safety check uses, so that a slip in one of those can't hide here too.
 import time { Date }
+import unicode { name_key }
 import ./briefing { JobBriefing }
-import ./diary
+import ./diary { Day }
 import ./jobs { Job, Plug, Turn }
 import ./plan { Plan }
 import ./power { Power, Stage, Wiring }
+import ./renaming { Rename }
 import ./setup { Crew }
 import ./telling { Told }
 import ./times { WallTime }
@@ -172,6 +174,131 @@ pub proof fn asking_for_the_impossible_earns_nothing(plan: Plan, crew: Text) {
   }
 
   claim diary.credit_after(plan, crew) <= plan.setup.crew(crew).credit
+}
+
+// A Renaming has `is_made` for today and for each earlier day, so these four hold of them all.
+pub proof fn no_crew_is_left_with_its_old_name(
+  rename: Rename,
+  before: Day,
+  after: Day,
+  name: Text,
+) {
+  require rename.is_made(before, after)
+  require (any crew in after.plan.setup.crews { crew.name == name })
+    or (any job in after.plan.setup.jobs { job.crew == name })
+    or any told in after.told { told.crew == name }
+  claim name == rename.to or name_key(name) != name_key(rename.from)
+}
+
+pub proof fn a_rename_never_joins_or_splits_crews(
+  rename: Rename,
+  before: Day,
+  after: Day,
+  one: Size,
+  other: Size,
+) {
+  (was, now) = (before.plan.setup.jobs, after.plan.setup.jobs)
+
+  require rename.is_made(before, after) and one < was.size and other < was.size
+
+  claim (name_key(now[one].crew) == name_key(now[other].crew))
+    == (name_key(was[one].crew) == name_key(was[other].crew))
+}
+
+// The page lists a crew just once, whatever its capitals, but storage could have been edited by
+// hand.
+pub proof fn no_crew_loses_its_credit_or_its_color_to_a_rename(
+  rename: Rename,
+  before: Day,
+  after: Day,
+  crew: Crew,
+) {
+  (was, now, name) = (before.plan.setup, after.plan.setup, rename.called(crew.name))
+
+  require rename.is_made(before, after) and diary.crews_in(before.plan).has(crew)
+  require every other in was.crews { name_key(other.name) != name_key(crew.name) or other == crew }
+
+  claim now.crew(name).credit == crew.credit and now.crew(name).color == crew.color
+
+  prove was.crews.has(crew)
+  prove name_key(crew.name) == name_key(rename.from) or name_key(crew.name) != name_key(rename.to)
+  prove now.crews.has(Crew { ..crew, name })
+  prove every other in now.crews { other.name != name or other == Crew { ..crew, name } }
+  prove now.crew(name) == Crew { ..crew, name }
+}
+
+// This too supposes that a day has just one spelling of the crew's name.
+pub proof fn a_rename_neither_lists_a_told_crew_nor_hides_it(
+  rename: Rename,
+  before: Day,
+  after: Day,
+  at: Size,
+) {
+  require rename.is_made(before, after) and at < before.told.size
+
+  (told, renamed) = (before.told[at], after.told[at])
+  (old_name, new_name) = (told.crew_in(before.plan).name, renamed.crew_in(after.plan).name)
+
+  require every job in before.plan.setup.jobs {
+    job.crew == old_name or name_key(job.crew) != name_key(told.crew)
+  }
+
+  require every crew in before.plan.setup.crews {
+    crew.name == old_name or name_key(crew.name) != name_key(told.crew)
+  }
+
+  // A proof can't otherwise tell that finding a crew by its name comes to an end.
+  require told.crew_in(before.plan) returns _ and renamed.crew_in(after.plan) returns _
+
+  claim renamed.is_out_of_date(after.plan) == told.is_out_of_date(before.plan)
+
+  (was, now) = (before.plan.setup.jobs, after.plan.setup.jobs)
+  prove renamed.crew == rename.called(told.crew) and renamed.turns == told.turns
+  prove name_key(old_name) == name_key(told.crew) and name_key(new_name) == name_key(renamed.crew)
+  prove name_key(told.crew) == name_key(rename.from) or name_key(told.crew) != name_key(rename.to)
+  (listed, wanted) = (told.crew_in(before.plan), rename.called(old_name))
+  prove wanted == if name_key(old_name) == name_key(rename.from) { rename.to } else { old_name }
+  prove name_key(wanted) == name_key(renamed.crew)
+  prove every crew in after.plan.setup.crews {
+    crew.name == wanted or name_key(crew.name) != name_key(wanted)
+  }
+
+  prove old_name == told.crew or before.plan.setup.crews.has(listed)
+  prove not rename.displaces(listed)
+  prove old_name == told.crew or after.plan.setup.crews.has(Crew { ..listed, name: wanted })
+  prove new_name == wanted
+  prove every i in 0..was.size {
+    now[i].id == was[i].id and now[i].crew == rename.called(was[i].crew)
+  }
+
+  prove every i in 0..was.size {
+    name_key(was[i].crew) == name_key(rename.from) or name_key(was[i].crew) != name_key(rename.to)
+  }
+
+  prove every i in 0..was.size { (now[i].crew == new_name) == (was[i].crew == old_name) }
+  the_same_jobs_have_the_same_turns(before.plan, old_name, after.plan, new_name)
+}
+
+proof fn the_same_jobs_have_the_same_turns(
+  before: Plan,
+  old_name: Text,
+  after: Plan,
+  new_name: Text,
+) {
+  (was, now) = (before.setup.jobs, after.setup.jobs)
+
+  require after.turns == before.turns and now.size == was.size
+  require every i in 0..was.size {
+    now[i].id == was[i].id and (now[i].crew == new_name) == (was[i].crew == old_name)
+  }
+
+  claim telling.turns_of_crew(after, new_name) == telling.turns_of_crew(before, old_name)
+
+  filter_same(
+    before.turns,
+    turn => any job in now { job.id == turn.job and job.crew == new_name },
+    turn => any job in was { job.id == turn.job and job.crew == old_name },
+  )
 }
 
 // It has to be that very job, with the machines that it had then.

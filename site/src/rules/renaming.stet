@@ -1,6 +1,6 @@
 // Gives a crew another name, on every day that's kept. Nothing is replanned.
 import unicode { name_key }
-import ./diary { Day, Diary, crews_in }
+import ./diary { Day, Diary }
 import ./jobs { Job }
 import ./setup { Crew, History, Setup }
 import ./telling { Told }
@@ -20,6 +20,8 @@ fn Rename.clashes_with(self, other: Str) -> Bool {
 // A crew stays in the setup when its last job is removed, though it's on no screen. If it had the
 // new name it's dropped here, or its color and credit could be taken for the renamed crew's.
 pub fn Rename.of_setup(self, day: Setup) -> Setup {
+  claim @keeps_the_crews(day.crews, result.crews)
+
   (old_key, new_key) = (name_key(@from), name_key(@to))
   Setup {
     ..copy day,
@@ -42,7 +44,57 @@ fn Rename.of_told(self, told: Told) -> Told {
   Told { ..told, crew: @of(told.crew), jobs: @of_jobs(told.jobs) }
 }
 
+// The name that a crew has afterward. The claims use this and not `of`, so they can't share a slip.
+pub spec fn Rename.called(self, name: Text) -> Text {
+  if name_key(name) == name_key(@from) { @to } else { name }
+}
+
+// The day is just as it was, apart from the name.
+pub spec fn Rename.is_all_that_differs(self, before: Day, after: Day) -> Bool {
+  (was, now) = (before.plan.setup, after.plan.setup)
+  after.date == before.date
+    and after.has_kept_turns == before.has_kept_turns
+    and after.plan.now == before.plan.now
+    and after.plan.turns == before.plan.turns
+    and (now.supply, now.round, now.started_at) == (was.supply, was.round, was.started_at)
+    and now.jobs == was.jobs.map(job => Job { ..job, crew: @called(job.crew) })
+    and now.stranded == was.stranded.map(job => Job { ..job, crew: @called(job.crew) })
+    and @keeps_the_crews(was.crews, now.crews)
+    and after.told.size == before.told.size
+    and every at in 0..before.told.size {
+      after.told[at].crew == @called(before.told[at].crew)
+        and after.told[at].turns == before.told[at].turns
+    }
+}
+
+// Each crew has the same color and credit, and only the renamed one can end up with the new name.
+spec fn Rename.keeps_the_crews(self, before: [Crew], after: [Crew]) -> Bool {
+  (every was in before {
+    @displaces(was) or after.has(Crew { ..was, name: @called(was.name) })
+  })
+    and every crew in after {
+      any was in before {
+        not @displaces(was) and crew == Crew { ..was, name: @called(was.name) }
+      }
+    }
+}
+
+pub spec fn Rename.displaces(self, crew: Crew) -> Bool {
+  name_key(crew.name) == name_key(@to) and name_key(crew.name) != name_key(@from)
+}
+
+// No other crew that has a job, has credit or has been told has the new name, in any capitals.
+pub spec fn Rename.is_free_on(self, day: Day) -> Bool {
+  wanted = name_key(@to)
+  wanted == name_key(@from)
+    or ((every job in day.plan.setup.jobs { name_key(job.crew) != wanted })
+      and (every crew in day.plan.setup.crews { crew.credit == 0 or name_key(crew.name) != wanted })
+      and every told in day.told { name_key(told.crew) != wanted })
+}
+
 fn Rename.of_day(self, day: Day) -> Day {
+  claim @is_all_that_differs(day, result)
+
   var renamed = Day { ..day, told: day.told.map(told => @of_told(told)) }
   renamed.plan.rename_crew(self)
   renamed
@@ -56,13 +108,29 @@ fn names_on(day: Day) -> List<Text> {
 }
 
 fn Rename.rival_on(self, day: Day) -> Text? {
+  claim (result is none) == @is_free_on(day)
+
   names_on(day).first_where(name => @clashes_with(name_key(name)))
 }
 
 pub type Refusal = crew_has_gone | blank | too_long | taken(by: Text)
 
+pub spec fn is_allowed(site: Diary, crew: Crew, typed: Str) -> Bool {
+  wanted = Rename { from: crew.name, to: unicode.trim(typed) }
+  site.today.crews().has(crew)
+    and not wanted.to.is_empty()
+    and wanted.to.char_count() <= 30
+    and wanted.is_free_on(site.today)
+    and every day in site.earlier { wanted.is_free_on(day) }
+}
+
 // `crew` is as the foreman saw it, since another tab may have given its name to another by now.
 pub fn checked(site: Diary, crew: Crew, typed: Str) -> Rename fails Refusal {
+  claim succeeds == is_allowed(site, crew, typed)
+  claim if succeeds {
+    result == Rename { from: crew.name, to: unicode.trim(typed) }
+  }
+
   rename = Rename { from: crew.name, to: unicode.trim(typed) }
   if not site.today.crews().has(crew) { fail Refusal.crew_has_gone }
   if rename.to.is_empty() { fail Refusal.blank }
@@ -79,8 +147,22 @@ pub type Renaming {
   pub readonly before: Diary,
   pub readonly after: Diary,
 }
+  claim @rename.is_made(@before.today, @after.today)
+  claim @after.earlier.size == @before.earlier.size and every at in 0..@before.earlier.size {
+    @rename.is_made(@before.earlier[at], @after.earlier[at])
+  }
+
+pub spec fn Rename.is_made(self, before: Day, after: Day) -> Bool {
+  @is_free_on(before) and @is_all_that_differs(before, after)
+}
 
 pub fn Renaming.new(site: Diary, crew: Crew, typed: Str) -> Renaming fails Refusal {
+  claim succeeds == is_allowed(site, crew, typed)
+  claim if succeeds { result.before == site }
+  claim if succeeds {
+    result.rename == Rename { from: crew.name, to: unicode.trim(typed) }
+  }
+
   rename = checked(site, crew, typed)
   earlier = site.earlier.map(day => rename.of_day(day))
   Renaming { rename, before: site, after: Diary { today: rename.of_day(site.today), earlier } }
@@ -89,6 +171,27 @@ pub fn Renaming.new(site: Diary, crew: Crew, typed: Str) -> Renaming fails Refus
 // Returns none if the plan has changed again, or if another crew has been told under the old name.
 // The clock and what has been told since stay as they are.
 pub fn Renaming.undone(self, current: Diary) -> Diary? {
+  claim (result is not none)
+    == (current.today.date == @after.today.date
+      and current.today.plan.setup == @after.today.plan.setup
+      and current.today.plan.turns == @after.today.plan.turns
+      and @after.today.plan.now <= current.today.plan.now
+      and current.earlier == @after.earlier
+      and every told in current.today.told {
+        not told.is_about(@rename.from) or told.is_about(@rename.to)
+      })
+
+  claim if result is some(restored) {
+    restored.earlier == @before.earlier
+      and restored.today.date == @before.today.date
+      and restored.today.plan.setup == @before.today.plan.setup
+      and restored.today.plan.turns == current.today.plan.turns
+      and restored.today.plan.now == current.today.plan.now
+      and restored.today.told.map(it => (it.crew, it.turns)) == current.today.told.map(
+        it => (if it.is_about(@rename.to) { @rename.from } else { it.crew }, it.turns)
+      )
+  }
+
   back = Rename { from: @rename.to, to: @rename.from }
   (today, expected) = (current.today, @after.today)
   if today.date != expected.date

@@ -127,7 +127,7 @@ fn crowd(edit dice: random.Rng) -> List<Job> {
 
 fn tell_some_and_change(edit site: Diary, seed: u32) {
   var dice = random.new(seed)
-  for crew in crews_in(site.today.plan) {
+  for crew in diary.crews_in(site.today.plan) {
     if dice.below(2) == 0 { site.today.tell(Told(site.today.plan, crew.name)) }
   }
 

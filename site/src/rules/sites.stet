@@ -104,6 +104,7 @@ pub fn Sites.share_afresh(edit self, step: Step, now: WallTime) -> Bool {
 }
 
 pub fn Sites.rename_crew(edit self, crew: Crew, typed: Str, now: WallTime) -> Renaming {
+  claim succeeds == renaming.is_allowed((old self).shown_at(now), crew, typed)
   claim if fails {
     identical(self, old self)
   } else {

@@ -14,7 +14,13 @@ pub view FormDialog(
   on.accept,
   children: view(),
 ) {
-  <dialog.AlertDialog role="dialog" class="form" class.short={is_small} aria-label={title} on.close={dialogs.close()}>
+  <dialog.AlertDialog
+    role="dialog"
+    class="form"
+    class.short={is_small}
+    aria-label={title}
+    on.close={dialogs.close()}
+  >
     <form on.submit={await on.accept()}>
       <h2>{title}</h2>
       children()

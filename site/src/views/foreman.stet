@@ -50,7 +50,11 @@ pub view ForemanScreen() {
     if not state.plan.setup.jobs.is_empty() or not state.site.today.told.is_empty() {
       <WhoToTell today={state.site.today} day={state.day_shown}/>
     }
-    if state.plan.setup.jobs.is_empty() { <NoJobs/> } else { <Timeline plan={state.plan} is_today={true}/> }
+    if state.plan.setup.jobs.is_empty() {
+      <NoJobs/>
+    } else {
+      <Timeline plan={state.plan} is_today={true}/>
+    }
   </main>
 }
 

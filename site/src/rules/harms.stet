@@ -219,12 +219,6 @@ pub proof fn no_crew_loses_its_credit_or_its_color_to_a_rename(
   require every other in was.crews { name_key(other.name) != name_key(crew.name) or other == crew }
 
   claim now.crew(name).credit == crew.credit and now.crew(name).color == crew.color
-
-  prove was.crews.has(crew)
-  prove name_key(crew.name) == name_key(rename.from) or name_key(crew.name) != name_key(rename.to)
-  prove now.crews.has(Crew { ..crew, name })
-  prove every other in now.crews { other.name != name or other == Crew { ..crew, name } }
-  prove now.crew(name) == Crew { ..crew, name }
 }
 
 // This too supposes that a day has just one spelling of the crew's name.
@@ -254,25 +248,13 @@ pub proof fn a_rename_neither_lists_a_told_crew_nor_hides_it(
 
   (was, now) = (before.plan.setup.jobs, after.plan.setup.jobs)
   prove renamed.crew == rename.called(told.crew) and renamed.turns == told.turns
-  prove name_key(old_name) == name_key(told.crew) and name_key(new_name) == name_key(renamed.crew)
-  prove name_key(told.crew) == name_key(rename.from) or name_key(told.crew) != name_key(rename.to)
   (listed, wanted) = (told.crew_in(before.plan), rename.called(old_name))
-  prove wanted == if name_key(old_name) == name_key(rename.from) { rename.to } else { old_name }
   prove name_key(wanted) == name_key(renamed.crew)
-  prove every crew in after.plan.setup.crews {
-    crew.name == wanted or name_key(crew.name) != name_key(wanted)
-  }
 
-  prove old_name == told.crew or before.plan.setup.crews.has(listed)
-  prove not rename.displaces(listed)
   prove old_name == told.crew or after.plan.setup.crews.has(Crew { ..listed, name: wanted })
   prove new_name == wanted
   prove every i in 0..was.size {
     now[i].id == was[i].id and now[i].crew == rename.called(was[i].crew)
-  }
-
-  prove every i in 0..was.size {
-    name_key(was[i].crew) == name_key(rename.from) or name_key(was[i].crew) != name_key(rename.to)
   }
 
   prove every i in 0..was.size { (now[i].crew == new_name) == (was[i].crew == old_name) }

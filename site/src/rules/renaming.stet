@@ -79,7 +79,7 @@ spec fn Rename.keeps_the_crews(self, before: [Crew], after: [Crew]) -> Bool {
     }
 }
 
-pub spec fn Rename.displaces(self, crew: Crew) -> Bool {
+spec fn Rename.displaces(self, crew: Crew) -> Bool {
   name_key(crew.name) == name_key(@to) and name_key(crew.name) != name_key(@from)
 }
 

@@ -72,3 +72,77 @@ Each of these was seen, and may be deliberate.
 - **Should a crew that has lost its only job stay listed when the day is moved?** It's listed with
   "Lost 10:00–11:00", and after **Move the day** it isn't, though it was never told.
 - **Is a name of only a zero-width space blank?** A rename accepts it, and the crew shows no name.
+
+## 2027-01-08, a second review, at c783185
+
+The code is as it was at bb62dde, so the findings above still stand. They aren't repeated here.
+
+### What was tried
+
+- 9,000 generated runs of three days, with 14 changes a day: an outlet's phase, the generator's limits,
+  the length of a round, a job's machines, hours or crew, pins, late starts and evening work. Each crew's
+  reasons and list of changes were worked out after each. There was no panic and no blank reason.
+- 50,862 generated sites where every machine could run at once, 20,000 of them with one larger outlet.
+  Only 6 left a job short, by an hour, which is within what the owner has settled.
+- The released page in Chromium: with the server gone, a second link in the same tab, five time zones
+  or days when the clocks change, a double tap on **Told**, odd ways to write a figure, and removing a
+  linked machine. Those all held. With 24 jobs of six machines each, a replan took under a second.
+- Relabelling outlets, touch on phones and a tablet, a full Week, and printing. The bugs are there.
+
+### Bugs, worst first
+
+Each is on your own site with the suggested limits, on Monday at 09:00, unless it says otherwise. A saw
+and a pump are as above. Figures are running and starting kW.
+
+**1. Changing only the outlets' labels moves told crews to other sockets, and can cost one its turn.**
+
+- Input: add these in order, each for its own crew and for 2 h between 10:00 and 12:00: a dehumidifier
+  (0.8, 2), a three-phase welder (7.5, 9.9), a dust extractor (1.4, 2.8), a three-phase pump (7.5, 15)
+  and a three-phase sprayer (5.4, 12). The welder gets 10:00–12:00. Press **Everyone's told**. In
+  **Limits**, relabel outlets 1 to 8 as A to H, and change nothing else.
+- Right answer: the same turns at the same sockets, under their new labels. No limit has changed, and
+  it's none of the three cases in which README.md lets a kept turn give way.
+- What it did: the welder's crew is listed with "Lost 10:00–11:00", and drops from 100% to 50%. The
+  dehumidifier goes from 1 to B, the extractor from 3 to A, and the sprayer from 8 to G. Relabelling
+  lost time in this way on 85 of 10,000 generated sites.
+- One label is enough to move a turn under way. Add a saw for 10:00–11:00 and another for 10:00–13:00,
+  which gets outlet 3, and tell everyone. At 11:15 relabel 3 as "C". That crew is to move "from outlet 3
+  to outlet 1", and C shows as free.
+- Pins move too. In the sample, put an "A" before each label. The page says that a pinned turn is in the
+  way, and offers only to move the pour from 8 and 1 to A7 and A6.
+- Swapping two labels gives no warning. Add a boiler (3.2, 3.2) for 4 h between 10:00 and 14:00, which
+  gets outlet 1, and tell its crew. At 10:30 swap labels 1 and 3. There's nobody to tell, but the boiler
+  now counts on L2, and a second one is sent to the L1 socket that the first was plugged into.
+
+**2. On a phone, the last change's Undo lies on top of a form's Save button.**
+
+- Input: on a phone of 390 × 844, add a saw for 10:00–12:00, and mark outlet 1 dead. Within 10 s, tap
+  the job, change its time, scroll to the foot of the form, and tap where **Save and replan** is.
+- Right answer: the form's buttons can be seen and pressed, the job is saved, and outlet 1 stays dead.
+- What it did: the notice hides the whole button, with its **Undo** at that spot. The tap brings the dead
+  outlet back into use behind the form, with no notice that it has, and the job isn't saved. It's the
+  same at 390 × 664, 375 × 667 and 360 × 740. Waiting, or dismissing the notice, uncovers the button.
+
+**3. Week cuts off crews' names on a tablet, and the credit on paper.**
+
+- Input: on a tablet 820 px wide, add a saw each for "Carpenters east" and "Carpenters west". End each
+  day until Friday, keeping both jobs, and open Week. Also take the sample on to its second Tuesday, so
+  that it has seven days, and print Week on A4.
+- Right answer: each crew's whole name, as on a phone, and every figure on the printed page.
+- What it did: both rows read "Carpente…", and neither scrolling nor a tap shows more, so only their
+  colours tell them apart. With seven days, "Carpenters" and "Concreters" are cut short even at 1280 px.
+  On paper, **Next credit** runs off the edge, so that "None" reads "No" and "1 h" loses its unit.
+
+### For the owner to decide
+
+Each of these was seen, and may be deliberate.
+
+- **Should one minute of power count as not going without?** README.md names this gap. The Concreters
+  are told 10:00–14:00 for a pump. The Screeders have 1 h of credit, and want 4 h between 09:00 and 14:00
+  for a pump that was mistyped as 90 kW. Corrected at 10:00, they get an hour. Corrected at 09:59, they
+  get 09:59–10:00 and nothing else, though the note does suggest sharing afresh.
+- **Should ending Friday on Saturday suggest Monday?** It suggests Saturday, though on Friday it suggests
+  Monday. If that's accepted at 08:00, the day has begun and can't be moved. Its turns count as having
+  run, so a crew that went without on Friday has spent its credit by Monday, and its rival has some.
+- **Should a printed Plan or Week say that it's the sample?** On the screen the top bar says so. On paper
+  nothing does, and Plan is headed just "Tuesday 08:30", with common trades' names and outlet numbers.

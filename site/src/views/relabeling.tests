@@ -1,0 +1,98 @@
+// What the foreman sees when he gives the outlets other labels.
+import test_tabs { BrowserTab, css, open_tab, wait }
+import ../rules/fixtures { watts }
+import ../rules/jobs { Job }
+import ../rules/power { Machine, Power }
+import ./own_site { listed, open_own_site, sawing, turns }
+import ./small_site { in_job }
+
+with test_tabs
+
+fn running(name: Str, draw: Power, is_three_phase: Bool = false) -> Job {
+  Job { ..sawing(name, 2, 10, 12), machines: [Machine { name, draw, is_three_phase }] }
+}
+
+fn relabel(tab: BrowserTab, labels: [Str]) {
+  tab.click("Limits")
+  for at, label in labels { tab.type("Label: row {at + 1}", label) }
+
+  tab.click("Save the limits")
+}
+
+const letters: [Str] = ["A", "B", "C", "D", "E", "F", "G", "H"]
+
+test "with letters for numbers, every turn keeps its time and its socket, and each crew is listed" {
+  set_time_limit(120s)
+  tab = open_own_site([
+    running("Dehumidifier", watts(800, 2000)),
+    running("Welder", watts(7500, 9900), is_three_phase: true),
+    running("Extractor", watts(1400, 2800)),
+    running("Pump", watts(7500, 15_000), is_three_phase: true),
+    running("Sprayer", watts(5400, 12_000), is_three_phase: true),
+  ])
+  expect tab.texts(in_job("Welder", ".time")) == ["10:00–12:00"]
+  tab.click("Everyone's told")
+  (times, numbers) = (tab.texts(css(".turn .time")), tab.texts(css(".turn .outlet")))
+
+  relabel(tab, letters)
+  expect tab.texts(css(".turn .time")) == times
+  expect tab.texts(css(".turn .outlet"))
+    == numbers.map(number => "{letters[(number.to_int() else 0) - 1]}")
+  expect tab.count(css(".entry")) == 5
+  expect listed(tab).has("For 10:00–12:00, Dehumidifier moves from outlet 1 to outlet A.")
+  expect not listed(tab).any(line => line.starts_with("Lost") or line.starts_with("Gained"))
+
+  tab.click("Undo")
+  expect tab.texts(css(".marking b")) == ["1", "2", "3", "4", "5", "6", "7", "8"]
+  expect tab.texts(css(".turn .outlet")) == numbers and listed(tab) == []
+}
+
+test "when two labels are swapped, a running machine stays in its socket and on its phase" {
+  set_time_limit(5m)
+  boiler = Machine { name: "Boiler", draw: watts(3200, 3200) }
+  tab = open_own_site([Job { ..sawing("Roofers", 4, 10, 14), machines: [boiler] }])
+  tab.click("Everyone's told")
+  wait(90m)
+  relabel(tab, ["3", "2", "1"])
+  for _ in 0..2 {
+    expect turns(tab, "Roofers") == ["10:00–10:30 at 1", "10:30–14:00 at 3"]
+    expect tab.texts(css(".socket:first-child.in-use .marking b")) == ["3"]
+    expect tab.texts(css(".reading"))[1..] == ["3.2 of 6 kW", "0 of 6 kW", "0 of 6 kW"]
+    expect listed(tab)
+      == ["Roofers", "Roofers", "For 10:30–14:00, Boiler moves from outlet 1 to outlet 3."]
+    tab.reload()
+  }
+
+  tab.click("Add a job")
+  for (field, text) in [
+    ("Crew", "Pavers"),
+    ("Machine 1", "Second boiler"),
+    ("Running kW: machine 1", "3.2"),
+    ("Starting kW: machine 1", "3.2"),
+    ("Any time from", "11:00"),
+    ("Until", "14:00"),
+    ("Needs power for", "3 h"),
+  ] {
+    tab.type(field, text)
+  }
+
+  // The third row is on L2.
+  tab.click("Save and replan")
+  expect turns(tab, "Second boiler") == ["11:00–14:00 at 1"]
+}
+
+test "the sample's pour stays pinned under its new labels, and Monday keeps the old ones" {
+  set_time_limit(120s)
+  tab = open_tab("/")
+  shares = tab.texts(css(".share"))
+  tab.click("Week")
+  monday = tab.texts(css(".turn .time, .turn .outlet"))
+  tab.click("Plan")
+  relabel(tab, ["A1", "A2", "A3", "A4", "A5", "A6", "A7", "A8"])
+  expect tab.count(css("dialog")) == 0 and tab.is_visible("The limits are saved.")
+  expect tab.texts(css(".pinned .outlet, .pinned .time")) == ["A8", "A1", "10:00–12:00"]
+  expect tab.texts(css(".share")) == shares
+  expect not listed(tab).any(line => line.starts_with("Lost") or line.starts_with("Gained"))
+  tab.click("Week")
+  expect tab.texts(css(".turn .time, .turn .outlet")) == monday
+}

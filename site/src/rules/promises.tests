@@ -105,7 +105,7 @@ fn weaker(edit dice: random.Rng, supply: power.Supply) -> power.Supply {
   }
 }
 
-fn random_day(edit dice: random.Rng) -> Day {
+pub fn random_day(edit dice: random.Rng) -> Day {
   var setup = fixtures.crowded_setup(edit dice)
   if dice.below(2) == 0 { setup.supply = board }
   if dice.below(2) == 0 {

@@ -1,0 +1,109 @@
+// A row in the form for the limits is one socket, whatever it's called.
+import random
+import ./diary { Day }
+import ./edits { Edit }
+import ./entries { PowerEntry }
+import ./fixtures
+import ./jobs { Turn }
+import ./plan { Plan }
+import ./promises { random_day }
+import ./supply_entry { SupplyEntry }
+import ./telling { Told }
+import ./undoing { Change, Step }
+import ./times
+
+fn saving(entry: SupplyEntry, plan: Plan) -> Edit {
+  :set_supply(entry.checked(plan.setup.supply), plan.setup.round)
+}
+
+fn make(edit day: Day, change: Edit) {
+  agreed = edits.pins_in_the_way(day.plan, change)
+  day.plan = Step(day.plan, :revise(change, agreed), day.promised()).after
+}
+
+// These are often the labels that other rows had, as in a swap.
+fn give_other_labels(edit entry: SupplyEntry, edit dice: random.Rng) {
+  var labels = List.filled_by(9, at => "{at + 1}")
+  dice.shuffle(edit labels)
+  if labels[0] == entry.outlets[0].label { labels.swap(0, 8) }
+  for at in 0..entry.outlets.size { entry.outlets[at].label = labels[at] }
+}
+
+// The rest of the day, with each outlet given by its row and not by its label.
+fn by_row(plan: Plan) -> List<Text> {
+  outlets = plan.setup.supply.outlets
+  var lines = outlets.map(it => "{it.wiring.label} {it.limit.running} {it.is_dead}")
+  for minute in plan.now..900 {
+    for turn in plan.turns_at(minute).sorted_by(turn => turn.job) {
+      for plug in turn.plugs {
+        row = outlets.find_where(it => it.label == plug.outlet) else panic("it's on the board")
+        lines.push("{minute}: job {turn.job} in row {row}, {plug.wiring.label} {turn.is_pinned}")
+      }
+    }
+  }
+
+  lines
+}
+
+fn elapsed(plan: Plan) -> List<Turn> { jobs.within(plan.turns, 0, plan.now) }
+
+// The seed decides what's done, so that both days get the same.
+fn work_on(edit day: Day, seed: Int) {
+  var dice = random.new(seed)
+  for crew in copy day.plan.setup.crews {
+    if dice.below(6) == 0 { day.tell(Told(day.plan, crew.name)) }
+  }
+
+  (id, outlets) = (dice.below(8), copy day.plan.setup.supply.outlets)
+  match dice.below(4) {
+    0 => make(edit day, :set_dead(outlets[dice.below(outlets.size)].label, dice.below(3) > 0))
+    1 => make(edit day, :save_job(fixtures.crowded_job(edit dice, 20 + dice.below(1000))))
+    else => {
+      from = max(day.plan.now + 1, day.plan.setup.job(id)?.window.from else 0)
+      pin = Change.pin(id, times.Span { from, until: from + 1 + dice.below(45) })
+      day.plan = (Step(day.plan, pin, day.promised()) catch _ { return }).after
+    }
+  }
+
+  day.plan.advance(day.plan.now + dice.below(2) * (15 - day.plan.now % 15) + dice.below(2) * 15)
+}
+
+fn change_something_else(edit entry: SupplyEntry, seed: Int) {
+  var dice = random.new(seed)
+  row = dice.below(entry.outlets.size)
+  match dice.below(3) {
+    0 if entry.outlets.size > 1 => _ = entry.outlets.remove(row)
+    1 => entry.outlets[row].wiring = if entry.outlets[row].wiring == :l1 { :l2 } else { :l1 }
+    else => entry.generator = PowerEntry.from(fixtures.watts(2001 + seed % 9000, 12_000))
+  }
+}
+
+test "a day whose labels keep changing goes just like one whose labels never do" (seed: u32) {
+  set_time_limit(5m)
+  var dice = random.new(seed)
+  var plain = random_day(edit dice)
+  var relabeled = copy plain
+  for _ in 0..4 {
+    shared = dice.below(1_000_000)
+    work_on(edit plain, shared)
+    work_on(edit relabeled, shared)
+    expect by_row(relabeled.plan) == by_row(plain.plan)
+
+    before = copy relabeled.plan
+    var entry = SupplyEntry.from(before.setup.supply)
+    if dice.below(2) == 0 {
+      var same_labels = SupplyEntry.from(plain.plan.setup.supply)
+      change_something_else(edit same_labels, shared)
+      make(edit plain, saving(same_labels, plain.plan))
+      change_something_else(edit entry, shared)
+      give_other_labels(edit entry, edit dice)
+    } else {
+      give_other_labels(edit entry, edit dice)
+      expect edits.pins_in_the_way(before, saving(entry, before)) == []
+    }
+
+    make(edit relabeled, saving(entry, before))
+    expect by_row(relabeled.plan) == by_row(plain.plan)
+    expect elapsed(relabeled.plan) == elapsed(before)
+  }
+}

@@ -129,7 +129,15 @@ pub fn Diary.start_day(edit self, date: Date, jobs: [Job], now: Minute = 0) {
   @earlier = (@earlier + [finished]).last_items(earlier_days_kept).list()
 
   (crews, histories) = (crews_for_tomorrow(@today.plan), histories_over(@earlier))
-  var tomorrow = Setup { ..@today.plan.setup, crews, histories, jobs: [], stranded: [] }
+  var tomorrow = Setup {
+    ..@today.plan.setup,
+    crews,
+    histories,
+    jobs: [],
+    stranded: [],
+    relabelings: [],
+  }
+
   for job in jobs { edits.save_job(edit tomorrow, job) }
 
   @today = Day { date, plan: Plan(tomorrow, now) }

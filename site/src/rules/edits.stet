@@ -1,8 +1,9 @@
 // The changes that the foreman makes to a day's setup, and what they mean for his pins.
 import unicode
 import ./jobs { Job, Minutes, Turn, minutes_given }
-import ./plan { ChangesHands, Plan, keeps_the_past }
+import ./plan { ChangesHands, Plan, keeps_the_past, keeps_the_pins }
 import ./power { Outlet, Supply, has_unique_labels }
+import ./relabeling { NewLabel, Relabeling }
 import ./safety { Fault }
 import ./setup { Crew, Round, Setup }
 
@@ -12,7 +13,31 @@ pub type Edit =
   | save_job(Job)
   | drop_job(Int)
   | set_dead(outlet: Text, is_dead: Bool)
-  | set_supply(Supply, Round)
+  | set_supply(Limits)
+
+// `labels` has the new label of each row that's still in the form, under the label that it had.
+pub data Limits { supply: Supply, round: Round, labels: Map<Text, Text> }
+
+// An outlet that's removed gets a label too long for the form, so that its turns can't be taken for
+// those of a row that has been given its label.
+pub fn Edit.relabeling(self, plan: Plan) -> Relabeling {
+  :set_supply(limits) = self else return Relabeling { at: plan.now }
+  changed = plan.setup.supply.outlets.filter(it => limits.labels.get(it.label) != it.label)
+  labels = changed.map(it => NewLabel {
+    was: it.label,
+    becomes: limits.labels.get(it.label) else "{it.label} (removed)",
+  })
+
+  Relabeling { at: plan.now, labels }
+}
+
+pub fn Edit.only_relabels(self, plan: Plan) -> Bool {
+  :set_supply(limits) = self else return false
+  relabeling = @relabeling(plan)
+  not relabeling.labels.is_empty()
+    and limits.supply == relabeling.of_supply(plan.setup.supply)
+    and limits.round == plan.setup.round
+}
 
 // A plan is safe only by its own setup, so that has to be what the foreman entered.
 spec fn Edit.is_made(self, before: Setup, after: Setup) -> Bool {
@@ -29,7 +54,7 @@ spec fn Edit.is_made(self, before: Setup, after: Setup) -> Bool {
         it
       }),
     }
-    :set_supply(supply, round) => after.supply == supply and after.round == round
+    :set_supply(limits) => after.supply == limits.supply and after.round == limits.round
   }
 }
 
@@ -37,7 +62,7 @@ spec fn Edit.is_made(self, before: Setup, after: Setup) -> Bool {
 // No other edit strands a job or lets one go, and a new job isn't stranded.
 spec fn Edit.strands_the_right_jobs(self, before: Plan, after: Setup) -> Bool {
   was = before.setup
-  if self is not :set_supply(_, _) {
+  if self is not :set_supply(_) or @only_relabels(before) {
     return every job in after.jobs {
       after.is_stranded(job) == (was.job(job.id) is not none and was.is_stranded(job))
     }
@@ -60,7 +85,7 @@ pub fn Edit.is_overtaken(self, seen: Setup, current: Setup) -> Bool {
     :save_job(job) => seen.job(job.id) != current.job(job.id)
     :drop_job(id) => seen.job(id) != current.job(id)
     :set_dead(label, _) => seen.supply.outlet(label) != current.supply.outlet(label)
-    :set_supply(_, _) => seen.supply != current.supply
+    :set_supply(_) => seen.supply != current.supply
   }
 }
 
@@ -73,6 +98,22 @@ pub spec fn keeps_the_start(before: Setup, after: Setup) -> Bool {
     and if before.lists_each_crew_once() { after.lists_each_crew_once() }
 }
 
+// Under their new labels, the promised turns are kept. If nothing else changes, every turn is.
+pub spec fn Edit.keeps(self, promised: [Turn], before: Plan, after: Plan) -> Bool {
+  relabeling = @relabeling(before)
+  if @only_relabels(before) { return after.turns == relabeling.of_turns(before.turns) }
+  after.keeps(relabeling.of_turns(with_the_same_crew(promised, before.setup, after.setup)))
+}
+
+// Each pin is as it was, apart from new labels for what's left of it.
+pub spec fn Edit.spares_the_pins(self, agreed: [Turn], before: Plan, after: Plan) -> Bool {
+  every turn in before.turns {
+    if turn.is_pinned and not agreed.has(turn) {
+      every part in @relabeling(before).of_turn(turn) { after.turns.has(part) }
+    }
+  }
+}
+
 // Replanning never moves a pin. So the pins in `agreed`, which the foreman has let go of, are taken
 // out first, and then put back at their own times if there's still a way. Each of those
 // steps starts from the same promised turns, so nothing is lost to a plan that nobody sees.
@@ -82,23 +123,31 @@ pub fn apply(plan: Plan, change: Edit, agreed: [Turn] = [], promised: [Turn] = [
   claim if succeeds { change.is_made(plan.setup, result.setup) }
   claim if succeeds { change.strands_the_right_jobs(plan, result.setup) }
   claim if succeeds { keeps_the_start(plan.setup, result.setup) }
-  claim if succeeds {
-    result.keeps(with_the_same_crew(promised, plan.setup, result.setup))
-  }
+  claim if succeeds { change.keeps(promised, plan, result) }
+  claim if succeeds { change.spares_the_pins(agreed, plan, result) }
 
-  claim if succeeds {
-    every turn in plan.turns {
-      if turn.is_pinned and not agreed.has(turn) { result.turns.has(turn) }
-    }
-  }
-
+  relabeling = change.relabeling(plan)
   var next = copy plan
+  if change.only_relabels(plan) {
+    next.relabel(relabeling)
+    return next
+  }
+
   for pin in agreed { next.unpin(pin, promised) }
 
+  prove every turn in plan.turns {
+    not turn.is_pinned or agreed.has(turn) or next.turns.has(turn)
+  }
+
+  next.relabel(relabeling)
+  prove change.spares_the_pins(agreed, plan, next)
+  spec relabeled = next.turns
   setup = edited(plan, change)
-  still_promised = with_the_same_crew(promised, plan.setup, setup)
+  still_promised = relabeling.of_turns(with_the_same_crew(promised, plan.setup, setup))
   next.replan(setup, still_promised)
   for pin in agreed.filter(pin => plan.turns.has(pin)) {
+    invariant keeps_the_pins(relabeled, next.turns)
+
     next.pin(pin.job, pin.span.rest(next.now) else continue, still_promised) catch _ { continue }
   }
 
@@ -106,18 +155,19 @@ pub fn apply(plan: Plan, change: Edit, agreed: [Turn] = [], promised: [Turn] = [
 }
 
 // A turn was promised to a crew, so a job that goes to another crew doesn't take it along.
-pub fn with_the_same_crew(turns: [Turn], before: Setup, after: Setup) -> List<Turn> {
+fn with_the_same_crew(turns: [Turn], before: Setup, after: Setup) -> List<Turn> {
   turns.filter(turn => after.job(turn.job)?.crew == before.job(turn.job)?.crew)
 }
 
 // The pins that couldn't stay as they are. Where two overload something together, the earlier
 // stays.
 pub fn pins_in_the_way(plan: Plan, change: Edit) -> List<Turn> {
-  next = edited(plan, change)
+  (next, relabeling) = (edited(plan, change), change.relabeling(plan))
   var staying = List<Turn>(), in_the_way = List<Turn>()
   for pin in plan.pins() {
     together = copy staying + [pin]
-    is_safe = safety.first_fault(next.supply, next.jobs, together, plan.now) is none
+    is_safe =
+      safety.first_fault(next.supply, next.jobs, relabeling.of_turns(together), plan.now) is none
     if is_safe and is_still_wanted(plan, next, pin, together) {
       staying.push(pin)
     } else {
@@ -138,17 +188,17 @@ fn is_still_wanted(plan: Plan, next: Setup, pin: Turn, pins: [Turn]) -> Bool {
 
 fn edited(plan: Plan, change: Edit) -> Setup {
   claim change.is_made(plan.setup, result) and keeps_the_start(plan.setup, result)
-  claim change.strands_the_right_jobs(plan, result)
+  claim change.only_relabels(plan) or change.strands_the_right_jobs(plan, result)
 
-  var next = copy plan.setup
+  var next = change.relabeling(plan).of_setup(plan.setup)
   match change {
     :save_job(job) => save_job(edit next, job)
     :drop_job(id) => drop_job(edit next, id, minutes_given(plan.turns, id, before: plan.now))
     :set_dead(label, is_dead) => for edit outlet in next.supply.outlets {
       if outlet.label == label { outlet.is_dead = is_dead }
     }
-    :set_supply(supply, round) => {
-      (next.supply, next.round) = (supply, round)
+    :set_supply(limits) => {
+      (next.supply, next.round) = (limits.supply, limits.round)
       next.stranded = stranded_by(next, plan)
     }
   }

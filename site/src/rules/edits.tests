@@ -56,8 +56,8 @@ test "a pin with nowhere else to go is released" {
 }
 
 test "only the pins that no longer fit are in the way" {
-  expect jobs_in_the_way(:set_supply(board, :half_hour)) == []
-  expect jobs_in_the_way(:set_supply(Supply { ..board, generator: watts(4000, 9000) }, :hour))
+  expect jobs_in_the_way(fixtures.new_limits(board, :half_hour)) == []
+  expect jobs_in_the_way(fixtures.new_limits(Supply { ..board, generator: watts(4000, 9000) }))
     == [3, 2]
   expect jobs_in_the_way(:drop_job(1)) == [1]
   expect jobs_in_the_way(:save_job(Job { ..pouring, minutes: 105 })) == [2]
@@ -85,7 +85,7 @@ fn random_edit(edit dice: random.Rng) -> Edit {
     0 => :save_job(fixtures.random_job(edit dice, dice.below(9)))
     1 => :drop_job(dice.below(9))
     2 => :set_dead("{1 + dice.below(5)}", dice.below(3) > 0)
-    else => :set_supply(fixtures.random_supply(edit dice), :hour)
+    else => fixtures.new_limits(fixtures.random_supply(edit dice))
   }
 }
 
@@ -151,7 +151,7 @@ test "whatever becomes of the supply, a crew whose hours have begun still asked 
   for _ in 0..3 {
     plan.advance(plan.now + dice.below(150))
     before = copy plan
-    plan = apply(plan, :set_supply(fixtures.random_supply(edit dice), :hour))
+    plan = apply(plan, fixtures.new_limits(fixtures.random_supply(edit dice)))
     plan = apply(plan, :set_dead("{1 + dice.below(5)}", dice.below(2) == 0))
     for job in plan.setup.jobs {
       if plan.setup.jobs_of(job.crew).all(own => own.window.from < plan.now) {

@@ -1,6 +1,6 @@
 // Short ways to write the supplies, jobs and turns that the tests use.
 import random
-import ./edits
+import ./edits { Edit, Limits }
 import ./jobs { Job, Machines, Minutes, Plug, Turn }
 import ./plan { Plan, SavedPlan }
 import ./power { Machine, Outlet, Power, Supply, Watts, Wiring }
@@ -35,6 +35,11 @@ pub fn supply_of(
 }
 
 pub const board = supply_of([:l1, :l1, :l2, :l2, :l3, :l3, :three_phase])
+
+// Saves the limits, with each row that's in both supplies under the label that it had.
+pub fn new_limits(supply: Supply, round: Round = :hour) -> Edit {
+  :set_supply(Limits { supply, round, labels: Map.of(supply.outlets, it => (it.label, it.label)) })
+}
 
 pub fn job_of(id: Int, crew: Str, machines: Machines, minutes: Minutes, window: Span) -> Job {
   Job { id, crew, name: "Job {id}", machines, minutes, window }

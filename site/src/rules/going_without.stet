@@ -57,7 +57,7 @@ spec fn Outcome.is_mid_turn(self, job: Int, minute: Int) -> Bool {
   round_began < @now
     and minute < round_began + @setup.round.minutes
     and (any turn in @turns {
-      turn.job == job and turn.span.until == @now and not turn.is_pinned
+      turn.job == job and turn.span.until == @now and (not turn.is_pinned or turn.is_cut)
     })
     and any turn in @under_way {
       turn.job == job and turn.span.from <= minute < turn.span.until
@@ -104,7 +104,7 @@ fn Outcome.gives_way(self, turn: Turn, crew: Str, minute: Minute) -> Bool {
   into_round = @setup.round.minutes_into(@now)
   into_round == 0
     or into_round + minute - @now >= @setup.round.minutes
-    or not @turns.any(it => it.job == turn.job and it.span.until == @now and not it.is_pinned)
+    or not @turns.any(it => it.job == turn.job and it.breaks_off_at(@now))
     or not @under_way.any(it => it.job == turn.job and it.span.covers(minute))
 }
 

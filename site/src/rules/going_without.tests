@@ -207,7 +207,7 @@ fn has_begun(plan: Plan, turn: Turn) -> Bool {
   turn.span.from < plan.now
     or (turn.span.from == plan.now
       and plan.turns.any(
-        it => it.job == turn.job and it.span.until == plan.now and not it.is_pinned
+        it => it.job == turn.job and it.span.until == plan.now and (it.is_cut or not it.is_pinned)
       ))
 }
 
@@ -355,7 +355,7 @@ test "the planner passes every check, as jobs are reworked and pinned at odd min
     plan.advance(plan.now + dice.below(3) * dice.below(10))
     job = plan.setup.jobs[dice.below(plan.setup.jobs.size)]
     change: edits.Edit = match dice.below(8) {
-      0 => :set_supply(plan.setup.supply, Round.all[dice.below(3)])
+      0 => fixtures.new_limits(plan.setup.supply, Round.all[dice.below(3)])
       1 => :set_dead("{1 + dice.below(3)}", dice.below(2) == 0)
       2 => :save_job(fixtures.crowded_job(edit dice, dice.below(12)))
       else => :save_job(reworked(edit dice, job))

@@ -4,9 +4,11 @@ import time { Date }
 import unicode { name_key }
 import ./briefing { JobBriefing }
 import ./diary { Day }
+import ./edits { Edit, Limits }
 import ./jobs { Job, Plug, Turn }
 import ./plan { Plan }
-import ./power { Power, Stage, Wiring }
+import ./power { Outlet, Power, Stage, Wiring }
+import ./relabeling
 import ./renaming { Rename }
 import ./setup { Crew }
 import ./telling { Told }
@@ -174,6 +176,77 @@ pub proof fn asking_for_the_impossible_earns_nothing(plan: Plan, crew: Text) {
   }
 
   claim diary.credit_after(plan, crew) <= plan.setup.crew(crew).credit
+}
+
+// Every row is still there, with the figures that it had, and at least one has another label.
+spec fn changes_only_labels(limits: Limits, plan: Plan) -> Bool {
+  (was, now) = (plan.setup.supply, limits.supply)
+  limits.round == plan.setup.round
+    and (now.generator, now.l1, now.l2, now.l3) == (was.generator, was.l1, was.l2, was.l3)
+    and now.outlets.size == was.outlets.size
+    and now.outlets != was.outlets
+    and every row in 0..was.outlets.size {
+      now.outlets[row] == Outlet { ..was.outlets[row], label: now.outlets[row].label }
+        and limits.labels.get(was.outlets[row].label) == now.outlets[row].label
+    }
+}
+
+proof fn only_labels_are_noticed(limits: Limits, plan: Plan) {
+  (change, was) = (Edit.set_supply(limits), plan.setup.supply.outlets)
+
+  require changes_only_labels(limits, plan) and change.only_relabels(plan) returns _
+
+  claim change.only_relabels(plan)
+  claim every row in 0..was.size {
+    change.relabeling(plan).of(was[row].label) == limits.supply.outlets[row].label
+  }
+
+  prove every row in 0..was.size {
+    change.relabeling(plan).of(was[row].label) == limits.supply.outlets[row].label
+  }
+
+  prove change.relabeling(plan).of_supply(plan.setup.supply).outlets == limits.supply.outlets
+}
+
+pub proof fn new_labels_move_no_machine(limits: Limits, before: Plan, after: Plan, minute: Int) {
+  (change, was, now) = (Edit.set_supply(limits), before.setup.supply.outlets, limits.supply.outlets)
+
+  // Every change that's saved has `keeps`.
+  require changes_only_labels(limits, before) and change.keeps([], before, after)
+  require before.now <= minute
+
+  // A proof can't otherwise tell that these come to an end.
+  require change.only_relabels(before) returns _
+  require change.relabeling(before).of_turns(before.turns) returns _
+
+  claim relabeling.have_the_same_times_and_loads(after.turns, before.turns)
+  claim every turn in before.turns {
+    if turn.span.from <= minute < turn.span.until {
+      any it in after.turns {
+        it.span.from <= minute < it.span.until
+          and (it.job, it.is_pinned, it.plugs.size) == (turn.job, turn.is_pinned, turn.plugs.size)
+          and every at in 0..turn.plugs.size {
+            every row in 0..was.size {
+              if turn.plugs[at].outlet == was[row].label {
+                it.plugs[at] == Plug { ..turn.plugs[at], outlet: now[row].label }
+              }
+            }
+          }
+      }
+    }
+  }
+
+  only_labels_are_noticed(limits, before)
+  labels = change.relabeling(before)
+  prove every turn in before.turns {
+    if turn.span.from <= minute < turn.span.until {
+      any it in labels.of_turn(turn) {
+        it.span.from <= minute < it.span.until
+          and (it.job, it.is_pinned, it.plugs)
+            == (turn.job, turn.is_pinned, labels.of_plugs(turn.plugs))
+      }
+    }
+  }
 }
 
 // A Renaming has `is_made` for today and for each earlier day, so these four hold of them all.

@@ -27,8 +27,21 @@ Job is Json
 // hours that have passed.
 pub data Plug { machine: Machine, outlet: Text, wiring: Wiring }
 
-pub data Turn { job: Int, span: Span, plugs: List<Plug>, is_pinned: Bool = false }
+pub data Turn {
+  job: Int,
+  span: Span,
+  plugs: List<Plug>,
+  is_pinned: Bool = false,
+  // Whether this is the elapsed part of a pin that new labels cut in two.
+  is_cut: Bool = false,
+}
+
 Turn is Json
+
+// A pin that ends has had all of its time, and isn't in the middle of anything.
+pub fn Turn.breaks_off_at(self, minute: Minute) -> Bool {
+  @span.until == minute and (not @is_pinned or @is_cut)
+}
 
 pub fn Turn.uses(self, outlet: Str) -> Bool { @plugs.any(plug => plug.outlet == outlet) }
 

@@ -33,7 +33,7 @@ fn still_wanted(job: Job, fixed: [Turn], promised: [Turn], now: Minute) -> List<
     if minutes_left <= 0 or pins.any(pin => pin.span.covers(span.from)) { continue }
     turn = own.first_where(turn => turn.span.covers(span.from)) else continue
     until = min(span.until, span.from + minutes_left)
-    wanted.push(Turn { job: job.id, span: Span { from: span.from, until }, plugs: turn.plugs })
+    wanted.push(Turn { ..turn, span: Span { from: span.from, until }, is_pinned: false })
     minutes_left -= until - span.from
   }
 

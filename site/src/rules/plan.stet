@@ -7,6 +7,7 @@ import ./keeping
 import ./pairing { Obstacle }
 import ./power { has_unique_labels }
 import ./promises { Replan }
+import ./relabeling { Relabeling, as_labeled_now }
 import ./renaming { Rename }
 import ./safety { Fault }
 import ./setup { Setup }
@@ -24,7 +25,8 @@ pub type Plan {
   claim wanted.is_all_wanted(@setup.jobs, @turns, @now)
   // These go by crews' names. A rename has its own claim, which leaves every turn as it was.
   claim every method except [rename_crew] { keeps_the_past(old self, self) }
-  claim every method except [rename_crew] {
+  // New labels replan nothing either, as their own claim says.
+  claim every method except [rename_crew, relabel] {
     (@setup == old @setup and @turns == old @turns) or @is_decided_by_credit(old @turns)
   }
 
@@ -113,6 +115,17 @@ pub fn Plan.rename_crew(edit self, rename: Rename) {
   claim identical(self, Plan { ..old self, setup: rename.of_setup(old @setup) })
 
   @setup = rename.of_setup(@setup)
+}
+
+// Nothing is replanned, and the hours that have passed keep the labels that they had.
+pub fn Plan.relabel(edit self, relabeling: Relabeling) {
+  require relabeling.at == @now
+  claim @setup == relabeling.of_setup(old @setup) and @now == old @now
+  claim @turns == relabeling.of_turns(old @turns)
+
+  (setup, turns) = (relabeling.of_setup(@setup), relabeling.of_turns(@turns))
+  if first_fault(setup, turns, @now) is not none { panic("two outlets were given one label") }
+  self = Plan { setup, now: @now, turns }
 }
 
 pub data ChangesHands {}
@@ -218,7 +231,7 @@ pub fn Plan.pin(edit self, job: Int, span: Span, promised: [Turn] = []) fails Pi
 
   possible = Turn { job, span, plugs: @plugs_for_pin(job, span) }
   (kept, under_way) = (settled(@turns, @now), @turns_at(@now))
-  plugs = keeping.plugs_for_pin(possible, @setup, kept, promised, @now)
+  plugs = keeping.plugs_for_pin(possible, @setup, as_labeled_now(kept, @setup, @now), promised, @now)
   pinned = Turn { job, span, plugs, is_pinned: true }
   @turns = completed(@setup, kept + [pinned], @now, under_way, promised)
 }
@@ -244,8 +257,21 @@ fn Plan.plugs_for_pin(self, id: Int, span: Span) -> List<Plug> fails PinRefusal 
   minutes_left = max(0, job.minutes - jobs.minutes_given(kept, id))
   if span.length() > minutes_left { fail PinRefusal.longer_than_needed(minutes_left) }
 
-  usual = jobs.latest_outlets(@turns, id, span.from)
-  pairing.pair(@setup.supply, job.machines, span, kept, usual) catch obstacle {
+  usual = jobs.latest_outlets(as_labeled_now(@turns, @setup, @now), id, span.from)
+  others = as_labeled_now(kept, @setup, @now)
+  prove every plugs: List<Plug> {
+    pairing.is_a_way(@setup.supply, job.machines, span, others, plugs) == pairing.is_a_way(@setup.supply, job.machines, span, kept, plugs)
+  } by {
+    prove every minute in span.from..span.until {
+      every circuit: power.Circuit {
+        every stage: power.Stage {
+          jobs.total_load(others, minute, circuit, stage) == jobs.total_load(kept, minute, circuit, stage)
+        }
+      }
+    }
+  }
+
+  pairing.pair(@setup.supply, job.machines, span, others, usual) catch obstacle {
     fail PinRefusal.blocked(obstacle)
   }
 }
@@ -360,7 +386,8 @@ fn completed(
   claim every turn in kept { result.has(turn) }
   claim every turn in result { not turn.is_pinned or kept.has(turn) }
 
-  Proposal { turns: proposed, owed } = around.propose(setup, kept, promised, now, under_way)
+  Proposal { turns: proposed, owed } =
+    around.propose(setup, as_labeled_now(kept, setup, now), promised, now, under_way)
   if proposed.any(turn => turn.span.from < now) { panic("the planner changed the past") }
   if proposed.any(turn => turn.is_pinned) { panic("the planner made a pin") }
   turns = kept.list() + proposed

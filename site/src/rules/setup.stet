@@ -4,6 +4,7 @@ import unicode
 import ./jobs { Job, Turn }
 import ./pairing { Obstacle }
 import ./power { Outlet, Supply, has_unique_labels }
+import ./relabeling { Relabeling }
 import ./times { Minute, Span }
 
 pub type Credit = Int where it >= 0
@@ -55,6 +56,8 @@ pub data Setup {
   // The minute when the day was started or moved to today, which is 0 if that was beforehand.
   started_at: Minute = 0,
   histories: List<History> = [],
+  // The day's changes of label, in order.
+  relabelings: List<Relabeling> = [],
 }
 
 Setup is Json

@@ -63,9 +63,17 @@ pub fn Sites.shown_at(self, now: WallTime) -> Diary {
 pub fn Sites.change_plan(edit self, change: Change, now: WallTime) -> Step {
   // What has passed is what the clock says, and not just what had passed at the last save.
   claim keeps_the_past((old self).shown_at(now).today.plan, @shown().today.plan)
-  claim change.spares_the_other_pins((old self).shown().today.plan, @shown().today.plan)
+  claim if succeeds {
+    change.spares_the_other_pins(result.before, result.after)
+  } else {
+    @shown().today.plan.turns == (old self).shown().today.plan.turns
+  }
+
   claim @shown().today.told == (old self).shown().today.told
-  claim if succeeds { result.keeps((old self).shown_at(now).today.promised()) }
+  claim if succeeds {
+    change.keeps((old self).shown_at(now).today.promised(), result.before, result.after)
+  }
+
   claim if succeeds {
     result.before == (old self).shown_at(now).today.plan and result.after == @shown().today.plan
   }

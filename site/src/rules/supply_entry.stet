@@ -1,7 +1,9 @@
 // Reads the form for the generator and its outlets.
 import unicode
+import ./edits { Limits }
 import ./entries { Mistake, PowerEntry }
 import ./power { Outlet, Supply, Wiring, has_unique_labels }
+import ./setup { Round }
 
 // `saved_label` is how the outlet is found again after it has been given a new label.
 pub data OutletEntry {
@@ -55,16 +57,23 @@ pub fn SupplyEntry.add_outlet(edit self) {
 }
 
 // Outlets that are dead in `current` stay dead.
-pub fn SupplyEntry.checked(self, current: Supply) -> Supply fails Mistake {
-  claim if succeeds { has_unique_labels(result.outlets) }
+pub fn SupplyEntry.checked(self, current: Supply, round: Round) -> Limits fails Mistake {
+  claim if succeeds { has_unique_labels(result.supply.outlets) }
 
-  Supply {
+  supply = Supply {
     generator: @generator.checked("The generator"),
     l1: @l1.checked("Phase L1"),
     l2: @l2.checked("Phase L2"),
     l3: @l3.checked("Phase L3"),
     outlets: checked_outlets(@outlets, current),
   }
+
+  var labels = Map<Text, Text>()
+  for at, entry in @outlets {
+    if entry.saved_label is some(was) { labels[was] = supply.outlets[at].label }
+  }
+
+  Limits { supply, round, labels }
 }
 
 fn checked_outlets(rows: [OutletEntry], current: Supply) -> List<Outlet> fails Mistake {

@@ -17,7 +17,7 @@ pub fn Step.new(plan: Plan, change: Change, promised: [Turn] = []) -> Step
     fails Fault | ChangesHands | PinRefusal {
   claim if succeeds { result.before == plan }
   claim if succeeds { change.spares_the_other_pins(plan, result.after) }
-  claim if succeeds { result.keeps(promised) }
+  claim if succeeds { change.keeps(promised, plan, result.after) }
 
   var after = copy plan
   match change {
@@ -38,21 +38,18 @@ pub fn Step.afresh(plan: Plan) -> Step {
   Step { before: plan, after }
 }
 
-pub spec fn Step.keeps(self, promised: [Turn]) -> Bool {
-  @after.keeps(edits.with_the_same_crew(promised, @before.setup, @after.setup))
-}
-
-pub spec fn Change.spares_the_other_pins(self, before: Plan, after: Plan) -> Bool {
-  every turn in before.turns {
-    if turn.is_pinned and not @lets_go_of(turn) { after.turns.has(turn) }
+pub spec fn Change.keeps(self, promised: [Turn], before: Plan, after: Plan) -> Bool {
+  match self {
+    :revise(revision, _) => revision.keeps(promised, before, after)
+    :pin(_, _) | :unpin(_) => after.keeps(promised)
   }
 }
 
-spec fn Change.lets_go_of(self, pin: Turn) -> Bool {
+pub spec fn Change.spares_the_other_pins(self, before: Plan, after: Plan) -> Bool {
   match self {
-    :revise(_, agreed) => agreed.has(pin)
-    :pin(_, _) => false
-    :unpin(turn) => turn == pin
+    :revise(revision, agreed) => revision.spares_the_pins(agreed, before, after)
+    :pin(_, _) => keeps_the_pins(before.turns, after.turns)
+    :unpin(pin) => keeps_the_pins(before.turns.filter(turn => turn != pin), after.turns)
   }
 }
 

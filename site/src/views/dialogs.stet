@@ -52,7 +52,7 @@ pub view OpenDialog() {
       title="Enter your own generator's limits"
       supply={sample.supply}
       round={:hour}
-      on.save={state.start_own_site(Setup { supply: value.0, round: value.1 })}
+      on.save={state.start_own_site(Setup { supply: value.supply, round: value.round })}
     />
     :limits => <SupplyDialog
       key="limits"
@@ -61,7 +61,7 @@ pub view OpenDialog() {
       round={state.plan.setup.round}
       on.save={
         if await changes.make(
-          :set_supply(value.0, value.1),
+          :set_supply(value),
           "The limits are changed.",
           once_saved: "The limits are saved.",
         ) {

@@ -96,3 +96,15 @@ test "the sample's pour stays pinned under its new labels, and Monday keeps the 
   tab.click("Week")
   expect tab.texts(css(".turn .time, .turn .outlet")) == monday
 }
+
+test "a pin doesn't pass from a row that's removed to the row that's given its label" {
+  tab = open_own_site([sawing("Tilers", 2, 10, 12)])
+  for step in [in_job("Tilers", ".turn"), "Pin it", "Limits", "Remove row 1"] { tab.click(step) }
+
+  for (row, label) in [(1, "A"), (2, "1")] { tab.type("Label: row {row}", label) }
+
+  tab.click("Save the limits")
+  expect tab.is_visible("“Tilers”, 10:00–12:00, would keep its time, with Saw at outlet A.")
+  tab.click("Go ahead")
+  expect tab.texts(css(".pinned .outlet, .pinned .time")) == ["A", "10:00–12:00"]
+}

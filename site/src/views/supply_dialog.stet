@@ -1,26 +1,27 @@
 // The limits of the generator, its phases and its outlets.
 import icons { Icon }
+import ../rules/edits { Limits }
 import ../rules/entries { PowerEntry }
 import ../rules/power { Circuit, Supply, Wiring }
 import ../rules/setup { Round }
 import ../rules/supply_entry { OutletEntry, SupplyEntry }
 import ./fields { FormDialog, PowerFields }
 
-pub view SupplyDialog(title: Str, supply: Supply, round: Round, on.save: (Supply, Round)) {
+pub view SupplyDialog(title: Str, supply: Supply, round: Round, on.save: Limits) {
   var entry = SupplyEntry.from(supply)
   var chosen_round = round
   var has_tried = false
 
   fn save() {
     @has_tried = true
-    checked = @entry.checked(supply) catch _ { return }
-    await on.save((checked, @chosen_round))
+    limits = @entry.checked(supply, @chosen_round) catch _ { return }
+    await on.save(limits)
   }
 
   <FormDialog
     title={title}
     accept="Save the limits"
-    problem={if @has_tried { mistake_in(@entry, supply) } else { none }}
+    problem={if @has_tried { mistake_in(@entry, supply, @chosen_round) } else { none }}
     on.accept={await save()}
   >
     <p class="muted">
@@ -56,8 +57,8 @@ pub view SupplyDialog(title: Str, supply: Supply, round: Round, on.save: (Supply
   </FormDialog>
 }
 
-fn mistake_in(entry: SupplyEntry, current: Supply) -> Text? {
-  _ = entry.checked(current) catch mistake { return mistake.message }
+fn mistake_in(entry: SupplyEntry, current: Supply, round: Round) -> Text? {
+  _ = entry.checked(current, round) catch mistake { return mistake.message }
   none
 }
 

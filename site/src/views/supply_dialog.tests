@@ -1,4 +1,5 @@
 import test_tabs { css, open_tab }
+import ./own_site { open_own_site, sawing, turns }
 import ./small_site { in_job, open_small_site, turn_times }
 
 with test_tabs
@@ -65,4 +66,19 @@ test "new limits don't revive an outlet that was marked dead while the foreman's
 
   expect second.texts(css(".dead .marking b")) == ["1"]
     and second.texts(css(".reading"))[0] == "3 of 5 kW"
+}
+
+const overtaken = "Another tab has relabelled, added or removed an outlet since this form was opened. Cancel, and open Limits again."
+
+test "a form is refused once another tab has relabeled an outlet, which stays dead" {
+  (first, second) = (open_own_site([sawing("Tilers", 2, 10, 12)]), open_tab("/"))
+  for step in ["Mark dead: outlet 1", "Limits"] { first.click(step) }
+
+  second.click("Limits")
+  second.type("Label: row 1", "A")
+  for tab in [second, first] { tab.click("Save the limits") }
+
+  expect second.texts(css(".dead .marking b")) == ["A"]
+  expect turns(second, "Tilers") == ["10:00–12:00 at 2"]
+  expect first.texts(css(".problem")) == [overtaken]
 }

@@ -114,6 +114,16 @@ pub spec fn Edit.spares_the_pins(self, agreed: [Turn], before: Plan, after: Plan
   }
 }
 
+// A dead outlet is still dead once the limits are saved, unless the foreman has removed its row.
+pub spec fn Edit.revives_nothing(self, before: Setup, after: Setup) -> Bool {
+  :set_supply(limits) = self else return true
+  every was in before.supply.outlets {
+    every it in after.supply.outlets {
+      if was.is_dead and limits.labels.get(was.label) == it.label { it.is_dead }
+    }
+  }
+}
+
 // Replanning never moves a pin. So the pins in `agreed`, which the foreman has let go of, are taken
 // out first, and then put back at their own times if there's still a way. Each of those
 // steps starts from the same promised turns, so nothing is lost to a plan that nobody sees.
@@ -123,6 +133,7 @@ pub fn apply(plan: Plan, change: Edit, agreed: [Turn] = [], promised: [Turn] = [
   claim if succeeds { change.is_made(plan.setup, result.setup) }
   claim if succeeds { change.strands_the_right_jobs(plan, result.setup) }
   claim if succeeds { keeps_the_start(plan.setup, result.setup) }
+  claim if succeeds { change.revives_nothing(plan.setup, result.setup) }
   claim if succeeds { change.keeps(promised, plan, result) }
   claim if succeeds { change.spares_the_pins(agreed, plan, result) }
 

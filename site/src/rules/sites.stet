@@ -69,6 +69,10 @@ pub fn Sites.change_plan(edit self, change: Change, now: WallTime) -> Step {
     @shown().today.plan.turns == (old self).shown().today.plan.turns
   }
 
+  claim if succeeds and change is :revise(revision, _) {
+    revision.revives_nothing(result.before.setup, result.after.setup)
+  }
+
   claim @shown().today.told == (old self).shown().today.told
   claim if succeeds {
     change.keeps((old self).shown_at(now).today.promised(), result.before, result.after)

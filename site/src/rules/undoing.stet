@@ -17,6 +17,10 @@ pub fn Step.new(plan: Plan, change: Change, promised: [Turn] = []) -> Step
     fails Fault | ChangesHands | PinRefusal {
   claim if succeeds { result.before == plan }
   claim if succeeds { change.spares_the_other_pins(plan, result.after) }
+  claim if succeeds and change is :revise(revision, _) {
+    revision.revives_nothing(plan.setup, result.after.setup)
+  }
+
   claim if succeeds { change.keeps(promised, plan, result.after) }
 
   var after = copy plan

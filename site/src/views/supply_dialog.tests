@@ -1,4 +1,4 @@
-import test_tabs { css, open_tab }
+import test_tabs { BrowserTab, css, open_tab }
 import ./own_site { open_own_site, sawing, turns }
 import ./small_site { in_job, open_small_site, turn_times }
 
@@ -81,4 +81,49 @@ test "a form is refused once another tab has relabeled an outlet, which stays de
   expect second.texts(css(".dead .marking b")) == ["A"]
   expect turns(second, "Tilers") == ["10:00–12:00 at 2"]
   expect first.texts(css(".problem")) == [overtaken]
+}
+
+type Meanwhile = relabel | swap | add | remove | replace | mark_dead | new_figure
+
+fn carry_out(tab: BrowserTab, deed: Meanwhile) {
+  if deed == :mark_dead { return tab.click("Mark dead: outlet 2") }
+  tab.click("Limits")
+  if deed is :remove | :replace { tab.click("Remove row 7") }
+  if deed is :add | :replace {
+    tab.click("Add an outlet")
+    row = if deed == :add { 8 } else { 7 }
+    for field in ["Running", "Starting"] { tab.type("{field} kW: row {row}", "3") }
+  }
+
+  if deed is :relabel | :swap {
+    tab.type("Label: row 1", if deed == :swap { "2" } else { "A" })
+  }
+
+  if deed == :swap { tab.type("Label: row 2", "1") }
+  if deed == :new_figure { tab.type("Running kW: the generator", "7") }
+  tab.click("Save the limits")
+}
+
+// A tab that's asleep misses what the others save, and finds out only as it saves.
+test "whatever another tab has done, a form revives nothing, and is refused just if the rows differ" {
+  set_time_limit(5m)
+  (deed, is_heard) = (each(Meanwhile.all), each(true, false))
+  (first, second) = (open_small_site(), open_tab("/", browser: "other"))
+  for step in ["Mark dead: outlet 1", "Limits"] { first.click(step) }
+
+  second.store(:local, "site-generator", first.stored(:local, "site-generator"))
+  carry_out(second, deed)
+  saved = second.stored(:local, "site-generator")
+  first.store(:local, "site-generator", saved, is_heard: is_heard)
+  first.type("Running kW: the generator", "9")
+  first.click("Save the limits")
+  if deed is :mark_dead | :new_figure {
+    expect first.count(css("dialog")) == 0 and first.texts(css(".reading"))[0].ends_with("of 9 kW")
+  } else {
+    expect first.texts(css(".problem")) == [overtaken]
+    expect first.stored(:local, "site-generator") == saved
+  }
+
+  first.reload()
+  expect first.texts(css(".dead .marking b")) == second.texts(css(".dead .marking b"))
 }

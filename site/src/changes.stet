@@ -2,7 +2,7 @@
 import unicode
 import widgets/dialog
 import widgets/toasts
-import ./rules/edits { Edit }
+import ./rules/edits { Edit, RowsChanged }
 import ./rules/jobs { Turn }
 import ./rules/plan { ChangesHands, Plan }
 import ./rules/reasons
@@ -37,6 +37,7 @@ pub fn make(
 
     offer_undo(notice, :replan(state.change_plan(:revise(change, agreed))), once_saved: once_saved)
   } catch failure {
+    if failure is RowsChanged(_) { return refuse_overtaken() }
     reason = if failure is ChangesHands(_) {
       "that job's turn has now begun"
     } else {

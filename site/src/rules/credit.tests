@@ -103,7 +103,7 @@ const huge_pump = Machine { ..big_pump, draw: watts(20_000, 30_000) }
 fn set_running_limit(edit site: Sites, limit: Watts, now: WallTime) {
   var supply = copy site.shown_at(now).today.plan.setup.supply
   supply.generator.running = limit
-  make(edit site, fixtures.new_limits(supply), now)
+  make(edit site, fixtures.new_limits(site.shown_at(now).today.plan, supply), now)
 }
 
 fn earned_by(crew: Str, site: Sites) -> Int {

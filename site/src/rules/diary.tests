@@ -90,7 +90,7 @@ test "a job that new limits shut out earns credit only that day, and only if its
   site.start_day(first_of_june.with_day(3), [tiling, later])
   site.today.plan.advance(8 * 60)
   weak = supply_of([:l1], generator: fixtures.watts(1000, 1000))
-  site.today.plan = edits.apply(site.today.plan, fixtures.new_limits(weak))
+  site.today.plan = edits.apply(site.today.plan, fixtures.new_limits(site.today.plan, weak))
   for day in 4..=5 {
     site.start_day(first_of_june.with_day(day), [tiling, later])
     expect credits(site) == [("Tilers", 300), ("Carpenters", 360)]

@@ -140,8 +140,7 @@ fn Draft.rank(self, request: Request, minute: Minute) -> (Bool, F64, Bool, Int, 
 }
 
 pub fn Draft.was_cut_short(self, job: Int) -> Bool {
-  @round.minutes_into(@now) > 0
-    and @turns.any(turn => turn.job == job and turn.breaks_off_at(@now))
+  @round.minutes_into(@now) > 0 and @turns.any(turn => turn.job == job and turn.breaks_off_at(@now))
 }
 
 fn Draft.is_plugged_in(self, job: Int, minute: Minute) -> Bool {

@@ -3,7 +3,7 @@ import unicode
 import ./jobs { Job, Minutes, Turn, minutes_given }
 import ./plan { ChangesHands, Plan, keeps_the_past, keeps_the_pins }
 import ./power { Outlet, Supply, has_unique_labels }
-import ./relabeling { NewLabel, Relabeling }
+import ./relabeling { NewLabel, Relabeling, Rows, rows_of }
 import ./safety { Fault }
 import ./setup { Crew, Round, Setup }
 
@@ -15,8 +15,23 @@ pub type Edit =
   | set_dead(outlet: Text, is_dead: Bool)
   | set_supply(Limits)
 
-// `labels` has the new label of each row that's still in the form, under the label that it had.
-pub data Limits { supply: Supply, round: Round, labels: Map<Text, Text> }
+// The form was opened with the rows in `seen`. `labels` has the new label of each that's still
+// there, under the label that it had.
+pub data Limits { supply: Supply, round: Round, seen: Rows, labels: Map<Text, Text> }
+
+pub data RowsChanged {}
+
+// The form doesn't show which outlets are dead, so that comes from the plan as it's saved.
+fn Limits.with_dead_marks(self, current: Supply) -> Supply {
+  Supply {
+    ..@supply,
+    outlets: @supply.outlets.map(it => Outlet {
+      ..it,
+      is_dead: it.is_dead
+        or current.outlets.any(was => was.is_dead and @labels.get(was.label) == it.label),
+    }),
+  }
+}
 
 // An outlet that's removed gets a label too long for the form, so that its turns can't be taken for
 // those of a row that has been given its label.
@@ -35,7 +50,7 @@ pub fn Edit.only_relabels(self, plan: Plan) -> Bool {
   :set_supply(limits) = self else return false
   relabeling = @relabeling(plan)
   not relabeling.labels.is_empty()
-    and limits.supply == relabeling.of_supply(plan.setup.supply)
+    and limits.with_dead_marks(plan.setup.supply) == relabeling.of_supply(plan.setup.supply)
     and limits.round == plan.setup.round
 }
 
@@ -54,7 +69,16 @@ spec fn Edit.is_made(self, before: Setup, after: Setup) -> Bool {
         it
       }),
     }
-    :set_supply(limits) => after.supply == limits.supply and after.round == limits.round
+    :set_supply(limits) => after.round == limits.round
+      and after.supply == Supply {
+        ..limits.supply,
+        outlets: limits.supply.outlets.map(it => Outlet {
+          ..it,
+          is_dead: it.is_dead or any was in before.supply.outlets {
+            was.is_dead and limits.labels.get(was.label) == it.label
+          },
+        }),
+      }
   }
 }
 
@@ -85,6 +109,7 @@ pub fn Edit.is_overtaken(self, seen: Setup, current: Setup) -> Bool {
     :save_job(job) => seen.job(job.id) != current.job(job.id)
     :drop_job(id) => seen.job(id) != current.job(id)
     :set_dead(label, _) => seen.supply.outlet(label) != current.supply.outlet(label)
+      or seen.relabelings != current.relabelings
     :set_supply(_) => seen.supply != current.supply
   }
 }
@@ -114,10 +139,11 @@ pub spec fn Edit.spares_the_pins(self, agreed: [Turn], before: Plan, after: Plan
   }
 }
 
-// A dead outlet is still dead once the limits are saved, unless the foreman has removed its row.
+// A dead outlet is still dead once the limits are saved, unless the foreman has removed its row. It
+// can't be missing from the form for any other reason, since the form was opened with these rows.
 pub spec fn Edit.revives_nothing(self, before: Setup, after: Setup) -> Bool {
   :set_supply(limits) = self else return true
-  every was in before.supply.outlets {
+  limits.seen == rows_of(before) and every was in before.supply.outlets {
     every it in after.supply.outlets {
       if was.is_dead and limits.labels.get(was.label) == it.label { it.is_dead }
     }
@@ -128,7 +154,7 @@ pub spec fn Edit.revives_nothing(self, before: Setup, after: Setup) -> Bool {
 // out first, and then put back at their own times if there's still a way. Each of those
 // steps starts from the same promised turns, so nothing is lost to a plan that nobody sees.
 pub fn apply(plan: Plan, change: Edit, agreed: [Turn] = [], promised: [Turn] = []) -> Plan
-    fails Fault | ChangesHands {
+    fails Fault | ChangesHands | RowsChanged {
   claim if succeeds { keeps_the_past(plan, result) and result.now == plan.now }
   claim if succeeds { change.is_made(plan.setup, result.setup) }
   claim if succeeds { change.strands_the_right_jobs(plan, result.setup) }
@@ -137,6 +163,7 @@ pub fn apply(plan: Plan, change: Edit, agreed: [Turn] = [], promised: [Turn] = [
   claim if succeeds { change.keeps(promised, plan, result) }
   claim if succeeds { change.spares_the_pins(agreed, plan, result) }
 
+  if change is :set_supply(limits) and limits.seen != rows_of(plan.setup) { fail RowsChanged {} }
   relabeling = change.relabeling(plan)
   var next = copy plan
   if change.only_relabels(plan) {
@@ -209,7 +236,7 @@ fn edited(plan: Plan, change: Edit) -> Setup {
       if outlet.label == label { outlet.is_dead = is_dead }
     }
     :set_supply(limits) => {
-      (next.supply, next.round) = (limits.supply, limits.round)
+      (next.supply, next.round) = (limits.with_dead_marks(plan.setup.supply), limits.round)
       next.stranded = stranded_by(next, plan)
     }
   }

@@ -56,9 +56,13 @@ test "a pin with nowhere else to go is released" {
 }
 
 test "only the pins that no longer fit are in the way" {
-  expect jobs_in_the_way(fixtures.new_limits(board, :half_hour)) == []
-  expect jobs_in_the_way(fixtures.new_limits(Supply { ..board, generator: watts(4000, 9000) }))
-    == [3, 2]
+  plan = pinned_day()
+  expect jobs_in_the_way(fixtures.new_limits(plan, board, :half_hour)) == []
+  expect jobs_in_the_way(fixtures.new_limits(plan, Supply {
+    ..board,
+    generator: watts(4000, 9000),
+  })) == [3, 2]
+
   expect jobs_in_the_way(:drop_job(1)) == [1]
   expect jobs_in_the_way(:save_job(Job { ..pouring, minutes: 105 })) == [2]
   expect jobs_in_the_way(:save_job(Job { ..pouring, window: hours(7, 13) })) == [2]
@@ -80,12 +84,12 @@ fn phase_holds(plugs: [Plug], phase: Wiring, limit: Power) -> Bool {
   running <= 3 * limit.running and starting <= 3 * limit.starting
 }
 
-fn random_edit(edit dice: random.Rng) -> Edit {
+fn random_edit(edit dice: random.Rng, plan: Plan) -> Edit {
   match dice.below(4) {
     0 => :save_job(fixtures.random_job(edit dice, dice.below(9)))
     1 => :drop_job(dice.below(9))
     2 => :set_dead("{1 + dice.below(5)}", dice.below(3) > 0)
-    else => fixtures.new_limits(fixtures.random_supply(edit dice))
+    else => fixtures.new_limits(plan, fixtures.random_supply(edit dice))
   }
 }
 
@@ -110,7 +114,7 @@ test "through a hectic day, fair edits always go through, and nothing is overloa
       plan.pin(dice.below(7), fixtures.random_span(edit dice)) catch _ { continue }
     }
 
-    var change = random_edit(edit dice)
+    var change = random_edit(edit dice, plan)
     if gives_away_elapsed_time(plan, change) and change is :save_job(job) {
       expect apply(plan, change, agreed: pins_in_the_way(plan, change)) fails ChangesHands {}
       change = :save_job(Job { ..job, crew: plan.setup.job(job.id)?.crew else job.crew })
@@ -151,7 +155,7 @@ test "whatever becomes of the supply, a crew whose hours have begun still asked 
   for _ in 0..3 {
     plan.advance(plan.now + dice.below(150))
     before = copy plan
-    plan = apply(plan, fixtures.new_limits(fixtures.random_supply(edit dice)))
+    plan = apply(plan, fixtures.new_limits(plan, fixtures.random_supply(edit dice)))
     plan = apply(plan, :set_dead("{1 + dice.below(5)}", dice.below(2) == 0))
     for job in plan.setup.jobs {
       if plan.setup.jobs_of(job.crew).all(own => own.window.from < plan.now) {

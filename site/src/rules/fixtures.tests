@@ -4,6 +4,7 @@ import ./edits { Edit, Limits }
 import ./jobs { Job, Machines, Minutes, Plug, Turn }
 import ./plan { Plan, SavedPlan }
 import ./power { Machine, Outlet, Power, Supply, Watts, Wiring }
+import ./relabeling
 import ./setup { Crew, History, Round, Setup }
 import ./times { Minute, Span }
 
@@ -37,8 +38,9 @@ pub fn supply_of(
 pub const board = supply_of([:l1, :l1, :l2, :l2, :l3, :l3, :three_phase])
 
 // Saves the limits, with each row that's in both supplies under the label that it had.
-pub fn new_limits(supply: Supply, round: Round = :hour) -> Edit {
-  :set_supply(Limits { supply, round, labels: Map.of(supply.outlets, it => (it.label, it.label)) })
+pub fn new_limits(plan: Plan, supply: Supply, round: Round = :hour) -> Edit {
+  labels = Map.of(supply.outlets, it => (it.label, it.label))
+  :set_supply(Limits { supply, round, seen: relabeling.rows_of(plan.setup), labels })
 }
 
 pub fn job_of(id: Int, crew: Str, machines: Machines, minutes: Minutes, window: Span) -> Job {

@@ -355,7 +355,7 @@ test "the planner passes every check, as jobs are reworked and pinned at odd min
     plan.advance(plan.now + dice.below(3) * dice.below(10))
     job = plan.setup.jobs[dice.below(plan.setup.jobs.size)]
     change: edits.Edit = match dice.below(8) {
-      0 => fixtures.new_limits(plan.setup.supply, Round.all[dice.below(3)])
+      0 => fixtures.new_limits(plan, plan.setup.supply, Round.all[dice.below(3)])
       1 => :set_dead("{1 + dice.below(3)}", dice.below(2) == 0)
       2 => :save_job(fixtures.crowded_job(edit dice, dice.below(12)))
       else => :save_job(reworked(edit dice, job))

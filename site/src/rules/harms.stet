@@ -179,14 +179,19 @@ pub proof fn asking_for_the_impossible_earns_nothing(plan: Plan, crew: Text) {
 }
 
 // Every row is still there, with the figures that it had, and at least one has another label.
+// The form leaves out the dead marks, and refuses two rows with one label.
 spec fn changes_only_labels(limits: Limits, plan: Plan) -> Bool {
   (was, now) = (plan.setup.supply, limits.supply)
   limits.round == plan.setup.round
     and (now.generator, now.l1, now.l2, now.l3) == (was.generator, was.l1, was.l2, was.l3)
     and now.outlets.size == was.outlets.size
-    and now.outlets != was.outlets
+    and (any row in 0..was.outlets.size { now.outlets[row].label != was.outlets[row].label })
+    and (every later in 0..now.outlets.size {
+      every earlier in 0..later { now.outlets[earlier].label != now.outlets[later].label }
+    })
     and every row in 0..was.outlets.size {
-      now.outlets[row] == Outlet { ..was.outlets[row], label: now.outlets[row].label }
+      now.outlets[row]
+          == Outlet { ..was.outlets[row], label: now.outlets[row].label, is_dead: false }
         and limits.labels.get(was.outlets[row].label) == now.outlets[row].label
     }
 }
@@ -205,7 +210,11 @@ proof fn only_labels_are_noticed(limits: Limits, plan: Plan) {
     change.relabeling(plan).of(was[row].label) == limits.supply.outlets[row].label
   }
 
-  prove change.relabeling(plan).of_supply(plan.setup.supply).outlets == limits.supply.outlets
+  prove every row in 0..was.size {
+    was[row].is_dead == any it in was {
+      it.is_dead and limits.labels.get(it.label) == limits.supply.outlets[row].label
+    }
+  }
 }
 
 pub proof fn new_labels_move_no_machine(limits: Limits, before: Plan, after: Plan, minute: Int) {

@@ -231,7 +231,8 @@ pub fn Plan.pin(edit self, job: Int, span: Span, promised: [Turn] = []) fails Pi
 
   possible = Turn { job, span, plugs: @plugs_for_pin(job, span) }
   (kept, under_way) = (settled(@turns, @now), @turns_at(@now))
-  plugs = keeping.plugs_for_pin(possible, @setup, as_labeled_now(kept, @setup, @now), promised, @now)
+  plugs =
+    keeping.plugs_for_pin(possible, @setup, as_labeled_now(kept, @setup, @now), promised, @now)
   pinned = Turn { job, span, plugs, is_pinned: true }
   @turns = completed(@setup, kept + [pinned], @now, under_way, promised)
 }
@@ -260,12 +261,14 @@ fn Plan.plugs_for_pin(self, id: Int, span: Span) -> List<Plug> fails PinRefusal 
   usual = jobs.latest_outlets(as_labeled_now(@turns, @setup, @now), id, span.from)
   others = as_labeled_now(kept, @setup, @now)
   prove every plugs: List<Plug> {
-    pairing.is_a_way(@setup.supply, job.machines, span, others, plugs) == pairing.is_a_way(@setup.supply, job.machines, span, kept, plugs)
+    pairing.is_a_way(@setup.supply, job.machines, span, others, plugs)
+      == pairing.is_a_way(@setup.supply, job.machines, span, kept, plugs)
   } by {
     prove every minute in span.from..span.until {
       every circuit: power.Circuit {
         every stage: power.Stage {
-          jobs.total_load(others, minute, circuit, stage) == jobs.total_load(kept, minute, circuit, stage)
+          jobs.total_load(others, minute, circuit, stage)
+            == jobs.total_load(kept, minute, circuit, stage)
         }
       }
     }

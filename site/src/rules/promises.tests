@@ -79,8 +79,8 @@ fn random_change(edit dice: random.Rng, plan: Plan) -> Change {
   change: Edit = match dice.below(12) {
     0 | 1 => return :pin(job.id, span)
     2 => return if plan.pins().last() is some(pin) { :unpin(pin) } else { :pin(job.id, span) }
-    3 => fixtures.new_limits(fixtures.random_supply(edit dice), Round.all[dice.below(3)])
-    4 => fixtures.new_limits(weaker(edit dice, plan.setup.supply), plan.setup.round)
+    3 => fixtures.new_limits(plan, fixtures.random_supply(edit dice), Round.all[dice.below(3)])
+    4 => fixtures.new_limits(plan, weaker(edit dice, plan.setup.supply), plan.setup.round)
     5 => :set_dead("{1 + dice.below(4)}", dice.below(3) > 0)
     6 => :drop_job(job.id)
     7 => :save_job(Job { ..job, machines: new_job.machines })

@@ -11,6 +11,14 @@ pub data NewLabel { was: Text, becomes: Text }
 // The outlets whose labels changed at one minute.
 pub data Relabeling { at: Minute, labels: List<NewLabel> = [] }
 
+// While these stay the same, each label means the same socket. The labels alone wouldn't show that
+// a row had been removed, and another added in its place.
+pub data Rows { labels: List<Text>, relabelings: List<Relabeling> }
+
+pub fn rows_of(day: Setup) -> Rows {
+  Rows { labels: day.supply.outlets.map(it => it.label), relabelings: day.relabelings }
+}
+
 pub fn Relabeling.of(self, label: Str) -> Text {
   @labels.first_where(it => it.was == label)?.becomes else label
 }

@@ -13,7 +13,7 @@ import ./undoing { Change, Step }
 import ./times
 
 fn saving(entry: SupplyEntry, plan: Plan) -> Edit {
-  :set_supply(entry.checked(plan.setup.supply, plan.setup.round))
+  :set_supply(entry.checked(plan.setup, plan.setup.round))
 }
 
 fn make(edit day: Day, change: Edit) {
@@ -92,9 +92,9 @@ fn compare_twin_days(seed: u32) {
     expect by_row(relabeled.plan) == by_row(plain.plan)
 
     before = copy relabeled.plan
-    var entry = SupplyEntry.from(before.setup.supply)
+    var entry = SupplyEntry.from(before.setup)
     if dice.below(2) == 0 {
-      var same_labels = SupplyEntry.from(plain.plan.setup.supply)
+      var same_labels = SupplyEntry.from(plain.plan.setup)
       change_something_else(edit same_labels, shared)
       make(edit plain, saving(same_labels, plain.plan))
       change_something_else(edit entry, shared)
@@ -126,7 +126,7 @@ test "a pin that's relabeled and let go of in the same minute still runs to the 
   var plan = Plan(setup.Setup { supply: fixtures.supply_of([:l1]), jobs: wanted }, 0)
   plan.pin(1, fixtures.hours(10, 11))
   plan.advance(630)
-  var entry = SupplyEntry.from(plan.setup.supply)
+  var entry = SupplyEntry.from(plan.setup)
   entry.outlets[0].label = "A"
   plan = edits.apply(plan, saving(entry, plan))
   plan.unpin(copy plan.pins()[0])

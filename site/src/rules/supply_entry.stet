@@ -3,7 +3,8 @@ import unicode
 import ./edits { Limits }
 import ./entries { Mistake, PowerEntry }
 import ./power { Outlet, Supply, Wiring, has_unique_labels }
-import ./setup { Round }
+import ./relabeling { Rows, rows_of }
+import ./setup { Round, Setup }
 
 // `saved_label` is how the outlet is found again after it has been given a new label.
 pub data OutletEntry {
@@ -20,15 +21,18 @@ pub data SupplyEntry {
   l2: PowerEntry,
   l3: PowerEntry,
   outlets: List<OutletEntry>,
+  seen: Rows,
 }
 
-pub fn SupplyEntry.from(supply: Supply) -> SupplyEntry {
+pub fn SupplyEntry.from(day: Setup) -> SupplyEntry {
+  supply = day.supply
   SupplyEntry {
     generator: PowerEntry.from(supply.generator),
     l1: PowerEntry.from(supply.l1),
     l2: PowerEntry.from(supply.l2),
     l3: PowerEntry.from(supply.l3),
     outlets: List.filled_by(supply.outlets.size, row => outlet_entry(row, supply.outlets[row])),
+    seen: rows_of(day),
   }
 }
 
@@ -56,16 +60,21 @@ pub fn SupplyEntry.add_outlet(edit self) {
   })
 }
 
-// Outlets that are dead in `current` stay dead.
-pub fn SupplyEntry.checked(self, current: Supply, round: Round) -> Limits fails Mistake {
+pub fn SupplyEntry.checked(self, current: Setup, round: Round) -> Limits fails Mistake {
   claim if succeeds { has_unique_labels(result.supply.outlets) }
+
+  if @seen != rows_of(current) {
+    fail Mistake {
+      message: "Another tab has relabelled, added or removed an outlet since this form was opened. Cancel, and open Limits again.",
+    }
+  }
 
   supply = Supply {
     generator: @generator.checked("The generator"),
     l1: @l1.checked("Phase L1"),
     l2: @l2.checked("Phase L2"),
     l3: @l3.checked("Phase L3"),
-    outlets: checked_outlets(@outlets, current),
+    outlets: checked_outlets(@outlets),
   }
 
   var labels = Map<Text, Text>()
@@ -73,10 +82,10 @@ pub fn SupplyEntry.checked(self, current: Supply, round: Round) -> Limits fails 
     if entry.saved_label is some(was) { labels[was] = supply.outlets[at].label }
   }
 
-  Limits { supply, round, labels }
+  Limits { supply, round, seen: @seen, labels }
 }
 
-fn checked_outlets(rows: [OutletEntry], current: Supply) -> List<Outlet> fails Mistake {
+fn checked_outlets(rows: [OutletEntry]) -> List<Outlet> fails Mistake {
   if rows.is_empty() { fail Mistake { message: "Add at least one outlet." } }
   var outlets = List<Outlet>(), labels = Set<Text>()
   for entry in rows {
@@ -91,12 +100,10 @@ fn checked_outlets(rows: [OutletEntry], current: Supply) -> List<Outlet> fails M
       fail Mistake { message: "Two outlets are labeled {label}." }
     }
 
-    is_dead = current.outlets.any(outlet => outlet.is_dead and outlet.label == entry.saved_label)
     outlets.push(Outlet {
       label,
       wiring: entry.wiring,
       limit: entry.limit.checked("Outlet {label}"),
-      is_dead,
     })
   }
 

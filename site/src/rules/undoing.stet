@@ -1,5 +1,5 @@
 // Making a change and taking it back, neither of which may rewrite the hours that have passed.
-import ./edits { Edit }
+import ./edits { Edit, RowsChanged }
 import ./jobs { Plug, Turn }
 import ./plan {
   ChangesHands, PinRefusal, Plan, has_the_same_past, keeps_the_past, keeps_the_pins, plugged_in,
@@ -14,7 +14,7 @@ pub type Step { pub readonly before: Plan, pub readonly after: Plan }
   claim edits.keeps_the_start(@before.setup, @after.setup)
 
 pub fn Step.new(plan: Plan, change: Change, promised: [Turn] = []) -> Step
-    fails Fault | ChangesHands | PinRefusal {
+    fails Fault | ChangesHands | RowsChanged | PinRefusal {
   claim if succeeds { result.before == plan }
   claim if succeeds { change.spares_the_other_pins(plan, result.after) }
   claim if succeeds and change is :revise(revision, _) {

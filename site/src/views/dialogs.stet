@@ -50,15 +50,13 @@ pub view OpenDialog() {
     :new_site => <SupplyDialog
       key="new"
       title="Enter your own generator's limits"
-      supply={sample.supply}
-      round={:hour}
+      day={Setup { supply: sample.supply }}
       on.save={state.start_own_site(Setup { supply: value.supply, round: value.round })}
     />
     :limits => <SupplyDialog
       key="limits"
       title="The generator's limits"
-      supply={state.plan.setup.supply}
-      round={state.plan.setup.round}
+      day={state.plan.setup}
       on.save={
         if await changes.make(
           :set_supply(value),

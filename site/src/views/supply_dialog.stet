@@ -2,26 +2,26 @@
 import icons { Icon }
 import ../rules/edits { Limits }
 import ../rules/entries { PowerEntry }
-import ../rules/power { Circuit, Supply, Wiring }
-import ../rules/setup { Round }
+import ../rules/power { Circuit, Wiring }
+import ../rules/setup { Round, Setup }
 import ../rules/supply_entry { OutletEntry, SupplyEntry }
 import ./fields { FormDialog, PowerFields }
 
-pub view SupplyDialog(title: Str, supply: Supply, round: Round, on.save: Limits) {
-  var entry = SupplyEntry.from(supply)
-  var chosen_round = round
+pub view SupplyDialog(title: Str, day: Setup, on.save: Limits) {
+  var entry = SupplyEntry.from(day)
+  var chosen_round = day.round
   var has_tried = false
 
   fn save() {
     @has_tried = true
-    limits = @entry.checked(supply, @chosen_round) catch _ { return }
+    limits = @entry.checked(day, @chosen_round) catch _ { return }
     await on.save(limits)
   }
 
   <FormDialog
     title={title}
     accept="Save the limits"
-    problem={if @has_tried { mistake_in(@entry, supply, @chosen_round) } else { none }}
+    problem={if @has_tried { mistake_in(@entry, day, @chosen_round) } else { none }}
     on.accept={await save()}
   >
     <p class="muted">
@@ -57,7 +57,7 @@ pub view SupplyDialog(title: Str, supply: Supply, round: Round, on.save: Limits)
   </FormDialog>
 }
 
-fn mistake_in(entry: SupplyEntry, current: Supply, round: Round) -> Text? {
+fn mistake_in(entry: SupplyEntry, current: Setup, round: Round) -> Text? {
   _ = entry.checked(current, round) catch mistake { return mistake.message }
   none
 }

@@ -127,3 +127,13 @@ test "whatever another tab has done, a form revives nothing, and is refused just
   first.reload()
   expect first.texts(css(".dead .marking b")) == second.texts(css(".dead .marking b"))
 }
+
+test "an answer about a dead outlet is refused if its label has gone to another row meanwhile" {
+  (first, second) = (open_small_site(), open_tab("/"))
+  for step in [in_job("Cut", ".turn"), "Pin it", "Mark dead: outlet 1"] { first.click(step) }
+
+  carry_out(second, :swap)
+  first.click("Go ahead")
+  expect first.is_visible("Nothing was changed, since the plan has moved on. Please start again.")
+  expect second.count(css(".socket.dead")) == 0
+}

@@ -27,6 +27,8 @@ button, .button { font-weight: 600 }
 #notices button { padding: 0.35rem 0.75rem; text-decoration: none }
 .toast { overflow-wrap: anywhere }
 .toast button { flex: none }
+/* A notice would lie over a dialog's buttons, so it waits. A form shows its own problems. */
+dialog > :is(.toasts, #notices) { display: none !important }
 dialog.confirm { border: 2px solid var(--ink); border-top: 0.6rem solid var(--hi-vis) }
 dialog.confirm p { margin-top: 0.5rem; color: var(--ink) }
 * { print-color-adjust: exact }

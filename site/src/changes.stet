@@ -14,6 +14,11 @@ import ./rules/times { Span }
 import ./rules/undoing { Step }
 import ./state
 
+// Why the latest change was refused. Notices are hidden while a form is open, so the form shows this.
+pub var refusal: Text? = none
+
+pub fn forget_refusal() { @refusal = none }
+
 // Returns whether the change was made. A form that doesn't follow the plan passes the setup that it
 // was filled in from. The save can fail, so only `once_saved` may say that something is saved.
 pub fn make(
@@ -22,6 +27,7 @@ pub fn make(
   once_saved: Str? = none,
   filled_from: Setup? = none,
 ) -> Bool {
+  forget_refusal()
   seen = copy (filled_from else state.plan.setup)
   if change.is_overtaken(seen, state.plan.setup) { return refuse_overtaken() }
   {
@@ -44,18 +50,19 @@ pub fn make(
       "a new pin is in the way"
     }
 
-    toasts.show("Nothing was changed, since {reason}.", kind: :warning)
-    return false
+    return refuse("Nothing was changed, since {reason}.")
   }
 
   true
 }
 
 fn refuse_overtaken() -> Bool {
-  toasts.show(
-    "Nothing was changed, since the plan has moved on. Please start again.",
-    kind: :warning,
-  )
+  refuse("Nothing was changed, since the plan has moved on. Please start again.")
+}
+
+fn refuse(why: Str) -> Bool {
+  @refusal = why
+  toasts.show(why, kind: :warning)
   false
 }
 

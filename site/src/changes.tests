@@ -79,7 +79,7 @@ test "while storage is full, no change is called saved, and each can still be un
     carry_out(tab, deed, nth)
     if deed == :add_job {
       expect tab.has_text(css("#notices"), save_warning)
-      tab.click(css("#notices button"))  // The warning would cover the next form's buttons.
+      tab.click(css("#notices button"))
     }
 
     expect tab.has_text(css(".toast"), "A reload will lose this.") and tab.count("Undo") == 1

@@ -25,7 +25,10 @@ pub type Form =
 
 var current: Form? = none
 
-pub fn open(form: Form) { @current = form }
+pub fn open(form: Form) {
+  changes.forget_refusal()
+  @current = form
+}
 
 pub fn close() { @current = none }
 

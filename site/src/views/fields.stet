@@ -1,5 +1,6 @@
 // The parts that the dialogs share.
 import widgets/dialog
+import ../changes
 import ../rules/entries { PowerEntry }
 import ../rules/times { clock, duration, quarter }
 import ./dialogs
@@ -24,7 +25,7 @@ pub view FormDialog(
     <form on.submit={await on.accept()}>
       <h2>{title}</h2>
       children()
-      if problem is some(text) { <p class="problem" role="alert">{text}</p> }
+      if (problem else changes.refusal) is some(text) { <p class="problem" role="alert">{text}</p> }
       <footer>
         <button type="button" on.click={dialogs.close()}>"Cancel"</button>
         <button class="primary" disabled={not can_accept}>{accept}</button>

@@ -91,3 +91,27 @@ test "time that comes free is gained, and the list empties by itself once that h
   wait(70s)
   expect listed(tab) == []
 }
+
+test "a crew that keeps a later turn is told so, on its screen, on Plan and in its link" {
+  set_time_limit(5m)
+  tab = open_own_site([pumping("Concreters", 3, 10, 13), pumping("Screeders", 1, 10, 16)])
+  expect tab.texts(in_job("Screeders", ".time")) == ["13:00–14:00"]
+  for step in ["Everyone's told", "Change Concreters", "Remove this job"] { tab.click(step) }
+
+  reason = "You keep the turn that you were told."
+  for (pause, now) in [(70m, "10:10"), (1h, "11:10")] {
+    wait(pause)
+    tab.click("Plan")
+    expect tab.name_of(in_job("Screeders", ".wait")) == "Waiting {now}–13:00. {reason}"
+    for step in ["Crews", css("h2", text: "Screeders"), "Copy a link for their phones"] {
+      tab.click(step)
+    }
+
+    phone = open_tab("/?{(tab.copied() else "").cut('?').1 else ""}", browser: "phone")
+    for screen in [tab, phone] {
+      expect screen.texts(css(".headline, .why")) == ["Wait until 13:00", reason]
+    }
+
+    phone.close()
+  }
+}

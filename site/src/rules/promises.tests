@@ -71,7 +71,7 @@ fn in_use(plan: Plan, crew: Str, minute: Int) -> List<Text> {
     .sorted()
 }
 
-fn random_change(edit dice: random.Rng, plan: Plan) -> Change {
+pub fn random_change(edit dice: random.Rng, plan: Plan) -> Change {
   new_job = fixtures.crowded_job(edit dice, dice.below(14))
   job = plan.setup.jobs.get(dice.below(plan.setup.jobs.size + 1)) else new_job
   from = max(plan.now, job.window.from) + dice.below(3) * dice.below(16)

@@ -1,7 +1,12 @@
 import random
+import ./diary { Day }
 import ./edits
 import ./fixtures { board, heater, hours, job_of, pump, saw, supply_of }
+import ./power { Outlet, Supply }
+import ./promises { random_change, random_day }
 import ./setup { Setup }
+import ./telling { Told }
+import ./undoing { Step }
 
 const pouring = job_of(1, "Concreters", [pump], 60, hours(7, 8))
 const sawing = job_of(2, "Carpenters", [saw], 60, hours(7, 12))
@@ -67,4 +72,78 @@ test "a crew that waits for another crew and for itself is told which is which" 
   drying = job_of(4, "Carpenters", [heater], 60, hours(7, 8))
   plan = Plan(Setup { supply: supply_of([:l1, :l2]), jobs: [sawing, welding, drying] }, 420)
   expect waits_of(plan, sawing)[0].cause == "It's the turn of Welders and your own job “Job 4”."
+}
+
+fn has_power(turns: [Turn], job: Int, minute: Int) -> Bool {
+  turns.any(turn => turn.job == job and turn.span.covers(minute))
+}
+
+fn fits(supply: Supply, job: Job, minute: Int, others: [Turn]) -> Bool {
+  span = Span { from: minute, until: minute + 1 }
+  _ = pairing.pair(supply, job.machines, span, others) catch _ { return false }
+  true
+}
+
+// What a crew would take each reason to mean, if it read that at this minute.
+fn is_true(cause: Str, today: Day, job: Job, minute: Int) -> Bool {
+  (day, turns) = (today.plan.setup, today.plan.turns)
+  mended = day.supply.outlets.map(it => Outlet { ..it, is_dead: false })
+  could_ever_run = fits(Supply { ..day.supply, outlets: mended }, job, minute, [])
+  later = turns.filter(turn => turn.job == job.id and minute < turn.span.from)
+  next_start = later.map(turn => turn.span.from).min()
+  has_all_its_time = minutes_given(turns, job.id) >= job.minutes
+  next_quarter = minute - minute % 15 + 15
+  match cause {
+    "This is too much for the supply, even by itself." => not could_ever_run
+    "An outlet needs fixing first." => could_ever_run and not fits(day.supply, job, minute, [])
+    "The foreman has pinned this job for later." =>
+      has_all_its_time and not later.is_empty() and later.all(turn => turn.is_pinned)
+    "You keep the turn that you were told." => next_start is some(start)
+      and today.told.any(told => told.crew == job.crew and has_power(told.turns, job.id, start))
+    "The power changes hands on the next quarter hour." => day.jobs.any(
+      it => has_power(turns, it.id, next_quarter) and not has_power(turns, it.id, next_quarter - 1)
+    )
+    else => not fits(day.supply, job, minute, turns)
+      and names_just_the_holders(cause, today.plan, job, minute)
+  }
+}
+
+fn names_just_the_holders(cause: Str, plan: Plan, job: Job, minute: Int) -> Bool {
+  (pins, holders) = cause.cut_text("It's the turn of ")
+  running = plan.turns_at(minute)
+  plan.setup.jobs.all(other => {
+    is_pinned = pins.contains("“{other.name}” is pinned for")
+    name = if other.crew == job.crew { "“{other.name}”" } else { other.crew }
+    is_named = (holders else "").contains(name)
+    is_pinned == running.any(turn => turn.job == other.id and turn.is_pinned)
+      and (is_pinned or is_named or not has_power(running, other.id, minute))
+      and (not is_named or running.any(turn => plan.setup.job_of(turn).crew == other.crew))
+  })
+}
+
+test "through a hectic day, every reason is true from the start of its wait to the end" (
+  seed: u32,
+) {
+  var dice = random.new(seed)
+  var today = random_day(edit dice)
+  for _ in 0..6 {
+    for crew in copy today.plan.setup.crews {
+      if dice.below(3) == 0 { today.tell(Told(today.plan, crew.name)) }
+    }
+
+    today.plan.advance(today.plan.now + dice.below(3) * dice.below(10))
+    change = random_change(edit dice, today.plan)
+    today.plan = (Step(today.plan, change, today.promised()) catch _ { continue }).after
+    for job in today.plan.setup.jobs {
+      for wait in waits_of(today.plan, job) {
+        for minute in [
+          wait.span.from,
+          wait.span.from + dice.below(wait.span.length()),
+          wait.span.until - 1,
+        ] {
+          expect is_true(wait.cause, today, job, minute)
+        }
+      }
+    }
+  }
 }

@@ -14,7 +14,8 @@ import ./rules/times { Span }
 import ./rules/undoing { Step }
 import ./state
 
-// Why the latest change was refused. Notices are hidden while a form is open, so the form shows this.
+// Why the latest change was refused. Notices are hidden while a form is open, so the form shows
+// this.
 pub var refusal: Text? = none
 
 pub fn forget_refusal() { @refusal = none }

@@ -1,11 +1,12 @@
 // All that one crew needs to know about its day.
 import json { Json }
-import ./diary
+import ./diary { Day }
 import ./jobs { Job, Turn, minutes_given }
 import ./plan { Plan }
 import ./reasons
 import ./setup { Crew }
 import ./shares { Share }
+import ./telling { Told }
 import ./times { Minute, clock }
 import ./waits { Wait, waits_of }
 
@@ -20,21 +21,22 @@ pub data JobBriefing {
   goes_short: Bool,
 }
 
-pub fn Briefing.new(plan: Plan, crew: Crew) -> Briefing {
+pub fn Briefing.new(today: Day, crew: Crew) -> Briefing {
+  plan = today.plan
   Briefing {
     crew,
     share: diary.share_in(plan, crew),
     site_percent: diary.site_share(plan).percent(),
-    jobs: plan.setup.jobs_of(crew.name).map(job => job_briefing(plan, job)),
+    jobs: plan.setup.jobs_of(crew.name).map(job => job_briefing(plan, today.told, job)),
   }
 }
 
-fn job_briefing(plan: Plan, job: Job) -> JobBriefing {
+fn job_briefing(plan: Plan, told: [Told], job: Job) -> JobBriefing {
   JobBriefing {
     name: job.name,
     opens: job.window.from,
     turns: plan.turns_of(job.id),
-    waits: waits_of(plan, job),
+    waits: waits_of(plan, told, job),
     goes_short: minutes_given(plan.turns, job.id) < job.minutes,
   }
 }

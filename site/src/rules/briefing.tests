@@ -28,7 +28,7 @@ test "a crew is told to be plugged in just when and where the plan has it" (seed
   change = edits.Edit.set_dead("{1 + dice.below(3)}", true)
   plan = edits.apply(plan, change, agreed: edits.pins_in_the_way(plan, change))
   for job in plan.setup.jobs {
-    told = job_briefing(plan, job)
+    told = job_briefing(plan, [], job)
     own = plan.turns.filter(turn => turn.job == job.id)
     expect (told.status(plan.now).headline() == "No turn today") == own.is_empty()
     for minute in own.flat_map(

@@ -6,13 +6,14 @@ import ../rules/plan { Plan }
 import ../rules/power { kw }
 import ../rules/reasons
 import ../rules/setup { Crew }
+import ../rules/telling { Told }
 import ../rules/times { duration }
 import ../rules/waits { Wait, waits_of }
 import ./dialogs
 import ./lanes { Lane, Scale }
 import ./rename_dialog { RenameButton }
 
-pub view CrewLanes(plan: Plan, crew: Crew, scale: Scale, is_today: Bool) {
+pub view CrewLanes(plan: Plan, told: List<Told>, crew: Crew, scale: Scale, is_today: Bool) {
   live share = diary.share_in(plan, crew)
 
   <div class="crew crew-{crew.color}">
@@ -32,11 +33,13 @@ pub view CrewLanes(plan: Plan, crew: Crew, scale: Scale, is_today: Bool) {
         if crew.credit > 0 { <span class="credit">"{duration(crew.credit)} credit"</span> }
       </p>
     </div>
-    for job in plan.setup.jobs_of(crew.name) { <JobLane plan={plan} job={job} scale={scale}/> }
+    for job in plan.setup.jobs_of(crew.name) {
+      <JobLane plan={plan} told={told} job={job} scale={scale}/>
+    }
   </div>
 }
 
-view JobLane(plan: Plan, job: Job, scale: Scale) {
+view JobLane(plan: Plan, told: List<Told>, job: Job, scale: Scale) {
   <Lane scale={scale} data-job={job.name}>
     view label() {
       <button
@@ -52,7 +55,9 @@ view JobLane(plan: Plan, job: Job, scale: Scale) {
         }
       </button>
     }
-    for wait in waits_of(plan, job) key wait.span.until { <WaitBar wait={wait} scale={scale}/> }
+    for wait in waits_of(plan, told, job) key wait.span.until {
+      <WaitBar wait={wait} scale={scale}/>
+    }
     for turn in plan.turns_of(job.id) key turn.span.from { <TurnBar turn={turn} scale={scale}/> }
   </Lane>
 }

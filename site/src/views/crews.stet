@@ -15,13 +15,13 @@ pub view CrewsScreen(chosen: Text?) {
     if @crews.first_where(crew => crew.name == chosen) is some(crew) {
       told = state.site.today.told.filter(told => told.is_about(crew.name))
       <CrewScreen
-        briefing={Briefing(state.plan, crew)}
+        briefing={Briefing(state.site.today, crew)}
         date={state.site.today.date}
         now={state.plan.now}
         news={told.flat_map(it => news.by_job(it, state.plan))}
       />
       <footer class="row">
-        <CopyLinkButton plan={state.plan} day={state.day_shown} crew={crew}/><SampleClock/>
+        <CopyLinkButton today={state.site.today} day={state.day_shown} crew={crew}/><SampleClock/>
       </footer>
     } else {
       <hgroup>
@@ -35,7 +35,7 @@ pub view CrewsScreen(chosen: Text?) {
         </p>
       </hgroup>
       <nav aria-label="Crews">
-        for crew in @crews { <CrewLink briefing={Briefing(state.plan, crew)}/> }
+        for crew in @crews { <CrewLink briefing={Briefing(state.site.today, crew)}/> }
       </nav>
     }
   </main>

@@ -53,7 +53,7 @@ pub view ForemanScreen() {
     if state.plan.setup.jobs.is_empty() {
       <NoJobs/>
     } else {
-      <Timeline plan={state.plan} is_today={true}/>
+      <Timeline plan={state.plan} told={state.site.today.told} is_today={true}/>
     }
   </main>
 }

@@ -4,8 +4,8 @@ import icons { Icon }
 import widgets/toasts
 import ../changes
 import ../rules/briefing { Briefing }
+import ../rules/diary { Day }
 import ../rules/handout { Handout }
-import ../rules/plan { Plan }
 import ../rules/setup { Crew }
 import ../rules/sites { DayShown }
 import ../rules/telling { Told }
@@ -25,11 +25,11 @@ pub BrowserLinks is Links {
   }
 }
 
-pub view CopyLinkButton(plan: Plan, day: DayShown, crew: Crew, is_in_a_list: Bool = false) {
+pub view CopyLinkButton(today: Day, day: DayShown, crew: Crew, is_in_a_list: Bool = false) {
   <button
     class.small={not is_in_a_list}
     aria-label={if is_in_a_list { "Copy link: {crew.name}" }}
-    on.click={await copy_link(plan, day, crew)}
+    on.click={await copy_link(today, day, crew)}
   >
     <Icon name={icons.link}/>
     if is_in_a_list { "Copy link" } else { "Copy a link for their phones" }
@@ -37,15 +37,15 @@ pub view CopyLinkButton(plan: Plan, day: DayShown, crew: Crew, is_in_a_list: Boo
 }
 
 // The crew is told what's in the link, even if the plan changes while the browser is copying it.
-fn copy_link(plan: Plan, day: DayShown, crew: Crew) {
+fn copy_link(today: Day, day: DayShown, crew: Crew) {
   sheet = Handout {
-    briefing: Briefing(plan, crew),
+    briefing: Briefing(today, crew),
     date: day.date,
-    made_at: plan.now,
+    made_at: today.plan.now,
     is_sample: day.is_sample,
   }
 
-  shown = Told(plan, crew.name)
+  shown = Told(today.plan, crew.name)
   link = "{window.origin}{window.location.pathname}?handout#{sheet.packed()}"
   if await Links.put_on_clipboard(link) is :copied {
     changes.tell([shown], day)

@@ -2,6 +2,7 @@
 import widgets/tabs
 import ../rules/diary
 import ../rules/plan { Plan }
+import ../rules/telling { Told }
 import ./crew_lanes { CrewLanes }
 import ./lanes { Ruler, Scale }
 import ./load_lanes { LoadLanes }
@@ -9,7 +10,7 @@ import ./outlet_lanes { OutletLanes }
 
 type Grouping = crew | outlet
 
-pub view Timeline(plan: Plan, is_today: Bool = false) {
+pub view Timeline(plan: Plan, told: List<Told> = [], is_today: Bool = false) {
   var grouping = Grouping.crew
   live scale = Scale { hours: diary.working_hours(plan), now: plan.now }
 
@@ -35,7 +36,7 @@ pub view Timeline(plan: Plan, is_today: Bool = false) {
         <Ruler scale={@scale}/>
         match @grouping {
           :crew => for crew in diary.crews_in(plan) {
-            <CrewLanes plan={plan} crew={crew} scale={@scale} is_today={is_today}/>
+            <CrewLanes plan={plan} told={told} crew={crew} scale={@scale} is_today={is_today}/>
           }
           :outlet => <OutletLanes plan={plan} scale={@scale}/>
         }

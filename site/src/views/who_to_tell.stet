@@ -53,7 +53,7 @@ pub view WhoToTell(today: Day, day: DayShown) {
           <button aria-label="Told: {entry.name}" on.click={changes.tell([entry.turns], day)}>
             <Icon name={icons.check}/>"Told"
           </button>
-          <CopyLinkButton plan={today.plan} day={day} crew={entry.crew} is_in_a_list={true}/>
+          <CopyLinkButton today={today} day={day} crew={entry.crew} is_in_a_list={true}/>
         </div>
       </div>
     }

@@ -1,4 +1,12 @@
-import test_tabs { css, open_tab }
+import json
+import test_tabs { BrowserTab, css, open_tab }
+import time { Date }
+import ../rules/edits
+import ../rules/jobs { Job }
+import ../rules/plan { Plan }
+import ../rules/sample
+import ../rules/setup { Setup }
+import ./own_site { sawing }
 import ./small_site { open_small_site, turn_times }
 
 with test_tabs
@@ -106,4 +114,55 @@ test "the days that an earlier version saved decide who goes without after a cha
   expect tab.texts(css(".share .hours")) == ["1 h of 1 h", "1 h of 1 h", "0 min of 1 h"]
   tab.click("Mark dead: outlet 1")
   expect tab.texts(css(".share .hours")) == ["0 min of 1 h", "1 h of 1 h", "1 h of 1 h"]
+}
+
+fn is_anything_cut_short(tab: BrowserTab) -> Bool {
+  tab.overflows_horizontally(css("table :is(th, td), table :is(th, td) :not(.sr-only, svg, svg *)"))
+}
+
+// Upright A4 is 794 px wide, and a browser leaves margins of 1 cm or so.
+fn fits_on_paper(tab: BrowserTab, margin: Int = 38) -> Bool {
+  width = 794 - 2 * margin
+  tab.resize(width, 1047)
+  tab.set_printing(true)
+  not is_anything_cut_short(tab)
+    and tab.bounding_boxes(css("table, th, td")).all(box => box.x + box.width <= F64(width))
+    and not tab.overflows_horizontally(css("html, :has(> table)"))
+}
+
+fn open_week(wanted: [Job], days: Int) -> BrowserTab {
+  var day = Setup { supply: sample.supply }
+  for at, job in wanted { edits.save_job(edit day, Job { ..job, id: at }) }
+
+  var site = Diary {
+    today: Day { date: Date { year: 2027, month: 6, day: 21 }, plan: Plan(day, 0) },
+  }
+
+  for _ in 1..days {
+    site.start_day(diary.next_working_day(site.today.date), day.jobs)
+  }
+
+  tab = open_tab("/?screen=week")
+  tab.store(:local, "site-generator", "\{\"sample\":{json.encode(site)}}")
+  tab.reload()
+  tab
+}
+
+test "on a tablet, two crews whose names begin alike can be told apart" {
+  tab = open_week([sawing("Carpenters east", 2, 10, 12), sawing("Carpenters west", 2, 10, 12)], 5)
+  tab.resize(820, 1180)
+  expect tab.texts(css("td .name")) == ["Carpenters east", "Carpenters west"]
+  expect not is_anything_cut_short(tab)
+}
+
+test "the sample's seven days can be read whole, on a desktop and on paper" {
+  set_time_limit(5m)
+  tab = open_tab("/")
+  for day in ["Wednesday", "Thursday", "Friday", "Monday", "Tuesday"] {
+    for step in ["End the day", "Start {day}"] { tab.click(step) }
+  }
+
+  tab.click("Week")
+  expect tab.count(css("th")) == 10 and not is_anything_cut_short(tab)
+  expect fits_on_paper(tab)
 }

@@ -6,7 +6,7 @@ import ../rules/jobs { Job }
 import ../rules/plan { Plan }
 import ../rules/sample
 import ../rules/setup { Setup }
-import ./own_site { sawing }
+import ./own_site { pumping, sawing }
 import ./small_site { open_small_site, turn_times }
 
 with test_tabs
@@ -165,4 +165,33 @@ test "the sample's seven days can be read whole, on a desktop and on paper" {
   tab.click("Week")
   expect tab.count(css("th")) == 10 and not is_anything_cut_short(tab)
   expect fits_on_paper(tab)
+}
+
+// Only one pump runs at a time, and the widest figures come of asking for odd minutes all day.
+fn widest_jobs() -> List<Job> {
+  ["W".repeat(30), "Groundworks and drainage north", "Waterproofing", "X"]
+    .map(crew => Job { ..pumping(crew, 23, 0, 24), minutes: 1425 })
+    .flat_map(job => [copy job, job])
+}
+
+test "the longest names and figures are whole at any width, and every column is on the paper" {
+  set_time_limit(5m)
+  tab = open_week(widest_jobs(), each(1, 7))
+  for width in [360, 600, 701, 820, 1024, 1280, 1920] {
+    tab.resize(width, 1000)
+    expect not is_anything_cut_short(tab) and not tab.overflows_horizontally(css("html"))
+  }
+
+  expect fits_on_paper(tab) and fits_on_paper(tab, margin: 76)
+}
+
+test "so they are in the table for sharing out afresh" {
+  set_time_limit(120s)
+  tab = open_week(widest_jobs(), 1)
+  for step in ["Plan", "Share out afresh"] { tab.click(step) }
+
+  for width in [360, 820] {
+    tab.resize(width, 1000)
+    expect not is_anything_cut_short(tab)
+  }
 }

@@ -48,6 +48,12 @@ dialog.confirm p { margin-top: 0.5rem; color: var(--ink) }
 .gauge { width: 6rem; height: 0.65rem; border: 1.5px solid var(--crew); border-radius: 1rem; overflow: hidden }
 .gauge span { display: block; height: 100%; background: var(--crew); transition: width 0.3s }
 
+/* A table's columns are as wide as they need to be, and what's in them wraps and is never cut short. */
+.data-table table { table-layout: auto; min-width: 0 }
+.data-table :is(th, td, th *) { overflow: visible; white-space: normal }
+.data-table th button { height: auto; text-align: inherit }
+.data-table td:first-child { overflow-wrap: anywhere }
+
 .side-by-side { display: grid; grid-template-columns: repeat(auto-fit, minmax(8rem, 1fr)); gap: 0.75rem; align-items: start }
 .entry-rows { display: grid; gap: 0.6rem; min-width: 0; padding: 0.5rem 0.75rem 0.75rem; border: 1px solid var(--rule); border-radius: 10px }
 .entry-rows legend { float: none; margin: 0; padding: 0 0.3rem; font-weight: 700 }

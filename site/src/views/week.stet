@@ -44,7 +44,7 @@ view SharesTable(site: Diary) {
     ]
   live table = data_table.table(rows_of(site), row => row.crew, @columns, is_paged: false)
 
-  <div class="sheet">
+  <div class="sheet shares">
     <data_table.Table table={@table} label="Shares by day" empty="No crew has asked for power yet.">
       view cell(row, field) {
         match field {
@@ -78,7 +78,9 @@ view DayCell(share: Share, color: Int) {
     } else {
       <span class="gauge"><span style.width="{share.percent()}%"></span></span>
       <b>"{share.percent()}% "</b>
-      <small>"{duration(share.given)} of {duration(share.asked)}"</small>
+      <small>
+        <span>{duration(share.given)}</span>" "<span>"of {duration(share.asked)}"</span>
+      </small>
     }
   </div>
 }

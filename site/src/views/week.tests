@@ -116,8 +116,11 @@ test "the days that an earlier version saved decide who goes without after a cha
   expect tab.texts(css(".share .hours")) == ["0 min of 1 h", "1 h of 1 h", "1 h of 1 h"]
 }
 
+// On paper a heading's button has no box to measure, but what's in it has.
 fn is_anything_cut_short(tab: BrowserTab) -> Bool {
-  tab.overflows_horizontally(css("table :is(th, td), table :is(th, td) :not(.sr-only, svg, svg *)"))
+  tab.overflows_horizontally(
+    css("table :is(th, td), table :is(th, td) :not(button, .sr-only, svg, svg *)")
+  )
 }
 
 // Upright A4 is 794 px wide, and a browser leaves margins of 1 cm or so.

@@ -219,3 +219,42 @@ test "on a phone, the longest name leaves room for Undo, a large pencil and a re
   rename(tab, "Concreters", longest)
   expect problem(tab).contains(longest) and not tab.overflows_horizontally(css("dialog"))
 }
+
+test "on both forms a run of spaces counts as one, and a name with nothing to see is blank" {
+  set_time_limit(5m)
+  tab = open_own_site([sawing("Site crew", 2, 10, 12), sawing("Tilers", 2, 10, 12)])
+  for (typed, refusal) in [
+    (
+      "Site  crew",
+      "Another crew, today or in Week, is called “Site crew”. Two crews can't share a name.",
+    ),
+    ("\u{200b}", "Give the crew a name."),
+  ] {
+    rename(tab, "Tilers", typed)
+    expect problem(tab) == refusal
+    tab.click("Cancel")
+  }
+
+  add_job(tab, Job { ..sawing("Site  crew", 1, 10, 12), name: "Trim" })
+  expect crews(tab) == ["Site crew", "Tilers"]
+  expect tab.texts(css(".crew-0 .job b")) == ["Site crew", "Trim"]
+  add_job(tab, Job { ..sawing("\u{200b}", 1, 10, 12), name: "Sand" })
+  expect problem(tab) == "Say which crew this is for."
+}
+
+test "a site that was saved with both spellings keeps both crews, whose jobs can still be changed" {
+  set_time_limit(5m)
+  tab = open_own_site([
+    Job { ..sawing("Site crew", 2, 10, 12), name: "Cut" },
+    Job { ..sawing("Site  crew", 2, 10, 12), name: "Trim" },
+  ])
+  wait(90m)
+  for job in ["Cut", "Trim"] {
+    tab.click("Change {job}")
+    tab.type("Needs power for", "1 h")
+    tab.click("Save and replan")
+  }
+
+  expect tab.texts(css(".crew :is(h3, .hours, .job b)"))
+    == ["Site crew", "1 h of 1 h", "Cut", "Site crew", "1 h of 1 h", "Trim"]
+}

@@ -1,0 +1,80 @@
+import random
+import time { Date }
+import ./diary { Day, Diary }
+import ./edits
+import ./entries { JobEntry }
+import ./fixtures { board, hours, job_of, saw }
+import ./jobs { Job }
+import ./plan { Plan }
+import ./renaming { Renaming }
+import ./setup { Setup }
+
+fn sawing(id: Int, crew: Str) -> Job { job_of(id, crew, [saw], 60, hours(10, 16)) }
+
+// The names go in as they are, as an earlier version would have saved them.
+fn saved_with(crews: [Str]) -> Diary {
+  var day = Setup { supply: board }
+  for id, crew in crews { edits.save_job(edit day, sawing(id, crew)) }
+
+  Diary { today: Day { date: Date { year: 2027, month: 6, day: 7 }, plan: Plan(day, 0) } }
+}
+
+fn add_job(edit site: Diary, typed: Str) {
+  entry = JobEntry { ..JobEntry.of_job(sawing(0, typed)), id: none }
+  job = entry.checked(site.today.plan, site.today.told) catch _ { return }
+  site.today.plan = edits.apply(site.today.plan, :save_job(job))
+}
+
+const gaps: [Str] = [" ", "  ", "\u{a0}", " \t ", "\u{2003} ", "\u{3000}"]
+
+const unseen: [Str] = [
+  "\u{200b}",
+  "\u{200d}",
+  "\u{2060}",
+  "\u{ad}",
+  "\u{3164}",
+  "\u{2800}",
+  "\u{7}",
+]
+
+fn random_name(edit dice: random.Rng) -> Text {
+  parts = if dice.below(4) == 0 { unseen } else { ["Site", "crew"][..] }
+  var name = if dice.below(2) == 0 { " " } else { "" }
+  for _ in 0..=dice.below(2) {
+    name += "{parts[dice.below(parts.size)]}{gaps[dice.below(gaps.size)]}"
+  }
+
+  name
+}
+
+// What somebody would read on the screen.
+fn as_read(name: Str) -> Text {
+  var seen = name.lower_ascii()
+  for gap in gaps.list() + unseen { seen = seen.replace(gap, "") }
+
+  seen
+}
+
+fn count_alike(site: Diary, name: Str) -> Int {
+  site.today.crews().count(crew => as_read(crew.name) == as_read(name))
+}
+
+test "whatever is typed in either form, no new crew reads like another, or like nothing" (
+  seed: u32,
+) {
+  var dice = random.new(seed)
+  first = List.filled_by(dice.below(4), _ => random_name(edit dice))
+  var site = saved_with(first.map(name => name[..]))
+  for _ in 0..8 {
+    (before, typed) = (copy site, random_name(edit dice))
+    if dice.below(2) == 0 and before.today.crews().get(dice.below(3)) is some(crew) {
+      site = (Renaming(before, crew, typed) catch _ { continue }).after
+    } else {
+      add_job(edit site, typed)
+      expect as_read(typed).is_empty() == (site == before)
+    }
+
+    allowed = if as_read(typed).is_empty() { 0 } else { 1 }
+    expect count_alike(site, typed) <= max(allowed, count_alike(before, typed))
+  }
+}

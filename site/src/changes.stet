@@ -4,6 +4,7 @@ import widgets/dialog
 import widgets/toasts
 import ./rules/edits { Edit, RowsChanged }
 import ./rules/jobs { Turn }
+import ./rules/names
 import ./rules/plan { ChangesHands, Plan }
 import ./rules/reasons
 import ./rules/renaming { Renaming }
@@ -122,7 +123,7 @@ pub fn share_afresh(offer: Step) {
 // Returns false for a name that's refused, which the dialog then explains. The same name isn't a
 // change, so it leaves the offer of Undo as it is.
 pub fn rename_crew(crew: Crew, typed: Str) -> Bool {
-  if unicode.trim(typed) == crew.name { return true }
+  if unicode.trim(typed) == crew.name or names.tidied(typed) == crew.name { return true }
   step = state.rename_crew(crew, typed) catch _ { return false }
   offer_undo("“{step.rename.from}” is now “{step.rename.to}”.", :rename(step))
   true

@@ -1,6 +1,8 @@
 // Reads what the foreman has typed into a form, or tells him what to correct.
 import unicode
+import ./diary { Day }
 import ./jobs { Job, Machines, Minutes, minutes_given }
+import ./names
 import ./plan { Plan }
 import ./power { Machine, Power, Watts, in_kilowatts }
 import ./telling { Told }
@@ -84,9 +86,9 @@ pub fn JobEntry.add_machine(edit self) {
   @machines.push(MachineEntry { row: (@machines.last()?.row else 0) + 1 })
 }
 
-pub fn JobEntry.checked(self, plan: Plan, told: [Told] = []) -> Job fails Mistake {
-  (crew, name) = (unicode.trim(@crew), unicode.trim(@name))
-  if crew.is_empty() { fail Mistake { message: "Say which crew this is for." } }
+pub fn JobEntry.checked(self, plan: Plan, told: [Told] = [], earlier: [Day] = []) -> Job
+    fails Mistake {
+  (crew, name) = (@checked_crew(plan, told, earlier), unicode.trim(@name))
   machines = Machines.of(@machines.map(machine => machine.checked()))
     else fail Mistake { message: "A job has from 1 to {jobs.max_linked_machines} machines." }
   if @from >= @until {
@@ -107,6 +109,20 @@ pub fn JobEntry.checked(self, plan: Plan, told: [Told] = []) -> Job fails Mistak
   check_crew(job, plan)
   check_time(job, plan)
   job
+}
+
+// A name is for the job's own crew if it's spelled so, and otherwise for any crew that it reads
+// like.
+fn JobEntry.checked_crew(self, plan: Plan, told: [Told], earlier: [Day]) -> Text fails Mistake {
+  own = plan.setup.jobs.filter(job => job.id == @id).map(job => job.crew)
+  if own.has(@crew) { return @crew }
+  if names.tidied(@crew).is_empty() { fail Mistake { message: "Say which crew this is for." } }
+
+  today = own + diary.crews_in(plan).map(crew => crew.name) + told.map(it => it.crew)
+  in_week = earlier.flat_map(day => diary.crews_in(day.plan)).map(crew => crew.name)
+  names.spelling_among(today, @crew)
+    else names.spelling_among(in_week, @crew)
+    else names.tidied(@crew)
 }
 
 fn check_crew(job: Job, plan: Plan) fails Mistake {

@@ -21,7 +21,7 @@ fn saved_with(crews: [Str]) -> Diary {
 
 fn add_job(edit site: Diary, typed: Str) {
   entry = JobEntry { ..JobEntry.of_job(sawing(0, typed)), id: none }
-  job = entry.checked(site.today.plan, site.today.told) catch _ { return }
+  job = entry.checked(site.today.plan, site.today.told, site.earlier) catch _ { return }
   site.today.plan = edits.apply(site.today.plan, :save_job(job))
 }
 
@@ -50,7 +50,7 @@ fn random_name(edit dice: random.Rng) -> Text {
 // What somebody would read on the screen.
 fn as_read(name: Str) -> Text {
   var seen = name.lower_ascii()
-  for gap in gaps.list() + unseen { seen = seen.replace(gap, "") }
+  for gap in gaps.reversed() + unseen { seen = seen.replace(gap, "") }
 
   seen
 }
@@ -77,4 +77,21 @@ test "whatever is typed in either form, no new crew reads like another, or like 
     allowed = if as_read(typed).is_empty() { 0 } else { 1 }
     expect count_alike(site, typed) <= max(allowed, count_alike(before, typed))
   }
+}
+
+test "a crew that was saved with two spaces is joined under either spelling, even after a day away" {
+  var site = saved_with(["Site  crew"])
+  if each(false, true) {
+    for day in [8, 9] { site.start_day(site.today.date.with_day(day), []) }
+  }
+
+  add_job(edit site, each("Site crew", "Site  crew", "site   crew"))
+  expect site.crews().map(crew => crew.name) == ["Site  crew"]
+}
+
+test "a crew that was saved with no visible name keeps its job, and can be renamed" {
+  site = saved_with(["\u{200b}"])
+  (job, crew) = (site.today.plan.setup.jobs[0], site.today.crews()[0])
+  expect JobEntry.of_job(job).checked(site.today.plan) == job
+  expect Renaming(site, crew, " Site  crew ").rename.to == "Site crew"
 }

@@ -2,6 +2,7 @@
 import unicode { name_key }
 import ./diary { Day, Diary }
 import ./jobs { Job }
+import ./names
 import ./setup { Crew, History, Setup }
 import ./telling { Told }
 
@@ -83,13 +84,18 @@ spec fn Rename.displaces(self, crew: Crew) -> Bool {
   name_key(crew.name) == name_key(@to) and name_key(crew.name) != name_key(@from)
 }
 
-// No other crew that has a job, has credit or has been told has the new name, in any capitals.
+// No other crew that has a job, has credit or has been told has the new name, in any capitals or
+// with any spacing.
 pub spec fn Rename.is_free_on(self, day: Day) -> Bool {
-  wanted = name_key(@to)
-  wanted == name_key(@from)
-    or ((every job in day.plan.setup.jobs { name_key(job.crew) != wanted })
-      and (every crew in day.plan.setup.crews { crew.credit == 0 or name_key(crew.name) != wanted })
-      and every told in day.told { name_key(told.crew) != wanted })
+  name_key(@to) == name_key(@from)
+    or ((every job in day.plan.setup.jobs { not @is_taken_by(job.crew) })
+      and (every crew in day.plan.setup.crews { crew.credit == 0 or not @is_taken_by(crew.name) })
+      and every told in day.told { not @is_taken_by(told.crew) })
+}
+
+spec fn Rename.is_taken_by(self, name: Text) -> Bool {
+  name_key(name) == name_key(@to)
+    or (name_key(name) != name_key(@from) and names.read_alike(name, @to))
 }
 
 fn Rename.of_day(self, day: Day) -> Day {
@@ -110,13 +116,17 @@ fn names_on(day: Day) -> List<Text> {
 fn Rename.rival_on(self, day: Day) -> Text? {
   claim (result is none) == @is_free_on(day)
 
-  names_on(day).first_where(name => @clashes_with(name_key(name)))
+  if name_key(@to) == name_key(@from) { return none }
+  names_on(day).first_where(
+    name => name_key(name) == name_key(@to)
+      or (name_key(name) != name_key(@from) and names.read_alike(name, @to))
+  )
 }
 
 pub type Refusal = crew_has_gone | blank | too_long | taken(by: Text)
 
 pub spec fn is_allowed(site: Diary, crew: Crew, typed: Str) -> Bool {
-  wanted = Rename { from: crew.name, to: unicode.trim(typed) }
+  wanted = Rename { from: crew.name, to: names.tidied(typed) }
   site.today.crews().has(crew)
     and not wanted.to.is_empty()
     and wanted.to.char_count() <= 30
@@ -128,10 +138,10 @@ pub spec fn is_allowed(site: Diary, crew: Crew, typed: Str) -> Bool {
 pub fn checked(site: Diary, crew: Crew, typed: Str) -> Rename fails Refusal {
   claim succeeds == is_allowed(site, crew, typed)
   claim if succeeds {
-    result == Rename { from: crew.name, to: unicode.trim(typed) }
+    result == Rename { from: crew.name, to: names.tidied(typed) }
   }
 
-  rename = Rename { from: crew.name, to: unicode.trim(typed) }
+  rename = Rename { from: crew.name, to: names.tidied(typed) }
   if not site.today.crews().has(crew) { fail Refusal.crew_has_gone }
   if rename.to.is_empty() { fail Refusal.blank }
   if rename.to.char_count() > setup.longest_name { fail Refusal.too_long }
@@ -160,7 +170,7 @@ pub fn Renaming.new(site: Diary, crew: Crew, typed: Str) -> Renaming fails Refus
   claim succeeds == is_allowed(site, crew, typed)
   claim if succeeds { result.before == site }
   claim if succeeds {
-    result.rename == Rename { from: crew.name, to: unicode.trim(typed) }
+    result.rename == Rename { from: crew.name, to: names.tidied(typed) }
   }
 
   rename = checked(site, crew, typed)

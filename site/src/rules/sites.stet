@@ -1,9 +1,9 @@
 // All that the page saves. Only this file can change it, so its claims cover every screen.
 import json { Json }
 import time { Date }
-import unicode
 import ./diary { Day, Diary }
 import ./jobs { Job }
+import ./names
 import ./plan { Plan, has_the_same_past, keeps_the_past }
 import ./renaming { Rename, Renaming }
 import ./sample
@@ -122,7 +122,7 @@ pub fn Sites.rename_crew(edit self, crew: Crew, typed: Str, now: WallTime) -> Re
   } else {
     result.before == (old self).shown_at(now)
       and result.after == @shown()
-      and result.rename == Rename { from: crew.name, to: unicode.trim(typed) }
+      and result.rename == Rename { from: crew.name, to: names.tidied(typed) }
       and @spares_the_other_site(old self)
   }
 

@@ -24,7 +24,7 @@ pub view JobDialog(job: Job?) {
 
   fn save() {
     @has_tried = true
-    saved = @entry.checked(state.plan, state.site.today.told) catch _ { return }
+    saved = job_from(@entry) catch _ { return }
     if await changes.make(
       :save_job(saved),
       notice_for(saved, "on the plan"),
@@ -110,8 +110,12 @@ fn blank_entry() -> JobEntry {
   JobEntry { minutes: min(2 * hour, until - from), from, until }
 }
 
+fn job_from(entry: JobEntry) -> Job {
+  entry.checked(state.plan, state.site.today.told, state.site.earlier)
+}
+
 fn mistake_in(entry: JobEntry) -> Text? {
-  _ = entry.checked(state.plan) catch mistake { return mistake.message }
+  _ = job_from(entry) catch mistake { return mistake.message }
   none
 }
 

@@ -134,7 +134,8 @@ pub spec fn Edit.keeps(self, promised: [Turn], before: Plan, after: Plan) -> Boo
 pub spec fn Edit.spares_the_pins(self, agreed: [Turn], before: Plan, after: Plan) -> Bool {
   every turn in before.turns {
     if turn.is_pinned and not agreed.has(turn) {
-      every part in @relabeling(before).of_turn(turn) { after.turns.has(part) }
+      (self is :set_supply(_) or after.turns.has(turn))
+        and every part in @relabeling(before).of_turn(turn) { after.turns.has(part) }
     }
   }
 }

@@ -260,6 +260,8 @@ fn Plan.plugs_for_pin(self, id: Int, span: Span) -> List<Plug> fails PinRefusal 
 
   usual = jobs.latest_outlets(as_labeled_now(@turns, @setup, @now), id, span.from)
   others = as_labeled_now(kept, @setup, @now)
+
+  // The past's labels only sway which outlets are preferred, and not whether there's a way.
   prove every plugs: List<Plug> {
     pairing.is_a_way(@setup.supply, job.machines, span, others, plugs)
       == pairing.is_a_way(@setup.supply, job.machines, span, kept, plugs)

@@ -51,6 +51,7 @@ pub fn Relabeling.of_turn(self, turn: Turn) -> List<Turn> {
   claim every minute in 0..@at { plugged_in(result, minute) == plugged_in([turn], minute) }
   claim every part in result { part.is_pinned == turn.is_pinned }
   claim have_the_same_times_and_loads(result, [turn])
+  claim if every plug in turn.plugs { @of(plug.outlet) == plug.outlet } { result == [turn] }
 
   plugs = @of_plugs(turn.plugs)
   if turn.span.until <= @at or plugs == turn.plugs { return [turn] }

@@ -145,9 +145,17 @@ pub fn checked(site: Diary, crew: Crew, typed: Str) -> Rename fails Refusal {
   if not site.today.crews().has(crew) { fail Refusal.crew_has_gone }
   if rename.to.is_empty() { fail Refusal.blank }
   if rename.to.char_count() > setup.longest_name { fail Refusal.too_long }
-  for day in site.days() {
+  days = site.days()
+  for at, day in days {
+    // Without this, the proof takes a long search.
+    invariant every seen in 0..at { rename.is_free_on(days[seen]) }
+
     if rename.rival_on(day) is some(rival) { fail Refusal.taken(rival) }
   }
+
+  // Likewise.
+  prove days[site.earlier.size] == site.today
+    and every at in 0..site.earlier.size { days[at] == site.earlier[at] }
 
   rename
 }

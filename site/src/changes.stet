@@ -45,7 +45,7 @@ pub fn make(
 
     offer_undo(notice, :replan(state.change_plan(:revise(change, agreed))), once_saved: once_saved)
   } catch failure {
-    if failure is RowsChanged(_) { return refuse_overtaken() }
+    if failure is RowsChanged(_) { return false }  // The form for the limits now says why.
     reason = if failure is ChangesHands(_) {
       "that job's turn has now begun"
     } else {

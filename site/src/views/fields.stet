@@ -25,7 +25,8 @@ pub view FormDialog(
     <form on.submit={await on.accept()}>
       <h2>{title}</h2>
       children()
-      if (problem else changes.refusal) is some(text) { <p class="problem" role="alert">{text}</p> }
+      if changes.refusal is some(text) { <p class="problem" role="alert">{text}</p> }
+      if problem is some(text) { <p class="problem" role="alert">{text}</p> }
       <footer>
         <button type="button" on.click={dialogs.close()}>"Cancel"</button>
         <button class="primary" disabled={not can_accept}>{accept}</button>

@@ -1,6 +1,7 @@
 import random
 import ./edits
 import ./fixtures { extractor, hours, job_of, saw, turn_of }
+import ./generated
 
 const cutting = job_of(1, "Tilers", [saw, extractor], 180, hours(7, 12))
 
@@ -18,7 +19,7 @@ test "a crew stays plugged in across a pin's edge, and is told only which machin
 // The plan is only as safe as what the crews are told of it.
 test "a crew is told to be plugged in just when and where the plan has it" (seed: u16) {
   var dice = random.new(seed)
-  var plan = Plan(fixtures.random_setup(edit dice), 420)
+  var plan = Plan(generated.random_setup(edit dice), 420)
   for job in copy plan.setup.jobs {
     from = job.window.from + 5 * dice.below(12)
     plan.pin(job.id, times.Span { from, until: from + 20 }) catch _ { continue }

@@ -1,6 +1,7 @@
 import random
 import ./diary
 import ./fixtures { board, heater, hours, job_of, pump, saw, watts }
+import ./generated
 import ./jobs { Plug }
 import ./power { Power, Wiring }
 import ./times
@@ -86,10 +87,10 @@ fn phase_holds(plugs: [Plug], phase: Wiring, limit: Power) -> Bool {
 
 fn random_edit(edit dice: random.Rng, plan: Plan) -> Edit {
   match dice.below(4) {
-    0 => :save_job(fixtures.random_job(edit dice, dice.below(9)))
+    0 => :save_job(generated.random_job(edit dice, dice.below(9)))
     1 => :drop_job(dice.below(9))
     2 => :set_dead("{1 + dice.below(5)}", dice.below(3) > 0)
-    else => fixtures.new_limits(plan, fixtures.random_supply(edit dice))
+    else => fixtures.new_limits(plan, generated.random_supply(edit dice))
   }
 }
 
@@ -106,12 +107,12 @@ test "through a hectic day, fair edits always go through, and nothing is overloa
   seed: u16,
 ) {
   var dice = random.new(seed)
-  var plan = Plan(fixtures.random_setup(edit dice), 400)
+  var plan = Plan(generated.random_setup(edit dice), 400)
   for _ in 0..5 {
     plan.advance(plan.now + dice.below(50))
     before = copy plan
     for _ in 0..6 {
-      plan.pin(dice.below(7), fixtures.random_span(edit dice)) catch _ { continue }
+      plan.pin(dice.below(7), generated.random_span(edit dice)) catch _ { continue }
     }
 
     var change = random_edit(edit dice, plan)
@@ -151,11 +152,11 @@ test "whatever becomes of the supply, a crew whose hours have begun still asked 
   seed: u16,
 ) {
   var dice = random.new(seed)
-  var plan = Plan(fixtures.random_setup(edit dice), 420)
+  var plan = Plan(generated.random_setup(edit dice), 420)
   for _ in 0..3 {
     plan.advance(plan.now + dice.below(150))
     before = copy plan
-    plan = apply(plan, fixtures.new_limits(plan, fixtures.random_supply(edit dice)))
+    plan = apply(plan, fixtures.new_limits(plan, generated.random_supply(edit dice)))
     plan = apply(plan, :set_dead("{1 + dice.below(5)}", dice.below(2) == 0))
     for job in plan.setup.jobs {
       if plan.setup.jobs_of(job.crew).all(own => own.window.from < plan.now) {
@@ -182,7 +183,7 @@ test "a turn that's under way keeps its outlets and its time through a change to
   set_time_limit(120s)
   var dice = random.new(1)
   for _ in 0..300 {
-    var plan = Plan(fixtures.crowded_setup(edit dice), 420)
+    var plan = Plan(generated.crowded_setup(edit dice), 420)
     for job in copy plan.setup.jobs {
       from = job.window.from + 15 * dice.below(3)
       if dice.below(2) == 0 {
@@ -192,7 +193,7 @@ test "a turn that's under way keeps its outlets and its time through a change to
 
     for _ in 0..6 {
       plan.advance(plan.now + 5 * dice.below(4))
-      (job, outlet) = (fixtures.crowded_job(edit dice, dice.below(14)), "{1 + dice.below(9)}")
+      (job, outlet) = (generated.crowded_job(edit dice, dice.below(14)), "{1 + dice.below(9)}")
       change: Edit = match dice.below(4) {
         0 => :drop_job(job.id)
         1 => :set_dead(outlet, dice.below(2) == 0)

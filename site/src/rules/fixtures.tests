@@ -1,12 +1,14 @@
 // Short ways to write the supplies, jobs and turns that the tests use.
-import random
+import time { Date }
 import ./edits { Edit, Limits }
 import ./jobs { Job, Machines, Minutes, Plug, Turn }
 import ./plan { Plan, SavedPlan }
 import ./power { Machine, Outlet, Power, Supply, Watts, Wiring }
 import ./relabeling
-import ./setup { Crew, History, Round, Setup }
+import ./setup { Round, Setup }
 import ./times { Minute, Span }
+
+pub const monday = Date { year: 2027, month: 6, day: 7 }
 
 pub fn hours(from: Int, until: Int) -> Span { Span { from: from * 60, until: until * 60 } }
 
@@ -64,75 +66,4 @@ pub fn plan_of(wanted: [Job], turns: [Turn], now: Minute = 420) -> Plan {
   for job in wanted { edits.save_job(edit day, job) }
 
   Plan.from_stand_in(SavedPlan { setup: day, now, turns: turns.list() }) else panic("it's unsafe")
-}
-
-// The numbers are round, so that loads often land exactly on a limit.
-fn random_power(edit dice: random.Rng, least: Int, steps: Int) -> Power {
-  running = least + 500 * dice.below(steps)
-  watts(running, running + 500 * dice.below(steps))
-}
-
-pub fn random_supply(edit dice: random.Rng) -> Supply {
-  outlets = List.filled_by(2 + dice.below(6), at => Outlet {
-    label: "{at + 1}",
-    wiring: Wiring.all[dice.below(4)],
-    limit: random_power(edit dice, 2000, 6),
-    is_dead: dice.below(8) == 0,
-  })
-
-  Supply {
-    generator: random_power(edit dice, 4000, 12),
-    l1: random_power(edit dice, 2000, 6),
-    l2: random_power(edit dice, 2000, 6),
-    l3: random_power(edit dice, 2000, 6),
-    outlets,
-  }
-}
-
-pub fn random_machines(edit dice: random.Rng) -> Machines {
-  List.filled_by(1 + dice.below(3), at => Machine {
-    name: "Machine {at + 1}",
-    draw: random_power(edit dice, 500, 5),
-    is_three_phase: dice.below(8) == 0,
-  })
-}
-
-pub fn random_span(edit dice: random.Rng) -> Span {
-  from = 420 + 15 * dice.below(16)
-  Span { from, until: from + 15 * (1 + dice.below(16)) }
-}
-
-pub fn random_job(edit dice: random.Rng, id: Int) -> Job {
-  window = random_span(edit dice)
-  minutes = 15 * (1 + dice.below(window.length() / 15))
-  job_of(id, "Crew {dice.below(4)}", random_machines(edit dice), minutes, window)
-}
-
-pub fn random_setup(edit dice: random.Rng) -> Setup {
-  Setup {
-    supply: random_supply(edit dice),
-    jobs: List.filled_by(1 + dice.below(7), id => random_job(edit dice, id)),
-    round: Round.all[dice.below(3)],
-  }
-}
-
-// Seven crews with various credit and histories want the same few hours, so some often get nothing.
-pub fn crowded_setup(edit dice: random.Rng) -> Setup {
-  Setup {
-    supply: supply_of(List.filled_by(1 + dice.below(5), _ => Wiring.all[dice.below(3)])),
-    crews: List.filled_by(7, at => Crew { name: "Crew {at}", credit: 45 * dice.below(5) }),
-    jobs: List.filled_by(2 + dice.below(8), id => crowded_job(edit dice, id)),
-    round: Round.all[dice.below(3)],
-    histories: List.filled_by(6, at => History {
-      name_key: "crew {at}",
-      given: 60 * dice.below(4),
-      asked: 180,
-    }),
-  }
-}
-
-pub fn crowded_job(edit dice: random.Rng, id: Int) -> Job {
-  (from, quarters) = (420 + 15 * dice.below(6), 1 + dice.below(6))
-  window = Span { from, until: from + 15 * quarters }
-  job_of(id, "Crew {id % 7}", random_machines(edit dice), 15 * (1 + dice.below(quarters)), window)
 }

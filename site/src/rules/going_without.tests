@@ -4,6 +4,7 @@ import time { Date }
 import ./diary { Day, Diary }
 import ./edits
 import ./fixtures { big_pump, hours, job_of, watts }
+import ./generated
 import ./jobs { Job, Minutes, Turn, minutes_given }
 import ./pairing
 import ./plan { Plan }
@@ -263,11 +264,11 @@ test "whatever the foreman does, no crew goes without for the sake of crews with
   seed: u16,
 ) {
   var dice = random.new(seed)
-  var plan = Plan(fixtures.crowded_setup(edit dice), 400)
+  var plan = Plan(generated.crowded_setup(edit dice), 400)
   expect wronged_crews(plan) == []
   for _ in 0..5 {
     plan.advance(plan.now + 5 * dice.below(7))
-    job = fixtures.crowded_job(edit dice, dice.below(9))
+    job = generated.crowded_job(edit dice, dice.below(9))
     change: edits.Edit = match dice.below(4) {
       0 => :drop_job(job.id)
       1 => :set_dead("{1 + dice.below(3)}", dice.below(2) == 0)
@@ -288,7 +289,7 @@ test "whatever the foreman does, no crew goes without for the sake of crews with
 // Most crews want a pump for an hour, so that their credit is often equal.
 fn visiting_job(edit dice: random.Rng, id: Int) -> Job {
   crew = "{["Crew", "CREW"][dice.below(2)]} {id}"
-  if dice.below(5) == 0 { return Job { ..fixtures.crowded_job(edit dice, id), crew } }
+  if dice.below(5) == 0 { return Job { ..generated.crowded_job(edit dice, id), crew } }
   from = 7 + dice.below(2)
   job_of(id, crew, [big_pump], 60, hours(from, from + 1 + dice.below(2)))
 }
@@ -350,14 +351,14 @@ fn reworked(edit dice: random.Rng, job: Job) -> Job {
 // A plan that failed a check would panic, and the foreman would lose his change.
 test "the planner passes every check, as jobs are reworked and pinned at odd minutes" (seed: u32) {
   var dice = random.new(seed)
-  var plan = Plan(fixtures.crowded_setup(edit dice), 420)
+  var plan = Plan(generated.crowded_setup(edit dice), 420)
   for _ in 0..10 {
     plan.advance(plan.now + dice.below(3) * dice.below(10))
     job = plan.setup.jobs[dice.below(plan.setup.jobs.size)]
     change: edits.Edit = match dice.below(8) {
       0 => fixtures.new_limits(plan, plan.setup.supply, Round.all[dice.below(3)])
       1 => :set_dead("{1 + dice.below(3)}", dice.below(2) == 0)
-      2 => :save_job(fixtures.crowded_job(edit dice, dice.below(12)))
+      2 => :save_job(generated.crowded_job(edit dice, dice.below(12)))
       else => :save_job(reworked(edit dice, job))
     }
 

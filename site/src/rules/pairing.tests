@@ -1,5 +1,6 @@
 import random
 import ./fixtures { board, extractor, heater, hours, job_of, pump, saw, supply_of, turn_of, watts }
+import ./generated
 import ./jobs { Job }
 
 const day = hours(7, 17)
@@ -82,8 +83,8 @@ fn can_be_done(supply: Supply, job: Job, plugs: [Plug]) -> Bool {
 
 test "a job is refused only if there's no way to plug it in" (seed: u16) {
   var dice = random.new(seed)
-  supply = fixtures.random_supply(edit dice)
-  job = job_of(1, "Tilers", fixtures.random_machines(edit dice), 60, day)
+  supply = generated.random_supply(edit dice)
+  job = job_of(1, "Tilers", generated.random_machines(edit dice), 60, day)
   plugs = pair(supply, job.machines, day, []) catch _ {
     expect not can_be_done(supply, job, [])
     return

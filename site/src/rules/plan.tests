@@ -1,5 +1,6 @@
 import random
 import ./fixtures { board, hours, job_of, pump, saw, watts }
+import ./generated
 import ./power
 
 const sawing = job_of(1, "Carpenters", [saw], 240, hours(7, 17))
@@ -36,9 +37,9 @@ test "a job runs only in its window, for no longer than it asked, and waits only
 ) {
   var dice = random.new(seed)
   day = if is_crowded {
-    fixtures.crowded_setup(edit dice)
+    generated.crowded_setup(edit dice)
   } else {
-    fixtures.random_setup(edit dice)
+    generated.random_setup(edit dice)
   }
 
   plan = Plan(day, 0)
@@ -109,11 +110,11 @@ test "a plan that was saved with a pin beyond its job reads back, with the job s
 
 test "however a saved job's hours and time had been changed, no safe plan is lost" (seed: u16) {
   var dice = random.new(seed)
-  var plan = Plan(fixtures.random_setup(edit dice), 420)
+  var plan = Plan(generated.random_setup(edit dice), 420)
   plan.advance(420 + dice.below(200))
   var saved = plan.stand_in()
   for edit job in saved.setup.jobs {
-    (job.minutes, job.window) = (1 + dice.below(120), fixtures.random_span(edit dice))
+    (job.minutes, job.window) = (1 + dice.below(120), generated.random_span(edit dice))
   }
 
   expect Plan.from_stand_in(saved)?.turns == plan.turns
@@ -132,7 +133,7 @@ fn could_join(plan: Plan, turn: Turn, machines: [power.Machine]) -> Bool {
 
 test "beside other pins, a pin that's possible goes through, and any other is refused" (seed: u16) {
   var dice = random.new(seed)
-  var plan = Plan(fixtures.crowded_setup(edit dice), 420)
+  var plan = Plan(generated.crowded_setup(edit dice), 420)
   for _ in 0..8 {
     plan.advance(plan.now + dice.below(8))
     job = plan.setup.jobs[dice.below(plan.setup.jobs.size)]

@@ -1,5 +1,6 @@
 import random
 import ./fixtures { board, extractor, heater, hours, job_of, pump, saw, supply_of, turn_of }
+import ./generated
 import ./jobs { Job, minutes_given }
 import ./plan { Plan }
 import ./setup { Crew }
@@ -153,7 +154,7 @@ test "on 500 small sites, no other plan does better for the crew that does worst
 
 test "a day that's started late is planned as if its jobs' hours began then" (seed: u16) {
   var dice = random.new(seed)
-  (day, now) = (fixtures.random_setup(edit dice), 420 + dice.below(300))
+  (day, now) = (generated.random_setup(edit dice), 420 + dice.below(300))
   trimmed = day.jobs.filter_map(job => {
     window = try job.window.rest(now)
     Job { ..job, window, minutes: min(job.minutes, window.length()) }

@@ -1,14 +1,13 @@
 import random
-import time { Date }
-import ./diary { Day }
-import ./edits { Edit }
+import ./edits
 import ./fixtures { board, heater, hours, job_of, pump, saw, turn_of }
+import ./generated { random_change, random_day }
 import ./going_without { wronged_crews }
 import ./news
 import ./plan { Plan }
-import ./setup { Crew, Round }
+import ./setup { Crew }
 import ./telling { Told }
-import ./undoing { Change, Step }
+import ./undoing { Step }
 
 const sawing = job_of(1, "Tilers", [saw], 120, hours(7, 17))
 const pouring = job_of(2, "Concreters", [pump], 120, hours(7, 17))
@@ -71,50 +70,6 @@ fn in_use(plan: Plan, crew: Str, minute: Int) -> List<Text> {
     .sorted()
 }
 
-pub fn random_change(edit dice: random.Rng, plan: Plan) -> Change {
-  new_job = fixtures.crowded_job(edit dice, dice.below(14))
-  job = plan.setup.jobs.get(dice.below(plan.setup.jobs.size + 1)) else new_job
-  from = max(plan.now, job.window.from) + dice.below(3) * dice.below(16)
-  span = Span { from, until: from + 1 + dice.below(45) }
-  change: Edit = match dice.below(12) {
-    0 | 1 => return :pin(job.id, span)
-    2 => return if plan.pins().last() is some(pin) { :unpin(pin) } else { :pin(job.id, span) }
-    3 => fixtures.new_limits(plan, fixtures.random_supply(edit dice), Round.all[dice.below(3)])
-    4 => fixtures.new_limits(plan, weaker(edit dice, plan.setup.supply), plan.setup.round)
-    5 => :set_dead("{1 + dice.below(4)}", dice.below(3) > 0)
-    6 => :drop_job(job.id)
-    7 => :save_job(Job { ..job, machines: new_job.machines })
-    8 => :save_job(Job {
-      ..job,
-      minutes: 1 + dice.below(90),
-      window: Span { from, until: from + 90 },
-    })
-    else => :save_job(new_job)
-  }
-
-  :revise(change, edits.pins_in_the_way(plan, change))
-}
-
-fn weaker(edit dice: random.Rng, supply: power.Supply) -> power.Supply {
-  running = 2000 + 500 * dice.below(12)
-  limit = fixtures.watts(running, running + 3000)
-  if dice.below(2) == 0 {
-    power.Supply { ..supply, generator: limit }
-  } else {
-    power.Supply { ..supply, l1: limit }
-  }
-}
-
-pub fn random_day(edit dice: random.Rng) -> Day {
-  var setup = fixtures.crowded_setup(edit dice)
-  if dice.below(2) == 0 { setup.supply = board }
-  if dice.below(2) == 0 {
-    setup.jobs = List.filled_by(8, id => fixtures.random_job(edit dice, id))
-  }
-
-  Day { date: Date { year: 2027, month: 6, day: 7 }, plan: Plan(setup, 400 + dice.below(30)) }
-}
-
 // A plan that failed a check would panic, and the foreman would lose his change.
 test "through a hectic day, every replan passes the checks, and just the right crews are listed" (
   seed: u32,
@@ -160,7 +115,7 @@ test "a latecomer costs a told crew nothing, unless it comes first and has no ot
   var plan = copy random_day(edit dice).plan
   for id in 20..26 {
     plan.advance(plan.now + 5 * dice.below(4))
-    (before, latecomer) = (copy plan, fixtures.crowded_job(edit dice, id))
+    (before, latecomer) = (copy plan, generated.crowded_job(edit dice, id))
     plan = edits.apply(before, :save_job(latecomer), promised: before.turns)
     losers = before.setup.crews.filter(crew => loses_something(crew.name, before, plan))
     if losers.is_empty() { continue }

@@ -4,13 +4,13 @@ import ./diary { Day }
 import ./edits { Edit }
 import ./entries { PowerEntry }
 import ./fixtures
+import ./generated { random_day }
 import ./jobs { Turn }
 import ./plan { Plan }
-import ./promises { random_day }
 import ./supply_entry { SupplyEntry }
 import ./telling { Told }
-import ./undoing { Change, Step }
 import ./times
+import ./undoing { Change, Step }
 
 fn saving(entry: SupplyEntry, plan: Plan) -> Edit {
   :set_supply(entry.checked(plan.setup, plan.setup.round))
@@ -60,7 +60,7 @@ fn work_on(edit day: Day, seed: Int) {
   (id, outlets) = (dice.below(8), copy day.plan.setup.supply.outlets)
   match dice.below(4) {
     0 => make(edit day, :set_dead(outlets[dice.below(outlets.size)].label, dice.below(3) > 0))
-    1 => make(edit day, :save_job(fixtures.crowded_job(edit dice, 20 + dice.below(1000))))
+    1 => make(edit day, :save_job(generated.crowded_job(edit dice, 20 + dice.below(1000))))
     else => {
       from = max(day.plan.now + 1, day.plan.setup.job(id)?.window.from else 0)
       pin = Change.pin(id, times.Span { from, until: from + 1 + dice.below(45) })

@@ -3,6 +3,7 @@ import random
 import time { Date }
 import ./edits { Edit }
 import ./fixtures { board, hours, job_of, saw }
+import ./generated
 import ./plan { Plan }
 import ./undoing { Step }
 
@@ -122,7 +123,7 @@ fn outline(site: Diary) -> List<Text> {
 }
 
 fn crowd(edit dice: random.Rng) -> List<Job> {
-  List.filled_by(3 + dice.below(7), id => fixtures.crowded_job(edit dice, id))
+  List.filled_by(3 + dice.below(7), id => generated.crowded_job(edit dice, id))
 }
 
 fn tell_some_and_change(edit site: Diary, seed: u32) {
@@ -139,7 +140,7 @@ test "a renamed crew fares just as it would have, in this plan, the next and the
   seed: u32,
 ) {
   var dice = random.new(seed)
-  var site = site_with([], day: fixtures.crowded_setup(edit dice))
+  var site = site_with([], day: generated.crowded_setup(edit dice))
   for _ in 0..2 { go_on(edit site, crowd(edit dice)) }
 
   tell_some_and_change(edit site, seed)

@@ -1,5 +1,5 @@
 import random
-import ./fixtures
+import ./generated
 import ./plan { Plan }
 import ./sample
 
@@ -11,7 +11,7 @@ fn saved_untouched(supply: Supply) -> Supply {
 
 test "saving the form untouched keeps every limit, phase and dead outlet" (seed: u16) {
   var dice = random.new(seed)
-  supply = fixtures.random_supply(edit dice)
+  supply = generated.random_supply(edit dice)
   expect saved_untouched(supply) == supply
 }
 

@@ -2,8 +2,8 @@ import random
 import ./diary { Day }
 import ./edits
 import ./fixtures { board, heater, hours, job_of, pump, saw, supply_of }
+import ./generated { random_change, random_day }
 import ./power { Outlet, Supply }
-import ./promises { random_change, random_day }
 import ./setup { Setup }
 import ./telling { Told }
 import ./undoing { Step }
@@ -54,7 +54,7 @@ test "linked machines wait for a repair if only one outlet is left" {
 
 test "every minute that a job wants power and hasn't got it has one reason" (seed: u16) {
   var dice = random.new(seed)
-  plan = Plan(fixtures.random_setup(edit dice), 420 + dice.below(60))
+  plan = Plan(generated.random_setup(edit dice), 420 + dice.below(60))
   for job in plan.setup.jobs {
     (waits, own) = (waits_of(plan, [], job), plan.turns_of(job.id))
     expect waits.all(wait => not wait.cause.is_empty())

@@ -1,7 +1,8 @@
 import random
 import test_tabs { css }
 import ../rules/edits
-import ../rules/fixtures { hours, job_of, random_machines, supply_of, watts }
+import ../rules/fixtures { hours, job_of, supply_of, watts }
+import ../rules/generated { random_machines }
 import ../rules/power { Wiring }
 import ../rules/setup { Setup }
 import ./small_site { open_small_site }

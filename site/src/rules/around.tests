@@ -1,20 +1,11 @@
 import ./edits
-import ./fixtures { big_pump, hours, job_of, saw, watts }
+import ./fixtures { big_pump, hours, job_of, plan_with, pumping, saw, watts }
 import ./jobs { Job }
 import ./plan { Plan }
 import ./power { Machine }
 import ./sample
 import ./setup { Crew }
 import ./times { Span }
-
-fn pumping(id: Int, minutes: jobs.Minutes, window: Span) -> Job {
-  job_of(id, "Crew {id}", [big_pump], minutes, window)
-}
-
-fn plan_with(wanted: [Job], credit: [Size]) -> Plan {
-  crews = List.filled_by(credit.size, at => Crew { name: "Crew {at}", credit: credit[at] })
-  Plan(Setup { supply: sample.supply, crews, jobs: wanted.list() }, 540)
-}
 
 // Everyone on the plan has been told.
 fn with_latecomer(plan: Plan, job: Job) -> Plan {
@@ -26,50 +17,58 @@ fn outline(plan: Plan) -> List<Text> {
 }
 
 test "a latecomer with no more credit gets only what's left" {
-  plan = plan_with([pumping(0, 180, hours(10, 14))], [30, 30])
-  expect outline(with_latecomer(plan, pumping(1, 240, hours(10, 14))))
+  plan = plan_with([pumping("Crew 0", 3, 10, 14)], [30, 30], now: 540)
+  expect outline(with_latecomer(plan, pumping("Crew 1", 4, 10, 14, id: 1)))
     == ["0: 10:00–13:00", "1: 13:00–14:00"]
 }
 
 test "a crew that's owed power takes one round, or less if that's all it needs" {
-  plan = plan_with([pumping(0, 240, hours(10, 14))], [0, 600])
-  expect outline(with_latecomer(plan, pumping(1, 240, hours(10, 14))))
+  plan = plan_with([pumping("Crew 0", 4, 10, 14)], [0, 600], now: 540)
+  expect outline(with_latecomer(plan, pumping("Crew 1", 4, 10, 14, id: 1)))
     == ["1: 10:00–11:00", "0: 11:00–14:00"]
-  expect outline(with_latecomer(plan, pumping(1, 15, Span { from: 675, until: 720 })))
+  brief = job_of(1, "Crew 1", [big_pump], 15, Span { from: 675, until: 720 })
+  expect outline(with_latecomer(plan, brief))
     == ["0: 10:00–11:15", "1: 11:15–11:30", "0: 11:30–14:00"]
 }
 
 test "it takes nothing that's kept if there's any room beside it" {
-  plan = plan_with([pumping(0, 225, hours(10, 14))], [0, 600])
-  expect outline(with_latecomer(plan, pumping(1, 240, hours(10, 14))))
+  plan = plan_with([Job { ..pumping("Crew 0", 4, 10, 14), minutes: 225 }], [0, 600], now: 540)
+  expect outline(with_latecomer(plan, pumping("Crew 1", 4, 10, 14, id: 1)))
     == ["0: 10:00–13:45", "1: 13:45–14:00"]
 }
 
 test "it spares a crew's only turn, a turn under way, and crews with as much credit" {
   wanted = [
-    pumping(0, 60, hours(10, 11)), pumping(1, 120, hours(11, 13)), pumping(2, 120, hours(13, 15)),
+    pumping("Crew 0", 1, 10, 11),
+    pumping("Crew 1", 2, 11, 13, id: 1),
+    pumping("Crew 2", 2, 13, 15, id: 2),
   ]
-  latecomer = pumping(3, 60, hours(10, 15))
-  var plan = plan_with(wanted, [0, 0, 0, 60])
+  latecomer = pumping("Crew 3", 1, 10, 15, id: 3)
+  var plan = plan_with(wanted, [0, 0, 0, 60], now: 540)
   expect outline(with_latecomer(plan, latecomer)).has("3: 11:00–12:00")
-  expect outline(with_latecomer(plan_with(wanted, [0, 60, 0, 60]), latecomer)).has("3: 13:00–14:00")
+  expect outline(with_latecomer(plan_with(wanted, [0, 60, 0, 60], now: 540), latecomer))
+    .has("3: 13:00–14:00")
   plan.advance(670)
   expect outline(with_latecomer(plan, latecomer)).has("3: 13:00–14:00")
 }
 
 test "a crew that's left with nothing by an owed turn may be owed one itself" {
-  plan = plan_with([pumping(0, 60, hours(10, 13)), pumping(1, 120, hours(11, 13))], [30, 0, 60])
-  expect outline(with_latecomer(plan, pumping(2, 60, hours(10, 11))))
+  plan = plan_with(
+    [pumping("Crew 0", 1, 10, 13), pumping("Crew 1", 2, 11, 13, id: 1)],
+    [30, 0, 60],
+    now: 540,
+  )
+  expect outline(with_latecomer(plan, pumping("Crew 2", 1, 10, 11, id: 2)))
     == ["2: 10:00–11:00", "0: 11:00–12:00", "1: 12:00–13:00"]
 }
 
 test "a kept turn that's only in an owed crew's outlet moves over, and loses no time" {
   var supply = fixtures.supply_of([:l1, :l2])
   supply.outlets[0].limit = watts(4000, 7000)
-  sawing = job_of(0, "Crew 0", [saw], 120, hours(10, 12))
+  ripping = job_of(0, "Crew 0", [saw], 120, hours(10, 12))
   heavy = job_of(1, "Crew 1", [Machine { ..saw, draw: watts(4000, 4000) }], 60, hours(11, 12))
-  setup = Setup { supply, crews: [Crew { name: "Crew 1", credit: 60 }], jobs: [sawing, heavy] }
-  proposal = propose(setup, [], [fixtures.turn_of(sawing, hours(10, 12), ["1"])], 540, [])
+  setup = Setup { supply, crews: [Crew { name: "Crew 1", credit: 60 }], jobs: [ripping, heavy] }
+  proposal = propose(setup, [], [fixtures.turn_of(ripping, hours(10, 12), ["1"])], 540, [])
   expect proposal.turns.map(turn => "{turn.job}: {turn.span.label()} at {turn.plugs[0].outlet}")
     == ["0: 10:00–11:00 at 1", "0: 11:00–12:00 at 2", "1: 11:00–12:00 at 1"]
 }
@@ -85,19 +84,19 @@ test "a pin takes outlets that disturb no kept turn, whether it's another job's 
 }
 
 test "a job that goes to another crew doesn't take its turn along" {
-  sawing = job_of(0, "Crew 0", [saw], 60, hours(10, 14))
-  plan = fixtures.plan_of([sawing], [fixtures.turn_of(sawing, hours(13, 14), ["1"])])
+  ripping = job_of(0, "Crew 0", [saw], 60, hours(10, 14))
+  plan = fixtures.plan_of([ripping], [fixtures.turn_of(ripping, hours(13, 14), ["1"])])
   for (crew, span) in [("CREW 0", "13:00–14:00"), ("Roofers", "10:00–11:00")] {
-    expect outline(with_latecomer(plan, Job { ..sawing, crew })) == ["0: {span}"]
+    expect outline(with_latecomer(plan, Job { ..ripping, crew })) == ["0: {span}"]
   }
 }
 
 test "when a told crew's pin has to move, only the machine whose outlet died does" {
   cutting = job_of(0, "Crew 0", [saw, fixtures.extractor], 60, hours(10, 11))
-  sawing = job_of(1, "Crew 1", [saw], 60, hours(10, 11))
+  ripping = job_of(1, "Crew 1", [saw], 60, hours(10, 11))
   pin = Turn { ..fixtures.turn_of(cutting, hours(10, 11), ["5", "1"]), is_pinned: true }
   var plan =
-    fixtures.plan_of([cutting, sawing], [pin, fixtures.turn_of(sawing, hours(10, 11), ["3"])])
+    fixtures.plan_of([cutting, ripping], [pin, fixtures.turn_of(ripping, hours(10, 11), ["3"])])
   for outlet in ["2", "4", "6", "1"] {
     change = edits.Edit.set_dead(outlet, true)
     plan = edits.apply(plan, change, edits.pins_in_the_way(plan, change), plan.turns)

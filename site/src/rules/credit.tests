@@ -1,8 +1,8 @@
 // Who earns credit and who spends it, followed from day to day on the foreman's own site.
-import time { Date }
+import time
 import ./diary
 import ./edits { Edit }
-import ./fixtures { big_pump, hours, job_of, watts }
+import ./fixtures { big_pump, hours, job_of, monday, watts }
 import ./jobs { Job }
 import ./power { Machine, Watts }
 import ./sample
@@ -12,14 +12,14 @@ import ./times { Minute, Span, WallTime }
 
 // Day 0 is a Monday.
 fn on(day: Int, minute: Minute) -> WallTime {
-  WallTime { date: Date { year: 2027, month: 6, day: 7 + day }, minute }
+  WallTime { date: monday.with_day(monday.day + day), minute }
 }
 
 fn make(edit site: Sites, change: Edit, now: WallTime) {
   _ = site.change_plan(:revise(change, []), now)
 }
 
-fn monday_with(wanted: [Job]) -> Sites {
+fn own_site_with(wanted: [Job]) -> Sites {
   var site = Sites()
   site.start_own(Setup { supply: sample.supply }, on(0, 420))
   for job in wanted { make(edit site, :save_job(job), on(0, 420)) }
@@ -50,14 +50,14 @@ const two_long_jobs: List<Job> = [
 ]
 
 test "a job whose hours were over before the day was started earns nothing" {
-  var site = monday_with([pouring])
+  var site = own_site_with([pouring])
   start(edit site, 1, on(1, 780))
   start(edit site, 2, on(2, 420))
   expect credits(site) == [0]
 }
 
 test "a day that's started or moved to noon counts the afternoon, and the next counts it all" {
-  var site = monday_with(two_long_jobs)
+  var site = own_site_with(two_long_jobs)
   if each("started", "moved") == "started" {
     start(edit site, 1, on(1, 720))
   } else {
@@ -75,7 +75,7 @@ test "a day that's started or moved to noon counts the afternoon, and the next c
 }
 
 test "a day that's started in the evening and ended at once leaves credit as it was" {
-  var site = monday_with(two_long_jobs)
+  var site = own_site_with(two_long_jobs)
   for day in 1..=2 { start(edit site, day, on(1, 1080)) }
 
   expect credits(site) == [120, 120]
@@ -88,7 +88,7 @@ fn set_pump_outlets_dead(edit site: Sites, is_dead: Bool, now: WallTime) {
 
 test "less than a quarter hour of power spends no credit, and a quarter hour spends it all" {
   (minutes_run, credit) = each((1, 179), (14, 166), (15, 45))
-  var site = monday_with([pouring])
+  var site = own_site_with([pouring])
   set_pump_outlets_dead(edit site, true, on(0, 420))
   site.start_day(on(1, 0).date, [Job { ..pouring, minutes: 60, window: hours(10, 11) }], on(1, 420))
   set_pump_outlets_dead(edit site, false, on(1, 420))
@@ -111,14 +111,14 @@ fn earned_by(crew: Str, site: Sites) -> Int {
 }
 
 test "new limits bring no credit to a job that could never have run" {
-  var site = monday_with([Job { ..pouring, machines: [huge_pump] }])
+  var site = own_site_with([Job { ..pouring, machines: [huge_pump] }])
   set_running_limit(edit site, 15_000, on(0, 630))
   expect earned_by("Concreters", site) == 0
 }
 
 // The pour has waited on dead outlets since 10:00, and at 10:30 a new limit shuts it out.
 fn with_the_pour_shut_out() -> Sites {
-  var site = monday_with([pouring])
+  var site = own_site_with([pouring])
   set_pump_outlets_dead(edit site, true, on(0, 420))
   set_running_limit(edit site, 8000, on(0, 630))
   site

@@ -1,18 +1,17 @@
 import random
 import ./diary
-import ./fixtures { board, heater, hours, job_of, pump, saw, watts }
+import ./fixtures { board, carpentry, heater, hours, job_of, pump, watts }
 import ./generated
 import ./jobs { Plug }
 import ./power { Power, Wiring }
 import ./times
 
-const sawing = job_of(1, "Carpenters", [saw], 240, hours(7, 17))
 const pouring = job_of(2, "Concreters", [pump], 120, hours(7, 17))
 const drying = job_of(3, "Plasterers", [heater], 120, hours(7, 17))
 
 fn pinned_day() -> Plan {
   var plan = Plan(Setup { supply: board }, 420)
-  for job in [sawing, pouring, drying] { plan = apply(plan, :save_job(job)) }
+  for job in [carpentry, pouring, drying] { plan = apply(plan, :save_job(job)) }
 
   plan.pin(1, hours(8, 10))
   plan.pin(3, hours(9, 10))
@@ -25,13 +24,13 @@ fn jobs_in_the_way(change: Edit) -> List<Int> {
 }
 
 test "a new crew gets its own color, and a known one is found however it's typed" {
-  plan = apply(pinned_day(), :save_job(Job { ..sawing, id: 4, crew: "CARPENTERS" }))
+  plan = apply(pinned_day(), :save_job(Job { ..carpentry, id: 4, crew: "CARPENTERS" }))
   expect plan.setup.crews.map(crew => crew.color) == [0, 1, 2]
   expect plan.setup.jobs_of("Carpenters").size == 2
 }
 
 test "a dropped job goes, unless it has had power" {
-  var plan = Plan(Setup { supply: board, jobs: [sawing] }, 420)
+  var plan = Plan(Setup { supply: board, jobs: [carpentry] }, 420)
   expect apply(plan, :drop_job(1)).setup.jobs.is_empty()
   plan.advance(480)
   finished = apply(plan, :drop_job(1))

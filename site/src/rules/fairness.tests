@@ -1,8 +1,8 @@
 // Compares the planner with a search of every plan of whole hours. The search has its own sums for
 // the limits, the shares and the credit, so it shares no slip with the planner.
 import random
-import time { Date }
-import ./diary { Day, Diary }
+import time
+import ./diary
 import ./fixtures { hours, job_of, supply_of, watts }
 import ./jobs { Job }
 import ./plan { Plan }
@@ -134,9 +134,7 @@ test "that holds on each day of a week, by the credit that the days before it le
   var dice = random.new(2), missed = 0
   for _ in 0..60 {
     var model = small_site(edit dice)
-    var site = Diary {
-      today: Day { date: Date { year: 2027, month: 6, day: 7 }, plan: Plan(model, 0) },
-    }
+    var site = fixtures.monday_with([], model)
 
     for _ in 0..5 {
       given = outcome_of(site.today.plan)

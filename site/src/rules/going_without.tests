@@ -1,9 +1,9 @@
 // When somebody has to go without for a whole day, credit decides who, and then the earlier days.
 import random
-import time { Date }
+import time
 import ./diary { Day, Diary }
 import ./edits
-import ./fixtures { big_pump, hours, job_of, watts }
+import ./fixtures { big_pump, hours, job_of, monday_with, plan_with, watts }
 import ./generated
 import ./jobs { Job, Minutes, Turn, minutes_given }
 import ./pairing
@@ -13,15 +13,9 @@ import ./sample
 import ./setup { Crew, History, Round, Setup }
 import ./times { Span }
 
-fn pumping(crews: Int, minutes: Minutes, window: Span) -> List<Job> {
+// A pump each for "Crew 0", "Crew 1" and so on, no two of which can run together.
+fn rival_pumps(crews: Int, minutes: Minutes, window: Span) -> List<Job> {
   List.filled_by(crews, id => job_of(id, "Crew {id}", [big_pump], minutes, window))
-}
-
-fn monday_with(wanted: [Job], round: Round = :hour) -> Diary {
-  var first = Setup { supply: sample.supply, round }
-  for job in wanted { edits.save_job(edit first, job) }
-
-  Diary { today: Day { date: Date { year: 2027, month: 6, day: 7 }, plan: Plan(first, 0) } }
 }
 
 fn end_the_day(edit site: Diary) {
@@ -36,7 +30,7 @@ fn given(plan: Plan) -> List<Int> {
 fn credits(site: Diary) -> List<Int> { site.today.plan.setup.crews.map(crew => Int(crew.credit)) }
 
 test "of three crews with two hours between them, none goes without on two days running" {
-  var site = monday_with(pumping(3, 60, hours(10, 12)))
+  var site = monday_with(rival_pumps(3, 60, hours(10, 12)))
   var left_out: Int? = none
   for _ in 0..5 {
     today = given(site.today.plan)
@@ -47,7 +41,7 @@ test "of three crews with two hours between them, none goes without on two days 
 }
 
 test "three crews with two hours between them each go without once in every three days" {
-  wanted = pumping(3, 60, hours(10, 12))
+  wanted = rival_pumps(3, 60, hours(10, 12))
   (first, step) = (each(0..3), each(1, 2))
   var site = monday_with(List.filled_by(3, at => wanted[(first + at * step) % 3]))
   var days_without = [0; 3]
@@ -62,14 +56,14 @@ test "three crews with two hours between them each go without once in every thre
 }
 
 test "the crew that got nothing has an hour the next day, though the others have credit too" {
-  var site = monday_with(pumping(3, 120, hours(10, 12)))
+  var site = monday_with(rival_pumps(3, 120, hours(10, 12)))
   expect given(site.today.plan) == [60, 60, 0]
   end_the_day(edit site)
   expect credits(site) == [60, 60, 120] and given(site.today.plan)[2] == 60
 }
 
 test "three crews that want the same hour get it once each in three days" {
-  var site = monday_with(pumping(3, 60, hours(10, 11)))
+  var site = monday_with(rival_pumps(3, 60, hours(10, 11)))
   expect given(site.today.plan) == [60, 0, 0]
   end_the_day(edit site)
   expect given(site.today.plan) == [0, 60, 0]
@@ -80,14 +74,18 @@ test "three crews that want the same hour get it once each in three days" {
 }
 
 test "with two-hour rounds, the fifth crew gets its turn on the second day" {
-  var site = monday_with(pumping(5, 120, hours(7, 15)), round: :two_hours)
+  var site = monday_with(rival_pumps(5, 120, hours(7, 15)), Setup {
+    supply: sample.supply,
+    round: :two_hours,
+  })
+
   expect given(site.today.plan) == [120, 120, 120, 120, 0]
   end_the_day(edit site)
   expect given(site.today.plan)[4] == 120
 }
 
 fn unequal_pair() -> Diary {
-  var wanted = pumping(2, 60, hours(10, 11))
+  var wanted = rival_pumps(2, 60, hours(10, 11))
   wanted[1].machines = [Machine { ..big_pump, draw: watts(10_000, 16_000) }]
   monday_with(wanted)
 }
@@ -109,17 +107,12 @@ test "a pin outranks credit, which is kept and wins the day after" {
   expect credits(site) == [0, 120] and given(site.today.plan) == [0, 60]
 }
 
-fn plan_with(wanted: [Job], credit: [Size]) -> Plan {
-  crews = List.filled_by(credit.size, at => Crew { name: "Crew {at}", credit: credit[at] })
-  Plan(Setup { supply: sample.supply, crews, jobs: wanted.list() }, 0)
-}
-
 fn turn_times(plan: Plan, job: Int) -> List<Text> {
   plan.turns_of(job).map(turn => turn.span.label())
 }
 
 test "two crews make way for one with more credit, but not a third that fits beside it" {
-  var wanted = pumping(4, 60, hours(10, 11))
+  var wanted = rival_pumps(4, 60, hours(10, 11))
   for id in 0..2 {
     wanted[id].machines = [Machine { ..big_pump, draw: watts(7500, 9000) }]
   }
@@ -131,7 +124,7 @@ test "two crews make way for one with more credit, but not a third that fits bes
 }
 
 test "a turn that credit won in the middle of a round outlasts every replan" {
-  var wanted = pumping(2, 60, hours(10, 11))
+  var wanted = rival_pumps(2, 60, hours(10, 11))
   wanted[1] = Job { ..wanted[1], minutes: 30, window: Span { from: 615, until: 645 } }
   var plan = plan_with(wanted, [0, 30])
   for minute in 595..660 by 5 {
@@ -143,7 +136,7 @@ test "a turn that credit won in the middle of a round outlasts every replan" {
 }
 
 test "a latecomer's credit takes a turn that's still to come, but not one that has begun" {
-  wanted = pumping(3, 60, hours(10, 12))
+  wanted = rival_pumps(3, 60, hours(10, 12))
   var plan = plan_with(wanted[..2], [0, 0, 300])
   plan.advance(630)
   expect given(edits.apply(plan, :save_job(wanted[2]))) == [60, 0, 60]
@@ -152,7 +145,7 @@ test "a latecomer's credit takes a turn that's still to come, but not one that h
 }
 
 test "a job that's stopped and put off has a new turn, which hasn't begun" {
-  var wanted = pumping(2, 60, hours(10, 11))
+  var wanted = rival_pumps(2, 60, hours(10, 11))
   wanted[1] = Job { ..wanted[1], minutes: 15, window: Span { from: 630, until: 645 } }
   var plan = plan_with(wanted[..1], [0, 30])
   plan.advance(605)
@@ -163,7 +156,7 @@ test "a job that's stopped and put off has a new turn, which hasn't begun" {
 }
 
 test "a turn that's under way can't be lengthened over the only turn of a crew with more credit" {
-  wanted = pumping(2, 30, hours(10, 11))
+  wanted = rival_pumps(2, 30, hours(10, 11))
   var plan = plan_with(wanted[..1], [0, 30])
   plan.advance(605)
   plan = edits.apply(plan, :save_job(wanted[1]))
@@ -173,7 +166,7 @@ test "a turn that's under way can't be lengthened over the only turn of a crew w
 }
 
 test "credit shuts nobody out where each crew can have a turn" {
-  var wanted = pumping(2, 60, hours(10, 12))
+  var wanted = rival_pumps(2, 60, hours(10, 12))
   wanted[1].window = hours(10, 11)
   expect given(plan_with(wanted, [600, 0])) == [60, 60]
 }
@@ -186,19 +179,19 @@ fn plan_after(wanted: [Job], got: [Int]) -> Plan {
 }
 
 test "the earlier days are compared to the minute, and a crew that's new counts as 100%" {
-  wanted = pumping(2, 60, hours(10, 11))
+  wanted = rival_pumps(2, 60, hours(10, 11))
   expect given(plan_after(wanted, [501, 500])) == [0, 60]
   expect given(plan_after(wanted.reversed(), [999])) == [0, 60]
   expect given(plan_after(wanted.reversed(), [1000])) == [60, 0]
 }
 
 test "the earlier days don't change a plan in which each crew has a turn" {
-  wanted = pumping(3, 120, hours(10, 14))
+  wanted = rival_pumps(3, 120, hours(10, 14))
   expect plan_after(wanted, [900, 500, 100]).turns == plan_after(wanted, []).turns
 }
 
 test "a crew with all morning leaves the first hour to the one that has fared worst" {
-  var wanted = pumping(3, 60, hours(10, 12))
+  var wanted = rival_pumps(3, 60, hours(10, 12))
   wanted[2].window = hours(10, 11)
   expect given(plan_after(wanted, [100, 900, 500])) == [60, 0, 60]
 }
@@ -298,7 +291,7 @@ test "as crews come and go, none goes without for one with equal credit and a be
   seed: u16,
 ) {
   var dice = random.new(seed)
-  var site = monday_with([], round: Round.all[dice.below(3)])
+  var site = monday_with([], Setup { supply: sample.supply, round: Round.all[dice.below(3)] })
   for _ in 0..10 {
     wanted = List.filled_by(6, id => visiting_job(edit dice, id)).filter(_ => dice.below(4) > 0)
     site.start_day(diary.next_working_day(site.today.date), wanted)
@@ -312,12 +305,12 @@ test "as crews come and go, none goes without for one with equal credit and a be
 
 // Two crews want the same hour, for pumps that can't run together.
 fn is_passed_over(credit: [Size], turns: [Turn], now: Minute = 0, under_way: [Turn] = []) -> Bool {
-  setup = plan_with(pumping(2, 60, hours(10, 11)), credit).setup
+  setup = plan_with(rival_pumps(2, 60, hours(10, 11)), credit).setup
   Outcome { setup, now, turns, under_way }.has_passed_over()
 }
 
 fn pump_turn(job: Int, from: Minute, until: Minute) -> Turn {
-  fixtures.turn_of(pumping(2, 60, hours(10, 11))[job], Span { from, until }, ["7"])
+  fixtures.turn_of(rival_pumps(2, 60, hours(10, 11))[job], Span { from, until }, ["7"])
 }
 
 test "the check objects only where a crew with less credit holds a turn that could be given up" {
@@ -335,7 +328,7 @@ test "the check objects only where a crew with less credit holds a turn that cou
 
 test "with equal credit, the check objects only for a crew that has had the lower share" {
   for (got, objects) in [([501, 500], true), ([500, 500], false), ([500, 501], false)] {
-    setup = plan_after(pumping(2, 60, hours(10, 11)), got).setup
+    setup = plan_after(rival_pumps(2, 60, hours(10, 11)), got).setup
     outcome = Outcome { setup, now: 0, turns: [pump_turn(0, 600, 660)], under_way: [] }
     expect outcome.has_passed_over() == objects
   }

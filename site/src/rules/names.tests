@@ -1,26 +1,16 @@
 import random
-import time { Date }
-import ./diary { Day, Diary }
+import time
+import ./diary { Diary }
 import ./edits
 import ./entries { JobEntry }
-import ./fixtures { board, hours, job_of, saw }
-import ./jobs { Job }
-import ./plan { Plan }
+import ./fixtures { an_hour_each, site_of }
+import ./jobs
+import ./plan
 import ./renaming { Renaming }
-import ./setup { Setup }
+import ./setup
 
-fn sawing(id: Int, crew: Str) -> Job { job_of(id, crew, [saw], 60, hours(10, 16)) }
-
-// The names go in as they are, as an earlier version would have saved them.
-fn saved_with(crews: [Str]) -> Diary {
-  var day = Setup { supply: board }
-  for id, crew in crews { edits.save_job(edit day, sawing(id, crew)) }
-
-  Diary { today: Day { date: Date { year: 2027, month: 6, day: 7 }, plan: Plan(day, 0) } }
-}
-
-fn add_job(edit site: Diary, typed: Str) {
-  entry = JobEntry { ..JobEntry.of_job(sawing(0, typed)), id: none }
+fn add_job_for(edit site: Diary, typed: Str) {
+  entry = JobEntry { ..JobEntry.of_job(an_hour_each([typed])[0]), id: none }
   job = entry.checked(site.today.plan, site.today.told, site.earlier) catch _ { return }
   site.today.plan = edits.apply(site.today.plan, :save_job(job))
 }
@@ -64,13 +54,13 @@ test "whatever is typed in either form, no new crew reads like another, or like 
 ) {
   var dice = random.new(seed)
   first = List.filled_by(dice.below(4), _ => random_name(edit dice))
-  var site = saved_with(first.map(name => name[..]))
+  var site = site_of(first.map(name => name[..]))
   for _ in 0..8 {
     (before, typed) = (copy site, random_name(edit dice))
     if dice.below(2) == 0 and before.today.crews().get(dice.below(3)) is some(crew) {
       site = (Renaming(before, crew, typed) catch _ { continue }).after
     } else {
-      add_job(edit site, typed)
+      add_job_for(edit site, typed)
       expect as_read(typed).is_empty() == (site == before)
     }
 
@@ -80,17 +70,17 @@ test "whatever is typed in either form, no new crew reads like another, or like 
 }
 
 test "a crew that was saved with two spaces is joined under either spelling, even after a day away" {
-  var site = saved_with(["Site  crew"])
+  var site = site_of(["Site  crew"])
   if each(false, true) {
     for day in [8, 9] { site.start_day(site.today.date.with_day(day), []) }
   }
 
-  add_job(edit site, each("Site crew", "Site  crew", "site   crew"))
+  add_job_for(edit site, each("Site crew", "Site  crew", "site   crew"))
   expect site.crews().map(crew => crew.name) == ["Site  crew"]
 }
 
 test "a crew that was saved with no visible name keeps its job, and can be renamed" {
-  site = saved_with(["\u{200b}"])
+  site = site_of(["\u{200b}"])
   (job, crew) = (site.today.plan.setup.jobs[0], site.today.crews()[0])
   expect JobEntry.of_job(job).checked(site.today.plan) == job
   expect Renaming(site, crew, " Site  crew ").rename.to == "Site crew"

@@ -1,10 +1,9 @@
 import random
-import ./fixtures { board, hours, job_of, pump, saw, watts }
+import ./fixtures { board, carpentry, hours, job_of, pump, saw, watts }
 import ./generated
 import ./power
 
-const sawing = job_of(1, "Carpenters", [saw], 240, hours(7, 17))
-const quiet_day = Setup { supply: board, jobs: [sawing] }
+const quiet_day = Setup { supply: board, jobs: [carpentry] }
 
 fn outline(plan: Plan) -> List<Text> {
   jobs.joined(plan.turns).map(turn => "{turn.span.label()} at {turn.plugs[0].outlet}")
@@ -61,7 +60,7 @@ test "a job runs only in its window, for no longer than it asked, and waits only
 }
 
 const pouring = job_of(2, "Concreters", [pump], 180, hours(8, 16))
-const pour_day = Setup { supply: board, jobs: [sawing, pouring] }
+const pour_day = Setup { supply: board, jobs: [carpentry, pouring] }
 
 fn with_pour_pinned() -> Plan {
   var plan = Plan(pour_day, 450)
@@ -105,7 +104,7 @@ test "a plan that was saved with a pin beyond its job reads back, with the job s
   saved.setup.jobs[1] = Job { ..pouring, minutes: 30, window: hours(12, 16) }
   read = Plan.from_stand_in(saved) else panic("the plan was lost")
   expect read.turns == plan.turns
-  expect read.setup.jobs == [sawing, Job { ..pouring, window: hours(9, 16) }]
+  expect read.setup.jobs == [carpentry, Job { ..pouring, window: hours(9, 16) }]
 }
 
 test "however a saved job's hours and time had been changed, no safe plan is lost" (seed: u16) {
@@ -168,7 +167,7 @@ test "a latecomer doesn't cost a crew the turn that it's in the middle of" {
 }
 
 test "a job that's given more time runs straight on, even from an odd minute" {
-  var plan = Plan(Setup { supply: board, jobs: [Job { ..sawing, minutes: 60 }] }, 427)
+  var plan = Plan(Setup { supply: board, jobs: [Job { ..carpentry, minutes: 60 }] }, 427)
   plan.advance(483)
   plan.replan(quiet_day)
   expect outline(plan) == ["07:07–11:07 at 1"]

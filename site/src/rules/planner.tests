@@ -1,5 +1,5 @@
 import random
-import ./fixtures { board, extractor, heater, hours, job_of, pump, saw, supply_of, turn_of }
+import ./fixtures { board, extractor, heater, hours, job_of, pump, saw, sawing, supply_of, turn_of }
 import ./generated
 import ./jobs { Job, minutes_given }
 import ./plan { Plan }
@@ -12,26 +12,38 @@ fn minutes_each(setup: Setup, kept: [Turn] = [], now: Minute = 0) -> List<Int> {
   setup.jobs.map(job => minutes_given(turns, job.id))
 }
 
-fn sawing(id: Int, crew: Str, hours_needed: Int, from: Int = 7, until: Int = 13) -> Job {
-  job_of(id, crew, [saw], hours_needed * 60, hours(from, until))
-}
-
 test "with power to spare, everyone starts at once, on a phase each, and stays put" {
-  setup = Setup { supply: board, jobs: [sawing(1, "A", 3), sawing(2, "B", 2), sawing(3, "C", 4)] }
+  setup = Setup {
+    supply: board,
+    jobs: [
+      sawing("A", 3, 7, 13, id: 1),
+      sawing("B", 2, 7, 13, id: 2),
+      sawing("C", 4, 7, 13, id: 3),
+    ],
+  }
+
   turns = propose(setup, [], 0).sorted_by(turn => turn.job)
   expect turns.map(turn => turn.span) == [hours(7, 10), hours(7, 9), hours(7, 11)]
   expect Set.of(turns.map(turn => turn.plugs[0].wiring)).size == 3
 }
 
 test "it's the share of each request that's evened out, and not the hours" {
-  setup = Setup { supply: one_outlet, jobs: [sawing(1, "A", 6), sawing(2, "B", 3)] }
+  setup = Setup {
+    supply: one_outlet,
+    jobs: [sawing("A", 6, 7, 13, id: 1), sawing("B", 3, 7, 13, id: 2)],
+  }
+
   expect minutes_each(setup) == [240, 120]
 }
 
 test "a crew gains nothing by splitting its request into several jobs" {
   setup = Setup {
     supply: one_outlet,
-    jobs: [sawing(1, "A", 6), sawing(2, "B", 3), sawing(3, "B", 3)],
+    jobs: [
+      sawing("A", 6, 7, 13, id: 1),
+      sawing("B", 3, 7, 13, id: 2),
+      sawing("B", 3, 7, 13, id: 3),
+    ],
   }
 
   expect minutes_each(setup)[0] == 180
@@ -39,7 +51,12 @@ test "a crew gains nothing by splitting its request into several jobs" {
 
 test "credit wins a larger share and the first turn, but shuts nobody out" {
   crews: List<Crew> = [Crew { name: "A" }, Crew { name: "B", credit: 360 }]
-  setup = Setup { supply: one_outlet, crews, jobs: [sawing(1, "A", 6), sawing(2, "B", 6)] }
+  setup = Setup {
+    supply: one_outlet,
+    crews,
+    jobs: [sawing("A", 6, 7, 13, id: 1), sawing("B", 6, 7, 13, id: 2)],
+  }
+
   expect minutes_each(setup) == [120, 240]
   expect propose(setup, [], 0)[0].job == 2
 }
@@ -47,7 +64,7 @@ test "credit wins a larger share and the first turn, but shuts nobody out" {
 test "a crew that leaves early goes before one that has all day" {
   setup = Setup {
     supply: one_outlet,
-    jobs: [sawing(1, "A", 4, until: 17), sawing(2, "B", 4, until: 11)],
+    jobs: [sawing("A", 4, 7, 17, id: 1), sawing("B", 4, 7, 11, id: 2)],
   }
 
   expect minutes_each(setup) == [240, 240]
@@ -71,7 +88,7 @@ test "linked machines wait together when there's an outlet for only one" {
 test "others use the power right up to a pin, which counts toward its crew's share" {
   setup = Setup {
     supply: one_outlet,
-    jobs: [sawing(1, "A", 2, until: 9), sawing(2, "B", 2, until: 9)],
+    jobs: [sawing("A", 2, 7, 9, id: 1), sawing("B", 2, 7, 9, id: 2)],
   }
 
   pin = Turn {
@@ -84,7 +101,11 @@ test "others use the power right up to a pin, which counts toward its crew's sha
 }
 
 test "a turn that's under way runs to the end of its round" {
-  setup = Setup { supply: one_outlet, jobs: [sawing(1, "A", 6), sawing(2, "B", 3)] }
+  setup = Setup {
+    supply: one_outlet,
+    jobs: [sawing("A", 6, 7, 13, id: 1), sawing("B", 3, 7, 13, id: 2)],
+  }
+
   so_far = turn_of(setup.jobs[0], times.Span { from: 420, until: 550 }, ["1"])
   expect propose(setup, [so_far], 550)[..2].map(turn => (turn.job, Int(turn.span.from)))
     == [(1, 550), (2, 600)]
@@ -93,7 +114,7 @@ test "a turn that's under way runs to the end of its round" {
 test "shorter rounds split an hour that two crews both want" {
   setup = Setup {
     supply: one_outlet,
-    jobs: [sawing(1, "A", 1, until: 8), sawing(2, "B", 1, until: 8)],
+    jobs: [sawing("A", 1, 7, 8, id: 1), sawing("B", 1, 7, 8, id: 2)],
   }
 
   expect minutes_each(setup) == [60, 0]
@@ -101,7 +122,7 @@ test "shorter rounds split an hour that two crews both want" {
 }
 
 test "a job's turn stops where its own pin begins" {
-  setup = Setup { supply: board, jobs: [sawing(1, "A", 2)] }
+  setup = Setup { supply: board, jobs: [sawing("A", 2, 7, 13, id: 1)] }
   pin = Turn {
     ..turn_of(setup.jobs[0], times.Span { from: 450, until: 510 }, ["1"]),
     is_pinned: true,
@@ -113,7 +134,7 @@ test "a job's turn stops where its own pin begins" {
 test "a newcomer who picks first doesn't push a crew off its outlet for nothing" {
   var supply = supply_of([:l1, :l2])
   supply.outlets[1].limit = fixtures.watts(7000, 9000)
-  setup = Setup { supply, jobs: [sawing(1, "A", 3), sawing(2, "B", 1, from: 8)] }
+  setup = Setup { supply, jobs: [sawing("A", 3, 7, 13, id: 1), sawing("B", 1, 8, 13, id: 2)] }
   expect propose(setup, [], 0).map(turn => turn.plugs[0].outlet) == ["1", "2"]
 }
 
@@ -142,7 +163,7 @@ test "on 500 small sites, no other plan does better for the crew that does worst
     wanted = List.filled_by(3, id => {
       from = 7 + dice.below(4)
       length = 1 + dice.below(13 - from)
-      sawing(id, "Crew {id}", 1 + dice.below(length), from: from, until: from + length)
+      sawing("Crew {id}", 1 + dice.below(length), from, from + length, id: id)
     })
 
     var nothing_yet = List.filled(3, 0)

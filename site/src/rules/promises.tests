@@ -9,51 +9,52 @@ import ./setup { Crew }
 import ./telling { Told }
 import ./undoing { Step }
 
-const sawing = job_of(1, "Tilers", [saw], 120, hours(7, 17))
+const cutting = job_of(1, "Tilers", [saw], 120, hours(7, 17))
 const pouring = job_of(2, "Concreters", [pump], 120, hours(7, 17))
 const drying = job_of(3, "Plasterers", [heater], 120, hours(7, 17))
-const promise = turn_of(sawing, hours(10, 12), ["1"])
+const promise = turn_of(cutting, hours(10, 12), ["1"])
 
 const day = Setup {
   supply: board,
   crews: [Crew { name: "Concreters", credit: 60 }],
-  jobs: [sawing, pouring, drying],
+  jobs: [cutting, pouring, drying],
 }
 
 fn passes(turns: [Turn], setup: Setup = day, owed: [Turn] = []) -> Bool {
   Replan { setup, now: 540, promised: [promise], turns, owed }.keeps_its_promises()
 }
 
-fn sawing_at(from: Int, until: Int, outlet: Str = "1") -> Turn {
-  turn_of(sawing, hours(from, until), [outlet])
+fn cutting_at(from: Int, until: Int, outlet: Str = "1") -> Turn {
+  turn_of(cutting, hours(from, until), [outlet])
 }
 
 test "the check objects to a turn that's moved or cut, unless its job has less time or other hours" {
-  expect passes([sawing_at(10, 11), sawing_at(11, 12)])
-  for turn in [sawing_at(9, 11), sawing_at(10, 11), sawing_at(10, 12, outlet: "2")] {
+  expect passes([cutting_at(10, 11), cutting_at(11, 12)])
+  for turn in [cutting_at(9, 11), cutting_at(10, 11), cutting_at(10, 12, outlet: "2")] {
     expect not passes([turn])
   }
 
-  shorter = Setup { ..day, jobs: [Job { ..sawing, minutes: 60 }] }
-  expect passes([sawing_at(10, 11)], shorter) and not passes([sawing_at(11, 12)], shorter)
-  later = Setup { ..day, jobs: [Job { ..sawing, window: hours(11, 17) }] }
-  expect passes([sawing_at(11, 13)], later) and not passes([sawing_at(12, 14)], later)
+  shorter = Setup { ..day, jobs: [Job { ..cutting, minutes: 60 }] }
+  expect passes([cutting_at(10, 11)], shorter) and not passes([cutting_at(11, 12)], shorter)
+  later = Setup { ..day, jobs: [Job { ..cutting, window: hours(11, 17) }] }
+  expect passes([cutting_at(11, 13)], later) and not passes([cutting_at(12, 14)], later)
 }
 
 test "a pin excuses only what it makes impossible" {
   pour = Turn { ..turn_of(pouring, hours(11, 12), ["7"]), is_pinned: true }
-  expect passes([sawing_at(10, 11), pour]) and not passes([pour])
-  expect not passes([sawing_at(10, 11), Turn { ..pour, is_pinned: false }])
+  expect passes([cutting_at(10, 11), pour]) and not passes([pour])
+  expect not passes([cutting_at(10, 11), Turn { ..pour, is_pinned: false }])
 
   dry = Turn { ..turn_of(drying, hours(11, 12), ["1"]), is_pinned: true }
-  expect passes([sawing_at(10, 11), sawing_at(11, 12, outlet: "3"), dry])
-  expect not passes([sawing_at(10, 11), dry]) and not passes([sawing_at(10, 12, outlet: "3"), dry])
+  expect passes([cutting_at(10, 11), cutting_at(11, 12, outlet: "3"), dry])
+  expect not passes([cutting_at(10, 11), dry])
+    and not passes([cutting_at(10, 12, outlet: "3"), dry])
 }
 
 test "going without excuses one round, for a crew that comes first" {
   (early, late) = (turn_of(pouring, hours(10, 11), ["7"]), turn_of(pouring, hours(11, 12), ["7"]))
-  expect passes([sawing_at(10, 11), late], owed: [late])
-  expect not passes([sawing_at(10, 11), late], Setup { ..day, crews: [] }, owed: [late])
+  expect passes([cutting_at(10, 11), late], owed: [late])
+  expect not passes([cutting_at(10, 11), late], Setup { ..day, crews: [] }, owed: [late])
   expect not passes([early, late], owed: [early, late])
   both = turn_of(pouring, hours(10, 12), ["7"])
   expect not passes([both], owed: [both])

@@ -1,24 +1,11 @@
 import json
 import random
-import time { Date }
+import time
 import ./edits { Edit }
-import ./fixtures { board, hours, job_of, saw }
+import ./fixtures { an_hour_each, board, monday_with, site_of }
 import ./generated
-import ./plan { Plan }
+import ./plan
 import ./undoing { Step }
-
-const monday = Date { year: 2027, month: 6, day: 7 }
-
-fn sawing(crews: [Str]) -> List<Job> {
-  List.filled_by(crews.size, at => job_of(at, crews[at], [saw], 60, hours(10, 16)))
-}
-
-fn site_with(first: [Job], day: Setup = Setup { supply: board }) -> Diary {
-  var filled = copy day
-  for job in first { edits.save_job(edit filled, job) }
-
-  Diary { today: Day { date: monday, plan: Plan(filled, 0) } }
-}
 
 fn go_on(edit site: Diary, jobs: [Job]) {
   site.start_day(diary.next_working_day(site.today.date), jobs)
@@ -35,7 +22,7 @@ fn renaming(site: Diary, from: Str, typed: Str) -> Renaming {
 fn names(site: Diary) -> List<Text> { site.crews().map(crew => crew.name) }
 
 test "a name is trimmed, has from 1 to 30 characters, and may differ in just its capitals" {
-  site = site_with(sawing(["tilers", "Welders"]))
+  site = site_of(["tilers", "Welders"])
   expect names(renaming(site, "tilers", "\u{a0} Tilers ").after) == ["Tilers", "Welders"]
   expect names(renaming(site, "tilers", " {"é".repeat(30)} ").after)[0] == "é".repeat(30)
   expect renaming(site, "tilers", "e".repeat(31)) fails Refusal.too_long
@@ -44,12 +31,12 @@ test "a name is trimmed, has from 1 to 30 characters, and may differ in just its
 }
 
 test "a name is taken by a crew with a job, with credit, that was told or that's only in Week" {
-  var site = site_with(sawing(["Tielrs", "Gone"]), day: Setup {
+  var site = monday_with(an_hour_each(["Tielrs", "Gone"]), Setup {
     supply: board,
     crews: [Crew { name: "Away", credit: 60 }],
   })
 
-  go_on(edit site, sawing(["Tielrs", "Here", "Told"]))
+  go_on(edit site, an_hour_each(["Tielrs", "Here", "Told"]))
   site.today.tell(Told(site.today.plan, "Told"))
   revise(edit site, :drop_job(2))
   rival = each("Here", "Away", "Told", "Gone")
@@ -57,18 +44,18 @@ test "a name is taken by a crew with a job, with credit, that was told or that's
 }
 
 test "the name of a job that was removed is free, and brings no color with it" {
-  var site = site_with(sawing(["Tilers", "Tielrs"]))
+  var site = site_of(["Tilers", "Tielrs"])
   revise(edit site, :drop_job(0))
-  if each(false, true) { go_on(edit site, sawing(["Tielrs"])) }
+  if each(false, true) { go_on(edit site, an_hour_each(["Tielrs"])) }
   step = renaming(site, "Tielrs", "Tilers")
   expect step.after.days().all(day => day.plan.setup.crews == [Crew { name: "Tilers", color: 1 }])
   expect step.undone(step.after) == site
 }
 
 test "a crew that came back in other capitals is renamed on each day, and Undo restores each" {
-  var site = site_with(sawing(["tilers"]))
+  var site = site_of(["tilers"])
   go_on(edit site, [])
-  go_on(edit site, sawing(["Tilers"]))
+  go_on(edit site, an_hour_each(["Tilers"]))
   step = renaming(site, "Tilers", "Tiling Ltd")
   expect names(site) == ["tilers", "Tilers"] and names(step.after) == ["Tiling Ltd"]
   expect step.after.days().map(day => day.share("Tiling Ltd").given) == [60, 0, 60]
@@ -76,7 +63,7 @@ test "a crew that came back in other capitals is renamed on each day, and Undo r
 }
 
 test "Undo outlasts telling and a turn, and takes back neither" {
-  var site = site_with(sawing(["Tielrs"]))
+  var site = site_of(["Tielrs"])
   step = renaming(site, "Tielrs", "Tilers")
   var later = copy step.after
   later.today.plan.advance(630)
@@ -87,11 +74,11 @@ test "Undo outlasts telling and a turn, and takes back neither" {
 }
 
 test "Undo is refused after another change, on the next day, or if the old name has been told" {
-  step = renaming(site_with(sawing(["Tielrs"])), "Tielrs", "Tilers")
+  step = renaming(site_of(["Tielrs"]), "Tielrs", "Tilers")
   var later = copy step.after
   match each(0..3) {
     0 => revise(edit later, :set_dead("6", true))
-    1 => go_on(edit later, sawing(["Tilers"]))
+    1 => go_on(edit later, an_hour_each(["Tilers"]))
     else => later.today.tell(Told { crew: "tielrs", jobs: [], turns: [] })
   }
 
@@ -99,15 +86,15 @@ test "Undo is refused after another change, on the next day, or if the old name 
 }
 
 test "a telling that's late follows a rename, but not a job that has gone or changed crews" {
-  site = site_with(sawing(["Tielrs"]))
+  site = site_of(["Tielrs"])
   shown = Told(site.today.plan, "Tielrs")
   renamed = renaming(site, "Tielrs", "Tilers").after.today
   expect under_its_present_name(shown, renamed) == Told(renamed.plan, "Tilers")
   expect under_its_present_name(Told { ..shown, jobs: [], turns: [] }, renamed) is none
 
   var moved = copy site
-  revise(edit moved, :save_job(sawing(["Tilers"])[0]))
-  expect under_its_present_name(shown, each(moved, site_with([])).today) == shown
+  revise(edit moved, :save_job(an_hour_each(["Tilers"])[0]))
+  expect under_its_present_name(shown, each(moved, site_of([])).today) == shown
 }
 
 // Each crew is here by its color, so a rename should make no difference to any of this.
@@ -140,7 +127,7 @@ test "a renamed crew fares just as it would have, in this plan, the next and the
   seed: u32,
 ) {
   var dice = random.new(seed)
-  var site = site_with([], day: generated.crowded_setup(edit dice))
+  var site = monday_with([], generated.crowded_setup(edit dice))
   for _ in 0..2 { go_on(edit site, crowd(edit dice)) }
 
   tell_some_and_change(edit site, seed)

@@ -1,14 +1,11 @@
-import ./fixtures { board, hours, job_of, saw }
-
-const monday = Date { year: 2027, month: 6, day: 7 }
-const sawing = job_of(1, "Carpenters", [saw], 240, hours(7, 17))
+import ./fixtures { board, carpentry, hours, monday }
 
 fn on_monday(minute: times.Minute) -> WallTime { WallTime { date: monday, minute } }
 
 fn with_own_site() -> Sites {
   var sites = Sites()
   sites.start_own(Setup { supply: board }, on_monday(420))
-  _ = sites.change_plan(:revise(:save_job(sawing), []), on_monday(420))
+  _ = sites.change_plan(:revise(:save_job(carpentry), []), on_monday(420))
   sites
 }
 
@@ -34,7 +31,7 @@ test "a change starts from the clock's minute, and not from an earlier one if th
 test "a day that's started twice is put away once" {
   var sites = with_own_site()
   for _ in 0..2 {
-    sites.start_day(monday.with_day(8), [sawing], on_monday(1000))
+    sites.start_day(monday.with_day(8), [carpentry], on_monday(1000))
   }
 
   expect sites.shown().days().map(day => Int(day.date.day)) == [7, 8]
@@ -43,8 +40,8 @@ test "a day that's started twice is put away once" {
 test "a day that hasn't begun can't be ended, but can be brought forward to this morning" {
   var sites = with_own_site()
   (tuesday, friday) = (monday.with_day(8), monday.with_day(11))
-  sites.start_day(friday, [sawing], on_monday(1000))
-  sites.start_day(monday.with_day(14), [sawing], on_monday(1000))
+  sites.start_day(friday, [carpentry], on_monday(1000))
+  sites.start_day(monday.with_day(14), [carpentry], on_monday(1000))
   expect sites.shown().today.date == friday
 
   _ = sites.change_plan(:pin(1, hours(10, 11)), on_monday(1000))
@@ -141,7 +138,7 @@ test "nobody is told on a new or a moved day, even from a tab that still shows t
   var sites = with_own_site()
   tell_carpenters(edit sites)
   (stale, monday_shown) = (copy sites.shown().today.told, sites.day_shown())
-  sites.start_day(monday.with_day(8), [sawing], on_monday(1000))
+  sites.start_day(monday.with_day(8), [carpentry], on_monday(1000))
   sites.tell(stale, monday_shown)
   expect sites.shown().today.told == []
 

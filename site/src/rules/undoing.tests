@@ -1,8 +1,7 @@
-import ./fixtures { board, heater, hours, job_of, saw }
+import ./fixtures { board, carpentry, heater, hours, job_of }
 import ./jobs { Job }
 import ./setup { Setup }
 
-const sawing = job_of(1, "Carpenters", [saw], 240, hours(7, 17))
 const drying = job_of(2, "Plasterers", [heater], 240, hours(7, 17))
 
 fn at(plan: Plan, minute: Minute) -> Plan {
@@ -12,11 +11,11 @@ fn at(plan: Plan, minute: Minute) -> Plan {
 }
 
 fn morning() -> Plan {
-  at(Plan(Setup { supply: board, jobs: [sawing, drying] }, 420), 490)
+  at(Plan(Setup { supply: board, jobs: [carpentry, drying] }, 420), 490)
 }
 
 test "a change can be undone until the first minute that a crew has worked to it" {
-  step = Step(morning(), :revise(:save_job(Job { ..sawing, minutes: 120 }), []))
+  step = Step(morning(), :revise(:save_job(Job { ..carpentry, minutes: 120 }), []))
   expect step.undone(at(step.after, 540)) == at(morning(), 540)
   expect step.undone(at(step.after, 541)) is none
 }
@@ -34,8 +33,8 @@ test "a change can't be undone from under a later one" {
 
 test "a change of crew can't be undone once the job has had power" {
   step = Step(
-    Plan(Setup { supply: board, jobs: [sawing] }, 400),
-    :revise(:save_job(Job { ..sawing, crew: "Roofers" }), []),
+    Plan(Setup { supply: board, jobs: [carpentry] }, 400),
+    :revise(:save_job(Job { ..carpentry, crew: "Roofers" }), []),
   )
   expect step.undone(at(step.after, 420)) is not none
   expect step.undone(at(step.after, 421)) is none
@@ -43,10 +42,10 @@ test "a change of crew can't be undone once the job has had power" {
 
 test "a fresh plan can be taken, and then undone, until the first minute that it would differ in" {
   turns = [
-    fixtures.turn_of(sawing, hours(7, 8), ["1"]),
-    fixtures.turn_of(sawing, hours(9, 12), ["1"]),
+    fixtures.turn_of(carpentry, hours(7, 8), ["1"]),
+    fixtures.turn_of(carpentry, hours(9, 12), ["1"]),
   ]
-  offer = Step.afresh(fixtures.plan_of([sawing], turns, now: 430))
+  offer = Step.afresh(fixtures.plan_of([carpentry], turns, now: 430))
   expect offer.after.turns_of(1).map(turn => turn.span) == [hours(7, 11)]
   taken = offer.taken(at(offer.before, 480)) else panic("it was refused")
   expect taken == at(offer.after, 480) and offer.undone(taken) == at(offer.before, 480)

@@ -9,7 +9,7 @@ import ./telling { Told }
 import ./undoing { Step }
 
 const pouring = job_of(1, "Concreters", [pump], 60, hours(7, 8))
-const sawing = job_of(2, "Carpenters", [saw], 60, hours(7, 12))
+const ripping = job_of(2, "Carpenters", [saw], 60, hours(7, 12))
 
 fn said(plan: Plan, job: Job) -> List<Text> {
   waits_of(plan, [], job)
@@ -17,28 +17,28 @@ fn said(plan: Plan, job: Job) -> List<Text> {
 }
 
 test "a crew is told who has the power, and which limit stops them sharing it" {
-  plan = Plan(Setup { supply: board, jobs: [pouring, sawing] }, 420)
+  plan = Plan(Setup { supply: board, jobs: [pouring, ripping] }, 420)
   expect said(plan, pouring) == []
-  expect said(plan, sawing) == [
+  expect said(plan, ripping) == [
     "07:00–08:00 It's the turn of Concreters. The starting surge would take the generator to 13 kW, and its limit is 12 kW.",
   ]
 }
 
 test "a crew is told about a pin, whether it's theirs or another's" {
-  var plan = Plan(Setup { supply: board, jobs: [pouring, sawing] }, 420)
+  var plan = Plan(Setup { supply: board, jobs: [pouring, ripping] }, 420)
   plan.pin(1, hours(7, 8))
-  expect waits_of(plan, [], sawing)[0].cause == "“Job 1” is pinned for 07:00–08:00."
+  expect waits_of(plan, [], ripping)[0].cause == "“Job 1” is pinned for 07:00–08:00."
   plan.pin(2, hours(10, 11))
-  expect said(plan, sawing) == ["07:00–10:00 The foreman has pinned this job for later."]
+  expect said(plan, ripping) == ["07:00–10:00 The foreman has pinned this job for later."]
 }
 
 test "a crew is told when the outlets are taken, dead or too small" {
   drying = job_of(3, "Carpenters", [heater], 60, hours(7, 8))
-  plan = Plan(Setup { supply: supply_of([:l1]), jobs: [pouring, sawing, drying] }, 420)
-  expect said(plan, sawing)
+  plan = Plan(Setup { supply: supply_of([:l1]), jobs: [pouring, ripping, drying] }, 420)
+  expect said(plan, ripping)
     == ["07:00–08:00 It's the turn of your own job “Job 3”. There's no outlet left for “Saw”."]
   expect waits_of(plan, [], pouring)[0].cause == "This is too much for the supply, even by itself."
-  expect said(edits.apply(plan, :set_dead("1", true)), sawing)
+  expect said(edits.apply(plan, :set_dead("1", true)), ripping)
     == ["07:00–12:00 An outlet needs fixing first. Every outlet that could take “Saw” is dead."]
 }
 
@@ -70,8 +70,9 @@ test "every minute that a job wants power and hasn't got it has one reason" (see
 test "a crew that waits for another crew and for itself is told which is which" {
   welding = job_of(3, "Welders", [saw], 60, hours(7, 8))
   drying = job_of(4, "Carpenters", [heater], 60, hours(7, 8))
-  plan = Plan(Setup { supply: supply_of([:l1, :l2]), jobs: [sawing, welding, drying] }, 420)
-  expect waits_of(plan, [], sawing)[0].cause == "It's the turn of Welders and your own job “Job 4”."
+  plan = Plan(Setup { supply: supply_of([:l1, :l2]), jobs: [ripping, welding, drying] }, 420)
+  expect waits_of(plan, [], ripping)[0].cause
+    == "It's the turn of Welders and your own job “Job 4”."
 }
 
 fn runs(turns: [Turn], job: Int, minute: Int) -> Bool {
@@ -164,14 +165,14 @@ fn causes(turns: [Turn], job: Job, told: [Turn] = []) -> List<Text> {
 test "where there's room, the reason depends on what comes next, and on what the crew was told" {
   pour = fixtures.turn_of(pouring, Span { from: 420, until: 470 }, ["7"])
   (soon, late) =
-    (fixtures.turn_of(sawing, hours(8, 9), ["1"]), fixtures.turn_of(sawing, hours(10, 11), ["1"]))
-  expect causes([pour, soon], sawing)[1..]
+    (fixtures.turn_of(ripping, hours(8, 9), ["1"]), fixtures.turn_of(ripping, hours(10, 11), ["1"]))
+  expect causes([pour, soon], ripping)[1..]
     == ["07:50–08:00 The power changes hands on the next quarter hour."]
-  expect causes([pour, late], sawing, told: [late])[1..]
+  expect causes([pour, late], ripping, told: [late])[1..]
     == ["07:50–10:00 You keep the turn that you were told."]
-  expect causes([pour, late], sawing, told: [soon])[1..]
+  expect causes([pour, late], ripping, told: [soon])[1..]
     == ["07:50–10:00 This job keeps the later turn that was planned for it."]
-  expect causes([pour], Job { ..sawing, window: hours(7, 8) })[1..]
+  expect causes([pour], Job { ..ripping, window: hours(7, 8) })[1..]
     == ["07:50–08:00 The power isn't handed on for a gap this short."]
-  expect causes([], sawing) == ["07:00–12:00 The plan has no turn for this job at this time."]
+  expect causes([], ripping) == ["07:00–12:00 The plan has no turn for this job at this time."]
 }

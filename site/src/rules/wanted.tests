@@ -1,9 +1,9 @@
 import ./fixtures { hours, job_of, saw, turn_of }
 
-const sawing = job_of(1, "Carpenters", [saw], 120, hours(8, 12))
+const ripping = job_of(1, "Carpenters", [saw], 120, hours(8, 12))
 
 fn is_allowed(spans: [Span], now: Minute = 0) -> Bool {
-  first_unwanted([sawing], spans.map(span => turn_of(sawing, span, ["1"])), now) is none
+  first_unwanted([ripping], spans.map(span => turn_of(ripping, span, ["1"])), now) is none
 }
 
 test "a turn may reach both ends of its job's hours, and not a minute beyond" {

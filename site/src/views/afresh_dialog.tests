@@ -1,5 +1,6 @@
 import test_tabs { BrowserTab, css, open_tab, wait }
-import ./own_site { add_job, listed, open_own_site, pumping, turns }
+import ../rules/fixtures { pumping }
+import ./own_site { add_job, listed, open_own_site, turns }
 
 with test_tabs
 

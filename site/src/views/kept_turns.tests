@@ -1,7 +1,8 @@
 // What the foreman sees of a replan, once crews have been told.
 import test_tabs { BrowserTab, css, open_tab, wait }
+import ../rules/fixtures { pumping, sawing }
 import ../rules/setup { Crew }
-import ./own_site { add_job, listed, open_own_site, pumping, sawing, turns }
+import ./own_site { add_job, listed, open_own_site, turns }
 import ./small_site { in_job }
 
 with test_tabs

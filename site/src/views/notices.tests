@@ -1,6 +1,7 @@
 // A notice never lies over a form or a question, where a tap that's meant for one could hit it.
 import test_tabs { BrowserTab, css, open_tab }
-import ./own_site { open_own_site, sawing }
+import ../rules/fixtures { sawing }
+import ./own_site { open_own_site }
 
 with test_tabs
 

@@ -5,28 +5,12 @@ import test_tabs { BrowserTab, css, open_tab }
 import time { Date }
 import ../rules/diary { Day, Diary }
 import ../rules/edits
-import ../rules/fixtures { big_pump, hours, saw }
+import ../rules/fixtures
 import ../rules/jobs { Job }
 import ../rules/plan { Plan }
 import ../rules/sample
 import ../rules/setup { Crew, Setup }
 import ./small_site { in_job }
-
-// Each job is named for its crew.
-pub fn pumping(crew: Str, length: Int, from: Int, until: Int) -> Job {
-  Job {
-    id: 0,
-    crew,
-    name: crew,
-    machines: [big_pump],
-    minutes: 60 * length,
-    window: hours(from, until),
-  }
-}
-
-pub fn sawing(crew: Str, length: Int, from: Int, until: Int) -> Job {
-  Job { ..pumping(crew, length, from, until), machines: [saw] }
-}
 
 pub fn open_own_site(wanted: [Job], crews: List<Crew> = []) -> BrowserTab {
   var day = Setup { supply: sample.supply, crews }

@@ -1,9 +1,9 @@
 // What the foreman sees when he gives the outlets other labels.
 import test_tabs { BrowserTab, css, open_tab, wait }
-import ../rules/fixtures { watts }
+import ../rules/fixtures { sawing, watts }
 import ../rules/jobs { Job }
 import ../rules/power { Machine, Power }
-import ./own_site { listed, open_own_site, sawing, turns }
+import ./own_site { listed, open_own_site, turns }
 import ./small_site { in_job }
 
 with test_tabs

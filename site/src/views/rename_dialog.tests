@@ -1,6 +1,7 @@
 import test_tabs { BrowserTab, css, open_tab, wait }
+import ../rules/fixtures { pumping, sawing }
 import ../rules/jobs { Job }
-import ./own_site { add_job, listed, open_own_site, pumping, sawing, turns }
+import ./own_site { add_job, listed, open_own_site, turns }
 
 with test_tabs
 

@@ -1,5 +1,6 @@
 import test_tabs { BrowserTab, css, open_tab }
-import ./own_site { open_own_site, sawing, turns }
+import ../rules/fixtures { sawing }
+import ./own_site { open_own_site, turns }
 import ./small_site { in_job, open_small_site, turn_times }
 
 with test_tabs

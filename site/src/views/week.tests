@@ -2,11 +2,11 @@ import json
 import test_tabs { BrowserTab, css, open_tab }
 import time { Date }
 import ../rules/edits
+import ../rules/fixtures { pumping, sawing }
 import ../rules/jobs { Job }
 import ../rules/plan { Plan }
 import ../rules/sample
 import ../rules/setup { Setup }
-import ./own_site { pumping, sawing }
 import ./small_site { open_small_site, turn_times }
 
 with test_tabs

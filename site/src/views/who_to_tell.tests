@@ -1,7 +1,8 @@
 import test_tabs { BrowserTab, css, open_tab }
+import ../rules/fixtures { pumping, sawing }
 import ../rules/jobs { Job }
 import ./handouts { Links }
-import ./own_site { add_job, listed, open_own_site, pumping, sawing, turns }
+import ./own_site { add_job, listed, open_own_site, turns }
 
 with test_tabs
 

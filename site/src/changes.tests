@@ -1,5 +1,8 @@
 import test_tabs { BrowserTab, css, open_tab, wait }
-import ./views/small_site { in_job, open_small_site }
+import ./views/filling_in { begin_job, fill_machine }
+import ./views/reading { in_job }
+import ./views/saved_site { saved }
+import ./views/small_site { open_small_site }
 
 with test_tabs
 
@@ -9,11 +12,9 @@ type Deed = add_job | change_job | remove_job | set_limits | pin_turn | mark_dea
 fn carry_out(tab: BrowserTab, deed: Deed, nth: Int) {
   match deed {
     :add_job => {
-      tab.click("Add a job")
-      for field in ["Crew", "Machine 1", "Running kW: machine 1", "Starting kW: machine 1"] {
-        tab.type(field, "{nth + 1}")
-      }
-
+      number = "{nth + 1}"
+      begin_job(tab, number)
+      fill_machine(tab, 1, number, number, number)
       tab.click("Save and replan")
     }
     :change_job | :remove_job => {
@@ -134,8 +135,8 @@ test "a change to something that another tab has since changed does nothing, and
     }
   }
 
-  saved = second.stored(:local, "site-generator")
+  stored = saved(second)
   first.click(last_step)
-  expect second.stored(:local, "site-generator") == saved
+  expect saved(second) == stored
   expect first.is_visible("Nothing was changed, since the plan has moved on. Please start again.")
 }

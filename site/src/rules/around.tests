@@ -3,7 +3,6 @@ import ./fixtures { big_pump, hours, job_of, plan_with, pumping, saw, watts }
 import ./jobs { Job }
 import ./plan { Plan }
 import ./power { Machine }
-import ./sample
 import ./setup { Crew }
 import ./times { Span }
 

@@ -1,6 +1,5 @@
 // When somebody has to go without for a whole day, credit decides who, and then the earlier days.
 import random
-import time
 import ./diary { Day, Diary }
 import ./edits
 import ./fixtures { big_pump, hours, job_of, monday_with, plan_with, watts }

@@ -1,13 +1,9 @@
 import random
-import time
 import ./diary { Diary }
 import ./edits
 import ./entries { JobEntry }
 import ./fixtures { an_hour_each, site_of }
-import ./jobs
-import ./plan
 import ./renaming { Renaming }
-import ./setup
 
 fn add_job_for(edit site: Diary, typed: Str) {
   entry = JobEntry { ..JobEntry.of_job(an_hour_each([typed])[0]), id: none }

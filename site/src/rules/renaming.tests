@@ -1,10 +1,8 @@
 import json
 import random
-import time
 import ./edits { Edit }
 import ./fixtures { an_hour_each, board, monday_with, site_of }
 import ./generated
-import ./plan
 import ./undoing { Step }
 
 fn go_on(edit site: Diary, jobs: [Job]) {

@@ -1,6 +1,9 @@
 import test_tabs { BrowserTab, css, open_tab, wait }
 import ../rules/fixtures { pumping }
-import ./own_site { add_job, listed, open_own_site, turns }
+import ./filling_in { add_job }
+import ./own_site { open_own_site }
+import ./reading { listed, turns }
+import ./saved_site { saved }
 
 with test_tabs
 
@@ -68,10 +71,10 @@ test "sharing afresh gives a latecomer a turn, just as was shown, and later repl
 test "declining changes nothing, and the latecomer starts the next day with credit and nobody told" {
   set_time_limit(120s)
   tab = with_roofers_shut_out()
-  saved = tab.stored(:local, "site-generator")
+  stored = saved(tab)
   for step in ["Share out afresh", "Cancel"] { tab.click(step) }
 
-  expect tab.stored(:local, "site-generator") == saved
+  expect saved(tab) == stored
   for step in ["End the day", "Start Tuesday"] { tab.click(step) }
 
   expect tab.texts(css(".crew h3, .credit")) == ["Concreters", "Screeders", "Roofers", "2 h credit"]
@@ -95,9 +98,9 @@ test "a plan that another tab has overtaken is refused" {
   (tab, other) = (with_roofers_shut_out(), open_tab("/"))
   tab.click("Share out afresh")
   other.click("Mark dead: outlet 1")
-  saved = tab.stored(:local, "site-generator")
+  stored = saved(tab)
   tab.click("Use this plan")
-  expect tab.stored(:local, "site-generator") == saved
+  expect saved(tab) == stored
   expect tab.is_visible("Nothing was changed, since the plan has moved on. Please start again.")
 }
 

@@ -1,9 +1,9 @@
-import test_tabs { BrowserTab, css, open_tab, role, wait }
-import ../rules/edits
-import ../rules/fixtures { big_pump, hours, job_of }
-import ../rules/sample
+import test_tabs { BrowserTab, css, open_tab, wait }
+import ../rules/fixtures { big_pump, hours, job_of, setup_with }
 import ../rules/setup { Setup }
-import ./small_site { in_job, open_small_site }
+import ./filling_in { add_hoist }
+import ./reading { copied_link, in_job }
+import ./small_site { open_small_site }
 
 with test_tabs
 
@@ -11,8 +11,7 @@ fn link_for(foreman: BrowserTab, crew: Str) -> Text {
   foreman.click("Crews")
   foreman.click(css("h2", text: crew))
   foreman.click("Copy a link for their phones")
-  link = foreman.copied() else ""
-  "/?{link.cut('?').1 else ""}"
+  copied_link(foreman)
 }
 
 test "a link shows the same screen on a phone that has none of the foreman's data" {
@@ -29,13 +28,9 @@ test "a link shows the same screen on a phone that has none of the foreman's dat
 test "a link from a real site follows the phone's clock, and never offers yesterday's turns" {
   set_time_limit(120s)
   foreman = open_tab("/")
-  for step in ["Set up your own", "Save the limits", "Add a job"] { foreman.click(step) }
+  for step in ["Set up your own", "Save the limits"] { foreman.click(step) }
 
-  foreman.type("Crew", "Müller & Sons #2")
-  foreman.type("Machine 1", "hoi")
-  foreman.click(role(:option, "Hoist, 1.5 kW"))
-  foreman.type("Any time from", "09:15")
-  foreman.click("Save and replan")
+  add_hoist(foreman, crew: "Müller & Sons #2", from: "09:15")
   link = link_for(foreman, "Müller & Sons #2")
   foreman.close()
 
@@ -55,12 +50,8 @@ test "a link that was cut short says so" {
 }
 
 fn three_pumps() -> Setup {
-  var day = Setup { supply: sample.supply }
-  for id, crew in ["Concreters", "Screeders", "Plasterers"] {
-    edits.save_job(edit day, job_of(id, crew, [big_pump], 60, hours(10, 12)))
-  }
-
-  day
+  crews = ["Concreters", "Screeders", "Plasterers"]
+  setup_with(List.filled_by(3, id => job_of(id, crews[id], [big_pump], 60, hours(10, 12))))
 }
 
 const too_many_pumps = "Running this would take the generator to 18 kW, and its limit is 16 kW."
@@ -112,12 +103,9 @@ test "a link from the sample says that it's from the sample" {
 test "every screen that a crew sees says so while it shows the sample, and only then" {
   set_time_limit(120s)
   foreman = open_tab("/")
-  for step in ["Set up your own", "Save the limits", "Add a job"] { foreman.click(step) }
+  for step in ["Set up your own", "Save the limits"] { foreman.click(step) }
 
-  foreman.type("Crew", "Tilers")
-  foreman.type("Machine 1", "hoi")
-  for step in [role(:option, "Hoist, 1.5 kW"), "Save and replan"] { foreman.click(step) }
-
+  add_hoist(foreman, crew: "Tilers")
   screens = [open_tab("/?screen=crews"), open_tab("/?screen=crews&crew=Tilers")]
   for is_sample in [false, true] {
     if is_sample {

@@ -1,21 +1,15 @@
-import test_tabs { BrowserTab, css, open_tab, role, wait }
-import ./small_site { in_job, open_small_site, turn_times }
+import test_tabs { css, open_tab, role, wait }
+import ./filling_in { begin_job, fill_machine }
+import ./reading { in_job, problem, turn_times }
+import ./saved_site { saved }
+import ./small_site { open_small_site }
 
 with test_tabs
-
-fn fill_machine(tab: BrowserTab, number: Int, name: Str, running: Str, starting: Str) {
-  tab.type("Machine {number}", name)
-  tab.type("Running kW: machine {number}", running)
-  tab.type("Starting kW: machine {number}", starting)
-}
-
-fn problem(tab: BrowserTab) -> Text { tab.texts(css(".problem")).join("") }
 
 test "a latecomer's linked machines are planned from the next quarter hour" {
   set_time_limit(120s)
   tab = open_small_site(now: 490)
-  tab.click("Add a job")
-  tab.type("Crew", "Roofers")
+  begin_job(tab, "Roofers")
   fill_machine(tab, 1, "Hoist", "1", "2")
   tab.click("Link another machine")
   tab.click("Link another machine")
@@ -85,8 +79,7 @@ test "a job that finishes early keeps its hours, and one that never ran is remov
 test "a change soon after a job is saved brings no warning, and is undone by itself" {
   set_time_limit(120s)
   tab = open_tab("/")
-  tab.click("Add a job")
-  tab.type("Crew", "Roofers")
+  begin_job(tab, "Roofers")
   fill_machine(tab, 1, "Lift", "1", "2")
   tab.click("Save and replan")
   wait(3s)
@@ -102,11 +95,11 @@ const keeps_its_crew = "“Pour” has had power today, so its crew can't be cha
 test "a job that has had power can't change crews, but can be renamed or retyped" {
   set_time_limit(120s)
   tab = open_small_site(now: 450)
-  saved = tab.stored(:local, "site-generator")
+  stored = saved(tab)
   tab.click("Change Pour")
   tab.type("Crew", "Screeders")
   tab.click("Save and replan")
-  expect problem(tab) == keeps_its_crew and tab.stored(:local, "site-generator") == saved
+  expect problem(tab) == keeps_its_crew and saved(tab) == stored
   tab.type("Crew", "CONCRETERS")
   tab.type("Work", "Footings")
   tab.click("Save and replan")
@@ -133,8 +126,7 @@ test "a job is said to be saved only if it will outlast a reload" {
   is_full = each(true, false)
   tab = open_small_site()
   tab.set_storage_full(is_full)
-  tab.click("Add a job")
-  tab.type("Crew", "Roofers")
+  begin_job(tab, "Roofers")
   fill_machine(tab, 1, "Hoist", "1", "2")
   tab.click("Save and replan")
   expect tab.has_text(css("body"), "Your changes couldn't be saved on this device.") == is_full

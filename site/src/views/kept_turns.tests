@@ -2,8 +2,9 @@
 import test_tabs { BrowserTab, css, open_tab, wait }
 import ../rules/fixtures { pumping, sawing }
 import ../rules/setup { Crew }
-import ./own_site { add_job, listed, open_own_site, turns }
-import ./small_site { in_job }
+import ./filling_in { add_job }
+import ./own_site { open_own_site }
+import ./reading { copied_link, in_job, listed, turns }
 
 with test_tabs
 
@@ -108,7 +109,7 @@ test "a crew that keeps a later turn is told so, on its screen, on Plan and in i
       tab.click(step)
     }
 
-    phone = open_tab("/?{(tab.copied() else "").cut('?').1 else ""}", browser: "phone")
+    phone = open_tab(copied_link(tab), browser: "phone")
     for screen in [tab, phone] {
       expect screen.texts(css(".headline, .why")) == ["Wait until 13:00", reason]
     }

@@ -1,5 +1,6 @@
 import test_tabs { BrowserTab, css, open_tab }
-import ./small_site { in_job, open_small_site, turn_times }
+import ./reading { in_job, problem, turn_times }
+import ./small_site { open_small_site }
 
 with test_tabs
 
@@ -10,9 +11,7 @@ fn ask_to_pin(tab: BrowserTab, job: Str, from: Str, length: Str) {
   tab.type("For", length)
 }
 
-fn refusal(tab: BrowserTab) -> Text {
-  tab.texts(css(".problem")).join("").replace("That can't be pinned. ", "")
-}
+fn refusal(tab: BrowserTab) -> Text { problem(tab).replace("That can't be pinned. ", "") }
 
 test "a pin moves the others aside, and unpinning shares the time out again" {
   tab = open_small_site()

@@ -1,22 +1,16 @@
 // What the foreman sees when he gives the outlets other labels.
-import test_tabs { BrowserTab, css, open_tab, wait }
+import test_tabs { css, open_tab, wait }
 import ../rules/fixtures { sawing, watts }
 import ../rules/jobs { Job }
 import ../rules/power { Machine, Power }
-import ./own_site { listed, open_own_site, turns }
-import ./small_site { in_job }
+import ./filling_in { add_job, relabel }
+import ./own_site { open_own_site }
+import ./reading { in_job, listed, turns }
 
 with test_tabs
 
 fn running(name: Str, draw: Power, is_three_phase: Bool = false) -> Job {
   Job { ..sawing(name, 2, 10, 12), machines: [Machine { name, draw, is_three_phase }] }
-}
-
-fn relabel(tab: BrowserTab, labels: [Str]) {
-  tab.click("Limits")
-  for at, label in labels { tab.type("Label: row {at + 1}", label) }
-
-  tab.click("Save the limits")
 }
 
 const letters: [Str] = ["A", "B", "C", "D", "E", "F", "G", "H"]
@@ -63,21 +57,8 @@ test "when two labels are swapped, a running machine stays in its socket and on 
     tab.reload()
   }
 
-  tab.click("Add a job")
-  for (field, text) in [
-    ("Crew", "Pavers"),
-    ("Machine 1", "Second boiler"),
-    ("Running kW: machine 1", "3.2"),
-    ("Starting kW: machine 1", "3.2"),
-    ("Any time from", "11:00"),
-    ("Until", "14:00"),
-    ("Needs power for", "3 h"),
-  ] {
-    tab.type(field, text)
-  }
-
   // The third row is on L2.
-  tab.click("Save and replan")
+  add_job(tab, Job { ..sawing("Pavers", 3, 11, 14), name: "Second boiler", machines: [boiler] })
   expect turns(tab, "Second boiler") == ["11:00–14:00 at 1"]
 }
 

@@ -1,22 +1,14 @@
 import test_tabs { BrowserTab, css, open_tab, wait }
 import ../rules/fixtures { pumping, sawing }
 import ../rules/jobs { Job }
-import ./own_site { add_job, listed, open_own_site, turns }
+import ./filling_in { add_job, rename }
+import ./own_site { open_own_site }
+import ./reading { copied_link, listed, problem, turns }
+import ./saved_site { saved, store }
 
 with test_tabs
 
-fn rename(tab: BrowserTab, crew: Str, typed: Str) {
-  tab.click("Rename {crew}")
-  expect tab.value("Name") == crew
-  tab.type("Name", typed)
-  tab.click("Save the name")
-}
-
 fn crews(tab: BrowserTab) -> List<Text> { tab.texts(css(".crew h3")) }
-
-fn problem(tab: BrowserTab) -> Text { tab.texts(css(".problem")).join("") }
-
-fn saved(tab: BrowserTab) -> Text? { tab.stored(:local, "site-generator") }
 
 const cutting = Job { ..sawing("Tielrs", 2, 10, 12), name: "Cut tiles" }
 const pouring = Job { ..pumping("Concreters", 2, 10, 12), name: "Pour" }
@@ -87,14 +79,14 @@ test "a listed crew stays listed once, and its next link has the new name" {
   tab = open_own_site([pouring])
   for step in ["Copy link: Concreters", "Mark dead: outlet 7"] { tab.click(step) }
 
-  sent = tab.copied() else ""
+  sent = copied_link(tab)
   rename(tab, "Concreters", "Groundworkers")
   expect listed(tab)
     == ["Groundworkers", "Pour", "For 10:00–12:00, Pump moves from outlet 7 to outlet 8."]
   tab.click("Copy link: Groundworkers")
   expect listed(tab) == []
-  for (link, name) in [(sent, "Concreters"), (tab.copied() else "", "Groundworkers")] {
-    expect open_tab("/?{link.cut('?').1 else ""}", browser: "phone").texts(css("h1")) == [name]
+  for (link, name) in [(sent, "Concreters"), (copied_link(tab), "Groundworkers")] {
+    expect open_tab(link, browser: "phone").texts(css("h1")) == [name]
   }
 }
 
@@ -198,11 +190,11 @@ test "a form that another tab's rename has overtaken changes nothing" {
 test "a tab that still shows the old name tells the renamed crew" {
   set_time_limit(120s)
   tab = open_own_site([cutting])
-  shown = tab.stored(:local, "site-generator")
+  shown = saved(tab)
   rename(tab, "Tielrs", "Tilers")
-  newer = tab.stored(:local, "site-generator")
-  tab.store(:local, "site-generator", shown)
-  tab.store(:local, "site-generator", newer, is_heard: false)
+  newer = saved(tab)
+  store(tab, shown)
+  store(tab, newer, is_heard: false)
   tab.click(each("Told: Tielrs", "Copy link: Tielrs"))
   expect listed(tab) == []
   tab.click("Crews")

@@ -1,10 +1,12 @@
 import test_tabs { BrowserTab, css, open_blank_tab, open_tab, role, wait }
-import ./small_site { turn_times }
+import ./filling_in { add_hoist }
+import ./reading { turn_times }
+import ./saved_site { store }
 
 with test_tabs
 
 // Opens the page at 07:55 on a Thursday in Tokyo, where it's still Wednesday by UTC.
-fn open_own_site() -> BrowserTab {
+fn set_up_in_tokyo() -> BrowserTab {
   tab = open_blank_tab()
   wait(61h + 55m)  // A test's clock starts at 09:00 UTC on Monday, 1 March 2027.
   tab.set_time_zone("Asia/Tokyo")
@@ -16,17 +18,9 @@ fn open_own_site() -> BrowserTab {
   tab
 }
 
-fn add_hoist(tab: BrowserTab) {
-  tab.click("Add a job")
-  tab.type("Crew", "Roofers")
-  tab.type("Machine 1", "hoi")
-  tab.click(role(:option, "Hoist, 1.5 kW"))
-  tab.click("Save and replan")
-}
-
 test "a site of one's own starts empty, and follows the device's clock" {
   set_time_limit(120s)
-  tab = open_own_site()
+  tab = set_up_in_tokyo()
   expect tab.texts(css("h1")) == ["Thursday 07:55"] and tab.is_visible("No jobs yet")
   expect not tab.is_visible("+15 min")
   add_hoist(tab)
@@ -39,7 +33,7 @@ test "a site of one's own starts empty, and follows the device's clock" {
 
 test "a change starts from the true minute, even if the screen hasn't caught up" {
   set_time_limit(120s)
-  tab = open_own_site()
+  tab = set_up_in_tokyo()
   add_hoist(tab)
   wait(5s)
   tab.reload()
@@ -51,7 +45,7 @@ test "a change starts from the true minute, even if the screen hasn't caught up"
 
 test "a job can't change crews after its first minute, even if the screen hasn't caught up" {
   set_time_limit(120s)
-  tab = open_own_site()
+  tab = set_up_in_tokyo()
   add_hoist(tab)
   wait(5s)
   tab.reload()
@@ -67,7 +61,7 @@ test "a job can't change crews after its first minute, even if the screen hasn't
 
 test "after some days away, the new day is planned from the present minute" {
   set_time_limit(120s)
-  first = open_own_site()
+  first = set_up_in_tokyo()
   add_hoist(first)
   first.close()
   wait(24h * 4 + 65m)
@@ -86,7 +80,7 @@ test "after some days away, the new day is planned from the present minute" {
 
 test "a day that's started late shows only the time that was left, on Plan and in Week" {
   set_time_limit(120s)
-  first = open_own_site()
+  first = set_up_in_tokyo()
   add_hoist(first)
   first.close()
   wait(24h + 7h + 5m)
@@ -106,7 +100,7 @@ test "a day that's started late shows only the time that was left, on Plan and i
 
 test "the sample can be visited and restarted without losing the site, until that's erased" {
   set_time_limit(120s)
-  tab = open_own_site()
+  tab = set_up_in_tokyo()
   add_hoist(tab)
   for step in [
     "My site",
@@ -130,13 +124,13 @@ test "the sample can be visited and restarted without losing the site, until tha
 
 test "saved data that can't be read is reported" {
   tab = open_tab("/")
-  tab.store(:local, "site-generator", "nonsense")
+  store(tab, "nonsense")
   expect tab.has_text(css(".alert"), "couldn't be read")
 }
 
 test "a day that was started with the wrong date can be given the right one" {
   set_time_limit(120s)
-  tab = open_own_site()
+  tab = set_up_in_tokyo()
   add_hoist(tab)
   tab.click("End the day")
   tab.type("Next working day", "2072-03-05")
@@ -157,7 +151,7 @@ test "a day that was started with the wrong date can be given the right one" {
 
 test "the button and the form that move a day fit a phone" {
   set_time_limit(120s)
-  tab = open_own_site()
+  tab = set_up_in_tokyo()
   tab.resize(360, 740)
   for step in ["End the day", "Start Friday"] { tab.click(step) }
 

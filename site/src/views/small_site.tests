@@ -5,15 +5,14 @@
 // and the concreters for two, with two of credit:
 //
 //   07:00 concreters at outlet 7,  08:00 to 10:00 tilers at outlets 1 and 3,  10:00 concreters
-import json
-import test_tabs { BrowserTab, css, open_tab }
-import time { Date }
+import test_tabs { BrowserTab }
 import ../rules/diary { Day, Diary }
-import ../rules/fixtures { board, extractor, hours, job_of, pump, saw }
+import ../rules/fixtures { board, extractor, hours, job_of, monday, pump, saw }
 import ../rules/jobs { Job }
 import ../rules/plan { Plan }
 import ../rules/setup { Crew, Setup }
 import ../rules/times { Minute }
+import ./saved_site { open_site }
 
 pub const small_setup = Setup {
   supply: board,
@@ -27,13 +26,5 @@ pub const small_setup = Setup {
 pub fn open_small_site(now: Minute = 420, setup: Setup = small_setup) -> BrowserTab {
   var plan = Plan(setup, 0)
   plan.advance(now)
-  site = Diary { today: Day { date: Date { year: 2027, month: 6, day: 7 }, plan } }
-  tab = open_tab("/")
-  tab.store(:local, "site-generator", "\{\"sample\":{json.encode(site)}}")
-  tab.reload()
-  tab
+  open_site(Diary { today: Day { date: monday, plan } })
 }
-
-pub fn in_job(name: Str, selector: Str) -> Text { css("[data-job='{name}'] {selector}") }
-
-pub fn turn_times(tab: BrowserTab, job: Str) -> List<Text> { tab.texts(in_job(job, ".time")) }

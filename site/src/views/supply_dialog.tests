@@ -1,7 +1,9 @@
 import test_tabs { BrowserTab, css, open_tab }
 import ../rules/fixtures { sawing }
-import ./own_site { open_own_site, turns }
-import ./small_site { in_job, open_small_site, turn_times }
+import ./own_site { open_own_site }
+import ./reading { in_job, turn_times, turns }
+import ./saved_site { saved, store }
+import ./small_site { open_small_site }
 
 with test_tabs
 
@@ -112,17 +114,17 @@ test "whatever another tab has done, a form revives nothing, and is refused just
   (first, second) = (open_small_site(), open_tab("/", browser: "other"))
   for step in ["Mark dead: outlet 1", "Limits"] { first.click(step) }
 
-  second.store(:local, "site-generator", first.stored(:local, "site-generator"))
+  store(second, saved(first))
   carry_out(second, deed)
-  saved = second.stored(:local, "site-generator")
-  first.store(:local, "site-generator", saved, is_heard: is_heard)
+  stored = saved(second)
+  store(first, stored, is_heard: is_heard)
   first.type("Running kW: the generator", "9")
   first.click("Save the limits")
   if deed is :mark_dead | :new_figure {
     expect first.count(css("dialog")) == 0 and first.texts(css(".reading"))[0].ends_with("of 9 kW")
   } else {
     expect first.texts(css(".problem")) == [overtaken]
-    expect first.stored(:local, "site-generator") == saved
+    expect saved(first) == stored
   }
 
   first.reload()

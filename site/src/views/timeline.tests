@@ -1,5 +1,6 @@
 import test_tabs { BrowserTab, css }
-import ./small_site { in_job, open_small_site, turn_times }
+import ./reading { in_job, turn_times }
+import ./small_site { open_small_site }
 
 with test_tabs
 

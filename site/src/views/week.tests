@@ -1,13 +1,11 @@
-import json
 import test_tabs { BrowserTab, css, open_tab }
 import time { Date }
-import ../rules/edits
-import ../rules/fixtures { pumping, sawing }
+import ../rules/fixtures { pumping, sawing, setup_with }
 import ../rules/jobs { Job }
 import ../rules/plan { Plan }
-import ../rules/sample
-import ../rules/setup { Setup }
-import ./small_site { open_small_site, turn_times }
+import ./reading { turn_times }
+import ./saved_site { open_site, open_stored }
+import ./small_site { open_small_site }
 
 with test_tabs
 
@@ -108,9 +106,7 @@ test "a crew that has waited keeps that waiting when a limit is lowered below it
 const four_days: [u8] = embed "../rules/golden/four_days.json"
 
 test "the days that an earlier version saved decide who goes without after a change" {
-  tab = open_tab("/")
-  tab.store(:local, "site-generator", "\{\"sample\":{four_days.utf8_lossy()}}")
-  tab.reload()
+  tab = open_stored("\{\"sample\":{four_days.utf8_lossy()}}")
   expect tab.texts(css(".share .hours")) == ["1 h of 1 h", "1 h of 1 h", "0 min of 1 h"]
   tab.click("Mark dead: outlet 1")
   expect tab.texts(css(".share .hours")) == ["0 min of 1 h", "1 h of 1 h", "1 h of 1 h"]
@@ -134,21 +130,14 @@ fn fits_on_paper(tab: BrowserTab, margin: Int = 38) -> Bool {
 }
 
 fn open_week(wanted: [Job], days: Int) -> BrowserTab {
-  var day = Setup { supply: sample.supply }
-  for at, job in wanted { edits.save_job(edit day, Job { ..job, id: at }) }
-
-  var site = Diary {
-    today: Day { date: Date { year: 2027, month: 6, day: 21 }, plan: Plan(day, 0) },
-  }
-
+  numbered = List.filled_by(wanted.size, at => Job { ..wanted[at], id: at })
+  plan = Plan(setup_with(numbered), 0)
+  var site = Diary { today: Day { date: Date { year: 2027, month: 6, day: 21 }, plan } }
   for _ in 1..days {
-    site.start_day(diary.next_working_day(site.today.date), day.jobs)
+    site.start_day(diary.next_working_day(site.today.date), numbered)
   }
 
-  tab = open_tab("/?screen=week")
-  tab.store(:local, "site-generator", "\{\"sample\":{json.encode(site)}}")
-  tab.reload()
-  tab
+  open_site(site, address: "/?screen=week")
 }
 
 test "on a tablet, two crews whose names begin alike can be told apart" {

@@ -1,8 +1,11 @@
 import test_tabs { BrowserTab, css, open_tab }
 import ../rules/fixtures { pumping, sawing }
 import ../rules/jobs { Job }
+import ./filling_in { add_job }
 import ./handouts { Links }
-import ./own_site { add_job, listed, open_own_site, turns }
+import ./own_site { open_own_site }
+import ./reading { listed, turns }
+import ./saved_site { saved, store }
 
 with test_tabs
 
@@ -47,11 +50,11 @@ test "a crew is told by its button or its link, and an Undo after that lists it 
 
 test "a crew is told the turns that were shown, though another tab has just changed them" {
   tab = with_the_pump_moved()
-  shown = tab.stored(:local, "site-generator")
+  shown = saved(tab)
   tab.click("Undo")
-  newer = tab.stored(:local, "site-generator")
-  tab.store(:local, "site-generator", shown)
-  tab.store(:local, "site-generator", newer, is_heard: false)
+  newer = saved(tab)
+  store(tab, shown)
+  store(tab, newer, is_heard: false)
   tab.click(each("Told: Concreters", "Copy link: Concreters", "Everyone's told"))
   expect listed(tab)
     == ["Concreters", "Concreters", "For 10:00–12:00, Pump moves from outlet 8 to outlet 7."]

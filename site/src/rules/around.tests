@@ -30,13 +30,13 @@ test "a crew that's owed power takes one round, or less if that's all it needs" 
     == ["0: 10:00–11:15", "1: 11:15–11:30", "0: 11:30–14:00"]
 }
 
-test "it takes nothing that's kept if there's any room beside it" {
+test "a crew that's owed power takes no kept turn if there's any room beside them" {
   plan = plan_with([Job { ..pumping("Crew 0", 4, 10, 14), minutes: 225 }], [0, 600], now: 540)
   expect outline(with_latecomer(plan, pumping("Crew 1", 4, 10, 14, id: 1)))
     == ["0: 10:00–13:45", "1: 13:45–14:00"]
 }
 
-test "it spares a crew's only turn, a turn under way, and crews with as much credit" {
+test "an owed turn spares a crew's only turn, a turn under way, and crews with as much credit" {
   wanted = [
     pumping("Crew 0", 1, 10, 11),
     pumping("Crew 1", 2, 11, 13, id: 1),

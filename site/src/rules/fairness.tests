@@ -130,7 +130,7 @@ test "with several outlets and credit, the crew that does worst does nearly as w
   expect missed <= 5
 }
 
-test "that holds on each day of a week, by the credit that the days before it left" {
+test "on each day of a week, the crew that does worst by its credit does nearly as well as it could" {
   var dice = random.new(2), missed = 0
   for _ in 0..60 {
     var model = small_site(edit dice)

@@ -162,6 +162,6 @@ test "whoever has been told, renaming a job costs them nothing, and leaves turns
 }
 
 // On the first, two crews have to split a gap. On the second, a turn under way stops and resumes.
-test "nor does it on two days when a crew that was owed power once took a kept turn" {
+test "renaming a job costs nothing on two days when a crew that was owed power took a kept turn" {
   rename_through_a_day(each(8279, 10_714))
 }

@@ -114,7 +114,7 @@ test "a day whose labels keep changing goes just like one whose labels never do"
   compare_twin_days(seed)
 }
 
-test "so it does when a pin that's under way is relabeled, and has to move in the same minute" {
+test "new labels make no difference to a pin that's under way, and has to move in the same minute" {
   compare_twin_days(1_473_333_107)
 }
 

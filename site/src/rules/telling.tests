@@ -30,7 +30,7 @@ test "a pin, a new name, or the same machine under a new job is no difference" {
   expect difference(again, [turn_of(again, hours(10, 12), ["1"])]) is none
 }
 
-test "nor is it one if two like machines change places" {
+test "two like machines that change places are no difference to their crew" {
   told = Told(plan_of([drying], [turn_of(drying, hours(7, 8), ["1", "3"])]), "Plasterers")
   swapped = plan_of([drying], [turn_of(drying, hours(7, 8), ["3", "1"])])
   expect told.first_difference(swapped) is none

@@ -177,7 +177,7 @@ test "the longest names and figures are whole at any width, and every column is 
   expect fits_on_paper(tab) and fits_on_paper(tab, margin: 76)
 }
 
-test "so they are in the table for sharing out afresh" {
+test "the longest names and figures are whole in the table for sharing out afresh" {
   set_time_limit(120s)
   tab = open_week(widest_jobs(), 1)
   for step in ["Plan", "Share out afresh"] { tab.click(step) }

@@ -1,6 +1,8 @@
 import test_tabs { BrowserTab, css, open_tab, wait }
+import ./rules/fixtures { sawing }
 import ./views/filling_in { begin_job, fill_machine }
-import ./views/reading { in_job }
+import ./views/own_site { open_own_site }
+import ./views/reading { in_job, problem, turns }
 import ./views/saved_site { saved }
 import ./views/small_site { open_small_site }
 
@@ -139,4 +141,18 @@ test "a change to something that another tab has since changed does nothing, and
   first.click(last_step)
   expect saved(second) == stored
   expect first.is_visible("Nothing was changed, since the plan has moved on. Please start again.")
+}
+
+test "a refusal stays in its own form, and the next form opens without it" {
+  (first, second) = (open_own_site([sawing("Tilers", 2, 10, 12)]), open_tab("/"))
+  for tab in [first, second] { tab.click("Change Tilers") }
+
+  second.type("Needs power for", "1 h")
+  second.click("Save and replan")
+  first.click("Remove this job")
+  expect problem(first) == "Nothing was changed, since the plan has moved on. Please start again."
+  first.click("Cancel")
+  expect turns(first, "Tilers") == ["10:00–11:00 at 1"]
+  first.click(each("Rename Tilers", "Change Tilers"))
+  expect first.count(css("dialog")) == 1 and problem(first) == ""
 }

@@ -1,9 +1,9 @@
 // What the foreman sees when he gives the outlets other labels.
 import test_tabs { css, open_tab, wait }
-import ../rules/fixtures { sawing, watts }
+import ../rules/fixtures { pumping, sawing, watts }
 import ../rules/jobs { Job }
 import ../rules/power { Machine, Power }
-import ./filling_in { add_job, relabel }
+import ./filling_in { add_job, relabel, rename }
 import ./own_site { open_own_site }
 import ./reading { in_job, listed, turns }
 
@@ -88,4 +88,75 @@ test "a pin doesn't pass from a row that's removed to the row that's given its l
   expect tab.is_visible("“Tilers”, 10:00–12:00, would keep its time, with Saw at outlet A.")
   tab.click("Go ahead")
   expect tab.texts(css(".pinned .outlet, .pinned .time")) == ["A", "10:00–12:00"]
+}
+
+test "a pin that's relabeled twice has three parts, and only the last is asked about" {
+  set_time_limit(5m)
+  tab = open_own_site([sawing("Tilers", 2, 10, 12)])
+  for step in [in_job("Tilers", ".turn"), "Pin it", "Everyone's told"] { tab.click(step) }
+
+  wait(90m)
+  relabel(tab, ["A"])
+  wait(30m)
+  relabel(tab, ["B"])
+  expect turns(tab, "Tilers") == ["10:00–10:30 at 1", "10:30–11:00 at A", "11:00–12:00 at B"]
+  expect tab.count(css(".pinned")) == 3
+  expect listed(tab)
+    == ["Tilers", "Tilers", "For 11:00–12:00, Saw moves from outlet 1 to outlet B."]
+
+  tab.click("Mark dead: outlet B")
+  expect tab.is_visible("“Tilers”, 11:00–12:00, would keep its time, with Saw at outlet 2.")
+  tab.click("Go ahead")
+  expect turns(tab, "Tilers").last() == "11:00–12:00 at 2"
+  expect tab.texts(css(".share .hours")) == ["2 h of 2 h"]
+}
+
+test "a turn doesn't pass from a row that's removed to the row that's given its label" {
+  set_time_limit(5m)
+  tab = open_own_site([sawing("Tilers", 2, 10, 12)])
+  tab.click("Everyone's told")
+  wait(90m)
+  for step in ["Limits", "Remove row 1"] { tab.click(step) }
+
+  expect tab.value("Label: row 2") == "3"
+  tab.type("Label: row 2", "1")
+  tab.click("Save the limits")
+  expect turns(tab, "Tilers") == ["10:00–10:30 at 1", "10:30–12:00 at 2"]
+  expect tab.texts(css(".reading"))[1..3] == ["2 of 6 kW", "0 of 6 kW"]
+  expect listed(tab)
+    == ["Tilers", "Tilers", "For 10:30–12:00, Saw moves from outlet 1 to outlet 2."]
+  expect not tab.screen().contains("removed")
+  tab.click("By outlet")
+  expect not tab.screen().contains("removed") and tab.count(css("[data-outlet]")) == 7
+}
+
+test "a dead mark follows its row through a swap of labels, and into the next day" {
+  set_time_limit(120s)
+  tab = open_own_site([sawing("Tilers", 2, 10, 12)])
+  tab.click("Mark dead: outlet 1")
+  expect turns(tab, "Tilers") == ["10:00–12:00 at 2"]
+  relabel(tab, ["3", "2", "1"])
+  for step in ["End the day", "Start Tuesday"] { tab.click(step) }
+
+  expect tab.texts(css(".marking b")) == ["3", "2", "1", "4", "5", "6", "7", "8"]
+  expect tab.texts(css(".dead .marking b")) == ["3"]
+  expect turns(tab, "Tilers") == ["10:00–12:00 at 2"]
+}
+
+test "a kept turn outlasts a new name and new labels, until the day is shared out afresh" {
+  set_time_limit(5m)
+  tab = open_own_site([pumping("Concreters", 3, 10, 13), pumping("Screeders", 1, 10, 16)])
+  for step in ["Everyone's told", "Change Concreters", "Remove this job"] { tab.click(step) }
+
+  wait(70m)
+  rename(tab, "Screeders", "Floor gang")
+  relabel(tab, ["1", "2", "3", "4", "5", "6", "P", "Q"])
+  for step in ["Crews", css("h2", text: "Floor gang")] { tab.click(step) }
+
+  expect tab.texts(css(".headline, .why"))
+    == ["Wait until 13:00", "You keep the turn that you were told."]
+  expect tab.texts(css(".plugs .number")) == ["Outlet Q"]
+  for step in ["Plan", "Share out afresh", "Use this plan"] { tab.click(step) }
+
+  expect turns(tab, "Screeders") == ["10:10–11:10 at P"]
 }

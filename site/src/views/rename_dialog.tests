@@ -251,3 +251,16 @@ test "a site that was saved with both spellings keeps both crews, whose jobs can
   expect tab.texts(css(".crew :is(h3, .hours, .job b)"))
     == ["Site crew", "1 h of 1 h", "Cut", "Site crew", "1 h of 1 h", "Trim"]
 }
+
+test "a crew is joined in other capitals and spacing, and its new name is tidied" {
+  set_time_limit(120s)
+  tab = open_own_site([sawing("Tilers", 2, 10, 12), sawing("Site crew", 2, 10, 12)])
+  add_job(tab, Job { ..sawing("SITE   CREW", 1, 10, 12), name: "Trim" })
+  expect tab.texts(css(".crew :is(h3, .hours)"))
+    == ["Tilers", "2 h of 2 h", "Site crew", "3 h of 3 h"]
+  tab.click("Everyone's told")
+  rename(tab, "Site crew", " site    Gang ")
+  expect tab.is_visible("“Site crew” is now “site Gang”.") and listed(tab) == []
+  tab.click("Rename site Gang")
+  expect tab.value("Name") == "site Gang"
+}

@@ -1,7 +1,8 @@
 import test_tabs { BrowserTab, css, open_tab }
 import ../rules/fixtures { sawing }
+import ./filling_in { relabel }
 import ./own_site { open_own_site }
-import ./reading { in_job, turn_times, turns }
+import ./reading { in_job, problem, turn_times, turns }
 import ./saved_site { saved, store }
 import ./small_site { open_small_site }
 
@@ -139,4 +140,40 @@ test "an answer about a dead outlet is refused if its label has gone to another 
   first.click("Go ahead")
   expect first.is_visible("Nothing was changed, since the plan has moved on. Please start again.")
   expect second.count(css(".socket.dead")) == 0
+}
+
+test "a label that's repeated or blank is refused, as is a board with no outlets" {
+  set_time_limit(120s)
+  tab = open_own_site([sawing("Tilers", 2, 10, 12)])
+  relabel(tab, ["a", "A"])
+  expect problem(tab) == "Two outlets are labeled A."
+  tab.type("Label: row 2", " ")
+  expect problem(tab) == "Give each outlet the label that it has on the board."
+  for _ in 0..8 { tab.click("Remove row 1") }
+
+  tab.click("Save the limits")
+  expect problem(tab) == "Add at least one outlet."
+  tab.click("Cancel")
+  expect tab.texts(css(".marking b")) == ["1", "2", "3", "4", "5", "6", "7", "8"]
+  expect turns(tab, "Tilers") == ["10:00–12:00 at 1"]
+}
+
+test "a form that another tab has overtaken can be saved once that tab has pressed Undo" {
+  set_time_limit(120s)
+  is_heard = each(true, false)
+  (first, second) = (open_own_site([sawing("Tilers", 2, 10, 12)]), open_tab("/", browser: "other"))
+  store(second, saved(first))
+  first.click("Limits")
+  first.type("Running kW: the generator", "12")
+  relabel(second, ["A"])
+  store(first, saved(second), is_heard: is_heard)
+  first.click("Save the limits")
+  expect first.texts(css(".problem")) == [overtaken]
+
+  second.click("Undo")
+  store(first, saved(second))
+  expect problem(first) == ""
+  first.click("Save the limits")
+  expect first.texts(css(".marking b")) == ["1", "2", "3", "4", "5", "6", "7", "8"]
+  expect first.texts(css(".reading"))[0] == "0 of 12 kW"
 }

@@ -116,3 +116,11 @@ test "every screen that a crew sees says so while it shows the sample, and only 
     for tab in screens.list() + [phone] { expect tab.is_visible(sample_warning) == is_sample }
   }
 }
+
+const sent_link: [u8] = embed "../rules/golden/sent_link.txt"
+
+test "a link that an earlier version made still opens" {
+  phone = open_tab("/?handout#{sent_link.utf8_lossy().trim()}")
+  expect phone.texts(css("h1, .headline, .plugs .number"))
+    == ["Tilers", "Power on until 12:00", "Outlet 2"]
+}

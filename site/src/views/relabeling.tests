@@ -6,6 +6,7 @@ import ../rules/power { Machine, Power }
 import ./filling_in { add_job, relabel, rename }
 import ./own_site { open_own_site }
 import ./reading { in_job, listed, turns }
+import ./saved_site { open_stored }
 
 with test_tabs
 
@@ -159,4 +160,19 @@ test "a kept turn outlasts a new name and new labels, until the day is shared ou
   for step in ["Plan", "Share out afresh", "Use this plan"] { tab.click(step) }
 
   expect turns(tab, "Screeders") == ["10:10–11:10 at P"]
+}
+
+// An earlier version saved this at 10:30, after one save had removed row 1, changed the label 3 to
+// 1, and lowered the generator to 8 kW. That shut out a pump, which was waiting on dead outlets.
+const removed_row: [u8] = embed "../rules/golden/removed_row.json"
+
+test "a site that was saved with a row removed and a job shut out carries on as it was" {
+  tab = open_stored("\{\"sample\":{removed_row.utf8_lossy()}}")
+  expect turns(tab, "Tilers") == ["10:00–10:30 at 1", "10:30–12:00 at 2"] and listed(tab) == []
+  relabel(tab, ["A"])
+  tab.reload()
+  expect turns(tab, "Tilers") == ["10:00–10:30 at 1", "10:30–12:00 at A"]
+  expect tab.texts(css(".share .hours")) == ["2 h of 2 h", "0 min of 2 h"]
+  tab.click("End the day")
+  expect tab.texts(css(".credits li")) == ["Concreters 2 h"]
 }

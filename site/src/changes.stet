@@ -2,8 +2,9 @@
 import unicode
 import widgets/dialog
 import widgets/toasts
-import ./rules/edits { Edit, RowsChanged }
+import ./rules/edits { Edit }
 import ./rules/jobs { Turn }
+import ./rules/limits { RowsChanged }
 import ./rules/names
 import ./rules/plan { ChangesHands, Plan }
 import ./rules/reasons

@@ -1,8 +1,9 @@
 // Short ways to write the supplies, jobs and turns that the tests use.
 import time { Date }
 import ./diary { Day, Diary }
-import ./edits { Edit, Limits }
+import ./edits { Edit }
 import ./jobs { Job, Machines, Minutes, Plug, Turn }
+import ./limits { Limits }
 import ./plan { Plan, SavedPlan }
 import ./power { Machine, Outlet, Power, Supply, Watts, Wiring }
 import ./relabeling

@@ -4,8 +4,9 @@ import time { Date }
 import unicode { name_key }
 import ./briefing { JobBriefing }
 import ./diary { Day }
-import ./edits { Edit, Limits }
+import ./edits { Edit }
 import ./jobs { Job, Plug, Turn }
+import ./limits { Limits }
 import ./plan { Plan }
 import ./power { Outlet, Power, Stage, Wiring }
 import ./relabeling
@@ -197,17 +198,17 @@ spec fn changes_only_labels(limits: Limits, plan: Plan) -> Bool {
 }
 
 proof fn only_labels_are_noticed(limits: Limits, plan: Plan) {
-  (change, was) = (Edit.set_supply(limits), plan.setup.supply.outlets)
+  was = plan.setup.supply.outlets
 
-  require changes_only_labels(limits, plan) and change.only_relabels(plan) returns _
+  require changes_only_labels(limits, plan) and limits.only_relabels(plan) returns _
 
-  claim change.only_relabels(plan)
+  claim limits.only_relabels(plan)
   claim every row in 0..was.size {
-    change.relabeling(plan).of(was[row].label) == limits.supply.outlets[row].label
+    limits.relabeling(plan).of(was[row].label) == limits.supply.outlets[row].label
   }
 
   prove every row in 0..was.size {
-    change.relabeling(plan).of(was[row].label) == limits.supply.outlets[row].label
+    limits.relabeling(plan).of(was[row].label) == limits.supply.outlets[row].label
   }
 
   prove every row in 0..was.size {
@@ -225,8 +226,8 @@ pub proof fn new_labels_move_no_machine(limits: Limits, before: Plan, after: Pla
   require before.now <= minute
 
   // A proof can't otherwise tell that these come to an end.
-  require change.only_relabels(before) returns _
-  require change.relabeling(before).of_turns(before.turns) returns _
+  require limits.only_relabels(before) returns _
+  require limits.relabeling(before).of_turns(before.turns) returns _
 
   claim relabeling.have_the_same_times_and_loads(after.turns, before.turns)
   claim every turn in before.turns {
@@ -246,7 +247,7 @@ pub proof fn new_labels_move_no_machine(limits: Limits, before: Plan, after: Pla
   }
 
   only_labels_are_noticed(limits, before)
-  labels = change.relabeling(before)
+  labels = limits.relabeling(before)
   prove every turn in before.turns {
     if turn.span.from <= minute < turn.span.until {
       any it in labels.of_turn(turn) {

@@ -69,8 +69,8 @@ pub fn Sites.change_plan(edit self, change: Change, now: WallTime) -> Step {
     @shown().today.plan.turns == (old self).shown().today.plan.turns
   }
 
-  claim if succeeds and change is :revise(revision, _) {
-    revision.revives_nothing(result.before.setup, result.after.setup)
+  claim if succeeds and change is :revise(:set_supply(limits), _) {
+    limits.revives_nothing(result.before.setup, result.after.setup)
   }
 
   claim @shown().today.told == (old self).shown().today.told

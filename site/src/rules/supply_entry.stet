@@ -1,7 +1,7 @@
 // Reads the form for the generator and its outlets.
 import unicode
-import ./edits { Limits }
 import ./entries { Mistake, PowerEntry }
+import ./limits { Limits }
 import ./power { Outlet, Supply, Wiring, has_unique_labels }
 import ./relabeling { Rows, rows_of }
 import ./setup { Round, Setup }

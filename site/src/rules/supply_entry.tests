@@ -1,4 +1,5 @@
 import random
+import ./edits
 import ./generated
 import ./plan { Plan }
 import ./sample

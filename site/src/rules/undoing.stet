@@ -1,6 +1,7 @@
 // Making a change and taking it back, neither of which may rewrite the hours that have passed.
-import ./edits { Edit, RowsChanged }
+import ./edits { Edit }
 import ./jobs { Plug, Turn }
+import ./limits { RowsChanged }
 import ./plan {
   ChangesHands, PinRefusal, Plan, has_the_same_past, keeps_the_past, keeps_the_pins, plugged_in,
 }
@@ -17,8 +18,8 @@ pub fn Step.new(plan: Plan, change: Change, promised: [Turn] = []) -> Step
     fails Fault | ChangesHands | RowsChanged | PinRefusal {
   claim if succeeds { result.before == plan }
   claim if succeeds { change.spares_the_other_pins(plan, result.after) }
-  claim if succeeds and change is :revise(revision, _) {
-    revision.revives_nothing(plan.setup, result.after.setup)
+  claim if succeeds and change is :revise(:set_supply(limits), _) {
+    limits.revives_nothing(plan.setup, result.after.setup)
   }
 
   claim if succeeds { change.keeps(promised, plan, result.after) }

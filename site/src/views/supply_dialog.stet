@@ -1,7 +1,7 @@
 // The limits of the generator, its phases and its outlets.
 import icons { Icon }
-import ../rules/edits { Limits }
 import ../rules/entries { PowerEntry }
+import ../rules/limits { Limits }
 import ../rules/power { Circuit, Wiring }
 import ../rules/setup { Round, Setup }
 import ../rules/supply_entry { OutletEntry, SupplyEntry }

@@ -259,6 +259,19 @@ pub proof fn new_labels_move_no_machine(limits: Limits, before: Plan, after: Pla
   }
 }
 
+// Whatever labels are typed, and however long they are.
+pub proof fn no_row_inherits_the_turns_of_one_that_is_removed(
+  limits: Limits,
+  plan: Plan,
+  removed: Text,
+) {
+  require (any it in plan.setup.supply.outlets { it.label == removed })
+    and limits.labels.get(removed) is none
+  claim every outlet in limits.supply.outlets {
+    limits.relabeling(plan).of(removed) != outlet.label
+  }
+}
+
 // A Renaming has `is_made` for today and for each earlier day, so these four hold of them all.
 pub proof fn no_crew_is_left_with_its_old_name(
   rename: Rename,

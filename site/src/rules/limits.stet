@@ -4,7 +4,7 @@ import ./edits { keeps_the_start }
 import ./jobs { Job, Turn }
 import ./plan { ChangesHands, Plan, keeps_the_past }
 import ./power { Outlet, Supply, has_unique_labels }
-import ./relabeling { NewLabel, Relabeling, Rows, rows_of }
+import ./relabeling { NewLabel, Relabeling, Rows, can_be_on_the_board, off_the_board, rows_of }
 import ./repinning
 import ./safety { Fault }
 import ./setup { Round, Setup }
@@ -12,6 +12,7 @@ import ./setup { Round, Setup }
 // The form was opened with the rows in `seen`. `labels` has the new label of each that's still
 // there, under the label that it had.
 pub data Limits { supply: Supply, round: Round, seen: Rows, labels: Map<Text, Text> }
+  where supply.outlets.all(it => can_be_on_the_board(it.label))
 
 pub data RowsChanged {}
 
@@ -39,13 +40,11 @@ pub fn Limits.apply(self, plan: Plan, agreed: [Turn], promised: [Turn]) -> Plan
   next
 }
 
-// An outlet that's removed gets a label too long for the form, so that its turns can't be taken for
-// those of a row that has been given its label.
 pub fn Limits.relabeling(self, plan: Plan) -> Relabeling {
   changed = plan.setup.supply.outlets.filter(it => @labels.get(it.label) != it.label)
   labels = changed.map(it => NewLabel {
     was: it.label,
-    becomes: @labels.get(it.label) else "{it.label} (removed)",
+    becomes: @labels.get(it.label) else off_the_board(it.label),
   })
 
   Relabeling { at: plan.now, labels }

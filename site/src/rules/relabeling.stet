@@ -8,6 +8,13 @@ import ./times { Minute, Span }
 
 pub data NewLabel { was: Text, becomes: Text }
 
+// What stands for a removed row in its turns, until they're replanned. It can't keep its label,
+// which another row may have taken, and it has to differ from any other removed row. A space in
+// front does both, since the form trims each label, and `Limits` can't hold one that isn't trimmed.
+pub fn off_the_board(label: Str) -> Text { " {label}" }
+
+pub fn can_be_on_the_board(label: Str) -> Bool { not label.starts_with(" ") }
+
 // The outlets whose labels changed at one minute.
 pub data Relabeling { at: Minute, labels: List<NewLabel> = [] }
 

@@ -133,3 +133,12 @@ test "a pin that's relabeled and let go of in the same minute still runs to the 
   expect plan.turns_of(1).map(turn => (turn.span.label(), turn.plugs[0].outlet, turn.is_pinned))
     == [("10:00–10:30", "1", true), ("10:30–11:00", "A", false)]
 }
+
+test "a removed row's pin goes to no other row, even one that's labeled to look like it" {
+  var plan = fixtures.plan_with([fixtures.sawing("Crew 0", 2, 10, 12)], [0])
+  plan.pin(0, fixtures.hours(10, 12))
+  var entry = SupplyEntry.from(plan.setup)
+  _ = entry.outlets.remove(0)
+  entry.outlets[0].label = each("1", " 1", "1 (removed)")
+  expect edits.pins_in_the_way(plan, saving(entry, plan)) == plan.pins()
+}

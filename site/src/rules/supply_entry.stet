@@ -3,7 +3,7 @@ import unicode
 import ./entries { Mistake, PowerEntry }
 import ./limits { Limits }
 import ./power { Outlet, Supply, Wiring, has_unique_labels }
-import ./relabeling { Rows, rows_of }
+import ./relabeling { Rows, can_be_on_the_board, rows_of }
 import ./setup { Round, Setup }
 
 // `saved_label` is how the outlet is found again after it has been given a new label.
@@ -86,6 +86,8 @@ pub fn SupplyEntry.checked(self, current: Setup, round: Round) -> Limits fails M
 }
 
 fn checked_outlets(rows: [OutletEntry]) -> List<Outlet> fails Mistake {
+  claim if succeeds { result.all(it => can_be_on_the_board(it.label)) }
+
   if rows.is_empty() { fail Mistake { message: "Add at least one outlet." } }
   var outlets = List<Outlet>(), labels = Set<Text>()
   for entry in rows {

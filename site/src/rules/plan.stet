@@ -1,13 +1,13 @@
 // One day's plan. Only this file can make or change one, so no other code can break its claims.
 import json { Json }
 import ./around { Proposal }
+import ./choosing
 import ./going_without { Outcome }
 import ./jobs { Job, Plug, Turn }
-import ./keeping
 import ./pairing { Obstacle }
 import ./power { has_unique_labels }
 import ./promises { Replan }
-import ./relabeling { Relabeling, as_labeled_now }
+import ./relabeling { Relabeling }
 import ./renaming { Rename }
 import ./safety { Fault }
 import ./setup { Setup }
@@ -229,16 +229,13 @@ pub fn Plan.pin(edit self, job: Int, span: Span, promised: [Turn] = []) fails Pi
     refusal.is_true_of(self, job, span)
   }
 
-  possible = Turn { job, span, plugs: @plugs_for_pin(job, span) }
-  (kept, under_way) = (settled(@turns, @now), @turns_at(@now))
-  plugs =
-    keeping.plugs_for_pin(possible, @setup, as_labeled_now(kept, @setup, @now), promised, @now)
-  pinned = Turn { job, span, plugs, is_pinned: true }
-  @turns = completed(@setup, kept + [pinned], @now, under_way, promised)
+  kept = settled(@turns, @now)
+  pinned = Turn { job, span, plugs: @plugs_for_pin(job, span, promised), is_pinned: true }
+  @turns = completed(@setup, kept + [pinned], @now, @turns_at(@now), promised)
 }
 
 // Ordinary turns make way for a pin, so only the limits and the other pins can block one.
-fn Plan.plugs_for_pin(self, id: Int, span: Span) -> List<Plug> fails PinRefusal {
+fn Plan.plugs_for_pin(self, id: Int, span: Span, promised: [Turn]) -> List<Plug> fails PinRefusal {
   // An impossible pin is refused here, and isn't left for the check on the planner to stop.
   claim if succeeds { @now <= span.from }
   claim if has_unique_labels(@setup.supply.outlets) { succeeds == @can_pin(id, span) }
@@ -257,26 +254,7 @@ fn Plan.plugs_for_pin(self, id: Int, span: Span) -> List<Plug> fails PinRefusal 
 
   minutes_left = max(0, job.minutes - jobs.minutes_given(kept, id))
   if span.length() > minutes_left { fail PinRefusal.longer_than_needed(minutes_left) }
-
-  usual = jobs.latest_outlets(as_labeled_now(@turns, @setup, @now), id, span.from)
-  others = as_labeled_now(kept, @setup, @now)
-
-  // The past's labels only sway which outlets are preferred, and not whether there's a way.
-  prove every plugs: List<Plug> {
-    pairing.is_a_way(@setup.supply, job.machines, span, others, plugs)
-      == pairing.is_a_way(@setup.supply, job.machines, span, kept, plugs)
-  } by {
-    prove every minute in span.from..span.until {
-      every circuit: power.Circuit {
-        every stage: power.Stage {
-          jobs.total_load(others, minute, circuit, stage)
-            == jobs.total_load(kept, minute, circuit, stage)
-        }
-      }
-    }
-  }
-
-  pairing.pair(@setup.supply, job.machines, span, others, usual) catch obstacle {
+  choosing.plugs_for_pin(self, job, span, kept, promised) catch obstacle {
     fail PinRefusal.blocked(obstacle)
   }
 }
@@ -392,7 +370,7 @@ fn completed(
   claim every turn in result { not turn.is_pinned or kept.has(turn) }
 
   Proposal { turns: proposed, owed } =
-    around.propose(setup, as_labeled_now(kept, setup, now), promised, now, under_way)
+    choosing.rest_of_the_day(setup, kept, promised, now, under_way)
   if proposed.any(turn => turn.span.from < now) { panic("the planner changed the past") }
   if proposed.any(turn => turn.is_pinned) { panic("the planner made a pin") }
   turns = kept.list() + proposed

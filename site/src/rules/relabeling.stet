@@ -82,22 +82,3 @@ pub fn Relabeling.of_turns(self, turns: [Turn]) -> List<Turn> {
 
   relabeled
 }
-
-// The turns with today's labels even for the hours that have passed. That's never saved or shown,
-// but it lets a job find its way back to the sockets that it was using.
-pub fn as_labeled_now(turns: [Turn], day: Setup, now: Minute) -> List<Turn> {
-  turns.map(turn => if turn.span.until <= now {
-    Turn { ..turn, plugs: plugs_now(turn, day) }
-  } else {
-    turn
-  })
-}
-
-fn plugs_now(elapsed: Turn, day: Setup) -> List<Plug> {
-  var plugs = copy elapsed.plugs
-  for since in day.relabelings.filter(it => elapsed.span.until <= it.at) {
-    plugs = since.of_plugs(plugs)
-  }
-
-  plugs
-}

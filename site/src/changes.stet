@@ -4,10 +4,10 @@ import widgets/dialog
 import widgets/toasts
 import ./rules/edits { Edit }
 import ./rules/jobs { Turn }
-import ./rules/limits { RowsChanged }
 import ./rules/names
 import ./rules/plan { ChangesHands, Plan }
 import ./rules/reasons
+import ./rules/relabeling { RowsChanged }
 import ./rules/renaming { Renaming }
 import ./rules/setup { Crew, Setup }
 import ./rules/sites { DayShown }
@@ -46,7 +46,7 @@ pub fn make(
 
     offer_undo(notice, :replan(state.change_plan(:revise(change, agreed))), once_saved: once_saved)
   } catch failure {
-    if failure is RowsChanged(_) { return false }  // The form for the limits now says why.
+    if failure is RowsChanged(stale) { fail stale }
     reason = if failure is ChangesHands(_) {
       "that job's turn has now begun"
     } else {

@@ -1,10 +1,10 @@
 // The changes that the foreman makes to a day's setup, and what they mean for his pins.
 import unicode
 import ./jobs { Job, Minutes, Turn, minutes_given }
-import ./limits { Limits, RowsChanged }
+import ./limits { Limits }
 import ./plan { ChangesHands, Plan, keeps_the_past }
 import ./power { Outlet, Supply }
-import ./relabeling { Relabeling }
+import ./relabeling { Relabeling, RowsChanged }
 import ./repinning
 import ./safety { Fault }
 import ./setup { Crew, Setup }

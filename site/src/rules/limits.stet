@@ -4,7 +4,7 @@ import ./edits { keeps_the_start }
 import ./jobs { Job, Turn }
 import ./plan { ChangesHands, Plan, keeps_the_past }
 import ./power { Outlet, Supply, has_unique_labels }
-import ./relabeling { NewLabel, Relabeling, Rows, can_be_on_the_board, off_the_board, rows_of }
+import ./relabeling { NewLabel, Relabeling, Rows, RowsChanged, can_be_on_the_board, off_the_board, rows_of }
 import ./repinning
 import ./safety { Fault }
 import ./setup { Round, Setup }
@@ -13,8 +13,6 @@ import ./setup { Round, Setup }
 // there, under the label that it had.
 pub data Limits { supply: Supply, round: Round, seen: Rows, labels: Map<Text, Text> }
   where supply.outlets.all(it => can_be_on_the_board(it.label))
-
-pub data RowsChanged {}
 
 pub fn Limits.apply(self, plan: Plan, agreed: [Turn], promised: [Turn]) -> Plan
     fails Fault | ChangesHands | RowsChanged {
@@ -26,7 +24,7 @@ pub fn Limits.apply(self, plan: Plan, agreed: [Turn], promised: [Turn]) -> Plan
   claim if succeeds { @keeps(promised, plan, result) }
   claim if succeeds { @spares_the_pins(agreed, plan, result) }
 
-  if @seen != rows_of(plan.setup) { fail RowsChanged {} }
+  @seen.check_against(plan.setup)
   (relabeling, needs_a_replan) = (@relabeling(plan), not @only_relabels(plan))
   var next = copy plan
 

@@ -26,6 +26,13 @@ pub fn rows_of(day: Setup) -> Rows {
   Rows { labels: day.supply.outlets.map(it => it.label), relabelings: day.relabelings }
 }
 
+pub data RowsChanged {}
+
+// A form for the limits says which row is which by the labels that it was opened with.
+pub fn Rows.check_against(self, current: Setup) fails RowsChanged {
+  if self != rows_of(current) { fail RowsChanged {} }
+}
+
 pub fn Relabeling.of(self, label: Str) -> Text {
   @labels.first_where(it => it.was == label)?.becomes else label
 }

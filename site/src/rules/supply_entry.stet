@@ -3,7 +3,7 @@ import unicode
 import ./entries { Mistake, PowerEntry }
 import ./limits { Limits }
 import ./power { Outlet, Supply, Wiring, has_unique_labels }
-import ./relabeling { Rows, can_be_on_the_board, rows_of }
+import ./relabeling { Rows, RowsChanged, can_be_on_the_board, rows_of }
 import ./setup { Round, Setup }
 
 // `saved_label` is how the outlet is found again after it has been given a new label.
@@ -60,15 +60,10 @@ pub fn SupplyEntry.add_outlet(edit self) {
   })
 }
 
-pub fn SupplyEntry.checked(self, current: Setup, round: Round) -> Limits fails Mistake {
+pub fn SupplyEntry.checked(self, current: Setup, round: Round) -> Limits fails RowsChanged | Mistake {
   claim if succeeds { has_unique_labels(result.supply.outlets) }
 
-  if @seen != rows_of(current) {
-    fail Mistake {
-      message: "Another tab has relabelled, added or removed an outlet since this form was opened. Cancel, and open Limits again.",
-    }
-  }
-
+  @seen.check_against(current)
   supply = Supply {
     generator: @generator.checked("The generator"),
     l1: @l1.checked("Phase L1"),

@@ -1,10 +1,10 @@
 // Making a change and taking it back, neither of which may rewrite the hours that have passed.
 import ./edits { Edit }
 import ./jobs { Plug, Turn }
-import ./limits { RowsChanged }
 import ./plan {
   ChangesHands, PinRefusal, Plan, has_the_same_past, keeps_the_past, keeps_the_pins, plugged_in,
 }
+import ./relabeling { RowsChanged }
 import ./safety { Fault }
 import ./times { Minute, Span }
 

@@ -1,8 +1,7 @@
 // Which of the foreman's dialogs is open.
 import ../changes
 import ../rules/jobs { Job, Turn }
-import ../rules/sample
-import ../rules/setup { Crew, Setup }
+import ../rules/setup { Crew }
 import ../state
 import ./afresh_dialog { AfreshDialog }
 import ./job_dialog { JobDialog }
@@ -50,25 +49,7 @@ pub view OpenDialog() {
     :afresh => <AfreshDialog/>
     :next_day => <NextDayDialog/>
     :move_day => <MoveDayDialog/>
-    :new_site => <SupplyDialog
-      key="new"
-      title="Enter your own generator's limits"
-      day={Setup { supply: sample.supply }}
-      on.save={state.start_own_site(Setup { supply: value.supply, round: value.round })}
-    />
-    :limits => <SupplyDialog
-      key="limits"
-      title="The generator's limits"
-      day={state.plan.setup}
-      on.save={
-        if await changes.make(
-          :set_supply(value),
-          "The limits are changed.",
-          once_saved: "The limits are saved.",
-        ) {
-          close()
-        }
-      }
-    />
+    :new_site => <SupplyDialog key="new" purpose={:new_site}/>
+    :limits => <SupplyDialog key="limits" purpose={:change}/>
   }
 }

@@ -1,28 +1,52 @@
 // The limits of the generator, its phases and its outlets.
 import icons { Icon }
-import ../rules/entries { PowerEntry }
+import ../changes
+import ../rules/entries { Mistake, PowerEntry }
 import ../rules/limits { Limits }
 import ../rules/power { Circuit, Wiring }
+import ../rules/relabeling { RowsChanged }
+import ../rules/sample
 import ../rules/setup { Round, Setup }
 import ../rules/supply_entry { OutletEntry, SupplyEntry }
+import ../state
+import ./dialogs
 import ./fields { FormDialog, PowerFields }
 
-pub view SupplyDialog(title: Str, day: Setup, on.save: Limits) {
-  var entry = SupplyEntry.from(day)
-  var chosen_round = day.round
+pub table Purpose | title: Str {
+  new_site        | "Enter your own generator's limits"
+  change          | "The generator's limits"
+}
+
+pub view SupplyDialog(purpose: Purpose) {
+  var entry = SupplyEntry.from(setup_for(purpose))
+  var chosen_round = setup_for(purpose).round
   var has_tried = false
 
-  fn save() {
+  // `problem_with` explains each failure for as long as it's true, so none is kept here.
+  fn try_to_save() {
     @has_tried = true
-    limits = @entry.checked(day, @chosen_round) catch _ { return }
-    await on.save(limits)
+    await save(@entry.checked(setup_for(purpose), @chosen_round)) catch _ {}
+  }
+
+  fn save(limits: Limits) {
+    if purpose == :new_site {
+      state.start_own_site(Setup { supply: limits.supply, round: limits.round })
+    } else if await changes.make(
+      :set_supply(limits),
+      "The limits are changed.",
+      once_saved: "The limits are saved.",
+    ) {
+      dialogs.close()
+    }
   }
 
   <FormDialog
-    title={title}
+    title={purpose.title}
     accept="Save the limits"
-    problem={if @has_tried { mistake_in(@entry, day, @chosen_round) } else { none }}
-    on.accept={await save()}
+    problem={
+      if @has_tried { problem_with(@entry, setup_for(purpose), @chosen_round) } else { none }
+    }
+    on.accept={await try_to_save()}
   >
     <p class="muted">
       "Running is what each part can carry all day, and starting is what it can bear for a moment. To allow no extra for surges, make the two the same."
@@ -57,8 +81,18 @@ pub view SupplyDialog(title: Str, day: Setup, on.save: Limits) {
   </FormDialog>
 }
 
-fn mistake_in(entry: SupplyEntry, current: Setup, round: Round) -> Text? {
-  _ = entry.checked(current, round) catch mistake { return mistake.message }
+fn setup_for(purpose: Purpose) -> Setup {
+  if purpose == :new_site { Setup { supply: sample.supply } } else { state.plan.setup }
+}
+
+fn problem_with(entry: SupplyEntry, current: Setup, round: Round) -> Text? {
+  _ = entry.checked(current, round) catch failure {
+    return match failure {
+      RowsChanged(_) => "Another tab has relabelled, added or removed an outlet since this form was opened. Cancel, and open Limits again."
+      Mistake(mistake) => mistake.message
+    }
+  }
+
   none
 }
 

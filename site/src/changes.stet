@@ -1,5 +1,4 @@
 // Makes the foreman's changes. It asks before one disturbs a pin, and offers to undo each.
-import unicode
 import widgets/dialog
 import widgets/toasts
 import ./rules/edits { Edit }
@@ -124,7 +123,7 @@ pub fn share_afresh(offer: Step) {
 // Returns false for a name that's refused, which the dialog then explains. The same name isn't a
 // change, so it leaves the offer of Undo as it is.
 pub fn rename_crew(crew: Crew, typed: Str) -> Bool {
-  if unicode.trim(typed) == crew.name or names.tidied(typed) == crew.name { return true }
+  if names.is_unchanged(typed, crew.name) { return true }
   step = state.rename_crew(crew, typed) catch _ { return false }
   offer_undo("“{step.rename.from}” is now “{step.rename.to}”.", :rename(step))
   true

@@ -1,9 +1,9 @@
 // A site's run of days, with each day's waiting carried into the next as credit.
 import json { Json }
 import time { Date }
-import unicode
 import ./edits
 import ./jobs { Job, Turn }
+import ./names
 import ./plan { Plan, has_the_same_past, keeps_the_pins, starting_at }
 import ./power { has_unique_labels }
 import ./setup { Crew, History, Setup }
@@ -155,7 +155,7 @@ fn histories_over(days: [Day]) -> List<History> {
   var by_crew = Map<Text, List<Share>>()
   for day in days {
     for crew in day.plan.setup.crews {
-      by_crew.get_or_insert(unicode.name_key(crew.name), []).push(share_in(day.plan, crew))
+      by_crew.get_or_insert(names.key(crew.name), []).push(share_in(day.plan, crew))
     }
   }
 

@@ -1,7 +1,7 @@
 // The changes that the foreman makes to a day's setup, and what they mean for his pins.
-import unicode
 import ./jobs { Job, Minutes, Turn, minutes_given }
 import ./limits { Limits }
+import ./names
 import ./plan { ChangesHands, Plan, keeps_the_past }
 import ./power { Outlet, Supply }
 import ./relabeling { Relabeling, RowsChanged }
@@ -162,8 +162,7 @@ fn edited(plan: Plan, change: Edit) -> Setup {
 pub fn save_job(edit day: Setup, job: Job) {
   claim keeps_the_start(old day, day) and day.supply == old day.supply
 
-  crew =
-    day.crews.first_where(crew => unicode.name_key(crew.name) == unicode.name_key(job.crew))?.name
+  crew = names.find(day.crews, job.crew)?.name
   if crew is none {
     day.crews.push(Crew { name: job.crew, color: least_used_color(day.crews) })
   }

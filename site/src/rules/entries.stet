@@ -127,7 +127,7 @@ fn JobEntry.checked_crew(self, plan: Plan, told: [Told], earlier: [Day]) -> Text
 
 fn check_crew(job: Job, plan: Plan) fails Mistake {
   earlier = plan.setup.job(job.id) else return
-  if unicode.name_key(job.crew) != unicode.name_key(earlier.crew)
+  if not names.is_same_crew(job.crew, earlier.crew)
       and minutes_given(plan.turns, job.id, before: plan.now) > 0 {
     fail Mistake {
       message: "“{earlier.name}” has had power today, so its crew can't be changed. Finish it, and add another job for {job.crew}. If it's only the spelling, rename the crew with the pencil beside its name on Plan.",

@@ -8,29 +8,30 @@ import ./telling { Told }
 
 pub data Rename { from: Text, to: Text }
 
-// A crew that has been away may have come back in other capitals, and is still the same crew.
 pub fn Rename.of(self, name: Str) -> Text {
-  if name_key(name) == name_key(@from) { @to } else { name }
+  if names.is_same_crew(name, @from) { @to } else { name }
 }
 
 // Whether some other crew has the new name, given that crew's key.
 fn Rename.clashes_with(self, other: Str) -> Bool {
-  other == name_key(@to) and other != name_key(@from)
+  other == names.key(@to) and other != names.key(@from)
 }
 
-// A crew stays in the setup when its last job is removed, though it's on no screen. If it had the
-// new name it's dropped here, or its color and credit could be taken for the renamed crew's.
+// A name that's on no screen is free, though a setup may still have it for a crew that has gone.
+// That crew is dropped here, or what it left behind could be taken for the renamed crew's.
 pub fn Rename.of_setup(self, day: Setup) -> Setup {
   claim @keeps_the_crews(day.crews, result.crews)
 
-  (old_key, new_key) = (name_key(@from), name_key(@to))
+  (old_key, new_key) = (names.key(@from), names.key(@to))
   Setup {
     ..copy day,
+    // A crew stays listed, with its color, when its last job is removed.
     crews: day.crews
-      .filter(crew => not @clashes_with(name_key(crew.name)))
+      .filter(crew => not @clashes_with(names.key(crew.name)))
       .map(crew => Crew { ..crew, name: @of(crew.name) }),
     jobs: @of_jobs(day.jobs),
     stranded: @of_jobs(day.stranded),
+    // An earlier day's histories reach back before the days that Week keeps.
     histories: day.histories
       .filter(it => not @clashes_with(it.name_key))
       .map(it => if it.name_key == old_key { History { ..it, name_key: new_key } } else { it }),
@@ -116,11 +117,7 @@ fn names_on(day: Day) -> List<Text> {
 fn Rename.rival_on(self, day: Day) -> Text? {
   claim (result is none) == @is_free_on(day)
 
-  if name_key(@to) == name_key(@from) { return none }
-  names_on(day).first_where(
-    name => name_key(name) == name_key(@to)
-      or (name_key(name) != name_key(@from) and names.read_alike(name, @to))
-  )
+  names.rival_among(names_on(day), @from, @to)
 }
 
 pub type Refusal = crew_has_gone | blank | too_long | taken(by: Text)
@@ -217,7 +214,7 @@ pub fn Renaming.undone(self, current: Diary) -> Diary? {
       or today.plan.turns != expected.plan.turns
       or today.plan.now < expected.plan.now
       or current.earlier != @after.earlier
-      or today.told.any(told => back.clashes_with(name_key(told.crew))) {
+      or today.told.any(told => back.clashes_with(names.key(told.crew))) {
     return none
   }
 
@@ -234,7 +231,7 @@ pub fn Renaming.undone(self, current: Diary) -> Diary? {
 // no job, there's nothing to record.
 pub fn under_its_present_name(shown: Told, today: Day) -> Told? {
   day = today.plan.setup
-  if day.crews.any(crew => shown.is_about(crew.name))
+  if names.find(day.crews, shown.crew) is not none
       or today.told.any(it => shown.is_about(it.crew)) {
     return shown
   }

@@ -50,6 +50,16 @@ test "the name of a job that was removed is free, and brings no color with it" {
   expect step.undone(step.after) == site
 }
 
+test "the name of a crew that has left Week is free, and brings no history with it" {
+  var site = site_of(["Tilers"])
+  for _ in 0..7 { go_on(edit site, an_hour_each(["Tielrs"])) }
+
+  expect site.earlier[1].plan.setup.histories.map(it => it.name_key) == ["tilers", "tielrs"]
+  oldest = renaming(site, "Tielrs", "Tilers").after.earlier[..2]
+  expect oldest.map(day => day.plan.setup.histories.map(it => it.name_key).join(", "))
+    == ["", "tilers"]
+}
+
 test "a crew that came back in other capitals is renamed on each day, and Undo restores each" {
   var site = site_of(["tilers"])
   go_on(edit site, [])

@@ -1,7 +1,7 @@
 // Everything that the foreman has entered for one day.
 import json { Json }
-import unicode
 import ./jobs { Job, Turn }
+import ./names
 import ./pairing { Obstacle }
 import ./power { Outlet, Supply, has_unique_labels }
 import ./relabeling { Relabeling }
@@ -71,7 +71,7 @@ pub fn Setup.crew(self, name: Str) -> Crew {
 
 // A crew that asked for nothing on the earlier days counts as having had everything.
 pub fn Setup.history(self, crew: Str) -> History {
-  name_key = unicode.name_key(crew)
+  name_key = names.key(crew)
   @histories.first_where(it => it.name_key == name_key)
     else History { name_key, given: 1, asked: 1 }
 }

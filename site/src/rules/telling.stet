@@ -1,6 +1,6 @@
 // What each crew was last told, and who needs telling again.
-import unicode
 import ./jobs { Job, Turn }
+import ./names
 import ./plan { Plan }
 import ./power { Machine }
 import ./setup { Crew }
@@ -19,13 +19,11 @@ pub spec fn turns_of_crew(plan: Plan, crew: Str) -> [Turn] {
   plan.turns.filter(turn => any job in plan.setup.jobs { job.id == turn.job and job.crew == crew })
 }
 
-// Undo can take a told crew off the plan, and it may then be added again in other capitals.
-pub fn Told.is_about(self, crew: Str) -> Bool { unicode.name_key(@crew) == unicode.name_key(crew) }
+pub fn Told.is_about(self, crew: Str) -> Bool { names.is_same_crew(@crew, crew) }
 
+// Undo can take a told crew off the plan.
 pub fn Told.crew_in(self, plan: Plan) -> Crew {
-  name_key = unicode.name_key(@crew)
-  plan.setup.crews.first_where(crew => unicode.name_key(crew.name) == name_key)
-    else Crew { name: @crew }
+  names.find(plan.setup.crews, @crew) else Crew { name: @crew }
 }
 
 // Whether, at some minute from now on, the crew's machines or their outlets aren't as it was told.
@@ -104,9 +102,6 @@ pub fn not_told_yet(plan: Plan, told: [Told]) -> List<Crew> {
         and every it in told { not it.is_about(crew.name) })
   }
 
-  names = Set.of(told.map(it => unicode.name_key(it.crew)))
-  plan.setup.crews.filter(
-    crew => plan.setup.jobs.any(job => job.crew == crew.name)
-      and not names.has(unicode.name_key(crew.name))
-  )
+  with_jobs = plan.setup.crews.filter(crew => plan.setup.jobs.any(job => job.crew == crew.name))
+  names.other_than(with_jobs, told.map(it => it.crew))
 }

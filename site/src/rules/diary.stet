@@ -3,7 +3,7 @@ import json { Json }
 import time { Date }
 import ./edits
 import ./jobs { Job, Turn }
-import ./names
+import ./names { crews_in }
 import ./plan { Plan, has_the_same_past, keeps_the_pins, starting_at }
 import ./power { has_unique_labels }
 import ./setup { Crew, History, Setup }
@@ -45,12 +45,6 @@ pub fn Day.promised(self) -> List<Turn> {
   @told.flat_map(told => @plan.turns_of_crew(told.crew_in(@plan).name))
 }
 
-// A crew that has been told still has a screen when it has no jobs left.
-pub fn Day.crews(self) -> List<Crew> {
-  everyone = crews_in(@plan) + @told.map(told => told.crew_in(@plan))
-  Map.of(everyone, crew => (crew.name, crew)).values()
-}
-
 pub data Diary { today: Day, earlier: List<Day> = [] }
 Diary is Json
 
@@ -74,11 +68,6 @@ spec fn has_put_away(before: Diary, after: Diary) -> Bool {
 }
 
 pub fn Diary.days(self) -> List<Day> { @earlier + [@today] }
-
-// Every crew that appears on any of the days.
-pub fn Diary.crews(self) -> List<Crew> {
-  Map.of(@days().flat_map(day => crews_in(day.plan)), crew => (crew.name, crew)).values()
-}
 
 pub fn Day.share(self, crew: Str) -> Share { share_in(@plan, @plan.setup.crew(crew)) }
 
@@ -203,13 +192,6 @@ pub fn share_in(plan: Plan, crew: Crew) -> Share { share_of(crew, plan.setup, pl
 
 pub fn site_share(plan: Plan) -> Share {
   shares.combined(plan.setup.crews.map(crew => share_in(plan, crew)))
-}
-
-// The crews that have work today, or have credit to come back to.
-pub fn crews_in(plan: Plan) -> List<Crew> {
-  plan.setup.crews.filter(
-    crew => crew.credit > 0 or plan.setup.jobs.any(job => job.crew == crew.name)
-  )
 }
 
 pub fn crews_for_tomorrow(plan: Plan) -> List<Crew> {

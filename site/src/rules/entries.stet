@@ -1,7 +1,7 @@
 // Reads what the foreman has typed into a form, or tells him what to correct.
 import unicode
 import ./diary { Day }
-import ./jobs { Job, Machines, Minutes, minutes_given }
+import ./jobs { Job, Machines, minutes_given }
 import ./names
 import ./plan { Plan }
 import ./power { Machine, Power, Watts, in_kilowatts }
@@ -111,18 +111,12 @@ pub fn JobEntry.checked(self, plan: Plan, told: [Told] = [], earlier: [Day] = []
   job
 }
 
-// A name is for the job's own crew if it's spelled so, and otherwise for any crew that it reads
-// like.
+// A job keeps a name that isn't retyped, even a blank one that an earlier version saved.
 fn JobEntry.checked_crew(self, plan: Plan, told: [Told], earlier: [Day]) -> Text fails Mistake {
   own = plan.setup.jobs.filter(job => job.id == @id).map(job => job.crew)
   if own.has(@crew) { return @crew }
   if names.tidied(@crew).is_empty() { fail Mistake { message: "Say which crew this is for." } }
-
-  today = own + diary.crews_in(plan).map(crew => crew.name) + told.map(it => it.crew)
-  in_week = earlier.flat_map(day => diary.crews_in(day.plan)).map(crew => crew.name)
-  names.spelling_among(today, @crew)
-    else names.spelling_among(in_week, @crew)
-    else names.tidied(@crew)
+  names.for_a_job(@crew, own, plan, told, earlier)
 }
 
 fn check_crew(job: Job, plan: Plan) fails Mistake {

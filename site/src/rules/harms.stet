@@ -7,6 +7,7 @@ import ./diary { Day }
 import ./edits { Edit }
 import ./jobs { Job, Plug, Turn }
 import ./limits { Limits }
+import ./names
 import ./plan { Plan }
 import ./power { Outlet, Power, Stage, Wiring }
 import ./relabeling
@@ -146,7 +147,7 @@ pub proof fn a_crew_with_hardly_any_power_loses_no_credit(plan: Plan, crew: Crew
   }
 
   prove diary.share_in(plan, crew).given < 15
-  prove diary.crews_in(plan).has(crew)
+  prove names.crews_in(plan).has(crew)
 }
 
 pub proof fn no_crew_gains_more_credit_than_it_asked_for_time(plan: Plan, crew: Text) {
@@ -311,7 +312,7 @@ pub proof fn no_crew_loses_its_credit_or_its_color_to_a_rename(
 ) {
   (was, now, name) = (before.plan.setup, after.plan.setup, rename.called(crew.name))
 
-  require rename.is_made(before, after) and diary.crews_in(before.plan).has(crew)
+  require rename.is_made(before, after) and names.crews_in(before.plan).has(crew)
   require every other in was.crews { name_key(other.name) != name_key(crew.name) or other == crew }
 
   claim now.crew(name).credit == crew.credit and now.crew(name).color == crew.color

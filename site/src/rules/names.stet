@@ -1,4 +1,4 @@
-// When two names are the same crew. There are three senses, and each has its own place.
+// When two names are the same crew, and which crews a day has. "The same" has three senses.
 //
 // 1. Spelled alike, by `==`. This is for the jobs and crews of one day's setup, since saving a job
 //    gives it the spelling under which its crew is listed.
@@ -9,15 +9,20 @@
 //    so that it can't make a lookalike. It never joins two crews that are already saved, since an
 //    earlier version didn't tidy names, and those crews are still known by their own spellings.
 //
-// Spec functions and harms.stet spell out their own comparisons, so as not to share a slip here.
+// The claims about a rename compare names' keys for themselves, so as not to share a slip here.
 import unicode
+import ./diary { Day, Diary }
+import ./plan { Plan }
 import ./setup { Crew }
+import ./telling { Told }
 
 pub fn key(name: Str) -> Text { unicode.name_key(name) }
 
 pub fn is_same_crew(one: Str, other: Str) -> Bool { key(one) == key(other) }
 
-pub fn read_alike(one: Str, other: Str) -> Bool { is_same_crew(tidied(one), tidied(other)) }
+fn key_as_read(name: Str) -> Text { key(tidied(name)) }
+
+pub fn read_alike(one: Str, other: Str) -> Bool { key_as_read(one) == key_as_read(other) }
 
 // The crew that's listed under this name, in any capitals.
 pub fn find(crews: [Crew], name: Str) -> read Crew? {
@@ -31,21 +36,57 @@ pub fn other_than(crews: [Crew], names: [Text]) -> List<Crew> {
   crews.filter(crew => not keys.has(key(crew.name)))
 }
 
-// The spelling under which a typed name joins one of these crews, if it reads like any. One with
-// its very spacing comes first.
-pub fn spelling_among(names: [Text], typed: Str) -> Text? {
+// The crews that have work, or have credit to come back to. A setup also lists those whose jobs
+// have been removed, but they're on no screen unless they were told.
+pub fn crews_in(plan: Plan) -> List<Crew> {
+  plan.setup.crews.filter(
+    crew => crew.credit > 0 or plan.setup.jobs.any(job => job.crew == crew.name)
+  )
+}
+
+// A crew that has been told still has a screen when it has no jobs left.
+pub fn crews_with_a_screen(day: Day) -> List<Crew> {
+  each_once(crews_in(day.plan) + day.told.map(told => told.crew_in(day.plan)))
+}
+
+// Week's rows go by spelling, so a crew that has come back in other capitals has two. That's a bug,
+// which README.md gives among the limits.
+pub fn crews_in_week(site: Diary) -> List<Crew> {
+  each_once(site.days().flat_map(day => crews_in(day.plan)))
+}
+
+fn each_once(crews: [Crew]) -> List<Crew> { Map.of(crews, crew => (crew.name, crew)).values() }
+
+// The names of a day's crews with a screen, which both forms compare a typed name with. A told
+// crew's is spelled as it was told.
+fn in_use(plan: Plan, told: [Told]) -> List<Text> {
+  crews_in(plan).map(crew => crew.name) + told.map(it => it.crew)
+}
+
+// The name for a job's form to save. It's for the job's own crew if it reads like that, or else for
+// one of today's, or else for one in Week. Otherwise it starts a new crew.
+pub fn for_a_job(typed: Str, own: [Text], plan: Plan, told: [Told], earlier: [Day]) -> Text {
+  spelling_among(own.list() + in_use(plan, told), typed)
+    else spelling_among(earlier.flat_map(day => in_use(day.plan, day.told)), typed)
+    else tidied(typed)
+}
+
+// A crew with the very spacing that was typed comes before any that only reads alike.
+fn spelling_among(names: [Text], typed: Str) -> Text? {
   if names.any(name => is_same_crew(name, typed)) { return Text(unicode.trim(typed)) }
   names.first_where(name => read_alike(name, typed))
 }
 
-// The first of these that's another crew's, and that a new name would be taken for. A crew that
-// only changes its capitals has no rival.
-pub fn rival_among(names: [Text], from: Str, to: Str) -> Text? {
-  (old_key, new_key) = (key(from), key(to))
+// Another crew on this day that a new name would be taken for. A change of capitals has no rival.
+pub fn rival_on(day: Day, from: Str, to: Str) -> Text? {
+  (old_key, new_key, as_read) = (key(from), key(to), key_as_read(to))
   if new_key == old_key { return none }
+
+  // Storage that was edited by hand can have a job whose crew isn't listed.
+  names = day.plan.setup.jobs.map(job => job.crew) + in_use(day.plan, day.told)
   names.first_where(name => {
     its_key = key(name)
-    its_key == new_key or (its_key != old_key and read_alike(name, to))
+    its_key == new_key or (its_key != old_key and key_as_read(name) == as_read)
   })
 }
 

@@ -1,5 +1,4 @@
 import random
-import ./diary { Diary }
 import ./edits
 import ./entries { JobEntry }
 import ./fixtures { an_hour_each, site_of }
@@ -42,7 +41,7 @@ fn as_read(name: Str) -> Text {
 }
 
 fn count_alike(site: Diary, name: Str) -> Int {
-  site.today.crews().count(crew => as_read(crew.name) == as_read(name))
+  crews_with_a_screen(site.today).count(crew => as_read(crew.name) == as_read(name))
 }
 
 test "whatever is typed in either form, no new crew reads like another, or like nothing" (
@@ -53,7 +52,7 @@ test "whatever is typed in either form, no new crew reads like another, or like 
   var site = site_of(first.map(name => name[..]))
   for _ in 0..8 {
     (before, typed) = (copy site, random_name(edit dice))
-    if dice.below(2) == 0 and before.today.crews().get(dice.below(3)) is some(crew) {
+    if dice.below(2) == 0 and crews_with_a_screen(before.today).get(dice.below(3)) is some(crew) {
       site = (Renaming(before, crew, typed) catch _ { continue }).after
     } else {
       add_job_for(edit site, typed)
@@ -72,12 +71,12 @@ test "a crew that was saved with two spaces is joined under either spelling, eve
   }
 
   add_job_for(edit site, each("Site crew", "Site  crew", "site   crew"))
-  expect site.crews().map(crew => crew.name) == ["Site  crew"]
+  expect crews_in_week(site).map(crew => crew.name) == ["Site  crew"]
 }
 
 test "a crew that was saved with no visible name keeps its job, and can be renamed" {
   site = site_of(["\u{200b}"])
-  (job, crew) = (site.today.plan.setup.jobs[0], site.today.crews()[0])
+  (job, crew) = (site.today.plan.setup.jobs[0], crews_with_a_screen(site.today)[0])
   expect JobEntry.of_job(job).checked(site.today.plan) == job
   expect Renaming(site, crew, " Site  crew ").rename.to == "Site crew"
 }

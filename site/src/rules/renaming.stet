@@ -107,24 +107,17 @@ fn Rename.of_day(self, day: Day) -> Day {
   renamed
 }
 
-// The names that a day puts on some screen.
-fn names_on(day: Day) -> List<Text> {
-  day.plan.setup.jobs.map(job => job.crew)
-    + day.plan.setup.crews.filter(crew => crew.credit > 0).map(crew => crew.name)
-    + day.told.map(told => told.crew)
-}
-
 fn Rename.rival_on(self, day: Day) -> Text? {
   claim (result is none) == @is_free_on(day)
 
-  names.rival_among(names_on(day), @from, @to)
+  names.rival_on(day, @from, @to)
 }
 
 pub type Refusal = crew_has_gone | blank | too_long | taken(by: Text)
 
 pub spec fn is_allowed(site: Diary, crew: Crew, typed: Str) -> Bool {
   wanted = Rename { from: crew.name, to: names.tidied(typed) }
-  site.today.crews().has(crew)
+  names.crews_with_a_screen(site.today).has(crew)
     and not wanted.to.is_empty()
     and wanted.to.char_count() <= 30
     and wanted.is_free_on(site.today)
@@ -139,7 +132,7 @@ pub fn checked(site: Diary, crew: Crew, typed: Str) -> Rename fails Refusal {
   }
 
   rename = Rename { from: crew.name, to: names.tidied(typed) }
-  if not site.today.crews().has(crew) { fail Refusal.crew_has_gone }
+  if not names.crews_with_a_screen(site.today).has(crew) { fail Refusal.crew_has_gone }
   if rename.to.is_empty() { fail Refusal.blank }
   if rename.to.char_count() > setup.longest_name { fail Refusal.too_long }
   days = site.days()

@@ -17,12 +17,12 @@ fn renaming(site: Diary, from: Str, typed: Str) -> Renaming {
   Renaming(site, site.today.plan.setup.crew(from), typed)
 }
 
-fn names(site: Diary) -> List<Text> { site.crews().map(crew => crew.name) }
+fn names_in_week(site: Diary) -> List<Text> { names.crews_in_week(site).map(crew => crew.name) }
 
 test "a name is trimmed, has from 1 to 30 characters, and may differ in just its capitals" {
   site = site_of(["tilers", "Welders"])
-  expect names(renaming(site, "tilers", "\u{a0} Tilers ").after) == ["Tilers", "Welders"]
-  expect names(renaming(site, "tilers", " {"é".repeat(30)} ").after)[0] == "é".repeat(30)
+  expect names_in_week(renaming(site, "tilers", "\u{a0} Tilers ").after) == ["Tilers", "Welders"]
+  expect names_in_week(renaming(site, "tilers", " {"é".repeat(30)} ").after)[0] == "é".repeat(30)
   expect renaming(site, "tilers", "e".repeat(31)) fails Refusal.too_long
   expect renaming(site, "tilers", each("", "  ", "\u{a0}")) fails Refusal.blank
   expect renaming(site, "Roofers", "Slaters") fails Refusal.crew_has_gone
@@ -65,7 +65,7 @@ test "a crew that came back in other capitals is renamed on each day, and Undo r
   go_on(edit site, [])
   go_on(edit site, an_hour_each(["Tilers"]))
   step = renaming(site, "Tilers", "Tiling Ltd")
-  expect names(site) == ["tilers", "Tilers"] and names(step.after) == ["Tiling Ltd"]
+  expect names_in_week(site) == ["tilers", "Tilers"] and names_in_week(step.after) == ["Tiling Ltd"]
   expect step.after.days().map(day => day.share("Tiling Ltd").given) == [60, 0, 60]
   expect step.undone(step.after) == site
 }
@@ -109,7 +109,7 @@ test "a telling that's late follows a rename, but not a job that has gone or cha
 fn outline(site: Diary) -> List<Text> {
   (plan, told) = (site.today.plan, site.today.told)
   again = telling.to_tell_again(plan, told)
-  site.crews().flat_map(crew => site.days().map(day => {
+  names.crews_in_week(site).flat_map(crew => site.days().map(day => {
     (share, history) = (day.share(crew.name), day.plan.setup.history(crew.name))
     "{crew.color}: {share.given}/{share.asked}+{share.credit}, {history.given}/{history.asked}"
   }))
@@ -123,7 +123,7 @@ fn crowd(edit dice: random.Rng) -> List<Job> {
 
 fn tell_some_and_change(edit site: Diary, seed: u32) {
   var dice = random.new(seed)
-  for crew in diary.crews_in(site.today.plan) {
+  for crew in names.crews_in(site.today.plan) {
     if dice.below(2) == 0 { site.today.tell(Told(site.today.plan, crew.name)) }
   }
 

@@ -96,7 +96,7 @@ fn rename_carpenters(edit sites: Sites, minute: times.Minute) -> Renaming {
 test "a rename is for the site that's shown, and its Undo does nothing to the other" {
   var sites = with_own_site()
   step = rename_carpenters(edit sites, 500)
-  expect sites.shown().crews().map(crew => crew.name) == ["Joiners"]
+  expect names.crews_in_week(sites.shown()).map(crew => crew.name) == ["Joiners"]
   expect sites.sample == Sites().sample and from_text(json.encode(sites)) == sites
   sites.show_own(false)
   expect not sites.undo_rename(step, on_monday(510))

@@ -1,5 +1,6 @@
 // The way in to each crew's screen.
 import ../rules/briefing { Briefing }
+import ../rules/names
 import ../rules/news
 import ../state
 import ./crew_screen { CrewScreen, SampleWarning }
@@ -8,7 +9,7 @@ import ./sample_clock { SampleClock }
 
 // `chosen` is from the address, so it may not be any crew's name.
 pub view CrewsScreen(chosen: Text?) {
-  live crews = state.site.today.crews()
+  live crews = names.crews_with_a_screen(state.site.today)
 
   <main class="screen">
     if state.is_sample { <SampleWarning/> }

@@ -1,6 +1,7 @@
 // The day from left to right.
 import widgets/tabs
 import ../rules/diary
+import ../rules/names
 import ../rules/plan { Plan }
 import ../rules/telling { Told }
 import ./crew_lanes { CrewLanes }
@@ -35,7 +36,7 @@ pub view Timeline(plan: Plan, told: List<Told> = [], is_today: Bool = false) {
       <div>
         <Ruler scale={@scale}/>
         match @grouping {
-          :crew => for crew in diary.crews_in(plan) {
+          :crew => for crew in names.crews_in(plan) {
             <CrewLanes plan={plan} told={told} crew={crew} scale={@scale} is_today={is_today}/>
           }
           :outlet => <OutletLanes plan={plan} scale={@scale}/>

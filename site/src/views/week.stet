@@ -3,6 +3,7 @@ import fields
 import extra/data_table
 import widgets/tabs
 import ../rules/diary { Day, Diary }
+import ../rules/names
 import ../rules/shares { Share }
 import ../rules/times { duration }
 import ../state
@@ -63,7 +64,7 @@ view SharesTable(site: Diary) {
 }
 
 fn rows_of(site: Diary) -> List<CrewRow> {
-  site.crews().map(crew => CrewRow {
+  names.crews_in_week(site).map(crew => CrewRow {
     crew: crew.name,
     color: crew.color,
     overall: shares.combined(site.days().map(day => day.share(crew.name))).percent(),

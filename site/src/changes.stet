@@ -130,8 +130,8 @@ pub fn rename_crew(crew: Crew, typed: Str) -> Bool {
 }
 
 // Telling isn't a change to the plan, so it leaves the offer of Undo as it is.
-pub fn tell(shown: [Told], day: DayShown) {
-  state.tell(shown, day)
+pub fn tell(shown: [Told], shown_for: DayShown) {
+  state.tell(shown, shown_for)
   if not state.is_saved { toasts.show("Marked as told. A reload will lose this.") }
 }
 

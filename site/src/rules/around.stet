@@ -33,16 +33,16 @@ pub fn propose(
     drafted = planner.propose(setup, fixed.list() + as_pins, now, under_way)
     turns = jobs.joined(held.turns + drafted)
     unbroken = carrying_on(under_way, turns, now)
-    day = Draft(setup, fixed.list() + turns, now, unbroken)
-    outcome = Outcome { setup: copy setup, now, turns: day.turns, under_way: unbroken }
+    draft = Draft(setup, fixed.list() + turns, now, unbroken)
+    outcome = Outcome { setup: copy setup, now, turns: draft.turns, under_way: unbroken }
     crew = setup.jobs
-        .filter(job => day.share(job.crew).given == 0 and outcome.has_an_opening(job))
-        .min_by(job => day.precedence(job.crew))?.crew
+        .filter(job => draft.share(job.crew).given == 0 and outcome.has_an_opening(job))
+        .min_by(job => draft.precedence(job.crew))?.crew
       else return Proposal { turns, owed: held.owed }
 
-    stages.retain(stage => stage.owed.all(turn => not comes_first(day, crew, turn)))
+    stages.retain(stage => stage.owed.all(turn => not comes_first(draft, crew, turn)))
     base = copy stages[stages.size - 1]
-    begun = drafted.flat_map(turn => within([turn], now, mid_turn_until(day, turn)))
+    begun = drafted.flat_map(turn => within([turn], now, mid_turn_until(draft, turn)))
     firm = fixed.list() + begun
     stages.push(
       with_a_turn_for(crew, base, firm, Draft(setup, copy firm + base.turns, now, unbroken))
@@ -50,8 +50,8 @@ pub fn propose(
   }
 }
 
-fn comes_first(day: Draft, crew: Str, turn: Turn) -> Bool {
-  day.precedence(crew) < day.precedence(day.job_of(turn).crew)
+fn comes_first(draft: Draft, crew: Str, turn: Turn) -> Bool {
+  draft.precedence(crew) < draft.precedence(draft.job_of(turn).crew)
 }
 
 // A turn that has to stop or move is under way only until then.
@@ -62,39 +62,39 @@ fn carrying_on(under_way: [Turn], turns: [Turn], now: Minute) -> List<Turn> {
 }
 
 // A job that's in the middle of a turn keeps the time that it was given, to the end of the round.
-fn mid_turn_until(day: Draft, turn: Turn) -> Minute {
-  begun = day.under_way.first_where(it => it.job == turn.job) else return day.now
-  if day.was_cut_short(turn.job) {
-    min(begun.span.until, day.round.end_of(day.now))
+fn mid_turn_until(draft: Draft, turn: Turn) -> Minute {
+  begun = draft.under_way.first_where(it => it.job == turn.job) else return draft.now
+  if draft.was_cut_short(turn.job) {
+    min(begun.span.until, draft.round.end_of(draft.now))
   } else {
-    day.now
+    draft.now
   }
 }
 
 // If there's room beside all that's held, the crew is made sure of a quarter hour there, and the
 // rest is shared as usual, since others may need it too. Otherwise it goes where it does least
 // harm.
-fn with_a_turn_for(crew: Str, held: Proposal, firm: [Turn], day: Draft) -> Proposal {
-  if longest_turns(crew, day, day.turns).first() is some(turn) {
-    enough = within([turn], day.now, min(turn.span.until, turn.span.from + times.quarter))
+fn with_a_turn_for(crew: Str, held: Proposal, firm: [Turn], draft: Draft) -> Proposal {
+  if longest_turns(crew, draft, draft.turns).first() is some(turn) {
+    enough = within([turn], draft.now, min(turn.span.until, turn.span.from + times.quarter))
     return Proposal { turns: held.turns + enough, owed: held.owed + enough }
   }
 
   var staying = List<Turn>(), yielding = List<Turn>()
   for turn in held.turns {
-    until = if comes_first(day, crew, turn) { mid_turn_until(day, turn) } else { midnight }
-    staying.extend(within([turn], day.now, until))
+    until = if comes_first(draft, crew, turn) { mid_turn_until(draft, turn) } else { midnight }
+    staying.extend(within([turn], draft.now, until))
     yielding.extend(within([turn], until, midnight))
   }
 
   obstacles = firm.list() + staying
-  choice = longest_turns(crew, day, obstacles)
-      .map(turn => taking(turn, yielding, obstacles, day))
-      .min_by(choice => harm_of(choice, day))
+  choice = longest_turns(crew, draft, obstacles)
+      .map(turn => taking(turn, yielding, obstacles, draft))
+      .min_by(choice => harm_of(choice, draft))
     else panic("a crew that's passed over has an opening")
 
   span = choice.turn.span
-  outside = within(yielding, day.now, span.from) + within(yielding, span.until, midnight)
+  outside = within(yielding, draft.now, span.from) + within(yielding, span.until, midnight)
   Proposal {
     turns: jobs.joined(staying + outside + choice.left + [choice.turn]),
     owed: held.owed + [choice.turn],
@@ -102,11 +102,11 @@ fn with_a_turn_for(crew: Str, held: Proposal, firm: [Turn], day: Draft) -> Propo
 }
 
 // The longest turns that any of a crew's jobs could have beside these, each within one round.
-fn longest_turns(crew: Str, day: Draft, others: [Turn]) -> List<Turn> {
-  beside = Draft { ..day, turns: others.list() }
+fn longest_turns(crew: Str, draft: Draft, others: [Turn]) -> List<Turn> {
+  beside = Draft { ..draft, turns: others.list() }
   var found = List<Turn>()
-  for request in day.requests.filter(it => it.job.crew == crew) {
-    first = max(day.now, request.job.window.from)
+  for request in draft.requests.filter(it => it.job.crew == crew) {
+    first = max(draft.now, request.job.window.from)
     for from in first..request.job.window.until {
       if from != first and from % times.quarter != 0 { continue }
       if beside.longest_turn(request, from) is some(turn) { found.push(turn) }
@@ -120,22 +120,22 @@ fn longest_turns(crew: Str, day: Draft, others: [Turn]) -> List<Turn> {
 // An owed turn, the kept turns that there were during it, and what's left of those.
 data Choice { turn: Turn, were: List<Turn>, left: List<Turn> }
 
-fn taking(offer: Turn, yielding: [Turn], firm: [Turn], day: Draft) -> Choice {
+fn taking(offer: Turn, yielding: [Turn], firm: [Turn], draft: Draft) -> Choice {
   were = within(yielding, offer.span.from, offer.span.until)
-  turn = Turn { ..offer, plugs: keeping.plugs_sparing(day, offer, were, firm) }
+  turn = Turn { ..offer, plugs: keeping.plugs_sparing(draft, offer, were, firm) }
   beside = within(firm, turn.span.from, turn.span.until) + [turn]
-  Choice { turn, left: keeping.fitted(day, were, beside), were }
+  Choice { turn, left: keeping.fitted(draft, were, beside), were }
 }
 
 // It's worst to leave a crew with nothing, and next to disturb a turn that's under way. After that
 // the crews that would do worst are spared, and then those that come first.
-fn harm_of(choice: Choice, day: Draft) -> (Bool, Bool, List<(F64, Int, F64)>) {
+fn harm_of(choice: Choice, draft: Draft) -> (Bool, Bool, List<(F64, Int, F64)>) {
   disturbed = choice.were.filter(turn => not choice.left.has(turn))
-  crews = Set.of(disturbed.map(turn => day.job_of(turn).crew))
+  crews = Set.of(disturbed.map(turn => draft.job_of(turn).crew))
   var losses = List<(F64, Int, F64)>(), leaves_nothing = false
   for crew in crews {
-    (share, precedence) = (day.share(crew), day.precedence(crew))
-    lost = minutes_of(crew, choice.were, day) - minutes_of(crew, choice.left, day)
+    (share, precedence) = (draft.share(crew), draft.precedence(crew))
+    lost = minutes_of(crew, choice.were, draft) - minutes_of(crew, choice.left, draft)
     left = Share { ..share, given: share.given - lost }
     leaves_nothing = leaves_nothing or left.given == 0
     losses.push((if lost == 0 { -1.0 } else { -left.standing() }, -precedence.0, -precedence.1))
@@ -143,11 +143,11 @@ fn harm_of(choice: Choice, day: Draft) -> (Bool, Bool, List<(F64, Int, F64)>) {
 
   (
     leaves_nothing,
-    disturbed.any(turn => keeping.is_under_way(day, turn)),
+    disturbed.any(turn => keeping.is_under_way(draft, turn)),
     losses.sorted().reversed(),
   )
 }
 
-fn minutes_of(crew: Str, turns: [Turn], day: Draft) -> Int {
-  turns.filter(turn => day.job_of(turn).crew == crew).sum(turn => turn.span.length())
+fn minutes_of(crew: Str, turns: [Turn], draft: Draft) -> Int {
+  turns.filter(turn => draft.job_of(turn).crew == crew).sum(turn => turn.span.length())
 }

@@ -25,21 +25,22 @@ pub data Draft {
   owed: Set<Text> = Set(),
 }
 
-pub fn Draft.new(setup: Setup, kept: [Turn], now: Minute, under_way: [Turn]) -> Draft {
+// The draft begins with the turns in `placed`, which count toward their crews' shares.
+pub fn Draft.new(setup: Setup, placed: [Turn], now: Minute, under_way: [Turn]) -> Draft {
   Draft {
     supply: setup.supply,
     round: setup.round,
     now,
     requests: setup.jobs.map(job => Request {
       job,
-      minutes_left: setup.time_asked(job) - minutes_given(kept, job.id),
+      minutes_left: setup.time_asked(job) - minutes_given(placed, job.id),
     }),
-    shares: Map.of(setup.jobs, job => (job.crew, share_of(setup.crew(job.crew), setup, kept))),
+    shares: Map.of(setup.jobs, job => (job.crew, share_of(setup.crew(job.crew), setup, placed))),
     earlier_shares: Map.of(setup.jobs, job => {
       history = setup.history(job.crew)
       (job.crew, F64(history.given) / F64(history.asked))
     }),
-    turns: kept.list(),
+    turns: placed.list(),
     under_way: under_way.list(),
   }
 }

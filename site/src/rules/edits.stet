@@ -159,21 +159,21 @@ fn edited(plan: Plan, change: Edit) -> Setup {
 }
 
 // "tilers" are the same crew as "Tilers", and so share its place in the queue and its credit.
-pub fn save_job(edit day: Setup, job: Job) {
-  claim keeps_the_start(old day, day) and day.supply == old day.supply
+pub fn save_job(edit setup: Setup, job: Job) {
+  claim keeps_the_start(old setup, setup) and setup.supply == old setup.supply
 
-  crew = names.find(day.crews, job.crew)?.name
+  crew = names.find(setup.crews, job.crew)?.name
   if crew is none {
-    day.crews.push(Crew { name: job.crew, color: least_used_color(day.crews) })
+    setup.crews.push(Crew { name: job.crew, color: least_used_color(setup.crews) })
   }
 
   saved = Job { ..job, crew: crew else job.crew }
-  if day.jobs.find_where(other => other.id == job.id) is some(at) {
-    day.jobs[at] = saved
+  if setup.jobs.find_where(other => other.id == job.id) is some(at) {
+    setup.jobs[at] = saved
   } else {
     // A new job can have the number of one that was stranded and then removed.
-    day.stranded.retain(other => other.id != job.id)
-    day.jobs.push(saved)
+    setup.stranded.retain(other => other.id != job.id)
+    setup.jobs.push(saved)
   }
 }
 
@@ -183,11 +183,11 @@ fn least_used_color(crews: [Crew]) -> Int {
 }
 
 // A job that has had power stays on the plan as finished, so that its hours still count.
-fn drop_job(edit day: Setup, id: Int, minutes_run: Int) {
-  at = day.jobs.find_where(job => job.id == id) else return
+fn drop_job(edit setup: Setup, id: Int, minutes_run: Int) {
+  at = setup.jobs.find_where(job => job.id == id) else return
   if Minutes.of(minutes_run) is some(minutes) {
-    day.jobs[at].minutes = minutes
+    setup.jobs[at].minutes = minutes
   } else {
-    _ = day.jobs.remove(at)
+    _ = setup.jobs.remove(at)
   }
 }

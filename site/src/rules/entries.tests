@@ -64,8 +64,8 @@ test "a job that's alone earns no credit after a late start, however its hours a
   seed: u16,
 ) {
   var dice = random.new(seed)
-  day = Setup { supply: board, jobs: [job_of(1, "Tilers", [saw], 120, hours(7, 10))] }
-  var plan = Plan(day, 420 + dice.below(240))
+  setup = Setup { supply: board, jobs: [job_of(1, "Tilers", [saw], 120, hours(7, 10))] }
+  var plan = Plan(setup, 420 + dice.below(240))
   for _ in 0..8 {
     plan.advance(plan.now + dice.below(60))
     entry = JobEntry.of_job(plan.setup.jobs[0])

@@ -85,11 +85,11 @@ pub proof fn no_job_holds_power_that_it_did_not_ask_for(plan: Plan, turn: Turn) 
 // One day's plan knows nothing of the turns that are still running on the day before.
 pub proof fn no_crew_is_told_to_plug_in_before_its_day(
   told: JobBriefing,
-  day: Date,
+  date: Date,
   now: WallTime,
 ) {
-  require now.date < day
-  claim told.status(now.minute_of(day)) is not :on(_)
+  require now.date < date
+  claim told.status(now.minute_of(date)) is not :on(_)
 }
 
 // A crew that plugs in where it was told, but isn't expected, could overload the generator.

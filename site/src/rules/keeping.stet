@@ -9,7 +9,6 @@ import ./setup { Setup }
 import ./shares { Share }
 import ./times { Minute, Span }
 
-// `fixed` has the pins and the past, and `promised` has the told crews' turns as they stood.
 pub fn kept_turns(
   setup: Setup,
   fixed: [Turn],
@@ -40,16 +39,16 @@ fn still_wanted(job: Job, fixed: [Turn], promised: [Turn], now: Minute) -> List<
   jobs.joined(wanted)
 }
 
-// As much of the wanted turns as can run beside the firm ones. `day` is a draft that has them all.
+// As much of the wanted turns as can run beside the firm ones. The draft has them all.
 // Those that can stay where they are do so first, so one that has to move never disturbs another.
-pub fn fitted(day: Draft, wanted: [Turn], firm: [Turn]) -> List<Turn> {
+pub fn fitted(draft: Draft, wanted: [Turn], firm: [Turn]) -> List<Turn> {
   var kept = List<Turn>(), lost = Map<Text, Int>()
-  for round in day.round.spans_from(day.now) {
+  for round in draft.round.spans_from(draft.now) {
     queue = wanted
       .filter(turn => turn.span.overlaps(round))
       .sorted_by(
         turn => (
-          rank(day, turn, lost),
+          rank(draft, turn, lost),
           not kept.any(it => it.job == turn.job and it.span.until == round.from),
         )
       )
@@ -58,7 +57,7 @@ pub fn fitted(day: Draft, wanted: [Turn], firm: [Turn]) -> List<Turn> {
       var beside = within(firm, span.from, span.until), displaced = List<Turn>()
       first_new = beside.size
       for turn in queue.filter(turn => turn.span.covers(span.from)) {
-        if moving.in_place(day.supply, day.job_of(turn), turn, span, beside) is some(same) {
+        if moving.in_place(draft.supply, draft.job_of(turn), turn, span, beside) is some(same) {
           beside.push(same)
         } else {
           displaced.push(turn)
@@ -66,10 +65,10 @@ pub fn fitted(day: Draft, wanted: [Turn], firm: [Turn]) -> List<Turn> {
       }
 
       for turn in displaced {
-        if elsewhere(day, turn, span, beside, kept) is some(moved) {
+        if elsewhere(draft, turn, span, beside, kept) is some(moved) {
           beside.push(moved)
         } else {
-          lost.get_or_insert(day.job_of(turn).crew, 0) += span.length()
+          lost.get_or_insert(draft.job_of(turn).crew, 0) += span.length()
         }
       }
 
@@ -98,61 +97,62 @@ pub fn plugs_for_pin(
 
 // Outlets for a new turn that spare as many of the kept turns as they can, in order of rank, and
 // then are as near as can be to those that it comes with.
-pub fn plugs_sparing(day: Draft, new: Turn, kept: [Turn], firm: [Turn]) -> List<Plug> {
-  (job, span) = (day.job_of(new), new.span)
+pub fn plugs_sparing(draft: Draft, new: Turn, kept: [Turn], firm: [Turn]) -> List<Plug> {
+  (job, span) = (draft.job_of(new), new.span)
   others = within(kept.filter(it => it.job != job.id), span.from, span.until)
-    .sorted_by(turn => rank(day, turn, Map()))
+    .sorted_by(turn => rank(draft, turn, Map()))
   var spared = within(firm, span.from, span.until)
   steady = jobs.steady_spans(copy others + spared, span)
   for part in others.flat_map(
     turn => steady.flat_map(it => within([copy turn], it.from, it.until))
   ) {
     spared.push(part)
-    _ = pairing.pair(day.supply, job.machines, span, spared) catch _ {
+    _ = pairing.pair(draft.supply, job.machines, span, spared) catch _ {
       _ = spared.pop()
       continue
     }
   }
 
-  moving.near(day.supply, job, span, spared, moving.outlets_for(job, new))
+  moving.near(draft.supply, job, span, spared, moving.outlets_for(job, new))
     else panic("a turn is spared only if there's still a way")
 }
 
 // The lowest is spared first: a turn under way, and then the crew that does worst.
-fn rank(day: Draft, turn: Turn, lost: Map<Text, Int>) -> (Bool, F64, (Int, F64)) {
-  crew = day.job_of(turn).crew
-  share = day.share(crew)
+fn rank(draft: Draft, turn: Turn, lost: Map<Text, Int>) -> (Bool, F64, (Int, F64)) {
+  crew = draft.job_of(turn).crew
+  share = draft.share(crew)
   left = Share { ..share, given: share.given - (lost.get(crew) else 0) }
-  (not is_under_way(day, turn), left.standing(), day.precedence(crew))
+  (not is_under_way(draft, turn), left.standing(), draft.precedence(crew))
 }
 
 // Whether this is part of a turn that began before now.
-pub fn is_under_way(day: Draft, part: Turn) -> Bool {
-  own = day.turns.filter(turn => turn.job == part.job)
-  own.any(turn => turn.span.covers(day.now - 1))
-    and own.any(turn => turn.span.covers(day.now) and turn.span.overlaps(part.span))
+pub fn is_under_way(draft: Draft, part: Turn) -> Bool {
+  own = draft.turns.filter(turn => turn.job == part.job)
+  own.any(turn => turn.span.covers(draft.now - 1))
+    and own.any(turn => turn.span.covers(draft.now) and turn.span.overlaps(part.span))
 }
 
 // The turn for this span, with as few machines moved as can be. Among such ways, it prefers outlets
 // that will do for the rest of the turn, and that nobody is in the middle of using.
-fn elsewhere(day: Draft, turn: Turn, span: Span, beside: [Turn], kept: [Turn]) -> Turn? {
-  job = day.job_of(turn)
+fn elsewhere(draft: Draft, turn: Turn, span: Span, beside: [Turn], kept: [Turn]) -> Turn? {
+  job = draft.job_of(turn)
   (usual, last) = (moving.outlets_for(job, turn), jobs.latest_outlets(kept, job.id, span.from))
-  plain = try moving.near(day.supply, job, span, beside, usual, last)
+  plain = try moving.near(draft.supply, job, span, beside, usual, last)
 
-  others = day.under_way.filter(it => it.job != job.id and not beside.any(own => own.job == it.job))
-  begun = beside.list() + within(others, day.now, day.round.end_of(day.now))
-  later = within(day.turns.filter(it => it.job != job.id), span.until, turn.span.until)
+  others =
+    draft.under_way.filter(it => it.job != job.id and not beside.any(own => own.job == it.job))
+  begun = beside.list() + within(others, draft.now, draft.round.end_of(draft.now))
+  later = within(draft.turns.filter(it => it.job != job.id), span.until, turn.span.until)
   ways = [
     moving.near(
-      day.supply,
+      draft.supply,
       job,
       Span { from: span.from, until: turn.span.until },
       copy begun + later,
       usual,
       last,
     ),
-    moving.near(day.supply, job, span, begun, usual, last),
+    moving.near(draft.supply, job, span, begun, usual, last),
   ].filter_map(way => way)
 
   moves = moving.count_moves(plain, usual)

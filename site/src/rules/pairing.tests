@@ -3,7 +3,7 @@ import ./fixtures { board, extractor, heater, hours, job_of, pump, saw, supply_o
 import ./generated
 import ./jobs { Job }
 
-const day = hours(7, 17)
+const all_day = hours(7, 17)
 
 fn outlets_for(
   supply: Supply,
@@ -11,11 +11,11 @@ fn outlets_for(
   others: [Turn],
   usual: [Text] = [],
 ) -> List<Text> {
-  pair(supply, machines, day, others, usual).map(plug => plug.outlet)
+  pair(supply, machines, all_day, others, usual).map(plug => plug.outlet)
 }
 
-fn running(machine: Machine, outlet: Str, span: Span = day) -> Turn {
-  turn_of(job_of(9, "Others", [machine], 60, day), span, [outlet])
+fn running(machine: Machine, outlet: Str, span: Span = all_day) -> Turn {
+  turn_of(job_of(9, "Others", [machine], 60, all_day), span, [outlet])
 }
 
 test "machines go on the phases that carry least" {
@@ -69,7 +69,7 @@ test "a refusal says what's in the way" {
 // Tries every outlet for every machine.
 fn can_be_done(supply: Supply, job: Job, plugs: [Plug]) -> Bool {
   machine = job.machines.get(plugs.size)
-    else return safety.first_fault(supply, [job], [Turn { job: job.id, span: day, plugs }], 0)
+    else return safety.first_fault(supply, [job], [Turn { job: job.id, span: all_day, plugs }], 0)
       is none
 
   supply.outlets.any(outlet => {
@@ -84,8 +84,8 @@ fn can_be_done(supply: Supply, job: Job, plugs: [Plug]) -> Bool {
 test "a job is refused only if there's no way to plug it in" (seed: u16) {
   var dice = random.new(seed)
   supply = generated.random_supply(edit dice)
-  job = job_of(1, "Tilers", generated.random_machines(edit dice), 60, day)
-  plugs = pair(supply, job.machines, day, []) catch _ {
+  job = job_of(1, "Tilers", generated.random_machines(edit dice), 60, all_day)
+  plugs = pair(supply, job.machines, all_day, []) catch _ {
     expect not can_be_done(supply, job, [])
     return
   }

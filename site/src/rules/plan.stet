@@ -1,4 +1,11 @@
 // One day's plan. Only this file can make or change one, so no other code can break its claims.
+//
+// Here and in the planner's files, these words each have one meaning.
+// - The `fixed` turns are the pins and the past, which no replan changes.
+// - The `promised` turns are the told crews', as they stood before a replan.
+// - The `kept` turns are as much of the promised ones as that replan can keep.
+// - An `owed` turn is given to a crew that would otherwise go without, even in place of kept ones.
+// - The turns `under_way` are those that had the power as the replan began.
 import json { Json }
 import ./around { Proposal }
 import ./choosing
@@ -143,16 +150,16 @@ pub fn Plan.replan(edit self, setup: Setup, promised: [Turn] = []) fails Fault |
   }
 
   if @would_change_hands(setup) { fail ChangesHands {} }
-  kept = settled(@turns, @now)
-  if first_fault(setup, kept, @now) is some(fault) { fail fault }
-  self = Plan { setup, now: @now, turns: completed(setup, kept, @now, @turns_at(@now), promised) }
+  fixed = fixed_turns(@turns, @now)
+  if first_fault(setup, fixed, @now) is some(fault) { fail fault }
+  self = Plan { setup, now: @now, turns: completed(setup, fixed, @now, @turns_at(@now), promised) }
 }
 
 // Plans the rest of the day as if nobody had been told.
 pub fn Plan.share_afresh(edit self) {
   claim keeps_the_pins(old @turns, @turns) and @setup == old @setup and @now == old @now
 
-  @turns = completed(@setup, settled(@turns, @now), @now, @turns_at(@now))
+  @turns = completed(@setup, fixed_turns(@turns, @now), @now, @turns_at(@now))
 }
 
 // Whether a job that has had power would belong to another crew, or to none, in this setup.
@@ -174,10 +181,10 @@ pub type PinRefusal =
 // `only_the_rules_forbid_a_pin` shows that this asks no more and no less than a plan's own rules.
 spec fn Plan.can_pin(self, id: Int, span: Span) -> Bool {
   job = @setup.job(id) else return false
-  kept = fixed(@turns, @now)
+  fixed = pins_and_past(@turns, @now)
   @now <= span.from
-    and has_time_for(job, span, kept)
-    and pairing.has_a_way(@setup.supply, job.machines, span, kept)
+    and has_time_for(job, span, fixed)
+    and pairing.has_a_way(@setup.supply, job.machines, span, fixed)
 }
 
 spec fn has_time_for(job: Job, span: Span, turns: [Turn]) -> Bool {
@@ -187,7 +194,7 @@ spec fn has_time_for(job: Job, span: Span, turns: [Turn]) -> Bool {
 }
 
 // The pins, and what has already run of the other turns.
-spec fn fixed(turns: [Turn], now: Minute) -> [Turn] {
+spec fn pins_and_past(turns: [Turn], now: Minute) -> [Turn] {
   turns.filter(turn => turn.is_pinned or turn.span.from < now).map(turn => fixed_part(turn, now))
 }
 
@@ -197,7 +204,7 @@ spec fn fixed_part(turn: Turn, now: Minute) -> Turn {
 }
 
 spec fn PinRefusal.is_true_of(self, plan: Plan, id: Int, span: Span) -> Bool {
-  kept = fixed(plan.turns, plan.now)
+  fixed = pins_and_past(plan.turns, plan.now)
   match self {
     :no_such_job => every job in plan.setup.jobs { job.id != id }
     :in_the_past => span.from < plan.now
@@ -208,10 +215,10 @@ spec fn PinRefusal.is_true_of(self, plan: Plan, id: Int, span: Span) -> Bool {
       turn.is_pinned and turn.job == id and turn.span == other and other.overlaps(span)
     }
     :longer_than_needed(left) => left < span.length() and any job in plan.setup.jobs {
-      job.id == id and left == max(0, job.minutes - jobs.minutes_given(kept, id))
+      job.id == id and left == max(0, job.minutes - jobs.minutes_given(fixed, id))
     }
     :blocked(_) => any job in plan.setup.jobs {
-      job.id == id and not pairing.has_a_way(plan.setup.supply, job.machines, span, kept)
+      job.id == id and not pairing.has_a_way(plan.setup.supply, job.machines, span, fixed)
     }
   }
 }
@@ -229,9 +236,9 @@ pub fn Plan.pin(edit self, job: Int, span: Span, promised: [Turn] = []) fails Pi
     refusal.is_true_of(self, job, span)
   }
 
-  kept = settled(@turns, @now)
+  fixed = fixed_turns(@turns, @now)
   pinned = Turn { job, span, plugs: @plugs_for_pin(job, span, promised), is_pinned: true }
-  @turns = completed(@setup, kept + [pinned], @now, @turns_at(@now), promised)
+  @turns = completed(@setup, fixed + [pinned], @now, @turns_at(@now), promised)
 }
 
 // Ordinary turns make way for a pin, so only the limits and the other pins can block one.
@@ -247,14 +254,14 @@ fn Plan.plugs_for_pin(self, id: Int, span: Span, promised: [Turn]) -> List<Plug>
   job = @setup.job(id) else fail PinRefusal.no_such_job
   if not job.window.contains(span) { fail PinRefusal.outside_window(job.window) }
 
-  kept = settled(@turns, @now)
-  if kept.first_where(turn => turn.job == id and turn.span.overlaps(span)) is some(other) {
+  fixed = fixed_turns(@turns, @now)
+  if fixed.first_where(turn => turn.job == id and turn.span.overlaps(span)) is some(other) {
     fail PinRefusal.already_pinned(other.span)
   }
 
-  minutes_left = max(0, job.minutes - jobs.minutes_given(kept, id))
+  minutes_left = max(0, job.minutes - jobs.minutes_given(fixed, id))
   if span.length() > minutes_left { fail PinRefusal.longer_than_needed(minutes_left) }
-  choosing.plugs_for_pin(self, job, span, kept, promised) catch obstacle {
+  choosing.plugs_for_pin(self, job, span, fixed, promised) catch obstacle {
     fail PinRefusal.blocked(obstacle)
   }
 }
@@ -269,8 +276,8 @@ pub fn Plan.unpin(edit self, pin: Turn, promised: [Turn] = []) {
   claim not (pin.is_pinned and @turns.has(pin))
   claim @keeps(promised)
 
-  kept = settled(without_pin(@turns, pin), @now)
-  @turns = completed(@setup, kept, @now, @turns_at(@now), promised)
+  fixed = fixed_turns(without_pin(@turns, pin), @now)
+  @turns = completed(@setup, fixed, @now, @turns_at(@now), promised)
 }
 
 fn without_pin(turns: [Turn], pin: Turn) -> List<Turn> {
@@ -322,24 +329,24 @@ pub fn Plan.pins(self) -> List<Turn> {
 }
 
 // What a replan has to leave alone: the pinned turns, and whatever has already run of the others.
-fn settled(turns: [Turn], now: Minute) -> List<Turn> {
-  claim result == fixed(turns, now)
+fn fixed_turns(turns: [Turn], now: Minute) -> List<Turn> {
+  claim result == pins_and_past(turns, now)
   claim every minute in 0..now { plugged_in(result, minute) == plugged_in(turns, minute) }
   claim keeps_the_pins(turns, result)
   claim every turn in result {
     turn.span.until <= now or (turn.is_pinned and turns.has(turn))
   }
 
-  var kept = List<Turn>()
+  var fixed = List<Turn>()
   for turn in turns {
     if turn.is_pinned or turn.span.until <= now {
-      kept.push(turn)
+      fixed.push(turn)
     } else if turn.span.from < now {
-      kept.push(Turn { ..turn, span: Span { from: turn.span.from, until: now } })
+      fixed.push(Turn { ..turn, span: Span { from: turn.span.from, until: now } })
     }
   }
 
-  kept
+  fixed
 }
 
 // Whether these could be the turns of a plan.
@@ -358,22 +365,22 @@ fn first_fault(setup: Setup, turns: [Turn], now: Minute) -> Fault? {
 // Adds the planner's turns. A bug there stops the change, and never reaches a crew.
 fn completed(
   setup: Setup,
-  kept: [Turn],
+  fixed: [Turn],
   now: Minute,
   under_way: [Turn],
   promised: [Turn] = [],
 ) -> List<Turn> {
   claim is_allowed(setup, result, now) and are_kept(promised, setup, result, now)
-  claim every minute in 0..now { plugged_in(result, minute) == plugged_in(kept, minute) }
+  claim every minute in 0..now { plugged_in(result, minute) == plugged_in(fixed, minute) }
   claim Outcome { setup, now, turns: result, under_way }.passes_nobody_over()
-  claim every turn in kept { result.has(turn) }
-  claim every turn in result { not turn.is_pinned or kept.has(turn) }
+  claim every turn in fixed { result.has(turn) }
+  claim every turn in result { not turn.is_pinned or fixed.has(turn) }
 
   Proposal { turns: proposed, owed } =
-    choosing.rest_of_the_day(setup, kept, promised, now, under_way)
+    choosing.rest_of_the_day(setup, fixed, promised, now, under_way)
   if proposed.any(turn => turn.span.from < now) { panic("the planner changed the past") }
   if proposed.any(turn => turn.is_pinned) { panic("the planner made a pin") }
-  turns = kept.list() + proposed
+  turns = fixed.list() + proposed
   if first_fault(setup, turns, now) is not none {
     panic("the planner proposed a turn that's unsafe, or wasn't asked for")
   }

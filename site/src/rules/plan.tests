@@ -35,13 +35,13 @@ test "a job runs only in its window, for no longer than it asked, and waits only
   is_crowded: Bool,
 ) {
   var dice = random.new(seed)
-  day = if is_crowded {
+  setup = if is_crowded {
     generated.crowded_setup(edit dice)
   } else {
     generated.random_setup(edit dice)
   }
 
-  plan = Plan(day, 0)
+  plan = Plan(setup, 0)
   for job in plan.setup.jobs {
     own = plan.turns.filter(turn => turn.job == job.id)
     expect own.all(turn => job.window.contains(turn.span))
@@ -122,7 +122,8 @@ test "however a saved job's hours and time had been changed, no safe plan is los
 // Tries every outlet for every machine, against the rules of a plan and not the search's own tests.
 fn could_join(plan: Plan, turn: Turn, machines: [power.Machine]) -> Bool {
   machine = machines.get(turn.plugs.size)
-    else return first_fault(plan.setup, settled(plan.turns, plan.now) + [turn], plan.now) is none
+    else return first_fault(plan.setup, fixed_turns(plan.turns, plan.now) + [turn], plan.now)
+      is none
 
   plan.setup.supply.outlets.any(outlet => {
     plug = Plug { machine, outlet: outlet.label, wiring: outlet.wiring }
@@ -150,19 +151,19 @@ test "beside other pins, a pin that's possible goes through, and any other is re
 
 test "a latecomer doesn't cost a crew the turn that it's in the middle of" {
   crews = ["Tilers", "Carpenters", "Roofers"]
-  var day = Setup {
+  var setup = Setup {
     supply: fixtures.supply_of([:l1, :l2]),
     jobs: List.filled_by(3, id => job_of(id, crews[id], [saw], 60, hours(7, 8))),
   }
 
-  var plan = Plan(day, 420)
+  var plan = Plan(setup, 420)
   plan.pin(2, Span { from: 450, until: 480 })
   plan.advance(440)
   told = plan.turns_of(0)
   expect told.map(turn => turn.span) == [hours(7, 8)]
 
-  day.jobs.push(job_of(3, "Carpenters", [saw], 30, hours(7, 8)))
-  plan.replan(day)
+  setup.jobs.push(job_of(3, "Carpenters", [saw], 30, hours(7, 8)))
+  plan.replan(setup)
   expect plan.turns_of(0) == told
 }
 

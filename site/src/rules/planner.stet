@@ -8,14 +8,14 @@ const max_drafts = 12
 
 // If the fairest draft leaves a crew with nothing for the sake of crews that come after it, that
 // crew is owed a turn, and that draft is made again.
-pub fn propose(setup: Setup, kept: [Turn], now: Minute, under_way: [Turn] = []) -> List<Turn> {
-  var blank = Draft(setup, kept, now, under_way)
+pub fn propose(setup: Setup, fixed: [Turn], now: Minute, under_way: [Turn] = []) -> List<Turn> {
+  var blank = Draft(setup, fixed, now, under_way)
   var best = fairest(copy blank)
   for at, request in best.requests { blank.requests[at].head_start = request.head_start }
 
   loop {
     passed_over = best.passed_over()
-    if passed_over.size == 0 { return jobs.joined(best.turns[kept.size..]) }
+    if passed_over.size == 0 { return jobs.joined(best.turns[fixed.size..]) }
     for crew in passed_over {
       if not blank.owed.add(crew) { panic("the planner passed over a crew that was owed a turn") }
     }

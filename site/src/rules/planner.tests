@@ -7,8 +7,8 @@ import ./setup { Crew }
 
 const one_outlet = supply_of([:l1])
 
-fn minutes_each(setup: Setup, kept: [Turn] = [], now: Minute = 0) -> List<Int> {
-  turns = kept.list() + propose(setup, kept, now)
+fn minutes_each(setup: Setup, fixed: [Turn] = [], now: Minute = 0) -> List<Int> {
+  turns = fixed.list() + propose(setup, fixed, now)
   setup.jobs.map(job => minutes_given(turns, job.id))
 }
 
@@ -71,11 +71,11 @@ test "a crew that leaves early goes before one that has all day" {
 }
 
 test "a heavy machine isn't starved by light ones" {
-  day = hours(7, 13)
+  window = hours(7, 13)
   wanted: List<Job> = [
-    job_of(1, "A", [heater], 360, day),
-    job_of(2, "B", [heater], 360, day),
-    job_of(3, "C", [pump], 360, day),
+    job_of(1, "A", [heater], 360, window),
+    job_of(2, "B", [heater], 360, window),
+    job_of(3, "C", [pump], 360, window),
   ]
   expect minutes_each(Setup { supply: board, jobs: wanted }) == [180, 180, 180]
 }
@@ -175,11 +175,11 @@ test "on 500 small sites, no other plan does better for the crew that does worst
 
 test "a day that's started late is planned as if its jobs' hours began then" (seed: u16) {
   var dice = random.new(seed)
-  (day, now) = (generated.random_setup(edit dice), 420 + dice.below(300))
-  trimmed = day.jobs.filter_map(job => {
+  (setup, now) = (generated.random_setup(edit dice), 420 + dice.below(300))
+  trimmed = setup.jobs.filter_map(job => {
     window = try job.window.rest(now)
     Job { ..job, window, minutes: min(job.minutes, window.length()) }
   })
 
-  expect Plan(day, now).turns == Plan(Setup { ..day, jobs: trimmed }, 0).turns
+  expect Plan(setup, now).turns == Plan(Setup { ..setup, jobs: trimmed }, 0).turns
 }

@@ -76,8 +76,8 @@ fn Replan.is_impossible(self, promise: Turn, job: Job, minute: Minute) -> Bool {
   running = @turns.filter(turn => turn.span.covers(minute))
   promises = @promised.filter(turn => turn.span.covers(minute))
   if not running.any(turn => turn.job == job.id) {
-    kept = running.filter(turn => turn.is_pinned or promises.any(it => it.job == turn.job))
-    return not @has_room(job, span, kept)
+    others = running.filter(turn => turn.is_pinned or promises.any(it => it.job == turn.job))
+    return not @has_room(job, span, others)
   }
 
   staying = running.filter(turn => turn.is_pinned or promises.any(it => is_in_place(turn, it)))

@@ -14,13 +14,13 @@ const pouring = job_of(2, "Concreters", [pump], 120, hours(7, 17))
 const drying = job_of(3, "Plasterers", [heater], 120, hours(7, 17))
 const promise = turn_of(cutting, hours(10, 12), ["1"])
 
-const day = Setup {
+const usual_setup = Setup {
   supply: board,
   crews: [Crew { name: "Concreters", credit: 60 }],
   jobs: [cutting, pouring, drying],
 }
 
-fn passes(turns: [Turn], setup: Setup = day, owed: [Turn] = []) -> Bool {
+fn passes(turns: [Turn], setup: Setup = usual_setup, owed: [Turn] = []) -> Bool {
   Replan { setup, now: 540, promised: [promise], turns, owed }.keeps_its_promises()
 }
 
@@ -34,9 +34,9 @@ test "the check objects to a turn that's moved or cut, unless its job has less t
     expect not passes([turn])
   }
 
-  shorter = Setup { ..day, jobs: [Job { ..cutting, minutes: 60 }] }
+  shorter = Setup { ..usual_setup, jobs: [Job { ..cutting, minutes: 60 }] }
   expect passes([cutting_at(10, 11)], shorter) and not passes([cutting_at(11, 12)], shorter)
-  later = Setup { ..day, jobs: [Job { ..cutting, window: hours(11, 17) }] }
+  later = Setup { ..usual_setup, jobs: [Job { ..cutting, window: hours(11, 17) }] }
   expect passes([cutting_at(11, 13)], later) and not passes([cutting_at(12, 14)], later)
 }
 
@@ -54,7 +54,7 @@ test "a pin excuses only what it makes impossible" {
 test "going without excuses one round, for a crew that comes first" {
   (early, late) = (turn_of(pouring, hours(10, 11), ["7"]), turn_of(pouring, hours(11, 12), ["7"]))
   expect passes([cutting_at(10, 11), late], owed: [late])
-  expect not passes([cutting_at(10, 11), late], Setup { ..day, crews: [] }, owed: [late])
+  expect not passes([cutting_at(10, 11), late], Setup { ..usual_setup, crews: [] }, owed: [late])
   expect not passes([early, late], owed: [early, late])
   both = turn_of(pouring, hours(10, 12), ["7"])
   expect not passes([both], owed: [both])

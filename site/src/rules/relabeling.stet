@@ -22,8 +22,8 @@ pub data Relabeling { at: Minute, labels: List<NewLabel> = [] }
 // a row had been removed, and another added in its place.
 pub data Rows { labels: List<Text>, relabelings: List<Relabeling> }
 
-pub fn rows_of(day: Setup) -> Rows {
-  Rows { labels: day.supply.outlets.map(it => it.label), relabelings: day.relabelings }
+pub fn rows_of(setup: Setup) -> Rows {
+  Rows { labels: setup.supply.outlets.map(it => it.label), relabelings: setup.relabelings }
 }
 
 pub data RowsChanged {}
@@ -41,9 +41,9 @@ pub fn Relabeling.of_supply(self, supply: Supply) -> Supply {
   Supply { ..supply, outlets: supply.outlets.map(it => Outlet { ..it, label: @of(it.label) }) }
 }
 
-pub fn Relabeling.of_setup(self, day: Setup) -> Setup {
-  if @labels.is_empty() { return day }
-  Setup { ..day, supply: @of_supply(day.supply), relabelings: day.relabelings + [self] }
+pub fn Relabeling.of_setup(self, setup: Setup) -> Setup {
+  if @labels.is_empty() { return setup }
+  Setup { ..setup, supply: @of_supply(setup.supply), relabelings: setup.relabelings + [self] }
 }
 
 pub fn Relabeling.of_plugs(self, plugs: [Plug]) -> List<Plug> {

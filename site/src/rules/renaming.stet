@@ -19,20 +19,20 @@ fn Rename.clashes_with(self, other: Str) -> Bool {
 
 // A name that's on no screen is free, though a setup may still have it for a crew that has gone.
 // That crew is dropped here, or what it left behind could be taken for the renamed crew's.
-pub fn Rename.of_setup(self, day: Setup) -> Setup {
-  claim @keeps_the_crews(day.crews, result.crews)
+pub fn Rename.of_setup(self, setup: Setup) -> Setup {
+  claim @keeps_the_crews(setup.crews, result.crews)
 
   (old_key, new_key) = (names.key(@from), names.key(@to))
   Setup {
-    ..copy day,
+    ..copy setup,
     // A crew stays listed, with its color, when its last job is removed.
-    crews: day.crews
+    crews: setup.crews
       .filter(crew => not @clashes_with(names.key(crew.name)))
       .map(crew => Crew { ..crew, name: @of(crew.name) }),
-    jobs: @of_jobs(day.jobs),
-    stranded: @of_jobs(day.stranded),
+    jobs: @of_jobs(setup.jobs),
+    stranded: @of_jobs(setup.stranded),
     // An earlier day's histories reach back before the days that Week keeps.
-    histories: day.histories
+    histories: setup.histories
       .filter(it => not @clashes_with(it.name_key))
       .map(it => if it.name_key == old_key { History { ..it, name_key: new_key } } else { it }),
   }
@@ -223,13 +223,13 @@ pub fn Renaming.undone(self, current: Diary) -> Diary? {
 // copied. It's then found by its job, so that telling it doesn't bring the old name back. If it had
 // no job, there's nothing to record.
 pub fn under_its_present_name(shown: Told, today: Day) -> Told? {
-  day = today.plan.setup
-  if names.find(day.crews, shown.crew) is not none
+  setup = today.plan.setup
+  if names.find(setup.crews, shown.crew) is not none
       or today.told.any(it => shown.is_about(it.crew)) {
     return shown
   }
 
   job = try shown.jobs.first()
-  present = day.jobs.first_where(it => it == Job { ..job, crew: it.crew }) else return shown
+  present = setup.jobs.first_where(it => it == Job { ..job, crew: it.crew }) else return shown
   Rename { from: shown.crew, to: present.crew }.of_told(shown)
 }

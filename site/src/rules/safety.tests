@@ -1,17 +1,17 @@
 import ./fixtures { board, extractor, heater, hours, job_of, pump, saw, turn_of }
 
-const day = hours(7, 17)
-const cutting = job_of(1, "Tilers", [saw, extractor], 60, day)
-const ripping = job_of(2, "Carpenters", [saw], 60, day)
-const drying = job_of(3, "Plasterers", [heater], 60, day)
-const pouring = job_of(4, "Concreters", [pump], 60, day)
+const all_day = hours(7, 17)
+const cutting = job_of(1, "Tilers", [saw, extractor], 60, all_day)
+const ripping = job_of(2, "Carpenters", [saw], 60, all_day)
+const drying = job_of(3, "Plasterers", [heater], 60, all_day)
+const pouring = job_of(4, "Concreters", [pump], 60, all_day)
 
 fn fault_in(turns: [Turn], now: Minute = 0) -> Fault? {
   first_fault(board, [cutting, ripping, drying, pouring], turns, now)
 }
 
 test "a load that's exactly at the limit is allowed" {
-  turns = [turn_of(pouring, day, ["7"])]
+  turns = [turn_of(pouring, all_day, ["7"])]
   tight = Supply { ..board, generator: pump.draw }
   expect first_fault(tight, [pouring], turns, 0) is none
 }
@@ -26,16 +26,16 @@ test "an overload is found at the minute when it begins" {
 
 test "two saws that could run on one phase can't both start on it" {
   overload = Overload { circuit: :l1, stage: :starting, load: 8000, limit: 7000 }
-  tilers = turn_of(cutting, day, ["1", "3"])
+  tilers = turn_of(cutting, all_day, ["1", "3"])
   expect fault_in([tilers, turn_of(ripping, hours(9, 10), ["2"])]) == :overloaded(540, overload)
   expect fault_in([tilers, turn_of(ripping, hours(9, 10), ["5"])]) is none
 }
 
 test "a turn needs all of its machines, each at an outlet of its own that suits it" {
-  expect fault_in([turn_of(cutting, day, ["1"])]) is :unsound(_)
-  expect fault_in([turn_of(cutting, day, ["1", "1"])]) is :unsound(_)
-  expect fault_in([turn_of(cutting, day, ["1", "7"])]) is :unsound(_)
-  expect fault_in([turn_of(cutting, day, ["1", "99"])]) is :unsound(_)
+  expect fault_in([turn_of(cutting, all_day, ["1"])]) is :unsound(_)
+  expect fault_in([turn_of(cutting, all_day, ["1", "1"])]) is :unsound(_)
+  expect fault_in([turn_of(cutting, all_day, ["1", "7"])]) is :unsound(_)
+  expect fault_in([turn_of(cutting, all_day, ["1", "99"])]) is :unsound(_)
 }
 
 test "a dead outlet can only appear in hours that have passed" {

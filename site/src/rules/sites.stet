@@ -156,10 +156,10 @@ pub fn Sites.day_shown(self) -> DayShown {
 }
 
 // Does nothing if another tab has moved on from the day that these were shown for.
-pub fn Sites.tell(edit self, shown: [Told], day: DayShown) {
+pub fn Sites.tell(edit self, shown: [Told], shown_for: DayShown) {
   claim @shown().today.plan == (old self).shown().today.plan
 
-  if day != @day_shown() { return }
+  if shown_for != @day_shown() { return }
   edit today = @shown().today
   for told in shown {
     today.tell(renaming.under_its_present_name(told, today) else continue)

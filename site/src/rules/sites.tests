@@ -107,8 +107,8 @@ test "a rename is for the site that's shown, and its Undo does nothing to the ot
 
 fn tell_carpenters(edit sites: Sites) {
   shown = Told(sites.shown().today.plan, "Carpenters")
-  day = sites.day_shown()
-  sites.tell([shown], day)
+  shown_for = sites.day_shown()
+  sites.tell([shown], shown_for)
 }
 
 fn to_tell_again(sites: Sites) -> List<Text> {

@@ -24,15 +24,15 @@ pub data SupplyEntry {
   seen: Rows,
 }
 
-pub fn SupplyEntry.from(day: Setup) -> SupplyEntry {
-  supply = day.supply
+pub fn SupplyEntry.from(setup: Setup) -> SupplyEntry {
+  supply = setup.supply
   SupplyEntry {
     generator: PowerEntry.from(supply.generator),
     l1: PowerEntry.from(supply.l1),
     l2: PowerEntry.from(supply.l2),
     l3: PowerEntry.from(supply.l3),
     outlets: List.filled_by(supply.outlets.size, row => outlet_entry(row, supply.outlets[row])),
-    seen: rows_of(day),
+    seen: rows_of(setup),
   }
 }
 
@@ -60,7 +60,8 @@ pub fn SupplyEntry.add_outlet(edit self) {
   })
 }
 
-pub fn SupplyEntry.checked(self, current: Setup, round: Round) -> Limits fails RowsChanged | Mistake {
+pub fn SupplyEntry.checked(self, current: Setup, round: Round) -> Limits
+    fails RowsChanged | Mistake {
   claim if succeeds { has_unique_labels(result.supply.outlets) }
 
   @seen.check_against(current)

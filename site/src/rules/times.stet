@@ -40,8 +40,8 @@ pub fn Span.label(self) -> Text { "{clock(@from)}–{clock(@until)}" }
 pub data WallTime { date: Date, minute: Minute }
 
 // How much of a day has passed by this time.
-pub fn WallTime.minute_of(self, day: Date) -> Minute {
-  if @date < day { 0 } else if @date > day { midnight } else { @minute }
+pub fn WallTime.minute_of(self, date: Date) -> Minute {
+  if @date < date { 0 } else if @date > date { midnight } else { @minute }
 }
 
 // The clock of a day that hasn't begun stands at 0, so nothing is shown as running until 00:01.

@@ -87,16 +87,16 @@ fn fits(supply: Supply, job: Job, minute: Int, others: [Turn]) -> Bool {
 
 // What a crew would take each reason to mean, if it read that at this minute.
 fn is_true(cause: Str, today: Day, job: Job, minute: Int) -> Bool {
-  (day, turns) = (today.plan.setup, today.plan.turns)
-  mended = day.supply.outlets.map(it => Outlet { ..it, is_dead: false })
-  could_ever_run = fits(Supply { ..day.supply, outlets: mended }, job, minute, [])
+  (setup, turns) = (today.plan.setup, today.plan.turns)
+  mended = setup.supply.outlets.map(it => Outlet { ..it, is_dead: false })
+  could_ever_run = fits(Supply { ..setup.supply, outlets: mended }, job, minute, [])
   later = turns.filter(turn => turn.job == job.id and minute < turn.span.from)
   next_start = later.map(turn => turn.span.from).min()
   has_all_its_time = minutes_given(turns, job.id) >= job.minutes
   next_quarter = minute - minute % 15 + 15
   match cause {
     "This is too much for the supply, even by itself." => not could_ever_run
-    "An outlet needs fixing first." => could_ever_run and not fits(day.supply, job, minute, [])
+    "An outlet needs fixing first." => could_ever_run and not fits(setup.supply, job, minute, [])
     "The foreman has pinned this job for later." =>
       has_all_its_time and not later.is_empty() and later.all(turn => turn.is_pinned)
     "You keep the turn that you were told." => next_start is some(start)
@@ -106,12 +106,12 @@ fn is_true(cause: Str, today: Day, job: Job, minute: Int) -> Bool {
     "The power isn't handed on for a gap this short." => any soon in minute..=next_quarter {
       soon == job.window.until
         or runs(turns, job.id, soon)
-        or not fits(day.supply, job, soon, turns)
+        or not fits(setup.supply, job, soon, turns)
     }
-    "The power changes hands on the next quarter hour." => day.jobs.any(
+    "The power changes hands on the next quarter hour." => setup.jobs.any(
       it => runs(turns, it.id, next_quarter) and not runs(turns, it.id, next_quarter - 1)
     )
-    else => not fits(day.supply, job, minute, turns)
+    else => not fits(setup.supply, job, minute, turns)
       and names_just_the_holders(cause, today.plan, job, minute)
   }
 }

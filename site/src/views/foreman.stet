@@ -48,7 +48,7 @@ pub view ForemanScreen() {
     </header>
     <Board plan={state.plan}/>
     if not state.plan.setup.jobs.is_empty() or not state.site.today.told.is_empty() {
-      <WhoToTell today={state.site.today} day={state.day_shown}/>
+      <WhoToTell today={state.site.today} shown_for={state.day_shown}/>
     }
     if state.plan.setup.jobs.is_empty() {
       <NoJobs/>

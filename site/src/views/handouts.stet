@@ -25,11 +25,11 @@ pub BrowserLinks is Links {
   }
 }
 
-pub view CopyLinkButton(today: Day, day: DayShown, crew: Crew, is_in_a_list: Bool = false) {
+pub view CopyLinkButton(today: Day, shown_for: DayShown, crew: Crew, is_in_a_list: Bool = false) {
   <button
     class.small={not is_in_a_list}
     aria-label={if is_in_a_list { "Copy link: {crew.name}" }}
-    on.click={await copy_link(today, day, crew)}
+    on.click={await copy_link(today, shown_for, crew)}
   >
     <Icon name={icons.link}/>
     if is_in_a_list { "Copy link" } else { "Copy a link for their phones" }
@@ -37,18 +37,18 @@ pub view CopyLinkButton(today: Day, day: DayShown, crew: Crew, is_in_a_list: Boo
 }
 
 // The crew is told what's in the link, even if the plan changes while the browser is copying it.
-fn copy_link(today: Day, day: DayShown, crew: Crew) {
+fn copy_link(today: Day, shown_for: DayShown, crew: Crew) {
   sheet = Handout {
     briefing: Briefing(today, crew),
-    date: day.date,
+    date: shown_for.date,
     made_at: today.plan.now,
-    is_sample: day.is_sample,
+    is_sample: shown_for.is_sample,
   }
 
   shown = Told(today.plan, crew.name)
   link = "{window.origin}{window.location.pathname}?handout#{sheet.packed()}"
   if await Links.put_on_clipboard(link) is :copied {
-    changes.tell([shown], day)
+    changes.tell([shown], shown_for)
     toasts.show("Copied. If their turns change, Plan will list them again.")
   } else {
     toasts.show("This browser wouldn't copy the link.", kind: :error)

@@ -70,7 +70,7 @@ test "a crew with no turn is told why before its hours begin, on its screen and 
 
 test "whatever else leaves a job with no turn, its crew is told, before its hours and during them" {
   set_time_limit(5m)
-  var day = three_pumps(), steps = List<Text>()
+  var setup = three_pumps(), steps = List<Text>()
   reason = match each("pin", "dead outlets", "weak supply") {
     "pin" => {
       steps = [in_job("Job 0", ".turn"), "Pin it"]
@@ -81,12 +81,12 @@ test "whatever else leaves a job with no turn, its crew is told, before its hour
       "An outlet needs fixing first."
     }
     else => {
-      day.supply.generator.running = 8000
+      setup.supply.generator.running = 8000
       "This is too much for the supply, even by itself."
     }
   }
 
-  foreman = open_small_site(now: each(0, 599, 600), setup: day)
+  foreman = open_small_site(now: each(0, 599, 600), setup: setup)
   for step in steps { foreman.click(step) }
 
   phone = open_tab(link_for(foreman, "Plasterers"), browser: "phone")

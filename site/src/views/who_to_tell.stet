@@ -19,7 +19,7 @@ import ./rename_dialog { RenameButton }
 // told yet has no `changed`.
 data Entry { key name: Text, crew: Crew, changed: List<JobNews>?, turns: Told }
 
-pub view WhoToTell(today: Day, day: DayShown) {
+pub view WhoToTell(today: Day, shown_for: DayShown) {
   live entries = entries_of(today)
 
   <section class="sheet telling" aria-label="Who to tell">
@@ -30,7 +30,7 @@ pub view WhoToTell(today: Day, day: DayShown) {
       <ShareAfresh today={today}/>
       if not @entries.is_empty() {
         shown = @entries.map(entry => entry.turns)
-        <button on.click={changes.tell(shown, day)}>
+        <button on.click={changes.tell(shown, shown_for)}>
           <Icon name={icons.check_check}/>"Everyone's told"
         </button>
       }
@@ -50,10 +50,15 @@ pub view WhoToTell(today: Day, day: DayShown) {
           }
         </div>
         <div class="row">
-          <button aria-label="Told: {entry.name}" on.click={changes.tell([entry.turns], day)}>
+          <button aria-label="Told: {entry.name}" on.click={changes.tell([entry.turns], shown_for)}>
             <Icon name={icons.check}/>"Told"
           </button>
-          <CopyLinkButton today={today} day={day} crew={entry.crew} is_in_a_list={true}/>
+          <CopyLinkButton
+            today={today}
+            shown_for={shown_for}
+            crew={entry.crew}
+            is_in_a_list={true}
+          />
         </div>
       </div>
     }

@@ -52,7 +52,9 @@ pub fn undo_rename(step: Renaming) -> Bool {
   @store.change(saved => saved.undo_rename(step, now))
 }
 
-pub fn tell(shown: [Told], shown_for: DayShown) { @store.change(saved => saved.tell(shown, shown_for)) }
+pub fn tell(shown: [Told], shown_for: DayShown) {
+  @store.change(saved => saved.tell(shown, shown_for))
+}
 
 pub fn start_day(date: Date, jobs: [Job]) {
   now = wall_clock.refreshed()

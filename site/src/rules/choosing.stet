@@ -23,8 +23,13 @@ pub fn rest_of_the_day(
 }
 
 // Only the fixed turns can block a pin. The promised ones just sway which outlets it takes.
-pub fn plugs_for_pin(plan: Plan, job: Job, span: Span, fixed: [Turn], promised: [Turn]) -> List<Plug>
-    fails Obstacle {
+pub fn plugs_for_pin(
+  plan: Plan,
+  job: Job,
+  span: Span,
+  fixed: [Turn],
+  promised: [Turn],
+) -> List<Plug> fails Obstacle {
   require plan.now <= span.from
   claim if has_unique_labels(plan.setup.supply.outlets) {
     succeeds == pairing.has_a_way(plan.setup.supply, job.machines, span, fixed)

@@ -4,7 +4,9 @@ import ./edits { keeps_the_start }
 import ./jobs { Job, Turn }
 import ./plan { ChangesHands, Plan, keeps_the_past }
 import ./power { Outlet, Supply, has_unique_labels }
-import ./relabeling { NewLabel, Relabeling, Rows, RowsChanged, can_be_on_the_board, off_the_board, rows_of }
+import ./relabeling {
+  NewLabel, Relabeling, Rows, RowsChanged, can_be_on_the_board, off_the_board, rows_of,
+}
 import ./repinning
 import ./safety { Fault }
 import ./setup { Round, Setup }

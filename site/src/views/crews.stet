@@ -22,7 +22,8 @@ pub view CrewsScreen(chosen: Text?) {
         news={told.flat_map(it => news.by_job(it, state.plan))}
       />
       <footer class="row">
-        <CopyLinkButton today={state.site.today} shown_for={state.day_shown} crew={crew}/><SampleClock/>
+        <CopyLinkButton today={state.site.today} shown_for={state.day_shown} crew={crew}/>
+        <SampleClock/>
       </footer>
     } else {
       <hgroup>

@@ -116,16 +116,16 @@ test "new limits bring no credit to a job that could never have run" {
   expect earned_by("Concreters", site) == 0
 }
 
-// The pour has waited on dead outlets since 10:00, and at 10:30 a new limit shuts it out.
-fn with_the_pour_shut_out() -> Sites {
+// The pour has waited on dead outlets since 10:00, and at 10:30 a new limit strands it.
+fn with_the_pour_stranded() -> Sites {
   var site = own_site_with([pouring])
   set_pump_outlets_dead(edit site, true, on(0, 420))
   set_running_limit(edit site, 8000, on(0, 630))
   site
 }
 
-test "a job that's shut out earns credit through other changes, but not with other machines" {
-  var site = with_the_pour_shut_out()
+test "a job that's stranded earns credit through other changes, but not with other machines" {
+  var site = with_the_pour_stranded()
   set_running_limit(edit site, 7000, on(0, 640))
   make(edit site, :save_job(Job { ..pouring, name: "Footings" }), on(0, 640))
   expect earned_by("Concreters", site) == 120
@@ -133,8 +133,8 @@ test "a job that's shut out earns credit through other changes, but not with oth
   expect earned_by("Concreters", site) == 0
 }
 
-test "a new job earns nothing by taking the number of one that was shut out" {
-  var site = with_the_pour_shut_out()
+test "a new job earns nothing by taking the number of one that was stranded" {
+  var site = with_the_pour_stranded()
   make(edit site, :drop_job(pouring.id), on(0, 630))
   roofing =
     job_of(pouring.id, "Roofers", [each(huge_pump, big_pump)], 60, Span { from: 630, until: 720 })

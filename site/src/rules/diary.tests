@@ -84,7 +84,7 @@ fn standing_with(share: Share, extra: Int) -> F64 {
   F64(share.given + extra) / F64(share.asked + share.credit)
 }
 
-test "a job that new limits shut out earns credit only that day, and only if its hours had begun" {
+test "a job that new limits strand earns credit only that day, and only if its hours had begun" {
   later = Job { ..ripping, window: hours(9, 15) }
   var site = after_an_unfair_day()
   site.start_day(first_of_june.with_day(3), [tiling, later])

@@ -167,14 +167,14 @@ pub proof fn no_crew_earns_credit_for_time_before_its_day_was_started(plan: Plan
 
 pub proof fn a_job_that_went_short_is_not_forgotten(plan: Plan, job: Job) {
   require plan.setup.jobs.has(job)
-  require plan.setup.could_ever_run(job) or was_shut_out(job, plan)
+  require plan.setup.could_ever_run(job) or was_stranded(job, plan)
   claim time_of(job.id, plan.turns) + diary.credit_after(plan, job.crew)
     >= min(job.minutes, job.window.until - plan.setup.started_at)
 }
 
 pub proof fn asking_for_the_impossible_earns_nothing(plan: Plan, crew: Text) {
   require every job in plan.setup.jobs {
-    job.crew != crew or not (plan.setup.could_ever_run(job) or was_shut_out(job, plan))
+    job.crew != crew or not (plan.setup.could_ever_run(job) or was_stranded(job, plan))
   }
 
   claim diary.credit_after(plan, crew) <= plan.setup.crew(crew).credit
@@ -381,7 +381,7 @@ proof fn the_same_jobs_have_the_same_turns(
 }
 
 // It has to be that very job, with the machines that it had then.
-spec fn was_shut_out(job: Job, plan: Plan) -> Bool {
+spec fn was_stranded(job: Job, plan: Plan) -> Bool {
   any listed in plan.setup.stranded { listed.id == job.id and listed.machines == job.machines }
 }
 

@@ -1,5 +1,5 @@
-// Saves the form for the limits. It's the one edit that can give outlets other labels, or shut a
-// job out.
+// Saves the form for the limits. It's the one edit that can give outlets other labels, or strand a
+// job.
 import ./edits { keeps_the_start }
 import ./jobs { Job, Turn }
 import ./plan { ChangesHands, Plan, keeps_the_past }

@@ -163,10 +163,10 @@ test "a kept turn outlasts a new name and new labels, until the day is shared ou
 }
 
 // An earlier version saved this at 10:30, after one save had removed row 1, changed the label 3 to
-// 1, and lowered the generator to 8 kW. That shut out a pump, which was waiting on dead outlets.
+// 1, and lowered the generator to 8 kW. That stranded a pump, which was waiting on dead outlets.
 const removed_row: [u8] = embed "../rules/golden/removed_row.json"
 
-test "a site that was saved with a row removed and a job shut out carries on as it was" {
+test "a site that was saved with a row removed and a job stranded carries on as it was" {
   tab = open_stored("\{\"sample\":{removed_row.utf8_lossy()}}")
   expect turns(tab, "Tilers") == ["10:00–10:30 at 1", "10:30–12:00 at 2"] and listed(tab) == []
   relabel(tab, ["A"])

@@ -4,6 +4,7 @@ import ./draft { Draft }
 import ./going_without { Outcome }
 import ./jobs { Turn, within }
 import ./keeping
+import ./ordering { Descending, descending }
 import ./planner
 import ./setup { Setup }
 import ./shares { Share }
@@ -127,25 +128,37 @@ fn taking(offer: Turn, yielding: [Turn], firm: [Turn], draft: Draft) -> Choice {
   Choice { turn, left: keeping.fitted(draft, were, beside), were }
 }
 
-// It's worst to leave a crew with nothing, and next to disturb a turn that's under way. After that
-// the crews that would do worst are spared, and then those that come first.
-fn harm_of(choice: Choice, draft: Draft) -> (Bool, Bool, List<(F64, Int, F64)>) {
+// The least is chosen. It's worst to leave a crew with nothing, and next to disturb a turn that's
+// under way. After that, choices are compared by their worst loss, then by the next, and so on.
+data Harm { leaves_a_crew_nothing: Bool, disturbs_a_turn_under_way: Bool, worst_first: List<Loss> }
+Harm is Ordered
+
+// A loss is the worse the less its crew is left with, and then the sooner that crew comes. One that
+// only has to move counts as being left with everything.
+data Loss { standing_left: Descending, credit: Int, earlier_share: Descending }
+Loss is Ordered
+
+fn harm_of(choice: Choice, draft: Draft) -> Harm {
   disturbed = choice.were.filter(turn => not choice.left.has(turn))
   crews = Set.of(disturbed.map(turn => draft.job_of(turn).crew))
-  var losses = List<(F64, Int, F64)>(), leaves_nothing = false
+  var losses = List<Loss>(), leaves_a_crew_nothing = false
   for crew in crews {
-    (share, precedence) = (draft.share(crew), draft.precedence(crew))
+    share = draft.share(crew)
     lost = minutes_of(crew, choice.were, draft) - minutes_of(crew, choice.left, draft)
     left = Share { ..share, given: share.given - lost }
-    leaves_nothing = leaves_nothing or left.given == 0
-    losses.push((if lost == 0 { -1.0 } else { -left.standing() }, -precedence.0, -precedence.1))
+    leaves_a_crew_nothing = leaves_a_crew_nothing or left.given == 0
+    losses.push(Loss {
+      standing_left: descending(if lost == 0 { 1.0 } else { left.standing() }),
+      credit: share.credit,
+      earlier_share: descending(draft.precedence(crew).earlier_share),
+    })
   }
 
-  (
-    leaves_nothing,
-    disturbed.any(turn => keeping.is_under_way(draft, turn)),
-    losses.sorted().reversed(),
-  )
+  Harm {
+    leaves_a_crew_nothing,
+    disturbs_a_turn_under_way: disturbed.any(turn => keeping.is_under_way(draft, turn)),
+    worst_first: losses.sorted().reversed(),
+  }
 }
 
 fn minutes_of(crew: Str, turns: [Turn], draft: Draft) -> Int {

@@ -1,6 +1,7 @@
 // One attempt at the rest of a day. It walks forward in time, and whenever power comes free, the
 // crew that's furthest behind picks first.
 import ./jobs { Job, Turn, minutes_given }
+import ./ordering { Descending, descending }
 import ./pairing
 import ./power { Supply }
 import ./setup { Round, Setup }
@@ -106,10 +107,15 @@ pub fn Draft.share(self, crew: Str) -> Share {
   @shares.get(crew) else panic("every job's crew has a share")
 }
 
-// When somebody has to go without, the crew for which this is lowest comes first. That's the one
-// with the most credit, and then the lowest share of the earlier days.
-pub fn Draft.precedence(self, crew: Str) -> (Int, F64) {
-  (-@share(crew).credit, @earlier_shares.get(crew) else panic("every job's crew has a history"))
+// When somebody has to go without, the crew for which this is lowest comes first.
+pub data Precedence { credit: Descending, earlier_share: F64 }
+Precedence is Ordered
+
+pub fn Draft.precedence(self, crew: Str) -> Precedence {
+  Precedence {
+    credit: descending(F64(@share(crew).credit)),
+    earlier_share: @earlier_shares.get(crew) else panic("every job's crew has a history"),
+  }
 }
 
 fn Draft.find_request(self, turn: Turn) -> Int {
@@ -124,20 +130,27 @@ fn Draft.is_waiting(self, request: Request, minute: Minute) -> Bool {
     and not @turns.any(turn => turn.job == request.job.id and turn.span.covers(minute))
 }
 
-// The lowest rank goes first. A turn that has to move in the middle of a round comes before all
-// else, so that nobody is unplugged early just because a newcomer is further behind.
-fn Draft.rank(self, request: Request, minute: Minute) -> (Bool, F64, Bool, Int, Int) {
+// The lowest picks first. A turn that has to move in the middle of a round comes before all else, so
+// that nobody is unplugged early just because a newcomer is further behind.
+data QueueRank {
+  is_between_turns: Bool,
+  standing: F64,
+  is_unplugged: Bool,
+  credit: Descending,
+  time_to_spare: Int,
+}
+
+QueueRank is Ordered
+
+fn Draft.rank(self, request: Request, minute: Minute) -> QueueRank {
   share = @share(request.job.crew)
-  is_plugged_in = @is_plugged_in(request.job.id, minute)
-  is_mid_turn = minute == @now and @was_cut_short(request.job.id)
-  time_to_spare = request.job.window.until - minute - request.minutes_left
-  (
-    not is_mid_turn,
-    share.standing() - request.head_start,
-    not is_plugged_in,
-    -share.credit,
-    time_to_spare,
-  )
+  QueueRank {
+    is_between_turns: minute != @now or not @was_cut_short(request.job.id),
+    standing: share.standing() - request.head_start,
+    is_unplugged: not @is_plugged_in(request.job.id, minute),
+    credit: descending(F64(share.credit)),
+    time_to_spare: request.job.window.until - minute - request.minutes_left,
+  }
 }
 
 pub fn Draft.was_cut_short(self, job: Int) -> Bool {

@@ -1,6 +1,6 @@
 // Finds what a replan can keep of the told crews' turns. Nothing here is trusted: plan.stet checks
 // whatever comes of it.
-import ./draft { Draft }
+import ./draft { Draft, Precedence }
 import ./jobs { Job, Plug, Turn, minutes_given, within }
 import ./moving
 import ./pairing
@@ -44,6 +44,7 @@ fn still_wanted(job: Job, fixed: [Turn], promised: [Turn], now: Minute) -> List<
 pub fn fitted(draft: Draft, wanted: [Turn], firm: [Turn]) -> List<Turn> {
   var kept = List<Turn>(), lost = Map<Text, Int>()
   for round in draft.round.spans_from(draft.now) {
+    // Where ranks are equal, a job that had the last round carries on.
     queue = wanted
       .filter(turn => turn.span.overlaps(round))
       .sorted_by(
@@ -118,11 +119,19 @@ pub fn plugs_sparing(draft: Draft, new: Turn, kept: [Turn], firm: [Turn]) -> Lis
 }
 
 // The lowest is spared first: a turn under way, and then the crew that does worst.
-fn rank(draft: Draft, turn: Turn, lost: Map<Text, Int>) -> (Bool, F64, (Int, F64)) {
+data SparingRank { is_still_to_come: Bool, standing: F64, precedence: Precedence }
+SparingRank is Ordered
+
+// `lost` has the minutes that each crew has given up so far.
+fn rank(draft: Draft, turn: Turn, lost: Map<Text, Int>) -> SparingRank {
   crew = draft.job_of(turn).crew
   share = draft.share(crew)
   left = Share { ..share, given: share.given - (lost.get(crew) else 0) }
-  (not is_under_way(draft, turn), left.standing(), draft.precedence(crew))
+  SparingRank {
+    is_still_to_come: not is_under_way(draft, turn),
+    standing: left.standing(),
+    precedence: draft.precedence(crew),
+  }
 }
 
 // Whether this is part of a turn that began before now.

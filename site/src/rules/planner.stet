@@ -1,6 +1,7 @@
 // Shares out the rest of a day. Nothing here is trusted: plan.stet checks whatever it proposes.
-import ./draft { Draft }
+import ./draft { Draft, Precedence }
 import ./jobs { Turn }
+import ./ordering { Descending, descending }
 import ./setup { Setup }
 import ./times { Minute }
 
@@ -58,16 +59,25 @@ fn give_head_starts(edit blank: Draft, outcome: Draft, strength: F64) {
   }
 }
 
-// Drafts are compared by the crew that does worst, then by the next worst, and so on. Getting
-// nothing is the worse the higher a crew's precedence, and is worse than any share. Of two drafts
-// that are equally fair, the one with less plugging and unplugging wins.
-fn merit(attempt: Draft) -> (List<(Int, F64)>, Int) {
-  standings = attempt.shares
-    .map((crew, share) => if share.given == 0 and share.asked > 0 {
-      attempt.precedence(crew)
-    } else {
-      (1, share.standing())
-    })
-    .sorted()
-  (standings, -jobs.joined(attempt.turns).size)
+// The greatest wins. Drafts are compared by the crew that does worst, then by the next worst, and
+// so on. Of two that are equally fair, the one with less plugging and unplugging wins.
+data Merit { worst_first: List<Fortune>, turn_count: Descending }
+Merit is Ordered
+
+// How a crew's day goes. Getting nothing is worse than any share, and is worst for the crew that
+// comes first. Precedence counts for nothing among the crews that have a share.
+data Fortune { standing: F64, precedence: Precedence = no_precedence }
+Fortune is Ordered
+
+const no_precedence = Precedence { credit: descending(0.0), earlier_share: 0.0 }
+
+fn merit(attempt: Draft) -> Merit {
+  fortunes = attempt.shares.map((crew, share) => if share.given == 0 and share.asked > 0 {
+    Fortune { standing: 0.0, precedence: attempt.precedence(crew) }
+  } else {
+    Fortune { standing: share.standing() }
+  })
+
+  turn_count = F64(jobs.joined(attempt.turns).size)
+  Merit { worst_first: fortunes.sorted(), turn_count: descending(turn_count) }
 }

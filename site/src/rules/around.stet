@@ -25,30 +25,65 @@ pub fn propose(
     return Proposal { turns: planner.propose(setup, fixed, now, under_way) }
   }
 
-  // Each stage has one more owed turn than the last, for a crew that comes no earlier. So an owed
-  // turn is never taken back, but the stages of later crews are dropped, and made again if need be.
+  // A stage holds the kept turns and the owed ones. Each has one more owed turn than the last, for
+  // a crew that comes no earlier. So an owed turn is never taken back, but the stages of later
+  // crews are dropped, and made again if need be.
   var stages: List<Proposal> = [Proposal { turns: kept }]
   loop {
     held = copy stages[stages.size - 1]
-    as_pins = held.turns.map(turn => Turn { ..turn, is_pinned: true })
-    drafted = planner.propose(setup, fixed.list() + as_pins, now, under_way)
-    turns = jobs.joined(held.turns + drafted)
-    unbroken = carrying_on(under_way, turns, now)
-    draft = Draft(setup, fixed.list() + turns, now, unbroken)
-    outcome = Outcome { setup: copy setup, now, turns: draft.turns, under_way: unbroken }
-    crew = setup.jobs
-        .filter(job => draft.share(job.crew).given == 0 and outcome.has_an_opening(job))
-        .min_by(job => draft.precedence(job.crew))?.crew
-      else return Proposal { turns, owed: held.owed }
+    attempt = drafted_around(held.turns, setup, fixed, now, under_way)
+    crew = first_passed_over(attempt.draft, setup)
+      else return Proposal { turns: attempt.turns, owed: held.owed }
 
-    stages.retain(stage => stage.owed.all(turn => not comes_first(draft, crew, turn)))
-    base = copy stages[stages.size - 1]
-    begun = drafted.flat_map(turn => within([turn], now, mid_turn_until(draft, turn)))
-    firm = fixed.list() + begun
-    stages.push(
-      with_a_turn_for(crew, base, firm, Draft(setup, copy firm + base.turns, now, unbroken))
-    )
+    stages.retain(stage => stage.owed.all(turn => not comes_first(attempt.draft, crew, turn)))
+    stages.push(next_stage(copy stages[stages.size - 1], crew, attempt, setup, fixed))
   }
+}
+
+// The held turns, with the planner's `added` to them. The draft has those and the fixed ones.
+data Attempt { turns: List<Turn>, added: List<Turn>, draft: Draft }
+
+fn drafted_around(
+  held: [Turn],
+  setup: Setup,
+  fixed: [Turn],
+  now: Minute,
+  under_way: [Turn],
+) -> Attempt {
+  // The planner would stop any turn but a pin for a crew that's owed power, and which held turn
+  // gives way is for this file to choose. So the planner, and only it, is shown them as pins.
+  as_pins = held.map(turn => Turn { ..turn, is_pinned: true })
+  added = planner.propose(setup, fixed.list() + as_pins, now, under_way)
+  turns = jobs.joined(held.list() + added)
+  draft = Draft(setup, fixed.list() + turns, now, carrying_on(under_way, turns, now))
+  Attempt { turns, added, draft }
+}
+
+// Of the crews that get nothing though they could take a later crew's place, the first.
+fn first_passed_over(draft: Draft, setup: Setup) -> Text? {
+  outcome = Outcome { setup, now: draft.now, turns: draft.turns, under_way: draft.under_way }
+  setup.jobs
+    .filter(job => draft.share(job.crew).given == 0 and outcome.has_an_opening(job))
+    .min_by(job => draft.precedence(job.crew))?.crew
+}
+
+// What the planner added is dropped, to be drafted again, apart from turns that have begun.
+fn next_stage(
+  base: Proposal,
+  crew: Str,
+  attempt: Attempt,
+  setup: Setup,
+  fixed: [Turn],
+) -> Proposal {
+  draft = attempt.draft
+  begun = attempt.added.flat_map(turn => within([turn], draft.now, mid_turn_until(draft, turn)))
+  firm = fixed.list() + begun
+  with_a_turn_for(
+    crew,
+    base,
+    firm,
+    Draft(setup, copy firm + base.turns, draft.now, draft.under_way),
+  )
 }
 
 fn comes_first(draft: Draft, crew: Str, turn: Turn) -> Bool {

@@ -130,8 +130,8 @@ fn Draft.is_waiting(self, request: Request, minute: Minute) -> Bool {
     and not @turns.any(turn => turn.job == request.job.id and turn.span.covers(minute))
 }
 
-// The lowest picks first. A turn that has to move in the middle of a round comes before all else, so
-// that nobody is unplugged early just because a newcomer is further behind.
+// The lowest picks first. A turn that has to move in the middle of a round comes before all else,
+// so that nobody is unplugged early just because a newcomer is further behind.
 data QueueRank {
   is_between_turns: Bool,
   standing: F64,

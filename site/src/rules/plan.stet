@@ -5,6 +5,7 @@
 // - The `promised` turns are the told crews', as they stood before a replan.
 // - The `kept` turns are as much of the promised ones as that replan can keep.
 // - An `owed` turn is given to a crew that would otherwise go without, even in place of kept ones.
+// - The `firm` turns are the fixed ones, and any others that can't give way to the turn in hand.
 // - The turns `under_way` are those that had the power as the replan began.
 import json { Json }
 import ./around { Proposal }

@@ -1,13 +1,13 @@
 // Makes the foreman's changes. It asks before one disturbs a pin, and offers to undo each.
-import widgets/dialog
 import widgets/toasts
+import ./pin_question { NotAgreed }
 import ./rules/edits { Edit }
 import ./rules/jobs { Turn }
 import ./rules/names
-import ./rules/plan { ChangesHands, Plan }
-import ./rules/reasons
+import ./rules/plan { ChangesHands, PinRefusal }
 import ./rules/relabeling { RowsChanged }
 import ./rules/renaming { Renaming }
+import ./rules/safety { Fault }
 import ./rules/setup { Crew, Setup }
 import ./rules/sites { DayShown }
 import ./rules/telling { Told }
@@ -30,71 +30,34 @@ pub fn make(
   filled_from: Setup? = none,
 ) -> Bool {
   forget_refusal()
-  seen = copy (filled_from else state.plan.setup)
-  if change.is_overtaken(seen, state.plan.setup) { return refuse_overtaken() }
-  {
-    agreed = edits.pins_in_the_way(state.plan, change)
-    if not agreed.is_empty() {
-      told = fates_of(agreed, change)
-      if not await may_disturb(told) { return false }
-      if change.is_overtaken(seen, state.plan.setup)
-          or not fates_of(agreed, change).all(fate => told.has(fate)) {
-        return refuse_overtaken()
-      }
-    }
-
-    offer_undo(notice, :replan(state.change_plan(:revise(change, agreed))), once_saved: once_saved)
-  } catch failure {
-    if failure is RowsChanged(stale) { fail stale }
-    reason = if failure is ChangesHands(_) {
-      "that job's turn has now begun"
-    } else {
-      "a new pin is in the way"
-    }
-
-    return refuse("Nothing was changed, since {reason}.")
+  if filled_from is some(seen) and change.is_overtaken(seen, state.plan.setup) {
+    return refuse(:overtaken)
   }
 
+  step = state.change_plan(:revise(change, await pin_question.ask(change))) catch failure {
+    return match failure {
+      NotAgreed(:declined) => false
+      NotAgreed(:overtaken) => refuse(:overtaken)
+      ChangesHands(_) => refuse(:turn_has_begun)
+      Fault(_) | PinRefusal(_) => refuse(:new_pin)
+      RowsChanged(stale) => fail stale
+    }
+  }
+
+  offer_undo(notice, :replan(step), once_saved: once_saved)
   true
 }
 
-fn refuse_overtaken() -> Bool {
-  refuse("Nothing was changed, since the plan has moved on. Please start again.")
+table Refusal    | message: Str {
+  overtaken      | "Nothing was changed, since the plan has moved on. Please start again."
+  turn_has_begun | "Nothing was changed, since that job's turn has now begun."
+  new_pin        | "Nothing was changed, since a new pin is in the way."
 }
 
-fn refuse(why: Str) -> Bool {
-  @refusal = why
-  toasts.show(why, kind: :warning)
+fn refuse(why: Refusal) -> Bool {
+  @refusal = why.message
+  toasts.show(why.message, kind: :warning)
   false
-}
-
-fn may_disturb(fates: [Text]) -> Bool {
-  day_asked_about = state.day_shown
-  has_agreed = await dialog.confirm(
-    "A pinned turn is in the way",
-    detail: fates.join(" "),
-    accept: "Go ahead",
-    decline: "Change nothing",
-  )
-
-  // Another tab may have moved on while the question was open.
-  has_agreed and state.day_shown == day_asked_about
-}
-
-// What a change would do to each of these pins that's still to come.
-fn fates_of(pins: [Turn], change: Edit) -> List<Text> {
-  after = edits.apply(state.plan, change, pins, state.site.today.promised())
-  state.plan.pins().filter(pin => pins.has(pin)).map(pin => fate_of(pin, state.plan, after))
-}
-
-fn fate_of(pin: Turn, before: Plan, after: Plan) -> Text {
-  subject = "“{before.setup.job_of(pin).name}”, {pin.span.label()},"
-  if after.pins().first_where(it => it.job == pin.job and it.span.until == pin.span.until)
-      is some(moved) {
-    return "{subject} would keep its time, with {reasons.places(moved)}."
-  }
-
-  "{subject} would lose its pin."
 }
 
 // Returns false for a pin that's refused. The dialog that asked for it is already showing why.
@@ -108,7 +71,7 @@ pub fn unpin(turn: Turn) {
   if state.plan.turns.has(turn) {
     offer_undo("Unpinned.", :replan(state.change_plan(:unpin(turn))))
   } else {
-    _ = refuse_overtaken()
+    _ = refuse(:overtaken)
   }
 }
 
@@ -116,7 +79,7 @@ pub fn share_afresh(offer: Step) {
   if state.share_afresh(offer) {
     offer_undo("The rest of the day is shared out afresh.", :replan(offer))
   } else {
-    _ = refuse_overtaken()
+    _ = refuse(:overtaken)
   }
 }
 
@@ -151,13 +114,13 @@ var latest_offer: Offer? = none
 
 // The warning that a save has failed doesn't come back once it's dismissed, so each notice says so.
 fn offer_undo(notice: Str, step: Undoable, once_saved: Str? = none) {
-  told: Text = if state.is_saved {
+  text: Text = if state.is_saved {
     once_saved else notice
   } else {
     "{notice} A reload will lose this."
   }
 
-  @latest_offer = Offer { number: (@latest_offer?.number else 0) + 1, notice: told, step }
+  @latest_offer = Offer { number: (@latest_offer?.number else 0) + 1, notice: text, step }
 }
 
 // An action would count as part of the save that called it, and cutting that short brings a warning

@@ -15,28 +15,20 @@ import ./rules/times { Span }
 import ./rules/undoing { Step }
 import ./state
 
-// Why the latest change was refused. Notices are hidden while a form is open, so the form shows
-// this.
-pub var refusal: Text? = none
+pub type Verdict = made | declined | refused(Refusal)
 
-pub fn forget_refusal() { @refusal = none }
+pub table Refusal | message: Str {
+  overtaken       | "Nothing was changed, since the plan has moved on. Please start again."
+  turn_has_begun  | "Nothing was changed, since that job's turn has now begun."
+  new_pin         | "Nothing was changed, since a new pin is in the way."
+}
 
-// Returns whether the change was made. A form that doesn't follow the plan passes the setup that it
-// was filled in from. The save can fail, so only `once_saved` may say that something is saved.
-pub fn make(
-  change: Edit,
-  notice: Str,
-  once_saved: Str? = none,
-  filled_from: Setup? = none,
-) -> Bool {
-  forget_refusal()
-  if filled_from is some(seen) and change.is_overtaken(seen, state.plan.setup) {
-    return refuse(:overtaken)
-  }
-
+// The save can fail, so only `once_saved` may say that something is saved. Only new limits can fail
+// with RowsChanged, which is their form's to explain.
+pub fn make(change: Edit, notice: Str, once_saved: Str? = none) -> Verdict fails RowsChanged {
   step = state.change_plan(:revise(change, await pin_question.ask(change))) catch failure {
     return match failure {
-      NotAgreed(:declined) => false
+      NotAgreed(:declined) => :declined
       NotAgreed(:overtaken) => refuse(:overtaken)
       ChangesHands(_) => refuse(:turn_has_begun)
       Fault(_) | PinRefusal(_) => refuse(:new_pin)
@@ -45,19 +37,13 @@ pub fn make(
   }
 
   offer_undo(notice, :replan(step), once_saved: once_saved)
-  true
+  :made
 }
 
-table Refusal    | message: Str {
-  overtaken      | "Nothing was changed, since the plan has moved on. Please start again."
-  turn_has_begun | "Nothing was changed, since that job's turn has now begun."
-  new_pin        | "Nothing was changed, since a new pin is in the way."
-}
-
-fn refuse(why: Refusal) -> Bool {
-  @refusal = why.message
+// Notices are hidden while a form is open, so a form has to show the refusal too.
+pub fn refuse(why: Refusal) -> Verdict {
   toasts.show(why.message, kind: :warning)
-  false
+  :refused(why)
 }
 
 // Returns false for a pin that's refused. The dialog that asked for it is already showing why.

@@ -1,5 +1,5 @@
 // Which of the foreman's dialogs is open.
-import ../changes
+import ../changes { Verdict }
 import ../rules/jobs { Job, Turn }
 import ../rules/setup { Crew }
 import ../state
@@ -24,12 +24,15 @@ pub type Form =
 
 var current: Form? = none
 
-pub fn open(form: Form) {
-  changes.forget_refusal()
-  @current = form
-}
+pub fn open(form: Form) { @current = form }
 
 pub fn close() { @current = none }
+
+// Closes the form if its change was made. If that was refused, returns what the form should say.
+pub fn conclude(verdict: Verdict) -> Text? {
+  if verdict is :made { close() }
+  if verdict is :refused(why) { why.message } else { none }
+}
 
 // If another tab moves on to a new day or site, what's in a form mustn't be saved there.
 task close_when_the_day_changes {

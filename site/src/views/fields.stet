@@ -1,6 +1,5 @@
 // The parts that the dialogs share.
 import widgets/dialog
-import ../changes
 import ../rules/entries { PowerEntry }
 import ../rules/times { clock, duration, quarter }
 import ./dialogs
@@ -11,7 +10,7 @@ pub view FormDialog(
   accept: Str,
   can_accept: Bool = true,
   is_small: Bool = false,
-  problem: Text? = none,
+  problems: List<Text?> = [],
   on.accept,
   children: view(),
 ) {
@@ -25,8 +24,9 @@ pub view FormDialog(
     <form on.submit={await on.accept()}>
       <h2>{title}</h2>
       children()
-      if changes.refusal is some(text) { <p class="problem" role="alert">{text}</p> }
-      if problem is some(text) { <p class="problem" role="alert">{text}</p> }
+      for at, problem in problems key at {
+        if problem is some(text) { <p class="problem" role="alert">{text}</p> }
+      }
       <footer>
         <button type="button" on.click={dialogs.close()}>"Cancel"</button>
         <button class="primary" disabled={not can_accept}>{accept}</button>

@@ -3,6 +3,7 @@ import icons { Icon }
 import text_search
 import widgets/combobox { Combobox }
 import ../changes
+import ../rules/edits { Edit }
 import ../rules/entries { JobEntry, MachineEntry }
 import ../rules/jobs { Job }
 import ../rules/power { Machine, kw }
@@ -18,6 +19,7 @@ pub view JobDialog(job: Job?) {
   var entry = if job is some(existing) { JobEntry.of_job(existing) } else { blank_entry() }
   var filled_from: Setup? = if job is none { none } else { state.plan.setup }
   var has_tried = false
+  var refusal: Text? = none
   live crews = state.plan.setup.crews
     .map(crew => crew.name)
     .filter(name => text_search.contains(name, @entry.crew))
@@ -25,20 +27,29 @@ pub view JobDialog(job: Job?) {
   fn save() {
     @has_tried = true
     saved = job_from(@entry) catch _ { return }
-    if await changes.make(
+    await make(
       :save_job(saved),
       notice_for(saved, "on the plan"),
       once_saved: notice_for(saved, "saved"),
-      filled_from: @filled_from,
-    ) {
-      dialogs.close()
+    )
+  }
+
+  // The form doesn't follow the plan, so another tab may have changed its job since it was opened.
+  fn make(change: Edit, notice: Str, once_saved: Str? = none) {
+    @refusal = none
+    verdict = if @filled_from is some(seen) and change.is_overtaken(seen, state.plan.setup) {
+      changes.refuse(:overtaken)
+    } else {
+      await changes.make(change, notice, once_saved: once_saved)
     }
+
+    @refusal = dialogs.conclude(verdict)
   }
 
   <FormDialog
     title={if job is none { "Add a job" } else { "Change this job" }}
     accept="Save and replan"
-    problem={if @has_tried { mistake_in(@entry) } else { none }}
+    problems={[@refusal, if @has_tried { mistake_in(@entry) } else { none }]}
     on.accept={await save()}
   >
     <div class="side-by-side">
@@ -100,7 +111,9 @@ pub view JobDialog(job: Job?) {
         latest={midnight}
       />
     </div>
-    if job is some(existing) { <DropButton job={existing} filled_from={@filled_from}/> }
+    if job is some(existing) {
+      <DropButton job={existing} on.drop={await make(:drop_job(existing.id), value)}/>
+    }
   </FormDialog>
 }
 
@@ -173,16 +186,13 @@ fn known_machines() -> List<Machine> {
     .sorted_by(machine => machine.name)
 }
 
-view DropButton(job: Job, filled_from: Setup?) {
+// `on.drop` is given the notice to show.
+view DropButton(job: Job, on.drop: Text) {
   live has_run = jobs.minutes_given(state.plan.turns, job.id, before: state.plan.now) > 0
-
-  fn drop() {
-    notice = "“{job.name}” is {if @has_run { "finished" } else { "removed" }}."
-    if await changes.make(:drop_job(job.id), notice, filled_from: filled_from) { dialogs.close() }
-  }
+  live notice = "“{job.name}” is {if @has_run { "finished" } else { "removed" }}."
 
   <div>
-    <button type="button" class="small" on.click={await drop()}>
+    <button type="button" class="small" on.click={await on.drop(@notice)}>
       if @has_run {
         <Icon name={icons.check}/>"They've finished: free the rest"
       } else {

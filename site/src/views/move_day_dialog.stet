@@ -15,7 +15,7 @@ pub view MoveDayDialog() {
     title="Move {weekday(state.site.today.date)}'s plan"
     accept="Move to {weekday(@date)}"
     can_accept={@refusal is none}
-    problem={@refusal.map(in_words)}
+    problems={[@refusal.map(in_words)]}
     on.accept={if state.move_day(@date) { dialogs.close() }}
   >
     <p class="muted">"This day hasn't begun, so its jobs, pins and credit all move with it."</p>

@@ -29,7 +29,7 @@ pub view PinDialog(turn: Turn?) {
     title="Pin a turn"
     accept="Pin it"
     can_accept={@refusal is none}
-    problem={@refusal}
+    problems={[@refusal]}
     on.accept={if changes.pin(@job, @span) { dialogs.close() }}
   >
     <p class="muted">

@@ -21,7 +21,7 @@ pub view RenameDialog(crew: Crew) {
     title="Rename this crew"
     accept="Save the name"
     is_small={true}
-    problem={if @has_tried { problem_with(crew, @name) } else { none }}
+    problems={[if @has_tried { problem_with(crew, @name) } else { none }]}
     on.accept={if changes.rename_crew(crew, @name) { dialogs.close() } else { @has_tried = true }}
   >
     <label>

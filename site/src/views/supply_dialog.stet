@@ -21,6 +21,7 @@ pub view SupplyDialog(purpose: Purpose) {
   var entry = SupplyEntry.from(setup_for(purpose))
   var chosen_round = setup_for(purpose).round
   var has_tried = false
+  var refusal: Text? = none
 
   // `problem_with` explains each failure for as long as it's true, so none is kept here.
   fn try_to_save() {
@@ -30,22 +31,25 @@ pub view SupplyDialog(purpose: Purpose) {
 
   fn save(limits: Limits) {
     if purpose == :new_site {
-      state.start_own_site(Setup { supply: limits.supply, round: limits.round })
-    } else if await changes.make(
+      return state.start_own_site(Setup { supply: limits.supply, round: limits.round })
+    }
+
+    @refusal = none
+    verdict = await changes.make(
       :set_supply(limits),
       "The limits are changed.",
       once_saved: "The limits are saved.",
-    ) {
-      dialogs.close()
-    }
+    )
+    @refusal = dialogs.conclude(verdict)
   }
 
   <FormDialog
     title={purpose.title}
     accept="Save the limits"
-    problem={
-      if @has_tried { problem_with(@entry, setup_for(purpose), @chosen_round) } else { none }
-    }
+    problems={[
+      @refusal,
+      if @has_tried { problem_with(@entry, setup_for(purpose), @chosen_round) } else { none },
+    ]}
     on.accept={await try_to_save()}
   >
     <p class="muted">

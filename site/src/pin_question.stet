@@ -12,7 +12,8 @@ pub type NotAgreed = declined | overtaken
 pub fn ask(change: Edit) -> List<Turn> {
   pins = edits.pins_in_the_way(state.plan, change)
   if pins.is_empty() { return [] }
-  (asked_on, asked_about, fates) = (copy state.day_shown, copy state.plan.setup, fates_of(pins, change))
+  (asked_on, asked_about, fates) =
+    (copy state.day_shown, copy state.plan.setup, fates_of(pins, change))
   has_agreed = await dialog.confirm(
     "A pinned turn is in the way",
     detail: fates.join(" "),

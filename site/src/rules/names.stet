@@ -13,6 +13,7 @@
 import unicode
 import ./diary { Day, Diary }
 import ./plan { Plan }
+import ./renaming { Rename }
 import ./setup { Crew }
 import ./telling { Told }
 
@@ -32,6 +33,10 @@ pub fn find(crews: [Crew], name: Str) -> read Crew? {
 
 // The crews that have none of these names, in any capitals.
 pub fn other_than(crews: [Crew], names: [Text]) -> List<Crew> {
+  claim every crew: Crew {
+    result.has(crew) == (crews.has(crew) and every name in names { key(name) != key(crew.name) })
+  }
+
   keys = Set.of(names.map(name => key(name)))
   crews.filter(crew => not keys.has(key(crew.name)))
 }
@@ -60,6 +65,14 @@ fn each_once(crews: [Crew]) -> List<Crew> { Map.of(crews, crew => (crew.name, cr
 // The names of a day's crews with a screen, which both forms compare a typed name with. A told
 // crew's is spelled as it was told.
 fn in_use(plan: Plan, told: [Told]) -> List<Text> {
+  claim every crew in plan.setup.crews { crew.credit == 0 or result.has(crew.name) }
+  claim every it in told { result.has(it.crew) }
+  claim every name in result {
+    (any job in plan.setup.jobs { job.crew == name })
+      or (any crew in plan.setup.crews { crew.credit > 0 and crew.name == name })
+      or any it in told { it.crew == name }
+  }
+
   crews_in(plan).map(crew => crew.name) + told.map(it => it.crew)
 }
 
@@ -78,12 +91,18 @@ fn spelling_among(names: [Text], typed: Str) -> Text? {
 }
 
 // Another crew on this day that a new name would be taken for. A change of capitals has no rival.
-pub fn rival_on(day: Day, from: Str, to: Str) -> Text? {
-  (old_key, new_key, as_read) = (key(from), key(to), key_as_read(to))
+pub fn rival_on(day: Day, rename: Rename) -> Text? {
+  claim (result is none) == rename.is_free_on(day)
+
+  (old_key, new_key, as_read) = (key(rename.from), key(rename.to), key_as_read(rename.to))
   if new_key == old_key { return none }
 
   // Storage that was edited by hand can have a job whose crew isn't listed.
   names = day.plan.setup.jobs.map(job => job.crew) + in_use(day.plan, day.told)
+  prove every job in day.plan.setup.jobs { names.has(job.crew) }
+  prove every crew in day.plan.setup.crews { crew.credit == 0 or names.has(crew.name) }
+  prove every told in day.told { names.has(told.crew) }
+
   names.first_where(name => {
     its_key = key(name)
     its_key == new_key or (its_key != old_key and key_as_read(name) == as_read)

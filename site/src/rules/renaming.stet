@@ -107,12 +107,6 @@ fn Rename.of_day(self, day: Day) -> Day {
   renamed
 }
 
-fn Rename.rival_on(self, day: Day) -> Text? {
-  claim (result is none) == @is_free_on(day)
-
-  names.rival_on(day, @from, @to)
-}
-
 pub type Refusal = crew_has_gone | blank | too_long | taken(by: Text)
 
 pub spec fn is_allowed(site: Diary, crew: Crew, typed: Str) -> Bool {
@@ -140,7 +134,7 @@ pub fn checked(site: Diary, crew: Crew, typed: Str) -> Rename fails Refusal {
     // Without this, the proof takes a long search.
     invariant every seen in 0..at { rename.is_free_on(days[seen]) }
 
-    if rename.rival_on(day) is some(rival) { fail Refusal.taken(rival) }
+    if names.rival_on(day, rename) is some(rival) { fail Refusal.taken(rival) }
   }
 
   // Likewise.

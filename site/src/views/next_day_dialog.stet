@@ -22,7 +22,9 @@ pub view NextDayDialog() {
     title="End {weekday(state.site.today.date)}"
     accept="Start {weekday(@date)}"
     can_accept={@is_date_open}
-    problems={[if @is_date_open { none } else { "Choose a day that's after this one, and hasn't passed." }]}
+    problems={[
+      if @is_date_open { none } else { "Choose a day that's after this one, and hasn't passed." },
+    ]}
     on.accept={state.start_day(@date, @offered.filter(job => not @left_out.has(job.id)))}
   >
     if state.plan.turns.any(turn => state.plan.now < turn.span.until) {

@@ -204,9 +204,6 @@ pub fn crews_for_tomorrow(plan: Plan) -> List<Crew> {
     }
   } by {
     prove every crew in crews { crew.credit == credit_after(plan, crew.name) }
-    prove every crew in crews_in(plan) {
-      any next in crews { next.name == crew.name }
-    }
 
     prove every name: Text {
       if every crew in crews_in(plan) { crew.name != name } { credit_after(plan, name) == 0 }

@@ -99,8 +99,6 @@ pub fn rival_on(day: Day, rename: Rename) -> Text? {
 
   // Storage that was edited by hand can have a job whose crew isn't listed.
   names = day.plan.setup.jobs.map(job => job.crew) + in_use(day.plan, day.told)
-  prove every job in day.plan.setup.jobs { names.has(job.crew) }
-  prove every crew in day.plan.setup.crews { crew.credit == 0 or names.has(crew.name) }
   prove every told in day.told { names.has(told.crew) }
 
   names.first_where(name => {

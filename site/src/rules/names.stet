@@ -19,11 +19,20 @@ import ./telling { Told }
 
 pub fn key(name: Str) -> Text { unicode.name_key(name) }
 
-pub fn is_same_crew(one: Str, other: Str) -> Bool { key(one) == key(other) }
+// The code and some claims both use this and `read_alike`, so each is held to its meaning.
+pub fn is_same_crew(one: Str, other: Str) -> Bool {
+  claim result == (unicode.name_key(one) == unicode.name_key(other))
+
+  key(one) == key(other)
+}
 
 fn key_as_read(name: Str) -> Text { key(tidied(name)) }
 
-pub fn read_alike(one: Str, other: Str) -> Bool { key_as_read(one) == key_as_read(other) }
+pub fn read_alike(one: Str, other: Str) -> Bool {
+  claim result == (unicode.name_key(tidied(one)) == unicode.name_key(tidied(other)))
+
+  key_as_read(one) == key_as_read(other)
+}
 
 // The crew that's listed under this name, in any capitals.
 pub fn find(crews: [Crew], name: Str) -> read Crew? {

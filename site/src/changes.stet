@@ -8,7 +8,7 @@ import ./rules/plan { ChangesHands, PinRefusal }
 import ./rules/relabeling { RowsChanged }
 import ./rules/renaming { Renaming }
 import ./rules/safety { Fault }
-import ./rules/setup { Crew, Setup }
+import ./rules/setup { Crew }
 import ./rules/sites { DayShown }
 import ./rules/telling { Told }
 import ./rules/times { Span }
